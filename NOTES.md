@@ -1,0 +1,23 @@
+# Notes
+
+## Open questions
+- **May a function be called on items after the one that stops the loop?** SPEC.md has earlier
+  blocks finish while later ones are canceled, so later ones may have begun. Their results and
+  failures are dropped. But pure code can't catch a panic, so a panic on such an item still ends
+  the program, where a sequential loop would never have reached it.
+- **What is the earliest error of a fold whose step fails because of its running total?** Each
+  block starts from the identity, so the step sees only its block's total. We report the earliest
+  failure under that grouping, which is the same at any thread count.
+- **SPEC.md speaks of a standard library.** The package has to be added as `trusted`, because an
+  ordinary package may neither count the cores nor share a queue of jobs between threads.
+
+## Rules that must always hold
+1. A search returns the earliest match, and a failing loop returns the earliest error, whichever
+   thread gets there first.
+2. A map or a filter returns what a sequential loop would, in the same order. No item is skipped,
+   and none is visited twice.
+3. A fold's grouping depends only on the input's length, so even a sum of floats has the same bits
+   at any thread count.
+4. Once a match or an error has been reported, no more work is handed out.
+5. A few very slow items don't leave the other cores idle.
+6. Overhead stays small on cheap items.

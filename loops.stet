@@ -1,0 +1,3 @@
+// Parallel loops that report just what a sequential loop would.
+
+pub module
