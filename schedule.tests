@@ -1,0 +1,37 @@
+data Broken { block: Int }
+
+type Threads = Int where 1 <= it <= 256
+
+fn batch_sizes(block_count: Size, threads: Int, may_stop: Bool) -> List<Int> {
+  var schedule = Schedule<Broken>.new(block_count, threads, may_stop), sizes = List<Int>()
+  while schedule.next_batch() is some(batch) { sizes.push(batch.size) }
+  sizes
+}
+
+test "batches shrink toward the end" { expect batch_sizes(32, 2, false) == [16, 8, 4, 2, 1, 1] }
+
+test "a loop that may stop begins with single blocks" {
+  expect batch_sizes(32, 2, true) == [1, 1, 1, 1, 1, 1, 1, 1, 2, 2, 2, 2, 4, 4, 4, 2, 1, 1]
+}
+
+test "batches cover the blocks, and leave some for each thread" (
+  block_count: u16,
+  threads: Threads,
+  may_stop: Bool,
+) {
+  sizes = batch_sizes(block_count, threads, may_stop)
+  expect sizes.sum() == block_count
+  expect sizes.size >= min(Int(block_count), threads)
+  expect sizes.all(size => size <= 128)
+}
+
+test "a failure ends the handing out, and an earlier one replaces it" {
+  var schedule = Schedule<Broken>.new(100, 4, true)
+  for _ in 0..4 { _ = schedule.next_batch() }
+  for block in [2, 1, 3] {
+    schedule.report(Stop { first: block, reason: Broken { block } })
+    expect schedule.next_batch() is none
+  }
+
+  expect schedule.fail_if_stopped() fails Broken { block: 1 }
+}
