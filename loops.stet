@@ -1,3 +1,78 @@
 // Parallel loops that report just what a sequential loop would.
+//
+// Each call cuts its slice into blocks, which idle threads claim from the front. A match or a
+// failure cancels the later blocks, while the earlier ones finish.
+//
+// Careful: blocks that were already claimed still run, so a function may be called on items after
+// the one that stops the loop. What it returns or fails with there is dropped, but a panic isn't.
 
 pub module
+
+import parallel
+import ./blocks
+import ./workers { Plan }
+
+// How many items in a row one thread runs. The default grows with the length, and is 128 for a
+// million items. Pass 1 if neighboring items may be very slow. It never changes a result.
+pub type BlockSize = blocks.BlockSize
+
+// A match ends a search just as a failure does, so whichever comes first is reported.
+type Found<U> { value: U }
+
+// Calls `check` on each item, or fails with its earliest failure.
+pub fn check_each<T: Any, E>(xs: [T], check: pure fn(T) fails E, block_size: BlockSize? = none)
+    fails E uses parallel.AgendaSlots, tasks {
+  Plan.new(xs.size, block_size).each((start, end) => for x in xs[start..end] { check(x) })
+}
+
+// Returns the index of the earliest item that passes `test`. It fails only if `test` fails on an
+// item before that.
+pub fn find_where<T: Any, E>(
+  xs: [T],
+  test: pure fn(T) -> Bool fails E,
+  block_size: BlockSize? = none,
+) -> Int? fails E uses parallel.AgendaSlots, tasks {
+  Plan.new(xs.size, block_size).each((start, end) => {
+    if xs[start..end].find_where(test) is some(offset) { fail Found { value: start + offset } }
+  }) catch Found(found) {
+    return found.value
+  }
+
+  none
+}
+
+// Returns what `f` returns for the earliest item for which that isn't none. It fails only if `f`
+// fails on an item before that.
+pub fn find_map<T: Any, U: Owned, E>(
+  xs: [T],
+  f: pure fn(T) -> U? fails E,
+  block_size: BlockSize? = none,
+) -> U? fails E uses parallel.AgendaSlots, tasks {
+  check_each(
+    xs,
+    x => if f(x) is some(value) { fail Found { value } },
+    block_size,
+  ) catch Found(found) {
+    return found.value
+  }
+
+  none
+}
+
+// Whether some item passes `test`. It stops at the earliest that does.
+pub fn any<T: Any, E>(
+  xs: [T],
+  test: pure fn(T) -> Bool fails E,
+  block_size: BlockSize? = none,
+) -> Bool fails E uses parallel.AgendaSlots, tasks {
+  find_where(xs, test, block_size) is not none
+}
+
+// Whether every item passes `test`. It stops at the earliest that doesn't.
+pub fn all<T: Any, E>(
+  xs: [T],
+  test: pure fn(T) -> Bool fails E,
+  block_size: BlockSize? = none,
+) -> Bool fails E uses parallel.AgendaSlots, tasks {
+  not any(xs, x => not test(x), block_size)
+}

@@ -1,0 +1,70 @@
+// Tests run one batch at a time. test/threads.stet makes the same calls on real threads.
+
+data BadItem { item: Int }
+
+// The items are 0 to `size`, so that each one is its own index.
+data Input { size: Length, matches: List<Length>, errors: List<Length>, block_size: SmallBlock? }
+type Length = Int where 0 <= it <= 1500
+type SmallBlock = Int where 1 <= it <= 40
+
+fn Input.items(self) -> List<Int> { List.filled_by(@size, i => i) }
+
+fn Input.is_match(self, item: Int) -> Bool {
+  if @errors.any(error => error == item) { fail BadItem { item } }
+  @matches.any(wanted => wanted == item)
+}
+
+type Ending<T> = returned(T) | failed_at(Int)
+
+fn ending<T>(f: fn() -> T fails BadItem) -> Ending<T> {
+  Ending<T>.returned(f()) catch bad { :failed_at(bad.item) }
+}
+
+test "searches end as sequential ones do" (input: Input) {
+  xs = input.items()
+  size = input.block_size
+  expect ending(() => find_where(xs, x => input.is_match(x), size))
+    == ending(() => xs.find_where(x => input.is_match(x)).map(Int))
+  expect ending(() => find_map(xs, x => if input.is_match(x) { some("#{x}") } else { none }, size))
+    == ending(() => xs.find_where(x => input.is_match(x)).map(x => "#{x}"))
+  expect ending(() => any(xs, x => input.is_match(x), size))
+    == ending(() => xs.any(x => input.is_match(x)))
+  expect ending(() => all(xs, x => not input.is_match(x), size))
+    == ending(() => xs.all(x => not input.is_match(x)))
+}
+
+test "check_each fails as a sequential loop does" (input: Input) {
+  xs = input.items()
+  expect ending(() => check_each(xs, x => _ = input.is_match(x), input.block_size))
+    == ending(() => for x in xs { _ = input.is_match(x) })
+}
+
+test "the earlier of a match and an error wins, wherever they are" {
+  xs = List.filled_by(150, i => i)
+  for at in 0..xs.size {
+    for later in [at + 1, at + 2, at + 9] {
+      match_first = Input { size: 150, matches: [at, later], errors: [later], block_size: none }
+      expect find_where(xs, x => match_first.is_match(x)) == at
+
+      error_first = Input { size: 150, matches: [later], errors: [later, at], block_size: none }
+      expect find_where(xs, x => error_first.is_match(x)) fails BadItem { item: at }
+    }
+  }
+}
+
+test "an empty slice has no match" {
+  nobody = List<Text>()
+  expect find_where(nobody, _ => true) is none
+  expect not any(nobody, _ => true) and all(nobody, _ => false)
+}
+
+test "a search doesn't go far past its match" {
+  xs = List.filled_by(20_000, i => i)
+  at = each(0, 700, 9000)
+  found = find_where(xs, x => {
+    expect x < at + at / 8 + 32
+    x == at
+  })
+
+  expect found == at
+}
