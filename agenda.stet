@@ -1,0 +1,71 @@
+// The state that threads share in a loop that has a result. Batches finish in any order, and their
+// parts are added to the total in the order of the input.
+//
+// Adding is a job like any other, which borrows the total by taking it away. So it overlaps with
+// the batches, and no thread waits for it in order to claim one.
+
+import ./schedule { Batch, Schedule, Stop }
+
+// Handing out a job costs about a microsecond, so a job that adds waits for this many parts.
+const parts_per_job = 4
+
+// What a batch made.
+pub data Part<P> { batch: Batch, value: P }
+
+pub type Job<P, A> = run(Batch) | add(A, List<Part<P>>)
+pub type Report<P, A, E> = ran(Part<P>) | stopped(Stop<E>) | added(A)
+
+pub type Agenda<P: Owned, A: Owned, E> {
+  schedule: Schedule<E>,
+  // This is none while a job has it.
+  total: A?,
+  // The parts that come next in the total, in order.
+  ready: List<Part<P>> = [],
+  // The first block that has neither been added nor made ready.
+  next_block: Size = 0,
+  // The parts that wait for an earlier batch, by their first block.
+  early: Map<Int, Part<P>> = Map(),
+}
+
+pub fn Agenda.new(take schedule: Schedule<E>, take total: A) -> Agenda<P, A, E> {
+  Agenda { schedule, total }
+}
+
+pub fn Agenda.next_job(edit self) -> Job<P, A>? {
+  claim if old @schedule.stop is not none { result is none }
+
+  if @schedule.stop is not none { return none }
+  if @ready.size >= parts_per_job and @total.take() is some(total) {
+    return :add(total, @ready.take())
+  }
+
+  :run(try @schedule.next_batch())
+}
+
+pub fn Agenda.finish_job(edit self, take report: Report<P, A, E>) {
+  match take report {
+    :ran(part) => @put_in_order(part)
+    :stopped(stop) => @schedule.report(stop)
+    :added(total) => @total = total
+  }
+}
+
+fn Agenda.put_in_order(edit self, take part: Part<P>) {
+  @early[part.batch.first] = part
+  while @early.swap_remove(@next_block) is some(next) {
+    decreases @early.size
+
+    @next_block += next.batch.size
+    @ready.push(next)
+  }
+}
+
+// Returns the total and the parts that it still lacks, or fails with the earliest failure. Call it
+// once there are no more jobs, and all have finished.
+pub fn Agenda.close(take self) -> (A, List<Part<P>>) fails E {
+  Agenda { schedule, total, ready, next_block, .. } = take self
+  is_complete = next_block == schedule.block_count
+  schedule.fail_if_stopped()
+  if not is_complete { panic("a batch never finished") }
+  (total else panic("a job kept the total"), ready)
+}

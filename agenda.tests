@@ -1,0 +1,71 @@
+// These play the threads, so that jobs can finish in orders that real ones would seldom reach.
+
+import random
+
+data Broken { block: Int }
+
+type Threads = Int where 1 <= it <= 12
+type Block = Int where 0 <= it <= 600
+
+// Each batch makes the list of its blocks' numbers, and the total joins those lists.
+type Numbers = List<Int>
+type TestJob = Job<Numbers, Numbers>
+
+fn work(take job: TestJob, broken: [Block]) -> Report<Numbers, Numbers, Broken> {
+  match take job {
+    :run(batch) => {
+      numbers = List.filled_by(batch.size, k => batch.first + k)
+      if numbers.first_where(block => broken.any(bad => bad == block)) is some(block) {
+        return :stopped(Stop { first: batch.first, reason: Broken { block } })
+      }
+
+      :ran(Part { batch, value: numbers })
+    }
+    :add(total, parts) => :added(total + parts.flat_map(part => part.value))
+  }
+}
+
+// `pick` is given the number of jobs that are under way, oldest first, and says which ends next.
+fn play(block_count: Size, threads: Threads, broken: [Block], pick: fn(Int) -> Int) -> Numbers {
+  schedule = Schedule<Broken>.new(block_count, threads, not broken.is_empty())
+  var agenda = Agenda<Numbers, Numbers, Broken>.new(schedule, [])
+  var under_way = List<TestJob>(), has_stopped = false
+  loop {
+    while under_way.size < threads and agenda.next_job() is some(job) {
+      expect not has_stopped
+      under_way.push(job)
+    }
+
+    if under_way.is_empty() { break }
+
+    // No thread is idle while there are blocks to run.
+    expect under_way.size == threads or has_stopped or agenda.schedule.claimed == block_count
+    report = work(under_way.remove(pick(under_way.size)), broken)
+    if report is :stopped(_) { has_stopped = true }
+    agenda.finish_job(report)
+  }
+
+  (total, rest) = agenda.close()
+  total + rest.flat_map(part => part.value)
+}
+
+test "any order of finishing gives a sequential loop's result" (
+  block_count: Block,
+  threads: Threads,
+  broken: List<Block>,
+  seed: u64,
+) {
+  var rng = random.new(seed)
+  expect play(block_count, threads, [], n => rng.below(n)) == List.filled_by(block_count, i => i)
+  if broken.min() is some(block) and block < block_count {
+    expect play(block_count, threads, broken, n => rng.below(n)) fails Broken { block: Int(block) }
+  }
+}
+
+test "the other threads do all the rest while the first batch is stuck" {
+  expect play(600, 2, [], n => n - 1) == List.filled_by(600, i => i)
+}
+
+test "a stuck batch's failure beats a later one that was reported first" {
+  expect play(600, 2, [0, 500], n => n - 1) fails Broken { block: 0 }
+}
