@@ -9,6 +9,7 @@
 pub module
 
 import parallel
+import parallel
 import ./blocks
 import ./workers { Plan }
 
@@ -18,6 +19,56 @@ pub type BlockSize = blocks.BlockSize
 
 // A match ends a search just as a failure does, so whichever comes first is reported.
 type Found<U> { value: U }
+
+// Returns `f(x)` for each item, in order, or fails with `f`'s earliest failure.
+pub fn map<T: Any, U: Owned, E>(
+  xs: [T],
+  f: pure fn(T) -> U fails E,
+  block_size: BlockSize? = none,
+) -> List<U> fails E uses parallel.AgendaSlots, tasks {
+  var results = List<U>()
+  results.reserve_exact(xs.size)
+  Plan.new(xs.size, block_size).concat(results, (start, end) => xs[start..end].map(f))
+}
+
+// Returns the results of `f` that aren't none, in order, or fails with its earliest failure.
+pub fn filter_map<T: Any, U: Owned, E>(
+  xs: [T],
+  f: pure fn(T) -> U? fails E,
+  block_size: BlockSize? = none,
+) -> List<U> fails E uses parallel.AgendaSlots, tasks {
+  Plan.new(xs.size, block_size).concat([], (start, end) => xs[start..end].filter_map(f))
+}
+
+// Returns copies of the items that pass `keep`, in order, or fails with its earliest failure.
+pub fn filter<T: Copy, E>(
+  xs: [T],
+  keep: pure fn(T) -> Bool fails E,
+  block_size: BlockSize? = none,
+) -> List<T> fails E uses parallel.AgendaSlots, tasks {
+  // Going by indexes lets the items be borrows, such as Strs, which a job can't return.
+  parallel.map(find_all(xs, keep, block_size), index => copy xs[index])
+}
+
+// Returns the indexes of all the items that pass `test`, in order, or fails with its earliest
+// failure.
+pub fn find_all<T: Any, E>(
+  xs: [T],
+  test: pure fn(T) -> Bool fails E,
+  block_size: BlockSize? = none,
+) -> List<Int> fails E uses parallel.AgendaSlots, tasks {
+  Plan.new(xs.size, block_size).concat([], (start, end) => {
+    // Every index is stored, and only a match's is kept, so there's no branch to mispredict.
+    var indexes = List.filled(end - start, 0), count = 0
+    for offset, x in xs[start..end] {
+      indexes[count] = start + offset
+      count += Int(test(x))
+    }
+
+    indexes.truncate(count)
+    indexes
+  })
+}
 
 // Calls `check` on each item, or fails with its earliest failure.
 pub fn check_each<T: Any, E>(xs: [T], check: pure fn(T) fails E, block_size: BlockSize? = none)

@@ -68,3 +68,44 @@ test "a search doesn't go far past its match" {
 
   expect found == at
 }
+
+test "maps and filters end as sequential ones do" (input: Input) {
+  xs = input.items()
+  size = input.block_size
+  expect ending(() => map(xs, x => "{x} {input.is_match(x)}", size))
+    == ending(() => xs.map(x => "{x} {input.is_match(x)}"))
+  expect ending(() => filter(xs, x => not input.is_match(x), size))
+    == ending(() => xs.filter(x => not input.is_match(x)))
+  expect ending(() => find_all(xs, x => input.is_match(x), size))
+    == ending(() => xs.filter(x => input.is_match(x)))
+  expect ending(() => filter_map(xs, x => if input.is_match(x) { none } else { some(-x) }, size))
+    == ending(() => xs.filter_map(x => if input.is_match(x) { none } else { some(-x) }))
+}
+
+test "maps and filters that can't fail keep the order at every small length" {
+  for size in 0..200 {
+    xs = List.filled_by(size, i => i)
+    expect map(xs, x => 2 * x) == List.filled_by(size, i => 2 * i)
+    expect filter(xs, x => x % 3 == 0) == List.filled_by(size.ceil_div(3), i => 3 * i)
+  }
+}
+
+test "a filter can keep borrowed items" {
+  expect filter("ant\n\nbee\n".lines(), line => not line.is_empty()) == ["ant", "bee"]
+}
+
+unique type Ticket { number: Int }
+
+test "a map's results needn't be copyable" {
+  expect map([4, 5, 6], number => Ticket { number }).map(ticket => ticket.number) == [4, 5, 6]
+}
+
+test "a map doesn't go far past its failure" {
+  xs = List.filled_by(20_000, i => i)
+  at = each(0, 700, 9000)
+  expect map(xs, x => {
+    expect x < at + at / 8 + 32
+    if x == at { fail BadItem { item: x } }
+    x
+  }) fails BadItem { item: at }
+}

@@ -2,6 +2,7 @@
 
 import cores
 import parallel
+import ./agenda { Agenda, Part, Report }
 import ./blocks { BlockSize, Blocks }
 import ./schedule { Batch, Schedule, Stop }
 
@@ -18,17 +19,75 @@ pub fn Plan.new(item_count: Size, block_size: BlockSize? = none) -> Plan {
 pub fn Plan.each<E>(self, visit: pure fn(Size, Size) fails E) fails E {
   // With no more batches under way than threads, one is only claimed when a thread is idle.
   finished = parallel.work_through(
-    Schedule<E>.new(@blocks.count(), @threads, not (E is nothing)),
+    Schedule<E>.new(@blocks.count(), @threads, may_stop: not (E is nothing)),
     at_once: @threads,
-    next: (edit agenda) => agenda.next_batch(),
+    next: (edit state) => state.next_batch(),
     run: (take batch) => {
       _ = @run_batch(batch, visit) catch reason { return some(Stop { first: batch.first, reason }) }
       none
     },
-    finish: (edit agenda, take report) => if take report is some(stop) { agenda.report(stop) },
+    finish: (edit state, take report) => if take report is some(stop) { state.report(stop) },
   )
 
   finished.fail_if_stopped()
+}
+
+// Like `each`, but builds a total from the blocks' results. `pack` makes one part of a batch's
+// results, and `add` is given the parts one at a time, in the order of the input.
+pub fn Plan.gather<B: Owned, P: Owned, A: Owned, E>(
+  self,
+  take empty: A,
+  visit: pure fn(Size, Size) -> B fails E,
+  pack: pure fn(take List<B>) -> P,
+  add: pure fn(edit A, take Part<P>),
+) -> A fails E {
+  finished = parallel.work_through(
+    Agenda<P, A, E>.new(
+      Schedule<E>.new(@blocks.count(), @threads, may_stop: not (E is nothing)),
+      empty,
+    ),
+    at_once: @threads,
+    next: (edit state) => state.next_job(),
+    run: (take job) => match take job {
+      :run(batch) => {
+        results = @run_batch(batch, visit) catch reason {
+          return Report<P, A, E>.stopped(Stop { first: batch.first, reason })
+        }
+
+        :ran(Part { batch, value: pack(results) })
+      }
+      :add(total, parts) => :added(add_parts(total, parts, add))
+    },
+    finish: (edit state, take report) => state.finish_job(report),
+  )
+
+  (total, rest) = finished.close()
+  add_parts(total, rest, add)
+}
+
+fn add_parts<P, A>(
+  take total: A,
+  take parts: List<Part<P>>,
+  add: pure fn(edit A, take Part<P>),
+) -> A {
+  for part in take parts { add(edit total, part) }
+  total
+}
+
+// Appends the list that `visit` makes for each block to `start`, in order.
+pub fn Plan.concat<U: Owned, E>(
+  self,
+  take start: List<U>,
+  visit: pure fn(Size, Size) -> List<U> fails E,
+) -> List<U> fails E {
+  @gather(
+    start,
+    visit,
+    (take lists) => lists,
+    (edit total, take part) => {
+      for list in take part.value { total.append(list) }
+    },
+  )
 }
 
 // Returns the results of a batch's blocks, in order, or fails as the earliest of them does.
