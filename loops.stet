@@ -70,6 +70,28 @@ pub fn find_all<T: Any, E>(
   })
 }
 
+// Folds the items into one value. Each block starts from a copy of `identity` and calls `add` on
+// its items in order, and `join(edit left, take right)` merges neighbors in a binary tree. It fails
+// with `add`'s earliest failure.
+//
+// The grouping depends only on `xs.size`, so the result is the same on any number of threads, even
+// for floats. It's also a sequential loop's result if the grouping doesn't matter and joining
+// `identity` changes nothing. `join` needn't be commutative.
+pub fn fold<T: Any, A: Owned + Copy, E>(
+  xs: [T],
+  identity: A,
+  add: pure fn(edit A, T) fails E,
+  join: pure fn(edit A, take A),
+) -> A fails E uses parallel.AgendaSlots, tasks {
+  root = Plan.new(xs.size).reduce((start, end) => {
+    var total = copy identity
+    for x in xs[start..end] { add(edit total, x) }
+    total
+  }, join)
+
+  root else copy identity
+}
+
 // Calls `check` on each item, or fails with its earliest failure.
 pub fn check_each<T: Any, E>(xs: [T], check: pure fn(T) fails E, block_size: BlockSize? = none)
     fails E uses parallel.AgendaSlots, tasks {

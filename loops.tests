@@ -109,3 +109,33 @@ test "a map doesn't go far past its failure" {
     x
   }) fails BadItem { item: at }
 }
+
+test "a fold that keeps order ends as a sequential loop does" (input: Input) {
+  xs = input.items()
+  folded = ending(
+    () => fold(
+      xs,
+      List<Int>(),
+      (edit kept, x) => if not input.is_match(x) { kept.push(x) },
+      (edit kept, take later) => kept.append(later),
+    )
+  )
+
+  expect folded == ending(() => xs.filter(x => not input.is_match(x)))
+}
+
+fn grouping(letters: Str) -> Text {
+  fold(
+    letters.char_list(),
+    "",
+    (edit text, letter) => text.push_char(letter),
+    (edit left, take right) => left = "({left} {right})",
+  )
+}
+
+test grouping {
+  ""        => ""
+  "a"       => "a"
+  "abcde"   => "(((a b) (c d)) e)"
+  "abcdefg" => "(((a b) (c d)) ((e f) g))"
+}

@@ -5,6 +5,7 @@ import parallel
 import ./agenda { Agenda, Part, Report }
 import ./blocks { BlockSize, Blocks }
 import ./schedule { Batch, Schedule, Stop }
+import ./tree { Tree, join_blocks }
 
 // One loop's blocks, and how many threads share them.
 pub data Plan { blocks: Blocks, threads: Int where 1 <= it <= 256 }
@@ -88,6 +89,22 @@ pub fn Plan.concat<U: Owned, E>(
       for list in take part.value { total.append(list) }
     },
   )
+}
+
+// Joins the values that `visit` makes in the blocks' tree. It returns none if there are no blocks.
+pub fn Plan.reduce<A: Owned, E>(
+  self,
+  visit: pure fn(Size, Size) -> A fails E,
+  join: pure fn(edit A, take A),
+) -> A? fails E {
+  subtrees = @gather(
+    Tree<A>.new(),
+    visit,
+    (take values) => join_blocks(values, join),
+    (edit total, take part) => total.push(part.batch.size, take part.value, join),
+  )
+
+  subtrees.into_root(join)
 }
 
 // Returns the results of a batch's blocks, in order, or fails as the earliest of them does.
