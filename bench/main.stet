@@ -1,0 +1,149 @@
+// Times each call beside a sequential loop and std's parallel one, on cheap and on uneven work.
+
+import loops
+import parallel
+
+// Takes about 1.3 ns a step.
+fn churn(seed: Int, steps: Int) -> Int {
+  var state = u64(seed) | 1
+  for _ in 0..steps { state = (state *% 6364136223846793005) ^ (state >> 13) }
+  Int(state >> 40)
+}
+
+// The median time of a call, in microseconds. Each call gets its own number, and the answers are
+// used, so that the compiler can't skip any.
+fn median_micros(calls_per_round: Int, f: fn(Int) -> Int) -> F64 {
+  var answers = 0
+  rounds = List.filled_by(9, round => {
+    start = Clock.monotonic()
+    for call in 0..calls_per_round { answers ^= f(round + call) }
+    (Clock.monotonic() - start).micros()
+  })
+
+  if answers == Int.min_value() { Log.line("what a coincidence") }
+  F64(rounds.sorted()[rounds.size / 2]) / F64(calls_per_round)
+}
+
+fn print_row(name: Str, cells: [Text]) {
+  Console.print(name.pad_end(44) + cells.map(cell => cell.pad_start(12)).join(""))
+}
+
+fn compare(
+  name: Str,
+  calls: Int,
+  plain: fn(Int) -> Int,
+  std: fn(Int) -> Int,
+  ours: fn(Int) -> Int,
+) {
+  times = [median_micros(calls, plain), median_micros(calls, std), median_micros(calls, ours)]
+  print_row(name, times.map(time => time.to_fixed(1)))
+}
+
+fn time_cheap_items(size: Int) {
+  xs = List.filled_by(size, i => churn(2 * i, 3))
+  calls = max(1, 2_000_000 / (size + 5000))
+  count = size.with_commas()
+  compare(
+    "map, {count} cheap",
+    calls,
+    n => xs.map(x => x ^ n)[n % size],
+    n => parallel.map(xs, x => x ^ n)[n % size],
+    n => loops.map(xs, x => x ^ n)[n % size],
+  )
+  compare(
+    "map, {count} of 25 ns",
+    calls,
+    n => xs.map(x => churn(x ^ n, 20))[n % size],
+    n => parallel.map(xs, x => churn(x ^ n, 20))[n % size],
+    n => loops.map(xs, x => churn(x ^ n, 20))[n % size],
+  )
+  compare(
+    "filter half, {count} cheap",
+    calls,
+    n => xs.filter(x => (x ^ n) % 2 == 0).size,
+    n => parallel.filter(xs, x => (x ^ n) % 2 == 0).size,
+    n => loops.filter(xs, x => (x ^ n) % 2 == 0).size,
+  )
+  compare(
+    "sum of floats, {count} cheap",
+    calls,
+    n => xs.sum(x => F64(x ^ n)).to_int_clamped(0, 1 << 60),
+    n => parallel
+      .reduce(xs, 0.0, (sum, x) => sum + F64(x ^ n), (a, b) => a + b)
+      .to_int_clamped(0, 1 << 60),
+    n => loops
+      .fold(xs, 0.0, (edit sum, x) => sum += F64(x ^ n), (edit sum, take later) => sum += later)
+      .to_int_clamped(0, 1 << 60),
+  )
+  compare(
+    "search in vain, {count} cheap",
+    calls,
+    n => xs.find_where(x => x == -1 - n) else 0,
+    n => parallel.find_where(xs, x => x == -1 - n) else 0,
+    n => loops.find_where(xs, x => x == -1 - n) else 0,
+  )
+}
+
+// Eight items take about 3 ms each, and the rest take almost nothing.
+fn time_slow_items(
+  name: Str,
+  size: Int,
+  first: Int,
+  gap: Int,
+  block_size: loops.BlockSize? = none,
+) {
+  steps = List.filled_by(size, i => {
+    if first <= i < first + 8 * gap and (i - first) % gap == 0 { 2_400_000 + i } else { 0 }
+  })
+
+  compare(
+    "map, 8 slow {name}",
+    1,
+    n => steps.map(x => churn(n, x))[first],
+    n => parallel.map(steps, x => churn(n, x))[first],
+    n => loops.map(steps, x => churn(n, x), block_size)[first],
+  )
+  compare(
+    "search, 8 slow {name}",
+    1,
+    n => steps.find_where(x => churn(n, x) == 1) else 0,
+    n => parallel.find_where(steps, x => churn(n, x) == 1) else 0,
+    n => loops.find_where(steps, x => churn(n, x) == 1, block_size) else 0,
+  )
+}
+
+data BadItem {}
+
+fn time_early_stops() {
+  xs = List.filled_by(1_000_000, i => i)
+  compare(
+    "search that matches 1% in",
+    1,
+    n => xs.find_where(x => churn(x + n, 200) == 1 or x == 10_000) else 0,
+    n => parallel.find_where(xs, x => churn(x + n, 200) == 1 or x == 10_000) else 0,
+    n => loops.find_where(xs, x => churn(x + n, 200) == 1 or x == 10_000) else 0,
+  )
+  compare(
+    "map that fails 1% in",
+    1,
+    n => xs.map(x => churn_or_fail(x, n))[n] catch _ { 0 },
+    n => parallel.map(xs, x => churn_or_fail(x, n))[n] catch _ { 0 },
+    n => loops.map(xs, x => churn_or_fail(x, n))[n] catch _ { 0 },
+  )
+}
+
+fn churn_or_fail(item: Int, seed: Int) -> Int {
+  if item == 10_000 { fail BadItem {} }
+  churn(item + seed, 200)
+}
+
+fn main() {
+  print_row("microseconds a call", ["sequential", "std", "loops"])
+  for size in [1000, 30_000, 1_000_000, 50_000_000] { time_cheap_items(size) }
+  time_slow_items("in a row, of 50", 50, 20, 1)
+  time_slow_items("in a row, of 100,000", 100_000, 40_000, 1)
+  time_slow_items("in a row, block_size 1", 100_000, 40_000, 1, block_size: 1)
+  time_slow_items("200 apart, of 1,000,000", 1_000_000, 400_000, 200)
+  time_slow_items("all over 1,000,000", 1_000_000, 1000, 125_000)
+  time_early_stops()
+}
