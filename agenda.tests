@@ -5,7 +5,7 @@ import random
 data Broken { block: Int }
 
 type Threads = Int where 1 <= it <= 12
-type Block = Int where 0 <= it <= 600
+type Block = Int where 0 <= it <= 1200
 
 // Each batch makes the list of its blocks' numbers, and the total joins those lists.
 type Numbers = List<Int>
@@ -27,7 +27,11 @@ fn work(take job: TestJob, broken: [Block]) -> Report<Numbers, Numbers, Broken> 
 
 // `pick` is given the number of jobs that are under way, oldest first, and says which ends next.
 fn play(block_count: Size, threads: Threads, broken: [Block], pick: fn(Int) -> Int) -> Numbers {
-  schedule = Schedule<Broken>.new(block_count, threads, not broken.is_empty())
+  schedule = Schedule<Broken>.new(
+    block_count,
+    threads,
+    if broken.is_empty() { :to_the_end } else { :may_stop },
+  )
   var agenda = Agenda<Numbers, Numbers, Broken>.new(schedule, [])
   var under_way = List<TestJob>(), has_stopped = false
   loop {
@@ -56,9 +60,12 @@ test "any order of finishing gives a sequential loop's result" (
   seed: u64,
 ) {
   var rng = random.new(seed)
-  expect play(block_count, threads, [], n => rng.below(n)) == List.filled_by(block_count, i => i)
+  every_block = List.filled_by(block_count, i => i)
+  expect play(block_count, threads, [], n => rng.below(n)) == every_block
   if broken.min() is some(block) and block < block_count {
     expect play(block_count, threads, broken, n => rng.below(n)) fails Broken { block: Int(block) }
+  } else {
+    expect play(block_count, threads, broken, n => rng.below(n)) == every_block
   }
 }
 

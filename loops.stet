@@ -13,8 +13,9 @@ import parallel
 import ./blocks
 import ./workers { Plan }
 
-// How many items in a row one thread runs. The default grows with the length, and is 128 for a
-// million items. Pass 1 if neighboring items may be very slow. It never changes a result.
+// By default, the blocks grow with the slice, and are claimed in batches. If a call is given a
+// `block_size`, its threads claim just that many items at a time, for up to a microsecond a claim.
+// Pass 1 if very slow items may be next to each other. It never changes a result.
 pub type BlockSize = blocks.BlockSize
 
 // A match ends a search just as a failure does, so whichever comes first is reported.

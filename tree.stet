@@ -14,7 +14,7 @@ pub fn Tree.new() -> Tree<A> { Tree {} }
 
 // Adds the value of the next `size` blocks, which have to be a subtree, as a batch is.
 pub fn Tree.push(edit self, size: Size, take value: A, join: pure fn(edit A, take A)) {
-  require size.is_power_of_two(), if @subtrees.last() is some(last) { size <= last.size }
+  require if @subtrees.last() is some(last) { size.is_power_of_two() and size <= last.size }
 
   var right = Subtree { size, value }
   while @subtrees.last()?.size == right.size {

@@ -4,23 +4,31 @@ import cores
 import parallel
 import ./agenda { Agenda, Part, Report }
 import ./blocks { BlockSize, Blocks }
-import ./schedule { Batch, Schedule, Stop }
+import ./schedule { Batch, Pace, Schedule, Stop }
 import ./tree { Tree, join_blocks }
 
 // One loop's blocks, and how many threads share them.
-pub data Plan { blocks: Blocks, threads: Int where 1 <= it <= 256 }
+pub data Plan { blocks: Blocks, threads: Int where 1 <= it <= 256, one_by_one: Bool = false }
 
 type Outcome<B, E> = pending | done(B) | failed(E)
 
 pub fn Plan.new(item_count: Size, block_size: BlockSize? = none) -> Plan {
-  Plan { blocks: Blocks.new(item_count, block_size), threads: cores.count() }
+  Plan {
+    blocks: Blocks.new(item_count, block_size),
+    threads: cores.count(),
+    one_by_one: block_size is not none,
+  }
+}
+
+fn Plan.pace(self, can_fail: Bool) -> Pace {
+  if @one_by_one { :one_by_one } else if can_fail { :may_stop } else { :to_the_end }
 }
 
 // Calls `visit` with each block's bounds, or fails as the earliest block that fails does.
 pub fn Plan.each<E>(self, visit: pure fn(Size, Size) fails E) fails E {
   // With no more batches under way than threads, one is only claimed when a thread is idle.
   finished = parallel.work_through(
-    Schedule<E>.new(@blocks.count(), @threads, may_stop: not (E is nothing)),
+    Schedule<E>.new(@blocks.count(), @threads, @pace(can_fail: not (E is nothing))),
     at_once: @threads,
     next: (edit state) => state.next_batch(),
     run: (take batch) => {
@@ -44,7 +52,7 @@ pub fn Plan.gather<B: Owned, P: Owned, A: Owned, E>(
 ) -> A fails E {
   finished = parallel.work_through(
     Agenda<P, A, E>.new(
-      Schedule<E>.new(@blocks.count(), @threads, may_stop: not (E is nothing)),
+      Schedule<E>.new(@blocks.count(), @threads, @pace(can_fail: not (E is nothing))),
       empty,
     ),
     at_once: @threads,
@@ -117,8 +125,9 @@ fn Plan.run_batch<B: Owned, E>(
     return List.filled_by(batch.size, k => @run_block(batch.first + k, visit))
   }
 
-  // A thread that finds nothing left to claim joins this loop, and takes a block at a time. So a
-  // slow item holds up only its own block, and not the rest of its batch.
+  // A thread that finds nothing left to claim joins this loop. So a slow item doesn't hold up its
+  // whole batch, but only the blocks that the runtime gave out with it, which are about ten
+  // microseconds' worth at the speed of those before.
   var outcomes = List<Outcome<B, E>>.filled_by(batch.size, _ => :pending)
   outcomes.threaded_each((k, edit outcome) => {
     outcome = Outcome<B, E>.done(@run_block(batch.first + k, visit)) catch reason {

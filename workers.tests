@@ -9,7 +9,7 @@ test "one thread runs nothing past a failure" (bad: u8) {
 }
 
 type Threads = Int where 1 <= it <= 256
-type BlockCount = Int where 1 <= it <= 700
+type BlockCount = Int where 1 <= it <= 1100
 
 // The tree as it's documented, from the top down.
 fn plain_grouping(first: Int, count: Int) -> Text {

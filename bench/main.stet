@@ -141,8 +141,8 @@ fn main() {
   print_row("microseconds a call", ["sequential", "std", "loops"])
   for size in [1000, 30_000, 1_000_000, 50_000_000] { time_cheap_items(size) }
   time_slow_items("in a row, of 50", 50, 20, 1)
-  time_slow_items("in a row, of 100,000", 100_000, 40_000, 1)
-  time_slow_items("in a row, block_size 1", 100_000, 40_000, 1, block_size: 1)
+  time_slow_items("in a row, of 10,000", 10_000, 4000, 1)
+  time_slow_items("in a row, block_size 1", 10_000, 4000, 1, block_size: 1)
   time_slow_items("200 apart, of 1,000,000", 1_000_000, 400_000, 200)
   time_slow_items("all over 1,000,000", 1_000_000, 1000, 125_000)
   time_early_stops()
