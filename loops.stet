@@ -27,9 +27,11 @@ pub fn map<T: Any, U: Owned, E>(
   f: pure fn(T) -> U fails E,
   block_size: BlockSize? = none,
 ) -> List<U> fails E uses parallel.AgendaSlots, tasks {
+  plan = Plan.new(xs.size, block_size)
+  if plan.threads == 1 { return xs.map(f) }  // This saves copying the results.
   var results = List<U>()
   results.reserve_exact(xs.size)
-  Plan.new(xs.size, block_size).concat(results, (start, end) => xs[start..end].map(f))
+  plan.concat(results, (start, end) => xs[start..end].map(f))
 }
 
 // Returns the results of `f` that aren't none, in order, or fails with its earliest failure.

@@ -89,14 +89,16 @@ pub fn Plan.concat<U: Owned, E>(
   take start: List<U>,
   visit: pure fn(Size, Size) -> List<U> fails E,
 ) -> List<U> fails E {
-  @gather(
-    start,
-    visit,
-    (take lists) => lists,
-    (edit total, take part) => {
-      for list in take part.value { total.append(list) }
-    },
-  )
+  @gather(start, visit, flatten, (edit total, take part) => total.append(take part.value))
+}
+
+// Joining a batch's lists on its own thread leaves one long copy, and one list to free, for the
+// job that adds. That job is the bottleneck when items are cheap.
+fn flatten<U>(take lists: List<List<U>>) -> List<U> {
+  var joined = List<U>()
+  joined.reserve_exact(lists.sum(list => list.size))
+  for list in take lists { joined.append(list) }
+  joined
 }
 
 // Joins the values that `visit` makes in the blocks' tree. It returns none if there are no blocks.
