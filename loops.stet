@@ -11,6 +11,7 @@ pub module
 import parallel
 import parallel
 import ./blocks
+import ./marks { Marks, map_marked, mark }
 import ./workers { Plan }
 
 // By default, the blocks grow with the slice, and are claimed in batches. If a call is given a
@@ -44,13 +45,13 @@ pub fn filter_map<T: Any, U: Owned, E>(
 }
 
 // Returns copies of the items that pass `keep`, in order, or fails with its earliest failure.
+// The caller's thread makes the copies. If they cost more than the tests, use `filter_map`.
 pub fn filter<T: Copy, E>(
   xs: [T],
   keep: pure fn(T) -> Bool fails E,
   block_size: BlockSize? = none,
 ) -> List<T> fails E uses parallel.AgendaSlots, tasks {
-  // Going by indexes lets the items be borrows, such as Strs, which a job can't return.
-  parallel.map(find_all(xs, keep, block_size), index => copy xs[index])
+  map_marked(mark_matches(xs, keep, block_size), index => copy xs[index])
 }
 
 // Returns the indexes of all the items that pass `test`, in order, or fails with its earliest
@@ -60,17 +61,15 @@ pub fn find_all<T: Any, E>(
   test: pure fn(T) -> Bool fails E,
   block_size: BlockSize? = none,
 ) -> List<Int> fails E uses parallel.AgendaSlots, tasks {
-  Plan.new(xs.size, block_size).concat([], (start, end) => {
-    // Every index is stored, and only a match's is kept, so there's no branch to mispredict.
-    var indexes = List.filled(end - start, 0), count = 0
-    for offset, x in xs[start..end] {
-      indexes[count] = start + offset
-      count += Int(test(x))
-    }
+  map_marked(mark_matches(xs, test, block_size), index => index)
+}
 
-    indexes.truncate(count)
-    indexes
-  })
+fn mark_matches<T: Any, E>(
+  xs: [T],
+  test: pure fn(T) -> Bool fails E,
+  block_size: BlockSize?,
+) -> List<Marks> fails E {
+  Plan.new(xs.size, block_size).concat([], (start, end) => mark(xs, start, end, test))
 }
 
 // Folds the items into one value. Each block starts from a copy of `identity` and calls `add` on
