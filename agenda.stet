@@ -9,6 +9,10 @@ import ./schedule { Batch, Schedule, Stop }
 // Handing out a job costs about a microsecond, so a job that adds waits for this many parts.
 const parts_per_job = 4
 
+// If this many parts are waiting for a job that's still adding, then adding is the bottleneck. More
+// batches would end the loop no sooner, and their parts would only fill memory.
+const max_ready_parts = 16
+
 // What a batch made.
 pub data Part<P> { batch: Batch, value: P }
 
@@ -34,11 +38,18 @@ pub fn Agenda.new(take schedule: Schedule<E>, take total: A) -> Agenda<P, A, E> 
 pub fn Agenda.next_job(edit self) -> Job<P, A>? {
   claim if old @schedule.stop is not none { result is none }
 
+  // Only a stop, the end of the blocks or a job that's adding leaves a thread idle. A slow batch
+  // never does.
+  claim if result is none {
+    @schedule.stop is not none or @schedule.claimed == @schedule.block_count or old @total is none
+  }
+
   if @schedule.stop is not none { return none }
   if @ready.size >= parts_per_job and @total.take() is some(total) {
     return :add(total, @ready.take())
   }
 
+  if @ready.size >= max_ready_parts { return none }
   :run(try @schedule.next_batch())
 }
 

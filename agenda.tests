@@ -42,8 +42,10 @@ fn play(block_count: Size, threads: Threads, broken: [Block], pick: fn(Int) -> I
 
     if under_way.is_empty() { break }
 
-    // No thread is idle while there are blocks to run.
-    expect under_way.size == threads or has_stopped or agenda.schedule.claimed == block_count
+    // No thread is idle while there are blocks to run, unless adding has fallen behind.
+    is_behind = under_way.any(job => job is :add(_, _)) and agenda.ready.size >= 16
+    is_over = has_stopped or agenda.schedule.claimed == block_count
+    expect under_way.size == threads or is_over or is_behind
     report = work(under_way.remove(pick(under_way.size)), broken)
     if report is :stopped(_) { has_stopped = true }
     agenda.finish_job(report)
@@ -75,4 +77,17 @@ test "the other threads do all the rest while the first batch is stuck" {
 
 test "a stuck batch's failure beats a later one that was reported first" {
   expect play(600, 2, [0, 500], n => n - 1) fails Broken { block: 0 }
+}
+
+test "parts don't pile up behind a slow job that adds" {
+  var agenda = Agenda<Numbers, Numbers, Broken>.new(Schedule.new(1000, 2, :one_by_one), [])
+  var adding = List<TestJob>()
+  while agenda.next_job() is some(job) {
+    if job is :add(_, _) { adding.push(job) } else { agenda.finish_job(work(job, [])) }
+  }
+
+  expect adding.size == 1 and agenda.schedule.claimed == 4 + 16
+  agenda.finish_job(work(adding.remove(0), []))
+  expect agenda.next_job() is some(:add(_, _))
+  expect agenda.next_job() is some(:run(_))
 }
