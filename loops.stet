@@ -45,8 +45,19 @@ pub fn filter_map<T: Any, U: Owned, E>(
 }
 
 // Returns copies of the items that pass `keep`, in order, or fails with its earliest failure.
-// The caller's thread makes the copies. If they cost more than the tests, use `filter_map`.
-pub fn filter<T: Copy, E>(
+pub fn filter<T: Owned + Copy, E>(
+  xs: [T],
+  keep: pure fn(T) -> Bool fails E,
+  block_size: BlockSize? = none,
+) -> List<T> fails E uses parallel.AgendaSlots, tasks {
+  Plan.new(xs.size, block_size).concat([], (start, end) => {
+    map_marked(mark(xs, start, end, keep), index => copy xs[index])
+  })
+}
+
+// Like `filter`, for items that borrow, such as Strs. Threads can't hand those over, so they only
+// run the tests, and the caller's thread makes the copies.
+pub fn filter_borrowed<T: Copy, E>(
   xs: [T],
   keep: pure fn(T) -> Bool fails E,
   block_size: BlockSize? = none,

@@ -76,6 +76,8 @@ test "maps and filters end as sequential ones do" (input: Input) {
     == ending(() => xs.map(x => "{x} {input.is_match(x)}"))
   expect ending(() => filter(xs, x => not input.is_match(x), size))
     == ending(() => xs.filter(x => not input.is_match(x)))
+  expect ending(() => filter_borrowed(xs, x => not input.is_match(x), size))
+    == ending(() => xs.filter(x => not input.is_match(x)))
   expect ending(() => find_all(xs, x => input.is_match(x), size))
     == ending(() => xs.filter(x => input.is_match(x)))
   expect ending(() => filter_map(xs, x => if input.is_match(x) { none } else { some(-x) }, size))
@@ -91,7 +93,7 @@ test "maps and filters that can't fail keep the order at every small length" {
 }
 
 test "a filter can keep borrowed items" {
-  expect filter("ant\n\nbee\n".lines(), line => not line.is_empty()) == ["ant", "bee"]
+  expect filter_borrowed("ant\n\nbee\n".lines(), line => not line.is_empty()) == ["ant", "bee"]
 }
 
 unique type Ticket { number: Int }

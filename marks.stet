@@ -1,5 +1,5 @@
-// The items that passed a test, as one bit each. A filter's threads only mark items, so that what
-// they hand over is small, and the items may be borrows, which a job can't return.
+// The items that passed a test, as one bit each. Marking items before copying them takes no branch
+// on the test's answer, and gives the exact size of the result.
 
 // Bit `k` is set if the item at `start + k` passed.
 pub type Marks { start: Size, bits: u64 }
@@ -13,7 +13,6 @@ pub fn mark<T: Any, E>(
 ) -> List<Marks> fails E {
   var groups = List<Marks>()
   for first in start..end by 64 {
-    // The answer is shifted in, so there's no branch to mispredict.
     var bits: u64 = 0
     for k, x in xs[first..min(first + 64, end)] { bits |= u64(test(x)) << k }
     if bits != 0 { groups.push(Marks { start: first, bits }) }
