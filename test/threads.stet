@@ -1,0 +1,148 @@
+// Runs each call on real threads, which the other tests never get, at every thread count that this
+// machine has.
+
+import cores
+import loops
+import parallel
+import random
+
+data BadItem { item: Int }
+data Wrong { what: Text }
+
+fn check(is_right: Bool, what: Str) {
+  if not is_right { fail Wrong { what: "{what}, on {cores.count()} threads" } }
+}
+
+// Takes about a nanosecond a step, and is never negative.
+fn churn(seed: Int, steps: Int) -> Int {
+  var state = u64(seed) | 1
+  for _ in 0..steps { state = (state *% 6364136223846793005) ^ (state >> 13) }
+  Int(state >> 40)
+}
+
+// The item at `first` is slow, so that other threads reach a later stop before it's reported.
+fn fail_from(first: Int, item: Int) -> Int {
+  steps = if item == first { 200_000 } else { 0 }
+  if churn(item, steps) >= 0 and item >= first and (item - first) % 97 == 0 {
+    fail BadItem { item }
+  }
+
+  item
+}
+
+fn failing_item(f: fn() fails BadItem) -> Int? {
+  f() catch bad { return bad.item }
+  none
+}
+
+fn check_stops(xs: [Int], first: Int, block_size: loops.BlockSize?) {
+  what = "at {first} of {xs.size}"
+  found =
+    loops.find_where(xs, x => failing_item(() => _ = fail_from(first, x)) is not none, block_size)
+  check(found == first, "the earliest match {what}")
+
+  errors = [
+    failing_item(() => loops.check_each(xs, x => _ = fail_from(first, x), block_size)),
+    failing_item(() => _ = loops.map(xs, x => "{fail_from(first, x)}", block_size)),
+    failing_item(() => _ = loops.filter(xs, x => fail_from(first, x) % 2 == 0, block_size)),
+    failing_item(() => _ = loops.find_where(xs, x => fail_from(first, x) > first, block_size)),
+    failing_item(
+      () => _ = loops.fold(
+        xs,
+        0,
+        (edit sum, x) => sum += fail_from(first, x),
+        (edit sum, take later) => sum += later,
+      )
+    ),
+  ]
+
+  check(errors.all(item => item == first), "the earliest error {what}")
+}
+
+// The item at `slow` holds its batch back, so that later batches finish first.
+fn check_order(xs: [Int], slow: Int, block_size: loops.BlockSize?) {
+  what = "with item {slow} of {xs.size} slow"
+  texts = loops.map(xs, x => "{x} {stall(slow, x)}", block_size)
+  check(texts == xs.map(x => "{x} {stall(slow, x)}"), "a map's order {what}")
+
+  kept = xs.filter(x => stall(slow, x) % 3 == 0)
+  check(
+    loops.filter(xs, x => stall(slow, x) % 3 == 0, block_size) == kept,
+    "a filter's order {what}",
+  )
+  check(loops.find_all(xs, x => stall(slow, x) % 3 == 0, block_size) == kept, "the indexes {what}")
+
+  listed = loops.fold(
+    xs,
+    List<Int>(),
+    (edit list, x) => if stall(slow, x) % 3 == 0 { list.push(x) },
+    (edit list, take later) => list.append(later),
+  )
+
+  check(listed == kept, "a fold's order {what}")
+}
+
+fn stall(slow: Int, item: Int) -> Int {
+  churn(2 * item, if item == slow { 200_000 } else { 2 })
+}
+
+// The terms differ so much in size that nearly any regrouping changes the sum's last bits.
+fn float_sums() -> List<u64> {
+  [7, 1000, 4097, 65_537, 1_000_003].map(size => {
+    terms = List.filled_by(size, i => F64(churn(2 * i, 2) - (1 << 23)) * 1.1.powi(i % 200))
+    loops.fold(terms, 0.0, (edit sum, x) => sum += x, (edit sum, take later) => sum += later).bits()
+  })
+}
+
+fn check_a_long_input() {
+  size = 20_000_000
+  xs = List.filled_by(size, i => u32(i))
+  check(loops.map(xs, x => x + 1) == xs.map(x => x + 1), "a long map")
+  check(loops.filter(xs, x => x % 5 == 0) == xs.filter(x => x % 5 == 0), "a long filter")
+  check(loops.find_where(xs, x => x >= size - 1) == size - 1, "a long search")
+  total = loops.fold(xs, 0, (edit sum, x) => sum += x, (edit sum, take later) => sum += later)
+  check(total == size * (size - 1) / 2, "a long fold")
+}
+
+// The best of many tries, since other programs may be using the cores.
+fn best_time(f: fn() -> Int) -> Duration {
+  times = List.filled_by(15, _ => {
+    start = Clock.monotonic()
+    if f() < 0 { panic("an answer was negative") }
+    Clock.monotonic() - start
+  })
+
+  times.sorted()[0]
+}
+
+fn check_slow_items_overlap() {
+  steps = List.filled_by(100_000, i => if i % 12_500 == 77 { 2_000_000 + i } else { 0 })
+  alone = best_time(() => steps.map(x => churn(1, x)).sum())
+  if best_time(() => parallel.map(steps, x => churn(1, x)).sum()) > alone / 2 {
+    Log.line("too few cores are free to tell whether slow items overlap")
+    return
+  }
+
+  limit = alone * 3 / 4
+  check(best_time(() => loops.map(steps, x => churn(1, x)).sum()) < limit, "a map's slow items")
+  searching = best_time(() => loops.find_where(steps, x => churn(1, x) == 1 << 30) else 0)
+  check(searching < limit, "a search's slow items")
+}
+
+fn main() {
+  check_slow_items_overlap()
+  check_a_long_input()
+
+  sums = float_sums()
+  var rng = random.new(1)
+  for threads in reverse 1..=min(cores.count(), 8) {
+    cores.at_most(threads)
+    check(float_sums() == sums, "the sums of floats")
+    for _ in 0..60 {
+      xs = List.filled_by(1 + rng.below(1 << rng.below(17)), i => i)
+      block_size = if rng.below(4) == 0 { some(1 + rng.below(100)) } else { none }
+      check_stops(xs, rng.below(xs.size), block_size)
+      check_order(xs, rng.below(xs.size), block_size)
+    }
+  }
+}
