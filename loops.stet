@@ -9,7 +9,6 @@
 pub module
 
 import parallel
-import parallel
 import ./blocks
 import ./marks { Marks, map_marked, mark }
 import ./workers { Plan }

@@ -104,29 +104,32 @@ fn check_a_long_input() {
   check(total == size * (size - 1) / 2, "a long fold")
 }
 
-// The best of many tries, since other programs may be using the cores.
-fn best_time(f: fn() -> Int) -> Duration {
-  times = List.filled_by(15, _ => {
-    start = Clock.monotonic()
-    if f() < 0 { panic("an answer was negative") }
-    Clock.monotonic() - start
-  })
-
-  times.sorted()[0]
+fn time_of(f: fn() -> Int) -> Duration {
+  start = Clock.monotonic()
+  if f() < 0 { panic("an answer was negative") }
+  Clock.monotonic() - start
 }
 
+// Other programs may be using the cores. So each call gets its best of many rounds, and std's map,
+// which is timed in the same rounds, shows whether the cores were free.
 fn check_slow_items_overlap() {
   steps = List.filled_by(100_000, i => if i % 12_500 == 77 { 2_000_000 + i } else { 0 })
-  alone = best_time(() => steps.map(x => churn(1, x)).sum())
-  if best_time(() => parallel.map(steps, x => churn(1, x)).sum()) > alone / 2 {
+  var alone = 1h, std_map = 1h, mapping = 1h, searching = 1h
+  for _ in 0..30 {
+    alone = min(alone, time_of(() => steps.map(x => churn(1, x)).sum()))
+    std_map = min(std_map, time_of(() => parallel.map(steps, x => churn(1, x)).sum()))
+    mapping = min(mapping, time_of(() => loops.map(steps, x => churn(1, x)).sum()))
+    searching =
+      min(searching, time_of(() => loops.find_where(steps, x => churn(1, x) == 1 << 30) else 0))
+  }
+
+  if std_map > alone / 2 {
     Log.line("too few cores are free to tell whether slow items overlap")
     return
   }
 
-  limit = alone * 3 / 4
-  check(best_time(() => loops.map(steps, x => churn(1, x)).sum()) < limit, "a map's slow items")
-  searching = best_time(() => loops.find_where(steps, x => churn(1, x) == 1 << 30) else 0)
-  check(searching < limit, "a search's slow items")
+  check(mapping < alone * 3 / 4, "a map's slow items")
+  check(searching < alone * 3 / 4, "a search's slow items")
 }
 
 fn main() {
