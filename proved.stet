@@ -11,14 +11,7 @@ pub fn report_in_any_order(edit schedule: Schedule<Int>, stops: [Stop<Int>]) {
     stops.has(kept) and every stop in stops { kept.first <= stop.first }
   }
 
-  for at, stop in stops {
-    invariant (schedule.stop is none) == (at == 0)
-    invariant if schedule.stop is some(kept) {
-      stops[..at].has(kept) and every i in 0..at { kept.first <= stops[i].first }
-    }
-
-    schedule.report(stop)
-  }
+  for stop in stops { schedule.report(stop) }
 }
 
 // A loop that nothing stops skips no block and runs none twice.
@@ -28,7 +21,6 @@ pub fn claim_everything(edit schedule: Schedule<Int>, block: Size) -> List<Batch
 
   var batches = List<Batch>()
   loop {
-    invariant schedule.stop is none and block < schedule.block_count
     invariant batches.count(batch => batch.first <= block < batch.first + batch.size)
       == if block < schedule.claimed { 1 } else { 0 }
     decreases schedule.block_count - schedule.claimed

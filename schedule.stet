@@ -85,7 +85,6 @@ fn largest_subtree(first: Size, limit: Size) -> Batch {
 
   var size = 1
   while 2 * size <= limit and first % (2 * size) == 0 {
-    invariant 1 <= size <= max(limit, 1) and size.is_power_of_two() and first % size == 0
     decreases limit - size
 
     size *= 2
