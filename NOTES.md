@@ -8,6 +8,9 @@
 - **What is the earliest error of a fold whose step fails because of its running total?** Each
   block starts from the identity, so the step sees only its block's total. We report the earliest
   failure under that grouping, which is the same at any thread count.
+- **What if the very slow items are neighbors?** Cheap items have to be taken many at a time, and
+  nothing shows in advance which are slow, so neighbors may run on one thread. We favor low
+  overhead by default, and callers can pass `block_size: 1`.
 - **SPEC.md speaks of a standard library.** The package has to be added as `trusted`, because an
   ordinary package may neither count the cores nor share a queue of jobs between threads.
 
@@ -19,5 +22,15 @@
 3. A fold's grouping depends only on the input's length, so even a sum of floats has the same bits
    at any thread count.
 4. Once a match or an error has been reported, no more work is handed out.
-5. A few very slow items don't leave the other cores idle.
+5. A few very slow items don't leave the other cores idle. (For neighbors, see the open question.)
 6. Overhead stays small on cheap items.
+
+## Other rules
+- If a match and an error are both in the slice, the earlier one decides whether a search returns
+  or fails.
+- A fold of an empty slice returns `identity`. Otherwise `identity` is used once for each block.
+- The left side of each join in a fold covers the largest power of two that's less than the join's
+  number of blocks. Changing that, or the default block size, changes users' sums of floats.
+- When the program has one core, a function is never called on an item after the stop.
+- A call returns only once the batches that were already claimed have ended, even those after the
+  stop.

@@ -3,7 +3,7 @@
 import loops
 import parallel
 
-// Takes about 1.3 ns a step.
+// Takes about a nanosecond a step.
 fn churn(seed: Int, steps: Int) -> Int {
   var state = u64(seed) | 1
   for _ in 0..steps { state = (state *% 6364136223846793005) ^ (state >> 13) }
@@ -51,7 +51,7 @@ fn time_cheap_items(size: Int) {
     n => loops.map(xs, x => x ^ n)[n % size],
   )
   compare(
-    "map, {count} of 25 ns",
+    "map, {count} of 20 steps",
     calls,
     n => xs.map(x => churn(x ^ n, 20))[n % size],
     n => parallel.map(xs, x => churn(x ^ n, 20))[n % size],
