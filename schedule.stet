@@ -11,6 +11,9 @@ const max_batch_size = 128
 // costs it a few microseconds, where claims would cost it some tens.
 const max_single_batch_size = 512
 
+// The runtime never uses more cores than this.
+pub type ThreadCount = Int where 1 <= it <= 256
+
 // How a loop's blocks are batched.
 // - `to_the_end`: nothing can stop the loop.
 // - `may_stop`: a match or a failure may cancel the later blocks.
@@ -26,7 +29,7 @@ pub data Stop<E> { first: Size, reason: E }
 
 pub type Schedule<E> {
   pub readonly block_count: Size,
-  threads: Int where 1 <= it <= 256,
+  threads: ThreadCount,
   pace: Pace,
   // The blocks before this one have been handed out.
   pub readonly claimed: Size = 0,
@@ -35,7 +38,7 @@ pub type Schedule<E> {
 }
   claim @claimed <= @block_count
 
-pub fn Schedule.new(block_count: Size, threads: Int, pace: Pace) -> Schedule<E> {
+pub fn Schedule.new(block_count: Size, threads: ThreadCount, pace: Pace) -> Schedule<E> {
   claim result.block_count == block_count and result.claimed == 0 and result.stop is none
 
   Schedule { block_count, threads, pace }

@@ -1,7 +1,5 @@
 data Broken { block: Int }
 
-type Threads = Int where 1 <= it <= 256
-
 fn batch_sizes(block_count: Size, threads: Int, pace: Pace) -> List<Int> {
   var schedule = Schedule<Broken>.new(block_count, threads, pace), sizes = List<Int>()
   while schedule.next_batch() is some(batch) { sizes.push(batch.size) }
@@ -22,7 +20,7 @@ test "a loop that may stop begins with single blocks" {
 
 test "batches cover the blocks, and leave some for each thread" (
   block_count: u16,
-  threads: Threads,
+  threads: ThreadCount,
   pace: Pace,
 ) {
   sizes = batch_sizes(block_count, threads, pace)

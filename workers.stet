@@ -4,11 +4,11 @@ import cores
 import parallel
 import ./agenda { Agenda, Part, Report }
 import ./blocks { BlockSize, Blocks }
-import ./schedule { Batch, Pace, Schedule, Stop }
+import ./schedule { Batch, Pace, Schedule, Stop, ThreadCount }
 import ./tree { Tree, join_blocks }
 
 // One loop's blocks, and how many threads share them.
-pub data Plan { blocks: Blocks, threads: Int where 1 <= it <= 256, one_by_one: Bool = false }
+pub data Plan { blocks: Blocks, threads: ThreadCount, one_by_one: Bool = false }
 
 type Outcome<B, E> = pending | done(B) | failed(E)
 

@@ -8,7 +8,6 @@ test "one thread runs nothing past a failure" (bad: u8) {
   }) fails BadBlock { start: Int(bad) }
 }
 
-type Threads = Int where 1 <= it <= 256
 type BlockCount = Int where 1 <= it <= 1100
 
 // The tree as it's documented, from the top down.
@@ -21,7 +20,10 @@ fn plain_grouping(first: Int, count: Int) -> Text {
 
 fn bracket(edit left: Text, take right: Text) { left = "({left} {right})" }
 
-test "the grouping is the same for any number of threads" (count: BlockCount, threads: Threads) {
+test "the grouping is the same for any number of threads" (
+  count: BlockCount,
+  threads: ThreadCount,
+) {
   plan = Plan { blocks: Blocks.new(count, 1), threads }
   expected = plain_grouping(0, count)
   expect plan.reduce((start, _) => "{start}", bracket) == expected
