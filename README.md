@@ -96,12 +96,12 @@ The proofs are about the bookkeeping that threads share:
   block is handed out exactly once.
 - In whatever order failures and matches are reported, the one from the earliest batch is kept,
   and nothing is handed out after the first report.
-- A thread is refused work only if the loop has stopped, every block is claimed, or another thread
-  is adding results. A slow batch never causes that.
+- A thread is refused work only if the loop has stopped, every block is claimed, or the total has
+  been lent out for adding results. A slow batch alone never causes that.
 
-Running the batches, putting their results in order and the fold's grouping are only tested, so
-the calls' results are too. They're compared with sequential loops on generated inputs, with jobs
-finishing in random orders, and on real threads at each thread count (test/threads.stet). That
-script also checks that slow items overlap, if the machine has cores free. Overhead is only
-measured. That a loop's every batch has finished before it returns a list or a fold is checked on
-every call.
+The code that carries batches and reports between that bookkeeping and the threads is only tested.
+So are putting results in order and the fold's grouping, and therefore what each call returns. The
+calls are compared with sequential loops on generated inputs, with jobs finishing in random orders,
+and on real threads at each thread count up to eight (test/threads.stet). That script also checks
+that slow items overlap, if the machine has cores free. Overhead is only measured. Every call that
+returns a list or a fold checks at run time that no batch is missing.
