@@ -1,0 +1,143 @@
+// Times a data job in four parts: bulk passes, short calls, uneven work and early stops. Name the
+// parts to run, as in `load bulk stops`, or none for all of them.
+
+import loops
+
+data BadItem { item: Int }
+data BadLine { line: Text }
+
+// Each call is repeated for this long, or made once if it takes longer.
+const time_per_call = 400ms
+
+const steps_per_ms = 850_000
+
+// Takes about a nanosecond a step.
+fn churn(seed: Int, steps: Int) -> Int {
+  var state = u64(seed) | 1
+  for _ in 0..steps { state = (state *% 6364136223846793005) ^ (state >> 13) }
+  Int(state >> 40)
+}
+
+// Prints and returns the mean time of a call, in microseconds. Each call gets its own number, and
+// the answers are used, so that the compiler can't skip any.
+fn time(name: Str, f: fn(Int) -> Int) -> F64 {
+  var answers = 0, calls = 0
+  start = Clock.monotonic()
+  while Clock.monotonic() - start < time_per_call {
+    for _ in 0..=calls / 8 {
+      answers ^= f(calls % 1000)
+      calls += 1
+    }
+  }
+
+  micros = F64((Clock.monotonic() - start).micros()) / F64(calls)
+  if answers == Int.min_value() { Log.line("what a coincidence") }
+  print_time("  {name}", micros)
+  micros
+}
+
+fn print_time(name: Str, micros: F64) {
+  Console.print(name.pad_end(52) + micros.to_fixed(2).pad_start(14) + " us")
+}
+
+fn numbers(size: Size) -> List<Int> { List.filled_by(size, i => churn(2 * i, 3)) }
+
+fn parse(line: Str) -> Int { line.to_int() else fail BadLine { line } }
+
+fn add(edit sum: F64, take later: F64) { sum += later }
+
+fn time_numbers(size: Size) -> F64 {
+  xs = numbers(size)
+  absent = xs[0] + (1 << 24)
+  count = size.with_commas()
+  time("map {count}", n => loops.map(xs, x => churn(x + n, 2))[n % size])
+    + time("filter {count}", n => loops.filter(xs, x => churn(x + n, 2) % 2 == 0).size)
+    + time("filter_map {count}", n => loops.filter_map(xs, x => half(churn(x + n, 2))).size)
+    + time("find_all {count}", n => loops.find_all(xs, x => churn(x + n, 2) % 2 == 0).size)
+    + time("sum {count}", n => {
+      loops.fold(xs, 0.0, (edit sum, x) => sum += F64(x + n).sqrt(), add).to_int_clamped(0, 1 << 60)
+    })
+    + time("search {count}", n => loops.find_where(xs, x => churn(x + n, 2) == absent) else 0)
+    + time("map {count} at 10 ns", n => loops.map(xs, x => churn(x + n, 20))[n % size])
+}
+
+fn half(number: Int) -> Int? {
+  if number % 2 == 0 { number / 2 } else { none }
+}
+
+fn time_parsing(size: Size) -> F64 {
+  text = numbers(size).map(x => "{x}").join("\n")
+  lines = text.lines()
+  time("parse {size.with_commas()}", n => loops.map(lines, parse)[n % size] catch _ { 0 })
+}
+
+fn time_formatting(size: Size) -> F64 {
+  xs = numbers(size)
+  time("format {size.with_commas()}", n => loops.map(xs, x => "{x + n}")[n % size].size)
+}
+
+fn bulk() -> F64 {
+  time_numbers(20_000_000) + time_parsing(5_000_000) + time_formatting(2_000_000)
+}
+
+fn short() -> F64 {
+  [10, 1000, 30_000].sum(size => time_numbers(size) + time_parsing(size) + time_formatting(size))
+}
+
+fn time_slow_items(slow_count: Int, first: Int, gap: Int) -> F64 {
+  var steps = List.filled(100_000, 1)
+  for k in 0..slow_count { steps[first + k * gap] = 10 * steps_per_ms + k }
+  what = "{slow_count} slow, {gap.with_commas()} apart"
+  time("map, {what}", n => loops.map(steps, x => churn(n, x))[first])
+    + time("fold, {what}", n => {
+      loops
+        .fold(steps, 0.0, (edit sum, x) => sum += F64(churn(n, x)), add)
+        .to_int_clamped(0, 1 << 60)
+    })
+    + time("search, {what}", n => loops.find_where(steps, x => churn(n, x) == 1 << 23) else 0)
+}
+
+fn uneven() -> F64 {
+  [8, 32].sum(count => {
+    time_slow_items(count, 777, 100_000 / count)
+      + time_slow_items(count, 41_234, 300)
+      + time_slow_items(count, 61_234, 1)
+  })
+}
+
+data Item { id: Int, steps: Int }
+
+fn Item.is_wanted(self, seed: Int, id: Int) -> Bool { churn(seed, @steps) == 1 << 23 or @id == id }
+
+fn Item.checked(self, seed: Int, bad_id: Int) -> Int {
+  if @id == bad_id { fail BadItem { item: @id } }
+  churn(seed, @steps)
+}
+
+fn time_stop(at: Int, steps_after: Int) -> F64 {
+  items = List.filled_by(1_000_000, id => Item { id, steps: if id > at { steps_after } else { 1 } })
+  what = "at {at.with_commas()}, then {if steps_after > 1 { "slow" } else { "cheap" }}"
+  time("match {what}", n => loops.find_where(items, item => item.is_wanted(n, at)) else 0)
+    + time("error {what}", n => loops.map(items, item => item.checked(n, at))[n] catch bad {
+      bad.item
+    })
+}
+
+fn stops() -> F64 {
+  [700, 10_000, 500_000].sum(at => time_stop(at, 1) + time_stop(at, steps_per_ms))
+}
+
+fn main() {
+  wanted = Env.args()
+  for part in ["bulk", "short", "uneven", "stops"] {
+    if not wanted.is_empty() and not wanted.any(arg => "{arg}" == part) { continue }
+    total = match part {
+      "bulk" => bulk()
+      "short" => short()
+      "uneven" => uneven()
+      else => stops()
+    }
+
+    print_time("{part}, one of each call", total)
+  }
+}
