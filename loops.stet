@@ -11,6 +11,7 @@ pub module
 import parallel
 import ./blocks
 import ./marks { Marks, map_marked, mark }
+import ./stretch
 import ./workers { Plan }
 
 // By default, the blocks grow with the slice, and are claimed in batches. If a call is given a
@@ -28,10 +29,10 @@ pub fn map<T: Any, U: Owned, E>(
   block_size: BlockSize? = none,
 ) -> List<U> fails E uses parallel.AgendaSlots, tasks {
   plan = Plan.new(xs.size, block_size)
-  if plan.threads == 1 { return xs.map(f) }  // This saves copying the results.
+  if plan.threads == 1 { return stretch.map(xs, f) }  // This saves copying the results.
   var results = List<U>()
   results.reserve_exact(xs.size)
-  plan.concat(results, (start, end) => xs[start..end].map(f))
+  plan.concat(results, (start, end) => stretch.map(xs[start..end], f))
 }
 
 // Returns the results of `f` that aren't none, in order, or fails with its earliest failure.
@@ -40,7 +41,7 @@ pub fn filter_map<T: Any, U: Owned, E>(
   f: pure fn(T) -> U? fails E,
   block_size: BlockSize? = none,
 ) -> List<U> fails E uses parallel.AgendaSlots, tasks {
-  Plan.new(xs.size, block_size).concat([], (start, end) => xs[start..end].filter_map(f))
+  Plan.new(xs.size, block_size).concat([], (start, end) => stretch.filter_map(xs[start..end], f))
 }
 
 // Returns copies of the items that pass `keep`, in order, or fails with its earliest failure.
@@ -107,7 +108,7 @@ pub fn fold<T: Any, A: Owned + Copy, E>(
 // Calls `check` on each item, or fails with its earliest failure.
 pub fn check_each<T: Any, E>(xs: [T], check: pure fn(T) fails E, block_size: BlockSize? = none)
     fails E uses parallel.AgendaSlots, tasks {
-  Plan.new(xs.size, block_size).each((start, end) => for x in xs[start..end] { check(x) })
+  Plan.new(xs.size, block_size).each((start, end) => stretch.check_each(xs[start..end], check))
 }
 
 // Returns the index of the earliest item that passes `test`. It fails only if `test` fails on an
@@ -118,7 +119,9 @@ pub fn find_where<T: Any, E>(
   block_size: BlockSize? = none,
 ) -> Int? fails E uses parallel.AgendaSlots, tasks {
   Plan.new(xs.size, block_size).each((start, end) => {
-    if xs[start..end].find_where(test) is some(offset) { fail Found { value: start + offset } }
+    if stretch.find_where(xs[start..end], test) is some(offset) {
+      fail Found { value: start + offset }
+    }
   }) catch Found(found) {
     return found.value
   }
