@@ -30,9 +30,16 @@ pub fn map<T: Any, U: Owned, E>(
 ) -> List<U> fails E uses parallel.AgendaSlots, tasks {
   plan = Plan.new(xs.size, block_size)
   if plan.threads == 1 { return stretch.map(xs, f) }  // This saves copying the results.
+  if E is nothing and block_size is none { return map_in_place(xs, f) }
   var results = List<U>()
   results.reserve_exact(xs.size)
   plan.concat(results, (start, end) => stretch.map(xs[start..end], f))
+}
+
+// Only std's loop can write results straight into a list that has no items yet. It can't cancel
+// anything, so a map that can't fail runs on it as one batch, whose blocks idle threads claim.
+simd fn map_in_place<T: Any, U: Owned, E>(xs: [T], f: pure fn(T) -> U fails E) -> List<U> fails E {
+  parallel.map(xs, f)
 }
 
 // Returns the results of `f` that aren't none, in order, or fails with its earliest failure.
