@@ -6,12 +6,13 @@
 
 import ./schedule { Batch, Schedule, Stop }
 
-// Handing out a job costs about a microsecond, so a job that adds waits for this many parts.
-const parts_per_job = 4
+// Handing out a job costs about a microsecond, so a job that adds waits for this many of the
+// longest batches, or for as many items in shorter ones.
+const batches_per_job = 2
 
-// If this many parts are waiting for a job that's still adding, then adding is the bottleneck. More
+// If this many are waiting for a job that's still adding, then adding is the bottleneck. More
 // batches would end the loop no sooner, and their parts would only fill memory.
-const max_ready_parts = 16
+const max_ready_batches = 8
 
 // What a batch made.
 pub data Part<P> { batch: Batch, value: P }
@@ -25,9 +26,9 @@ pub type Agenda<P: Owned, A: Owned, E> {
   total: A?,
   // The parts that come next in the total, in order.
   ready: List<Part<P>> = [],
-  // The first block that has neither been added nor made ready.
-  next_block: Size = 0,
-  // The parts that wait for an earlier batch, by their first block.
+  // The first item that has neither been added nor made ready.
+  next_item: Size = 0,
+  // The parts that wait for an earlier batch, by their first item.
   early: Map<Int, Part<P>> = Map(),
 }
 
@@ -36,21 +37,26 @@ pub fn Agenda.new(take schedule: Schedule<E>, take total: A) -> Agenda<P, A, E> 
 }
 
 pub fn Agenda.next_job(edit self) -> Job<P, A>? {
-  claim if old @schedule.stop is not none { result is none }
+  tested claim if old @schedule.stop is not none { result is none }
 
-  // Only a stop, the end of the blocks or a job that's adding leaves a thread idle. A slow batch
+  // Only a stop, the end of the items or a job that's adding leaves a thread idle. A slow batch
   // never does.
-  claim if result is none {
-    @schedule.stop is not none or @schedule.claimed == @schedule.block_count or old @total is none
+  tested claim if result is none {
+    @schedule.stop is not none or @schedule.claimed == @schedule.item_count or old @total is none
   }
 
   if @schedule.stop is not none { return none }
-  if @ready.size >= parts_per_job and @total.take() is some(total) {
+  if @ready_batches() >= batches_per_job and @total.take() is some(total) {
     return :add(total, @ready.take())
   }
 
-  if @ready.size >= max_ready_parts { return none }
+  if @ready_batches() >= max_ready_batches { return none }
   :run(try @schedule.next_batch())
+}
+
+fn Agenda.ready_batches(self) -> Int {
+  first = @ready.first() else return 0
+  (@next_item - first.batch.start) / @schedule.max_batch_size
 }
 
 pub fn Agenda.finish_job(edit self, take report: Report<P, A, E>) {
@@ -62,11 +68,11 @@ pub fn Agenda.finish_job(edit self, take report: Report<P, A, E>) {
 }
 
 fn Agenda.put_in_order(edit self, take part: Part<P>) {
-  @early[part.batch.first] = part
-  while @early.swap_remove(@next_block) is some(next) {
+  @early[part.batch.start] = part
+  while @early.swap_remove(@next_item) is some(next) {
     decreases @early.size
 
-    @next_block += next.batch.size
+    @next_item = next.batch.end
     @ready.push(next)
   }
 }
@@ -74,8 +80,8 @@ fn Agenda.put_in_order(edit self, take part: Part<P>) {
 // Returns the total and the parts that it still lacks, or fails with the earliest failure. Call it
 // once there are no more jobs, and all have finished.
 pub fn Agenda.close(take self) -> (A, List<Part<P>>) fails E {
-  Agenda { schedule, total, ready, next_block, .. } = take self
-  is_complete = next_block == schedule.block_count
+  Agenda { schedule, total, ready, next_item, .. } = take self
+  is_complete = next_item == schedule.item_count
   schedule.fail_if_stopped()
   if not is_complete { panic("a batch never finished") }
   (total else panic("a job kept the total"), ready)

@@ -2,21 +2,21 @@
 
 import random
 
-data Broken { block: Int }
+data Broken { item: Int }
 
 type Threads = Int where 1 <= it <= 12
-type Block = Int where 0 <= it <= 1200
+type Item = Int where 0 <= it <= 1200
 
-// Each batch makes the list of its blocks' numbers, and the total joins those lists.
+// Each batch makes the list of its items' numbers, and the total joins those lists.
 type Numbers = List<Int>
 type TestJob = Job<Numbers, Numbers>
 
-fn work(take job: TestJob, broken: [Block]) -> Report<Numbers, Numbers, Broken> {
+fn work(take job: TestJob, broken: [Item]) -> Report<Numbers, Numbers, Broken> {
   match take job {
     :run(batch) => {
-      numbers = List.filled_by(batch.size, k => batch.first + k)
-      if numbers.first_where(block => broken.any(bad => bad == block)) is some(block) {
-        return :stopped(Stop { first: batch.first, reason: Broken { block } })
+      numbers = List.filled_by(batch.end - batch.start, k => batch.start + k)
+      if numbers.first_where(item => broken.any(bad => bad == item)) is some(item) {
+        return :stopped(Stop { start: batch.start, reason: Broken { item } })
       }
 
       :ran(Part { batch, value: numbers })
@@ -26,11 +26,12 @@ fn work(take job: TestJob, broken: [Block]) -> Report<Numbers, Numbers, Broken> 
 }
 
 // `pick` is given the number of jobs that are under way, oldest first, and says which ends next.
-fn play(block_count: Size, threads: Threads, broken: [Block], pick: fn(Int) -> Int) -> Numbers {
+fn play(item_count: Size, threads: Threads, broken: [Item], pick: fn(Int) -> Int) -> Numbers {
   schedule = Schedule<Broken>.new(
-    block_count,
+    item_count,
     threads,
     if broken.is_empty() { :to_the_end } else { :may_stop },
+    max_batch_size: 16,
   )
   var agenda = Agenda<Numbers, Numbers, Broken>.new(schedule, [])
   var under_way = List<TestJob>(), has_stopped = false
@@ -42,9 +43,9 @@ fn play(block_count: Size, threads: Threads, broken: [Block], pick: fn(Int) -> I
 
     if under_way.is_empty() { break }
 
-    // No thread is idle while there are blocks to run, unless adding has fallen behind.
-    is_behind = under_way.any(job => job is :add(_, _)) and agenda.ready.size >= 16
-    is_over = has_stopped or agenda.schedule.claimed == block_count
+    // No thread is idle while there are items to run, unless adding has fallen behind.
+    is_behind = under_way.any(job => job is :add(_, _)) and agenda.ready_batches() >= 8
+    is_over = has_stopped or agenda.schedule.claimed == item_count
     expect under_way.size == threads or is_over or is_behind
     report = work(under_way.remove(pick(under_way.size)), broken)
     if report is :stopped(_) { has_stopped = true }
@@ -56,18 +57,18 @@ fn play(block_count: Size, threads: Threads, broken: [Block], pick: fn(Int) -> I
 }
 
 test "any order of finishing gives a sequential loop's result" (
-  block_count: Block,
+  item_count: Item,
   threads: Threads,
-  broken: List<Block>,
+  broken: List<Item>,
   seed: u64,
 ) {
   var rng = random.new(seed)
-  every_block = List.filled_by(block_count, i => i)
-  expect play(block_count, threads, [], n => rng.below(n)) == every_block
-  if broken.min() is some(block) and block < block_count {
-    expect play(block_count, threads, broken, n => rng.below(n)) fails Broken { block: Int(block) }
+  every_item = List.filled_by(item_count, i => i)
+  expect play(item_count, threads, [], n => rng.below(n)) == every_item
+  if broken.min() is some(item) and item < item_count {
+    expect play(item_count, threads, broken, n => rng.below(n)) fails Broken { item: Int(item) }
   } else {
-    expect play(block_count, threads, broken, n => rng.below(n)) == every_block
+    expect play(item_count, threads, broken, n => rng.below(n)) == every_item
   }
 }
 
@@ -76,17 +77,17 @@ test "the other threads do all the rest while the first batch is stuck" {
 }
 
 test "a stuck batch's failure beats a later one that was reported first" {
-  expect play(600, 2, [0, 500], n => n - 1) fails Broken { block: 0 }
+  expect play(600, 2, [0, 500], n => n - 1) fails Broken { item: 0 }
 }
 
 test "parts don't pile up behind a slow job that adds" {
-  var agenda = Agenda<Numbers, Numbers, Broken>.new(Schedule.new(1000, 2, :one_by_one), [])
+  var agenda = Agenda<Numbers, Numbers, Broken>.new(Schedule.new(1000, 2, :one_by_one, 1), [])
   var adding = List<TestJob>()
   while agenda.next_job() is some(job) {
     if job is :add(_, _) { adding.push(job) } else { agenda.finish_job(work(job, [])) }
   }
 
-  expect adding.size == 1 and agenda.schedule.claimed == 4 + 16
+  expect adding.size == 1 and agenda.schedule.claimed == 2 + 8
   agenda.finish_job(work(adding.remove(0), []))
   expect agenda.next_job() is some(:add(_, _))
   expect agenda.next_job() is some(:run(_))

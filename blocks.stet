@@ -12,6 +12,14 @@ pub type Blocks { pub readonly item_count: Size, pub readonly block_size: BlockS
 // longer blocks, which hide the cost of handing one out, and more of them, which spread slow items.
 pub fn default_size(item_count: Size) -> BlockSize { 1 << (max(item_count.bit_width() - 5, 0) / 2) }
 
+// The size of the blocks that threads share, where it changes no result. Each costs some tens of
+// nanoseconds, so they have a few hundred items, unless that would leave a thread too few.
+pub fn shared_size(item_count: Size, threads: Size) -> BlockSize {
+  require threads >= 1
+
+  max(min(max(default_size(item_count), 256), item_count / (4 * threads)), 1)
+}
+
 pub fn Blocks.new(item_count: Size, block_size: BlockSize? = none) -> Blocks {
   Blocks { item_count, block_size: block_size else default_size(item_count) }
 }

@@ -20,3 +20,12 @@ test "a block may be far longer than the input" {
 }
 
 expect Blocks.new(0).count() == 0
+
+test shared_size {
+  0, 4          => 1
+  10, 4         => 1
+  1000, 4       => 62
+  30_000, 4     => 256
+  30_000, 64    => 117
+  20_000_000, 4 => 1024
+}

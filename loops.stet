@@ -8,6 +8,7 @@
 
 pub module
 
+import cores
 import parallel
 import ./blocks
 import ./marks { Marks, map_marked, mark }
@@ -29,11 +30,8 @@ pub fn map<T: Any, U: Owned, E>(
   block_size: BlockSize? = none,
 ) -> List<U> fails E uses parallel.AgendaSlots, tasks {
   plan = Plan.new(xs.size, block_size)
-  if plan.threads == 1 { return stretch.map(xs, f) }  // This saves copying the results.
-  if E is nothing and block_size is none { return map_in_place(xs, f) }
-  var results = List<U>()
-  results.reserve_exact(xs.size)
-  plan.concat(results, (start, end) => stretch.map(xs[start..end], f))
+  if E is nothing and block_size is none and plan.threads > 1 { return map_in_place(xs, f) }
+  plan.concat((start, end) => stretch.map(xs[start..end], f))
 }
 
 // Only std's loop can write results straight into a list that has no items yet. It can't cancel
@@ -48,7 +46,7 @@ pub fn filter_map<T: Any, U: Owned, E>(
   f: pure fn(T) -> U? fails E,
   block_size: BlockSize? = none,
 ) -> List<U> fails E uses parallel.AgendaSlots, tasks {
-  Plan.new(xs.size, block_size).concat([], (start, end) => stretch.filter_map(xs[start..end], f))
+  Plan.new(xs.size, block_size).concat((start, end) => stretch.filter_map(xs[start..end], f))
 }
 
 // Returns copies of the items that pass `keep`, in order, or fails with its earliest failure.
@@ -57,7 +55,7 @@ pub fn filter<T: Owned + Copy, E>(
   keep: pure fn(T) -> Bool fails E,
   block_size: BlockSize? = none,
 ) -> List<T> fails E uses parallel.AgendaSlots, tasks {
-  Plan.new(xs.size, block_size).concat([], (start, end) => {
+  Plan.new(xs.size, block_size).concat((start, end) => {
     map_marked(mark(xs, start, end, keep), index => copy xs[index])
   })
 }
@@ -69,7 +67,8 @@ pub fn filter_borrowed<T: Copy, E>(
   keep: pure fn(T) -> Bool fails E,
   block_size: BlockSize? = none,
 ) -> List<T> fails E uses parallel.AgendaSlots, tasks {
-  map_marked(mark_matches(xs, keep, block_size), index => copy xs[index])
+  marks = Plan.new(xs.size, block_size).concat((start, end) => mark(xs, start, end, keep))
+  map_marked(marks, index => copy xs[index])
 }
 
 // Returns the indexes of all the items that pass `test`, in order, or fails with its earliest
@@ -79,15 +78,8 @@ pub fn find_all<T: Any, E>(
   test: pure fn(T) -> Bool fails E,
   block_size: BlockSize? = none,
 ) -> List<Int> fails E uses parallel.AgendaSlots, tasks {
-  map_marked(mark_matches(xs, test, block_size), index => index)
-}
-
-fn mark_matches<T: Any, E>(
-  xs: [T],
-  test: pure fn(T) -> Bool fails E,
-  block_size: BlockSize?,
-) -> List<Marks> fails E {
-  Plan.new(xs.size, block_size).concat([], (start, end) => mark(xs, start, end, test))
+  Plan.new(xs.size, block_size)
+    .concat((start, end) => { map_marked(mark(xs, start, end, test), index => index) })
 }
 
 // Folds the items into one value. Each block starts from a copy of `identity` and calls `add` on
@@ -103,7 +95,9 @@ pub fn fold<T: Any, A: Owned + Copy, E>(
   add: pure fn(edit A, T) fails E,
   join: pure fn(edit A, take A),
 ) -> A fails E uses parallel.AgendaSlots, tasks {
-  root = Plan.new(xs.size).reduce((start, end) => {
+  leaves = blocks.Blocks.new(xs.size)
+  root = Plan.over_blocks(leaves, cores.count()).reduce(block => {
+    (start, end) = leaves.bounds(block)
     var total = copy identity
     for x in xs[start..end] { add(edit total, x) }
     total

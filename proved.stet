@@ -8,22 +8,22 @@ pub fn report_in_any_order(edit schedule: Schedule<Int>, stops: [Stop<Int>]) {
   require schedule.stop is none
   claim (schedule.stop is none) == stops.is_empty()
   claim if schedule.stop is some(kept) {
-    stops.has(kept) and every stop in stops { kept.first <= stop.first }
+    stops.has(kept) and every stop in stops { kept.start <= stop.start }
   }
 
   for stop in stops { schedule.report(stop) }
 }
 
-// A loop that nothing stops skips no block and runs none twice.
-pub fn claim_everything(edit schedule: Schedule<Int>, block: Size) -> List<Batch> {
-  require schedule.stop is none, schedule.claimed == 0, block < schedule.block_count
-  claim result.count(batch => batch.first <= block < batch.first + batch.size) == 1
+// A loop that nothing stops skips no item and runs none twice.
+pub fn claim_everything(edit schedule: Schedule<Int>, item: Size) -> List<Batch> {
+  require schedule.stop is none, schedule.claimed == 0, item < schedule.item_count
+  claim result.count(batch => batch.start <= item < batch.end) == 1
 
   var batches = List<Batch>()
   loop {
-    invariant batches.count(batch => batch.first <= block < batch.first + batch.size)
-      == if block < schedule.claimed { 1 } else { 0 }
-    decreases schedule.block_count - schedule.claimed
+    invariant batches.count(batch => batch.start <= item < batch.end)
+      == if item < schedule.claimed { 1 } else { 0 }
+    decreases schedule.item_count - schedule.claimed
 
     batches.push(schedule.next_batch() else return batches)
   }

@@ -4,19 +4,51 @@ import cores
 import parallel
 import ./agenda { Agenda, Part, Report }
 import ./blocks { BlockSize, Blocks }
-import ./schedule { Batch, Pace, Schedule, Stop, ThreadCount }
-import ./tree { Tree, join_blocks }
+import ./results { Results }
+import ./schedule { Batch, BatchSize, Pace, Schedule, Stop, ThreadCount }
+import ./tree { Tree }
 
-// One loop's blocks, and how many threads share them.
-pub data Plan { blocks: Blocks, threads: ThreadCount, one_by_one: Bool = false }
+// Handing out a batch costs about a microsecond, which this many cheap items hide.
+const min_long_batch_size = 32 * 1024
 
-type Outcome<B, E> = pending | done(B) | failed(E)
+// Longer batches would notice a failure later, and their results would fall out of the cache
+// before they were gathered.
+const blocks_per_batch = 128
+
+// Canceling saves too little on a loop this short to be worth a schedule.
+const max_uncanceled_size = 16
+
+// How one loop is cut up, and how many threads share it.
+pub data Plan {
+  item_count: Size,
+  threads: ThreadCount,
+  block_size: BlockSize,
+  max_batch_size: BatchSize,
+  one_by_one: Bool = false,
+}
 
 pub fn Plan.new(item_count: Size, block_size: BlockSize? = none) -> Plan {
+  threads = cores.count()
+  if block_size is some(wanted) {
+    size = min(wanted, max(item_count, 1))
+    return Plan { item_count, threads, block_size: size, max_batch_size: size, one_by_one: true }
+  }
+
   Plan {
-    blocks: Blocks.new(item_count, block_size),
-    threads: cores.count(),
-    one_by_one: block_size is not none,
+    item_count,
+    threads,
+    block_size: blocks.shared_size(item_count, threads),
+    max_batch_size: max(blocks_per_batch * blocks.default_size(item_count), min_long_batch_size),
+  }
+}
+
+// The plan for a loop whose items are the given blocks of another's.
+pub fn Plan.over_blocks(blocks: Blocks, threads: ThreadCount) -> Plan {
+  Plan {
+    item_count: blocks.count(),
+    threads,
+    block_size: 1,
+    max_batch_size: max(blocks_per_batch, 4 * min_long_batch_size / blocks.block_size),
   }
 }
 
@@ -24,15 +56,34 @@ fn Plan.pace(self, can_fail: Bool) -> Pace {
   if @one_by_one { :one_by_one } else if can_fail { :may_stop } else { :to_the_end }
 }
 
-// Calls `visit` with each block's bounds, or fails as the earliest block that fails does.
+fn Plan.schedule<E>(self, can_fail: Bool) -> Schedule<E> {
+  Schedule.new(@item_count, @threads, @pace(can_fail), @max_batch_size)
+}
+
+// The whole loop as one batch, if it has no use for a schedule.
+fn Plan.only_batch(self, can_fail: Bool) -> Batch? {
+  is_short = match @pace(can_fail) {
+    :to_the_end => @item_count <= @max_batch_size
+    :may_stop => @item_count <= max_uncanceled_size
+    :one_by_one => false
+  }
+
+  if not is_short and @threads > 1 { return none }
+  Batch { start: 0, end: @item_count, is_shared: @threads > 1 }
+}
+
+// Calls `visit` with bounds that cover the items, or fails as the earliest call that fails does.
 pub fn Plan.each<E>(self, visit: pure fn(Size, Size) fails E) fails E {
+  can_fail = not (E is nothing)
+  if @only_batch(can_fail) is some(batch) { return @run_batch(batch, visit) }
+
   // With no more batches under way than threads, one is only claimed when a thread is idle.
   finished = parallel.work_through(
-    Schedule<E>.new(@blocks.count(), @threads, @pace(can_fail: not (E is nothing))),
+    @schedule<E>(can_fail),
     at_once: @threads,
     next: (edit state) => state.next_batch(),
     run: (take batch) => {
-      _ = @run_batch(batch, visit) catch reason { return some(Stop { first: batch.first, reason }) }
+      @run_batch(batch, visit) catch reason { return some(Stop { start: batch.start, reason }) }
       none
     },
     finish: (edit state, take report) => if take report is some(stop) { state.report(stop) },
@@ -41,116 +92,123 @@ pub fn Plan.each<E>(self, visit: pure fn(Size, Size) fails E) fails E {
   finished.fail_if_stopped()
 }
 
-// Like `each`, but builds a total from the blocks' results. `pack` makes one part of a batch's
-// results, and `add` is given the parts one at a time, in the order of the input.
-pub fn Plan.gather<B: Owned, P: Owned, A: Owned, E>(
+// A thread that finds nothing left to claim joins the parallel loop over a shared batch's blocks.
+// So a slow item doesn't hold up its whole batch, but only its block.
+fn Plan.run_batch<E>(self, batch: Batch, visit: pure fn(Size, Size) fails E) fails E {
+  blocks = @blocks_of(batch)
+  parallel.each_index(blocks.count(), block => {
+    (start, end) = blocks.bounds(block)
+    visit(batch.start + start, batch.start + end)
+  })
+}
+
+fn Plan.blocks_of(self, batch: Batch) -> Blocks {
+  size = batch.end - batch.start
+  Blocks.new(size, if batch.is_shared { @block_size } else { max(size, 1) })
+}
+
+// Builds a total from the part that `run` makes of each batch. `add` is given a few parts at a
+// time, in the order of the input. It fails as the earliest batch that fails does.
+pub fn Plan.gather<P: Owned, A: Owned, E>(
   self,
   take empty: A,
-  visit: pure fn(Size, Size) -> B fails E,
-  pack: pure fn(take List<B>) -> P,
-  add: pure fn(edit A, take Part<P>),
+  run: pure fn(Batch) -> P fails E,
+  add: pure fn(edit A, take List<Part<P>>),
 ) -> A fails E {
+  can_fail = not (E is nothing)
+  if @only_batch(can_fail) is some(batch) {
+    return added(empty, [Part { batch, value: run(batch) }], add)
+  }
+
   finished = parallel.work_through(
-    Agenda<P, A, E>.new(
-      Schedule<E>.new(@blocks.count(), @threads, @pace(can_fail: not (E is nothing))),
-      empty,
-    ),
+    Agenda<P, A, E>.new(@schedule<E>(can_fail), empty),
     at_once: @threads,
     next: (edit state) => state.next_job(),
     run: (take job) => match take job {
-      :run(batch) => {
-        results = @run_batch(batch, visit) catch reason {
-          return Report<P, A, E>.stopped(Stop { first: batch.first, reason })
-        }
-
-        :ran(Part { batch, value: pack(results) })
+      :run(batch) => Report<P, A, E>.ran(Part { batch, value: run(batch) }) catch reason {
+        :stopped(Stop { start: batch.start, reason })
       }
-      :add(total, parts) => :added(add_parts(total, parts, add))
+      :add(total, parts) => :added(added(total, parts, add))
     },
     finish: (edit state, take report) => state.finish_job(report),
   )
 
   (total, rest) = finished.close()
-  add_parts(total, rest, add)
+  added(total, rest, add)
 }
 
-fn add_parts<P, A>(
+fn added<P, A>(
   take total: A,
   take parts: List<Part<P>>,
-  add: pure fn(edit A, take Part<P>),
+  add: pure fn(edit A, take List<Part<P>>),
 ) -> A {
-  for part in take parts { add(edit total, part) }
+  add(edit total, parts)
   total
 }
 
-// Appends the list that `visit` makes for each block to `start`, in order.
-pub fn Plan.concat<U: Owned, E>(
-  self,
-  take start: List<U>,
-  visit: pure fn(Size, Size) -> List<U> fails E,
-) -> List<U> fails E {
-  @gather(start, visit, flatten, (edit total, take part) => total.append(take part.value))
+// Joins the lists that `visit` makes for bounds that cover the items, in order. It may make up to
+// one result for each item.
+pub fn Plan.concat<U: Owned, E>(self, visit: pure fn(Size, Size) -> List<U> fails E) -> List<U>
+    fails E {
+  @gather(
+    Results<U> {},
+    batch => @list_batch(batch, visit),
+    (edit results, take parts) => results.add(parts, @item_count),
+  ).into_list()
 }
 
 // Joining a batch's lists on its own thread leaves one long copy, and one list to free, for the
 // job that adds. That job is the bottleneck when items are cheap.
-fn flatten<U>(take lists: List<List<U>>) -> List<U> {
+fn Plan.list_batch<U: Owned, E>(
+  self,
+  batch: Batch,
+  visit: pure fn(Size, Size) -> List<U> fails E,
+) -> List<U> fails E {
+  blocks = @blocks_of(batch)
+  if blocks.count() <= 1 { return visit(batch.start, batch.end) }
+
+  var lists = List<List<U>>.filled_by(blocks.count(), _ => [])
+  lists.parallel_each((block, edit list) => {
+    (start, end) = blocks.bounds(block)
+    list = visit(batch.start + start, batch.start + end)
+  })
+
   var joined = List<U>()
   joined.reserve_exact(lists.sum(list => list.size))
   for list in take lists { joined.append(list) }
   joined
 }
 
-// Joins the values that `visit` makes in the blocks' tree. It returns none if there are no blocks.
+// Joins the value that `visit` makes for each item, in the items' tree. It returns none if there
+// are no items.
 pub fn Plan.reduce<A: Owned, E>(
   self,
-  visit: pure fn(Size, Size) -> A fails E,
+  visit: pure fn(Size) -> A fails E,
   join: pure fn(edit A, take A),
 ) -> A? fails E {
-  subtrees = @gather(
+  @gather(
     Tree<A>.new(),
-    visit,
-    (take values) => join_blocks(values, join),
-    (edit total, take part) => total.push(part.batch.size, take part.value, join),
-  )
-
-  subtrees.into_root(join)
+    batch => reduce_batch(batch, visit, join),
+    (edit tree, take parts) => for part in take parts { tree.append(take part.value, join) },
+  ).into_root(join)
 }
 
-// Returns the results of a batch's blocks, in order, or fails as the earliest of them does.
-fn Plan.run_batch<B: Owned, E>(
-  self,
+fn reduce_batch<A: Owned, E>(
   batch: Batch,
-  visit: pure fn(Size, Size) -> B fails E,
-) -> List<B> fails E {
-  if batch.size == 1 or @threads == 1 {
-    return List.filled_by(batch.size, k => @run_block(batch.first + k, visit))
+  visit: pure fn(Size) -> A fails E,
+  join: pure fn(edit A, take A),
+) -> Tree<A> fails E {
+  var tree = Tree<A>.new()
+  if not batch.is_shared {
+    for item in batch.start..batch.end { tree.push(item, visit(item), join) }
+    return tree
   }
 
-  // A thread that finds nothing left to claim joins this loop. So a slow item doesn't hold up its
-  // whole batch, but only the blocks that the runtime gave out with it, which are about ten
-  // microseconds' worth at the speed of those before.
-  var outcomes = List<Outcome<B, E>>.filled_by(batch.size, _ => :pending)
-  outcomes.threaded_each((k, edit outcome) => {
-    outcome = Outcome<B, E>.done(@run_block(batch.first + k, visit)) catch reason {
-      :failed(reason)
-    }
-  })
-
-  var results = List<B>()
-  results.reserve_exact(batch.size)
-  for outcome in take outcomes {
-    match take outcome {
-      :done(value) => results.push(value)
-      :failed(reason) => fail reason
-      :pending => panic("a parallel loop skipped a block")
-    }
+  var values = List<A?>.filled_by(batch.end - batch.start, _ => none)
+  values.parallel_each((k, edit value) => value = some(visit(batch.start + k)))
+  for k, value in take values {
+    tree.push(batch.start + k, take value else panic("a parallel loop skipped an item"), join)
   }
 
-  results
-}
-
-fn Plan.run_block<B, E>(self, block: Size, visit: pure fn(Size, Size) -> B fails E) -> B fails E {
-  (start, end) = @blocks.bounds(block)
-  visit(start, end)
+  tree
 }

@@ -1,11 +1,13 @@
 data BadBlock { start: Int }
 
 test "one thread runs nothing past a failure" (bad: u8) {
-  plan = Plan { blocks: Blocks.new(256, 1), threads: 1 }
-  expect plan.each((start, _) => {
-    expect start <= bad
-    if start == bad { fail BadBlock { start } }
-  }) fails BadBlock { start: Int(bad) }
+  plan = Plan { item_count: 256, threads: 1, block_size: 1, max_batch_size: 128 }
+  expect plan.each(
+    (first, end) => for start in first..end {
+      expect start <= bad
+      if start == bad { fail BadBlock { start } }
+    }
+  ) fails BadBlock { start: Int(bad) }
 }
 
 type BlockCount = Int where 1 <= it <= 1100
@@ -24,14 +26,19 @@ test "the grouping is the same for any number of threads" (
   count: BlockCount,
   threads: ThreadCount,
 ) {
-  plan = Plan { blocks: Blocks.new(count, 1), threads }
+  plan = Plan { item_count: count, threads, block_size: 1, max_batch_size: 128 }
   expected = plain_grouping(0, count)
-  expect plan.reduce((start, _) => "{start}", bracket) == expected
+  expect plan.reduce(start => "{start}", bracket) == expected
 
   // A loop that may fail is batched differently.
-  fallible = plan.reduce(
-    (start, _) => if start < count { "{start}" } else { fail BadBlock { start } },
-    bracket,
-  )
+  fallible =
+    plan.reduce(start => if start < count { "{start}" } else { fail BadBlock { start } }, bracket)
   expect fallible == expected
+}
+
+test "a long list is put together in order" (count: BlockCount, threads: ThreadCount, kept: u8) {
+  plan = Plan { item_count: count, threads, block_size: 3, max_batch_size: 16 }
+  xs = List.filled_by(count, i => i)
+  expect plan.concat((start, end) => xs[start..end].filter(x => x * x % 256 <= kept))
+    == xs.filter(x => x * x % 256 <= kept)
 }

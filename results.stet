@@ -1,0 +1,36 @@
+// The list that a map or a filter returns, as it's put together from the batches' parts.
+
+import ./agenda { Part }
+
+// Growing a long list copies it and holds both copies, so this forecasts how long it will be.
+pub data Results<U: Owned> { items: List<U> = [], room: Size = 0 }
+
+// Appends the next parts of a loop over `item_count` items.
+pub fn Results.add(edit self, take parts: List<Part<List<U>>>, item_count: Size) {
+  items_done = (parts.last() else return).batch.end
+  if parts.size == 1 and items_done == item_count and @items.is_empty() {
+    @items = take parts.remove(0).value
+    return
+  }
+
+  needed = @items.size + parts.sum(part => part.value.size)
+  if needed > @room {
+    @room = forecast(needed, items_done, item_count)
+    @items.reserve_exact(@room - @items.size)
+  }
+
+  for part in take parts { @items.append(take part.value) }
+}
+
+// Room for an eighth more results than there would be at the rate so far, and for half as many
+// again as there are now, but for no more than one from each item that's left.
+fn forecast(result_count: Size, items_done: Size, item_count: Size) -> Size {
+  most = result_count + (item_count - items_done)
+  expected = F64(result_count) * max(1.125 * F64(item_count) / F64(items_done), 1.5)
+  expected.to_int_clamped(result_count, most)
+}
+
+pub fn Results.into_list(take self) -> List<U> {
+  if @items.size < @room / 2 { @items.shrink_to_fit() }
+  take @items
+}
