@@ -4,7 +4,7 @@
 // Adding is a job like any other, which borrows the total by taking it away. So it overlaps with
 // the batches, and no thread waits for it in order to claim one.
 
-import ./schedule { Batch, Schedule, Stop }
+import ./schedule { Batch, Schedule }
 
 // Handing out a job costs about a microsecond, so a job that adds waits for this many of the
 // longest batches, or for as many items in shorter ones.
@@ -18,7 +18,7 @@ const max_ready_batches = 8
 pub data Part<P> { batch: Batch, value: P }
 
 pub type Job<P, A> = run(Batch) | add(A, List<Part<P>>)
-pub type Report<P, A, E> = ran(Part<P>) | stopped(Stop<E>) | added(A)
+pub type Report<P, A, E> = ran(Part<P>) | stopped(Batch, E) | added(A)
 
 pub type Agenda<P: Owned, A: Owned, E> {
   schedule: Schedule<E>,
@@ -37,20 +37,29 @@ pub fn Agenda.new(take schedule: Schedule<E>, take total: A) -> Agenda<P, A, E> 
 }
 
 pub fn Agenda.next_job(edit self) -> Job<P, A>? {
-  tested claim if old @schedule.stop is not none { result is none }
+  tested claim if @schedule.stop is some(stop) {
+    result is none or (result is some(:run(batch)) and batch.end <= stop.start)
+  }
 
-  // Only a stop, the end of the items or a job that's adding leaves a thread idle. A slow batch
-  // never does.
+  // Only a stop, the end of the items, a job that's adding or a scout leaves a thread idle. Any
+  // other slow batch never does.
   tested claim if result is none {
-    @schedule.stop is not none or @schedule.claimed == @schedule.item_count or old @total is none
+    @schedule.stop is not none
+      or @schedule.claimed == @schedule.item_count
+      or old @total is none
+      or @schedule.is_scouting()
   }
 
-  if @schedule.stop is not none { return none }
-  if @ready_batches() >= batches_per_job and @total.take() is some(total) {
-    return :add(total, @ready.take())
+  // After a stop the total is of no use, but an earlier item may still fail.
+  if @schedule.stop is none {
+    ready = @ready_batches()
+    if ready >= batches_per_job and @total.take() is some(total) {
+      return :add(total, @ready.take())
+    }
+
+    if ready >= max_ready_batches { return none }
   }
 
-  if @ready_batches() >= max_ready_batches { return none }
   :run(try @schedule.next_batch())
 }
 
@@ -61,8 +70,11 @@ fn Agenda.ready_batches(self) -> Int {
 
 pub fn Agenda.finish_job(edit self, take report: Report<P, A, E>) {
   match take report {
-    :ran(part) => @put_in_order(part)
-    :stopped(stop) => @schedule.report(stop)
+    :ran(part) => {
+      @schedule.finish(part.batch, none)
+      @put_in_order(part)
+    }
+    :stopped(batch, reason) => @schedule.finish(batch, some(reason))
     :added(total) => @total = total
   }
 }

@@ -16,7 +16,7 @@ fn work(take job: TestJob, broken: [Item]) -> Report<Numbers, Numbers, Broken> {
     :run(batch) => {
       numbers = List.filled_by(batch.end - batch.start, k => batch.start + k)
       if numbers.first_where(item => broken.any(bad => bad == item)) is some(item) {
-        return :stopped(Stop { start: batch.start, reason: Broken { item } })
+        return :stopped(batch, Broken { item })
       }
 
       :ran(Part { batch, value: numbers })
@@ -31,24 +31,26 @@ fn play(item_count: Size, threads: Threads, broken: [Item], pick: fn(Int) -> Int
     item_count,
     threads,
     if broken.is_empty() { :to_the_end } else { :may_stop },
-    max_batch_size: 16,
+    max_batch_size: 64,
   )
   var agenda = Agenda<Numbers, Numbers, Broken>.new(schedule, [])
-  var under_way = List<TestJob>(), has_stopped = false
+  var under_way = List<TestJob>(), stop = item_count
   loop {
     while under_way.size < threads and agenda.next_job() is some(job) {
-      expect not has_stopped
+      expect stop == item_count or (job is :run(batch) and batch.end <= stop)
       under_way.push(job)
     }
 
     if under_way.is_empty() { break }
 
-    // No thread is idle while there are items to run, unless adding has fallen behind.
+    // No thread is idle while there are items to run, unless adding has fallen behind or a scout is
+    // out.
     is_behind = under_way.any(job => job is :add(_, _)) and agenda.ready_batches() >= 8
-    is_over = has_stopped or agenda.schedule.claimed == item_count
-    expect under_way.size == threads or is_over or is_behind
+    is_scouting = under_way.any(job => job is :run(batch) and batch.role is :scout)
+    is_over = stop < item_count or agenda.schedule.claimed == item_count
+    expect under_way.size == threads or is_over or is_behind or is_scouting
     report = work(under_way.remove(pick(under_way.size)), broken)
-    if report is :stopped(_) { has_stopped = true }
+    if report is :stopped(batch, _) { stop = min(stop, batch.start) }
     agenda.finish_job(report)
   }
 

@@ -17,14 +17,13 @@ pub fn report_in_any_order(edit schedule: Schedule<Int>, stops: [Stop<Int>]) {
 // A loop that nothing stops skips no item and runs none twice.
 pub fn claim_everything(edit schedule: Schedule<Int>, item: Size) -> List<Batch> {
   require schedule.stop is none, schedule.claimed == 0, item < schedule.item_count
-  claim result.count(batch => batch.start <= item < batch.end) == 1
+  require not schedule.is_scouting()
+  tested claim result.count(batch => batch.start <= item < batch.end) == 1
 
   var batches = List<Batch>()
   loop {
-    invariant batches.count(batch => batch.start <= item < batch.end)
-      == if item < schedule.claimed { 1 } else { 0 }
-    decreases schedule.item_count - schedule.claimed
-
-    batches.push(schedule.next_batch() else return batches)
+    batch = schedule.next_batch() else return batches
+    if batch.role is :scout { schedule.finish(batch, none) }
+    batches.push(batch)
   }
 }

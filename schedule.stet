@@ -1,7 +1,26 @@
 // Decides which items an idle thread runs next, and which failure ends the loop.
 //
-// Items are handed out from the front. So when one fails, every earlier item is already finished
-// or under way, and canceling the later ones only takes handing out nothing more.
+// Batches are claimed from the front. So when one fails, every earlier item has been claimed, and
+// canceling the later ones only takes handing out no more of them.
+//
+// But nothing can interrupt a batch, and the items past a stop may be far slower than those before
+// it. So a loop that may stop holds each long batch back while a *scout* runs its last item. If
+// that's slow, the threads that are behind reach the stop first, and the batch is dropped.
+
+// A thread that's behind may have lost its core for as long as the slow item took. So a second
+// scout runs this many more, which gives it that many times as long.
+const second_scout_size = 32
+
+// Jobs wait in a queue, and the runtime may have fewer threads awake than it counts. If slow scouts
+// could take them all, none would be left to reach the stop.
+const threads_per_scout = 4
+
+// Scouting a batch this short would save next to nothing.
+pub const max_unscouted_size = 16
+
+// While it waits for a scout, a thread walks into the batch in steps of this fraction of it. Nobody
+// can help with a step, so they're short.
+const steps_per_batch = 32
 
 // The runtime never uses more cores than this.
 pub type ThreadCount = Int where 1 <= it <= 256
@@ -14,24 +33,45 @@ pub type BatchSize = Size where it >= 1
 // - `one_by_one`: any block may be very slow, so none waits behind another.
 pub type Pace = to_the_end | may_stop | one_by_one
 
-// The items from `start` up to `end`. Idle threads may help with a batch that's shared. Any other
-// is run by one thread, in order.
-pub data Batch { start: Size, end: Size, is_shared: Bool }
+// Idle threads may help with a batch that's shared. Any other is run by one thread, in order.
+pub type Role = shared | alone | scout
+
+// The items from `start` up to `end`.
+pub data Batch { start: Size, end: Size, role: Role }
 
 // The failure that ended the batch which begins at the item `start`.
 pub data Stop<E> { start: Size, reason: E }
+
+// What's left of a batch that has been claimed, but isn't shared out until its last items have been
+// run. If nothing is left, it's only kept while a scout is out.
+type Held { start: Size, end: Size, stage: Stage }
+  where start < end or (start == end and stage is :first_scout | :second_scout)
+
+// - `first_scout`: a thread is running the batch's last item.
+// - `between_scouts`: that has ended.
+// - `second_scout`: a thread is running the few items before it.
+// - `cleared`: that has ended too.
+type Stage = first_scout | between_scouts | second_scout | cleared
 
 pub type Schedule<E> {
   pub readonly item_count: Size,
   threads: ThreadCount,
   pace: Pace,
   pub readonly max_batch_size: BatchSize,
-  // The items before this one have been handed out.
+  // The items before this one have been handed out, or are held.
   pub readonly claimed: Size = 0,
+  // These are in order.
+  held: List<Held> = [],
+  // How many batches are under way, apart from scouts.
+  under_way: Size = 0,
   // The earliest failure that has been reported so far.
   pub readonly stop: Stop<E>? = none,
 }
   claim @claimed <= @item_count
+  claim every held in @held { held.end <= @claimed }
+  claim if @stop is some(stop) {
+    every held in @held { held.end <= stop.start }
+  }
 
 pub fn Schedule.new(
   item_count: Size,
@@ -44,40 +84,108 @@ pub fn Schedule.new(
   Schedule { item_count, threads, pace, max_batch_size }
 }
 
+pub fn Schedule.is_scouting(self) -> Bool { not @held.is_empty() }
+
+fn Schedule.can_claim(self) -> Bool { @stop is none and @claimed < @item_count }
+
 pub fn Schedule.next_batch(edit self) -> Batch? {
-  tested claim (result is none) == (@stop is not none or old @claimed == @item_count)
-  tested claim if result is some(batch) {
-    batch.start == old @claimed and batch.start < batch.end and @claimed == batch.end
-  } else {
-    @claimed == old @claimed
+  tested claim if result is some(batch) { batch.start < batch.end <= @claimed }
+  tested claim if result is some(batch) and @stop is some(stop) { batch.end <= stop.start }
+  tested claim if result is none {
+    @stop is not none or @claimed == @item_count or @is_scouting()
   }
 
+  tested claim if @stop is not none { @claimed == old @claimed }
   tested claim @item_count == old @item_count and identical(@stop, old @stop)
 
-  if @stop is not none or @claimed == @item_count { return none }
+  batch = try match @pace {
+    :to_the_end => @claim_batch(@batch_size(), :shared)
+    :may_stop => @next_wary_batch()
+    :one_by_one => @claim_batch(@max_batch_size, :alone)
+  }
+
+  if batch.role is not :scout { @under_way += 1 }
+  batch
+}
+
+fn Schedule.next_wary_batch(edit self) -> Batch? {
+  if @held.find_where(held => held.stage is :cleared) is some(k) {
+    held = @held.remove(k)
+    return Batch { start: held.start, end: held.end, role: :shared }
+  }
+
+  size = @batch_size()
+  if @under_way == 0 and @walk(max(size / steps_per_batch, 1)) is some(batch) { return batch }
+  if @held.find_where(held => held.stage is :between_scouts) is some(k) {
+    return @scout(
+      k,
+      min(second_scout_size, (@held[k].end - @held[k].start).ceil_div(4)),
+      :second_scout,
+    )
+  }
+
+  if @held.size >= @threads.ceil_div(threads_per_scout) { return none }
+  batch = try @claim_batch(size, :shared)
+  if batch.end - batch.start <= max_unscouted_size { return batch }
+  @held.push(Held { start: batch.start, end: batch.end, stage: :first_scout })
+  @scout(@held.size - 1, 1, :first_scout)
+}
+
+// Claims the rest of the largest subtree that holds the next item and has at most `limit` items.
+// The tree is a binary one, and the items are its leaves. A caller's own blocks are cut exactly.
+fn Schedule.claim_batch(edit self, limit: BatchSize, role: Role) -> Batch? {
+  if not @can_claim() { return none }
+  size = if @pace is :one_by_one { limit } else { 1 << (limit.bit_width() - 1) }
   start = @claimed
-  @claimed = @batch_end()
-  Batch { start, end: @claimed, is_shared: @pace is not :one_by_one }
+  @claimed += min(size - start % size, @item_count - start)
+  Batch { start, end: @claimed, role }
+}
+
+// Hands out the earliest items that are left, for one thread to run in order. When only scouts are
+// under way, that's what a sequential loop would do next, unless it would be waiting for a scout.
+fn Schedule.walk(edit self, size: BatchSize) -> Batch? {
+  edit held = @held.first() else return @claim_batch(size, :alone)
+  if held.start == held.end { return none }
+  start = held.start
+  end = min(start + size, held.end)
+  if end == held.end and held.stage is not :first_scout | :second_scout {
+    @held.remove(0)
+  } else {
+    held.start = end
+  }
+
+  Batch { start, end, role: :alone }
+}
+
+// Hands out the last items of a held batch.
+fn Schedule.scout(edit self, k: Int, size: Size, stage: Stage) -> Batch {
+  Held { start, end, .. } = @held[k]
+  @held[k] = Held { start, end: end - size, stage }
+  Batch { start: end - size, end, role: :scout }
 }
 
 // Batches shrink toward the end, so that the threads finish together. Idle threads help with the
 // last ones, so those needn't be tiny. A loop that may stop also keeps its batches small next to
 // the work that's behind it, which bounds what's wasted past the stop.
-fn Schedule.batch_end(self) -> Size {
-  left = @item_count - @claimed
-  share = (left / @threads).clamp(@max_batch_size / 4, @max_batch_size)
-  match @pace {
-    :to_the_end => min(subtree_end(@claimed, share), @item_count)
-    :may_stop => min(subtree_end(@claimed, min(share, @claimed / (2 * @threads))), @item_count)
-    :one_by_one => @claimed + min(@max_batch_size, left)
-  }
+fn Schedule.batch_size(self) -> BatchSize {
+  share = ((@item_count - @claimed) / @threads).clamp(@max_batch_size.ceil_div(4), @max_batch_size)
+  if @pace is :may_stop { (@claimed / (2 * @threads)).clamp(1, share) } else { share }
 }
 
-// The items are the leaves of a binary tree. This is the end of the largest subtree that holds the
-// item `start` and has at most `limit` items, or else of that one item.
-fn subtree_end(start: Size, limit: Size) -> Int {
-  size = 1 << max(limit.bit_width() - 1, 0)
-  start + size - start % size
+// Call this when a batch ends, with its failure if it had one.
+pub fn Schedule.finish(edit self, batch: Batch, take reason: E?) {
+  if batch.role is not :scout {
+    @under_way -= 1
+  } else if @held.find_where(held => held.end == batch.start) is some(k) {
+    edit held = @held[k]
+    if held.start == held.end {
+      @held.remove(k)
+    } else {
+      held.stage = if held.stage is :first_scout { :between_scouts } else { :cleared }
+    }
+  }
+
+  if take reason is some(failure) { @report(Stop { start: batch.start, reason: failure }) }
 }
 
 // Failures are reported in any order, and the one from the earliest batch is kept.
@@ -91,6 +199,7 @@ pub fn Schedule.report(edit self, take stop: Stop<E>) {
   claim @claimed == old @claimed and @item_count == old @item_count
 
   if @stop is some(known) and known.start <= stop.start { return }
+  @held.retain(held => held.end <= stop.start)
   @stop = stop
 }
 

@@ -1,8 +1,13 @@
 data Broken { item: Int }
 
+// The sizes of the batches that are handed out while only the scouts end.
 fn batch_sizes(item_count: Size, threads: Int, pace: Pace) -> List<Int> {
   var schedule = Schedule<Broken>.new(item_count, threads, pace, 128), sizes = List<Int>()
-  while schedule.next_batch() is some(batch) { sizes.push(batch.end - batch.start) }
+  while schedule.next_batch() is some(batch) {
+    sizes.push(batch.end - batch.start)
+    if batch.role is :scout { schedule.finish(batch, none) }
+  }
+
   sizes
 }
 
@@ -34,3 +39,46 @@ test "a failure ends the handing out, and an earlier one replaces it" {
 
   expect schedule.fail_if_stopped() fails Broken { item: 1 }
 }
+
+// A batch that a simulated thread is running, and the time in nanoseconds at which it ends.
+data Running { batch: Batch, ends_at: Int }
+
+// Plays a search of a million items that take a nanosecond each up to the match, and a millisecond
+// each after it. The thread that meets the match loses its core for `stall`. Returns the total
+// time.
+fn time_to_stop(threads: ThreadCount, at: Size, stall: Duration) -> Duration {
+  var schedule = Schedule<Broken>.new(1_000_000, threads, :may_stop, 32_768)
+  var running = List<Running>(), now = 0
+  loop {
+    while running.size < threads and schedule.next_batch() is some(batch) {
+      cheap = (min(batch.end, at + 1) - batch.start).clamp(0, batch.end - batch.start)
+      has_match = batch.start <= at < batch.end
+      slow = if has_match and batch.role is not :shared {
+        0
+      } else {
+        batch.end - batch.start - cheap
+      }
+
+      delay = if has_match { 1000 * stall.micros() } else { 500 }
+      running.push(Running { batch, ends_at: now + delay + cheap + 1_000_000 * slow })
+    }
+
+    done = running.remove(running.find_min_by(job => job.ends_at) else break)
+    now = done.ends_at
+    has_match = done.batch.start <= at < done.batch.end
+    schedule.finish(done.batch, if has_match { Broken { item: at } } else { none })
+  }
+
+  expect schedule.fail_if_stopped() fails Broken { item: at }
+  1us * (now / 1000)
+}
+
+type Threads = Int where 2 <= it <= 16
+type Position = Int where 5000 <= it < 900_000
+
+test "slow items after the stop cost no more than a few of them" (threads: Threads, at: Position) {
+  expect time_to_stop(threads, at, 0ms) < 35ms
+  expect time_to_stop(threads, at, 20ms) < 55ms
+}
+
+expect time_to_stop(4, 500_000, 0ms) < 1.5ms

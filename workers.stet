@@ -5,7 +5,7 @@ import parallel
 import ./agenda { Agenda, Part, Report }
 import ./blocks { BlockSize, Blocks }
 import ./results { Results }
-import ./schedule { Batch, BatchSize, Pace, Schedule, Stop, ThreadCount }
+import ./schedule { Batch, BatchSize, Pace, Schedule, ThreadCount, max_unscouted_size }
 import ./tree { Tree }
 
 // Handing out a batch costs about a microsecond, which this many cheap items hide.
@@ -15,9 +15,6 @@ const min_long_batch_size = 32 * 1024
 // before they were gathered.
 const blocks_per_batch = 128
 
-// Canceling saves too little on a loop this short to be worth a schedule.
-const max_uncanceled_size = 16
-
 // How one loop is cut up, and how many threads share it.
 pub data Plan {
   item_count: Size,
@@ -26,6 +23,8 @@ pub data Plan {
   max_batch_size: BatchSize,
   one_by_one: Bool = false,
 }
+
+type Ending<E> { batch: Batch, reason: E? }
 
 pub fn Plan.new(item_count: Size, block_size: BlockSize? = none) -> Plan {
   threads = cores.count()
@@ -64,12 +63,12 @@ fn Plan.schedule<E>(self, can_fail: Bool) -> Schedule<E> {
 fn Plan.only_batch(self, can_fail: Bool) -> Batch? {
   is_short = match @pace(can_fail) {
     :to_the_end => @item_count <= @max_batch_size
-    :may_stop => @item_count <= max_uncanceled_size
+    :may_stop => @item_count <= max_unscouted_size
     :one_by_one => false
   }
 
   if not is_short and @threads > 1 { return none }
-  Batch { start: 0, end: @item_count, is_shared: @threads > 1 }
+  Batch { start: 0, end: @item_count, role: if @threads > 1 { :shared } else { :alone } }
 }
 
 // Calls `visit` with bounds that cover the items, or fails as the earliest call that fails does.
@@ -83,10 +82,10 @@ pub fn Plan.each<E>(self, visit: pure fn(Size, Size) fails E) fails E {
     at_once: @threads,
     next: (edit state) => state.next_batch(),
     run: (take batch) => {
-      @run_batch(batch, visit) catch reason { return some(Stop { start: batch.start, reason }) }
-      none
+      @run_batch(batch, visit) catch reason { return Ending { batch, reason: some(reason) } }
+      Ending<E> { batch, reason: none }
     },
-    finish: (edit state, take report) => if take report is some(stop) { state.report(stop) },
+    finish: (edit state, take report) => state.finish(report.batch, take report.reason),
   )
 
   finished.fail_if_stopped()
@@ -104,7 +103,7 @@ fn Plan.run_batch<E>(self, batch: Batch, visit: pure fn(Size, Size) fails E) fai
 
 fn Plan.blocks_of(self, batch: Batch) -> Blocks {
   size = batch.end - batch.start
-  Blocks.new(size, if batch.is_shared { @block_size } else { max(size, 1) })
+  Blocks.new(size, if batch.role is :shared { @block_size } else { max(size, 1) })
 }
 
 // Builds a total from the part that `run` makes of each batch. `add` is given a few parts at a
@@ -126,7 +125,7 @@ pub fn Plan.gather<P: Owned, A: Owned, E>(
     next: (edit state) => state.next_job(),
     run: (take job) => match take job {
       :run(batch) => Report<P, A, E>.ran(Part { batch, value: run(batch) }) catch reason {
-        :stopped(Stop { start: batch.start, reason })
+        :stopped(batch, reason)
       }
       :add(total, parts) => :added(added(total, parts, add))
     },
@@ -199,7 +198,7 @@ fn reduce_batch<A: Owned, E>(
   join: pure fn(edit A, take A),
 ) -> Tree<A> fails E {
   var tree = Tree<A>.new()
-  if not batch.is_shared {
+  if batch.role is not :shared {
     for item in batch.start..batch.end { tree.push(item, visit(item), join) }
     return tree
   }
