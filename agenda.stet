@@ -41,13 +41,14 @@ pub fn Agenda.next_job(edit self) -> Job<P, A>? {
     result is none or (result is some(:run(batch)) and batch.end <= stop.start)
   }
 
-  // Only a stop, the end of the items, a job that's adding or a scout leaves a thread idle. Any
-  // other slow batch never does.
+  // Only a stop, the end of the items, a job that's adding, a scout or the opening leaves a thread
+  // idle. Any other slow batch never does.
   tested claim if result is none {
     @schedule.stop is not none
       or @schedule.claimed == @schedule.item_count
       or old @total is none
       or @schedule.is_scouting()
+      or @schedule.is_opening()
   }
 
   // After a stop the total is of no use, but an earlier item may still fail.
@@ -72,7 +73,7 @@ pub fn Agenda.finish_job(edit self, take report: Report<P, A, E>) {
   match take report {
     :ran(part) => {
       @schedule.finish(part.batch, none)
-      @put_in_order(part)
+      if part.batch.role is not :tick { @put_in_order(part) }
     }
     :stopped(batch, reason) => @schedule.finish(batch, some(reason))
     :added(total) => @total = total

@@ -29,9 +29,8 @@ pub fn map<T: Any, U: Owned, E>(
   f: pure fn(T) -> U fails E,
   block_size: BlockSize? = none,
 ) -> List<U> fails E uses parallel.AgendaSlots, tasks {
-  plan = Plan.new(xs.size, block_size)
-  if E is nothing and block_size is none and plan.threads > 1 { return map_in_place(xs, f) }
-  plan.concat((start, end) => stretch.map(xs[start..end], f))
+  if E is nothing and block_size is none { return map_in_place(xs, f) }
+  Plan.new(xs.size, block_size).concat((start, end) => xs[start..end].map(f))
 }
 
 // Only std's loop can write results straight into a list that has no items yet. It can't cancel

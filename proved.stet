@@ -23,7 +23,7 @@ pub fn claim_everything(edit schedule: Schedule<Int>, item: Size) -> List<Batch>
   var batches = List<Batch>()
   loop {
     batch = schedule.next_batch() else return batches
-    if batch.role is :scout { schedule.finish(batch, none) }
+    if batch.role is :scout | :tick { schedule.finish(batch, none) }
     batches.push(batch)
   }
 }

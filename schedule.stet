@@ -7,6 +7,8 @@
 // it. So a loop that may stop holds each long batch back while a *scout* runs its last item. If
 // that's slow, the threads that are behind reach the stop first, and the batch is dropped.
 
+import ./opening { Opening }
+
 // A thread that's behind may have lost its core for as long as the slow item took. So a second
 // scout runs this many more, which gives it that many times as long.
 const second_scout_size = 32
@@ -34,7 +36,8 @@ pub type BatchSize = Size where it >= 1
 pub type Pace = to_the_end | may_stop | one_by_one
 
 // Idle threads may help with a batch that's shared. Any other is run by one thread, in order.
-pub type Role = shared | alone | scout
+// A tick has no items, and only marks time during the opening.
+pub type Role = shared | alone | scout | tick
 
 // The items from `start` up to `end`.
 pub data Batch { start: Size, end: Size, role: Role }
@@ -60,9 +63,10 @@ pub type Schedule<E> {
   pub readonly max_batch_size: BatchSize,
   // The items before this one have been handed out, or are held.
   pub readonly claimed: Size = 0,
-  // These are in order.
+  // Only a loop that may stop has an opening, or holds batches. Those are in order.
+  opening: Opening,
   held: List<Held> = [],
-  // How many batches are under way, apart from scouts.
+  // How many batches are under way, apart from scouts and ticks.
   under_way: Size = 0,
   // The earliest failure that has been reported so far.
   pub readonly stop: Stop<E>? = none,
@@ -81,31 +85,42 @@ pub fn Schedule.new(
 ) -> Schedule<E> {
   claim result.item_count == item_count and result.claimed == 0 and result.stop is none
 
-  Schedule { item_count, threads, pace, max_batch_size }
+  Schedule { item_count, threads, pace, max_batch_size, opening: Opening.new(item_count) }
 }
 
 pub fn Schedule.is_scouting(self) -> Bool { not @held.is_empty() }
 
+pub fn Schedule.is_opening(self) -> Bool { @pace is :may_stop and not @opening.is_over() }
+
 fn Schedule.can_claim(self) -> Bool { @stop is none and @claimed < @item_count }
 
 pub fn Schedule.next_batch(edit self) -> Batch? {
-  tested claim if result is some(batch) { batch.start < batch.end <= @claimed }
+  tested claim if result is some(batch) {
+    batch.start <= batch.end <= @claimed and (batch.start == batch.end) == (batch.role is :tick)
+  }
+
   tested claim if result is some(batch) and @stop is some(stop) { batch.end <= stop.start }
   tested claim if result is none {
-    @stop is not none or @claimed == @item_count or @is_scouting()
+    @stop is not none or @claimed == @item_count or @is_scouting() or @is_opening()
   }
 
   tested claim if @stop is not none { @claimed == old @claimed }
   tested claim @item_count == old @item_count and identical(@stop, old @stop)
 
   batch = try match @pace {
-    :to_the_end => @claim_batch(@batch_size(), :shared)
-    :may_stop => @next_wary_batch()
-    :one_by_one => @claim_batch(@max_batch_size, :alone)
+    :to_the_end => @claim_subtree(@batch_size(), :shared)
+    :may_stop => if @is_opening() { @next_opening_batch() } else { @next_wary_batch() }
+    :one_by_one => @claim_up_to(@claimed + @max_batch_size, :alone)
   }
 
-  if batch.role is not :scout { @under_way += 1 }
+  if batch.role is :shared | :alone { @under_way += 1 }
   batch
+}
+
+fn Schedule.next_opening_batch(edit self) -> Batch? {
+  if not @can_claim() { return none }
+  if @under_way == 0 { return @claim_up_to(@claimed + @opening.step_size(), :alone) }
+  if @opening.start_tick() { Batch { start: 0, end: 0, role: :tick } } else { none }
 }
 
 fn Schedule.next_wary_batch(edit self) -> Batch? {
@@ -115,7 +130,10 @@ fn Schedule.next_wary_batch(edit self) -> Batch? {
   }
 
   size = @batch_size()
-  if @under_way == 0 and @walk(max(size / steps_per_batch, 1)) is some(batch) { return batch }
+  if @under_way == 0 and @walk(max(min(size, @item_count) / steps_per_batch, 1)) is some(batch) {
+    return batch
+  }
+
   if @held.find_where(held => held.stage is :between_scouts) is some(k) {
     return @scout(
       k,
@@ -125,26 +143,30 @@ fn Schedule.next_wary_batch(edit self) -> Batch? {
   }
 
   if @held.size >= @threads.ceil_div(threads_per_scout) { return none }
-  batch = try @claim_batch(size, :shared)
+  batch = try @claim_subtree(size, :shared)
   if batch.end - batch.start <= max_unscouted_size { return batch }
   @held.push(Held { start: batch.start, end: batch.end, stage: :first_scout })
   @scout(@held.size - 1, 1, :first_scout)
 }
 
 // Claims the rest of the largest subtree that holds the next item and has at most `limit` items.
-// The tree is a binary one, and the items are its leaves. A caller's own blocks are cut exactly.
-fn Schedule.claim_batch(edit self, limit: BatchSize, role: Role) -> Batch? {
+// The tree is a binary one, and the items are its leaves.
+fn Schedule.claim_subtree(edit self, limit: BatchSize, role: Role) -> Batch? {
+  size = 1 << (limit.bit_width() - 1)
+  @claim_up_to(@claimed + size - @claimed % size, role)
+}
+
+fn Schedule.claim_up_to(edit self, end: Int, role: Role) -> Batch? {
   if not @can_claim() { return none }
-  size = if @pace is :one_by_one { limit } else { 1 << (limit.bit_width() - 1) }
   start = @claimed
-  @claimed += min(size - start % size, @item_count - start)
+  @claimed = min(end, @item_count)
   Batch { start, end: @claimed, role }
 }
 
 // Hands out the earliest items that are left, for one thread to run in order. When only scouts are
 // under way, that's what a sequential loop would do next, unless it would be waiting for a scout.
 fn Schedule.walk(edit self, size: BatchSize) -> Batch? {
-  edit held = @held.first() else return @claim_batch(size, :alone)
+  edit held = @held.first() else return @claim_subtree(size, :alone)
   if held.start == held.end { return none }
   start = held.start
   end = min(start + size, held.end)
@@ -165,27 +187,41 @@ fn Schedule.scout(edit self, k: Int, size: Size, stage: Stage) -> Batch {
 }
 
 // Batches shrink toward the end, so that the threads finish together. Idle threads help with the
-// last ones, so those needn't be tiny. A loop that may stop also keeps its batches small next to
-// the work that's behind it, which bounds what's wasted past the stop.
+// last ones, so those needn't be tiny. A loop that may stop also bounds what's wasted past the
+// stop, by keeping its batches brief, or else small next to the work that's behind it.
 fn Schedule.batch_size(self) -> BatchSize {
-  share = ((@item_count - @claimed) / @threads).clamp(@max_batch_size.ceil_div(4), @max_batch_size)
-  if @pace is :may_stop { (@claimed / (2 * @threads)).clamp(1, share) } else { share }
+  least = if @item_count <= @max_batch_size { @max_batch_size } else { @max_batch_size.ceil_div(4) }
+  share = ((@item_count - @claimed) / @threads).clamp(least, @max_batch_size)
+  if @pace is :may_stop {
+    max(@opening.grain(), @claimed / (2 * @threads)).clamp(1, share)
+  } else {
+    share
+  }
 }
 
 // Call this when a batch ends, with its failure if it had one.
 pub fn Schedule.finish(edit self, batch: Batch, take reason: E?) {
-  if batch.role is not :scout {
-    @under_way -= 1
-  } else if @held.find_where(held => held.end == batch.start) is some(k) {
-    edit held = @held[k]
-    if held.start == held.end {
-      @held.remove(k)
-    } else {
-      held.stage = if held.stage is :first_scout { :between_scouts } else { :cleared }
+  match batch.role {
+    :shared | :alone => {
+      @under_way -= 1
+      @opening.finish_step(batch.end)
     }
+    :scout => @finish_scout(batch)
+    :tick => @opening.finish_tick()
   }
 
   if take reason is some(failure) { @report(Stop { start: batch.start, reason: failure }) }
+}
+
+fn Schedule.finish_scout(edit self, scout: Batch) {
+  // A stop may have dropped the scout's batch.
+  k = @held.find_where(held => held.end == scout.start) else return
+  edit held = @held[k]
+  if held.start == held.end {
+    @held.remove(k)
+  } else {
+    held.stage = if held.stage is :first_scout { :between_scouts } else { :cleared }
+  }
 }
 
 // Failures are reported in any order, and the one from the earliest batch is kept.

@@ -1,11 +1,11 @@
 data Broken { item: Int }
 
-// The sizes of the batches that are handed out while only the scouts end.
+// The sizes of the batches that are handed out while only the scouts and ticks end.
 fn batch_sizes(item_count: Size, threads: Int, pace: Pace) -> List<Int> {
   var schedule = Schedule<Broken>.new(item_count, threads, pace, 128), sizes = List<Int>()
   while schedule.next_batch() is some(batch) {
-    sizes.push(batch.end - batch.start)
-    if batch.role is :scout { schedule.finish(batch, none) }
+    if batch.role is not :tick { sizes.push(batch.end - batch.start) }
+    if batch.role is :scout | :tick { schedule.finish(batch, none) }
   }
 
   sizes
@@ -15,7 +15,7 @@ test "batches shrink toward the end" {
   expect batch_sizes(640, 2, :to_the_end) == [128, 128, 128, 128, 64, 32, 32]
 }
 
-test "a loop that may stop begins with single items" {
+test "a loop that may stop begins with single items, if the first is slow" {
   expect batch_sizes(32, 2, :may_stop) == [1, 1, 1, 1, 1, 1, 1, 1, 2, 2, 2, 2, 4, 4, 4, 4]
 }
 
@@ -31,7 +31,10 @@ test "batches cover the items, and none is too long" (
 
 test "a failure ends the handing out, and an earlier one replaces it" {
   var schedule = Schedule<Broken>.new(100, 4, :may_stop, 128)
-  for _ in 0..4 { _ = schedule.next_batch() }
+  while schedule.claimed < 4 and schedule.next_batch() is some(batch) {
+    if batch.role is :tick { schedule.finish(batch, none) }
+  }
+
   for item in [2, 1, 3] {
     schedule.report(Stop { start: item, reason: Broken { item } })
     expect schedule.next_batch() is none
@@ -59,7 +62,7 @@ fn time_to_stop(threads: ThreadCount, at: Size, stall: Duration) -> Duration {
         batch.end - batch.start - cheap
       }
 
-      delay = if has_match { 1000 * stall.micros() } else { 500 }
+      delay = if has_match { 1000 * stall.micros() } else { 200 }
       running.push(Running { batch, ends_at: now + delay + cheap + 1_000_000 * slow })
     }
 
@@ -82,3 +85,7 @@ test "slow items after the stop cost no more than a few of them" (threads: Threa
 }
 
 expect time_to_stop(4, 500_000, 0ms) < 1.5ms
+
+test "a stop in the opening costs none of the slow items" {
+  expect time_to_stop(each(2, 4, 64), each(0, 700, 15_000), 0ms) < 50us
+}

@@ -1,8 +1,6 @@
 // The loops that one thread runs over items in a row. The caller's function is inlined into them,
 // so being `simd` lets the compiler run it on several items at once.
 
-pub simd fn map<T: Any, U, E>(xs: [T], f: pure fn(T) -> U fails E) -> List<U> fails E { xs.map(f) }
-
 pub simd fn filter_map<T: Any, U, E>(xs: [T], f: pure fn(T) -> U? fails E) -> List<U> fails E {
   // With room for every result, the compiler can often push without a branch.
   var results = List<U>()
