@@ -11,7 +11,7 @@ pub module
 import cores
 import parallel
 import ./blocks
-import ./marks { Marks, map_marked, mark }
+import ./marks { map_marked, mark }
 import ./stretch
 import ./workers { Plan }
 
@@ -55,7 +55,8 @@ pub fn filter<T: Owned + Copy, E>(
   block_size: BlockSize? = none,
 ) -> List<T> fails E uses parallel.AgendaSlots, tasks {
   Plan.new(xs.size, block_size).concat((start, end) => {
-    map_marked(mark(xs, start, end, keep), index => copy xs[index])
+    items = xs[start..end]
+    stretch.select(items, keep, k => copy items[k])
   })
 }
 
@@ -78,7 +79,7 @@ pub fn find_all<T: Any, E>(
   block_size: BlockSize? = none,
 ) -> List<Int> fails E uses parallel.AgendaSlots, tasks {
   Plan.new(xs.size, block_size)
-    .concat((start, end) => { map_marked(mark(xs, start, end, test), index => index) })
+    .concat((start, end) => { stretch.select(xs[start..end], test, k => start + k) })
 }
 
 // Folds the items into one value. Each block starts from a copy of `identity` and calls `add` on

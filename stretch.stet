@@ -1,15 +1,57 @@
 // The loops that one thread runs over items in a row. The caller's function is inlined into them,
 // so being `simd` lets the compiler run it on several items at once.
 
+// A list of results begins with room for one from each item, up to this many.
+const max_first_room = 4096
+
 pub simd fn filter_map<T: Any, U, E>(xs: [T], f: pure fn(T) -> U? fails E) -> List<U> fails E {
-  // With room for every result, the compiler can often push without a branch.
   var results = List<U>()
-  results.reserve_exact(xs.size)
+  results.reserve_exact(min(xs.size, max_first_room))
   for x in xs {
     if take f(x) is some(value) { results.push(value) }
   }
 
   results
+}
+
+// Returns `f(k)` for each `xs[k]` that passes `test`. Testing a group of items first, and then
+// listing those that passed, takes no branch on the test's answer.
+pub simd fn select<T: Any, U, E>(
+  xs: [T],
+  test: pure fn(T) -> Bool fails E,
+  f: fn(Int) -> U,
+) -> List<U> fails E {
+  var results = List<U>()
+  results.reserve_exact(min(xs.size, max_first_room))
+  var passed = [u8(0); 256]
+  for first in 0..xs.size by 256 {
+    group = xs[first..min(first + 256, xs.size)]
+    var flags = [u8(0); 256], count = 0
+    for k, x in group { flags[k] = u8(test(x)) }
+
+    // This lists eight items at a time. The product gathers their flags into its top byte.
+    for at in 0..group.size by 8 {
+      bits = Int((flags.load_le64(at) *% 0x0102_0408_1020_4080) >> 56)
+      passed.store_le64(count, set_bits[bits] + u64(at) * 0x0101_0101_0101_0101)
+      count += bits.count_ones()
+    }
+
+    for k in passed[..count] { results.push(f(first + k)) }
+  }
+
+  results
+}
+
+// For each byte, the positions of its set bits in order, as the low bytes of a word.
+const set_bits = List.filled_by(256, positions_in)
+
+fn positions_in(bits: Int) -> u64 {
+  var positions: u64 = 0
+  for k in reverse 0..8 {
+    if ((bits >> k) & 1) == 1 { positions = (positions << 8) | u64(k) }
+  }
+
+  positions
 }
 
 pub simd fn find_where<T: Any, E>(xs: [T], test: pure fn(T) -> Bool fails E) -> Int? fails E {

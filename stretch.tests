@@ -1,0 +1,12 @@
+test "the selected items are those that passed" (words: [u64; 10], start: u8, end: u16) {
+  flags = List.filled_by(640, i => ((words[i / 64] >> (i % 64)) & 1) == 1)
+  some_flags = flags[start..Int(start) + end % 385]
+  expect select(some_flags, flag => flag, k => k)
+    == List.filled_by(some_flags.size, k => k).filter(k => some_flags[k])
+}
+
+test "every pattern of eight flags is listed, and so is a whole group" {
+  flags = List.filled_by(8 * 256, i => (((i / 8) >> (i % 8)) & 1) == 1) + List.filled(600, true)
+  expect select(flags, flag => flag, k => k)
+    == List.filled_by(flags.size, k => k).filter(k => flags[k])
+}
