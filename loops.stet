@@ -11,6 +11,7 @@ pub module
 import cores
 import parallel
 import ./blocks
+import ./folding { fold_subtree, subtree_size }
 import ./marks { map_marked, mark }
 import ./stretch
 import ./workers { Plan }
@@ -95,12 +96,13 @@ pub fn fold<T: Any, A: Owned + Copy, E>(
   add: pure fn(edit A, T) fails E,
   join: pure fn(edit A, take A),
 ) -> A fails E uses parallel.AgendaSlots, tasks {
-  leaves = blocks.Blocks.new(xs.size)
-  root = Plan.over_blocks(leaves, cores.count()).reduce(block => {
-    (start, end) = leaves.bounds(block)
-    var total = copy identity
-    for x in xs[start..end] { add(edit total, x) }
-    total
+  threads = cores.count()
+  block_size = blocks.default_size(xs.size)
+  subtrees =
+    blocks.Blocks.new(xs.size, subtree_size(xs.size, block_size, threads, not (E is nothing)))
+  root = Plan.over_blocks(subtrees, threads).reduce(k => {
+    (start, end) = subtrees.bounds(k)
+    fold_subtree(xs[start..end], block_size, identity, add, join)
   }, join)
 
   root else copy identity

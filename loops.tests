@@ -141,3 +141,32 @@ test grouping {
   "abcde"   => "(((a b) (c d)) e)"
   "abcdefg" => "(((a b) (c d)) ((e f) g))"
 }
+
+// The fold as it's documented, from the top down and with nothing shared out.
+fn plain_sum(terms: [F64], block_size: Size) -> F64 {
+  if terms.size <= block_size { return terms.sum() }
+  var left = block_size
+  while 2 * left < terms.size { left *= 2 }
+  plain_sum(terms[..left], block_size) + plain_sum(terms[left..], block_size)
+}
+
+// The terms differ so much in size that nearly any regrouping changes the sum's last bits.
+fn expect_plain_sums(size: Size) {
+  terms = List.filled_by(size, i => F64(i * 7919 % 2003 - 1001) * 1.1.powi(i % 200))
+  expected = plain_sum(terms, blocks.default_size(size)).bits()
+  sum = fold(terms, 0.0, (edit total, x) => total += x, (edit total, take later) => total += later)
+  expect sum.bits() == expected
+
+  fallible = fold(
+    terms,
+    0.0,
+    (edit total, x) => if x.is_nan() { fail BadItem { item: 0 } } else { total += x },
+    (edit total, take later) => total += later,
+  )
+
+  expect fallible.bits() == expected
+}
+
+test "a sum of floats has the plain fold's bits" (size: Length) { expect_plain_sums(size) }
+
+test "so has a long one" { expect_plain_sums(each(4097, 30_000, 140_000)) }

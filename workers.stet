@@ -13,7 +13,10 @@ const min_long_batch_size = 32 * 1024
 
 // Longer batches would notice a failure later, and their results would fall out of the cache
 // before they were gathered.
-const blocks_per_batch = 128
+const blocks_per_batch = 64
+
+// With many more blocks than this, std's loop would hand out several at a time.
+const max_blocks_per_batch = 512
 
 // How one loop is cut up, and how many threads share it.
 pub data Plan {
@@ -43,11 +46,13 @@ pub fn Plan.new(item_count: Size, block_size: BlockSize? = none) -> Plan {
 
 // The plan for a loop whose items are the given blocks of another's.
 pub fn Plan.over_blocks(blocks: Blocks, threads: ThreadCount) -> Plan {
+  // A fold has no lists to keep in the cache, so its batches are longer.
+  wanted = 4 * min_long_batch_size / blocks.block_size
   Plan {
     item_count: blocks.count(),
     threads,
     block_size: 1,
-    max_batch_size: max(blocks_per_batch, 4 * min_long_batch_size / blocks.block_size),
+    max_batch_size: wanted.clamp(blocks_per_batch, max_blocks_per_batch),
   }
 }
 

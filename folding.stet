@@ -1,0 +1,88 @@
+// Folds the items of one subtree of a fold's blocks, on one thread. The grouping is tree.stet's.
+
+import ./blocks { BlockSize }
+
+// A thread takes eight blocks at a time if they're shorter than this, since handing one out would
+// cost more than folding it. Taking more than one has a price, which is that slow neighbors share a
+// thread more often.
+const short_block_size = 64
+
+// It also takes eight if they're at least this long, and folds them side by side. Otherwise each
+// step of a sum waits for the last.
+const long_block_size = 256
+
+// How many items each thread folds at a time. It's a block's size times a power of two.
+pub fn subtree_size(
+  item_count: Size,
+  block_size: BlockSize,
+  threads: Size,
+  can_fail: Bool,
+) -> BlockSize {
+  takes_eight = block_size < short_block_size or (block_size >= long_block_size and not can_fail)
+  wanted = if takes_eight { 8 * block_size } else { block_size }
+  var size = block_size
+  while 2 * size <= min(wanted, item_count / (4 * threads)) {
+    decreases wanted - size
+
+    size *= 2
+  }
+
+  size
+}
+
+pub simd fn fold_subtree<T: Any, A: Owned + Copy, E>(
+  xs: [T],
+  block_size: BlockSize,
+  identity: A,
+  add: pure fn(edit A, T) fails E,
+  join: pure fn(edit A, take A),
+) -> A fails E {
+  if xs.size <= block_size {
+    var total = copy identity
+    for x in xs { add(edit total, x) }
+    return total
+  }
+
+  // Side by side, the first failure that's met needn't be the earliest.
+  if E is nothing and xs.size == 8 * block_size {
+    return fold_eight_blocks(xs, block_size, identity, add, join)
+  }
+
+  var middle = block_size
+  while 2 * middle < xs.size {
+    decreases xs.size - middle
+
+    middle *= 2
+  }
+
+  var left = fold_subtree(xs[..middle], block_size, identity, add, join)
+  join(edit left, fold_subtree(xs[middle..], block_size, identity, add, join))
+  left
+}
+
+simd fn fold_eight_blocks<T: Any, A: Owned + Copy, E>(
+  xs: [T],
+  block_size: BlockSize,
+  identity: A,
+  add: pure fn(edit A, T) fails E,
+  join: pure fn(edit A, take A),
+) -> A fails E {
+  require xs.size == 8 * block_size
+
+  var totals = [copy identity; 8]
+  for i in 0..block_size {
+    for k in 0..8 { add(edit totals[k], xs[k * block_size + i]) }
+  }
+
+  [a, b, c, d, e, f, g, h] = take totals
+  joined(
+    joined(joined(a, b, join), joined(c, d, join), join),
+    joined(joined(e, f, join), joined(g, h, join), join),
+    join,
+  )
+}
+
+fn joined<A>(take left: A, take right: A, join: pure fn(edit A, take A)) -> A {
+  join(edit left, right)
+  left
+}
