@@ -2,24 +2,30 @@
 
 import ./agenda { Part }
 
+pub type Pieces<U> = List<List<U>>
+
 // Growing a long list copies it and holds both copies, so this forecasts how long it will be.
 pub data Results<U: Owned> { items: List<U> = [], room: Size = 0 }
 
 // Appends the next parts of a loop over `item_count` items.
-pub fn Results.add(edit self, take parts: List<Part<List<U>>>, item_count: Size) {
+pub fn Results.add(edit self, take parts: List<Part<Pieces<U>>>, item_count: Size) {
   items_done = (parts.last() else return).batch.end
-  if parts.size == 1 and items_done == item_count and @items.is_empty() {
-    @items = take parts.remove(0).value
-    return
-  }
+  needed = @items.size + parts.sum(part => part.value.sum(piece => piece.size))
+  for part in take parts {
+    for piece in take part.value {
+      if items_done == item_count and piece.size == needed {
+        @items = piece  // It has every result, so there's no need to copy it.
+        return
+      }
 
-  needed = @items.size + parts.sum(part => part.value.size)
-  if needed > @room {
-    @room = forecast(needed, items_done, item_count)
-    @items.reserve_exact(@room - @items.size)
-  }
+      if needed > @room {
+        @room = forecast(needed, items_done, item_count)
+        @items.reserve_exact(@room - @items.size)
+      }
 
-  for part in take parts { @items.append(take part.value) }
+      @items.append(piece)
+    }
+  }
 }
 
 // Room for an eighth more results than there would be at the rate so far, and for half as many

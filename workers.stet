@@ -4,7 +4,7 @@ import cores
 import parallel
 import ./agenda { Agenda, Part, Report }
 import ./blocks { BlockSize, Blocks }
-import ./results { Results }
+import ./results { Pieces, Results }
 import ./schedule { Batch, BatchSize, Pace, Schedule, ThreadCount, max_unscouted_size }
 import ./tree { Tree }
 
@@ -161,26 +161,27 @@ pub fn Plan.concat<U: Owned, E>(self, visit: pure fn(Size, Size) -> List<U> fail
   ).into_list()
 }
 
-// Joining a batch's lists on its own thread leaves one long copy, and one list to free, for the
-// job that adds. That job is the bottleneck when items are cheap.
+// Returns the batch's results in pieces, in order.
 fn Plan.list_batch<U: Owned, E>(
   self,
   batch: Batch,
   visit: pure fn(Size, Size) -> List<U> fails E,
-) -> List<U> fails E {
+) -> Pieces<U> fails E {
   blocks = @blocks_of(batch)
-  if blocks.count() <= 1 { return visit(batch.start, batch.end) }
-
-  var lists = List<List<U>>.filled_by(blocks.count(), _ => [])
-  lists.parallel_each((block, edit list) => {
+  var pieces = Pieces<U>.filled_by(blocks.count(), _ => [])
+  pieces.parallel_each((block, edit piece) => {
     (start, end) = blocks.bounds(block)
-    list = visit(batch.start + start, batch.start + end)
+    piece = visit(batch.start + start, batch.start + end)
   })
 
+  if pieces.size <= 1 or @item_count <= @max_batch_size { return pieces }
+
+  // In a long loop, the job that adds is the bottleneck when items are cheap. Joining the pieces on
+  // this thread leaves it one long copy, and one list to free.
   var joined = List<U>()
-  joined.reserve_exact(lists.sum(list => list.size))
-  for list in take lists { joined.append(list) }
-  joined
+  joined.reserve_exact(pieces.sum(piece => piece.size))
+  for piece in take pieces { joined.append(piece) }
+  [joined]
 }
 
 // Joins the value that `visit` makes for each item, in the items' tree. It returns none if there
