@@ -12,6 +12,7 @@ import cores
 import parallel
 import ./blocks
 import ./folding { fold_subtree, subtree_size }
+import ./lanes
 import ./marks { map_marked, mark }
 import ./stretch
 import ./workers { Plan }
@@ -30,8 +31,17 @@ pub fn map<T: Any, U: Owned, E>(
   f: pure fn(T) -> U fails E,
   block_size: BlockSize? = none,
 ) -> List<U> fails E uses parallel.AgendaSlots, tasks {
-  if E is nothing and block_size is none { return map_in_place(xs, f) }
-  Plan.new(xs.size, block_size).concat((start, end) => xs[start..end].map(f))
+  plan = Plan.new(xs.size, block_size)
+  if not (E is nothing) or plan.one_by_one {
+    return plan.concat((start, end) => xs[start..end].map(f))
+  }
+
+  // Lanes cost a map several times what they cost a search, which is too much for a short one.
+  if plan.is_long() and plan.in_lanes() is not none {
+    lanes.map(xs, f)
+  } else {
+    map_in_place(xs, f)
+  }
 }
 
 // Only std's loop can write results straight into a list that has no items yet. It can't cancel
@@ -111,7 +121,21 @@ pub fn fold<T: Any, A: Owned + Copy, E>(
 // Calls `check` on each item, or fails with its earliest failure.
 pub fn check_each<T: Any, E>(xs: [T], check: pure fn(T) fails E, block_size: BlockSize? = none)
     fails E uses parallel.AgendaSlots, tasks {
-  Plan.new(xs.size, block_size).each((start, end) => stretch.check_each(xs[start..end], check))
+  check_indexed(xs, (_, x) => check(x), block_size)
+}
+
+// Like `check_each`, but `check` is also given each item's index.
+fn check_indexed<T: Any, E>(xs: [T], check: pure fn(Int, T) fails E, block_size: BlockSize?)
+    fails E {
+  plan = Plan.new(xs.size, block_size)
+  dealt = plan.in_lanes()
+  (dealt else plan).each(batch => {
+    if batch.role is :shared and dealt is not none {
+      lanes.check_each(xs, batch, plan.block_size, check)
+    } else {
+      plan.visit_blocks(batch, (start, end) => stretch.check_each(xs[..end], start, check))
+    }
+  })
 }
 
 // Returns the index of the earliest item that passes `test`. It fails only if `test` fails on an
@@ -121,11 +145,11 @@ pub fn find_where<T: Any, E>(
   test: pure fn(T) -> Bool fails E,
   block_size: BlockSize? = none,
 ) -> Int? fails E uses parallel.AgendaSlots, tasks {
-  Plan.new(xs.size, block_size).each((start, end) => {
-    if stretch.find_where(xs[start..end], test) is some(offset) {
-      fail Found { value: start + offset }
-    }
-  }) catch Found(found) {
+  check_indexed(
+    xs,
+    (index, x) => if test(x) { fail Found { value: index } },
+    block_size,
+  ) catch Found(found) {
     return found.value
   }
 

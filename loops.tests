@@ -170,3 +170,9 @@ fn expect_plain_sums(size: Size) {
 test "a sum of floats has the plain fold's bits" (size: Length) { expect_plain_sums(size) }
 
 test "so has a long one" { expect_plain_sums(each(4097, 30_000, 140_000)) }
+
+test "maps and searches that are long enough for lanes end as sequential ones do" {
+  xs = List.filled_by(each(32_769, 70_001), i => i)
+  expect map(xs, x => 3 * x) == xs.map(x => 3 * x)
+  expect find_where(xs, x => x >= 32_001) == 32_001
+}

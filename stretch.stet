@@ -54,10 +54,7 @@ fn positions_in(bits: Int) -> u64 {
   positions
 }
 
-pub simd fn find_where<T: Any, E>(xs: [T], test: pure fn(T) -> Bool fails E) -> Int? fails E {
-  xs.find_where(test)
-}
-
-pub simd fn check_each<T: Any, E>(xs: [T], check: pure fn(T) fails E) fails E {
-  for x in xs { check(x) }
+// Calls `check` with the index and the value of each item from `start` on.
+pub simd fn check_each<T: Any, E>(xs: [T], start: Size, check: pure fn(Int, T) fails E) fails E {
+  for i in start..xs.size { check(i, xs[i]) }
 }

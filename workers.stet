@@ -4,6 +4,7 @@ import cores
 import parallel
 import ./agenda { Agenda, Part, Report }
 import ./blocks { BlockSize, Blocks }
+import ./lanes
 import ./results { Pieces, Results }
 import ./schedule { Batch, BatchSize, Pace, Schedule, ThreadCount, max_unscouted_size }
 import ./tree { Tree }
@@ -67,7 +68,7 @@ fn Plan.schedule<E>(self, can_fail: Bool) -> Schedule<E> {
 // The whole loop as one batch, if it has no use for a schedule.
 fn Plan.only_batch(self, can_fail: Bool) -> Batch? {
   is_short = match @pace(can_fail) {
-    :to_the_end => @item_count <= @max_batch_size
+    :to_the_end => not @is_long()
     :may_stop => @item_count <= max_unscouted_size
     :one_by_one => false
   }
@@ -76,10 +77,20 @@ fn Plan.only_batch(self, can_fail: Bool) -> Batch? {
   Batch { start: 0, end: @item_count, role: if @threads > 1 { :shared } else { :alone } }
 }
 
-// Calls `visit` with bounds that cover the items, or fails as the earliest call that fails does.
-pub fn Plan.each<E>(self, visit: pure fn(Size, Size) fails E) fails E {
+// The plan for dealing shared batches into lanes, unless this loop shouldn't. Its batches are as
+// long as they can be, since the runtime hands out lanes singly only while one batch is under way.
+pub fn Plan.in_lanes(self) -> Plan? {
+  if @one_by_one or @threads == 1 or @block_size == 1 { return none }
+  if @item_count > lanes.max_size { return none }
+  Plan { ..self, max_batch_size: lanes.max_size }
+}
+
+pub fn Plan.is_long(self) -> Bool { @item_count > @max_batch_size }
+
+// Calls `run` with batches that cover the items, or fails as the earliest call that fails does.
+pub fn Plan.each<E>(self, run: pure fn(Batch) fails E) fails E {
   can_fail = not (E is nothing)
-  if @only_batch(can_fail) is some(batch) { return @run_batch(batch, visit) }
+  if @only_batch(can_fail) is some(batch) { return run(batch) }
 
   // With no more batches under way than threads, one is only claimed when a thread is idle.
   finished = parallel.work_through(
@@ -87,7 +98,7 @@ pub fn Plan.each<E>(self, visit: pure fn(Size, Size) fails E) fails E {
     at_once: @threads,
     next: (edit state) => state.next_batch(),
     run: (take batch) => {
-      @run_batch(batch, visit) catch reason { return Ending { batch, reason: some(reason) } }
+      run(batch) catch reason { return Ending { batch, reason: some(reason) } }
       Ending<E> { batch, reason: none }
     },
     finish: (edit state, take report) => state.finish(report.batch, take report.reason),
@@ -98,7 +109,7 @@ pub fn Plan.each<E>(self, visit: pure fn(Size, Size) fails E) fails E {
 
 // A thread that finds nothing left to claim joins the parallel loop over a shared batch's blocks.
 // So a slow item doesn't hold up its whole batch, but only its block.
-fn Plan.run_batch<E>(self, batch: Batch, visit: pure fn(Size, Size) fails E) fails E {
+pub fn Plan.visit_blocks<E>(self, batch: Batch, visit: pure fn(Size, Size) fails E) fails E {
   blocks = @blocks_of(batch)
   parallel.each_index(blocks.count(), block => {
     (start, end) = blocks.bounds(block)
@@ -174,7 +185,7 @@ fn Plan.list_batch<U: Owned, E>(
     piece = visit(batch.start + start, batch.start + end)
   })
 
-  if pieces.size <= 1 or @item_count <= @max_batch_size { return pieces }
+  if pieces.size <= 1 or not @is_long() { return pieces }
 
   // In a long loop, the job that adds is the bottleneck when items are cheap. Joining the pieces on
   // this thread leaves it one long copy, and one list to free.

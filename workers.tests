@@ -3,7 +3,7 @@ data BadBlock { start: Int }
 test "one thread runs nothing past a failure" (bad: u8) {
   plan = Plan { item_count: 256, threads: 1, block_size: 1, max_batch_size: 128 }
   expect plan.each(
-    (first, end) => for start in first..end {
+    batch => for start in batch.start..batch.end {
       expect start <= bad
       if start == bad { fail BadBlock { start } }
     }

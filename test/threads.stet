@@ -66,6 +66,13 @@ fn check_order(xs: [Int], slow: Int, block_size: loops.BlockSize?) {
   check(texts == xs.map(x => "{x} {stall(slow, x)}"), "a map's order {what}")
 
   kept = xs.filter(x => stall(slow, x) % 3 == 0)
+  some_items =
+    loops.filter_map(xs, x => if stall(slow, x) % 3 == 0 { some(x) } else { none }, block_size)
+  check(some_items == kept, "a filter_map's order {what}")
+
+  // A loop that may fail is scheduled differently, even if it doesn't.
+  checked = loops.map(xs, x => fail_from(xs.size, stall(slow, x) % xs.size), block_size)
+  check(checked == xs.map(x => stall(slow, x) % xs.size), "a fallible map's order {what}")
   check(
     loops.filter(xs, x => stall(slow, x) % 3 == 0, block_size) == kept,
     "a filter's order {what}",
@@ -110,14 +117,21 @@ fn time_of(f: fn() -> Int) -> Duration {
   Clock.monotonic() - start
 }
 
+fn slow_steps(first: Int, gap: Int) -> List<Int> {
+  var steps = List.filled(100_000, 0)
+  for i in first..first + 8 * gap by gap { steps[i] = 2_000_000 + i }
+  steps
+}
+
 // Other programs may be using the cores. So each call gets its best of many rounds, and std's map,
 // which is timed in the same rounds, shows whether the cores were free.
-fn check_slow_items_overlap() {
-  steps = List.filled_by(100_000, i => if i % 12_500 == 77 { 2_000_000 + i } else { 0 })
+fn check_slow_items_overlap(first: Int, gap: Int) {
+  spread = slow_steps(77, 12_500)
+  steps = slow_steps(first, gap)
   var alone = 1h, std_map = 1h, mapping = 1h, searching = 1h
   for _ in 0..30 {
     alone = min(alone, time_of(() => steps.map(x => churn(1, x)).sum()))
-    std_map = min(std_map, time_of(() => parallel.map(steps, x => churn(1, x)).sum()))
+    std_map = min(std_map, time_of(() => parallel.map(spread, x => churn(1, x)).sum()))
     mapping = min(mapping, time_of(() => loops.map(steps, x => churn(1, x)).sum()))
     searching =
       min(searching, time_of(() => loops.find_where(steps, x => churn(1, x) == 1 << 30) else 0))
@@ -128,12 +142,14 @@ fn check_slow_items_overlap() {
     return
   }
 
-  check(mapping < alone * 3 / 4, "a map's slow items")
-  check(searching < alone * 3 / 4, "a search's slow items")
+  check(mapping < alone * 3 / 4, "a map's slow items, {gap} apart")
+  check(searching < alone * 3 / 4, "a search's slow items, {gap} apart")
 }
 
 fn main() {
-  check_slow_items_overlap()
+  check_slow_items_overlap(77, 12_500)
+  check_slow_items_overlap(41_234, 300)
+  check_slow_items_overlap(61_234, 1)
   check_a_long_input()
 
   sums = float_sums()
@@ -142,7 +158,7 @@ fn main() {
     cores.at_most(threads)
     check(float_sums() == sums, "the sums of floats")
     for _ in 0..60 {
-      xs = List.filled_by(1 + rng.below(1 << rng.below(17)), i => i)
+      xs = List.filled_by(1 + rng.below(1 << rng.below(20)), i => i)
       block_size = if rng.below(4) == 0 { some(1 + rng.below(100)) } else { none }
       check_stops(xs, rng.below(xs.size), block_size)
       check_order(xs, rng.below(xs.size), block_size)

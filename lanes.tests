@@ -1,0 +1,38 @@
+data BadItem { item: Int }
+
+type Length = Int where 0 <= it <= 5000
+type SmallBlock = Int where 1 <= it <= 40
+
+test "a map's results come back in order" (size: Length) {
+  xs = List.filled_by(size, i => i)
+  expect map(xs, x => "{x}") == xs.map(x => "{x}")
+}
+
+test "so they do where the last rows are short or missing" {
+  xs = List.filled_by(each(2048, 2049, 2560, 2563, 3073, 3584, 3587, 4095), i => i)
+  expect map(xs, x => -x) == xs.map(x => -x)
+}
+
+test "four neighbors are made in four different rows" (first: u16) {
+  rows = List.filled_by(4, k => twin(Int(first) * 4 + k) / row_size)
+  expect Set.of(rows).size == 4
+}
+
+test "the earliest failure in the batch wins, whichever lane it's in" (
+  start: u8,
+  size: u8,
+  block_size: SmallBlock,
+  bad: List<u8>,
+) {
+  batch = Batch { start, end: Int(start) + size, role: :shared }
+  xs = List.filled_by(600, i => i)
+  check_each(xs, batch, block_size, (index, x) => {
+    expect index == x and batch.start <= x < batch.end
+    if bad.any(item => item == x) { fail BadItem { item: x } }
+  }) catch failure {
+    expect bad.map(Int).filter(item => batch.start <= item < batch.end).min() == failure.item
+    return
+  }
+
+  expect not bad.any(item => batch.start <= item < batch.end)
+}
