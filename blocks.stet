@@ -17,7 +17,7 @@ pub fn default_size(item_count: Size) -> BlockSize { 1 << (max(item_count.bit_wi
 pub fn shared_size(item_count: Size, threads: Size) -> BlockSize {
   require threads >= 1
 
-  max(min(max(default_size(item_count), 256), item_count / (4 * threads)), 1)
+  max(min(max(default_size(item_count), 256), item_count.ceil_div(8 * threads)), 1)
 }
 
 pub fn Blocks.new(item_count: Size, block_size: BlockSize? = none) -> Blocks {

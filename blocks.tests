@@ -24,8 +24,8 @@ expect Blocks.new(0).count() == 0
 test shared_size {
   0, 4          => 1
   10, 4         => 1
-  1000, 4       => 62
+  1000, 4       => 32
   30_000, 4     => 256
-  30_000, 64    => 117
+  30_000, 64    => 59
   20_000_000, 4 => 1024
 }

@@ -21,7 +21,7 @@ pub fn subtree_size(
   takes_eight = block_size < short_block_size or (block_size >= long_block_size and not can_fail)
   wanted = if takes_eight { 8 * block_size } else { block_size }
   var size = block_size
-  while 2 * size <= min(wanted, item_count / (4 * threads)) {
+  while 2 * size <= min(wanted, item_count.ceil_div(8 * threads)) {
     decreases wanted - size
 
     size *= 2

@@ -131,7 +131,7 @@ fn check_indexed<T: Any, E>(xs: [T], check: pure fn(Int, T) fails E, block_size:
   dealt = plan.in_lanes()
   (dealt else plan).each(batch => {
     if batch.role is :shared and dealt is not none {
-      lanes.check_each(xs, batch, plan.block_size, check)
+      lanes.check_each(xs, batch, plan.blocks_of(batch).block_size, check)
     } else {
       plan.visit_blocks(batch, (start, end) => stretch.check_each(xs[..end], start, check))
     }

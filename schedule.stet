@@ -10,7 +10,7 @@
 import ./opening { Opening }
 
 // A thread that's behind may have lost its core for as long as the slow item took. So a second
-// scout runs this many more, which gives it that many times as long.
+// scout runs up to this many more, which gives it that many times as long.
 const second_scout_size = 32
 
 // Jobs wait in a queue, and the runtime may have fewer threads awake than it counts. If slow scouts
@@ -21,7 +21,7 @@ const threads_per_scout = 4
 pub const max_unscouted_size = 16
 
 // While it waits for a scout, a thread walks into the batch in steps of this fraction of it. Nobody
-// can help with a step, so they're short.
+// can help with a step or a scout, so a scout is no longer than that either.
 const steps_per_batch = 32
 
 // The runtime never uses more cores than this.
@@ -135,11 +135,8 @@ fn Schedule.next_wary_batch(edit self) -> Batch? {
   }
 
   if @held.find_where(held => held.stage is :between_scouts) is some(k) {
-    return @scout(
-      k,
-      min(second_scout_size, (@held[k].end - @held[k].start).ceil_div(4)),
-      :second_scout,
-    )
+    wanted = (@held[k].end - @held[k].start).ceil_div(steps_per_batch)
+    return @scout(k, min(wanted, second_scout_size), :second_scout)
   }
 
   if @held.size >= @threads.ceil_div(threads_per_scout) { return none }

@@ -1,7 +1,7 @@
 // The loops that one thread runs over items in a row. The caller's function is inlined into them,
 // so being `simd` lets the compiler run it on several items at once.
 
-// A list of results begins with room for one from each item, up to this many.
+// A list of results begins with room for no more than this many.
 const max_first_room = 4096
 
 pub simd fn filter_map<T: Any, U, E>(xs: [T], f: pure fn(T) -> U? fails E) -> List<U> fails E {
@@ -22,7 +22,6 @@ pub simd fn select<T: Any, U, E>(
   f: fn(Int) -> U,
 ) -> List<U> fails E {
   var results = List<U>()
-  results.reserve_exact(min(xs.size, max_first_room))
   var passed = [u8(0); 256]
   for first in 0..xs.size by 256 {
     group = xs[first..min(first + 256, xs.size)]
@@ -34,6 +33,12 @@ pub simd fn select<T: Any, U, E>(
       bits = Int((flags.load_le64(at) *% 0x0102_0408_1020_4080) >> 56)
       passed.store_le64(count, set_bits[bits] + u64(at) * 0x0101_0101_0101_0101)
       count += bits.count_ones()
+    }
+
+    // The first results suggest how many there will be.
+    if results.is_empty() {
+      expected = count * (xs.size - first).ceil_div(256)
+      results.reserve_exact(min(expected + expected / 4, max_first_room))
     }
 
     for k in passed[..count] { results.push(f(first + k)) }

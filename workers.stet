@@ -117,9 +117,11 @@ pub fn Plan.visit_blocks<E>(self, batch: Batch, visit: pure fn(Size, Size) fails
   })
 }
 
-fn Plan.blocks_of(self, batch: Batch) -> Blocks {
+// A short batch gets short blocks, since it may be short because its items are slow.
+pub fn Plan.blocks_of(self, batch: Batch) -> Blocks {
   size = batch.end - batch.start
-  Blocks.new(size, if batch.role is :shared { @block_size } else { max(size, 1) })
+  block_size = if batch.role is :shared { min(@block_size, size / (4 * @threads)) } else { size }
+  Blocks.new(size, max(block_size, 1))
 }
 
 // Builds a total from the part that `run` makes of each batch. `add` is given a few parts at a
