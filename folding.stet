@@ -1,6 +1,9 @@
-// Folds the items of one subtree of a fold's blocks, on one thread. The grouping is tree.stet's.
+// The fold. Each thread takes a small subtree of the blocks at a time, and groups it as tree.stet
+// does the rest, so the size of those subtrees changes no result.
 
-import ./blocks { BlockSize }
+import cores
+import ./blocks { BlockSize, Blocks }
+import ./workers { Plan }
 
 // A thread takes eight blocks at a time if they're shorter than this, since handing one out would
 // cost more than folding it. Taking more than one has a price, which is that slow neighbors share a
@@ -11,8 +14,26 @@ const short_block_size = 64
 // step of a sum waits for the last.
 const long_block_size = 256
 
+pub fn fold<T: Any, A: Owned + Copy, E>(
+  xs: [T],
+  identity: A,
+  add: pure fn(edit A, T) fails E,
+  join: pure fn(edit A, take A),
+) -> A fails E {
+  threads = cores.count()
+  block_size = blocks.default_size(xs.size)
+  can_fail = not (E is nothing)
+  subtrees = Blocks.new(xs.size, subtree_size(xs.size, block_size, threads, can_fail))
+  root = Plan.over_blocks(subtrees, threads).reduce(k => {
+    (start, end) = subtrees.bounds(k)
+    fold_subtree(xs[start..end], block_size, identity, add, join)
+  }, join)
+
+  root else copy identity
+}
+
 // How many items each thread folds at a time. It's a block's size times a power of two.
-pub fn subtree_size(
+fn subtree_size(
   item_count: Size,
   block_size: BlockSize,
   threads: Size,
@@ -30,7 +51,7 @@ pub fn subtree_size(
   size
 }
 
-pub simd fn fold_subtree<T: Any, A: Owned + Copy, E>(
+simd fn fold_subtree<T: Any, A: Owned + Copy, E>(
   xs: [T],
   block_size: BlockSize,
   identity: A,
@@ -75,11 +96,9 @@ simd fn fold_eight_blocks<T: Any, A: Owned + Copy, E>(
   }
 
   [a, b, c, d, e, f, g, h] = take totals
-  joined(
-    joined(joined(a, b, join), joined(c, d, join), join),
-    joined(joined(e, f, join), joined(g, h, join), join),
-    join,
-  )
+  left = joined(joined(a, b, join), joined(c, d, join), join)
+  right = joined(joined(e, f, join), joined(g, h, join), join)
+  joined(left, right, join)
 }
 
 fn joined<A>(take left: A, take right: A, join: pure fn(edit A, take A)) -> A {

@@ -8,19 +8,22 @@ import ./schedule { Batch, Stop }
 // The step has to be a constant for a lane's loop to be vectorized.
 const lane_count = 4
 
+// With longer lanes, slow items that are a few hundred apart could meet in one.
+const max_lane_size = 64
+
 // Lanes cost up to about a nanosecond an item. Past this many items, that's too long to spend in
 // case some are slow.
 pub const max_size = 256 * 1024
 
 // Calls `check` with the index and the value of each item in the batch, or fails with its earliest
-// failure. Idle threads claim one lane of one block at a time.
+// failure. Idle threads claim one lane at a time, of up to `lane_size` items.
 pub fn check_each<T: Any, E>(
   xs: [T],
   batch: Batch,
-  block_size: BlockSize,
+  lane_size: BlockSize,
   check: pure fn(Int, T) fails E,
 ) fails E {
-  blocks = Blocks.new(batch.end - batch.start, block_size)
+  blocks = Blocks.new(batch.end - batch.start, lane_count * min(lane_size, max_lane_size))
   var stops = List<Stop<E>?>.filled_by(lane_count * blocks.count(), _ => none)
 
   // With this many passes, `parallel_each` would hand out several at a time.

@@ -1,7 +1,7 @@
 data BadItem { item: Int }
 
 type Length = Int where 0 <= it <= 5000
-type SmallBlock = Int where 1 <= it <= 40
+type LaneSize = Int where 1 <= it <= 40
 
 test "a map's results come back in order" (size: Length) {
   xs = List.filled_by(size, i => i)
@@ -21,12 +21,12 @@ test "four neighbors are made in four different rows" (first: u16) {
 test "the earliest failure in the batch wins, whichever lane it's in" (
   start: u8,
   size: u8,
-  block_size: SmallBlock,
+  lane_size: LaneSize,
   bad: List<u8>,
 ) {
   batch = Batch { start, end: Int(start) + size, role: :shared }
   xs = List.filled_by(600, i => i)
-  check_each(xs, batch, block_size, (index, x) => {
+  check_each(xs, batch, lane_size, (index, x) => {
     expect index == x and batch.start <= x < batch.end
     if bad.any(item => item == x) { fail BadItem { item: x } }
   }) catch failure {

@@ -8,10 +8,10 @@
 
 pub module
 
-import cores
 import parallel
 import ./blocks
-import ./folding { fold_subtree, subtree_size }
+import ./checking
+import ./folding
 import ./lanes
 import ./marks { map_marked, mark }
 import ./stretch
@@ -37,11 +37,7 @@ pub fn map<T: Any, U: Owned, E>(
   }
 
   // Lanes cost a map several times what they cost a search, which is too much for a short one.
-  if plan.is_long() and plan.in_lanes() is not none {
-    lanes.map(xs, f)
-  } else {
-    map_in_place(xs, f)
-  }
+  if plan.is_long() and plan.suits_lanes() { lanes.map(xs, f) } else { map_in_place(xs, f) }
 }
 
 // Only std's loop can write results straight into a list that has no items yet. It can't cancel
@@ -89,8 +85,8 @@ pub fn find_all<T: Any, E>(
   test: pure fn(T) -> Bool fails E,
   block_size: BlockSize? = none,
 ) -> List<Int> fails E uses parallel.AgendaSlots, tasks {
-  Plan.new(xs.size, block_size)
-    .concat((start, end) => { stretch.select(xs[start..end], test, k => start + k) })
+  plan = Plan.new(xs.size, block_size)
+  plan.concat((start, end) => stretch.select(xs[start..end], test, k => start + k))
 }
 
 // Folds the items into one value. Each block starts from a copy of `identity` and calls `add` on
@@ -106,36 +102,13 @@ pub fn fold<T: Any, A: Owned + Copy, E>(
   add: pure fn(edit A, T) fails E,
   join: pure fn(edit A, take A),
 ) -> A fails E uses parallel.AgendaSlots, tasks {
-  threads = cores.count()
-  block_size = blocks.default_size(xs.size)
-  subtrees =
-    blocks.Blocks.new(xs.size, subtree_size(xs.size, block_size, threads, not (E is nothing)))
-  root = Plan.over_blocks(subtrees, threads).reduce(k => {
-    (start, end) = subtrees.bounds(k)
-    fold_subtree(xs[start..end], block_size, identity, add, join)
-  }, join)
-
-  root else copy identity
+  folding.fold(xs, identity, add, join)
 }
 
 // Calls `check` on each item, or fails with its earliest failure.
 pub fn check_each<T: Any, E>(xs: [T], check: pure fn(T) fails E, block_size: BlockSize? = none)
     fails E uses parallel.AgendaSlots, tasks {
-  check_indexed(xs, (_, x) => check(x), block_size)
-}
-
-// Like `check_each`, but `check` is also given each item's index.
-fn check_indexed<T: Any, E>(xs: [T], check: pure fn(Int, T) fails E, block_size: BlockSize?)
-    fails E {
-  plan = Plan.new(xs.size, block_size)
-  dealt = plan.in_lanes()
-  (dealt else plan).each(batch => {
-    if batch.role is :shared and dealt is not none {
-      lanes.check_each(xs, batch, plan.blocks_of(batch).block_size, check)
-    } else {
-      plan.visit_blocks(batch, (start, end) => stretch.check_each(xs[..end], start, check))
-    }
-  })
+  checking.check_each(xs, (_, x) => check(x), block_size)
 }
 
 // Returns the index of the earliest item that passes `test`. It fails only if `test` fails on an
@@ -145,7 +118,7 @@ pub fn find_where<T: Any, E>(
   test: pure fn(T) -> Bool fails E,
   block_size: BlockSize? = none,
 ) -> Int? fails E uses parallel.AgendaSlots, tasks {
-  check_indexed(
+  checking.check_each(
     xs,
     (index, x) => if test(x) { fail Found { value: index } },
     block_size,

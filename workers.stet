@@ -77,14 +77,12 @@ fn Plan.only_batch(self, can_fail: Bool) -> Batch? {
   Batch { start: 0, end: @item_count, role: if @threads > 1 { :shared } else { :alone } }
 }
 
-// The plan for dealing shared batches into lanes, unless this loop shouldn't. Its batches are as
-// long as they can be, since the runtime hands out lanes singly only while one batch is under way.
-pub fn Plan.in_lanes(self) -> Plan? {
-  if @one_by_one or @threads == 1 or @block_size == 1 { return none }
-  if @item_count > lanes.max_size { return none }
-  Plan { ..self, max_batch_size: lanes.max_size }
+// Whether it's worth dealing items into lanes, in case slow ones are side by side.
+pub fn Plan.suits_lanes(self) -> Bool {
+  not @one_by_one and @threads > 1 and @block_size > 1 and @item_count <= lanes.max_size
 }
 
+// Whether it takes more than one batch.
 pub fn Plan.is_long(self) -> Bool { @item_count > @max_batch_size }
 
 // Calls `run` with batches that cover the items, or fails as the earliest call that fails does.
@@ -126,7 +124,7 @@ pub fn Plan.blocks_of(self, batch: Batch) -> Blocks {
 
 // Builds a total from the part that `run` makes of each batch. `add` is given a few parts at a
 // time, in the order of the input. It fails as the earliest batch that fails does.
-pub fn Plan.gather<P: Owned, A: Owned, E>(
+fn Plan.gather<P: Owned, A: Owned, E>(
   self,
   take empty: A,
   run: pure fn(Batch) -> P fails E,

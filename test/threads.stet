@@ -125,7 +125,8 @@ fn slow_steps(first: Int, gap: Int) -> List<Int> {
 
 // Other programs may be using the cores. So each call gets its best of many rounds, and std's map,
 // which is timed in the same rounds, shows whether the cores were free.
-fn check_slow_items_overlap(first: Int, gap: Int) {
+// It returns whether they were.
+fn check_slow_items_overlap(first: Int, gap: Int) -> Bool {
   spread = slow_steps(77, 12_500)
   steps = slow_steps(first, gap)
   var alone = 1h, std_map = 1h, mapping = 1h, searching = 1h
@@ -139,17 +140,33 @@ fn check_slow_items_overlap(first: Int, gap: Int) {
 
   if std_map > alone / 2 {
     Log.line("too few cores are free to tell whether slow items overlap")
-    return
+    return false
   }
 
   check(mapping < alone * 3 / 4, "a map's slow items, {gap} apart")
   check(searching < alone * 3 / 4, "a search's slow items, {gap} apart")
+  true
+}
+
+// The items after the match take about 10 us each, and a batch has tens of thousands.
+fn check_slow_items_are_canceled() {
+  steps = List.filled_by(1_000_000, i => if i > 500_000 { 10_000 } else { Int(i == 500_000) })
+  var thousand_slow = 1h, searching = 1h
+  for _ in 0..30 {
+    thousand_slow = min(thousand_slow, time_of(() => steps.last_items(1000).sum(x => churn(1, x))))
+    searching = min(
+      searching,
+      time_of(() => loops.find_where(steps, x => churn(1, x) == 1 << 23 or x == 1) else -1),
+    )
+  }
+
+  check(searching < thousand_slow, "the slow items after a match")
 }
 
 fn main() {
-  check_slow_items_overlap(77, 12_500)
-  check_slow_items_overlap(41_234, 300)
-  check_slow_items_overlap(61_234, 1)
+  if check_slow_items_overlap(77, 12_500) { check_slow_items_are_canceled() }
+  _ = check_slow_items_overlap(41_234, 300)
+  _ = check_slow_items_overlap(61_234, 1)
   check_a_long_input()
 
   sums = float_sums()
