@@ -37,13 +37,13 @@ pub fn Agenda.new(take schedule: Schedule<E>, take total: A) -> Agenda<P, A, E> 
 }
 
 pub fn Agenda.next_job(edit self) -> Job<P, A>? {
-  tested claim if @schedule.stop is some(stop) {
+  claim if @schedule.stop is some(stop) {
     result is none or (result is some(:run(batch)) and batch.end <= stop.start)
   }
 
   // Only a stop, the end of the items, a job that's adding, a scout or the opening leaves a thread
   // idle. Any other slow batch never does.
-  tested claim if result is none {
+  claim if result is none {
     @schedule.stop is not none
       or @schedule.claimed == @schedule.item_count
       or old @total is none

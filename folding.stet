@@ -51,6 +51,7 @@ fn subtree_size(
   size
 }
 
+// allow(deep-input): a subtree has at most eight blocks, so this is at most four calls deep.
 simd fn fold_subtree<T: Any, A: Owned + Copy, E>(
   xs: [T],
   block_size: BlockSize,
@@ -58,6 +59,8 @@ simd fn fold_subtree<T: Any, A: Owned + Copy, E>(
   add: pure fn(edit A, T) fails E,
   join: pure fn(edit A, take A),
 ) -> A fails E {
+  claim terminates
+
   if xs.size <= block_size {
     var total = copy identity
     for x in xs { add(edit total, x) }

@@ -26,7 +26,7 @@ pub fn Opening.is_over(self) -> Bool { @done >= @end or @ticks >= max_ticks }
 
 // How many items to run next.
 pub fn Opening.step_size(self) -> Size {
-  claim result >= 1
+  claim 1 <= result <= max(@end - @done, 1)
 
   max(min(min(growth * @done, max(block_size, @end / 8)), @end - @done), 1)
 }

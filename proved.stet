@@ -14,16 +14,18 @@ pub fn report_in_any_order(edit schedule: Schedule<Int>, stops: [Stop<Int>]) {
   for stop in stops { schedule.report(stop) }
 }
 
-// A loop that nothing stops skips no item and runs none twice.
+// A loop that can't stop, or whose blocks the caller sized, skips no item and runs none twice.
 pub fn claim_everything(edit schedule: Schedule<Int>, item: Size) -> List<Batch> {
+  require schedule.pace is not :may_stop
   require schedule.stop is none, schedule.claimed == 0, item < schedule.item_count
-  require not schedule.is_scouting()
-  tested claim result.count(batch => batch.start <= item < batch.end) == 1
+  claim result.count(batch => batch.start <= item < batch.end) == 1
 
   var batches = List<Batch>()
   loop {
-    batch = schedule.next_batch() else return batches
-    if batch.role is :scout | :tick { schedule.finish(batch, none) }
-    batches.push(batch)
+    invariant batches.count(batch => batch.start <= item < batch.end)
+      == if item < schedule.claimed { 1 } else { 0 }
+    decreases schedule.item_count - schedule.claimed
+
+    batches.push(schedule.next_batch() else return batches)
   }
 }

@@ -59,7 +59,7 @@ type Stage = first_scout | between_scouts | second_scout | cleared
 pub type Schedule<E> {
   pub readonly item_count: Size,
   threads: ThreadCount,
-  pace: Pace,
+  pub readonly pace: Pace,
   pub readonly max_batch_size: BatchSize,
   // The items before this one have been handed out, or are held.
   pub readonly claimed: Size = 0,
@@ -95,17 +95,26 @@ pub fn Schedule.is_opening(self) -> Bool { @pace is :may_stop and not @opening.i
 fn Schedule.can_claim(self) -> Bool { @stop is none and @claimed < @item_count }
 
 pub fn Schedule.next_batch(edit self) -> Batch? {
-  tested claim if result is some(batch) {
+  claim if result is some(batch) {
     batch.start <= batch.end <= @claimed and (batch.start == batch.end) == (batch.role is :tick)
   }
 
-  tested claim if result is some(batch) and @stop is some(stop) { batch.end <= stop.start }
-  tested claim if result is none {
+  claim if result is some(batch) and @stop is some(stop) { batch.end <= stop.start }
+  claim if result is none {
     @stop is not none or @claimed == @item_count or @is_scouting() or @is_opening()
   }
 
-  tested claim if @stop is not none { @claimed == old @claimed }
-  tested claim @item_count == old @item_count and identical(@stop, old @stop)
+  // Without scouts or an opening, each batch begins where the last one ended.
+  claim if @pace is not :may_stop {
+    if result is some(batch) {
+      old @claimed == batch.start < batch.end == @claimed
+    } else {
+      @claimed == old @claimed and (@stop is not none or @claimed == @item_count)
+    }
+  }
+
+  claim if @stop is not none { @claimed == old @claimed }
+  claim @pace == old @pace and @item_count == old @item_count and identical(@stop, old @stop)
 
   batch = try match @pace {
     :to_the_end => @claim_subtree(@batch_size(), :shared)
@@ -154,6 +163,8 @@ fn Schedule.claim_subtree(edit self, limit: BatchSize, role: Role) -> Batch? {
 }
 
 fn Schedule.claim_up_to(edit self, end: Int, role: Role) -> Batch? {
+  require end > @claimed
+
   if not @can_claim() { return none }
   start = @claimed
   @claimed = min(end, @item_count)
@@ -178,6 +189,8 @@ fn Schedule.walk(edit self, size: BatchSize) -> Batch? {
 
 // Hands out the last items of a held batch.
 fn Schedule.scout(edit self, k: Int, size: Size, stage: Stage) -> Batch {
+  require 0 <= k < @held.size, 1 <= size <= @held[k].end - @held[k].start
+
   Held { start, end, .. } = @held[k]
   @held[k] = Held { start, end: end - size, stage }
   Batch { start: end - size, end, role: :scout }

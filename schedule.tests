@@ -1,3 +1,5 @@
+import random
+
 data Broken { item: Int }
 
 // The sizes of the batches that are handed out while only the scouts and ticks end.
@@ -27,6 +29,36 @@ test "batches cover the items, and none is too long" (
   sizes = batch_sizes(item_count, threads, pace)
   expect sizes.sum() == item_count
   expect sizes.all(size => size <= 128)
+}
+
+test "in any order of finishing, a loop that may stop hands out each item once" (
+  item_count: u16,
+  threads: ThreadCount,
+  seed: u64,
+) {
+  var schedule = Schedule<Broken>.new(item_count, threads, :may_stop, 4096), rng = random.new(seed)
+  var under_way = List<Batch>(), finished = List<Batch>()
+  loop {
+    while under_way.size < threads and schedule.next_batch() is some(batch) {
+      under_way.push(batch)
+    }
+
+    if under_way.is_empty() { break }
+
+    // With an odd seed, the oldest batch is slow.
+    slow = if under_way.size > 1 and seed % 2 == 1 and rng.below(2000) > 0 { 1 } else { 0 }
+    batch = under_way.remove(slow + rng.below(under_way.size - slow))
+    schedule.finish(batch, none)
+    if batch.role is not :tick { finished.push(batch) }
+  }
+
+  var covered = 0
+  for batch in finished.sorted_by(batch => batch.start) {
+    expect batch.start == covered
+    covered = batch.end
+  }
+
+  expect covered == item_count
 }
 
 test "a failure ends the handing out, and an earlier one replaces it" {
