@@ -139,13 +139,13 @@ fn Schedule.next_wary_batch(edit self) -> Batch? {
   }
 
   size = @batch_size()
-  if @under_way == 0 and @walk(max(min(size, @item_count) / steps_per_batch, 1)) is some(batch) {
-    return batch
-  }
+  step = max(min(size, @item_count) / steps_per_batch, 1)
+  if @under_way == 0 and @walk(step) is some(batch) { return batch }
 
   if @held.find_where(held => held.stage is :between_scouts) is some(k) {
-    wanted = (@held[k].end - @held[k].start).ceil_div(steps_per_batch)
-    return @scout(k, min(wanted, second_scout_size), :second_scout)
+    // The batch's own size is no guide, since it may be just the last few items of a subtree.
+    wanted = min(step, second_scout_size)
+    return @scout(k, min(wanted, @held[k].end - @held[k].start), :second_scout)
   }
 
   if @held.size >= @threads.ceil_div(threads_per_scout) { return none }

@@ -118,6 +118,10 @@ test "slow items after the stop cost no more than a few of them" (threads: Threa
 
 expect time_to_stop(4, 500_000, 0ms) < 1.5ms
 
+test "nor do they if the opening ends just short of a subtree's end" {
+  expect time_to_stop(2, 6148, 20ms) < 55ms
+}
+
 test "a stop in the opening costs none of the slow items" {
   expect time_to_stop(each(2, 4, 64), each(0, 700, 15_000), 0ms) < 50us
 }
