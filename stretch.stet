@@ -4,10 +4,25 @@
 // A list of results begins with room for no more than this many.
 const max_first_room = 4096
 
+// Nothing is allocated until there's a result.
 pub simd fn filter_map<T: Any, U, E>(xs: [T], f: pure fn(T) -> U? fails E) -> List<U> fails E {
+  for k, x in xs {
+    if take f(x) is some(first) { return filter_map_after(first, xs[k + 1..], f) }
+  }
+
+  []
+}
+
+// Only in a function of its own does this loop push without a branch, where `f` allows that.
+simd fn filter_map_after<T: Any, U, E>(
+  take first: U,
+  rest: [T],
+  f: pure fn(T) -> U? fails E,
+) -> List<U> fails E {
   var results = List<U>()
-  results.reserve_exact(min(xs.size, max_first_room))
-  for x in xs {
+  results.reserve_exact(min(1 + rest.size, max_first_room))
+  results.push(first)
+  for x in rest {
     if take f(x) is some(value) { results.push(value) }
   }
 

@@ -1,3 +1,9 @@
+test "a filter_map keeps what a plain one does, wherever its first result is" {
+  pattern = each(0..32)
+  xs = List.filled_by(each(0..=5), k => if ((pattern >> k) & 1) == 1 { some(k) } else { none })
+  expect filter_map(xs, x => x.map(k => "#{k}")) == xs.filter_map(x => x.map(k => "#{k}"))
+}
+
 test "the selected items are those that passed" (words: [u64; 10], start: u8, end: u16) {
   flags = List.filled_by(640, i => ((words[i / 64] >> (i % 64)) & 1) == 1)
   some_flags = flags[start..Int(start) + end % 385]
