@@ -36,6 +36,9 @@ pub fn map<T: Any, U: Owned, E>(
     return plan.concat((start, end) => xs[start..end].map(f))
   }
 
+  // std's loop cuts a short list into tiny parts, even if there's nobody to share them with.
+  if plan.threads == 1 and not plan.is_long() { return stretch.map(xs, f) }
+
   // Lanes cost a map several times what they cost a search, which is too much for a short one.
   if plan.is_long() and plan.suits_lanes() { lanes.map(xs, f) } else { map_in_place(xs, f) }
 }

@@ -4,6 +4,8 @@
 // A list of results begins with room for no more than this many.
 const max_first_room = 4096
 
+pub simd fn map<T: Any, U, E>(xs: [T], f: pure fn(T) -> U fails E) -> List<U> fails E { xs.map(f) }
+
 // Nothing is allocated until there's a result.
 pub simd fn filter_map<T: Any, U, E>(xs: [T], f: pure fn(T) -> U? fails E) -> List<U> fails E {
   for k, x in xs {

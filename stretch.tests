@@ -1,3 +1,5 @@
+expect map([3, 1, 4], x => "#{x}") == ["#3", "#1", "#4"]
+
 test "a filter_map keeps what a plain one does, wherever its first result is" {
   pattern = each(0..32)
   xs = List.filled_by(each(0..=5), k => if ((pattern >> k) & 1) == 1 { some(k) } else { none })
