@@ -51,7 +51,6 @@ fn subtree_size(
   size
 }
 
-// allow(deep-input): a subtree has at most eight blocks, so this is at most four calls deep.
 simd fn fold_subtree<T: Any, A: Owned + Copy, E>(
   xs: [T],
   block_size: BlockSize,
@@ -79,6 +78,7 @@ simd fn fold_subtree<T: Any, A: Owned + Copy, E>(
     middle *= 2
   }
 
+  // allow(deep-input): a subtree has at most eight blocks, so this is at most four calls deep.
   var left = fold_subtree(xs[..middle], block_size, identity, add, join)
   join(edit left, fold_subtree(xs[middle..], block_size, identity, add, join))
   left
