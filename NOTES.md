@@ -9,8 +9,12 @@
   block starts from the identity, so the step sees only its block's total. We report the earliest
   failure under that grouping, which is the same at any thread count.
 - **What if the very slow items are neighbors?** Cheap items have to be taken many at a time, and
-  nothing shows in advance which are slow, so neighbors may run on one thread. We favor low
-  overhead by default, and callers can pass `block_size: 1`.
+  nothing shows in advance which are slow. We spread neighbors out only where that's cheap, as
+  README.md lists, and callers can pass `block_size: 1`. A fold can't split a block without changing
+  its grouping.
+- **Which matters more, an idle core or work past the stop?** A scout can't tell whether its slow
+  item is past a stop. We assume that it may be, so later batches wait for it, even if that leaves
+  cores idle.
 - **SPEC.md speaks of a standard library.** The package has to be added as `trusted`, because an
   ordinary package may neither count the cores nor share a queue of jobs between threads.
 
@@ -21,8 +25,10 @@
    and none is visited twice.
 3. A fold's grouping depends only on the input's length, so even a sum of floats has the same bits
    at any thread count.
-4. Once a match or an error has been reported, no more work is handed out.
-5. A few very slow items don't leave the other cores idle. (For neighbors, see the open question.)
+4. Once a match or an error has been reported, no later item is handed out. Earlier ones still are,
+   since one of them may stop the loop first.
+5. A few very slow items don't leave the other cores idle. (For neighbors and scouts, see the open
+   questions.)
 6. Overhead stays small on cheap items.
 
 ## Other rules
@@ -30,7 +36,7 @@
   or fails.
 - A fold of an empty slice returns `identity`. Otherwise `identity` is used once for each block.
 - The left side of each join in a fold covers the largest power of two that's less than the join's
-  number of blocks. Changing that, or the default block size, changes users' sums of floats.
+  number of blocks. Changing that, or a fold's block size, changes users' sums of floats.
 - When the program has one core, a function is never called on an item after the stop.
-- A call returns only once the batches that were already claimed have ended, even those after the
+- A call returns only once the batches that were already handed out have ended, even those after the
   stop.

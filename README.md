@@ -52,56 +52,81 @@ apart from `filter_borrowed`'s.
   with there is dropped. But if it panics or never ends there, so does the call.
 - **A fold matches a sequential loop only if grouping doesn't matter,** and joining `identity`
   changes nothing. A sum of floats can differ from a left-to-right sum, though never between runs.
-- **Very slow items that are close together may share a thread,** since a block is never split,
-  and a thread takes about ten microseconds' worth of cheap blocks at once. To rule that out, pass
-  `block_size: 1`. Every call but `fold` takes it, so map such items first, and fold the results.
+- **Very slow items that are close together may share a thread,** which takes a few hundred items
+  at a time, or more in a long slice. Searches of up to 262,144 items spread neighbors over four
+  threads, and so do maps of 32,769 to 262,144 that can't fail. Otherwise, pass `block_size: 1`.
+  Every call but `fold` takes it, so map such items first, and fold the results.
 - **These calls don't nest,** and pure code can't make them. Use std's `parallel` inside one.
 - In a test, a server's request, a page or a library for another language, they give the same
   results without sharing out batches.
 
 ## How it works
 
-The slice is cut into blocks of about a quarter of the square root of its length (blocks.stet),
-which are the leaves of a binary tree. An idle thread claims the next subtree of blocks, and these
-batches shrink toward the end (schedule.stet). A loop that may stop also starts with single blocks,
-so it wastes little if it stops early. Threads with nothing left to claim help with the batches
-that are under way (workers.stet). Results are added in order by one more job, which overlaps with
-the batches (agenda.stet), and a fold's are joined along the tree (tree.stet).
+The items are the leaves of a binary tree. An idle thread claims the next subtree, and these batches
+shrink toward the end (schedule.stet). Threads with nothing left to claim help with the batches that
+are under way, a block at a time (workers.stet, stretch.stet). Results are added in order by one
+more job, which overlaps with the batches (agenda.stet, results.stet). A fold's blocks have about a
+quarter of the square root of the length (blocks.stet), and are joined along their tree
+(folding.stet, tree.stet).
+
+Nothing can interrupt a batch, so a loop that may stop is careful about what it begins. It opens on
+one thread (opening.stet), and then holds each long batch back until a *scout* has run its last few
+items. If the items past a stop are slow, the loop usually waits for just one of them.
+
+A short loop that can't stop is a single batch. So is any map that can't fail, since std's loop can
+write its results straight into place. lanes.stet deals neighbors out to different threads.
 
 ## Speed
 
-These times are from bench/main.stet on four cores, in milliseconds. Build it as you do the demo.
+These times are for one call on four cores, in milliseconds, and vary by a fifth or more between
+runs. They're from bench/load.stet, and bench/main.stet compares the calls with sequential loops and
+with std's `parallel`. Build those as you do the demo.
 
-| Work | Sequential | std's `parallel` | `loops` |
-|-|-:|-:|-:|
-| Search 50 million numbers in vain | 35 | 15 | 10 |
-| Sum 50 million floats | 103 | 25 | 26 |
-| Keep half of 50 million numbers | 151 | 61 | 50 |
-| Map 50 million numbers, at about 10 ns each | 552 | 137 | 167 |
-| Map 50 million numbers, with one XOR each | 94 | 39 | 96 |
-| Map a million items, failing 1% of the way in | 0.53 | 18 | 0.25 |
-| Search a million items, with 8 slow ones spread out | 25 | 25 | 7.4 |
-| Search 10,000 items, with 8 slow ones in a row | 20 | 20 | 20 |
-| The same, with `block_size: 1` | 20 | 20 | 5.8 |
+| Work | Before tuning | Now |
+|-|-:|-:|
+| Map 20 million numbers, at about 1 ns each | 27 | 5.4 |
+| The same, at about 10 ns each | 78 | 11 |
+| Keep half of them with `filter` | 16 | 9.4 |
+| Keep half of them with `filter_map` | 41 | 40 |
+| Sum them as floats | 12 | 3.2 |
+| Search them in vain | 4.9 | 2.9 |
+| Parse 5 million lines | 8.6 | 8.5 |
+| Format 2 million numbers | 17 | 19 |
+| Search 10 numbers | 0.0096 | 0.0004 |
+| Search 1,000 numbers | 0.051 | 0.009 |
+| Map 30,000 numbers | 0.067 | 0.011 |
+| Map 100,000 items, with 8 of 10 ms spread out | 23 | 22 |
+| The same, with the 8 in a row | 84 | 22 |
+| Fold them, with the 8 in a row | 84 | 86 |
+| Search a million items, to a match at 700 | 0.018 | 0.005 |
+| The same, with the match halfway | 0.13 | 0.30 |
+| The same, with items of 1 ms after the match | 1,881 | 1.5 |
 
-A call costs 5 to 50 microseconds, so a sequential loop is faster for less work than that. A map's
-results are copied into place by one thread at a time, so a map that does next to nothing for each
-item gains nothing.
+A call costs from half a microsecond for 10 items to about 20 for 30,000, so a sequential loop is
+faster for less work than that.
+
+Most calls let the compiler run your function on several items at once, which can make arithmetic
+four times as fast. But a function with a loop that the compiler can't unroll may run up to four
+times slower for it, as the search to halfway shows in part.
 
 ## What's proved and what's tested
 
 The proofs are about the bookkeeping that threads share:
-- The blocks cover the slice in order, with no gap and no overlap.
-- Batches are handed out from the front, and each is a subtree. If nothing stops the loop, every
-  block is handed out exactly once.
-- In whatever order failures and matches are reported, the one from the earliest batch is kept,
-  and nothing is handed out after the first report.
-- A thread is refused work only if the loop has stopped, every block is claimed, or the total has
-  been lent out for adding results. A slow batch alone never causes that.
+- Blocks cover their items in order, with no gap and no overlap.
+- If a loop can't stop, or is given a `block_size` and doesn't stop, its schedule hands out every
+  item exactly once, from the front. For other searches and loops that may fail, handing out each
+  item once is only tested.
+- In whatever order failures and matches are reported, the one from the earliest batch is kept.
+  After a report, only items before that batch are handed out.
+- A thread is refused work only if the loop has stopped, every item is claimed, the total has been
+  lent out for adding results, a batch is being held for its scouts, or the loop is opening. That
+  the last two come to an end is only tested.
 
 The code that carries batches and reports between that bookkeeping and the threads is only tested.
-So are putting results in order and the fold's grouping, and therefore what each call returns. The
-calls are compared with sequential loops on generated inputs, with jobs finishing in random orders,
-and on real threads at each thread count up to eight (test/threads.stet). That script also checks
-that slow items overlap, if the machine has cores free. Overhead is only measured. Every call that
-returns a list or a fold checks at run time that no batch is missing.
+So are the lanes, the loops that are a single batch, putting results in order and the fold's
+grouping, and therefore what each call returns. The calls are compared with sequential loops, and
+sums of floats with a plain fold, on generated inputs. They're also tested with jobs finishing in
+random orders, and on real threads at each thread count up to eight (test/threads.stet). That script
+also checks that slow items overlap, and that those after a match are canceled, if the machine has
+cores free. Overhead is only measured. A call that puts a list or a fold together from several
+batches checks at run time that none is missing.
