@@ -152,8 +152,10 @@ fn check_slow_items_overlap(first: Int, gap: Int) -> Bool {
 fn check_slow_items_are_canceled() {
   steps = List.filled_by(1_000_000, i => if i > 500_000 { 10_000 } else { Int(i == 500_000) })
   var thousand_slow = 1h, searching = 1h
-  for _ in 0..30 {
-    thousand_slow = min(thousand_slow, time_of(() => steps.last_items(1000).sum(x => churn(1, x))))
+  for round in 0..30 {
+    // With the same seed in each round, an optimized build would do this just once.
+    thousand_slow =
+      min(thousand_slow, time_of(() => steps.last_items(1000).sum(x => churn(round, x))))
     searching = min(
       searching,
       time_of(() => loops.find_where(steps, x => churn(1, x) == 1 << 23 or x == 1) else -1),
