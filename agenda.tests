@@ -43,16 +43,12 @@ fn play(item_count: Size, threads: Threads, broken: [Item], pick: fn(Int) -> Int
 
     if under_way.is_empty() { break }
 
-    // No thread is idle while there are items to run, unless adding has fallen behind or a scout is
-    // out, or the loop is opening.
+    // No thread is idle while there are items to claim, unless adding has fallen behind, or a tick
+    // is timing a wait.
     is_behind = under_way.any(job => job is :add(_, _)) and agenda.ready_batches() >= 8
-    is_scouting = under_way.any(job => job is :run(batch) and batch.role is :scout)
+    is_ticking = under_way.any(job => job is :run(batch) and batch.role is :tick)
     is_over = stop < item_count or agenda.schedule.claimed == item_count
-    expect under_way.size == threads
-      or is_over
-      or is_behind
-      or is_scouting
-      or agenda.schedule.is_opening()
+    expect under_way.size == threads or is_over or is_behind or is_ticking
     report = work(under_way.remove(pick(under_way.size)), broken)
     if report is :stopped(batch, _) { stop = min(stop, batch.start) }
     agenda.finish_job(report)

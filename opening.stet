@@ -4,21 +4,21 @@
 // stop, and just one of those may take far longer than the whole search. How fast the opening goes
 // also shows how many items a batch needs to be worth handing out.
 //
-// Threads can't read a clock. So an idle one is given *ticks*, which are jobs with nothing in them,
-// and those measure the time. If the opening meets a slow item, it ends without waiting for it.
+// An idle thread's ticks measure the time (schedule.stet). If the opening meets a slow item, it
+// ends without waiting for it.
 
 // The opening covers at most this fraction of the items.
 const fraction = 64
 
 // It also ends after this many ticks, which is about a tenth of a millisecond.
-const max_ticks = 1024
+pub const max_ticks = 1024
 
 // Each step is this many times as long as all before it. But nobody can help with a step, so it's
 // no longer than a block or an eighth of the opening, whichever is more.
 const growth = 16
 const block_size = 256
 
-pub type Opening { end: Size, done: Size = 0, ticks: Size = 0, is_ticking: Bool = false }
+pub type Opening { end: Size, done: Size = 0, ticks: Size = 0 }
 
 pub fn Opening.new(item_count: Size) -> Opening { Opening { end: item_count.ceil_div(fraction) } }
 
@@ -35,11 +35,7 @@ pub fn Opening.finish_step(edit self, end: Size) {
   if not @is_over() { @done = end }
 }
 
-// Returns false if a tick is already under way.
-pub fn Opening.start_tick(edit self) -> Bool { not replace(edit @is_ticking, true) }
-
 pub fn Opening.finish_tick(edit self) {
-  @is_ticking = false
   if not @is_over() { @ticks += 1 }
 }
 

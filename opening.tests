@@ -11,10 +11,7 @@ test "the steps grow until they have covered a small part of the items" {
 test "a slow step ends the opening, and leaves a small grain" {
   var opening = Opening.new(100_000)
   opening.finish_step(17)
-  while not opening.is_over() {
-    expect opening.start_tick() and not opening.start_tick()
-    opening.finish_tick()
-  }
+  while not opening.is_over() { opening.finish_tick() }
 
   opening.finish_step(273)
   expect opening.grain() == 16

@@ -6,15 +6,19 @@
 // But nothing can interrupt a batch, and the items past a stop may be far slower than those before
 // it. So a loop that may stop holds each long batch back while a *scout* runs its last item. If
 // that's slow, the threads that are behind reach the stop first, and the batch is dropped.
+//
+// Threads can't read a clock. So one that has to wait for the opening or for a scout is given
+// *ticks*, which are jobs with nothing in them. After `max_ticks` of those, it stops waiting.
 
-import ./opening { Opening }
+import ./opening { Opening, max_ticks }
 
 // A thread that's behind may have lost its core for as long as the slow item took. So a second
 // scout runs up to this many more, which gives it that many times as long.
 const second_scout_size = 32
 
 // Jobs wait in a queue, and the runtime may have fewer threads awake than it counts. If slow scouts
-// could take them all, none would be left to reach the stop.
+// could take them all at once, none would be left to reach the stop. But a slow item needn't be
+// past a stop, so this limit leaves out the scouts that have already been waited for.
 const threads_per_scout = 4
 
 // Scouting a batch this short would save next to nothing.
@@ -36,7 +40,7 @@ pub type BatchSize = Size where it >= 1
 pub type Pace = to_the_end | may_stop | one_by_one
 
 // Idle threads may help with a batch that's shared. Any other is run by one thread, in order.
-// A tick has no items, and only marks time during the opening.
+// A tick has no items, and only marks time.
 pub type Role = shared | alone | scout | tick
 
 // The items from `start` up to `end`.
@@ -47,7 +51,7 @@ pub data Stop<E> { start: Size, reason: E }
 
 // What's left of a batch that has been claimed, but isn't shared out until its last items have been
 // run. If nothing is left, it's only kept while a scout is out.
-type Held { start: Size, end: Size, stage: Stage }
+type Held { start: Size, end: Size, stage: Stage, first_was_slow: Bool = false }
   where start < end or (start == end and stage is :first_scout | :second_scout)
 
 // - `first_scout`: a thread is running the batch's last item.
@@ -55,6 +59,9 @@ type Held { start: Size, end: Size, stage: Stage }
 // - `second_scout`: a thread is running the few items before it.
 // - `cleared`: that has ended too.
 type Stage = first_scout | between_scouts | second_scout | cleared
+
+// Whether it has outlasted the wait for one scout, and is on its second.
+fn Held.is_suspect(self) -> Bool { @stage is :second_scout and @first_was_slow }
 
 pub type Schedule<E> {
   pub readonly item_count: Size,
@@ -68,6 +75,12 @@ pub type Schedule<E> {
   held: List<Held> = [],
   // How many batches are under way, apart from scouts and ticks.
   under_way: Size = 0,
+  // Only one tick is under way at a time, so that counting them measures time.
+  is_ticking: Bool = false,
+  // How many ticks have ended since items were last claimed.
+  waited: Size = 0,
+  // Later batches no longer wait for the scouts of those before this item.
+  overdue: Size = 0,
   // The earliest failure that has been reported so far.
   pub readonly stop: Stop<E>? = none,
 }
@@ -127,9 +140,13 @@ pub fn Schedule.next_batch(edit self) -> Batch? {
 }
 
 fn Schedule.next_opening_batch(edit self) -> Batch? {
-  if not @can_claim() { return none }
-  if @under_way == 0 { return @claim_up_to(@claimed + @opening.step_size(), :alone) }
-  if @opening.start_tick() { Batch { start: 0, end: 0, role: :tick } } else { none }
+  if @under_way == 0 { @claim_up_to(@claimed + @opening.step_size(), :alone) } else { @tick() }
+}
+
+fn Schedule.tick(edit self) -> Batch? {
+  if @is_ticking or not @can_claim() { return none }
+  @is_ticking = true
+  Batch { start: 0, end: 0, role: :tick }
 }
 
 fn Schedule.next_wary_batch(edit self) -> Batch? {
@@ -140,15 +157,28 @@ fn Schedule.next_wary_batch(edit self) -> Batch? {
 
   size = @batch_size()
   step = max(min(size, @item_count) / steps_per_batch, 1)
-  if @under_way == 0 and @walk(step) is some(batch) { return batch }
+
+  // When only scouts are under way, a sequential loop would walk on, unless it had reached one.
+  is_at_scout = @held.first() is some(held) and held.start == held.end
+  if @under_way == 0 and not is_at_scout and @walk(step) is some(batch) { return batch }
+
+  // The batch's own size is no guide, since it may be just the last few items of a subtree.
+  scout_size = min(step, second_scout_size)
+  max_scouts = @threads.ceil_div(threads_per_scout)
+
+  // Two slow scouts suggest a stop, whose thread may have lost its core. So the others look for it
+  // before the batch is cleared, in steps that risk no more than the scout does.
+  if @held.count(Held.is_suspect) >= max_scouts { return @walk(scout_size) }
 
   if @held.find_where(held => held.stage is :between_scouts) is some(k) {
-    // The batch's own size is no guide, since it may be just the last few items of a subtree.
-    wanted = min(step, second_scout_size)
-    return @scout(k, min(wanted, @held[k].end - @held[k].start), :second_scout)
+    return @scout(k, min(scout_size, @held[k].end - @held[k].start), :second_scout)
   }
 
-  if @held.size >= @threads.ceil_div(threads_per_scout) { return none }
+  if @held.count(held => held.end >= @overdue) >= max_scouts {
+    if @waited < max_ticks { return @tick() }
+    @overdue = @claimed
+  }
+
   batch = try @claim_subtree(size, :shared)
   if batch.end - batch.start <= max_unscouted_size { return batch }
   @held.push(Held { start: batch.start, end: batch.end, stage: :first_scout })
@@ -168,18 +198,18 @@ fn Schedule.claim_up_to(edit self, end: Int, role: Role) -> Batch? {
   if not @can_claim() { return none }
   start = @claimed
   @claimed = min(end, @item_count)
+  @waited = 0
   Batch { start, end: @claimed, role }
 }
 
-// Hands out the earliest items that are left, for one thread to run in order. When only scouts are
-// under way, that's what a sequential loop would do next, unless it would be waiting for a scout.
+// Hands out the earliest items that are left, for one thread to run in order.
 fn Schedule.walk(edit self, size: BatchSize) -> Batch? {
-  edit held = @held.first() else return @claim_subtree(size, :alone)
-  if held.start == held.end { return none }
+  k = @held.find_where(held => held.start < held.end) else return @claim_subtree(size, :alone)
+  edit held = @held[k]
   start = held.start
   end = min(start + size, held.end)
   if end == held.end and held.stage is not :first_scout | :second_scout {
-    @held.remove(0)
+    @held.remove(k)
   } else {
     held.start = end
   }
@@ -191,8 +221,8 @@ fn Schedule.walk(edit self, size: BatchSize) -> Batch? {
 fn Schedule.scout(edit self, k: Int, size: Size, stage: Stage) -> Batch {
   require 0 <= k < @held.size, 1 <= size <= @held[k].end - @held[k].start
 
-  Held { start, end, .. } = @held[k]
-  @held[k] = Held { start, end: end - size, stage }
+  end = @held[k].end
+  @held[k] = Held { ..@held[k], end: end - size, stage }
   Batch { start: end - size, end, role: :scout }
 }
 
@@ -217,7 +247,11 @@ pub fn Schedule.finish(edit self, batch: Batch, take reason: E?) {
       @opening.finish_step(batch.end)
     }
     :scout => @finish_scout(batch)
-    :tick => @opening.finish_tick()
+    :tick => {
+      @is_ticking = false
+      @waited += 1
+      @opening.finish_tick()
+    }
   }
 
   if take reason is some(failure) { @report(Stop { start: batch.start, reason: failure }) }
@@ -229,8 +263,11 @@ fn Schedule.finish_scout(edit self, scout: Batch) {
   edit held = @held[k]
   if held.start == held.end {
     @held.remove(k)
+  } else if held.stage is :first_scout {
+    held.stage = :between_scouts
+    held.first_was_slow = held.end < @overdue
   } else {
-    held.stage = if held.stage is :first_scout { :between_scouts } else { :cleared }
+    held.stage = :cleared
   }
 }
 

@@ -78,34 +78,39 @@ test "a failure ends the handing out, and an earlier one replaces it" {
 // A batch that a simulated thread is running, and the time in nanoseconds at which it ends.
 data Running { batch: Batch, ends_at: Int }
 
+// Plays a loop on simulated threads, and returns the total time. A batch takes `nanoseconds`, and
+// the one that holds the item `stop` fails.
+fn play(edit schedule: Schedule<Broken>, stop: Int, nanoseconds: fn(Batch) -> Int) -> Duration {
+  var running = List<Running>(), now = 0
+  loop {
+    while running.size < schedule.threads and schedule.next_batch() is some(batch) {
+      running.push(Running { batch, ends_at: now + nanoseconds(batch) })
+    }
+
+    done = running.remove(running.find_min_by(job => job.ends_at) else break)
+    now = done.ends_at
+    has_stop = done.batch.start <= stop < done.batch.end
+    schedule.finish(done.batch, if has_stop { Broken { item: stop } } else { none })
+  }
+
+  1us * (now / 1000)
+}
+
 // Plays a search of a million items that take a nanosecond each up to the match, and a millisecond
 // each after it. The thread that meets the match loses its core for `stall`. Returns the total
 // time.
 fn time_to_stop(threads: ThreadCount, at: Size, stall: Duration) -> Duration {
   var schedule = Schedule<Broken>.new(1_000_000, threads, :may_stop, 32_768)
-  var running = List<Running>(), now = 0
-  loop {
-    while running.size < threads and schedule.next_batch() is some(batch) {
-      cheap = (min(batch.end, at + 1) - batch.start).clamp(0, batch.end - batch.start)
-      has_match = batch.start <= at < batch.end
-      slow = if has_match and batch.role is not :shared {
-        0
-      } else {
-        batch.end - batch.start - cheap
-      }
-
-      delay = if has_match { 1000 * stall.micros() } else { 200 }
-      running.push(Running { batch, ends_at: now + delay + cheap + 1_000_000 * slow })
-    }
-
-    done = running.remove(running.find_min_by(job => job.ends_at) else break)
-    now = done.ends_at
-    has_match = done.batch.start <= at < done.batch.end
-    schedule.finish(done.batch, if has_match { Broken { item: at } } else { none })
-  }
+  time = play(edit schedule, at, batch => {
+    cheap = (min(batch.end, at + 1) - batch.start).clamp(0, batch.end - batch.start)
+    has_match = batch.start <= at < batch.end
+    slow = if has_match and batch.role is not :shared { 0 } else { batch.end - batch.start - cheap }
+    delay = if has_match { 1000 * stall.micros() } else { 200 }
+    delay + cheap + 1_000_000 * slow
+  })
 
   expect schedule.fail_if_stopped() fails Broken { item: at }
-  1us * (now / 1000)
+  time
 }
 
 type Threads = Int where 2 <= it <= 16
@@ -124,4 +129,42 @@ test "nor do they if the opening ends just short of a subtree's end" {
 
 test "a stop in the opening costs none of the slow items" {
   expect time_to_stop(each(2, 4, 64), each(0, 700, 15_000), 0ms) < 50us
+}
+
+test "nor do they if a thread that's far behind loses its core for longer than the scouts take" {
+  var schedule = Schedule<Broken>.new(1_000_000, each(3, 4, 8), :may_stop, 32_768)
+  stalled = each(0, 16_383, 16_400, 400_000)
+  time = play(edit schedule, 500_000, batch => {
+    is_cut_short = batch.start <= 500_000 < batch.end and batch.role is not :shared
+    slow = if is_cut_short { 0 } else { max(batch.end - max(batch.start, 500_001), 0) }
+    stall = if batch.start <= stalled < batch.end { 100_000_000 } else { 200 }
+    stall + batch.end - batch.start + 1_000_000 * slow
+  })
+
+  expect time < 101ms
+}
+
+// Plays a loop that may stop, but doesn't. Its `slow` items take 13 ms each.
+fn time_with_slow_items(item_count: Size, threads: ThreadCount, slow: [Int]) -> Duration {
+  var schedule = Schedule<Broken>.new(item_count, threads, :may_stop, item_count / 8)
+  play(edit schedule, item_count, batch => {
+    200 + batch.end - batch.start + 13_000_000 * slow.count(item => batch.start <= item < batch.end)
+  })
+}
+
+// The items that are `from_end` before the last of each eighth.
+fn in_each_eighth(item_count: Size, from_end: Size) -> List<Int> {
+  List.filled_by(8, k => (k + 1) * item_count / 8 - 1 - from_end)
+}
+
+test "slow items overlap, whether a first scout, a second one or a batch meets them" {
+  (size, threads) = (each(131_072, 1_048_576), each(2, 4, 8))
+  slow = in_each_eighth(size, each(0, 1, 32, 33, 9000))
+  expect time_with_slow_items(size, threads, slow) < 13ms * (8 / threads) + 4ms
+}
+
+test "they overlap if a batch has another besides its last" {
+  size = each(131_072, 1_048_576)
+  slow = in_each_eighth(size, 0) + in_each_eighth(size, each(1, 33, 9000))
+  expect time_with_slow_items(size, 4, slow) < 13ms * (16 / 4 + 1) + 4ms
 }

@@ -97,8 +97,28 @@ fn time_slow_items(slow_count: Int, first: Int, gap: Int) -> F64 {
     + time("search, {what}", n => loops.find_where(steps, x => churn(n, x) == 1 << 23) else 0)
 }
 
+fn churn_or_fail(seed: Int, steps: Int) -> Int {
+  if steps < 0 { fail BadItem { item: steps } }
+  churn(seed, steps)
+}
+
+fn fallible_sum(steps: [Int], seed: Int) -> Int {
+  total = loops.fold(steps, 0.0, (edit sum, x) => sum += F64(churn_or_fail(seed, x)), add)
+  total.to_int_clamped(0, 1 << 60)
+}
+
+// The last item of each eighth is slow, so the scouts of a loop that may stop meet all of them.
+fn time_slow_ends(size: Size) -> F64 {
+  var steps = List.filled(size, 1)
+  for k in 1..=8 { steps[k * size / 8 - 1] = 10 * steps_per_ms + k }
+  what = "8 slow ends in {size.with_commas()}"
+  time("fallible map, {what}", n => loops.map(steps, x => churn_or_fail(n, x))[n] catch _ { 0 })
+    + time("fallible fold, {what}", n => fallible_sum(steps, n) catch _ { 0 })
+    + time("search, {what}", n => loops.find_where(steps, x => churn(n, x) == 1 << 23) else 0)
+}
+
 fn uneven() -> F64 {
-  [8, 32].sum(count => {
+  [131_072, 1_048_576].sum(time_slow_ends) + [8, 32].sum(count => {
     time_slow_items(count, 777, 100_000 / count)
       + time_slow_items(count, 41_234, 300)
       + time_slow_items(count, 61_234, 1)

@@ -117,25 +117,33 @@ fn time_of(f: fn() -> Int) -> Duration {
   Clock.monotonic() - start
 }
 
-fn slow_steps(first: Int, gap: Int) -> List<Int> {
-  var steps = List.filled(100_000, 0)
+fn slow_steps(size: Size, first: Int, gap: Int) -> List<Int> {
+  var steps = List.filled(size, 0)
   for i in first..first + 8 * gap by gap { steps[i] = 2_000_000 + i }
   steps
 }
 
-// Other programs may be using the cores. So each call gets its best of many rounds, and std's map,
-// which is timed in the same rounds, shows whether the cores were free.
-// It returns whether they were.
-fn check_slow_items_overlap(first: Int, gap: Int) -> Bool {
-  spread = slow_steps(77, 12_500)
-  steps = slow_steps(first, gap)
-  var alone = 1h, std_map = 1h, mapping = 1h, searching = 1h
-  for _ in 0..30 {
-    alone = min(alone, time_of(() => steps.map(x => churn(1, x)).sum()))
-    std_map = min(std_map, time_of(() => parallel.map(spread, x => churn(1, x)).sum()))
-    mapping = min(mapping, time_of(() => loops.map(steps, x => churn(1, x)).sum()))
-    searching =
-      min(searching, time_of(() => loops.find_where(steps, x => churn(1, x) == 1 << 30) else 0))
+fn churn_or_fail(steps: Int) -> Int {
+  if steps < 0 { fail BadItem { item: steps } }
+  churn(1, steps)
+}
+
+fn sum_or_fail(steps: [Int]) -> Int {
+  loops.fold(steps, 0, (edit sum, x) => sum += churn_or_fail(x), (edit sum, take n) => sum += n)
+}
+
+// Checks that `call` runs the eight slow items in `steps` side by side.
+//
+// Other programs may be using the cores. So the call gets its best of many rounds, and std's map,
+// which is timed in the same rounds, shows whether the cores were free. It returns whether they
+// were.
+fn check_overlap(what: Str, steps: [Int], call: fn() -> Int) -> Bool {
+  spread = slow_steps(steps.size, 77, steps.size / 8)
+  var alone = 1h, std_map = 1h, ours = 1h
+  for round in 0..30 {
+    alone = min(alone, time_of(() => steps.sum(x => churn(round, x))))
+    std_map = min(std_map, time_of(() => parallel.map(spread, x => churn(round, x)).sum()))
+    ours = min(ours, time_of(call))
   }
 
   if std_map > alone / 2 {
@@ -143,9 +151,30 @@ fn check_slow_items_overlap(first: Int, gap: Int) -> Bool {
     return false
   }
 
-  check(mapping < alone * 3 / 4, "a map's slow items, {gap} apart")
-  check(searching < alone * 3 / 4, "a search's slow items, {gap} apart")
+  check(ours < alone * 3 / 4, what)
   true
+}
+
+fn search_in_vain(steps: [Int]) -> Int {
+  loops.find_where(steps, x => churn(1, x) == 1 << 30) else 0
+}
+
+fn check_slow_items_overlap(first: Int, gap: Int) -> Bool {
+  steps = slow_steps(100_000, first, gap)
+  what = "slow items, {gap} apart"
+  _ = check_overlap("a map's {what}", steps, () => loops.map(steps, x => churn(1, x)).sum())
+  check_overlap("a search's {what}", steps, () => search_in_vain(steps))
+}
+
+// The last item of each eighth is slow, so it's the scouts that meet them.
+fn check_slow_scouts_overlap(size: Size) {
+  steps = slow_steps(size, size / 8 - 1, size / 8)
+  what = "slow scouts, in {size} items"
+  _ = check_overlap("a search's {what}", steps, () => search_in_vain(steps))
+  _ = check_overlap("a fold's {what}", steps, () => sum_or_fail(steps) catch _ { -1 })
+  _ = check_overlap("a map's {what}", steps, () => loops.map(steps, churn_or_fail)[0] catch _ {
+    -1
+  })
 }
 
 // The items after the match take about 10 us each, and a batch has tens of thousands.
@@ -169,6 +198,8 @@ fn main() {
   if check_slow_items_overlap(77, 12_500) { check_slow_items_are_canceled() }
   _ = check_slow_items_overlap(41_234, 300)
   _ = check_slow_items_overlap(61_234, 1)
+  check_slow_scouts_overlap(131_072)
+  check_slow_scouts_overlap(1_048_576)
   check_a_long_input()
 
   sums = float_sums()
