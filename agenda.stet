@@ -41,14 +41,13 @@ pub fn Agenda.next_job(edit self) -> Job<P, A>? {
     result is none or (result is some(:run(batch)) and batch.end <= stop.start)
   }
 
-  // Only a stop, the end of the items, a job that's adding, a scout or the opening leaves a thread
-  // idle. Any other slow batch never does.
+  // Only a stop, the end of the items, a job that's adding or a tick leaves a thread idle. A slow
+  // batch never does.
   claim if result is none {
     @schedule.stop is not none
       or @schedule.claimed == @schedule.item_count
       or old @total is none
-      or @schedule.is_scouting()
-      or @schedule.is_opening()
+      or @schedule.is_ticking
   }
 
   // After a stop the total is of no use, but an earlier item may still fail.

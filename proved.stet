@@ -1,6 +1,6 @@
 // Laws about several calls of a schedule. This file is only here for its proofs.
 
-import ./schedule { Batch, Schedule, Stop }
+import ./schedule { Batch, BatchSize, Pace, Schedule, Stop, ThreadCount }
 
 // However threads race to report failures, the loop ends with one that really happened, and none
 // that was reported came before it.
@@ -14,18 +14,91 @@ pub fn report_in_any_order(edit schedule: Schedule<Int>, stops: [Stop<Int>]) {
   for stop in stops { schedule.report(stop) }
 }
 
-// A loop that can't stop, or whose blocks the caller sized, skips no item and runs none twice.
-pub fn claim_everything(edit schedule: Schedule<Int>, item: Size) -> List<Batch> {
-  require schedule.pace is not :may_stop
-  require schedule.stop is none, schedule.claimed == 0, item < schedule.item_count
-  claim result.count(batch => batch.start <= item < batch.end) == 1
+// What happened in a loop: the jobs that were run, and the failure that it ended with.
+pub data Run { batches: List<Batch>, stop: Stop<Int>? }
 
-  var batches = List<Batch>()
+// Plays the threads, as `Plan.each` uses them. A batch fails at its first item that `is_bad`. Each
+// of the `turns` names a job that ends, or else has a thread ask for one, so they can spell out any
+// order on any number of threads.
+pub fn run_in_any_order(
+  is_bad: [Bool],
+  threads: ThreadCount,
+  pace: Pace,
+  max_batch_size: BatchSize,
+  turns: [Int],
+  item: Size,
+) -> Run {
+  require item < is_bad.size
+
+  // It fails if and only if an item does, and then with the earliest.
+  claim if is_bad[item] { result.stop is some(stop) and stop.reason <= item }
+  claim if result.stop is some(stop) { is_bad.get(stop.reason) == true }
+
+  // No item is run twice, and each is run unless it comes after that one.
+  claim times_run(result.batches, item) <= 1
+  claim times_run(result.batches, item) == 1 or (result.stop is some(stop) and stop.reason < item)
+
+  var schedule = Schedule<Int>.new(is_bad.size, threads, pace, max_batch_size)
+  var running = List<Batch>(), ended = List<Batch>(), turn = 0
   loop {
-    invariant batches.count(batch => batch.start <= item < batch.end)
-      == if item < schedule.claimed { 1 } else { 0 }
-    decreases schedule.item_count - schedule.claimed
+    invariant schedule.item_count == is_bad.size
+    invariant every batch in running { batch.start <= batch.end <= schedule.claimed }
+    invariant every batch in running {
+      batch.start == batch.end or not schedule.is_left(batch.start)
+    }
 
-    batches.push(schedule.next_batch() else return batches)
+    invariant every start: Int {
+      if schedule.awaits_scout(start) {
+        any batch in running { batch.role is :scout and batch.start == start }
+      }
+    }
+
+    invariant if schedule.is_ticking {
+      any batch in running { batch.role is :tick }
+    }
+
+    invariant times_run(running, item) + times_run(ended, item) + Int(schedule.is_left(item)) <= 1
+    invariant times_run(running, item) + times_run(ended, item) + Int(schedule.is_left(item)) == 1
+      or (schedule.stop is some(stop) and stop.reason < item)
+    invariant if is_bad[item] and times_run(ended, item) > 0 {
+      schedule.stop is some(stop) and stop.start <= item
+    }
+
+    invariant if schedule.stop is some(stop) {
+      stop.reason < schedule.claimed and is_first_bad(is_bad, stop.start, stop.reason)
+    }
+
+    k = turns.get(turn) else 0
+    if turn < turns.size { turn += 1 }
+    if 0 <= k < running.size {
+      batch = running.remove(k)
+      schedule.finish(batch, first_bad(is_bad, batch))
+      ended.push(batch)
+    } else if schedule.next_batch() is some(batch) {
+      running.push(batch)
+    } else if running.is_empty() {
+      return Run { batches: ended, stop: schedule.stop }
+    }
   }
+}
+
+spec fn times_run(batches: [Batch], item: Int) -> Int { batches.count(batch => batch.has(item)) }
+
+spec fn is_first_bad(is_bad: [Bool], start: Int, item: Int) -> Bool {
+  0 <= start <= item < is_bad.size and is_bad[item] and every i in start..item { not is_bad[i] }
+}
+
+fn first_bad(is_bad: [Bool], batch: Batch) -> Int? {
+  require batch.start <= batch.end <= is_bad.size
+  claim if result is some(item) {
+    item < batch.end and is_first_bad(is_bad, batch.start, item)
+  } else {
+    every i in batch.start..batch.end { not is_bad[i] }
+  }
+
+  for item in batch.start..batch.end {
+    if is_bad[item] { return item }
+  }
+
+  none
 }

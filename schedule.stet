@@ -46,6 +46,8 @@ pub type Role = shared | alone | scout | tick
 // The items from `start` up to `end`.
 pub data Batch { start: Size, end: Size, role: Role }
 
+pub spec fn Batch.has(self, item: Int) -> Bool { @start <= item < @end }
+
 // The failure that ended the batch which begins at the item `start`.
 pub data Stop<E> { start: Size, reason: E }
 
@@ -59,6 +61,8 @@ type Held { start: Size, end: Size, stage: Stage, first_was_slow: Bool = false }
 // - `second_scout`: a thread is running the few items before it.
 // - `cleared`: that has ended too.
 type Stage = first_scout | between_scouts | second_scout | cleared
+
+spec fn Held.has_scout_out(self) -> Bool { @stage is :first_scout | :second_scout }
 
 // Whether it has outlasted the wait for one scout, and is on its second.
 fn Held.is_suspect(self) -> Bool { @stage is :second_scout and @first_was_slow }
@@ -76,7 +80,7 @@ pub type Schedule<E> {
   // How many batches are under way, apart from scouts and ticks.
   under_way: Size = 0,
   // Only one tick is under way at a time, so that counting them measures time.
-  is_ticking: Bool = false,
+  pub readonly is_ticking: Bool = false,
   // How many ticks have ended since items were last claimed.
   waited: Size = 0,
   // Later batches no longer wait for the scouts of those before this item.
@@ -85,10 +89,34 @@ pub type Schedule<E> {
   pub readonly stop: Stop<E>? = none,
 }
   claim @claimed <= @item_count
-  claim every held in @held { held.end <= @claimed }
+  // A scout has been given an item after each held batch, so no two of them touch.
+  claim every held in @held { held.end < @claimed }
+  claim every j in 0..@held.size {
+    every i in 0..j { @held[i].end < @held[j].start }
+  }
+  claim @held.is_empty() or (@pace is :may_stop and @opening.is_over())
   claim if @stop is some(stop) {
     every held in @held { held.end <= stop.start }
   }
+
+// Whether an item is still to be handed out, unless a stop cancels it.
+pub spec fn Schedule.is_left(self, item: Int) -> Bool {
+  @claimed <= item < @item_count or any held in @held { held.start <= item < held.end }
+}
+
+pub spec fn Schedule.is_canceled(self, item: Int) -> Bool {
+  @stop is some(stop) and stop.start <= item
+}
+
+// Whether a batch is being held for the scout that begins at `start`.
+pub spec fn Schedule.awaits_scout(self, start: Int) -> Bool {
+  any held in @held { held.has_scout_out() and held.end == start }
+}
+
+// Where the last scout of the batch that holds an item begins.
+pub spec fn Schedule.scout_after(self, item: Int) -> Size {
+  @held.first_where(held => held.start <= item < held.end)?.end else 0
+}
 
 pub fn Schedule.new(
   item_count: Size,
@@ -97,13 +125,13 @@ pub fn Schedule.new(
   max_batch_size: BatchSize,
 ) -> Schedule<E> {
   claim result.item_count == item_count and result.claimed == 0 and result.stop is none
+  claim every item: Int { result.is_left(item) == (0 <= item < item_count) }
+  claim not result.is_ticking and every start: Int { not result.awaits_scout(start) }
 
   Schedule { item_count, threads, pace, max_batch_size, opening: Opening.new(item_count) }
 }
 
-pub fn Schedule.is_scouting(self) -> Bool { not @held.is_empty() }
-
-pub fn Schedule.is_opening(self) -> Bool { @pace is :may_stop and not @opening.is_over() }
+fn Schedule.is_opening(self) -> Bool { @pace is :may_stop and not @opening.is_over() }
 
 fn Schedule.can_claim(self) -> Bool { @stop is none and @claimed < @item_count }
 
@@ -112,10 +140,32 @@ pub fn Schedule.next_batch(edit self) -> Batch? {
     batch.start <= batch.end <= @claimed and (batch.start == batch.end) == (batch.role is :tick)
   }
 
-  claim if result is some(batch) and @stop is some(stop) { batch.end <= stop.start }
-  claim if result is none {
-    @stop is not none or @claimed == @item_count or @is_scouting() or @is_opening()
+  // The batch's items were left, and now aren't. No other item is lost or comes back.
+  claim every item: Int {
+    if result is some(batch) and batch.has(item) {
+      (old self).is_left(item) and not @is_left(item)
+    } else {
+      @is_left(item) == (old self).is_left(item)
+    }
   }
+
+  claim if result is some(batch) and @stop is some(stop) { batch.end <= stop.start }
+
+  // While there are items to claim, a thread is only refused if another has a tick. An item that's
+  // held is only refused while its batch has a scout out.
+  claim if result is none { @stop is not none or @claimed == @item_count or @is_ticking }
+  claim every item in 0..@claimed {
+    if result is none and @is_left(item) { @awaits_scout(@scout_after(item)) }
+  }
+
+  claim every start: Int {
+    if @awaits_scout(start) {
+      (old self).awaits_scout(start)
+        or (result is some(batch) and batch.role is :scout and batch.start == start)
+    }
+  }
+
+  claim @is_ticking == (old @is_ticking or (result is some(batch) and batch.role is :tick))
 
   // Without scouts or an opening, each batch begins where the last one ended.
   claim if @pace is not :may_stop {
@@ -126,7 +176,7 @@ pub fn Schedule.next_batch(edit self) -> Batch? {
     }
   }
 
-  claim if @stop is not none { @claimed == old @claimed }
+  claim @claimed >= old @claimed and (@stop is none or @claimed == old @claimed)
   claim @pace == old @pace and @item_count == old @item_count and identical(@stop, old @stop)
 
   batch = try match @pace {
@@ -150,6 +200,8 @@ fn Schedule.tick(edit self) -> Batch? {
 }
 
 fn Schedule.next_wary_batch(edit self) -> Batch? {
+  proved require @pace is :may_stop and @opening.is_over()
+
   if @held.find_where(held => held.stage is :cleared) is some(k) {
     held = @held.remove(k)
     return Batch { start: held.start, end: held.end, role: :shared }
@@ -171,7 +223,10 @@ fn Schedule.next_wary_batch(edit self) -> Batch? {
   if @held.count(Held.is_suspect) >= max_scouts { return @walk(scout_size) }
 
   if @held.find_where(held => held.stage is :between_scouts) is some(k) {
-    return @scout(k, min(scout_size, @held[k].end - @held[k].start), :second_scout)
+    edit held = @held[k]
+    end = held.end
+    held = Held { ..held, end: max(end - scout_size, held.start), stage: :second_scout }
+    return Batch { start: held.end, end, role: :scout }
   }
 
   if @held.count(held => held.end >= @overdue) >= max_scouts {
@@ -181,8 +236,8 @@ fn Schedule.next_wary_batch(edit self) -> Batch? {
 
   batch = try @claim_subtree(size, :shared)
   if batch.end - batch.start <= max_unscouted_size { return batch }
-  @held.push(Held { start: batch.start, end: batch.end, stage: :first_scout })
-  @scout(@held.size - 1, 1, :first_scout)
+  @held.push(Held { start: batch.start, end: batch.end - 1, stage: :first_scout })
+  Batch { start: batch.end - 1, end: batch.end, role: :scout }
 }
 
 // Claims the rest of the largest subtree that holds the next item and has at most `limit` items.
@@ -217,15 +272,6 @@ fn Schedule.walk(edit self, size: BatchSize) -> Batch? {
   Batch { start, end, role: :alone }
 }
 
-// Hands out the last items of a held batch.
-fn Schedule.scout(edit self, k: Int, size: Size, stage: Stage) -> Batch {
-  require 0 <= k < @held.size, 1 <= size <= @held[k].end - @held[k].start
-
-  end = @held[k].end
-  @held[k] = Held { ..@held[k], end: end - size, stage }
-  Batch { start: end - size, end, role: :scout }
-}
-
 // Batches shrink toward the end, so that the threads finish together. Idle threads help with the
 // last ones, so those needn't be tiny. A loop that may stop also bounds what's wasted past the
 // stop, by keeping its batches brief, or else small next to the work that's behind it.
@@ -241,6 +287,33 @@ fn Schedule.batch_size(self) -> BatchSize {
 
 // Call this when a batch ends, with its failure if it had one.
 pub fn Schedule.finish(edit self, batch: Batch, take reason: E?) {
+  // No item comes back, and a failure only drops items that come after its batch.
+  claim every item: Int {
+    if @is_left(item) { (old self).is_left(item) }
+  }
+
+  claim every item: Int {
+    if (old self).is_left(item) and not @is_left(item) and not (old self).is_left(batch.start) {
+      old reason is not none and batch.start < item
+    }
+  }
+
+  // Nothing waits for a scout or a tick that has ended.
+  claim every start: Int {
+    if @awaits_scout(start) {
+      (old self).awaits_scout(start) and not (batch.role is :scout and batch.start == start)
+    }
+  }
+
+  claim @is_ticking == (old @is_ticking and batch.role is not :tick)
+  claim if old reason is some(failure) and not (old self).is_canceled(batch.start) {
+    identical(@stop, some(Stop { start: batch.start, reason: failure }))
+  } else {
+    identical(@stop, old @stop)
+  }
+
+  claim @claimed == old @claimed and @item_count == old @item_count
+
   match batch.role {
     :shared | :alone => {
       @under_way -= 1
