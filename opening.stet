@@ -18,7 +18,7 @@ pub const max_ticks = 1024
 const growth = 16
 const block_size = 256
 
-pub type Opening { end: Size, done: Size = 0, ticks: Size = 0 }
+pub type Opening { end: Size, done: Size = 0, pub readonly ticks: Size = 0 }
 
 pub fn Opening.new(item_count: Size) -> Opening { Opening { end: item_count.ceil_div(fraction) } }
 

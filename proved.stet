@@ -1,5 +1,6 @@
 // Laws about several calls of a schedule. This file is only here for its proofs.
 
+import ./opening { max_ticks }
 import ./schedule { Batch, BatchSize, Pace, Schedule, Stop, ThreadCount }
 
 // However threads race to report failures, the loop ends with one that really happened, and none
@@ -12,6 +13,24 @@ pub fn report_in_any_order(edit schedule: Schedule<Int>, stops: [Stop<Int>]) {
   }
 
   for stop in stops { schedule.report(stop) }
+}
+
+// While there are items to claim, an idle thread gets some after at most `max_ticks` ticks. None of
+// the other jobs has to end, so no slow item can keep it idle, whether in the opening or a scout.
+pub fn wait_for_items(edit schedule: Schedule<Int>) -> Batch? {
+  require schedule.stop is none, schedule.claimed < schedule.item_count, not schedule.is_ticking
+  claim result is some(batch) and batch.start < batch.end
+
+  for ticks in 0..max_ticks + 1 {
+    invariant schedule.stop is none and schedule.claimed < schedule.item_count
+    invariant not schedule.is_ticking and ticks <= min(schedule.waited, max_ticks)
+
+    batch = try schedule.next_batch()
+    if batch.role is not :tick { return batch }
+    schedule.finish(batch, none)
+  }
+
+  none
 }
 
 // What happened in a loop: the jobs that were run, and the failure that it ended with.
@@ -29,6 +48,9 @@ pub fn run_in_any_order(
   item: Size,
 ) -> Run {
   require item < is_bad.size
+
+  // No opening, scout or run of ticks goes on for ever.
+  claim terminates
 
   // It fails if and only if an item does, and then with the earliest.
   claim if is_bad[item] { result.stop is some(stop) and stop.reason <= item }
@@ -53,9 +75,8 @@ pub fn run_in_any_order(
       }
     }
 
-    invariant if schedule.is_ticking {
-      any batch in running { batch.role is :tick }
-    }
+    invariant running.count(batch => batch.role is :tick) == Int(schedule.is_ticking)
+    invariant if schedule.is_ticking { schedule.waited < max_ticks }
 
     invariant times_run(running, item) + times_run(ended, item) + Int(schedule.is_left(item)) <= 1
     invariant times_run(running, item) + times_run(ended, item) + Int(schedule.is_left(item)) == 1
@@ -67,6 +88,13 @@ pub fn run_in_any_order(
     invariant if schedule.stop is some(stop) {
       stop.reason < schedule.claimed and is_first_bad(is_bad, stop.start, stop.reason)
     }
+
+    decreases (
+      schedule.left_count(),
+      2 * max(max_ticks - schedule.waited, 0) - Int(schedule.is_ticking),
+      running.size,
+      turns.size - turn,
+    )
 
     k = turns.get(turn) else 0
     if turn < turns.size { turn += 1 }

@@ -82,7 +82,7 @@ pub type Schedule<E> {
   // Only one tick is under way at a time, so that counting them measures time.
   pub readonly is_ticking: Bool = false,
   // How many ticks have ended since items were last claimed.
-  waited: Size = 0,
+  pub readonly waited: Size = 0,
   // Later batches no longer wait for the scouts of those before this item.
   overdue: Size = 0,
   // The earliest failure that has been reported so far.
@@ -95,6 +95,7 @@ pub type Schedule<E> {
     every i in 0..j { @held[i].end < @held[j].start }
   }
   claim @held.is_empty() or (@pace is :may_stop and @opening.is_over())
+  claim if @pace is :may_stop and not @opening.is_over() { @waited <= @opening.ticks }
   claim if @stop is some(stop) {
     every held in @held { held.end <= stop.start }
   }
@@ -102,6 +103,12 @@ pub type Schedule<E> {
 // Whether an item is still to be handed out, unless a stop cancels it.
 pub spec fn Schedule.is_left(self, item: Int) -> Bool {
   @claimed <= item < @item_count or any held in @held { held.start <= item < held.end }
+}
+
+pub spec fn Schedule.left_count(self) -> Int {
+  claim result >= 0
+
+  @item_count - @claimed + @held.sum(held => held.end - held.start)
 }
 
 pub spec fn Schedule.is_canceled(self, item: Int) -> Bool {
@@ -166,6 +173,18 @@ pub fn Schedule.next_batch(edit self) -> Batch? {
   }
 
   claim @is_ticking == (old @is_ticking or (result is some(batch) and batch.role is :tick))
+
+  // Every job but a tick uses up some items, and only so many ticks come in a row.
+  claim if result is some(batch) and batch.role is not :tick {
+    @left_count() < (old self).left_count()
+  } else {
+    @left_count() == (old self).left_count() and @waited == old @waited and @claimed == old @claimed
+  }
+
+  claim @waited <= old @waited
+  claim if result is some(batch) and batch.role is :tick {
+    not old @is_ticking and @waited < max_ticks
+  }
 
   // Without scouts or an opening, each batch begins where the last one ended.
   claim if @pace is not :may_stop {
@@ -306,6 +325,8 @@ pub fn Schedule.finish(edit self, batch: Batch, take reason: E?) {
   }
 
   claim @is_ticking == (old @is_ticking and batch.role is not :tick)
+  claim @waited == old @waited + Int(batch.role is :tick)
+  claim @left_count() <= (old self).left_count()
   claim if old reason is some(failure) and not (old self).is_canceled(batch.start) {
     identical(@stop, some(Stop { start: batch.start, reason: failure }))
   } else {
