@@ -15,6 +15,55 @@ pub fn report_in_any_order(edit schedule: Schedule<Int>, stops: [Stop<Int>]) {
   for stop in stops { schedule.report(stop) }
 }
 
+// In a loop that can't stop, each batch is a whole subtree, which only the last item cuts short.
+// None is wider than the one before it. This returns the batches with their subtrees' sizes.
+pub fn claim_subtrees(
+  item_count: Size,
+  threads: ThreadCount,
+  max_batch_size: BatchSize,
+) -> List<Claim> {
+  claim every claimed in result {
+    claimed.is_subtree(item_count) and claimed.width <= max_batch_size
+  }
+
+  claim every k in 1..result.size { result[k].width <= result[k - 1].width }
+
+  var schedule = Schedule<Int>.new(item_count, threads, :to_the_end, max_batch_size)
+  var claims = List<Claim>()
+  loop {
+    invariant schedule.pace is :to_the_end
+      and schedule.item_count == item_count
+      and schedule.max_batch_size == max_batch_size
+    invariant schedule.claimed == item_count or schedule.claimed % schedule.width() == 0
+    invariant every claimed in claims {
+      claimed.is_subtree(item_count) and schedule.width() <= claimed.width <= max_batch_size
+    }
+
+    invariant every k in 1..claims.size { claims[k].width <= claims[k - 1].width }
+
+    width = schedule.width()
+    batch = schedule.next_batch() else return claims
+    claims.push(Claim { batch, width })
+    proof narrower_subtree_fits(batch.start, width, schedule.width())
+  }
+}
+
+pub data Claim { batch: Batch, width: BatchSize }
+
+spec fn Claim.is_subtree(self, item_count: Size) -> Bool {
+  @width.is_power_of_two()
+    and @batch.start % @width == 0
+    and @batch.end == min(@batch.start + @width, item_count)
+}
+
+proof fn narrower_subtree_fits(start: Size, width: BatchSize, next_width: BatchSize) {
+  require width.is_power_of_two(),
+    next_width.is_power_of_two(),
+    next_width <= width,
+    start % width == 0
+  claim (start + width) % next_width == 0
+}
+
 // While there are items to claim, an idle thread gets some after at most `max_ticks` ticks. None of
 // the other jobs has to end, so no slow item can keep it idle, whether in the opening or a scout.
 pub fn wait_for_items(edit schedule: Schedule<Int>) -> Batch? {

@@ -10,6 +10,8 @@
 // Threads can't read a clock. So one that has to wait for the opening or for a scout is given
 // *ticks*, which are jobs with nothing in them. After `max_ticks` of those, it stops waiting.
 
+part promises
+
 import ./opening { Opening, max_ticks }
 
 // A thread that's behind may have lost its core for as long as the slow item took. So a second
@@ -46,8 +48,6 @@ pub type Role = shared | alone | scout | tick
 // The items from `start` up to `end`.
 pub data Batch { start: Size, end: Size, role: Role }
 
-pub spec fn Batch.has(self, item: Int) -> Bool { @start <= item < @end }
-
 // The failure that ended the batch which begins at the item `start`.
 pub data Stop<E> { start: Size, reason: E }
 
@@ -62,14 +62,12 @@ type Held { start: Size, end: Size, stage: Stage, first_was_slow: Bool = false }
 // - `cleared`: that has ended too.
 type Stage = first_scout | between_scouts | second_scout | cleared
 
-spec fn Held.has_scout_out(self) -> Bool { @stage is :first_scout | :second_scout }
-
 // Whether it has outlasted the wait for one scout, and is on its second.
 fn Held.is_suspect(self) -> Bool { @stage is :second_scout and @first_was_slow }
 
 pub type Schedule<E> {
   pub readonly item_count: Size,
-  threads: ThreadCount,
+  pub readonly threads: ThreadCount,
   pub readonly pace: Pace,
   pub readonly max_batch_size: BatchSize,
   // The items before this one have been handed out, or are held.
@@ -100,31 +98,6 @@ pub type Schedule<E> {
     every held in @held { held.end <= stop.start }
   }
 
-// Whether an item is still to be handed out, unless a stop cancels it.
-pub spec fn Schedule.is_left(self, item: Int) -> Bool {
-  @claimed <= item < @item_count or any held in @held { held.start <= item < held.end }
-}
-
-pub spec fn Schedule.left_count(self) -> Int {
-  claim result >= 0
-
-  @item_count - @claimed + @held.sum(held => held.end - held.start)
-}
-
-pub spec fn Schedule.is_canceled(self, item: Int) -> Bool {
-  @stop is some(stop) and stop.start <= item
-}
-
-// Whether a batch is being held for the scout that begins at `start`.
-pub spec fn Schedule.awaits_scout(self, start: Int) -> Bool {
-  any held in @held { held.has_scout_out() and held.end == start }
-}
-
-// Where the last scout of the batch that holds an item begins.
-pub spec fn Schedule.scout_after(self, item: Int) -> Size {
-  @held.first_where(held => held.start <= item < held.end)?.end else 0
-}
-
 pub fn Schedule.new(
   item_count: Size,
   threads: ThreadCount,
@@ -132,6 +105,7 @@ pub fn Schedule.new(
   max_batch_size: BatchSize,
 ) -> Schedule<E> {
   claim result.item_count == item_count and result.claimed == 0 and result.stop is none
+  claim result.pace == pace and result.max_batch_size == max_batch_size
   claim every item: Int { result.is_left(item) == (0 <= item < item_count) }
   claim not result.is_ticking and every start: Int { not result.awaits_scout(start) }
 
@@ -143,63 +117,30 @@ fn Schedule.is_opening(self) -> Bool { @pace is :may_stop and not @opening.is_ov
 fn Schedule.can_claim(self) -> Bool { @stop is none and @claimed < @item_count }
 
 pub fn Schedule.next_batch(edit self) -> Batch? {
-  claim if result is some(batch) {
-    batch.start <= batch.end <= @claimed and (batch.start == batch.end) == (batch.role is :tick)
-  }
-
-  // The batch's items were left, and now aren't. No other item is lost or comes back.
-  claim every item: Int {
-    if result is some(batch) and batch.has(item) {
-      (old self).is_left(item) and not @is_left(item)
-    } else {
-      @is_left(item) == (old self).is_left(item)
-    }
-  }
-
-  claim if result is some(batch) and @stop is some(stop) { batch.end <= stop.start }
-
-  // While there are items to claim, a thread is only refused if another has a tick. An item that's
-  // held is only refused while its batch has a scout out.
-  claim if result is none { @stop is not none or @claimed == @item_count or @is_ticking }
-  claim every item in 0..@claimed {
-    if result is none and @is_left(item) { @awaits_scout(@scout_after(item)) }
-  }
-
-  claim every start: Int {
-    if @awaits_scout(start) {
-      (old self).awaits_scout(start)
-        or (result is some(batch) and batch.role is :scout and batch.start == start)
-    }
-  }
-
-  claim @is_ticking == (old @is_ticking or (result is some(batch) and batch.role is :tick))
-
-  // Every job but a tick uses up some items, and only so many ticks come in a row.
-  claim if result is some(batch) and batch.role is not :tick {
-    @left_count() < (old self).left_count()
-  } else {
-    @left_count() == (old self).left_count() and @waited == old @waited and @claimed == old @claimed
-  }
-
-  claim @waited <= old @waited
-  claim if result is some(batch) and batch.role is :tick {
-    not old @is_ticking and @waited < max_ticks
-  }
+  claim @has_given(result, old self)
+  claim if result is none { @may_refuse() }
 
   // Without scouts or an opening, each batch begins where the last one ended.
   claim if @pace is not :may_stop {
     if result is some(batch) {
       old @claimed == batch.start < batch.end == @claimed
     } else {
-      @claimed == old @claimed and (@stop is not none or @claimed == @item_count)
+      @stop is not none or @claimed == @item_count
     }
   }
 
-  claim @claimed >= old @claimed and (@stop is none or @claimed == old @claimed)
-  claim @pace == old @pace and @item_count == old @item_count and identical(@stop, old @stop)
+  // A caller's blocks are handed out one at a time, and a loop that can't stop takes subtrees.
+  claim if result is some(batch) and @pace is :one_by_one {
+    batch.role is :alone and batch.end == min(batch.start + @max_batch_size, @item_count)
+  }
+
+  spec width = (old self).width()
+  claim if result is some(batch) and @pace is :to_the_end and batch.start % width == 0 {
+    batch.end == min(batch.start + width, @item_count)
+  }
 
   batch = try match @pace {
-    :to_the_end => @claim_subtree(@batch_size(), :shared)
+    :to_the_end => @claim_subtree(@fair_share(), :shared)
     :may_stop => if @is_opening() { @next_opening_batch() } else { @next_wary_batch() }
     :one_by_one => @claim_up_to(@claimed + @max_batch_size, :alone)
   }
@@ -209,10 +150,17 @@ pub fn Schedule.next_batch(edit self) -> Batch? {
 }
 
 fn Schedule.next_opening_batch(edit self) -> Batch? {
+  proved require @is_opening()
+  claim @has_given(result, old self)
+  claim if result is none { @may_refuse() }
+
   if @under_way == 0 { @claim_up_to(@claimed + @opening.step_size(), :alone) } else { @tick() }
 }
 
 fn Schedule.tick(edit self) -> Batch? {
+  proved require @waited < max_ticks
+  claim @has_given(result, old self)
+
   if @is_ticking or not @can_claim() { return none }
   @is_ticking = true
   Batch { start: 0, end: 0, role: :tick }
@@ -220,18 +168,16 @@ fn Schedule.tick(edit self) -> Batch? {
 
 fn Schedule.next_wary_batch(edit self) -> Batch? {
   proved require @pace is :may_stop and @opening.is_over()
+  claim @has_given(result, old self)
+  claim if result is none { @may_refuse() }
 
-  if @held.find_where(held => held.stage is :cleared) is some(k) {
-    held = @held.remove(k)
-    return Batch { start: held.start, end: held.end, role: :shared }
-  }
-
-  size = @batch_size()
+  if @held.find_where(held => held.stage is :cleared) is some(k) { return @share(k) }
+  size = @wary_share()
   step = max(min(size, @item_count) / steps_per_batch, 1)
 
   // When only scouts are under way, a sequential loop would walk on, unless it had reached one.
   is_at_scout = @held.first() is some(held) and held.start == held.end
-  if @under_way == 0 and not is_at_scout and @walk(step) is some(batch) { return batch }
+  if @under_way == 0 and not is_at_scout { return @walk(step) }
 
   // The batch's own size is no guide, since it may be just the last few items of a subtree.
   scout_size = min(step, second_scout_size)
@@ -242,32 +188,70 @@ fn Schedule.next_wary_batch(edit self) -> Batch? {
   if @held.count(Held.is_suspect) >= max_scouts { return @walk(scout_size) }
 
   if @held.find_where(held => held.stage is :between_scouts) is some(k) {
-    edit held = @held[k]
-    end = held.end
-    held = Held { ..held, end: max(end - scout_size, held.start), stage: :second_scout }
-    return Batch { start: held.end, end, role: :scout }
+    return @scout_again(k, scout_size)
   }
 
-  if @held.count(held => held.end >= @overdue) >= max_scouts {
-    if @waited < max_ticks { return @tick() }
-    @overdue = @claimed
-  }
+  is_waiting = @held.count(held => held.end >= @overdue) >= max_scouts
+  if is_waiting and @waited < max_ticks { @tick() } else { @scout_next(size, is_waiting) }
+}
 
-  batch = try @claim_subtree(size, :shared)
+// Claims a batch, and hands out its last item, or all of it if it's short.
+fn Schedule.scout_next(edit self, limit: BatchSize, has_waited: Bool) -> Batch? {
+  proved require @pace is :may_stop and @opening.is_over()
+  claim @has_given(result, old self)
+
+  if has_waited { @overdue = @claimed }
+  batch = try @claim_subtree(limit, :shared)
   if batch.end - batch.start <= max_unscouted_size { return batch }
   @held.push(Held { start: batch.start, end: batch.end - 1, stage: :first_scout })
   Batch { start: batch.end - 1, end: batch.end, role: :scout }
 }
 
+// Hands out the last items of a held batch.
+fn Schedule.scout_again(edit self, k: Size, size: BatchSize) -> Batch {
+  require k < @held.size and @held[k].stage is :between_scouts
+  claim @has_given(result, old self)
+
+  end = @held[k].end
+  start = max(end - size, @held[k].start)
+  @held[k] = Held { ..@held[k], end: start, stage: :second_scout }
+  Batch { start, end, role: :scout }
+}
+
+fn Schedule.share(edit self, k: Size) -> Batch {
+  require k < @held.size and @held[k].stage is :cleared
+  claim @has_given(result, old self)
+
+  held = @held.remove(k)
+  Batch { start: held.start, end: held.end, role: :shared }
+}
+
 // Claims the rest of the largest subtree that holds the next item and has at most `limit` items.
 // The tree is a binary one, and the items are its leaves.
 fn Schedule.claim_subtree(edit self, limit: BatchSize, role: Role) -> Batch? {
-  size = 1 << (limit.bit_width() - 1)
+  proved require role is :shared | :alone
+
+  size = subtree_size(limit)
   @claim_up_to(@claimed + size - @claimed % size, role)
+}
+
+fn subtree_size(limit: BatchSize) -> BatchSize {
+  claim result.is_power_of_two() and result <= limit < 2 * result
+
+  1 << (limit.bit_width() - 1)
+}
+
+// The size of the next batch's subtree, in a loop that can't stop.
+pub fn Schedule.width(self) -> BatchSize {
+  claim never panics
+
+  subtree_size(@fair_share())
 }
 
 fn Schedule.claim_up_to(edit self, end: Int, role: Role) -> Batch? {
   require end > @claimed
+  proved require role is :shared | :alone
+  claim @has_given(result, old self)
 
   if not @can_claim() { return none }
   start = @claimed
@@ -278,6 +262,9 @@ fn Schedule.claim_up_to(edit self, end: Int, role: Role) -> Batch? {
 
 // Hands out the earliest items that are left, for one thread to run in order.
 fn Schedule.walk(edit self, size: BatchSize) -> Batch? {
+  claim @has_given(result, old self)
+  claim if result is none { @may_refuse() }
+
   k = @held.find_where(held => held.start < held.end) else return @claim_subtree(size, :alone)
   edit held = @held[k]
   start = held.start
@@ -292,16 +279,16 @@ fn Schedule.walk(edit self, size: BatchSize) -> Batch? {
 }
 
 // Batches shrink toward the end, so that the threads finish together. Idle threads help with the
-// last ones, so those needn't be tiny. A loop that may stop also bounds what's wasted past the
-// stop, by keeping its batches brief, or else small next to the work that's behind it.
-fn Schedule.batch_size(self) -> BatchSize {
+// last ones, so those needn't be tiny.
+fn Schedule.fair_share(self) -> BatchSize {
   least = if @item_count <= @max_batch_size { @max_batch_size } else { @max_batch_size.ceil_div(4) }
-  share = ((@item_count - @claimed) / @threads).clamp(least, @max_batch_size)
-  if @pace is :may_stop {
-    max(@opening.grain(), @claimed / (2 * @threads)).clamp(1, share)
-  } else {
-    share
-  }
+  ((@item_count - @claimed) / @threads).clamp(least, @max_batch_size)
+}
+
+// A loop that may stop also bounds what's wasted past the stop, by keeping its batches brief, or
+// else small next to the work that's behind it.
+fn Schedule.wary_share(self) -> BatchSize {
+  max(@opening.grain(), @claimed / (2 * @threads)).clamp(1, @fair_share())
 }
 
 // Call this when a batch ends, with its failure if it had one.

@@ -31,6 +31,11 @@ pub data Plan {
 type Ending<E> { batch: Batch, reason: E? }
 
 pub fn Plan.new(item_count: Size, block_size: BlockSize? = none) -> Plan {
+  claim result.item_count == item_count and result.one_by_one == (block_size is not none)
+  claim if block_size is some(wanted) and item_count > 0 {
+    result.max_batch_size == min(wanted, item_count)
+  }
+
   threads = cores.count()
   if block_size is some(wanted) {
     size = min(wanted, max(item_count, 1))
@@ -62,11 +67,18 @@ fn Plan.pace(self, can_fail: Bool) -> Pace {
 }
 
 fn Plan.schedule<E>(self, can_fail: Bool) -> Schedule<E> {
+  claim result.item_count == @item_count and result.max_batch_size == @max_batch_size
+  claim (result.pace is :one_by_one) == @one_by_one
+
   Schedule.new(@item_count, @threads, @pace(can_fail), @max_batch_size)
 }
 
 // The whole loop as one batch, if it has no use for a schedule.
 fn Plan.only_batch(self, can_fail: Bool) -> Batch? {
+  claim if result is some(batch) {
+    batch.start == 0 and batch.end == @item_count and (@threads == 1 or not @one_by_one)
+  }
+
   is_short = match @pace(can_fail) {
     :to_the_end => not @is_long()
     :may_stop => @item_count <= max_unscouted_size
