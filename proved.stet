@@ -1,7 +1,10 @@
 // Laws about several calls of a schedule. This file is only here for its proofs.
 
+import ./grouping { grouped }
 import ./opening { max_ticks }
 import ./schedule { Batch, BatchSize, Pace, Schedule, Stop, ThreadCount }
+import ./tree { Tree }
+import ./workers { reduce_batch }
 
 // However threads race to report failures, the loop ends with one that really happened, and none
 // that was reported came before it.
@@ -178,4 +181,35 @@ fn first_bad(is_bad: [Bool], batch: Batch) -> Int? {
   }
 
   none
+}
+
+// Whether the batches follow each other from the first item up to `end`.
+spec fn are_in_order(batches: [Batch], end: Int) -> Bool {
+  (batches.last()?.end else 0) == end and every k, batch in batches {
+    batch.start < batch.end <= end and batch.start == if k == 0 { 0 } else { batches[k - 1].end }
+  }
+}
+
+// However the values are cut into batches, they're joined in the documented tree.
+pub fn reduce_in_batches<A: Owned + Copy>(
+  values: List<A>,
+  batches: [Batch],
+  join: pure fn(edit A, take A),
+) -> A? {
+  proved require are_in_order(batches, values.size)
+  claim if values.is_empty() {
+    result is none
+  } else {
+    identical(result, some(grouped(values, join)))
+  }
+
+  var tree = Tree<A>.new()
+  for k, batch in batches {
+    invariant tree.covers(0, if k == 0 { 0 } else { batches[k - 1].end })
+      and tree.is_made_of(values, join)
+
+    tree.append(reduce_batch(batch, item => copy values[item], join), join)
+  }
+
+  tree.into_root(join)
 }

@@ -209,7 +209,7 @@ fn Plan.list_batch<U: Owned, E>(
 
 // Joins the value that `visit` makes for each item, in the items' tree. It returns none if there
 // are no items.
-pub fn Plan.reduce<A: Owned, E>(
+pub fn Plan.reduce<A: Owned + Copy, E>(
   self,
   visit: pure fn(Size) -> A fails E,
   join: pure fn(edit A, take A),
@@ -221,22 +221,56 @@ pub fn Plan.reduce<A: Owned, E>(
   ).into_root(join)
 }
 
-fn reduce_batch<A: Owned, E>(
+pub fn reduce_batch<A: Owned + Copy, E>(
   batch: Batch,
   visit: pure fn(Size) -> A fails E,
   join: pure fn(edit A, take A),
 ) -> Tree<A> fails E {
+  claim if succeeds and batch.start <= batch.end { result.covers(batch.start, batch.end) }
+  claim every all: List<A> {
+    if succeeds and makes(visit, all, batch) { result.is_made_of(all, join) }
+  }
+
   var tree = Tree<A>.new()
   if batch.role is not :shared {
-    for item in batch.start..batch.end { tree.push(item, visit(item), join) }
+    for item in batch.start..batch.end {
+      invariant tree.covers(batch.start, item)
+      invariant every all: List<A> {
+        if makes(visit, all, batch) { tree.is_made_of(all, join) }
+      }
+
+      tree.push(item, visit(item), join)
+    }
+
     return tree
   }
 
   var values = List<A?>.filled_by(batch.end - batch.start, _ => none)
-  values.parallel_each((k, edit value) => value = some(visit(batch.start + k)))
+  parallel.each_index(values.size, k => values[k] = some(visit(batch.start + k)))
+  spec made = values
+  prove every k in 0..made.size {
+    visit(batch.start + k) returns value and identical(made[k], some(value))
+  }
+
   for k, value in take values {
+    invariant tree.covers(batch.start, batch.start + k)
+    invariant every all: List<A> {
+      if makes(visit, all, batch) { tree.is_made_of(all, join) }
+    }
+
     tree.push(batch.start + k, take value else panic("a parallel loop skipped an item"), join)
   }
 
   tree
+}
+
+// Whether `visit` makes these values for the batch's items.
+pub spec fn makes<A: Owned + Copy, E>(
+  visit: pure fn(Size) -> A fails E,
+  all: [A],
+  batch: Batch,
+) -> Bool {
+  every item in batch.start..batch.end {
+    visit(item) returns value and identical(all.get(item), some(value))
+  }
 }
