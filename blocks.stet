@@ -10,7 +10,11 @@ pub type Blocks { pub readonly item_count: Size, pub readonly block_size: BlockS
 //
 // It's a power of two near a quarter of the length's square root. So a longer input gets both
 // longer blocks, which hide the cost of handing one out, and more of them, which spread slow items.
-pub fn default_size(item_count: Size) -> BlockSize { 1 << (max(item_count.bit_width() - 5, 0) / 2) }
+pub fn default_size(item_count: Size) -> BlockSize {
+  claim result.is_power_of_two()
+
+  1 << (max(item_count.bit_width() - 5, 0) / 2)
+}
 
 // The size of the blocks that threads share, where it changes no result. Each costs some tens of
 // nanoseconds, so they have a few hundred items, unless that would leave a thread too few.

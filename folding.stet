@@ -3,6 +3,7 @@
 
 import cores
 import ./blocks { BlockSize, Blocks }
+import ./grouping { block_total, left_size, plain_fold }
 import ./workers { Plan }
 
 // A thread takes eight blocks at a time if they're shorter than this, since handing one out would
@@ -21,15 +22,30 @@ pub fn fold<T: Any, A: Owned + Copy, E>(
   join: pure fn(edit A, take A),
 ) -> A fails E {
   threads = cores.count()
-  block_size = blocks.default_size(xs.size)
-  can_fail = not (E is nothing)
-  subtrees = Blocks.new(xs.size, subtree_size(xs.size, block_size, threads, can_fail))
-  root = Plan.over_blocks(subtrees, threads).reduce(k => {
-    (start, end) = subtrees.bounds(k)
-    fold_subtree(xs[start..end], block_size, identity, add, join)
-  }, join)
+  subtrees = subtrees_for(xs.size, threads, can_fail: not (E is nothing))
+  plan = Plan.over_blocks(subtrees, threads)
+  plan.reduce(k => fold_at(xs, subtrees, k, identity, add, join), join) else copy identity
+}
 
-  root else copy identity
+// Cuts the items into the subtrees that threads take.
+pub fn subtrees_for(item_count: Size, threads: Size, can_fail: Bool) -> Blocks {
+  claim result.item_count == item_count and result.block_size.is_power_of_two()
+  claim result.block_size >= blocks.default_size(item_count)
+
+  block_size = blocks.default_size(item_count)
+  Blocks.new(item_count, subtree_size(item_count, block_size, threads, can_fail))
+}
+
+pub inline fn fold_at<T: Any, A: Owned + Copy, E>(
+  xs: [T],
+  subtrees: Blocks,
+  k: Size,
+  identity: A,
+  add: pure fn(edit A, T) fails E,
+  join: pure fn(edit A, take A),
+) -> A fails E {
+  (start, end) = subtrees.bounds(k)
+  fold_subtree(xs[start..end], blocks.default_size(xs.size), identity, add, join)
 }
 
 // How many items each thread folds at a time. It's a block's size times a power of two.
@@ -43,6 +59,7 @@ fn subtree_size(
   wanted = if takes_eight { 8 * block_size } else { block_size }
   var size = block_size
   while 2 * size <= min(wanted, item_count.ceil_div(8 * threads)) {
+    invariant size >= block_size and (size.is_power_of_two() or not block_size.is_power_of_two())
     decreases wanted - size
 
     size *= 2
@@ -59,10 +76,18 @@ simd fn fold_subtree<T: Any, A: Owned + Copy, E>(
   join: pure fn(edit A, take A),
 ) -> A fails E {
   claim terminates
+  claim if succeeds {
+    plain_fold(xs, block_size, identity, add, join) returns plain and identical(result, plain)
+  }
 
   if xs.size <= block_size {
     var total = copy identity
-    for x in xs { add(edit total, x) }
+    for i, x in xs {
+      invariant block_total(xs[..i], identity, add) returns plain and identical(total, plain)
+
+      add(edit total, x)
+    }
+
     return total
   }
 
@@ -73,6 +98,8 @@ simd fn fold_subtree<T: Any, A: Owned + Copy, E>(
 
   var middle = block_size
   while 2 * middle < xs.size {
+    invariant block_size <= middle < xs.size
+    invariant left_size(xs.size, middle) == left_size(xs.size, block_size)
     decreases xs.size - middle
 
     middle *= 2
@@ -92,10 +119,23 @@ simd fn fold_eight_blocks<T: Any, A: Owned + Copy, E>(
   join: pure fn(edit A, take A),
 ) -> A fails E {
   require xs.size == 8 * block_size
+  claim if succeeds {
+    plain_fold(xs, block_size, identity, add, join) returns plain and identical(result, plain)
+  }
 
   var totals = [copy identity; 8]
   for i in 0..block_size {
-    for k in 0..8 { add(edit totals[k], xs[k * block_size + i]) }
+    invariant every j in 0..8 {
+      is_total(totals[j], xs[j * block_size..j * block_size + i], identity, add)
+    }
+
+    for k in 0..8 {
+      invariant every j in 0..8 {
+        is_total(totals[j], xs[j * block_size..j * block_size + i + Int(j < k)], identity, add)
+      }
+
+      add(edit totals[k], xs[k * block_size + i])
+    }
   }
 
   [a, b, c, d, e, f, g, h] = take totals
@@ -107,4 +147,13 @@ simd fn fold_eight_blocks<T: Any, A: Owned + Copy, E>(
 fn joined<A>(take left: A, take right: A, join: pure fn(edit A, take A)) -> A {
   join(edit left, right)
   left
+}
+
+spec fn is_total<T: Any, A: Owned + Copy, E>(
+  total: A,
+  xs: [T],
+  identity: A,
+  add: pure fn(edit A, T) fails E,
+) -> Bool {
+  block_total(xs, identity, add) returns plain and identical(total, plain)
 }

@@ -21,6 +21,34 @@ pub spec fn grouped<A: Owned + Copy>(values: [A], join: pure fn(edit A, take A))
   after_joining(grouped(values[..middle], join), grouped(values[middle..], join), join)
 }
 
+// The whole fold, in blocks of `block_size` items.
+pub spec fn plain_fold<T: Any, A: Owned + Copy, E>(
+  xs: [T],
+  block_size: Int,
+  identity: A,
+  add: pure fn(edit A, T) fails E,
+  join: pure fn(edit A, take A),
+) -> A fails E {
+  require block_size >= 1
+  decreases xs.size
+
+  if xs.size <= block_size { return block_total(xs, identity, add) }
+  middle = left_size(xs.size, block_size)
+  left = plain_fold(xs[..middle], block_size, identity, add, join)
+  after_joining(left, plain_fold(xs[middle..], block_size, identity, add, join), join)
+}
+
+pub spec fn block_total<T: Any, A: Owned + Copy, E>(
+  xs: [T],
+  identity: A,
+  add: pure fn(edit A, T) fails E,
+) -> A fails E {
+  decreases xs.size
+
+  if xs.size == 0 { return identity }
+  after_adding(block_total(xs[..xs.size - 1], identity, add), xs[xs.size - 1], add)
+}
+
 // A claim can't call a function that edits its argument, so it calls these.
 pub fn after_joining<A: Owned + Copy>(
   take left: A,
@@ -31,13 +59,117 @@ pub fn after_joining<A: Owned + Copy>(
   left
 }
 
-pub proof fn left_size_is(size: Int, unit: Size, left: Size) {
-  require unit.is_power_of_two(), left.is_power_of_two(), unit <= left < size <= 2 * left
-  claim left_size(size, unit) == left
-  decreases left - unit
+pub fn after_adding<T: Any, A: Owned + Copy, E>(
+  take total: A,
+  x: T,
+  add: pure fn(edit A, T) fails E,
+) -> A fails E {
+  add(edit total, x)
+  total
+}
 
-  if unit < left {
-    prove 2 * unit <= left and (2 * unit).is_power_of_two()
-    left_size_is(size, 2 * unit, left)
+pub proof fn left_size_is(size: Int, left: Size) {
+  require left.is_power_of_two(), left < size <= 2 * left
+  claim left_size(size, 1) == left
+
+  left_size_ignores_unit(size, 1, left)
+}
+
+// Whether the values are the folds of each `size` items in turn.
+pub spec fn are_folds_of<T: Any, A: Owned + Copy, E>(
+  values: [A],
+  xs: [T],
+  size: Int,
+  block_size: Int,
+  identity: A,
+  add: pure fn(edit A, T) fails E,
+  join: pure fn(edit A, take A),
+) -> Bool {
+  block_size >= 1
+    and size >= 1
+    and 0 <= (values.size - 1) * size < xs.size <= values.size * size
+    and every k, value in values {
+      plain_fold(
+        xs[k * size..min(k * size + size, xs.size)],
+        block_size,
+        identity,
+        add,
+        join,
+      ) returns plain and identical(value, plain)
+    }
+}
+
+// Folding subtrees of any one size, and then grouping those, gives the plain fold.
+pub proof fn subtrees_change_nothing<T: Any, A: Owned + Copy, E>(
+  values: [A],
+  xs: [T],
+  size: Size,
+  block_size: Size,
+  identity: A,
+  add: pure fn(edit A, T) fails E,
+  join: pure fn(edit A, take A),
+) {
+  require block_size.is_power_of_two(), size.is_power_of_two(), block_size <= size
+  require are_folds_of(values, xs, size, block_size, identity, add, join)
+  claim plain_fold(xs, block_size, identity, add, join) returns plain
+    and identical(grouped(values, join), plain)
+  decreases values.size
+
+  if values.size == 1 {
+    prove identical(xs[0 * size..min(0 * size + size, xs.size)], xs)
+  } else {
+    middle = left_size(values.size, 1)
+    left_size_ignores_unit(xs.size, block_size, size)
+    left_size_scales(xs.size, values.size, size, 1)
+    prove left_size(xs.size, block_size) == middle * size
+    prove every k in 0..middle {
+      k * size + size <= middle * size
+        and identical(xs[..middle * size][k * size..k * size + size], xs[k * size..k * size + size])
+    }
+
+    subtrees_change_nothing(
+      values[..middle],
+      xs[..middle * size],
+      size,
+      block_size,
+      identity,
+      add,
+      join,
+    )
+    prove every k in 0..values.size - middle {
+      identical(
+        xs[middle * size..][k * size..min(k * size + size, xs.size - middle * size)],
+        xs[(middle + k) * size..min((middle + k) * size + size, xs.size)],
+      )
+    }
+
+    subtrees_change_nothing(
+      values[middle..],
+      xs[middle * size..],
+      size,
+      block_size,
+      identity,
+      add,
+      join,
+    )
   }
+}
+
+proof fn left_size_ignores_unit(size: Int, unit: Size, larger: Size) {
+  require unit.is_power_of_two(), larger.is_power_of_two(), unit <= larger < size
+  claim left_size(size, unit) == left_size(size, larger)
+  decreases larger - unit
+
+  if unit < larger {
+    prove 2 * unit <= larger and (2 * unit).is_power_of_two()
+    left_size_ignores_unit(size, 2 * unit, larger)
+  }
+}
+
+proof fn left_size_scales(size: Int, count: Int, scale: Int, unit: Int) {
+  require scale >= 1, unit >= 1, (count - 1) * scale < size <= count * scale
+  claim left_size(size, unit * scale) == left_size(count, unit) * scale
+  decreases count - unit
+
+  if 2 * unit < count { left_size_scales(size, count, scale, 2 * unit) }
 }

@@ -1,6 +1,8 @@
 // Laws about several calls of a schedule. This file is only here for its proofs.
 
-import ./grouping { grouped }
+import ./blocks
+import ./folding
+import ./grouping { grouped, plain_fold, subtrees_change_nothing }
 import ./opening { max_ticks }
 import ./schedule { Batch, BatchSize, Pace, Schedule, Stop, ThreadCount }
 import ./tree { Tree }
@@ -212,4 +214,46 @@ pub fn reduce_in_batches<A: Owned + Copy>(
   }
 
   tree.into_root(join)
+}
+
+// A fold has the plain fold's result, on any number of threads and however its subtrees are
+// batched. That one's grouping depends on nothing but the length.
+pub fn fold_in_batches<T: Any, A: Owned + Copy, E>(
+  xs: [T],
+  identity: A,
+  add: pure fn(edit A, T) fails E,
+  join: pure fn(edit A, take A),
+  threads: ThreadCount,
+  can_fail: Bool,
+  batches: [Batch],
+) -> A fails E {
+  proved require are_in_order(batches, folding.subtrees_for(xs.size, threads, can_fail).count())
+  spec block_size = blocks.default_size(xs.size)
+  claim if succeeds {
+    plain_fold(xs, block_size, identity, add, join) returns plain and identical(result, plain)
+  }
+
+  subtrees = folding.subtrees_for(xs.size, threads, can_fail)
+  spec size = subtrees.block_size
+  var values = List<A>()
+  for k in 0..subtrees.count() {
+    invariant values.size == k
+    invariant every j, value in values {
+      plain_fold(
+        xs[j * size..min(j * size + size, xs.size)],
+        block_size,
+        identity,
+        add,
+        join,
+      ) returns plain and identical(value, plain)
+    }
+
+    values.push(folding.fold_at(xs, subtrees, k, identity, add, join))
+  }
+
+  proof if xs.size > 0 {
+    subtrees_change_nothing(values, xs, size, block_size, identity, add, join)
+  }
+
+  reduce_in_batches(values, batches, join) else copy identity
 }

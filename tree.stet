@@ -109,7 +109,7 @@ inline fn Tree.push_subtree(edit self, take subtree: Subtree<A>, join: pure fn(e
 
     decreases @subtrees.size
 
-    proof left_size_is(2 * right.size, 1, right.size)
+    proof left_size_is(2 * right.size, right.size)
     var left = @subtrees.pop() else panic("the last subtree vanished")
     proof siblings_make_a_node(left.first, left.size)
     left.size += right.size
@@ -155,7 +155,7 @@ pub fn Tree.into_root(take self, join: pure fn(edit A, take A)) -> A? {
     var left = @subtrees.remove(@subtrees.size - 1)
     proof if is_whole {
       left_children_shrink(left.first, left.size, right.size)
-      left_size_is(end - left.first, 1, left.size)
+      left_size_is(end - left.first, left.size)
     }
 
     join(edit left.value, take right.value)
