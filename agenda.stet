@@ -21,9 +21,9 @@ pub type Job<P, A> = run(Batch) | add(A, List<Part<P>>)
 pub type Report<P, A, E> = ran(Part<P>) | stopped(Batch, E) | added(A)
 
 pub type Agenda<P: Owned, A: Owned, E> {
-  schedule: Schedule<E>,
+  pub readonly schedule: Schedule<E>,
   // This is none while a job has it.
-  total: A?,
+  pub readonly total: A?,
   // The parts that come next in the total, in order.
   ready: List<Part<P>> = [],
   // The first item that has neither been added nor made ready.
@@ -31,8 +31,28 @@ pub type Agenda<P: Owned, A: Owned, E> {
   // The parts that wait for an earlier batch, by their first item.
   early: Map<Int, Part<P>> = Map(),
 }
+  claim are_in_order(@ready, @ready.first()?.batch.start else @next_item, @next_item)
+  claim every start, part in @early { part.batch.start == start }
+
+// Whether the parts' batches follow each other from `start` up to `end`.
+pub spec fn are_in_order<P>(parts: [Part<P>], start: Int, end: Int) -> Bool {
+  (parts.last()?.batch.end else start) == end and every k, part in parts {
+    part.batch.start == if k == 0 { start } else { parts[k - 1].batch.end }
+  }
+}
+
+// The first item whose part hasn't been given to a job that adds.
+pub spec fn Agenda.first_unadded(self) -> Size { @ready.first()?.batch.start else @next_item }
+
+pub spec fn Agenda.holds(self, part: Part<P>) -> Bool {
+  identical(@early.get(part.batch.start), some(part))
+    or any next in @ready { identical(next, part) }
+}
 
 pub fn Agenda.new(take schedule: Schedule<E>, take total: A) -> Agenda<P, A, E> {
+  claim identical((result.schedule, result.total), (schedule, some(total)))
+  claim result.first_unadded() == 0 and every part: Part<P> { not result.holds(part) }
+
   Agenda { schedule, total }
 }
 
@@ -43,11 +63,21 @@ pub fn Agenda.next_job(edit self) -> Job<P, A>? {
 
   // Only a stop, the end of the items, a job that's adding or a tick leaves a thread idle. A slow
   // batch never does.
-  claim if result is none {
-    @schedule.stop is not none
-      or @schedule.claimed == @schedule.item_count
-      or old @total is none
-      or @schedule.is_ticking
+  claim if result is none { @schedule.may_refuse() or @total is none }
+  claim @schedule.has_given(if result is some(:run(batch)) { batch } else { none }, old @schedule)
+
+  // A job that adds gets the only total, and the parts that come next in it.
+  claim every part: Part<P> {
+    if @holds(part) { (old self).holds(part) }
+  }
+
+  claim if result is some(:add(total, parts)) {
+    identical(old @total, some(total))
+      and @total is none
+      and are_in_order(parts, (old self).first_unadded(), @first_unadded())
+      and every part in parts { (old self).holds(part) }
+  } else {
+    identical(@total, old @total) and @first_unadded() == (old self).first_unadded()
   }
 
   // After a stop the total is of no use, but an earlier item may still fail.
@@ -69,6 +99,21 @@ fn Agenda.ready_batches(self) -> Int {
 }
 
 pub fn Agenda.finish_job(edit self, take report: Report<P, A, E>) {
+  claim match report {
+    :ran(part) => @schedule.has_finished(part.batch, none, old @schedule)
+    :stopped(batch, reason) => @schedule.has_finished(batch, some(reason), old @schedule)
+    :added(_) => identical(@schedule, old @schedule)
+  }
+
+  claim identical(@total, if report is :added(total) { some(total) } else { old @total })
+  claim @first_unadded() == (old self).first_unadded()
+  claim every part: Part<P> {
+    if @holds(part) {
+      (old self).holds(part)
+        or (report is :ran(made) and identical(made, part) and part.batch.role is not :tick)
+    }
+  }
+
   match take report {
     :ran(part) => {
       @schedule.finish(part.batch, none)
@@ -80,6 +125,11 @@ pub fn Agenda.finish_job(edit self, take report: Report<P, A, E>) {
 }
 
 fn Agenda.put_in_order(edit self, take part: Part<P>) {
+  claim @first_unadded() == (old self).first_unadded()
+  claim every other: Part<P> {
+    if @holds(other) { (old self).holds(other) or identical(other, part) }
+  }
+
   @early[part.batch.start] = part
   while @early.swap_remove(@next_item) is some(next) {
     decreases @early.size
@@ -92,6 +142,15 @@ fn Agenda.put_in_order(edit self, take part: Part<P>) {
 // Returns the total and the parts that it still lacks, or fails with the earliest failure. Call it
 // once there are no more jobs, and all have finished.
 pub fn Agenda.close(take self) -> (A, List<Part<P>>) fails E {
+  claim if succeeds {
+    @schedule.stop is none
+      and identical(@total, some(result.0))
+      and are_in_order(result.1, @first_unadded(), @schedule.item_count)
+      and every part in result.1 { @holds(part) }
+  }
+
+  claim if fails failure { identical(some(failure), @schedule.stop?.reason) }
+
   Agenda { schedule, total, ready, next_item, .. } = take self
   is_complete = next_item == schedule.item_count
   schedule.fail_if_stopped()

@@ -64,6 +64,41 @@ pub spec fn Schedule.may_refuse(self) -> Bool {
   }
 }
 
+// What a schedule promises when it's told that a batch has ended, with any `reason` for failing.
+pub spec fn Schedule.has_finished(self, batch: Batch, reason: E?, before: Schedule<E>) -> Bool {
+  (@item_count, @claimed) == (before.item_count, before.claimed)
+    and @keeps_earliest_stop(batch, reason, before)
+    and @drops_only_items_after(if reason is none { @item_count } else { batch.start }, before)
+    and @stops_waiting(batch, before)
+}
+
+spec fn Schedule.keeps_earliest_stop(self, batch: Batch, reason: E?, before: Schedule<E>) -> Bool {
+  if reason is none or before.is_canceled(batch.start) { return identical(@stop, before.stop) }
+  @stop is some(stop) and stop.start == batch.start and identical(some(stop.reason), reason)
+}
+
+// No item comes back, and a failure only drops items that come after its batch's `start`.
+spec fn Schedule.drops_only_items_after(self, start: Int, before: Schedule<E>) -> Bool {
+  @left_count() <= before.left_count() and every item: Int {
+    if @is_left(item) {
+      before.is_left(item)
+    } else if before.is_left(item) and not before.is_left(start) {
+      start < item
+    }
+  }
+}
+
+// Nothing waits for a scout or a tick that has ended.
+spec fn Schedule.stops_waiting(self, batch: Batch, before: Schedule<E>) -> Bool {
+  @is_ticking == (before.is_ticking and batch.role is not :tick)
+    and @waited == before.waited + Int(batch.role is :tick)
+    and every start: Int {
+      if @awaits_scout(start) {
+        before.awaits_scout(start) and not (batch.role is :scout and batch.start == start)
+      }
+    }
+}
+
 pub spec fn Batch.has(self, item: Int) -> Bool { @start <= item < @end }
 
 // Whether an item is still to be handed out, unless a stop cancels it.

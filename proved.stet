@@ -1,12 +1,13 @@
 // Laws about several calls of a schedule. This file is only here for its proofs.
 
+import ./agenda { Agenda, Job, Part }
 import ./blocks
 import ./folding
 import ./grouping { grouped, plain_fold, subtrees_change_nothing }
 import ./opening { max_ticks }
 import ./schedule { Batch, BatchSize, Pace, Schedule, Stop, ThreadCount }
 import ./tree { Tree }
-import ./workers { reduce_batch }
+import ./workers { do_job, reduce_batch }
 
 // However threads race to report failures, the loop ends with one that really happened, and none
 // that was reported came before it.
@@ -183,6 +184,56 @@ fn first_bad(is_bad: [Bool], batch: Batch) -> Int? {
   }
 
   none
+}
+
+type Parts = List<Part<Int>>
+
+// Plays the threads as `run_in_any_order` does, but as `Plan.gather` uses them, with a total that
+// lists the parts as they're added. Whatever order the jobs end in, that's the order of the input,
+// and each part has what was made of its own batch.
+pub fn gather_in_any_order<E: Owned>(
+  take schedule: Schedule<E>,
+  run: pure fn(Batch) -> Int fails E,
+  turns: [Int],
+) -> Parts fails E {
+  claim if succeeds { agenda.are_in_order(result, 0, schedule.item_count) }
+  claim if succeeds {
+    every part in result { is_made_by(run, part) }
+  }
+
+  spec item_count = schedule.item_count
+  var state = Agenda<Int, Parts, E>.new(schedule, []), running = List<Job<Int, Parts>>()
+  for k in turns {
+    invariant state.schedule.item_count == item_count
+    invariant every part: Part<Int> {
+      if state.holds(part) { is_made_by(run, part) }
+    }
+
+    invariant running.count(job => job is :add(_, _)) == Int(state.total is none)
+    invariant if state.total is some(total) { is_total(run, total, state.first_unadded()) }
+    invariant every job in running {
+      if job is :add(total, parts) { is_total(run, total + parts, state.first_unadded()) }
+    }
+
+    if 0 <= k < running.size {
+      state.finish_job(
+        do_job(running.remove(k), run, (edit total, take parts) => total.append(parts))
+      )
+    } else if state.next_job() is some(job) {
+      running.push(job)
+    }
+  }
+
+  (total, rest) = state.close()
+  total + rest
+}
+
+spec fn is_made_by<E>(run: pure fn(Batch) -> Int fails E, part: Part<Int>) -> Bool {
+  run(part.batch) returns value and part.value == value
+}
+
+spec fn is_total<E>(run: pure fn(Batch) -> Int fails E, parts: [Part<Int>], end: Int) -> Bool {
+  agenda.are_in_order(parts, 0, end) and every part in parts { is_made_by(run, part) }
 }
 
 // Whether the batches follow each other from the first item up to `end`.

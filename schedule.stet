@@ -293,34 +293,15 @@ fn Schedule.wary_share(self) -> BatchSize {
 
 // Call this when a batch ends, with its failure if it had one.
 pub fn Schedule.finish(edit self, batch: Batch, take reason: E?) {
-  // No item comes back, and a failure only drops items that come after its batch.
-  claim every item: Int {
-    if @is_left(item) { (old self).is_left(item) }
-  }
+  claim @has_finished(batch, reason, old self)
 
-  claim every item: Int {
-    if (old self).is_left(item) and not @is_left(item) and not (old self).is_left(batch.start) {
-      old reason is not none and batch.start < item
-    }
-  }
+  @note_end(batch)
+  if take reason is some(failure) { @report(Stop { start: batch.start, reason: failure }) }
+}
 
-  // Nothing waits for a scout or a tick that has ended.
-  claim every start: Int {
-    if @awaits_scout(start) {
-      (old self).awaits_scout(start) and not (batch.role is :scout and batch.start == start)
-    }
-  }
-
-  claim @is_ticking == (old @is_ticking and batch.role is not :tick)
-  claim @waited == old @waited + Int(batch.role is :tick)
-  claim @left_count() <= (old self).left_count()
-  claim if old reason is some(failure) and not (old self).is_canceled(batch.start) {
-    identical(@stop, some(Stop { start: batch.start, reason: failure }))
-  } else {
-    identical(@stop, old @stop)
-  }
-
-  claim @claimed == old @claimed and @item_count == old @item_count
+fn Schedule.note_end(edit self, batch: Batch) {
+  claim @has_finished(batch, none, old self)
+  claim every item: Int { @is_left(item) == (old self).is_left(item) }
 
   match batch.role {
     :shared | :alone => {
@@ -334,8 +315,6 @@ pub fn Schedule.finish(edit self, batch: Batch, take reason: E?) {
       @opening.finish_tick()
     }
   }
-
-  if take reason is some(failure) { @report(Stop { start: batch.start, reason: failure }) }
 }
 
 fn Schedule.finish_scout(edit self, scout: Batch) {
@@ -361,6 +340,10 @@ pub fn Schedule.report(edit self, take stop: Stop<E>) {
   }
 
   claim @claimed == old @claimed and @item_count == old @item_count
+  claim @drops_only_items_after(stop.start, old self)
+  claim every start: Int {
+    if @awaits_scout(start) { (old self).awaits_scout(start) }
+  }
 
   if @stop is some(known) and known.start <= stop.start { return }
   @held.retain(held => held.end <= stop.start)
@@ -369,5 +352,8 @@ pub fn Schedule.report(edit self, take stop: Stop<E>) {
 
 // Call this once every batch has ended.
 pub fn Schedule.fail_if_stopped(take self) fails E {
+  claim succeeds == (@stop is none)
+  claim if fails failure { identical(some(failure), @stop?.reason) }
+
   if take @stop is some(stop) { fail take stop.reason }
 }

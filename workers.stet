@@ -2,7 +2,7 @@
 
 import cores
 import parallel
-import ./agenda { Agenda, Part, Report }
+import ./agenda { Agenda, Job, Part, Report }
 import ./blocks { BlockSize, Blocks }
 import ./lanes
 import ./results { Pieces, Results }
@@ -151,17 +151,25 @@ fn Plan.gather<P: Owned, A: Owned, E>(
     Agenda<P, A, E>.new(@schedule<E>(can_fail), empty),
     at_once: @threads,
     next: (edit state) => state.next_job(),
-    run: (take job) => match take job {
-      :run(batch) => Report<P, A, E>.ran(Part { batch, value: run(batch) }) catch reason {
-        :stopped(batch, reason)
-      }
-      :add(total, parts) => :added(added(total, parts, add))
-    },
+    run: (take job) => do_job(job, run, add),
     finish: (edit state, take report) => state.finish_job(report),
   )
 
   (total, rest) = finished.close()
   added(total, rest, add)
+}
+
+pub inline fn do_job<P: Owned, A: Owned, E>(
+  take job: Job<P, A>,
+  run: pure fn(Batch) -> P fails E,
+  add: pure fn(edit A, take List<Part<P>>),
+) -> Report<P, A, E> {
+  match take job {
+    :run(batch) => Report<P, A, E>.ran(Part { batch, value: run(batch) }) catch reason {
+      :stopped(batch, reason)
+    }
+    :add(total, parts) => :added(added(total, parts, add))
+  }
 }
 
 fn added<P, A>(
