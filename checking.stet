@@ -1,7 +1,10 @@
 // The loop that only fails or succeeds, which every search is built on.
 
-import ./blocks { BlockSize }
+import parallel
+import ./blocks { BlockSize, Blocks }
 import ./lanes
+import ./schedule { Batch }
+import ./sequential { all_pass, is_first_failure }
 import ./stretch
 import ./workers { Plan }
 
@@ -13,11 +16,58 @@ pub fn check_each<T: Any, E>(xs: [T], check: pure fn(Int, T) fails E, block_size
 
   // The runtime only hands out lanes one at a time while no other batch is under way.
   if in_lanes { plan.max_batch_size = lanes.max_size }
-  plan.each(batch => {
-    if in_lanes and batch.role is :shared {
-      lanes.check_each(xs, batch, plan.blocks_of(batch).block_size, check)
-    } else {
-      plan.visit_blocks(batch, (start, end) => stretch.check_each(xs[..end], start, check))
+  plan.each(batch => check_batch(xs, plan, batch, in_lanes, check))
+}
+
+pub inline fn check_batch<T: Any, E>(
+  xs: [T],
+  plan: Plan,
+  batch: Batch,
+  in_lanes: Bool,
+  check: pure fn(Int, T) fails E,
+) fails E {
+  blocks = plan.blocks_of(batch)
+  if in_lanes and batch.role is :shared {
+    lanes.check_each(xs, batch, blocks.block_size, check)
+  } else {
+    each_block(blocks.count(), block => check_block(xs, batch, blocks, block, check))
+  }
+}
+
+// A thread that finds nothing left to claim joins the parallel loop over a shared batch's blocks.
+// So a slow item doesn't hold up its whole batch, but only its block.
+fn each_block<E>(count: Size, visit: pure fn(Size) fails E) fails E {
+  claim if succeeds {
+    every block in 0..count { E is nothing or visit(block) succeeds }
+  }
+
+  claim if fails reason {
+    any block in 0..count {
+      visit(block) fails failure
+        and identical(failure, reason)
+        and every earlier in 0..block { visit(earlier) succeeds }
     }
-  })
+  }
+
+  parallel.each_index(count, block => visit(block))
+}
+
+fn check_block<T: Any, E>(
+  xs: [T],
+  batch: Batch,
+  blocks: Blocks,
+  block: Size,
+  check: pure fn(Int, T) fails E,
+) fails E {
+  spec start = start_of(batch, blocks, block)
+  spec end = start_of(batch, blocks, block + 1)
+  claim if succeeds { all_pass(xs, start, end, check) }
+  claim if fails reason { is_first_failure(xs, start, end, check, reason) }
+
+  (first, after) = blocks.bounds(block)
+  stretch.check_each(xs, batch.start + first, batch.start + after, check)
+}
+
+pub spec fn start_of(batch: Batch, blocks: Blocks, block: Int) -> Int {
+  batch.start + min(block * blocks.block_size, blocks.item_count)
 }

@@ -4,6 +4,7 @@
 import parallel
 import ./blocks { BlockSize, Blocks }
 import ./schedule { Batch, Stop }
+import ./sequential { all_pass, fails_at, is_first_failure, passes }
 
 // The step has to be a constant for a lane's loop to be vectorized.
 const lane_count = 4
@@ -23,26 +24,113 @@ pub fn check_each<T: Any, E>(
   lane_size: BlockSize,
   check: pure fn(Int, T) fails E,
 ) fails E {
+  require batch.start <= batch.end <= xs.size
+  claim if succeeds { all_pass(xs, batch.start, batch.end, check) }
+  claim if fails reason { is_first_failure(xs, batch.start, batch.end, check, reason) }
+
   blocks = Blocks.new(batch.end - batch.start, lane_count * min(lane_size, max_lane_size))
   var stops = List<Stop<E>?>.filled_by(lane_count * blocks.count(), _ => none)
 
   // With this many passes, `parallel_each` would hand out several at a time.
   stops.threaded_each((lane, edit stop) => {
-    (start, end) = blocks.bounds(lane / lane_count)
-    first = batch.start + start + lane % lane_count
-    if take check_lane(xs[..batch.start + end], first, check) is some(found) { stop = found }
+    invariant every k in 0..lane {
+      is_lane_stop(
+        xs,
+        lane_bounds(batch, blocks, k).0,
+        lane_bounds(batch, blocks, k).1,
+        check,
+        stops[k],
+      )
+    }
+
+    invariant every k in lane..stops.size { stops[k] is none }
+
+    (first, end) = lane_bounds(batch, blocks, lane)
+    if take check_lane(xs, first, end, check) is some(found) { stop = found }
   })
+
+  prove every lane, stop in stops {
+    is_lane_stop(
+      xs,
+      lane_bounds(batch, blocks, lane).0,
+      lane_bounds(batch, blocks, lane).1,
+      check,
+      stop,
+    )
+  }
+
+  // Each item is in some lane, so it has passed unless that lane stopped no later.
+  prove every i in batch.start..batch.end {
+    passes(xs, i, check)
+      or (stops.get(lane_of(batch, blocks, i)) is some(some(stop)) and stop.start <= i)
+  } by {
+    is_in_its_lane(batch, blocks, i)
+  }
 
   earliest = stops.find_min_by(stop => stop?.start else batch.end) else return
   if take stops[earliest].take() is some(stop) { fail take stop.reason }
 }
 
-simd fn check_lane<T: Any, E>(xs: [T], first: Int, check: pure fn(Int, T) fails E) -> Stop<E>? {
-  for i in first..xs.size by lane_count {
+// A lane's first item, and the end of its block.
+inline fn lane_bounds(batch: Batch, blocks: Blocks, lane: Size) -> (Size, Size) {
+  (start, end) = blocks.bounds(lane / lane_count)
+  (batch.start + start + lane % lane_count, batch.start + end)
+}
+
+simd fn check_lane<T: Any, E>(
+  xs: [T],
+  first: Size,
+  end: Size,
+  check: pure fn(Int, T) fails E,
+) -> Stop<E>? {
+  require end <= xs.size
+  claim is_lane_stop(xs, first, end, check, result)
+
+  for i in first..end by lane_count {
+    invariant (i - first) % lane_count == 0
+    invariant lane_passes(xs, first, min(i, end), check)
+
     check(i, xs[i]) catch reason { return Stop { start: i, reason } }
   }
 
   none
+}
+
+// Whether `stop` is the lane's earliest failure, or none if it has none.
+spec fn is_lane_stop<T: Any, E>(
+  xs: [T],
+  first: Int,
+  end: Int,
+  check: pure fn(Int, T) fails E,
+  stop: Stop<E>?,
+) -> Bool {
+  found = stop else return lane_passes(xs, first, end, check)
+  first <= found.start < end
+    and fails_at(xs, found.start, check, found.reason)
+    and lane_passes(xs, first, found.start, check)
+}
+
+spec fn lane_passes<T: Any, E>(
+  xs: [T],
+  first: Int,
+  end: Int,
+  check: pure fn(Int, T) fails E,
+) -> Bool {
+  every i in first..end { (i - first) % lane_count != 0 or passes(xs, i, check) }
+}
+
+spec fn lane_of(batch: Batch, blocks: Blocks, item: Int) -> Int {
+  (item - batch.start) / blocks.block_size * lane_count + (item - batch.start) % lane_count
+}
+
+proof fn is_in_its_lane(batch: Batch, blocks: Blocks, item: Int) {
+  require batch.has(item), blocks.item_count == batch.end - batch.start
+  require blocks.block_size % lane_count == 0
+
+  spec lane = lane_of(batch, blocks, item)
+  claim 0 <= lane < lane_count * blocks.count()
+  claim lane_bounds(batch, blocks, lane).0 <= item < lane_bounds(batch, blocks, lane).1
+  claim (item - lane_bounds(batch, blocks, lane).0) % lane_count == 0
 }
 
 // std's loop cuts a list of up to `max_size` items into parts of no more than this.

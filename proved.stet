@@ -2,12 +2,14 @@
 
 import ./agenda { Agenda, Job, Part }
 import ./blocks
+import ./checking
 import ./folding
 import ./grouping { grouped, plain_fold, subtrees_change_nothing }
 import ./opening { max_ticks }
 import ./schedule { Batch, BatchSize, Pace, Schedule, Stop, ThreadCount }
+import ./sequential { all_pass, is_first_failure }
 import ./tree { Tree }
-import ./workers { do_job, reduce_batch }
+import ./workers { Plan, do_job, reduce_batch }
 
 // However threads race to report failures, the loop ends with one that really happened, and none
 // that was reported came before it.
@@ -184,6 +186,36 @@ fn first_bad(is_bad: [Bool], batch: Batch) -> Int? {
   }
 
   none
+}
+
+// A search's batch ends as a sequential loop over its items would, in blocks or in lanes. That's
+// what `run_in_any_order` takes it to do.
+pub fn check_a_batch<T: Any, E>(
+  xs: [T],
+  plan: Plan,
+  batch: Batch,
+  in_lanes: Bool,
+  check: pure fn(Int, T) fails E,
+) fails E {
+  require batch.start <= batch.end <= xs.size
+  claim if succeeds { all_pass(xs, batch.start, batch.end, check) }
+  claim if fails reason { is_first_failure(xs, batch.start, batch.end, check, reason) }
+
+  spec cut = plan.blocks_of(batch)
+  prove every n in 0..cut.count() + 1 {
+    if every block in 0..n {
+      all_pass(
+        xs,
+        checking.start_of(batch, cut, block),
+        checking.start_of(batch, cut, block + 1),
+        check,
+      )
+    } {
+      all_pass(xs, batch.start, checking.start_of(batch, cut, n), check)
+    }
+  }
+
+  checking.check_batch(xs, plan, batch, in_lanes, check)
 }
 
 type Parts = List<Part<Int>>

@@ -1,6 +1,8 @@
 // The loops that one thread runs over items in a row. The caller's function is inlined into them,
 // so being `simd` lets the compiler run it on several items at once.
 
+import ./sequential { all_pass, is_first_failure }
+
 // A list of results begins with room for no more than this many.
 const max_first_room = 4096
 
@@ -76,7 +78,12 @@ fn positions_in(bits: Int) -> u64 {
   positions
 }
 
-// Calls `check` with the index and the value of each item from `start` on.
-pub simd fn check_each<T: Any, E>(xs: [T], start: Size, check: pure fn(Int, T) fails E) fails E {
-  for i in start..xs.size { check(i, xs[i]) }
+// Calls `check` with the index and the value of each item from `start` up to `end`.
+pub simd fn check_each<T: Any, E>(xs: [T], start: Size, end: Size, check: pure fn(Int, T) fails E)
+    fails E {
+  require end <= xs.size
+  claim if succeeds { all_pass(xs, start, end, check) }
+  claim if fails reason { is_first_failure(xs, start, end, check, reason) }
+
+  for i in start..end { check(i, xs[i]) }
 }

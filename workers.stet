@@ -117,16 +117,6 @@ pub fn Plan.each<E>(self, run: pure fn(Batch) fails E) fails E {
   finished.fail_if_stopped()
 }
 
-// A thread that finds nothing left to claim joins the parallel loop over a shared batch's blocks.
-// So a slow item doesn't hold up its whole batch, but only its block.
-pub fn Plan.visit_blocks<E>(self, batch: Batch, visit: pure fn(Size, Size) fails E) fails E {
-  blocks = @blocks_of(batch)
-  parallel.each_index(blocks.count(), block => {
-    (start, end) = blocks.bounds(block)
-    visit(batch.start + start, batch.start + end)
-  })
-}
-
 // A short batch gets short blocks, since it may be short because its items are slow.
 pub fn Plan.blocks_of(self, batch: Batch) -> Blocks {
   size = batch.end - batch.start
