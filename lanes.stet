@@ -141,22 +141,84 @@ const row_size = 512
 // std's loop writes each of its parts from first to last. So the results are made in places that
 // put neighbors in different parts, and are then swapped back.
 pub fn map<T: Any, U: Owned, E>(xs: [T], f: pure fn(T) -> U fails E) -> List<U> fails E {
-  var results = parallel.filled_by(xs.size, i => f(xs[if twin(i) < xs.size { twin(i) } else { i }]))
-  results.parallel_chunks(lane_count * row_size, (_, edit rows) => swap_twins(edit rows))
+  claim if E is nothing and succeeds {
+    result.size == xs.size and every i, x in xs { identical(result[i], f(x)) }
+  }
+
+  var results = parallel.filled_by(xs.size, i => f(xs[twin_within(i, xs.size)]))
+  spec made = results
+  results.parallel_chunks(lane_count * row_size, (start, edit rows) => {
+    invariant results.size == made.size
+    invariant every i in 0..made.size {
+      identical(results[i], made[if i < start { twin_within(i, made.size) } else { i }])
+    }
+
+    prove every i in start..start + rows.size {
+      twin_within(i, made.size) == start + twin_within(i - start, rows.size)
+    } by {
+      twins_repeat(start, i - start)
+    }
+
+    swap_twins(edit rows)
+  })
+
   results
 }
 
 // The place in the same column of another of four rows, which depends on the item's lane. Each
 // place is its twin's twin.
-inline fn twin(i: Size) -> Int { i ^ ((i % lane_count) * row_size) }
+inline fn twin(i: Size) -> Int {
+  claim result >= 0
+    and result % lane_count == i % lane_count
+    and result / (lane_count * row_size) == i / (lane_count * row_size)
+  claim result ^ ((result % lane_count) * row_size) == i
+
+  i ^ ((i % lane_count) * row_size)
+}
+
+// A place whose twin would be past the end keeps its own item.
+inline fn twin_within(i: Size, size: Size) -> Size {
+  if twin(i) < size { twin(i) } else { i }
+}
+
+proof fn twins_repeat(start: Size, offset: Size) {
+  require start % (lane_count * row_size) == 0,
+    offset < lane_count * row_size,
+    start + offset <= 1 << 56
+  claim twin(start + offset) == start + twin(offset) by bits
+}
 
 fn swap_twins<U>(edit rows: [U]) {
+  require rows.size <= lane_count * row_size
+  claim rows.size == old rows.size
+  claim every i in 0..rows.size { identical(rows[i], (old rows)[twin_within(i, rows.size)]) }
+
   for lane in 1..lane_count {
+    invariant are_swapped(rows, old rows, lane, 0)
+
     for row in 0..lane_count {
+      invariant are_swapped(rows, old rows, lane, row * row_size)
+
       gap = ((row ^ lane) - row) * row_size
+      prove every i in row * row_size..(row + 1) * row_size {
+        if i % lane_count == lane { twin(i) == i + gap }
+      }
+
       if gap < 0 { continue }
       end = min((row + 1) * row_size, rows.size - gap)
-      for i in row * row_size + lane..end by lane_count { rows.swap(i, i + gap) }
+      for i in row * row_size + lane..end by lane_count {
+        invariant i % lane_count == lane and are_swapped(rows, old rows, lane, min(i, end))
+
+        rows.swap(i, i + gap)
+      }
     }
+  }
+}
+
+// Whether twins have been swapped in the lanes before `lane`, and in that one up to `end`.
+spec fn are_swapped<U>(rows: [U], before: [U], lane: Int, end: Int) -> Bool {
+  rows.size == before.size <= lane_count * row_size and every i in 0..rows.size {
+    is_swapped = i % lane_count < lane or (i % lane_count == lane and min(i, twin(i)) < end)
+    identical(rows[i], before[if is_swapped { twin_within(i, rows.size) } else { i }])
   }
 }
