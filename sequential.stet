@@ -36,3 +36,31 @@ pub spec fn is_first_failure<T: Any, E>(
     fails_at(xs, i, check, reason) and all_pass(xs, start, i, check)
   }
 }
+
+// The indexes from `start` up to `end` whose items pass `test`, in order.
+pub spec fn passing<T: Any, E>(
+  xs: [T],
+  start: Int,
+  end: Int,
+  test: pure fn(T) -> Bool fails E,
+) -> [Int] {
+  range_list(start, end).filter(i => 0 <= i < xs.size and test(xs[i]) returns true)
+}
+
+// Whether the results are `f` of each of the indexes, in order.
+pub spec fn is_map_of<U>(results: [U], indexes: [Int], f: pure fn(Int) -> U) -> Bool {
+  results.size == indexes.size
+    and every k, index in indexes { 0 <= index <= 1 << 57 and identical(results[k], f(index)) }
+}
+
+pub proof fn passing_joins<T: Any, E>(
+  xs: [T],
+  start: Int,
+  middle: Int,
+  end: Int,
+  test: pure fn(T) -> Bool fails E,
+) {
+  require start <= middle <= end
+  claim passing(xs, start, end, test)
+    == passing(xs, start, middle, test) + passing(xs, middle, end, test)
+}
