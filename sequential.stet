@@ -64,3 +64,15 @@ pub proof fn passing_joins<T: Any, E>(
   claim passing(xs, start, end, test)
     == passing(xs, start, middle, test) + passing(xs, middle, end, test)
 }
+
+// The results of `f` that aren't none, in order.
+pub spec fn kept<T: Any, U, E>(xs: [T], f: pure fn(T) -> U? fails E) -> [U] fails E {
+  decreases xs.size
+
+  if xs.size == 0 { return [] }
+  before = kept(xs[..xs.size - 1], f)
+  if applied(xs[xs.size - 1], f) is some(value) { before + [value] } else { before }
+}
+
+// A spec function can only call a function that may panic by way of ordinary code.
+pub fn applied<T: Any, U, E>(x: T, f: pure fn(T) -> U fails E) -> U fails E { f(x) }

@@ -1,7 +1,9 @@
 // The loops that one thread runs over items in a row. The caller's function is inlined into them,
 // so being `simd` lets the compiler run it on several items at once.
 
-import ./sequential { all_pass, is_first_failure }
+part proofs/stretch
+
+import ./sequential { all_pass, is_first_failure, is_map_of, kept, passing, passing_joins }
 
 // A list of results begins with room for no more than this many.
 const max_first_room = 4096
@@ -10,8 +12,20 @@ pub simd fn map<T: Any, U, E>(xs: [T], f: pure fn(T) -> U fails E) -> List<U> fa
 
 // Nothing is allocated until there's a result.
 pub simd fn filter_map<T: Any, U, E>(xs: [T], f: pure fn(T) -> U? fails E) -> List<U> fails E {
+  claim if succeeds { kept(xs, f) returns plain and identical(result, plain) }
+
   for k, x in xs {
-    if take f(x) is some(first) { return filter_map_after(first, xs[k + 1..], f) }
+    invariant kept(xs[..k], f) returns plain and plain.is_empty()
+
+    if take f(x) is some(first) {
+      prove every n in 0..xs.size - k {
+        if kept(xs[k + 1..][..n], f) returns later {
+          kept(xs[..k + 1 + n], f) returns plain and identical(plain, [first] + later)
+        }
+      }
+
+      return filter_map_after(first, xs[k + 1..], f)
+    }
   }
 
   []
@@ -23,10 +37,16 @@ simd fn filter_map_after<T: Any, U, E>(
   rest: [T],
   f: pure fn(T) -> U? fails E,
 ) -> List<U> fails E {
+  claim if succeeds {
+    kept(rest, f) returns plain and identical(result, [first] + plain)
+  }
+
   var results = List<U>()
   results.reserve_exact(min(1 + rest.size, max_first_room))
   results.push(first)
-  for x in rest {
+  for k, x in rest {
+    invariant kept(rest[..k], f) returns plain and identical(results, [old first] + plain)
+
     if take f(x) is some(value) { results.push(value) }
   }
 
@@ -38,21 +58,24 @@ simd fn filter_map_after<T: Any, U, E>(
 pub simd fn select<T: Any, U, E>(
   xs: [T],
   test: pure fn(T) -> Bool fails E,
-  f: fn(Int) -> U,
+  f: pure fn(Int) -> U,
 ) -> List<U> fails E {
+  claim if succeeds { is_map_of(result, passing(xs, 0, xs.size, test), f) }
+
   var results = List<U>()
   var passed = [u8(0); 256]
   for first in 0..xs.size by 256 {
-    group = xs[first..min(first + 256, xs.size)]
-    var flags = [u8(0); 256], count = 0
-    for k, x in group { flags[k] = u8(test(x)) }
+    invariant is_map_of(results, passing(xs, 0, min(first, xs.size), test), f)
 
-    // This lists eight items at a time. The product gathers their flags into its top byte.
-    for at in 0..group.size by 8 {
-      bits = Int((flags.load_le64(at) *% 0x0102_0408_1020_4080) >> 56)
-      passed.store_le64(count, set_bits[bits] + u64(at) * 0x0101_0101_0101_0101)
-      count += bits.count_ones()
+    group = xs[first..min(first + 256, xs.size)]
+    var flags = [u8(0); 256]
+    for k, x in group {
+      invariant every i in 0..256 { flags[i] == u8(i < k and test(xs[first + i]) returns true) }
+
+      flags[k] = u8(test(x))
     }
+
+    count = list_flagged(flags, group.size, edit passed)
 
     // The first results suggest how many there will be.
     if results.is_empty() {
@@ -60,10 +83,52 @@ pub simd fn select<T: Any, U, E>(
       results.reserve_exact(min(expected + expected / 4, max_first_room))
     }
 
-    for k in passed[..count] { results.push(f(first + k)) }
+    prove every n in 0..group.size + 1 {
+      are_offsets(flagged(flags, 0, n), first, passing(xs, first, first + n, test))
+    }
+
+    for done, k in passed[..count] {
+      invariant is_map_of(
+        results,
+        passing(xs, 0, first, test) + passing(xs, first, first + group.size, test)[..done],
+        f,
+      )
+
+      results.push(f(first + k))
+    }
+
+    proof passing_joins(xs, 0, first, first + group.size, test)
+    prove is_map_of(results, passing(xs, 0, first + group.size, test), f)
   }
 
   results
+}
+
+// Writes the positions of the flags that are set at the front of `passed`, and returns their count.
+inline fn list_flagged(flags: [u8; 256], size: Size, edit passed: [u8; 256]) -> Int {
+  proved require size <= 256, every i in 0..256 { flags[i] <= u8(i < size) }
+  claim is_listed(passed, result, flagged(flags, 0, size))
+
+  // This lists eight items at a time. The product gathers their flags into its top byte.
+  var count = 0
+  for at in 0..size by 8 {
+    invariant at % 8 == 0 and count <= at and is_listed(passed, count, flagged(flags, 0, at))
+
+    bits = Int((flags.load_le64(at) *% 0x0102_0408_1020_4080) >> 56)
+    positions = set_bits[bits] + u64(at) * 0x0101_0101_0101_0101
+    proof product_gathers_flags(flags, at)
+    proof table_lists_flags(flags, at, bits)
+    spec before = passed
+    passed.store_le64(count, positions)
+    prove every j in 0..8 { passed[count + j] == byte_of(positions, j) }
+    prove every j in 0..count { passed[j] == before[j] }
+    proof flagged_joins(flags, at, at + 8)
+    count += bits.count_ones()
+    prove is_listed(passed, count, flagged(flags, 0, at + 8))
+    prove every n in size..257 { flagged(flags, 0, n) == flagged(flags, 0, size) }
+  }
+
+  count
 }
 
 // For each byte, the positions of its set bits in order, as the low bytes of a word.
