@@ -6,7 +6,7 @@ import ./lanes
 import ./schedule { Batch }
 import ./sequential { all_pass, is_first_failure }
 import ./stretch
-import ./workers { Plan }
+import ./workers { Plan, start_of }
 
 // Calls `check` with each item's index and value, or fails with its earliest failure.
 pub fn check_each<T: Any, E>(xs: [T], check: pure fn(Int, T) fails E, block_size: BlockSize?)
@@ -66,8 +66,4 @@ fn check_block<T: Any, E>(
 
   (first, after) = blocks.bounds(block)
   stretch.check_each(xs, batch.start + first, batch.start + after, check)
-}
-
-pub spec fn start_of(batch: Batch, blocks: Blocks, block: Int) -> Int {
-  batch.start + min(block * blocks.block_size, blocks.item_count)
 }

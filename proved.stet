@@ -6,10 +6,11 @@ import ./checking
 import ./folding
 import ./grouping { grouped, plain_fold, subtrees_change_nothing }
 import ./opening { max_ticks }
+import ./results { Pieces, Results, flat, flat_joins }
 import ./schedule { Batch, BatchSize, Pace, Schedule, Stop, ThreadCount }
 import ./sequential { all_pass, is_first_failure }
 import ./tree { Tree }
-import ./workers { Plan, do_job, reduce_batch }
+import ./workers { Plan, do_job, lists, reduce_batch, start_of }
 
 // However threads race to report failures, the loop ends with one that really happened, and none
 // that was reported came before it.
@@ -204,14 +205,9 @@ pub fn check_a_batch<T: Any, E>(
   spec cut = plan.blocks_of(batch)
   prove every n in 0..cut.count() + 1 {
     if every block in 0..n {
-      all_pass(
-        xs,
-        checking.start_of(batch, cut, block),
-        checking.start_of(batch, cut, block + 1),
-        check,
-      )
+      all_pass(xs, start_of(batch, cut, block), start_of(batch, cut, block + 1), check)
     } {
-      all_pass(xs, batch.start, checking.start_of(batch, cut, n), check)
+      all_pass(xs, batch.start, start_of(batch, cut, n), check)
     }
   }
 
@@ -273,6 +269,29 @@ spec fn are_in_order(batches: [Batch], end: Int) -> Bool {
   (batches.last()?.end else 0) == end and every k, batch in batches {
     batch.start < batch.end <= end and batch.start == if k == 0 { 0 } else { batches[k - 1].end }
   }
+}
+
+// However a map or a filter is cut into batches and blocks, its list has the results of each item,
+// in order. Each of `all` is one item's results, so for a filter it has one or none.
+pub fn concat_in_batches(
+  all: Pieces<Int>,
+  visit: pure fn(Size, Size) -> List<Int>,
+  plan: Plan,
+  batches: [Batch],
+) -> List<Int> {
+  proved require lists(visit, all), are_in_order(batches, all.size)
+  claim result == flat(all)
+
+  var total = Results<Int> {}
+  for k, batch in batches {
+    invariant total.items == flat(all[..if k == 0 { 0 } else { batches[k - 1].end }])
+
+    pieces = plan.list_batch(batch, visit)
+    total.add([Part { batch, value: pieces }], all.size)
+    proof flat_joins(all, 0, batch.start, batch.end)
+  }
+
+  total.into_list()
 }
 
 // However the values are cut into batches, they're joined in the documented tree.

@@ -4,18 +4,35 @@ import ./agenda { Part }
 
 pub type Pieces<U> = List<List<U>>
 
+pub spec fn flat<U: Exact>(pieces: [List<U>]) -> [U] {
+  last = pieces.last() else return []
+  flat(pieces[..pieces.size - 1]) + last
+}
+
+pub spec fn all_results<U>(parts: [Part<Pieces<U>>]) -> [U] {
+  last = parts.last() else return []
+  all_results(parts[..parts.size - 1]) + flat(last.value)
+}
+
 // Growing a long list copies it and holds both copies, so this forecasts how long it will be.
 pub data Results<U: Owned> { items: List<U> = [], room: Size = 0 }
 
 // Appends the next parts of a loop over `item_count` items.
 pub fn Results.add(edit self, take parts: List<Part<Pieces<U>>>, item_count: Size) {
+  claim identical(@items, old @items + all_results(parts))
+
   items_done = (parts.last() else return).batch.end
   needed = @items.size + parts.sum(part => part.value.sum(piece => piece.size))
-  for part in take parts {
-    for piece in take part.value {
-      if items_done == item_count and piece.size == needed {
+  for k, part in take parts {
+    invariant identical(@items, old @items + all_results((old parts)[..k]))
+
+    spec before = @items
+    for j, piece in take part.value {
+      invariant identical(@items, before + flat((old parts)[k].value[..j]))
+
+      if items_done == item_count and piece.size == needed and @items.is_empty() {
         @items = piece  // It has every result, so there's no need to copy it.
-        return
+        continue
       }
 
       if needed > @room {
@@ -37,6 +54,16 @@ fn forecast(result_count: Size, items_done: Size, item_count: Size) -> Size {
 }
 
 pub fn Results.into_list(take self) -> List<U> {
+  claim identical(result, @items)
+
   if @items.size < @room / 2 { @items.shrink_to_fit() }
   take @items
+}
+
+pub proof fn flat_joins<U: Exact>(pieces: [List<U>], start: Int, middle: Int, end: Int) {
+  require 0 <= start <= middle <= end <= pieces.size
+  claim identical(flat(pieces[start..end]), flat(pieces[start..middle]) + flat(pieces[middle..end]))
+  decreases end
+
+  if middle < end { flat_joins(pieces, start, middle, end - 1) }
 }

@@ -5,7 +5,7 @@ import parallel
 import ./agenda { Agenda, Job, Part, Report }
 import ./blocks { BlockSize, Blocks }
 import ./lanes
-import ./results { Pieces, Results }
+import ./results { Pieces, Results, flat, flat_joins }
 import ./schedule { Batch, BatchSize, Pace, Schedule, ThreadCount, max_unscouted_size }
 import ./tree { Tree }
 
@@ -183,17 +183,37 @@ pub fn Plan.concat<U: Owned, E>(self, visit: pure fn(Size, Size) -> List<U> fail
 }
 
 // Returns the batch's results in pieces, in order.
-fn Plan.list_batch<U: Owned, E>(
+pub fn Plan.list_batch<U: Owned, E>(
   self,
   batch: Batch,
   visit: pure fn(Size, Size) -> List<U> fails E,
 ) -> Pieces<U> fails E {
+  claim every all: Pieces<U> {
+    if succeeds and batch.start <= batch.end <= all.size and lists(visit, all) {
+      identical(flat(result), flat(all[batch.start..batch.end]))
+    }
+  }
+
   blocks = @blocks_of(batch)
   var pieces = Pieces<U>.filled_by(blocks.count(), _ => [])
-  pieces.parallel_each((block, edit piece) => {
+  parallel.each_index(pieces.size, block => {
     (start, end) = blocks.bounds(block)
-    piece = visit(batch.start + start, batch.start + end)
+    pieces[block] = visit(batch.start + start, batch.start + end)
   })
+
+  prove every block in 0..pieces.size {
+    if visit(start_of(batch, blocks, block), start_of(batch, blocks, block + 1)) returns piece {
+      identical(pieces[block], piece)
+    }
+  }
+
+  prove every all: Pieces<U> {
+    if batch.start <= batch.end <= all.size and lists(visit, all) {
+      identical(flat(pieces), flat(all[batch.start..batch.end]))
+    }
+  } by {
+    blocks_make_the_batch(pieces, all, batch, blocks, pieces.size)
+  }
 
   if pieces.size <= 1 or not @is_long() { return pieces }
 
@@ -201,8 +221,54 @@ fn Plan.list_batch<U: Owned, E>(
   // this thread leaves it one long copy, and one list to free.
   var joined = List<U>()
   joined.reserve_exact(pieces.sum(piece => piece.size))
-  for piece in take pieces { joined.append(piece) }
+  spec made = pieces
+  for k, piece in take pieces {
+    invariant identical(joined, flat(made[..k]))
+
+    joined.append(piece)
+  }
+
   [joined]
+}
+
+// Whether `visit` lists these results of each item, for any items in a row.
+pub spec fn lists<U, E>(visit: pure fn(Size, Size) -> List<U> fails E, all: [List<U>]) -> Bool {
+  all.size <= 1 << 56 and every end in 0..all.size + 1 {
+    every start in 0..end {
+      visit(start, end) returns piece and identical(piece, flat(all[start..end]))
+    }
+  }
+}
+
+pub spec fn start_of(batch: Batch, blocks: Blocks, block: Int) -> Int {
+  claim batch.start <= result <= batch.start + blocks.item_count
+
+  batch.start + min(max(block, 0) * blocks.block_size, blocks.item_count)
+}
+
+proof fn blocks_make_the_batch<U: Exact>(
+  pieces: [List<U>],
+  all: [List<U>],
+  batch: Batch,
+  blocks: Blocks,
+  count: Size,
+) {
+  require count <= pieces.size, batch.start + blocks.item_count <= all.size
+  require every block in 0..count {
+    start_of(batch, blocks, block) <= start_of(batch, blocks, block + 1)
+      and identical(
+        pieces[block],
+        flat(all[start_of(batch, blocks, block)..start_of(batch, blocks, block + 1)]),
+      )
+  }
+
+  claim identical(flat(pieces[..count]), flat(all[batch.start..start_of(batch, blocks, count)]))
+  decreases count
+
+  if count > 0 {
+    blocks_make_the_batch(pieces, all, batch, blocks, count - 1)
+    flat_joins(all, batch.start, start_of(batch, blocks, count - 1), start_of(batch, blocks, count))
+  }
 }
 
 // Joins the value that `visit` makes for each item, in the items' tree. It returns none if there
