@@ -92,6 +92,15 @@ test "maps and filters that can't fail keep the order at every small length" {
   }
 }
 
+test "calls that take several batches keep the order" {
+  xs = List.filled_by(70_001, i => i)
+  kept = xs.filter(x => x * x % 7 < 2)
+  expect filter(xs, x => x * x % 7 < 2) == kept
+  expect filter_borrowed(xs, x => x * x % 7 < 2) == kept
+  expect find_all(xs, x => x * x % 7 < 2) == kept
+  expect filter_map(xs, x => if x * x % 7 < 2 { some(x) } else { none }) == kept
+}
+
 test "a filter can keep borrowed items" {
   expect filter_borrowed("ant\n\nbee\n".lines(), line => not line.is_empty()) == ["ant", "bee"]
 }

@@ -168,3 +168,16 @@ test "they overlap if a batch has another besides its last" {
   slow = in_each_eighth(size, 0) + in_each_eighth(size, each(1, 33, 9000))
   expect time_with_slow_items(size, 4, slow) < 13ms * (16 / 4 + 1) + 4ms
 }
+
+// A job costs about as much as a thousand cheap items. Ticks only use threads that would be idle.
+test "cheap items take few jobs, and few ticks" {
+  var schedule =
+    Schedule<Broken>.new(1_000_000, each(2, 4, 16), each(Pace.to_the_end, :may_stop), 32_768)
+  var jobs = 0, ticks = 0
+  _ = play(edit schedule, 1_000_000, batch => {
+    if batch.role is :tick { ticks += 1 } else { jobs += 1 }
+    200 + batch.end - batch.start
+  })
+
+  expect jobs < 250 and ticks < 500
+}

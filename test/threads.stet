@@ -77,6 +77,10 @@ fn check_order(xs: [Int], slow: Int, block_size: loops.BlockSize?) {
     loops.filter(xs, x => stall(slow, x) % 3 == 0, block_size) == kept,
     "a filter's order {what}",
   )
+  check(
+    loops.filter_borrowed(xs, x => stall(slow, x) % 3 == 0, block_size) == kept,
+    "a borrowing filter's order {what}",
+  )
   check(loops.find_all(xs, x => stall(slow, x) % 3 == 0, block_size) == kept, "the indexes {what}")
 
   listed = loops.fold(
@@ -144,6 +148,7 @@ fn check_overlap(what: Str, steps: [Int], call: fn() -> Int) -> Bool {
     alone = min(alone, time_of(() => steps.sum(x => churn(round, x))))
     std_map = min(std_map, time_of(() => parallel.map(spread, x => churn(round, x)).sum()))
     ours = min(ours, time_of(call))
+    if round >= 5 and max(ours, std_map) < alone / 2 { break }
   }
 
   if std_map > alone / 2 {
@@ -194,12 +199,44 @@ fn check_slow_items_are_canceled() {
   check(searching < thousand_slow, "the slow items after a match")
 }
 
+// With a `block_size` of 1, slow neighbors overlap in a loop that's too short for lanes to help.
+fn check_single_blocks_overlap() {
+  steps = slow_steps(2000, 1234, 1)
+  _ = check_overlap("single blocks", steps, () => loops.map(steps, x => churn(1, x), 1).sum())
+}
+
+// Fails at `stop`, and ends the program on any later item.
+fn never_past(stop: Int, item: Int) -> Bool {
+  if item > stop { panic("one core ran an item after the stop") }
+  if item == stop { fail BadItem { item } }
+  false
+}
+
+fn check_one_core_ends_at(stop: Int) {
+  xs = List.filled_by(300_000, i => i)
+  errors = [
+    failing_item(() => _ = loops.map(xs, x => never_past(stop, x))),
+    failing_item(() => _ = loops.filter(xs, x => never_past(stop, x))),
+    failing_item(() => _ = loops.filter_borrowed(xs, x => never_past(stop, x))),
+    failing_item(() => _ =
+      loops.filter_map(xs, x => if never_past(stop, x) { some(x) } else { none })),
+    failing_item(() => _ = loops.find_where(xs, x => never_past(stop, x))),
+    failing_item(
+      () => _ =
+        loops.fold(xs, 0, (edit n, x) => n += Int(never_past(stop, x)), (edit n, take m) => n += m)
+    ),
+  ]
+
+  check(errors.all(item => item == stop), "the error at {stop}")
+}
+
 fn main() {
   if check_slow_items_overlap(77, 12_500) { check_slow_items_are_canceled() }
   _ = check_slow_items_overlap(41_234, 300)
   _ = check_slow_items_overlap(61_234, 1)
   check_slow_scouts_overlap(131_072)
   check_slow_scouts_overlap(1_048_576)
+  check_single_blocks_overlap()
   check_a_long_input()
 
   sums = float_sums()
@@ -214,4 +251,7 @@ fn main() {
       check_order(xs, rng.below(xs.size), block_size)
     }
   }
+
+  cores.at_most(1)
+  for stop in [0, 700, 131_071, 200_001] { check_one_core_ends_at(stop) }
 }
