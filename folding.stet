@@ -59,7 +59,6 @@ fn subtree_size(
   wanted = if takes_eight { 8 * block_size } else { block_size }
   var size = block_size
   while 2 * size <= min(wanted, item_count.ceil_div(8 * threads)) {
-    invariant size >= block_size and (size.is_power_of_two() or not block_size.is_power_of_two())
     decreases wanted - size
 
     size *= 2

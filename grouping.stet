@@ -160,10 +160,7 @@ proof fn left_size_ignores_unit(size: Int, unit: Size, larger: Size) {
   claim left_size(size, unit) == left_size(size, larger)
   decreases larger - unit
 
-  if unit < larger {
-    prove 2 * unit <= larger and (2 * unit).is_power_of_two()
-    left_size_ignores_unit(size, 2 * unit, larger)
-  }
+  if unit < larger { left_size_ignores_unit(size, 2 * unit, larger) }
 }
 
 proof fn left_size_scales(size: Int, count: Int, scale: Int, unit: Int) {

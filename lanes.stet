@@ -88,7 +88,6 @@ simd fn check_lane<T: Any, E>(
 
   for i in first..end by lane_count {
     invariant (i - first) % lane_count == 0
-    invariant lane_passes(xs, first, min(i, end), check)
 
     check(i, xs[i]) catch reason { return Stop { start: i, reason } }
   }
@@ -194,8 +193,6 @@ fn swap_twins<U>(edit rows: [U]) {
   claim every i in 0..rows.size { identical(rows[i], (old rows)[twin_within(i, rows.size)]) }
 
   for lane in 1..lane_count {
-    invariant are_swapped(rows, old rows, lane, 0)
-
     for row in 0..lane_count {
       invariant are_swapped(rows, old rows, lane, row * row_size)
 

@@ -39,11 +39,7 @@ pub simd fn mark<T: Any, E>(
         bits |= if test(group[k]) { u64(1) << k } else { 0 }
       }
     } else {
-      for k, x in xs[first..end] {
-        invariant has_marks(bits, xs, first, k, test)
-
-        bits |= u64(test(x)) << k
-      }
+      for k, x in xs[first..end] { bits |= u64(test(x)) << k }
     }
 
     proof marks_are_passing(bits, xs, first, min(64, end - first), test)

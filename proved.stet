@@ -80,7 +80,6 @@ pub fn wait_for_items(edit schedule: Schedule<Int>) -> Batch? {
   claim result is some(batch) and batch.start < batch.end
 
   for ticks in 0..max_ticks + 1 {
-    invariant schedule.stop is none and schedule.claimed < schedule.item_count
     invariant not schedule.is_ticking and ticks <= min(schedule.waited, max_ticks)
 
     batch = try schedule.next_batch()
@@ -121,7 +120,6 @@ pub fn run_in_any_order(
   var schedule = Schedule<Int>.new(is_bad.size, threads, pace, max_batch_size)
   var running = List<Batch>(), ended = List<Batch>(), turn = 0
   loop {
-    invariant schedule.item_count == is_bad.size
     invariant every batch in running { batch.start <= batch.end <= schedule.claimed }
     invariant every batch in running {
       batch.start == batch.end or not schedule.is_left(batch.start)
@@ -229,10 +227,8 @@ pub fn gather_in_any_order<E: Owned>(
     every part in result { is_made_by(run, part) }
   }
 
-  spec item_count = schedule.item_count
   var state = Agenda<Int, Parts, E>.new(schedule, []), running = List<Job<Int, Parts>>()
   for k in turns {
-    invariant state.schedule.item_count == item_count
     invariant every part: Part<Int> {
       if state.holds(part) { is_made_by(run, part) }
     }

@@ -24,8 +24,6 @@ pub fn Results.add(edit self, take parts: List<Part<Pieces<U>>>, item_count: Siz
   items_done = (parts.last() else return).batch.end
   needed = @items.size + parts.sum(part => part.value.sum(piece => piece.size))
   for k, part in take parts {
-    invariant identical(@items, old @items + all_results((old parts)[..k]))
-
     spec before = @items
     for j, piece in take part.value {
       invariant identical(@items, before + flat((old parts)[k].value[..j]))

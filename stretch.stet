@@ -44,9 +44,7 @@ simd fn filter_map_after<T: Any, U, E>(
   var results = List<U>()
   results.reserve_exact(min(1 + rest.size, max_first_room))
   results.push(first)
-  for k, x in rest {
-    invariant kept(rest[..k], f) returns plain and identical(results, [old first] + plain)
-
+  for x in rest {
     if take f(x) is some(value) { results.push(value) }
   }
 

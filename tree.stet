@@ -139,7 +139,6 @@ pub fn Tree.into_root(take self, join: pure fn(edit A, take A)) -> A? {
   spec end = right.end()
   spec is_whole = (old self).covers(0, end)
   while @subtrees.size > 0 {
-    invariant @subtrees.size < old @subtrees.size
     invariant identical(@subtrees, (old @subtrees)[..@subtrees.size])
     invariant right.first == (old @subtrees)[@subtrees.size].first
     invariant right.size == (old @subtrees)[@subtrees.size].size

@@ -265,10 +265,7 @@ proof fn blocks_make_the_batch<U: Exact>(
   claim identical(flat(pieces[..count]), flat(all[batch.start..start_of(batch, blocks, count)]))
   decreases count
 
-  if count > 0 {
-    blocks_make_the_batch(pieces, all, batch, blocks, count - 1)
-    flat_joins(all, batch.start, start_of(batch, blocks, count - 1), start_of(batch, blocks, count))
-  }
+  if count > 0 { blocks_make_the_batch(pieces, all, batch, blocks, count - 1) }
 }
 
 // Joins the value that `visit` makes for each item, in the items' tree. It returns none if there
@@ -298,7 +295,6 @@ pub fn reduce_batch<A: Owned + Copy, E>(
   var tree = Tree<A>.new()
   if batch.role is not :shared {
     for item in batch.start..batch.end {
-      invariant tree.covers(batch.start, item)
       invariant every all: List<A> {
         if makes(visit, all, batch) { tree.is_made_of(all, join) }
       }
