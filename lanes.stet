@@ -1,6 +1,8 @@
 // Keeps slow items that are side by side from sharing a thread, by dealing every fourth item into
 // the same *lane*. Nothing can interrupt a thread once it has met one, so this is done in advance.
 
+part proofs/lanes
+
 import parallel
 import ./blocks { BlockSize, Blocks }
 import ./schedule { Batch, Stop }
@@ -33,31 +35,14 @@ pub fn check_each<T: Any, E>(
 
   // With this many passes, `parallel_each` would hand out several at a time.
   stops.threaded_each((lane, edit stop) => {
-    invariant every k in 0..lane {
-      is_lane_stop(
-        xs,
-        lane_bounds(batch, blocks, k).0,
-        lane_bounds(batch, blocks, k).1,
-        check,
-        stops[k],
-      )
-    }
-
+    invariant have_stopped(xs, batch, blocks, stops, lane, check)
     invariant every k in lane..stops.size { stops[k] is none }
 
     (first, end) = lane_bounds(batch, blocks, lane)
     if take check_lane(xs, first, end, check) is some(found) { stop = found }
   })
 
-  prove every lane, stop in stops {
-    is_lane_stop(
-      xs,
-      lane_bounds(batch, blocks, lane).0,
-      lane_bounds(batch, blocks, lane).1,
-      check,
-      stop,
-    )
-  }
+  prove have_stopped(xs, batch, blocks, stops, stops.size, check)
 
   // Each item is in some lane, so it has passed unless that lane stopped no later.
   prove every i in batch.start..batch.end {
@@ -93,43 +78,6 @@ simd fn check_lane<T: Any, E>(
   }
 
   none
-}
-
-// Whether `stop` is the lane's earliest failure, or none if it has none.
-spec fn is_lane_stop<T: Any, E>(
-  xs: [T],
-  first: Int,
-  end: Int,
-  check: pure fn(Int, T) fails E,
-  stop: Stop<E>?,
-) -> Bool {
-  found = stop else return lane_passes(xs, first, end, check)
-  first <= found.start < end
-    and fails_at(xs, found.start, check, found.reason)
-    and lane_passes(xs, first, found.start, check)
-}
-
-spec fn lane_passes<T: Any, E>(
-  xs: [T],
-  first: Int,
-  end: Int,
-  check: pure fn(Int, T) fails E,
-) -> Bool {
-  every i in first..end { (i - first) % lane_count != 0 or passes(xs, i, check) }
-}
-
-spec fn lane_of(batch: Batch, blocks: Blocks, item: Int) -> Int {
-  (item - batch.start) / blocks.block_size * lane_count + (item - batch.start) % lane_count
-}
-
-proof fn is_in_its_lane(batch: Batch, blocks: Blocks, item: Int) {
-  require batch.has(item), blocks.item_count == batch.end - batch.start
-  require blocks.block_size % lane_count == 0
-
-  spec lane = lane_of(batch, blocks, item)
-  claim 0 <= lane < lane_count * blocks.count()
-  claim lane_bounds(batch, blocks, lane).0 <= item < lane_bounds(batch, blocks, lane).1
-  claim (item - lane_bounds(batch, blocks, lane).0) % lane_count == 0
 }
 
 // std's loop cuts a list of up to `max_size` items into parts of no more than this.
@@ -180,13 +128,6 @@ inline fn twin_within(i: Size, size: Size) -> Size {
   if twin(i) < size { twin(i) } else { i }
 }
 
-proof fn twins_repeat(start: Size, offset: Size) {
-  require start % (lane_count * row_size) == 0,
-    offset < lane_count * row_size,
-    start + offset <= 1 << 56
-  claim twin(start + offset) == start + twin(offset) by bits
-}
-
 fn swap_twins<U>(edit rows: [U]) {
   require rows.size <= lane_count * row_size
   claim rows.size == old rows.size
@@ -209,13 +150,5 @@ fn swap_twins<U>(edit rows: [U]) {
         rows.swap(i, i + gap)
       }
     }
-  }
-}
-
-// Whether twins have been swapped in the lanes before `lane`, and in that one up to `end`.
-spec fn are_swapped<U>(rows: [U], before: [U], lane: Int, end: Int) -> Bool {
-  rows.size == before.size <= lane_count * row_size and every i in 0..rows.size {
-    is_swapped = i % lane_count < lane or (i % lane_count == lane and min(i, twin(i)) < end)
-    identical(rows[i], before[if is_swapped { twin_within(i, rows.size) } else { i }])
   }
 }

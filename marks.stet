@@ -1,6 +1,8 @@
 // The items that passed a test, as one bit each. Marking items before copying them takes no branch
 // on the test's answer, and gives the exact size of the result.
 
+part proofs/marks
+
 import ./sequential { is_map_of, passing, passing_joins }
 
 // Bit `k` is set if the item at `start + k` passed.
@@ -52,19 +54,6 @@ pub simd fn mark<T: Any, E>(
   groups
 }
 
-// Whether `bits` marks just those of the `count` items from `first` on that pass.
-spec fn has_marks<T: Any, E>(
-  bits: u64,
-  xs: [T],
-  first: Size,
-  count: Int,
-  test: pure fn(T) -> Bool fails E,
-) -> Bool {
-  first + count <= xs.size and every k in 0..64 {
-    has_bit(bits, k) == (k < count and test(xs[first + k]) returns true)
-  }
-}
-
 // Returns `f` of each marked index, in order.
 pub simd fn map_marked<U>(groups: [Marks], f: pure fn(Int) -> U) -> List<U> {
   claim is_map_of(result, marked(groups), f)
@@ -89,38 +78,4 @@ pub simd fn map_marked<U>(groups: [Marks], f: pure fn(Int) -> U) -> List<U> {
   }
 
   results
-}
-
-proof fn lowest_bit_comes_first(bits: u64, start: Int) {
-  require bits != 0
-
-  spec lowest = bits.trailing_zeros()
-  claim set_in(bits, start) == [start + lowest] + set_in(bits & (bits - 1), start)
-
-  prove has_bit(bits, lowest) and every k in 0..lowest { not has_bit(bits, k) }
-  prove every k in 0..64 {
-    has_bit(bits & (bits - 1), k) == (k > lowest and has_bit(bits, k))
-  }
-
-  prove every n in 0..65 {
-    range_list(start, start + n).filter(i => start <= i < start + 64 and has_bit(bits, i - start))
-      == (if n > lowest { [start + lowest] } else { [] }) + range_list(start, start + n)
-        .filter(i => start <= i < start + 64 and has_bit(bits & (bits - 1), i - start))
-  }
-}
-
-proof fn marks_are_passing<T: Any, E>(
-  bits: u64,
-  xs: [T],
-  first: Size,
-  count: Int,
-  test: pure fn(T) -> Bool fails E,
-) {
-  require 0 <= count <= 64, has_marks(bits, xs, first, count, test)
-  claim set_in(bits, first) == passing(xs, first, first + count, test)
-
-  prove every n in 0..65 {
-    range_list(first, first + n).filter(i => first <= i < first + 64 and has_bit(bits, i - first))
-      == passing(xs, first, first + min(n, count), test)
-  }
 }

@@ -123,7 +123,7 @@ pub spec fn Schedule.awaits_scout(self, start: Int) -> Bool {
   }
 }
 
-// Where the last scout of the batch that holds an item begins.
+// Where the latest scout of the batch that holds an item begins.
 pub spec fn Schedule.scout_after(self, item: Int) -> Size {
   @held.first_where(held => held.start <= item < held.end)?.end else 0
 }

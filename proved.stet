@@ -1,4 +1,5 @@
-// Laws about several calls of a schedule. This file is only here for its proofs.
+// Laws about several calls. Each makes the real ones, with a plain loop in place of std's
+// `work_through`, which a proof can't follow. This file is only here for its proofs.
 
 import ./agenda { Agenda, Job, Part }
 import ./blocks
@@ -73,14 +74,14 @@ proof fn narrower_subtree_fits(start: Size, width: BatchSize, next_width: BatchS
   claim (start + width) % next_width == 0
 }
 
-// While there are items to claim, an idle thread gets some after at most `max_ticks` ticks. None of
+// While there are items to claim, an idle thread gets some after at most 1,024 ticks. None of
 // the other jobs has to end, so no slow item can keep it idle, whether in the opening or a scout.
 pub fn wait_for_items(edit schedule: Schedule<Int>) -> Batch? {
   require schedule.stop is none, schedule.claimed < schedule.item_count, not schedule.is_ticking
   claim result is some(batch) and batch.start < batch.end
 
-  for ticks in 0..max_ticks + 1 {
-    invariant not schedule.is_ticking and ticks <= min(schedule.waited, max_ticks)
+  for ticks in 0..1025 {
+    invariant not schedule.is_ticking and ticks <= min(schedule.waited, 1024)
 
     batch = try schedule.next_batch()
     if batch.role is not :tick { return batch }
@@ -234,6 +235,10 @@ pub fn gather_in_any_order<E: Owned>(
     }
 
     invariant running.count(job => job is :add(_, _)) == Int(state.total is none)
+    invariant every job in running {
+      if job is :run(batch) { batch.role is :tick or batch.start < batch.end }
+    }
+
     invariant if state.total is some(total) { is_total(run, total, state.first_unadded()) }
     invariant every job in running {
       if job is :add(total, parts) { is_total(run, total + parts, state.first_unadded()) }
@@ -253,7 +258,7 @@ pub fn gather_in_any_order<E: Owned>(
 }
 
 spec fn is_made_by<E>(run: pure fn(Batch) -> Int fails E, part: Part<Int>) -> Bool {
-  run(part.batch) returns value and part.value == value
+  part.batch.start < part.batch.end and run(part.batch) returns value and part.value == value
 }
 
 spec fn is_total<E>(run: pure fn(Batch) -> Int fails E, parts: [Part<Int>], end: Int) -> Bool {

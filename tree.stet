@@ -3,6 +3,8 @@
 // The left side of each join covers the largest power of two that's less than the join's number of
 // blocks. So five blocks are joined as ((a b) (c d)) e, however they were batched.
 
+part proofs/tree
+
 import ./grouping { grouped, left_size_is }
 
 // The joined value of `size` blocks in a row. Its size is a power of two that divides `first`.
@@ -166,18 +168,4 @@ pub fn Tree.into_root(take self, join: pure fn(edit A, take A)) -> A? {
 
 spec fn is_node(first: Size, size: Size) -> Bool {
   size.is_power_of_two() and (first & (size - 1)) == 0
-}
-
-proof fn siblings_make_a_node(first: Size, size: Size) {
-  require is_node(first, size), ((first + size) & size) != 0
-  claim (2 * size).is_power_of_two() and (first & (2 * size - 1)) == 0
-}
-
-// The node that follows a left child is its sibling, or else a smaller left child.
-proof fn left_children_shrink(first: Size, size: Size, next_size: Size) {
-  require is_node(first, size),
-    (first & size) == 0,
-    first + size <= 1 << 56,
-    is_node(first + size, next_size)
-  claim if ((first + size) & next_size) == 0 { 2 * next_size <= size } else { next_size == size }
 }

@@ -1,5 +1,7 @@
 // Runs a schedule's batches on threads.
 
+part proofs/workers
+
 import cores
 import parallel
 import ./agenda { Agenda, Job, Part, Report }
@@ -240,32 +242,11 @@ pub spec fn lists<U, E>(visit: pure fn(Size, Size) -> List<U> fails E, all: [Lis
   }
 }
 
+// Where one of a batch's blocks begins, or the batch's end if there's no such block.
 pub spec fn start_of(batch: Batch, blocks: Blocks, block: Int) -> Int {
   claim batch.start <= result <= batch.start + blocks.item_count
 
   batch.start + min(max(block, 0) * blocks.block_size, blocks.item_count)
-}
-
-proof fn blocks_make_the_batch<U: Exact>(
-  pieces: [List<U>],
-  all: [List<U>],
-  batch: Batch,
-  blocks: Blocks,
-  count: Size,
-) {
-  require count <= pieces.size, batch.start + blocks.item_count <= all.size
-  require every block in 0..count {
-    start_of(batch, blocks, block) <= start_of(batch, blocks, block + 1)
-      and identical(
-        pieces[block],
-        flat(all[start_of(batch, blocks, block)..start_of(batch, blocks, block + 1)]),
-      )
-  }
-
-  claim identical(flat(pieces[..count]), flat(all[batch.start..start_of(batch, blocks, count)]))
-  decreases count
-
-  if count > 0 { blocks_make_the_batch(pieces, all, batch, blocks, count - 1) }
 }
 
 // Joins the value that `visit` makes for each item, in the items' tree. It returns none if there
