@@ -13,8 +13,8 @@
   README.md lists, and callers can pass `block_size: 1`. A fold can't split a block without changing
   its grouping.
 - **Which matters more, an idle core or work past the stop?** A scout can't tell whether its slow
-  item is past a stop. We assume that it may be, so later batches wait for it, even if that leaves
-  cores idle.
+  item is past a stop. Later batches go ahead after a brief wait, but the rest of its own batch gets
+  at most one thread until it ends. So cores can be idle for that long, once nothing else is left.
 - **SPEC.md speaks of a standard library.** The package has to be added as `trusted`, because an
   ordinary package may neither count the cores nor share a queue of jobs between threads.
 
@@ -27,8 +27,9 @@
    at any thread count.
 4. Once a match or an error has been reported, no later item is handed out. Earlier ones still are,
    since one of them may stop the loop first.
-5. A few very slow items don't leave the other cores idle. (For neighbors and scouts, see the open
-   questions.)
+5. A few very slow items don't leave the other cores idle. While there are items to claim, no thread
+   waits for a slow item in the opening or a scout. (For neighbors and the last batches, see the
+   open questions.)
 6. Overhead stays small on cheap items.
 
 ## Other rules

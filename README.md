@@ -71,7 +71,8 @@ quarter of the square root of the length (blocks.stet), and are joined along the
 
 Nothing can interrupt a batch, so a loop that may stop is careful about what it begins. It opens on
 one thread (opening.stet), and then holds each long batch back until a *scout* has run its last few
-items. If the items past a stop are slow, the loop usually waits for just one of them.
+items. If the items past a stop are slow, the loop usually waits for just one of them. Later batches
+wait for the opening or a scout for only about a tenth of a millisecond.
 
 A short loop that can't stop is a single batch. So is any map that can't fail, since std's loop can
 write its results straight into place. lanes.stet deals neighbors out to different threads.
@@ -102,6 +103,9 @@ with std's `parallel`. Build those as you do the demo.
 | The same, with the match halfway | 0.13 | 0.30 |
 | The same, with items of 1 ms after the match | 1,881 | 1.5 |
 
+If the last item of each eighth takes 10 ms, which is where scouts meet them, a search or a loop
+that may fail takes about 23 ms.
+
 A call costs from half a microsecond for 10 items to about 20 for 30,000, so a sequential loop is
 faster for less work than that.
 
@@ -111,22 +115,44 @@ times slower for it, as the search to halfway shows in part.
 
 ## What's proved and what's tested
 
-The proofs are about the bookkeeping that threads share:
-- Blocks cover their items in order, with no gap and no overlap.
-- If a loop can't stop, or is given a `block_size` and doesn't stop, its schedule hands out every
-  item exactly once, from the front. For other searches and loops that may fail, handing out each
-  item once is only tested.
-- In whatever order failures and matches are reported, the one from the earliest batch is kept.
-  After a report, only items before that batch are handed out.
-- A thread is refused work only if the loop has stopped, every item is claimed, the total has been
-  lent out for adding results, a batch is being held for its scouts, or the loop is opening. That
-  the last two come to an end is only tested.
+The proofs are about the pieces that each call is made of, on calls that don't panic. proved.stet
+puts the pieces together, with a plain loop that ends jobs in any order in place of the threads.
 
-The code that carries batches and reports between that bookkeeping and the threads is only tested.
-So are the lanes, the loops that are a single batch, putting results in order and the fold's
-grouping, and therefore what each call returns. The calls are compared with sequential loops, and
-sums of floats with a plain fold, on generated inputs. They're also tested with jobs finishing in
-random orders, and on real threads at each thread count up to eight (test/threads.stet). That script
-also checks that slow items overlap, and that those after a match are canceled, if the machine has
-cores free. Overhead is only measured. A call that puts a list or a fold together from several
-batches checks at run time that none is missing.
+**Handing out work,** for any length, number of threads and order of jobs:
+- No item is handed out twice. Each is handed out unless it comes after the match or the error, even
+  if its batch was being held when a later stop was reported.
+- The loop ends with the earliest match or error, as long as each batch ends with its own earliest.
+  After a report, only items before that batch are handed out.
+- Until the loop stops or every item is claimed, an idle thread gets items after at most 1,024 empty
+  jobs, even if no other job ever ends. Those jobs come one at a time, so threads take turns at that
+  wait. A held item is only refused while its own batch has a scout out. A loop that has a result
+  may also refuse a thread while a job is adding results.
+- If every job ends, the handing out ends, and so do the opening and every hold.
+- If a loop can't stop, each batch is a whole subtree, and none is wider than the one before it.
+  With a `block_size`, several threads are handed just that many items at a time.
+
+**Results:**
+- A batch of a search or a `check_each` ends as a sequential loop over it would, in blocks or in
+  lanes.
+- Batches' results are added in the order of the input, each once. That none is missing at the end
+  is checked on every call.
+- A block of a filter, a `find_all` or a `filter_map` keeps just the right items in order, through
+  the table or the marks. Blocks' and batches' lists are joined in order, and a map's lanes are
+  swapped back to the right places.
+- A fold that succeeds has the result of the plain fold in grouping.stet, whose grouping depends
+  only on the length. That's so at any thread count, and however its blocks are batched.
+
+**Only tested:**
+- That std's `work_through` runs jobs as that plain loop does, and that its parallel loops match
+  sequential ones on real threads.
+- The lines that join the pieces, which are loops.stet, `checking.check_each`, `folding.fold`, and
+  `Plan.each`, `gather`, `concat` and `reduce`. So no claim is about a public call as a whole.
+- That a batch of a map, a filter or a fold fails with its earliest error, and that the jobs which
+  add results come to an end.
+- Anything about time: that slow items overlap, and that those after a stop are canceled.
+
+For those, the calls are compared with sequential loops, and sums of floats with a plain fold, on
+generated inputs. The schedule is played on simulated threads, with slow items where each kind of
+batch meets them, and with threads that lose their cores. test/threads.stet makes the calls on real
+threads, at each thread count up to eight, and times slow items if the machine has cores free. Tests
+limit the number of jobs that cheap items take, but the overhead itself is only measured.
