@@ -156,3 +156,4 @@ generated inputs. The schedule is played on simulated threads, with slow items w
 batch meets them, and with threads that lose their cores. test/threads.stet makes the calls on real
 threads, at each thread count up to eight, and times slow items if the machine has cores free. Tests
 limit the number of jobs that cheap items take, but the overhead itself is only measured.
+test/importer.sh checks that the example above still proves and runs in a program of its own.

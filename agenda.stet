@@ -31,8 +31,12 @@ pub type Agenda<P: Owned, A: Owned, E> {
   // The parts that wait for an earlier batch, by their first item.
   early: Map<Int, Part<P>> = Map(),
 }
-  claim are_in_order(@ready, @ready.first()?.batch.start else @next_item, @next_item)
-  claim every start, part in @early { part.batch.start == start }
+
+// This isn't a claim on the type, for the reason that's given at `Tree.is_valid`.
+pub spec fn Agenda.is_valid(self) -> Bool {
+  are_in_order(@ready, @first_unadded(), @next_item)
+    and every start, part in @early { part.batch.start == start }
+}
 
 // Whether the parts' batches follow each other from `start` up to `end`.
 pub spec fn are_in_order<P>(parts: [Part<P>], start: Int, end: Int) -> Bool {
@@ -51,7 +55,9 @@ pub spec fn Agenda.holds(self, part: Part<P>) -> Bool {
 
 pub fn Agenda.new(take schedule: Schedule<E>, take total: A) -> Agenda<P, A, E> {
   claim identical((result.schedule, result.total), (schedule, some(total)))
-  claim result.first_unadded() == 0 and every part: Part<P> { not result.holds(part) }
+  claim result.is_valid()
+    and result.first_unadded() == 0
+    and every part: Part<P> { not result.holds(part) }
 
   Agenda { schedule, total }
 }
@@ -67,6 +73,7 @@ pub fn Agenda.next_job(edit self) -> Job<P, A>? {
   claim @schedule.has_given(if result is some(:run(batch)) { batch } else { none }, old @schedule)
 
   // A job that adds gets the only total, and the parts that come next in it.
+  claim if (old self).is_valid() { @is_valid() }
   claim every part: Part<P> {
     if @holds(part) { (old self).holds(part) }
   }
@@ -74,7 +81,8 @@ pub fn Agenda.next_job(edit self) -> Job<P, A>? {
   claim if result is some(:add(total, parts)) {
     identical(old @total, some(total))
       and @total is none
-      and are_in_order(parts, (old self).first_unadded(), @first_unadded())
+      and (are_in_order(parts, (old self).first_unadded(), @first_unadded())
+        or not (old self).is_valid())
       and every part in parts { (old self).holds(part) }
   } else {
     identical(@total, old @total) and @first_unadded() == (old self).first_unadded()
@@ -106,9 +114,12 @@ pub fn Agenda.finish_job(edit self, take report: Report<P, A, E>) {
   }
 
   claim identical(@total, if report is :added(total) { some(total) } else { old @total })
-  claim @first_unadded() == (old self).first_unadded()
+  claim if (old self).is_valid() {
+    @is_valid() and @first_unadded() == (old self).first_unadded()
+  }
+
   claim every part: Part<P> {
-    if @holds(part) {
+    if (old self).is_valid() and @holds(part) {
       (old self).holds(part)
         or (report is :ran(made) and identical(made, part) and part.batch.role is not :tick)
     }
@@ -125,9 +136,12 @@ pub fn Agenda.finish_job(edit self, take report: Report<P, A, E>) {
 }
 
 fn Agenda.put_in_order(edit self, take part: Part<P>) {
-  claim @first_unadded() == (old self).first_unadded()
+  claim if (old self).is_valid() {
+    @is_valid() and @first_unadded() == (old self).first_unadded()
+  }
+
   claim every other: Part<P> {
-    if @holds(other) { (old self).holds(other) or identical(other, part) }
+    if (old self).is_valid() and @holds(other) { (old self).holds(other) or identical(other, part) }
   }
 
   @early[part.batch.start] = part
@@ -142,9 +156,9 @@ fn Agenda.put_in_order(edit self, take part: Part<P>) {
 // Returns the total and the parts that it still lacks, or fails with the earliest failure. Call it
 // once there are no more jobs, and all have finished.
 pub fn Agenda.close(take self) -> (A, List<Part<P>>) fails E {
-  claim if succeeds {
-    @schedule.stop is none
-      and identical(@total, some(result.0))
+  claim if succeeds { @schedule.stop is none }
+  claim if succeeds and @is_valid() {
+    identical(@total, some(result.0))
       and are_in_order(result.1, @first_unadded(), @schedule.item_count)
       and every part in result.1 { @holds(part) }
   }

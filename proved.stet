@@ -230,6 +230,7 @@ pub fn gather_in_any_order<E: Owned>(
 
   var state = Agenda<Int, Parts, E>.new(schedule, []), running = List<Job<Int, Parts>>()
   for k in turns {
+    invariant state.is_valid()
     invariant every part: Part<Int> {
       if state.holds(part) { is_made_by(run, part) }
     }

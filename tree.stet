@@ -9,29 +9,39 @@ import ./grouping { grouped, left_size_is }
 
 // The joined value of `size` blocks in a row. Its size is a power of two that divides `first`.
 type Subtree<A: Owned + Copy> { first: Size, size: Size, value: A }
-  claim is_node(@first, @size)
 
 // The part of the tree over some blocks in a row, as its largest complete subtrees, from left to
 // right.
 pub type Tree<A: Owned + Copy> { subtrees: List<Subtree<A>> = [] }
-  claim every k in 1..@subtrees.size { @subtrees[k - 1].end() == @subtrees[k].first }
-  // In a tree that begins at the first block, every right child has been joined to its sibling.
-  claim if @subtrees.first()?.first == 0 {
-    every subtree in @subtrees { (subtree.first & subtree.size) == 0 }
-  }
+
+// Its subtrees are nodes in a row. If they begin at the first block, every right child has been
+// joined to its sibling.
+//
+// As a claim on the type, this would have to be proved again by each program that calls `fold`, for
+// its own closures. That fails if one of those can overflow.
+spec fn Tree.is_valid(self) -> Bool {
+  (every subtree in @subtrees { is_node(subtree.first, subtree.size) })
+    and (every k in 1..@subtrees.size { @subtrees[k - 1].end() == @subtrees[k].first })
+    and if @subtrees.first()?.first == 0 {
+      every subtree in @subtrees { (subtree.first & subtree.size) == 0 }
+    }
+}
 
 spec fn Subtree.end(self) -> Int { @first + @size }
 
 spec fn Subtree.is_made_of(self, values: [A], join: pure fn(edit A, take A)) -> Bool {
-  0 < @size and @end() <= values.size and identical(@value, grouped(values[@first..@end()], join))
+  is_node(@first, @size)
+    and @end() <= values.size
+    and identical(@value, grouped(values[@first..@end()], join))
 }
 
 // Whether each of its subtrees is grouped as documented, if the blocks have these values.
 pub spec fn Tree.is_made_of(self, values: [A], join: pure fn(edit A, take A)) -> Bool {
-  every subtree in @subtrees { subtree.is_made_of(values, join) }
+  @is_valid() and every subtree in @subtrees { subtree.is_made_of(values, join) }
 }
 
 pub spec fn Tree.covers(self, start: Int, end: Int) -> Bool {
+  if not @is_valid() { return false }
   if @subtrees.is_empty() { return start == end }
   @subtrees[0].first == start and @subtrees[@subtrees.size - 1].end() == end
 }
@@ -73,7 +83,7 @@ pub fn Tree.append(edit self, take later: Tree<A>, join: pure fn(edit A, take A)
   for k, subtree in take later.subtrees {
     invariant if k == 0 {
       identical(self, old self)
-    } else {
+    } else if (old self).is_valid() and (old later).is_valid() {
       @covers((old @subtrees).first()?.first else added[0].first, added[k - 1].end())
     }
 
@@ -89,7 +99,10 @@ pub fn Tree.append(edit self, take later: Tree<A>, join: pure fn(edit A, take A)
 
 inline fn Tree.push_subtree(edit self, take subtree: Subtree<A>, join: pure fn(edit A, take A)) {
   require if @subtrees.last() is some(last) { last.first + last.size == subtree.first }
-  claim @covers((old @subtrees).first()?.first else subtree.first, subtree.end())
+  claim if (old self).is_valid() and is_node(subtree.first, subtree.size) {
+    @covers((old @subtrees).first()?.first else subtree.first, subtree.end())
+  }
+
   claim every values: List<A> {
     if (old self).is_made_of(values, join) and subtree.is_made_of(values, join) {
       @is_made_of(values, join)
@@ -97,12 +110,17 @@ inline fn Tree.push_subtree(edit self, take subtree: Subtree<A>, join: pure fn(e
   }
 
   // A right child is joined to its sibling, if that's here too.
+  spec is_sound = (old self).is_valid() and is_node(subtree.first, subtree.size)
   var right = subtree
   while (right.first & right.size) != 0 and @subtrees.last()?.size == right.size {
     invariant @subtrees.size <= old @subtrees.size
       and identical(@subtrees, (old @subtrees)[..@subtrees.size])
-    invariant right.end() == (old subtree).end()
+    invariant if is_sound {
+      is_node(right.first, right.size) and right.end() == (old subtree).end()
+    }
+
     invariant right.first == ((old @subtrees).get(@subtrees.size)?.first else (old subtree).first)
+    invariant if is_sound and @subtrees.last() is some(last) { last.end() == right.first }
     invariant every values: List<A> {
       if (old self).is_made_of(values, join) and (old subtree).is_made_of(values, join) {
         right.is_made_of(values, join)
@@ -111,15 +129,18 @@ inline fn Tree.push_subtree(edit self, take subtree: Subtree<A>, join: pure fn(e
 
     decreases @subtrees.size
 
-    proof left_size_is(2 * right.size, right.size)
     var left = @subtrees.pop() else panic("the last subtree vanished")
-    proof siblings_make_a_node(left.first, left.size)
+    proof if is_sound {
+      siblings_make_a_node(left.first, left.size)
+      left_size_is(2 * right.size, right.size)
+    }
+
     left.size += right.size
     join(edit left.value, take right.value)
     right = left
   }
 
-  proof if @subtrees.last() is some(last) and @subtrees[0].first == 0 {
+  proof if is_sound and @subtrees.last() is some(last) and @subtrees[0].first == 0 {
     prove last.end() == right.first and (last.first & last.size) == 0
     left_children_shrink(last.first, last.size, right.size)
     prove (right.first & right.size) == 0
@@ -130,7 +151,7 @@ inline fn Tree.push_subtree(edit self, take subtree: Subtree<A>, join: pure fn(e
 
 // Joins what's left of the whole tree, and returns none if there were no blocks.
 pub fn Tree.into_root(take self, join: pure fn(edit A, take A)) -> A? {
-  claim (result is none) == @covers(0, 0)
+  claim if @is_valid() { (result is none) == @covers(0, 0) }
   claim every values: List<A> {
     if result is some(root) and @covers(0, values.size) and @is_made_of(values, join) {
       values.size > 0 and identical(root, grouped(values, join))

@@ -1,0 +1,27 @@
+#!/bin/sh
+# Adds the package to a program of its own, as README.md says, and proves that program. A claim that
+# has to be proved again for a caller's closures would stop the caller's release.
+set -e
+package=$PWD
+folder=$(mktemp -d)
+trap 'rm -rf "$folder"' EXIT
+cd "$folder"
+
+stet new . tool empty > /dev/null
+stet add "$package" team/loops > add.log 2>&1 || grep -q trusted add.log
+sed '/^package team\/loops /s/$/ trusted/' package.stet > trusted.txt
+mv trusted.txt package.stet
+
+# The README's example, and a claim so that the program has a proof of its own.
+sed -n '/^```stet$/,/^```$/p' "$package/README.md" | grep -v '^```' > src/main.stet
+cat >> src/main.stet <<'END'
+
+pub fn twice(n: Size) -> Int {
+  claim result >= n
+
+  2 * n
+}
+END
+
+stet prove
+test "$(stet run)" = "[3, 1, 1, 5, 9] 31 4"
