@@ -13,8 +13,8 @@
   README.md lists, and callers can pass `block_size: 1`. A fold can't split a block without changing
   its grouping.
 - **Which matters more, an idle core or work past the stop?** A scout can't tell whether its slow
-  item is past a stop. Later batches go ahead after a brief wait, but the rest of its own batch isn't
-  shared out until it ends. So cores can be idle for that long, once nothing else is left.
+  item is past a stop. Later batches go ahead after a brief wait, but the rest of its own batch is
+  not shared out until it ends. So cores can be idle for that long, once nothing else is left.
 - **SPEC.md speaks of a standard library.** The package has to be added as `trusted`, because an
   ordinary package may neither count the cores nor share a queue of jobs between threads.
 

@@ -121,9 +121,9 @@ fn time_of(f: fn() -> Int) -> Duration {
   Clock.monotonic() - start
 }
 
-fn slow_steps(size: Size, first: Int, gap: Int) -> List<Int> {
+fn slow_steps(size: Size, first: Int, gap: Int, cost: Int = 2_000_000) -> List<Int> {
   var steps = List.filled(size, 0)
-  for i in first..first + 8 * gap by gap { steps[i] = 2_000_000 + i }
+  for i in first..first + 8 * gap by gap { steps[i] = cost + i }
   steps
 }
 
@@ -142,7 +142,7 @@ fn sum_or_fail(steps: [Int]) -> Int {
 // which is timed in the same rounds, shows whether the cores were free. It returns whether they
 // were.
 fn check_overlap(what: Str, steps: [Int], call: fn() -> Int) -> Bool {
-  spread = slow_steps(steps.size, 77, steps.size / 8)
+  spread = slow_steps(steps.size, 77, steps.size / 8, steps.max() else 0)
   var alone = 1h, std_map = 1h, ours = 1h
   for round in 0..30 {
     alone = min(alone, time_of(() => steps.sum(x => churn(round, x))))
@@ -199,9 +199,10 @@ fn check_slow_items_are_canceled() {
   check(searching < thousand_slow, "the slow items after a match")
 }
 
-// With a `block_size` of 1, slow neighbors overlap in a loop that's too short for lanes to help.
+// With a `block_size` of 1, slow neighbors overlap where they would share a block, and get no
+// lanes.
 fn check_single_blocks_overlap() {
-  steps = slow_steps(2000, 1234, 1)
+  steps = slow_steps(32_768, 0, 1, cost: 12_000_000)
   _ = check_overlap("single blocks", steps, () => loops.map(steps, x => churn(1, x), 1).sum())
 }
 
