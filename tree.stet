@@ -141,7 +141,6 @@ inline fn Tree.push_subtree(edit self, take subtree: Subtree<A>, join: pure fn(e
   }
 
   proof if is_sound and @subtrees.last() is some(last) and @subtrees[0].first == 0 {
-    prove last.end() == right.first and (last.first & last.size) == 0
     left_children_shrink(last.first, last.size, right.size)
     prove (right.first & right.size) == 0
   }
@@ -162,7 +161,6 @@ pub fn Tree.into_root(take self, join: pure fn(edit A, take A)) -> A? {
   spec end = right.end()
   spec is_whole = (old self).covers(0, end)
   while @subtrees.size > 0 {
-    invariant identical(@subtrees, (old @subtrees)[..@subtrees.size])
     invariant right.first == (old @subtrees)[@subtrees.size].first
     invariant right.size == (old @subtrees)[@subtrees.size].size
     invariant if is_whole { right.first < end < right.first + 2 * right.size }

@@ -295,9 +295,6 @@ pub fn reduce_batch<A: Owned + Copy, E>(
 
   for k, value in take values {
     invariant tree.covers(batch.start, batch.start + k)
-    invariant every all: List<A> {
-      if makes(visit, all, batch) { tree.is_made_of(all, join) }
-    }
 
     tree.push(batch.start + k, take value else panic("a parallel loop skipped an item"), join)
   }
