@@ -42,3 +42,24 @@ test "a long list is put together in order" (count: BlockCount, threads: ThreadC
   expect plan.concat((start, end) => xs[start..end].filter(x => x * x % 256 <= kept))
     == xs.filter(x => x * x % 256 <= kept)
 }
+
+fn unless_bad(bad: [u8], item: Int) -> Int {
+  if bad.any(start => start == item) { fail BadBlock { start: item } }
+  item
+}
+
+// In a test, jobs never overlap, so a loop that may fail doesn't come to share a long batch.
+test "a shared batch fails with its earliest error" (first: u8, later: List<u8>) {
+  plan = Plan { item_count: 256, threads: 4, block_size: each(1, 3), max_batch_size: 256 }
+  batch = Batch { start: first / 2, end: 256, role: :shared }
+  bad = later.filter(item => item > first) + [first, 255]
+  expect plan.list_batch(
+    batch,
+    (start, end) => List.filled_by(end - start, k => unless_bad(bad, start + k)),
+  ) fails BadBlock { start: Int(first) }
+  expect reduce_batch(
+    batch,
+    item => unless_bad(bad, item),
+    (edit sum, take n) => sum += n,
+  ) fails BadBlock { start: Int(first) }
+}

@@ -160,8 +160,8 @@ fn check_overlap(what: Str, steps: [Int], call: fn() -> Int) -> Bool {
   true
 }
 
-fn search_in_vain(steps: [Int]) -> Int {
-  loops.find_where(steps, x => churn(1, x) == 1 << 30) else 0
+fn search_in_vain(steps: [Int], block_size: loops.BlockSize? = none) -> Int {
+  loops.find_where(steps, x => churn(1, x) == 1 << 30, block_size) else 0
 }
 
 fn check_slow_items_overlap(first: Int, gap: Int) -> Bool {
@@ -204,6 +204,9 @@ fn check_slow_items_are_canceled() {
 fn check_single_blocks_overlap() {
   steps = slow_steps(32_768, 0, 1, cost: 12_000_000)
   _ = check_overlap("single blocks", steps, () => loops.map(steps, x => churn(1, x), 1).sum())
+
+  early = slow_steps(2000, 1, 1)
+  _ = check_overlap("a search's single blocks", early, () => search_in_vain(early, 1))
 }
 
 // Fails at `stop`, and ends the program on any later item.
