@@ -69,6 +69,15 @@ test "a search doesn't go far past its match" {
   expect found == at
 }
 
+test "a short search cancels its later items too" {
+  plan = Plan { item_count: 16, threads: 4, block_size: 1, max_batch_size: 32_768 }
+  xs = List.filled_by(16, i => i)
+  expect plan.each(batch => checking.check_batch(xs, plan, batch, false, (_, x) => {
+    expect x < plan.threads
+    fail BadItem { item: x }
+  })) fails BadItem { item: 0 }
+}
+
 test "maps and filters end as sequential ones do" (input: Input) {
   xs = input.items()
   size = input.block_size
