@@ -78,6 +78,29 @@ test "a short search cancels its later items too" {
   })) fails BadItem { item: 0 }
 }
 
+// Fails at `stop`, and fails the test on any later item.
+fn never_past(stop: Int, item: Int) -> Bool {
+  expect item <= stop
+  if item == stop { fail BadItem { item } }
+  false
+}
+
+test "if jobs don't overlap, no call runs an item after its stop" (at: Length, after: Length) {
+  xs = List.filled_by(at + 1 + after, i => i)
+  expect find_where(xs, x => never_past(at, x)) fails BadItem { item: Int(at) }
+  expect map(xs, x => never_past(at, x)) fails BadItem { item: Int(at) }
+  expect filter(xs, x => never_past(at, x)) fails BadItem { item: Int(at) }
+  expect filter_borrowed(xs, x => never_past(at, x)) fails BadItem { item: Int(at) }
+  expect filter_map(xs, x => some(never_past(at, x))) fails BadItem { item: Int(at) }
+  expect find_all(xs, x => never_past(at, x)) fails BadItem { item: Int(at) }
+  expect fold(
+    xs,
+    0,
+    (edit n, x) => n += Int(never_past(at, x)),
+    (edit n, take m) => n += m,
+  ) fails BadItem { item: Int(at) }
+}
+
 test "maps and filters end as sequential ones do" (input: Input) {
   xs = input.items()
   size = input.block_size

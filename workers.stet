@@ -81,6 +81,9 @@ fn Plan.only_batch(self, can_fail: Bool) -> Batch? {
     batch.start == 0 and batch.end == @item_count and (@threads == 1 or not @one_by_one)
   }
 
+  // Nothing in a shared batch can be canceled, so a loop that may stop is never just one of those.
+  claim if can_fail and result is some(batch) { batch.role is :alone and @threads == 1 }
+
   is_short = match @pace(can_fail) {
     :to_the_end => not @is_long()
     :may_stop => @item_count <= max_unscouted_size
