@@ -38,6 +38,7 @@
 - A fold of an empty slice returns `identity`. Otherwise `identity` is used once for each block.
 - The left side of each join in a fold covers the largest power of two that's less than the join's
   number of blocks. Changing that, or a fold's block size, changes users' sums of floats.
-- When the program has one core, a function is never called on an item after the stop.
+- When the program has one core, or jobs run one at a time as in a test or a server's request, a
+  function is never called on an item after the stop.
 - A call returns only once the batches that were already handed out have ended, even those after the
   stop.

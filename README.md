@@ -93,7 +93,7 @@ with std's `parallel`. Build those as you do the demo.
 | Search them in vain | 4.9 | 2.9 |
 | Parse 5 million lines | 8.6 | 8.5 |
 | Format 2 million numbers | 17 | 19 |
-| Search 10 numbers | 0.0096 | 0.0004 |
+| Search 10 numbers | 0.0096 | 0.002 |
 | Search 1,000 numbers | 0.051 | 0.009 |
 | Map 30,000 numbers | 0.067 | 0.011 |
 | Map 100,000 items, with 8 of 10 ms spread out | 23 | 22 |
@@ -106,8 +106,8 @@ with std's `parallel`. Build those as you do the demo.
 If the last item of each eighth takes 10 ms, which is where scouts meet them, a search or a loop
 that may fail takes about 23 ms.
 
-A call costs from half a microsecond for 10 items to about 20 for 30,000, so a sequential loop is
-faster for less work than that.
+A call costs from half a microsecond for 10 items, or two if it may stop, to about 20 for 30,000. So
+a sequential loop is faster for less work than that.
 
 Most calls let the compiler run your function on several items at once, which can make arithmetic
 four times as fast. But a function with a loop that the compiler can't unroll may run up to four

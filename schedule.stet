@@ -24,7 +24,7 @@ const second_scout_size = 32
 const threads_per_scout = 4
 
 // Scouting a batch this short would save next to nothing.
-pub const max_unscouted_size = 16
+const max_unscouted_size = 16
 
 // While it waits for a scout, a thread walks into the batch in steps of this fraction of it. Nobody
 // can help with a step or a scout, so a scout is no longer than that either.

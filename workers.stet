@@ -8,7 +8,7 @@ import ./agenda { Agenda, Job, Part, Report }
 import ./blocks { BlockSize, Blocks }
 import ./lanes
 import ./results { Pieces, Results, flat, flat_joins }
-import ./schedule { Batch, BatchSize, Pace, Schedule, ThreadCount, max_unscouted_size }
+import ./schedule { Batch, BatchSize, Pace, Schedule, ThreadCount }
 import ./tree { Tree }
 
 // Handing out a batch costs about a microsecond, which this many cheap items hide.
@@ -84,13 +84,8 @@ fn Plan.only_batch(self, can_fail: Bool) -> Batch? {
   // Nothing in a shared batch can be canceled, so a loop that may stop is never just one of those.
   claim if can_fail and result is some(batch) { batch.role is :alone and @threads == 1 }
 
-  is_short = match @pace(can_fail) {
-    :to_the_end => not @is_long()
-    :may_stop => @item_count <= max_unscouted_size
-    :one_by_one => false
-  }
-
-  if not is_short and @threads > 1 { return none }
+  is_one_batch = @pace(can_fail) is :to_the_end and not @is_long()
+  if not is_one_batch and @threads > 1 { return none }
   Batch { start: 0, end: @item_count, role: if @threads > 1 { :shared } else { :alone } }
 }
 
