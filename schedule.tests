@@ -144,6 +144,28 @@ test "nor do they if a thread that's far behind loses its core for longer than t
   expect time < 101ms
 }
 
+// Plays a search whose items take a nanosecond each before `first_slow`, and `cost` from there on.
+fn time_with_slow_tail(
+  take schedule: Schedule<Broken>,
+  first_slow: Size,
+  at: Size,
+  cost: Duration,
+) -> Duration {
+  time = play(edit schedule, at, batch => {
+    is_cut_short = batch.start <= at < batch.end and batch.role is not :shared
+    end = if is_cut_short { at + 1 } else { batch.end }
+    200 + end - batch.start + 1000 * cost.micros() * max(end - max(batch.start, first_slow), 0)
+  })
+
+  expect schedule.fail_if_stopped() fails Broken { item: at }
+  time
+}
+
+test "slow items after the stop are canceled even if some before it are slow too" {
+  schedule = Schedule<Broken>.new(1_000_000, 4, :may_stop, 32_768)
+  expect time_with_slow_tail(schedule, 500_000, 500_100, 1ms) < 200ms
+}
+
 // Plays a loop that may stop, but doesn't. Its `slow` items take 13 ms each.
 fn time_with_slow_items(item_count: Size, threads: ThreadCount, slow: [Int]) -> Duration {
   var schedule = Schedule<Broken>.new(item_count, threads, :may_stop, item_count / 8)
