@@ -166,6 +166,24 @@ test "slow items after the stop are canceled even if some before it are slow too
   expect time_with_slow_tail(schedule, 500_000, 500_100, 1ms) < 200ms
 }
 
+// With two threads, none is left to time a scout. NOTES.md asks about that.
+type ThreeOrMore = Int where 3 <= it <= 16
+type Millis = Int where 1 <= it <= 20
+
+test "wherever the slow items begin, a search is only a few of them behind a sequential one" (
+  threads: ThreeOrMore,
+  size: Position,
+  seed: u64,
+  millis: Millis,
+) {
+  var rng = random.new(seed)
+  at = rng.below(size)
+  first_slow = max(at - rng.below(1 << rng.below(15)), 0)
+  schedule = Schedule<Broken>.new(size, threads, :may_stop, each(32_768, 262_144))
+  cost = 1ms * millis
+  expect time_with_slow_tail(schedule, first_slow, at, cost) < cost * (at - first_slow + 100)
+}
+
 // Plays a loop that may stop, but doesn't. Its `slow` items take 13 ms each.
 fn time_with_slow_items(item_count: Size, threads: ThreadCount, slow: [Int]) -> Duration {
   var schedule = Schedule<Broken>.new(item_count, threads, :may_stop, item_count / 8)
