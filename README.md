@@ -71,8 +71,8 @@ quarter of the square root of the length (blocks.stet), and are joined along the
 
 Nothing can interrupt a batch, so a loop that may stop is careful about what it begins. It opens on
 one thread (opening.stet), and then holds each long batch back until a *scout* has run its last few
-items. If the items past a stop are slow, the loop usually waits for just one of them. Later batches
-wait for the opening or a scout for only about a tenth of a millisecond.
+items. Later batches wait for the opening or a scout for only about a tenth of a millisecond. If a
+scout takes longer, its batch and the next are handed out in short steps, which a stop cancels.
 
 A short loop that can't stop is a single batch. So is any map that can't fail, since std's loop can
 write its results straight into place. lanes.stet deals neighbors out to different threads.

@@ -5,7 +5,8 @@
 //
 // But nothing can interrupt a batch, and the items past a stop may be far slower than those before
 // it. So a loop that may stop holds each long batch back while a *scout* runs its last item. If
-// that's slow, the threads that are behind reach the stop first, and the batch is dropped.
+// that's slow, the threads that are behind reach the stop first, and the batch is dropped. But they
+// may be slow too, so a batch that had a slow scout is only ever handed out in short steps.
 //
 // Threads can't read a clock. So one that has to wait for the opening or for a scout is given
 // *ticks*, which are jobs with nothing in them. After `max_ticks` of those, it stops waiting.
@@ -29,6 +30,10 @@ const max_unscouted_size = 16
 // While it waits for a scout, a thread walks into the batch in steps of this fraction of it. Nobody
 // can help with a step or a scout, so a scout is no longer than that either.
 const steps_per_batch = 32
+
+// The steps through a batch that had a slow scout are no longer than this. Its other items may be
+// cheap, and then shorter steps would cost far more than they do.
+const max_slow_step_size = 256
 
 // The runtime never uses more cores than this.
 pub type ThreadCount = Int where 1 <= it <= 256
@@ -60,7 +65,8 @@ type Held { start: Size, end: Size, stage: Stage, first_was_slow: Bool = false }
 // - `between_scouts`: that has ended.
 // - `second_scout`: a thread is running the few items before it.
 // - `cleared`: that has ended too.
-type Stage = first_scout | between_scouts | second_scout | cleared
+// - `slow`: it has, but a scout of this batch or of one shortly before it outlasted a wait.
+type Stage = first_scout | between_scouts | second_scout | cleared | slow
 
 // Whether it has outlasted the wait for one scout, and is on its second.
 fn Held.is_suspect(self) -> Bool { @stage is :second_scout and @first_was_slow }
@@ -161,7 +167,7 @@ fn Schedule.tick(edit self) -> Batch? {
   proved require @waited < max_ticks
   claim @has_given(result, old self)
 
-  if @is_ticking or not @can_claim() { return none }
+  if @is_ticking or (@held.is_empty() and not @can_claim()) { return none }
   @is_ticking = true
   Batch { start: 0, end: 0, role: :tick }
 }
@@ -171,9 +177,12 @@ fn Schedule.next_wary_batch(edit self) -> Batch? {
   claim @has_given(result, old self)
   claim if result is none { @may_refuse() }
 
-  if @held.find_where(held => held.stage is :cleared) is some(k) { return @share(k) }
   size = @wary_share()
   step = max(min(size, @item_count) / steps_per_batch, 1)
+
+  if @held.find_where(held => held.stage is :cleared | :slow) is some(k) {
+    return if @held[k].stage is :slow { @walk(min(step, max_slow_step_size)) } else { @share(k) }
+  }
 
   // When only scouts are under way, a sequential loop would walk on, unless it had reached one.
   is_at_scout = @held.first() is some(held) and held.start == held.end
@@ -181,7 +190,9 @@ fn Schedule.next_wary_batch(edit self) -> Batch? {
 
   // The batch's own size is no guide, since it may be just the last few items of a subtree.
   scout_size = min(step, second_scout_size)
-  max_scouts = @threads.ceil_div(threads_per_scout)
+
+  // The last batches' scouts are timed too, however few they are.
+  max_scouts = if @can_claim() { @threads.ceil_div(threads_per_scout) } else { 1 }
 
   // Two slow scouts suggest a stop, whose thread may have lost its core. So the others look for it
   // before the batch is cleared, in steps that risk no more than the scout does.
@@ -327,7 +338,9 @@ fn Schedule.finish_scout(edit self, scout: Batch) {
     held.stage = :between_scouts
     held.first_was_slow = held.end < @overdue
   } else {
-    held.stage = :cleared
+    // Just after a slow scout, every thread may be too busy to tick.
+    is_slow = @overdue > 0 and held.start < @overdue + @max_batch_size
+    held.stage = if is_slow { :slow } else { :cleared }
   }
 }
 
