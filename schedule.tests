@@ -209,6 +209,19 @@ test "they overlap if a batch has another besides its last" {
   expect time_with_slow_items(size, 4, slow) < 13ms * (16 / 4 + 1) + 4ms
 }
 
+test "they overlap near the start of a long slice, where the opening meets them" {
+  var schedule = Schedule<Broken>.new(20_000_000, 4, :may_stop, 65_536)
+  slow = List.filled_by(8, k => 5000 + 4000 * k)
+  time = play(edit schedule, 20_000_000, batch => {
+    200
+      + batch.end
+      - batch.start
+      + 100_000_000 * slow.count(item => batch.start <= item < batch.end)
+  })
+
+  expect time < 210ms
+}
+
 // A job costs about as much as a thousand cheap items. Ticks only use threads that would be idle.
 test "cheap items take few jobs, and few ticks" {
   var schedule =
