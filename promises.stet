@@ -101,6 +101,10 @@ spec fn Schedule.stops_waiting(self, batch: Batch, before: Schedule<E>) -> Bool 
 
 pub spec fn Batch.has(self, item: Int) -> Bool { @start <= item < @end }
 
+spec fn Batch.is_short_or_shared(self, max_batch_size: BatchSize) -> Bool {
+  @role is :shared or @end - @start <= max(max_batch_size / 32, 1)
+}
+
 // Whether an item is still to be handed out, unless a stop cancels it.
 pub spec fn Schedule.is_left(self, item: Int) -> Bool {
   @claimed <= item < @item_count or any held in @held { held.start <= item < held.end }

@@ -140,6 +140,11 @@ pub fn Schedule.next_batch(edit self) -> Batch? {
     batch.role is :alone and batch.end == min(batch.start + @max_batch_size, @item_count)
   }
 
+  // A slow item holds up the rest of a batch that isn't shared, so those are short in any slice.
+  claim if result is some(batch) and @pace is :may_stop {
+    batch.is_short_or_shared(@max_batch_size)
+  }
+
   spec width = (old self).width()
   claim if result is some(batch) and @pace is :to_the_end and batch.start % width == 0 {
     batch.end == min(batch.start + width, @item_count)
