@@ -28,7 +28,7 @@ const threads_per_scout = 4
 const max_unscouted_size = 16
 
 // While it waits for a scout, a thread walks into the batch in steps of this fraction of it. Nobody
-// can help with a step or a scout, so a scout is no longer than that either.
+// can help with a step or a scout, so neither a scout nor a step of the opening is any longer.
 const steps_per_batch = 32
 
 // The steps through a batch that had a slow scout are no longer than this. Its other items may be
@@ -165,8 +165,11 @@ fn Schedule.next_opening_batch(edit self) -> Batch? {
   claim @has_given(result, old self)
   claim if result is none { @may_refuse() }
 
-  if @under_way == 0 { @claim_up_to(@claimed + @opening.step_size(), :alone) } else { @tick() }
+  if @under_way > 0 { return @tick() }
+  @claim_up_to(@claimed + min(@opening.step_size(), step_within(@max_batch_size)), :alone)
 }
+
+fn step_within(batch_size: Size) -> BatchSize { max(batch_size / steps_per_batch, 1) }
 
 fn Schedule.tick(edit self) -> Batch? {
   proved require @waited < max_ticks
@@ -183,7 +186,7 @@ fn Schedule.next_wary_batch(edit self) -> Batch? {
   claim if result is none { @may_refuse() }
 
   size = @wary_share()
-  step = max(min(size, @item_count) / steps_per_batch, 1)
+  step = step_within(min(size, @item_count))
 
   if @held.find_where(held => held.stage is :cleared | :slow) is some(k) {
     return if @held[k].stage is :slow { @walk(min(step, max_slow_step_size)) } else { @share(k) }
