@@ -1,6 +1,12 @@
 # Notes
 
 ## Open questions
+- **Is it enough to cancel only the batches that haven't been shared out?** SPEC.md cancels later
+  blocks. But a parallel loop can't read a shared flag, so a shared batch runs all its blocks, and
+  only then reports its stop. Scouts miss slow items that aren't at a batch's end, and can't be
+  timed while every thread is busy, as two always are. Such a search can take a thousand times as
+  long as a sequential one. The choices are to claim every block by itself, which makes cheap items
+  several times slower, or to keep the flag in foreign code.
 - **May a function be called on items after the one that stops the loop?** SPEC.md has earlier
   blocks finish while later ones are canceled, so later ones may have begun. Their results and
   failures are dropped. But pure code can't catch a panic, so a panic on such an item still ends
@@ -15,6 +21,8 @@
 - **Which matters more, an idle core or work past the stop?** A scout can't tell whether its slow
   item is past a stop. Later batches go ahead after a brief wait, but the rest of its own batch is
   not shared out until it ends. So cores can be idle for that long, once nothing else is left.
+- **Should a fold suit large totals?** One of 512 KB over a million items takes about 1 GB on four
+  cores. Longer blocks would change the grouping, so the caller would have to ask for them.
 - **SPEC.md speaks of a standard library.** The package has to be added as `trusted`, because an
   ordinary package may neither count the cores nor share a queue of jobs between threads.
 

@@ -50,12 +50,19 @@ apart from `filter_borrowed`'s.
 
 - **Your function may be called on items after the match or the error.** What it returns or fails
   with there is dropped. But if it panics or never ends there, so does the call.
+- **Slow items after the stop can hold up the call.** A batch that's shared out runs to its end, and
+  may have tens of thousands of items. The loop usually avoids that if all the later items are very
+  slow, but not if only some are. Where that matters, pass `block_size: 1`.
 - **A fold matches a sequential loop only if grouping doesn't matter,** and joining `identity`
   changes nothing. A sum of floats can differ from a left-to-right sum, though never between runs.
+- **A fold copies `identity` for each block,** which is 7,813 times for a million items, and may
+  keep hundreds of totals for each thread. For a large one, such as a histogram, use
+  `parallel.fold`.
 - **Very slow items that are close together may share a thread,** which takes a few hundred items
-  at a time, or more in a long slice. Searches of up to 262,144 items spread neighbors over four
-  threads, and so do maps of 32,769 to 262,144 that can't fail. Otherwise, pass `block_size: 1`.
-  Every call but `fold` takes it, so map such items first, and fold the results.
+  at a time, or more in a long slice. Maps of 32,769 to 262,144 items that can't fail spread
+  neighbors over four threads. Searches of up to 262,144 do so only in the batches that they share
+  out, which leaves out their first items and some others. To be sure, pass `block_size: 1`. Every
+  call but `fold` takes it, so map such items first, and fold the results.
 - **These calls don't nest,** and pure code can't make them. Use std's `parallel` inside one.
 - In a test, a server's request, a page or a library for another language, they give the same
   results without sharing out batches.
@@ -122,11 +129,13 @@ puts the pieces together, with a plain loop that ends jobs in any order in place
 - No item is handed out twice. Each is handed out unless it comes after the match or the error, even
   if its batch was being held when a later stop was reported.
 - The loop ends with the earliest match or error, as long as each batch ends with its own earliest.
-  After a report, only items before that batch are handed out.
+  Once a batch has ended with a stop, only items before it are handed out.
 - Until the loop stops or every item is claimed, an idle thread gets items after at most 1,024 empty
-  jobs, even if no other job ever ends. Those jobs come one at a time, so threads take turns at that
-  wait. A held item is only refused while its own batch has a scout out. A loop that has a result
-  may also refuse a thread while a job is adding results.
+  jobs, even if no job with items ever ends. The empty ones come one at a time, and other threads
+  may be refused while one is out. A held item is only refused while its own batch has a scout out.
+  A loop that has a result may also refuse a thread while a job is adding results.
+- On several threads, a loop that may stop always has a schedule, however short it is. Without a
+  `block_size`, a batch that nobody can help with has one item, or at most a 32nd of the longest.
 - If every job ends, the handing out ends, and so do the opening and every hold.
 - If a loop can't stop, each batch is a whole subtree, and none is wider than the one before it.
   With a `block_size`, several threads are handed just that many items at a time.
@@ -149,7 +158,8 @@ puts the pieces together, with a plain loop that ends jobs in any order in place
   `Plan.each`, `gather`, `concat` and `reduce`. So no claim is about a public call as a whole.
 - That a batch of a map, a filter or a fold fails with its earliest error, and that the jobs which
   add results come to an end.
-- Anything about time: that slow items overlap, and that those after a stop are canceled.
+- Anything about time: that slow items overlap, and that those after a stop are canceled. No claim
+  limits how many items are run past a stop.
 
 For those, the calls are compared with sequential loops, and sums of floats with a plain fold, on
 generated inputs. The schedule is played on simulated threads, with slow items where each kind of
