@@ -35,6 +35,10 @@ const steps_per_batch = 32
 // cheap, and then shorter steps would cost far more than they do.
 const max_slow_step_size = 256
 
+// Timing a loop's last scouts costs a few microseconds. With no more items than this, it would save
+// a thread about one of those steps at most.
+const max_untimed_count = 1024
+
 // The runtime never uses more cores than this.
 pub type ThreadCount = Int where 1 <= it <= 256
 
@@ -175,7 +179,8 @@ fn Schedule.tick(edit self) -> Batch? {
   proved require @waited < max_ticks
   claim @has_given(result, old self)
 
-  if @is_ticking or (@held.is_empty() and not @can_claim()) { return none }
+  is_of_use = @can_claim() or (not @held.is_empty() and @item_count > max_untimed_count)
+  if @is_ticking or not is_of_use { return none }
   @is_ticking = true
   Batch { start: 0, end: 0, role: :tick }
 }
