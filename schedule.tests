@@ -1,6 +1,5 @@
 import random
-
-data Broken { item: Int }
+import ./playing { Broken, play }
 
 // The sizes of the batches that are handed out while only the scouts and ticks end.
 fn batch_sizes(item_count: Size, threads: Int, pace: Pace) -> List<Int> {
@@ -73,27 +72,6 @@ test "a failure ends the handing out, and an earlier one replaces it" {
   }
 
   expect schedule.fail_if_stopped() fails Broken { item: 1 }
-}
-
-// A batch that a simulated thread is running, and the time in nanoseconds at which it ends.
-data Running { batch: Batch, ends_at: Int }
-
-// Plays a loop on simulated threads, and returns the total time. A batch takes `nanoseconds`, and
-// the one that holds the item `stop` fails.
-fn play(edit schedule: Schedule<Broken>, stop: Int, nanoseconds: fn(Batch) -> Int) -> Duration {
-  var running = List<Running>(), now = 0
-  loop {
-    while running.size < schedule.threads and schedule.next_batch() is some(batch) {
-      running.push(Running { batch, ends_at: now + nanoseconds(batch) })
-    }
-
-    done = running.remove(running.find_min_by(job => job.ends_at) else break)
-    now = done.ends_at
-    has_stop = done.batch.start <= stop < done.batch.end
-    schedule.finish(done.batch, if has_stop { Broken { item: stop } } else { none })
-  }
-
-  1us * (now / 1000)
 }
 
 // Plays a search of a million items that take a nanosecond each up to the match, and a millisecond

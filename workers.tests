@@ -1,3 +1,6 @@
+import ./folding
+import ./playing { Broken, play }
+
 data BadBlock { start: Int }
 
 test "one thread runs nothing past a failure" (bad: u8) {
@@ -62,4 +65,49 @@ test "a shared batch fails with its earliest error" (first: u8, later: List<u8>)
     item => unless_bad(bad, item),
     (edit sum, take n) => sum += n,
   ) fails BadBlock { start: Int(first) }
+}
+
+// Plays a loop that fails at `stop`, and returns the size of the longest job that was handed out.
+fn longest_job(plan: Plan, stop: Int, nanoseconds: fn(Batch) -> Int) -> Int {
+  var played = plan.schedule<Broken>(can_fail: true), longest = 0
+  _ = play(edit played, stop, batch => {
+    longest = max(longest, batch.end - batch.start)
+    200 + nanoseconds(batch)
+  })
+
+  expect played.fail_if_stopped() fails Broken { item: stop }
+  longest
+}
+
+test "no job has more than 41 slow items, if one in 100 is slow after the stop" {
+  plan = Plan { ..Plan.new(1_000_000), threads: each(2, 3, 4, 64) }
+  longest = longest_job(plan, 300_000, batch => {
+    slow = max(batch.end, 300_000) / 100 - max(batch.start, 300_000) / 100
+    expect slow <= 41
+    batch.end - batch.start + 1_200_000 * slow
+  })
+
+  expect longest <= 4096
+}
+
+test "no job in a slow tail is over the limit, though two threads can't time a scout" {
+  plan = Plan { ..Plan.new(1_000_000), threads: 2 }
+  longest = longest_job(plan, 500_100, batch => {
+    slow = max(batch.end, 500_000) - max(batch.start, 500_000)
+    batch.end - batch.start + 100_000 * slow
+  })
+
+  expect longest <= 4096
+}
+
+// How many items are in the longest job of a fold that fails at the item `stop`.
+fn longest_fold_job(item_count: Size, threads: ThreadCount, stop: Int, nanoseconds: Int) -> Int {
+  subtrees = folding.subtrees_for(item_count, threads, can_fail: true)
+  size = subtrees.block_size
+  plan = Plan.over_blocks(subtrees, threads)
+  size * longest_job(plan, stop / size, batch => (batch.end - batch.start) * size * nanoseconds)
+}
+
+test "a fold's limit counts items, and not blocks" {
+  expect longest_fold_job(20_000_000, each(2, 4), stop: 6_000_000, nanoseconds: 1) <= 4096
 }
