@@ -2,7 +2,7 @@
 // `work_through`, which a proof can't follow. This file is only here for its proofs.
 
 import ./agenda { Agenda, Job, Part }
-import ./blocks
+import ./blocks { BlockSize }
 import ./checking
 import ./folding
 import ./grouping { grouped, plain_fold, subtrees_change_nothing }
@@ -102,6 +102,7 @@ pub fn run_in_any_order(
   threads: ThreadCount,
   pace: Pace,
   max_batch_size: BatchSize,
+  max_job_size: BatchSize,
   turns: [Int],
   item: Size,
 ) -> Run {
@@ -118,7 +119,7 @@ pub fn run_in_any_order(
   claim times_run(result.batches, item) <= 1
   claim times_run(result.batches, item) == 1 or (result.stop is some(stop) and stop.reason < item)
 
-  var schedule = Schedule<Int>.new(is_bad.size, threads, pace, max_batch_size)
+  var schedule = Schedule<Int>.new(is_bad.size, threads, pace, max_batch_size, max_job_size)
   var running = List<Batch>(), ended = List<Batch>(), turn = 0
   loop {
     invariant every batch in running { batch.start <= batch.end <= schedule.claimed }
@@ -186,6 +187,44 @@ fn first_bad(is_bad: [Bool], batch: Batch) -> Int? {
   }
 
   none
+}
+
+// A loop that may stop never commits to more than 4,096 items in one job, or else to more than its
+// caller's `block_size`.
+pub fn jobs_of_a_loop(item_count: Size, block_size: BlockSize?, events: [Event]) -> List<Batch> {
+  claim every job in result { job.end - job.start <= (block_size else 4096) }
+
+  jobs_of(Plan.new(item_count, block_size), events)
+}
+
+// Nor does a fold that may fail, unless one block is longer. Its jobs count subtrees.
+pub fn jobs_of_a_fold(item_count: Size, threads: ThreadCount, events: [Event]) -> List<Batch> {
+  spec size = folding.subtrees_for(item_count, threads, true).block_size
+  claim every job in result {
+    (job.end - job.start) * size <= max(4096, blocks.default_size(item_count))
+  }
+
+  subtrees = folding.subtrees_for(item_count, threads, can_fail: true)
+  jobs_of(Plan.over_blocks(subtrees, threads), events)
+}
+
+// A thread asks for a job, or ends one with any failure.
+pub type Event = ask | end(Batch, Int?)
+
+// The jobs that a loop which may stop hands out, whatever its threads do.
+fn jobs_of(plan: Plan, events: [Event]) -> List<Batch> {
+  spec limit = if plan.one_by_one { plan.max_batch_size } else { plan.max_job_size }
+  claim every job in result { job.end - job.start <= limit }
+
+  var schedule = plan.schedule<Int>(can_fail: true), jobs = List<Batch>()
+  for event in events {
+    match event {
+      :ask => if schedule.next_batch() is some(job) { jobs.push(job) }
+      :end(job, reason) => schedule.finish(job, reason)
+    }
+  }
+
+  jobs
 }
 
 // A search's batch ends as a sequential loop over its items would, in blocks or in lanes. That's

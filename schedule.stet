@@ -15,6 +15,10 @@ part promises
 
 import ./opening { Opening, max_ticks }
 
+// A loop that may stop commits to no more than this many items in one job, however cheap the ones
+// before them were.
+pub const max_items_per_job = 4096
+
 // A thread that's behind may have lost its core for as long as the slow item took. So a second
 // scout runs up to this many more, which gives it that many times as long.
 const second_scout_size = 32
@@ -80,6 +84,8 @@ pub type Schedule<E> {
   pub readonly threads: ThreadCount,
   pub readonly pace: Pace,
   pub readonly max_batch_size: BatchSize,
+  // At the pace `may_stop`, no more than this much of a batch is handed out at a time.
+  pub readonly max_job_size: BatchSize,
   // The items before this one have been handed out, or are held.
   pub readonly claimed: Size = 0,
   // Only a loop that may stop has an opening, or holds batches. Those are in order.
@@ -113,13 +119,22 @@ pub fn Schedule.new(
   threads: ThreadCount,
   pace: Pace,
   max_batch_size: BatchSize,
+  max_job_size: BatchSize = max_items_per_job,
 ) -> Schedule<E> {
   claim result.item_count == item_count and result.claimed == 0 and result.stop is none
   claim result.pace == pace and result.max_batch_size == max_batch_size
+  claim result.max_job_size == max_job_size
   claim every item: Int { result.is_left(item) == (0 <= item < item_count) }
   claim not result.is_ticking and every start: Int { not result.awaits_scout(start) }
 
-  Schedule { item_count, threads, pace, max_batch_size, opening: Opening.new(item_count) }
+  Schedule {
+    item_count,
+    threads,
+    pace,
+    max_batch_size,
+    max_job_size,
+    opening: Opening.new(item_count),
+  }
 }
 
 fn Schedule.is_opening(self) -> Bool { @pace is :may_stop and not @opening.is_over() }
@@ -148,6 +163,9 @@ pub fn Schedule.next_batch(edit self) -> Batch? {
   claim if result is some(batch) and @pace is :may_stop {
     batch.is_short_or_shared(@max_batch_size)
   }
+
+  // A stop can't cancel a job that has been handed out, whatever its role.
+  claim if result is some(batch) and @pace is :may_stop { batch.end - batch.start <= @max_job_size }
 
   spec width = (old self).width()
   claim if result is some(batch) and @pace is :to_the_end and batch.start % width == 0 {

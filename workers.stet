@@ -8,7 +8,7 @@ import ./agenda { Agenda, Job, Part, Report }
 import ./blocks { BlockSize, Blocks }
 import ./lanes
 import ./results { Pieces, Results, flat, flat_joins }
-import ./schedule { Batch, BatchSize, Pace, Schedule, ThreadCount }
+import ./schedule { Batch, BatchSize, Pace, Schedule, ThreadCount, max_items_per_job }
 import ./tree { Tree }
 
 // Handing out a batch costs about a microsecond, which this many cheap items hide.
@@ -27,6 +27,8 @@ pub data Plan {
   threads: ThreadCount,
   block_size: BlockSize,
   max_batch_size: BatchSize,
+  // The most that a loop which may stop hands out at a time, unless it goes one by one.
+  max_job_size: BatchSize = max_items_per_job,
   one_by_one: Bool = false,
 }
 
@@ -61,6 +63,7 @@ pub fn Plan.over_blocks(blocks: Blocks, threads: ThreadCount) -> Plan {
     threads,
     block_size: 1,
     max_batch_size: wanted.clamp(blocks_per_batch, max_blocks_per_batch),
+    max_job_size: max(max_items_per_job / blocks.block_size, 1),
   }
 }
 
@@ -68,11 +71,11 @@ fn Plan.pace(self, can_fail: Bool) -> Pace {
   if @one_by_one { :one_by_one } else if can_fail { :may_stop } else { :to_the_end }
 }
 
-fn Plan.schedule<E>(self, can_fail: Bool) -> Schedule<E> {
+pub fn Plan.schedule<E>(self, can_fail: Bool) -> Schedule<E> {
   claim result.item_count == @item_count and result.max_batch_size == @max_batch_size
   claim (result.pace is :one_by_one) == @one_by_one
 
-  Schedule.new(@item_count, @threads, @pace(can_fail), @max_batch_size)
+  Schedule.new(@item_count, @threads, @pace(can_fail), @max_batch_size, @max_job_size)
 }
 
 // The whole loop as one batch, if it has no use for a schedule.

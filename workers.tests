@@ -1,3 +1,4 @@
+import random
 import ./folding
 import ./playing { Broken, play }
 
@@ -110,4 +111,26 @@ fn longest_fold_job(item_count: Size, threads: ThreadCount, stop: Int, nanosecon
 
 test "a fold's limit counts items, and not blocks" {
   expect longest_fold_job(20_000_000, each(2, 4), stop: 6_000_000, nanoseconds: 1) <= 4096
+}
+
+type Several = Int where 2 <= it <= 64
+
+// A length is only a number here, so these go up to where one block is far over the limit.
+test "at any length, a loop that may stop keeps every job within the limit" (
+  threads: Several,
+  seed: u64,
+) {
+  var rng = random.new(seed)
+  size = 1 + rng.below(1 << rng.below(40))
+  stop = rng.below(min(size, 2_000_000))
+  cost = 1 << rng.below(10)
+  plan = Plan { ..Plan.new(size), threads }
+  expect longest_job(plan, stop, batch => (batch.end - batch.start) * cost) <= 4096
+  expect longest_fold_job(size, threads, stop, cost) <= max(4096, blocks.default_size(size))
+}
+
+test "a caller's block_size takes the place of the limit" {
+  block_size = each(100, 4096, 50_000)
+  plan = Plan { ..Plan.new(1_000_000, block_size), threads: 4 }
+  expect longest_job(plan, 300_000, batch => batch.end - batch.start) == block_size
 }
