@@ -1,12 +1,6 @@
 # Notes
 
 ## Open questions
-- **Is it enough to cancel only the batches that haven't been shared out?** SPEC.md cancels later
-  blocks. But a parallel loop can't read a shared flag, so a shared batch runs all its blocks, and
-  only then reports its stop. Scouts miss slow items that aren't at a batch's end, and can't be
-  timed while every thread is busy, as two always are. Such a search can take a thousand times as
-  long as a sequential one. The choices are to claim every block by itself, which makes cheap items
-  several times slower, or to keep the flag in foreign code.
 - **May a function be called on items after the one that stops the loop?** SPEC.md has earlier
   blocks finish while later ones are canceled, so later ones may have begun. Their results and
   failures are dropped. But pure code can't catch a panic, so a panic on such an item still ends
@@ -39,6 +33,10 @@
    waits for a slow item in the opening or a scout. (For neighbors and the last batches, see the
    open questions.)
 6. Overhead stays small on cheap items.
+7. On several threads, a loop that may stop never commits to more than 4,096 items in one job, which
+   is a piece of work that a reported stop can't cancel. That holds for any length and any number of
+   threads, and for a fold that may fail. A caller's `block_size` takes the place of 4,096, and a
+   fold never splits a block.
 
 ## Other rules
 - If a match and an error are both in the slice, the earlier one decides whether a search returns
@@ -48,5 +46,5 @@
   number of blocks. Changing that, or a fold's block size, changes users' sums of floats.
 - When the program has one core, or jobs run one at a time as in a test or a server's request, a
   function is never called on an item after the stop.
-- A call returns only once the batches that were already handed out have ended, even those after the
+- A call returns only once the jobs that were already handed out have ended, even those after the
   stop.

@@ -50,9 +50,11 @@ apart from `filter_borrowed`'s.
 
 - **Your function may be called on items after the match or the error.** What it returns or fails
   with there is dropped. But if it panics or never ends there, so does the call.
-- **Slow items after the stop can hold up the call.** A batch that's shared out runs to its end, and
-  may have tens of thousands of items. The loop usually avoids that if all the later items are very
-  slow, but not if only some are. Where that matters, pass `block_size: 1`.
+- **Slow items after the stop can hold up the call.** On several threads, a loop that may stop hands
+  out at most 4,096 items in one job. Once a stop is reported, no later job is handed out, but those
+  that are out, at most one for each thread, run to their ends. Your `block_size` takes the place of
+  4,096, and a fold never splits a block. A dense run of slow items just past the stop still calls
+  for a small `block_size`.
 - **A fold matches a sequential loop only if grouping doesn't matter,** and joining `identity`
   changes nothing. A sum of floats can differ from a left-to-right sum, though never between runs.
 - **A fold copies `identity` for each block,** which is 7,813 times for a million items, and may

@@ -3,9 +3,9 @@
 // Each call cuts its slice into blocks, which idle threads claim from the front. A match or a
 // failure cancels the later blocks, while the earlier ones finish.
 //
-// Careful: blocks are claimed in batches, and those that were already claimed still run. So a
-// function may be called on many items after the one that stops the loop. What it returns or fails
-// with there is dropped, but a panic isn't.
+// Careful: a loop that may stop hands out up to 4,096 items at a time, and those that were already
+// handed out still run. So a function may be called on many items after the one that stops the
+// loop. What it returns or fails with there is dropped, but a panic isn't.
 
 pub module
 

@@ -8,6 +8,9 @@
 // that's slow, the threads that are behind reach the stop first, and the batch is dropped. But they
 // may be slow too, so a batch that had a slow scout is only ever handed out in short steps.
 //
+// Scouts miss slow items elsewhere in a batch. So even one that they've cleared is handed out in
+// several jobs, and a stop drops the rest of it.
+//
 // Threads can't read a clock. So one that has to wait for the opening or for a scout is given
 // *ticks*, which are jobs with nothing in them. After `max_ticks` of those, it stops waiting.
 
@@ -188,10 +191,12 @@ fn Schedule.next_opening_batch(edit self) -> Batch? {
   claim if result is none { @may_refuse() }
 
   if @under_way > 0 { return @tick() }
-  @claim_up_to(@claimed + min(@opening.step_size(), step_within(@max_batch_size)), :alone)
+  @claim_up_to(@claimed + min(@opening.step_size(), @step_within(@max_batch_size)), :alone)
 }
 
-fn step_within(batch_size: Size) -> BatchSize { max(batch_size / steps_per_batch, 1) }
+fn Schedule.step_within(self, batch_size: Size) -> BatchSize {
+  (batch_size / steps_per_batch).clamp(1, @max_job_size)
+}
 
 fn Schedule.tick(edit self) -> Batch? {
   proved require @waited < max_ticks
@@ -209,7 +214,7 @@ fn Schedule.next_wary_batch(edit self) -> Batch? {
   claim if result is none { @may_refuse() }
 
   size = @wary_share()
-  step = step_within(min(size, @item_count))
+  step = @step_within(min(size, @item_count))
 
   if @held.find_where(held => held.stage is :cleared | :slow) is some(k) {
     return if @held[k].stage is :slow { @walk(min(step, max_slow_step_size)) } else { @share(k) }
@@ -244,7 +249,7 @@ fn Schedule.scout_next(edit self, limit: BatchSize, has_waited: Bool) -> Batch? 
 
   if has_waited { @overdue = @claimed }
   batch = try @claim_subtree(limit, :shared)
-  if batch.end - batch.start <= max_unscouted_size { return batch }
+  if batch.end - batch.start <= min(max_unscouted_size, @max_job_size) { return batch }
   @held.push(Held { start: batch.start, end: batch.end - 1, stage: :first_scout })
   Batch { start: batch.end - 1, end: batch.end, role: :scout }
 }
@@ -260,12 +265,16 @@ fn Schedule.scout_again(edit self, k: Size, size: BatchSize) -> Batch {
   Batch { start, end, role: :scout }
 }
 
+// Hands out the first items of a batch that its scouts have cleared.
 fn Schedule.share(edit self, k: Size) -> Batch {
   require k < @held.size and @held[k].stage is :cleared
   claim @has_given(result, old self)
 
-  held = @held.remove(k)
-  Batch { start: held.start, end: held.end, role: :shared }
+  edit held = @held[k]
+  start = held.start
+  end = min(start + @max_job_size, held.end)
+  if end == held.end { @held.remove(k) } else { held.start = end }
+  Batch { start, end, role: :shared }
 }
 
 // Claims the rest of the largest subtree that holds the next item and has at most `limit` items.

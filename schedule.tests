@@ -210,5 +210,6 @@ test "cheap items take few jobs, and few ticks" {
     200 + batch.end - batch.start
   })
 
-  expect jobs < 250 and ticks < 500
+  for_the_limit = if schedule.pace is :may_stop { 1_000_000 / 4096 } else { 0 }
+  expect jobs < 250 + for_the_limit and ticks < 500
 }

@@ -115,6 +115,39 @@ fn check_a_long_input() {
   check(total == size * (size - 1) / 2, "a long fold")
 }
 
+// No scout meets the slow items after the first stop, and two threads can't time one at the second.
+// workers.tests checks how many of those are handed out.
+fn check_stops_among_slow_items() {
+  var sparse =
+    List.filled_by(1_000_000, i => if i > 300_000 and i % 100 == 0 { 100_000 } else { 0 })
+  sparse[300_000] = -1
+  check_stops_at_negative(sparse, 300_000)
+
+  var dense = List.filled_by(1_000_000, i => if i >= 500_000 { 10_000 } else { 0 })
+  dense[500_100] = -1
+  check_stops_at_negative(dense, 500_100)
+}
+
+fn check_stops_at_negative(steps: [Int], at: Size) {
+  found = loops.find_where(steps, x => x < 0 or churn(1, x) == 1 << 23)
+  check(found == at, "the match at {at}")
+  check(failing_item(() => _ = loops.map(steps, churn_or_fail)) == steps[at], "the error at {at}")
+}
+
+fn check_a_long_fold_fails() {
+  xs = List.filled_by(20_000_000, i => u32(i))
+  failed = failing_item(
+    () => _ = loops.fold(
+      xs,
+      0,
+      (edit sum, x) => if x is 6_000_000 | 6_000_001 { fail BadItem { item: x } } else { sum += x },
+      (edit sum, take later) => sum += later,
+    )
+  )
+
+  check(failed == 6_000_000, "a long fold's earliest error")
+}
+
 fn time_of(f: fn() -> Int) -> Duration {
   start = Clock.monotonic()
   if f() < 0 { panic("an answer was negative") }
@@ -248,6 +281,8 @@ fn main() {
   for threads in reverse 1..=min(cores.count(), 8) {
     cores.at_most(threads)
     check(float_sums() == sums, "the sums of floats")
+    check_stops_among_slow_items()
+    check_a_long_fold_fails()
     for _ in 0..60 {
       xs = List.filled_by(1 + rng.below(1 << rng.below(20)), i => i)
       block_size = if rng.below(4) == 0 { some(1 + rng.below(100)) } else { none }
