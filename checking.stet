@@ -14,7 +14,7 @@ pub fn check_each<T: Any, E>(xs: [T], check: pure fn(Int, T) fails E, block_size
   var plan = Plan.new(xs.size, block_size)
   in_lanes = plan.suits_lanes()
 
-  // The runtime only hands out lanes one at a time while no other batch is under way.
+  // Only shared jobs get lanes, and longer batches leave fewer items to scouts and steps.
   if in_lanes { plan.max_batch_size = lanes.max_size }
   plan.each(batch => check_batch(xs, plan, batch, in_lanes, check))
 }

@@ -19,7 +19,7 @@ const max_lane_size = 64
 pub const max_size = 256 * 1024
 
 // Calls `check` with the index and the value of each item in the batch, or fails with its earliest
-// failure. Idle threads claim one lane at a time, of up to `lane_size` items.
+// failure. Idle threads claim its lanes, which have up to `lane_size` items.
 pub fn check_each<T: Any, E>(
   xs: [T],
   batch: Batch,
@@ -57,9 +57,15 @@ pub fn check_each<T: Any, E>(
 }
 
 // A lane's first item, and the end of its block.
+//
+// While other jobs are under way, the runtime gives a thread several lanes in a row. So the lanes
+// are numbered across the blocks, one from each in turn. The offset changes from block to block
+// too, or a few lanes in a row would hold all the items that are a round number apart.
 inline fn lane_bounds(batch: Batch, blocks: Blocks, lane: Size) -> (Size, Size) {
-  (start, end) = blocks.bounds(lane / lane_count)
-  (batch.start + start + lane % lane_count, batch.start + end)
+  block = lane % blocks.count()
+  offset = (lane / blocks.count() + block) % lane_count
+  (start, end) = blocks.bounds(block)
+  (batch.start + start + offset, batch.start + end)
 }
 
 simd fn check_lane<T: Any, E>(

@@ -18,6 +18,20 @@ test "four neighbors are made in four different rows" (first: u16) {
   expect Set.of(rows).size == 4
 }
 
+test "a thread that takes eight lanes in a row gets few of eight slow items" {
+  batch = Batch { start: 0, end: 4096, role: :shared }
+  blocks = Blocks.new(4096, lane_count * max_lane_size)
+  (first_slow, gap) = (each(0, 77, 1234), each(1, 256, 300))
+  slow = List.filled_by(8, k => first_slow + k * gap)
+  counts = List.filled_by(lane_count * blocks.count(), lane => {
+    (first, end) = lane_bounds(batch, blocks, lane)
+    slow.count(item => first <= item < end and (item - first) % lane_count == 0)
+  })
+
+  expect counts.sum() == 8
+  for lane in 0..counts.size { expect counts[lane..].first_items(8).sum() <= 3 }
+}
+
 test "the earliest failure in the batch wins, whichever lane it's in" (
   start: u8,
   size: u8,

@@ -41,7 +41,8 @@ spec fn have_stopped<T: Any, E>(
 }
 
 spec fn lane_of(batch: Batch, blocks: Blocks, item: Int) -> Int {
-  (item - batch.start) / blocks.block_size * lane_count + (item - batch.start) % lane_count
+  block = (item - batch.start) / blocks.block_size
+  (item - batch.start - block) % lane_count * blocks.count() + block
 }
 
 proof fn is_in_its_lane(batch: Batch, blocks: Blocks, item: Int) {
