@@ -216,16 +216,24 @@ fn Schedule.next_wary_batch(edit self) -> Batch? {
   size = @wary_share()
   step = @step_within(min(size, @item_count))
 
+  // The batch's own size is no guide, since it may be just the last few items of a subtree.
+  scout_size = min(step, second_scout_size)
+
   if @held.find_where(held => held.stage is :cleared | :slow) is some(k) {
-    return if @held[k].stage is :slow { @walk(min(step, max_slow_step_size)) } else { @share(k) }
+    if @held[k].stage is :slow { return @walk(min(step, max_slow_step_size)) }
+
+    // The next batch is scouted while this one is shared out, or the threads would all wait for it.
+    if @under_way > 0 {
+      if k + 1 == @held.size and @can_claim() { return @scout_next(size, has_waited: false) }
+      if @held.get(k + 1)?.stage == :between_scouts { return @scout_again(k + 1, scout_size) }
+    }
+
+    return @share(k)
   }
 
   // When only scouts are under way, a sequential loop would walk on, unless it had reached one.
   is_at_scout = @held.first() is some(held) and held.start == held.end
   if @under_way == 0 and not is_at_scout { return @walk(step) }
-
-  // The batch's own size is no guide, since it may be just the last few items of a subtree.
-  scout_size = min(step, second_scout_size)
 
   // The last batches' scouts are timed too, however few they are.
   max_scouts = if @can_claim() { @threads.ceil_div(threads_per_scout) } else { 1 }

@@ -213,3 +213,14 @@ test "cheap items take few jobs, and few ticks" {
   for_the_limit = if schedule.pace is :may_stop { 1_000_000 / 4096 } else { 0 }
   expect jobs < 250 + for_the_limit and ticks < 500
 }
+
+// On the cheapest items, handing out a job takes as long as running it.
+test "threads don't wait for the scouts of each batch" {
+  var schedule = Schedule<Broken>.new(20_000_000, each(3, 4, 8), :may_stop, 65_536), ticks = 0
+  _ = play(edit schedule, 20_000_000, batch => {
+    if batch.role is :tick { ticks += 1 }
+    if batch.role is :tick { 200 } else { 1000 + (batch.end - batch.start) / 4 }
+  })
+
+  expect ticks < max_ticks + 500  // The opening takes `max_ticks` of them.
+}

@@ -120,10 +120,12 @@ pub fn Plan.each<E>(self, run: pure fn(Batch) fails E) fails E {
   finished.fail_if_stopped()
 }
 
-// A short batch gets short blocks, since it may be short because its items are slow.
+// A short batch gets short blocks, since it may be short because its items are slow. One that was
+// only cut to `max_job_size` doesn't.
 pub fn Plan.blocks_of(self, batch: Batch) -> Blocks {
   size = batch.end - batch.start
-  block_size = if batch.role is :shared { min(@block_size, size / (4 * @threads)) } else { size }
+  most = if size == @max_job_size { size } else { size / (4 * @threads) }
+  block_size = if batch.role is :shared { min(@block_size, most) } else { size }
   Blocks.new(size, max(block_size, 1))
 }
 
