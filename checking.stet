@@ -11,11 +11,8 @@ import ./workers { Plan, start_of }
 // Calls `check` with each item's index and value, or fails with its earliest failure.
 pub fn check_each<T: Any, E>(xs: [T], check: pure fn(Int, T) fails E, block_size: BlockSize?)
     fails E {
-  var plan = Plan.new(xs.size, block_size)
+  plan = Plan.without_results(xs.size, block_size)
   in_lanes = plan.suits_lanes()
-
-  // Only shared jobs get lanes, and longer batches leave fewer items to scouts and steps.
-  if in_lanes { plan.max_batch_size = lanes.max_size }
   plan.each(batch => check_batch(xs, plan, batch, in_lanes, check))
 }
 

@@ -195,6 +195,7 @@ pub fn jobs_of_a_loop(item_count: Size, block_size: BlockSize?, events: [Event])
   claim every job in result { job.end - job.start <= (block_size else 4096) }
 
   jobs_of(Plan.new(item_count, block_size), events)
+    + jobs_of(Plan.without_results(item_count, block_size), events)
 }
 
 // Nor does a fold that may fail, unless one block is longer. Its jobs count subtrees.

@@ -14,8 +14,7 @@ import ./tree { Tree }
 // Handing out a batch costs about a microsecond, which this many cheap items hide.
 const min_long_batch_size = 32 * 1024
 
-// Longer batches would notice a failure later, and their results would fall out of the cache
-// before they were gathered.
+// The results of longer batches would fall out of the cache before they were gathered.
 const blocks_per_batch = 64
 
 // With many more blocks than this, std's loop would hand out several at a time.
@@ -52,6 +51,17 @@ pub fn Plan.new(item_count: Size, block_size: BlockSize? = none) -> Plan {
     block_size: blocks.shared_size(item_count, threads),
     max_batch_size: max(blocks_per_batch * blocks.default_size(item_count), min_long_batch_size),
   }
+}
+
+// The plan for a search or a check. It has no lists to keep in the cache, so its batches are
+// longer. That takes fewer scouts, and leaves more of the items to lanes.
+pub fn Plan.without_results(item_count: Size, block_size: BlockSize? = none) -> Plan {
+  var plan = Plan.new(item_count, block_size)
+  if not plan.one_by_one {
+    plan.max_batch_size = max(plan.max_batch_size, lanes.max_size)
+  }
+
+  plan
 }
 
 // The plan for a loop whose items are the given blocks of another's.

@@ -80,8 +80,14 @@ fn longest_job(plan: Plan, stop: Int, nanoseconds: fn(Batch) -> Int) -> Int {
   longest
 }
 
+// Has the test try both a map's plan and a search's.
+fn each_plan(item_count: Size, threads: ThreadCount, block_size: BlockSize? = none) -> Plan {
+  plan = each(Plan.new(item_count, block_size), Plan.without_results(item_count, block_size))
+  Plan { ..plan, threads }
+}
+
 test "no job has more than 41 slow items, if one in 100 is slow after the stop" {
-  plan = Plan { ..Plan.new(1_000_000), threads: each(2, 3, 4, 64) }
+  plan = each_plan(1_000_000, threads: each(2, 3, 4, 64))
   longest = longest_job(plan, 300_000, batch => {
     slow = max(batch.end, 300_000) / 100 - max(batch.start, 300_000) / 100
     expect slow <= 41
@@ -92,7 +98,7 @@ test "no job has more than 41 slow items, if one in 100 is slow after the stop" 
 }
 
 test "no job in a slow tail is over the limit, though two threads can't time a scout" {
-  plan = Plan { ..Plan.new(1_000_000), threads: 2 }
+  plan = each_plan(1_000_000, threads: 2)
   longest = longest_job(plan, 500_100, batch => {
     slow = max(batch.end, 500_000) - max(batch.start, 500_000)
     batch.end - batch.start + 100_000 * slow
@@ -124,13 +130,13 @@ test "at any length, a loop that may stop keeps every job within the limit" (
   size = 1 + rng.below(1 << rng.below(40))
   stop = rng.below(min(size, 2_000_000))
   cost = 1 << rng.below(10)
-  plan = Plan { ..Plan.new(size), threads }
+  plan = each_plan(size, threads)
   expect longest_job(plan, stop, batch => (batch.end - batch.start) * cost) <= 4096
   expect longest_fold_job(size, threads, stop, cost) <= max(4096, blocks.default_size(size))
 }
 
 test "a caller's block_size takes the place of the limit" {
   block_size = each(100, 4096, 50_000)
-  plan = Plan { ..Plan.new(1_000_000, block_size), threads: 4 }
+  plan = each_plan(1_000_000, 4, block_size)
   expect longest_job(plan, 300_000, batch => batch.end - batch.start) == block_size
 }
