@@ -167,20 +167,85 @@ test "a fold that keeps order ends as a sequential loop does" (input: Input) {
   expect folded == ending(() => xs.filter(x => not input.is_match(x)))
 }
 
-fn grouping(letters: Str) -> Text {
+fn grouping(letters: Str, block_size: BlockSize?) -> Text {
   fold(
     letters.char_list(),
     "",
     (edit text, letter) => text.push_char(letter),
     (edit left, take right) => left = "({left} {right})",
+    block_size,
   )
 }
 
 test grouping {
-  ""        => ""
-  "a"       => "a"
-  "abcde"   => "(((a b) (c d)) e)"
-  "abcdefg" => "(((a b) (c d)) ((e f) g))"
+  "", none                      => ""
+  "a", none                     => "a"
+  "abcde", none                 => "(((a b) (c d)) e)"
+  "abcdefg", none               => "(((a b) (c d)) ((e f) g))"
+  "abcdefghij", 3               => "((abc def) (ghi j))"
+  "abcdefghij", 2               => "(((ab cd) (ef gh)) ij)"
+  "abcdefghij", 10              => "abcdefghij"
+  "abcdefghij", Int.max_value() => "abcdefghij"
+}
+
+test "no letters give the identity at any block_size" (block_size: BlockSize) {
+  expect grouping("", block_size) == ""
+}
+
+fn sum(terms: [F64], block_size: BlockSize?) -> F64 {
+  fold(
+    terms,
+    0.0,
+    (edit total, x) => total += x,
+    (edit total, take later) => total += later,
+    block_size,
+  )
+}
+
+test "a block_size can change a sum of floats" {
+  terms = [1e16, 1.0, 1.0, 1.0]
+  expect sum(terms, 4) == 10_000_000_000_000_000.0
+  expect sum(terms, 2) == 10_000_000_000_000_002.0
+  expect sum(terms, none) == 10_000_000_000_000_002.0
+}
+
+// Adds up four sixes, and fails with the index at which a total passes 10.
+fn sum_of_sixes(block_size: BlockSize) -> Int {
+  fold(
+    [0, 1, 2, 3],
+    0,
+    (edit total, item) => {
+      total += 6
+      if total > 10 { fail BadItem { item } }
+    },
+    (edit total, take later) => total += later,
+    block_size,
+  )
+}
+
+test "a fold's step sees only its block's total" {
+  expect sum_of_sixes(1) == 24
+  expect sum_of_sixes(2) fails BadItem { item: 1 }
+}
+
+data Histogram { counts: List<Int>, blocks: Int = 1, joins: Int = 0 }
+
+fn Histogram.join(edit self, take later: Histogram) {
+  for bin, count in later.counts { @counts[bin] += count }
+  @blocks += later.blocks
+  @joins += later.joins + 1
+}
+
+test "a large total is only made once for each of the caller's blocks" {
+  xs = List.filled_by(1_000_000, i => i * 7919 % 65_536)
+  empty = Histogram { counts: List.filled(65_536, 0) }
+  var expected = List.filled(65_536, 0)
+  for x in xs { expected[x] += 1 }
+
+  counted =
+    fold(xs, empty, (edit total, x) => total.counts[x] += 1, Histogram.join, block_size: 250_000)
+  expect counted.counts == expected
+  expect (counted.blocks, counted.joins) == (4, 3)
 }
 
 // The fold as it's documented, from the top down and with nothing shared out.
@@ -195,8 +260,7 @@ fn plain_sum(terms: [F64], block_size: Size) -> F64 {
 fn expect_plain_sums(size: Size) {
   terms = List.filled_by(size, i => F64(i * 7919 % 2003 - 1001) * 1.1.powi(i % 200))
   expected = plain_sum(terms, blocks.default_size(size)).bits()
-  sum = fold(terms, 0.0, (edit total, x) => total += x, (edit total, take later) => total += later)
-  expect sum.bits() == expected
+  expect sum(terms, none).bits() == expected
 
   fallible = fold(
     terms,

@@ -165,8 +165,14 @@ fn churn_or_fail(steps: Int) -> Int {
   churn(1, steps)
 }
 
-fn sum_or_fail(steps: [Int]) -> Int {
-  loops.fold(steps, 0, (edit sum, x) => sum += churn_or_fail(x), (edit sum, take n) => sum += n)
+fn sum_or_fail(steps: [Int], block_size: loops.BlockSize? = none) -> Int {
+  loops.fold(
+    steps,
+    0,
+    (edit sum, x) => sum += churn_or_fail(x),
+    (edit sum, take n) => sum += n,
+    block_size,
+  )
 }
 
 // Checks that `call` runs the eight slow items in `steps` side by side.
@@ -240,6 +246,14 @@ fn check_single_blocks_overlap() {
 
   early = slow_steps(2000, 1, 1)
   _ = check_overlap("a search's single blocks", early, () => search_in_vain(early, 1))
+  _ = check_overlap("a fallible fold's single blocks", early, () => sum_or_fail(early, 1) catch _ {
+    -1
+  })
+
+  very_slow = slow_steps(2000, 1, 1, cost: 8_500_000)
+  _ = check_overlap("a fold's single blocks", very_slow, () => {
+    loops.fold(very_slow, 0, (edit sum, x) => sum += churn(1, x), (edit sum, take n) => sum += n, 1)
+  })
 }
 
 // Fails at `stop`, and ends the program on any later item.
