@@ -161,6 +161,7 @@ test "a fold that keeps order ends as a sequential loop does" (input: Input) {
       List<Int>(),
       (edit kept, x) => if not input.is_match(x) { kept.push(x) },
       (edit kept, take later) => kept.append(later),
+      input.block_size,
     )
   )
 
@@ -257,16 +258,17 @@ fn plain_sum(terms: [F64], block_size: Size) -> F64 {
 }
 
 // The terms differ so much in size that nearly any regrouping changes the sum's last bits.
-fn expect_plain_sums(size: Size) {
+fn expect_plain_sums(size: Size, block_size: BlockSize? = none) {
   terms = List.filled_by(size, i => F64(i * 7919 % 2003 - 1001) * 1.1.powi(i % 200))
-  expected = plain_sum(terms, blocks.default_size(size)).bits()
-  expect sum(terms, none).bits() == expected
+  expected = plain_sum(terms, block_size else blocks.default_size(size)).bits()
+  expect sum(terms, block_size).bits() == expected
 
   fallible = fold(
     terms,
     0.0,
     (edit total, x) => if x.is_nan() { fail BadItem { item: 0 } } else { total += x },
     (edit total, take later) => total += later,
+    block_size,
   )
 
   expect fallible.bits() == expected
@@ -275,6 +277,27 @@ fn expect_plain_sums(size: Size) {
 test "a sum of floats has the plain fold's bits" (size: Length) { expect_plain_sums(size) }
 
 test "so has a long one" { expect_plain_sums(each(4097, 30_000, 140_000)) }
+
+test "so has one in the caller's blocks" (size: Length, small: SmallBlock, any_size: BlockSize) {
+  expect_plain_sums(size, small)
+  expect_plain_sums(size, any_size)
+}
+
+test "a fold starts from its identity once for each of the caller's blocks" (
+  size: Length,
+  block_size: SmallBlock,
+) {
+  xs = List.filled_by(size + 1, i => i)
+  identity: List<List<Int>> = [[]]
+  totals = fold(
+    xs,
+    identity,
+    (edit lists, x) => lists[0].push(x),
+    (edit lists, take later) => lists.append(later),
+    block_size,
+  )
+  expect totals == xs.chunks(block_size).map(block => copy block)
+}
 
 test "maps and searches that are long enough for lanes end as sequential ones do" {
   xs = List.filled_by(each(32_769, 70_001), i => i)

@@ -361,18 +361,20 @@ pub fn reduce_in_batches<A: Owned + Copy>(
 }
 
 // A fold has the plain fold's result, on any number of threads and however its subtrees are
-// batched. That one's grouping depends on nothing but the length.
+// batched. That one's grouping depends on nothing but the length and any block size that's
+// `wanted`.
 pub fn fold_in_batches<T: Any, A: Owned + Copy, E>(
   xs: [T],
   identity: A,
   add: pure fn(edit A, T) fails E,
   join: pure fn(edit A, take A),
+  wanted: BlockSize?,
   threads: ThreadCount,
   can_fail: Bool,
   batches: [Batch],
 ) -> A fails E {
   proved require are_in_order(batches, folding.subtrees_for(xs.size, threads, can_fail).count())
-  spec block_size = blocks.default_size(xs.size)
+  spec block_size = wanted else blocks.default_size(xs.size)
   claim if succeeds {
     plain_fold(xs, block_size, identity, add, join) returns plain and identical(result, plain)
   }
