@@ -15,8 +15,6 @@
 - **Which matters more, an idle core or work past the stop?** A scout can't tell whether its slow
   item is past a stop. Later batches go ahead after a brief wait, but the rest of its own batch is
   not shared out until it ends. So cores can be idle for that long, once nothing else is left.
-- **Should a fold suit large totals?** One of 512 KB over a million items takes about 1 GB on four
-  cores. Longer blocks would change the grouping, so the caller would have to ask for them.
 - **SPEC.md speaks of a standard library.** The package has to be added as `trusted`, because an
   ordinary package may neither count the cores nor share a queue of jobs between threads.
 
@@ -25,8 +23,8 @@
    thread gets there first.
 2. A map or a filter returns what a sequential loop would, in the same order. No item is skipped,
    and none is visited twice.
-3. A fold's grouping depends only on the input's length, so even a sum of floats has the same bits
-   at any thread count.
+3. A fold's grouping depends only on the input's length and on any `block_size` that the caller
+   gives, so even a sum of floats has the same bits at any thread count.
 4. Once a match or an error has been reported, no later item is handed out. Earlier ones still are,
    since one of them may stop the loop first.
 5. A few very slow items don't leave the other cores idle. While there are items to claim, no thread
@@ -43,7 +41,7 @@
   or fails.
 - A fold of an empty slice returns `identity`. Otherwise `identity` is used once for each block.
 - The left side of each join in a fold covers the largest power of two that's less than the join's
-  number of blocks. Changing that, or a fold's block size, changes users' sums of floats.
+  number of blocks. Changing that, or a fold's default block size, changes users' sums of floats.
 - When the program has one core, or jobs run one at a time as in a test or a server's request, a
   function is never called on an item after the stop.
 - A call returns only once the jobs that were already handed out have ended, even those after the

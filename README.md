@@ -44,7 +44,8 @@ For a longer example, build the demo with `stet build demo/main.stet -o tmp/demo
 | `check_each(xs, check)` | Nothing. It's a loop that only fails or succeeds |
 
 Each function that you pass is pure, and any but `join` may fail. Results must own their memory,
-apart from `filter_borrowed`'s.
+apart from `filter_borrowed`'s. Every call also takes an optional `block_size`, of at least 1, which
+is how many items a thread claims at a time.
 
 ## Before you swap one in
 
@@ -58,13 +59,16 @@ apart from `filter_borrowed`'s.
 - **A fold matches a sequential loop only if grouping doesn't matter,** and joining `identity`
   changes nothing. A sum of floats can differ from a left-to-right sum, though never between runs.
 - **A fold copies `identity` for each block,** which is 7,813 times for a million items, and may
-  keep hundreds of totals for each thread. For a large one, such as a histogram, use
-  `parallel.fold`.
+  keep hundreds of totals for each thread. For a large one, such as a histogram, pass a large
+  `block_size`, such as 250,000.
+- **In a fold, unlike in the other calls, `block_size` can change the result.** Each block has
+  exactly that many items, apart from a shorter last one, and threads claim one at a time. With at
+  least the slice's length, it's a plain left-to-right loop, and `join` is never called. Don't work
+  it out from the number of cores, or a sum of floats will differ between machines.
 - **Very slow items that are close together may share a thread,** which takes a few hundred items
   at a time, or more in a long slice. Maps of 32,769 to 262,144 items that can't fail spread
   neighbors over four threads. Searches of up to 262,144 do so only in the batches that they share
-  out, which leaves out their first items and some others. To be sure, pass `block_size: 1`. Every
-  call but `fold` takes it, so map such items first, and fold the results.
+  out, which leaves out their first items and some others. To be sure, pass `block_size: 1`.
 - **These calls don't nest,** and pure code can't make them. Use std's `parallel` inside one.
 - In a test, a server's request, a page or a library for another language, they give the same
   results without sharing out batches.
@@ -151,7 +155,8 @@ puts the pieces together, with a plain loop that ends jobs in any order in place
   the table or the marks. Blocks' and batches' lists are joined in order, and a map's lanes are
   swapped back to the right places.
 - A fold that succeeds has the result of the plain fold in grouping.stet, whose grouping depends
-  only on the length. That's so at any thread count, and however its blocks are batched.
+  only on the length and any `block_size`. That's so at any thread count, and however its blocks are
+  batched.
 
 **Only tested:**
 - That std's `work_through` runs jobs as that plain loop does, and that its parallel loops match

@@ -4,6 +4,7 @@
 import cores
 import ./blocks { BlockSize, Blocks }
 import ./grouping { block_total, left_size, plain_fold }
+import ./schedule { ThreadCount }
 import ./workers { Plan }
 
 // A thread takes eight blocks at a time if they're shorter than this, since handing one out would
@@ -20,32 +21,46 @@ pub fn fold<T: Any, A: Owned + Copy, E>(
   identity: A,
   add: pure fn(edit A, T) fails E,
   join: pure fn(edit A, take A),
+  wanted: BlockSize?,
 ) -> A fails E {
   threads = cores.count()
-  subtrees = subtrees_for(xs.size, threads, can_fail: not (E is nothing))
-  plan = Plan.over_blocks(subtrees, threads)
-  plan.reduce(k => fold_at(xs, subtrees, k, identity, add, join), join) else copy identity
+  subtrees = subtrees_for(xs.size, wanted, threads, can_fail: not (E is nothing))
+  plan = plan_for(subtrees, wanted, threads)
+  plan.reduce(k => fold_at(xs, subtrees, wanted, k, identity, add, join), join) else copy identity
 }
 
-// Cuts the items into the subtrees that threads take.
-pub fn subtrees_for(item_count: Size, threads: Size, can_fail: Bool) -> Blocks {
-  claim result.item_count == item_count and result.block_size.is_power_of_two()
-  claim result.block_size >= blocks.default_size(item_count)
+// Cuts the items into the subtrees that threads take. If a block size is `wanted`, each is one
+// block.
+pub fn subtrees_for(item_count: Size, wanted: BlockSize?, threads: Size, can_fail: Bool) -> Blocks {
+  claim result.item_count == item_count
+  claim if wanted is some(size) {
+    result.block_size == size
+  } else {
+    result.block_size.is_power_of_two() and result.block_size >= blocks.default_size(item_count)
+  }
 
+  if wanted is not none { return Blocks.new(item_count, wanted) }
   block_size = blocks.default_size(item_count)
   Blocks.new(item_count, subtree_size(item_count, block_size, threads, can_fail))
+}
+
+// Threads claim a caller's blocks one at a time.
+pub fn plan_for(subtrees: Blocks, wanted: BlockSize?, threads: ThreadCount) -> Plan {
+  plan = Plan.over_blocks(subtrees, threads)
+  if wanted is none { plan } else { Plan { ..plan, max_batch_size: 1, one_by_one: true } }
 }
 
 pub inline fn fold_at<T: Any, A: Owned + Copy, E>(
   xs: [T],
   subtrees: Blocks,
+  wanted: BlockSize?,
   k: Size,
   identity: A,
   add: pure fn(edit A, T) fails E,
   join: pure fn(edit A, take A),
 ) -> A fails E {
   (start, end) = subtrees.bounds(k)
-  fold_subtree(xs[start..end], blocks.default_size(xs.size), identity, add, join)
+  fold_subtree(xs[start..end], wanted else blocks.default_size(xs.size), identity, add, join)
 }
 
 // How many items each thread folds at a time. It's a block's size times a power of two.

@@ -109,7 +109,8 @@ pub proof fn subtrees_change_nothing<T: Any, A: Owned + Copy, E>(
   add: pure fn(edit A, T) fails E,
   join: pure fn(edit A, take A),
 ) {
-  require block_size.is_power_of_two(), size.is_power_of_two(), block_size <= size
+  require block_size <= size
+  require size == block_size or (block_size.is_power_of_two() and size.is_power_of_two())
   require are_folds_of(values, xs, size, block_size, identity, add, join)
   claim plain_fold(xs, block_size, identity, add, join) returns plain
     and identical(grouped(values, join), plain)
@@ -119,7 +120,7 @@ pub proof fn subtrees_change_nothing<T: Any, A: Owned + Copy, E>(
     prove identical(xs[0 * size..min(0 * size + size, xs.size)], xs)
   } else {
     middle = left_size(values.size, 1)
-    left_size_ignores_unit(xs.size, block_size, size)
+    if block_size < size { left_size_ignores_unit(xs.size, block_size, size) }
     left_size_scales(xs.size, values.size, size, 1)
     prove left_size(xs.size, block_size) == middle * size
     prove every k in 0..middle {

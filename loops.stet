@@ -20,7 +20,7 @@ import ./workers { Plan }
 
 // By default, the blocks grow with the slice, and are claimed in batches. If a call is given a
 // `block_size`, its threads claim just that many items at a time, for up to a microsecond a claim.
-// Pass 1 if very slow items may be next to each other. It never changes a result.
+// Pass 1 if very slow items may be next to each other. It changes no result but a fold's.
 pub type BlockSize = blocks.BlockSize
 
 // A match ends a search just as a failure does, so whichever comes first is reported.
@@ -97,16 +97,23 @@ pub fn find_all<T: Any, E>(
 // its items in order, and `join(edit left, take right)` merges neighbors in a binary tree. It fails
 // with `add`'s earliest failure.
 //
-// The grouping depends only on `xs.size`, so the result is the same on any number of threads, even
-// for floats. It's also a sequential loop's result if the grouping doesn't matter and joining
-// `identity` changes nothing. `join` needn't be commutative.
+// The grouping depends only on `xs.size` and `block_size`, so the result is the same on any number
+// of threads, even for floats. It's also a sequential loop's result if the grouping doesn't matter
+// and joining `identity` changes nothing. `join` needn't be commutative.
+//
+// With a `block_size`, each block has that many items, apart from a shorter last one. Pass a large
+// one if the total is large. If it's at least `xs.size`, this is a plain loop with no `join`.
+//
+// Careful: here, unlike in the other calls, `block_size` can change the result. That includes a
+// failure, since `add` sees only its own block's total.
 pub fn fold<T: Any, A: Owned + Copy, E>(
   xs: [T],
   identity: A,
   add: pure fn(edit A, T) fails E,
   join: pure fn(edit A, take A),
+  block_size: BlockSize? = none,
 ) -> A fails E uses parallel.AgendaSlots, tasks {
-  folding.fold(xs, identity, add, join)
+  folding.fold(xs, identity, add, join, block_size)
 }
 
 // Calls `check` on each item, or fails with its earliest failure.

@@ -250,7 +250,7 @@ test "a large total is only made once for each of the caller's blocks" {
 }
 
 // The fold as it's documented, from the top down and with nothing shared out.
-fn plain_sum(terms: [F64], block_size: Size) -> F64 {
+fn plain_sum(terms: [F64], block_size: BlockSize) -> F64 {
   if terms.size <= block_size { return terms.sum() }
   var left = block_size
   while 2 * left < terms.size { left *= 2 }

@@ -199,14 +199,19 @@ pub fn jobs_of_a_loop(item_count: Size, block_size: BlockSize?, events: [Event])
 }
 
 // Nor does a fold that may fail, unless one block is longer. Its jobs count subtrees.
-pub fn jobs_of_a_fold(item_count: Size, threads: ThreadCount, events: [Event]) -> List<Batch> {
-  spec size = folding.subtrees_for(item_count, threads, true).block_size
+pub fn jobs_of_a_fold(
+  item_count: Size,
+  wanted: BlockSize?,
+  threads: ThreadCount,
+  events: [Event],
+) -> List<Batch> {
+  spec size = folding.subtrees_for(item_count, wanted, threads, true).block_size
   claim every job in result {
-    (job.end - job.start) * size <= max(4096, blocks.default_size(item_count))
+    (job.end - job.start) * size <= (wanted else max(4096, blocks.default_size(item_count)))
   }
 
-  subtrees = folding.subtrees_for(item_count, threads, can_fail: true)
-  jobs_of(Plan.over_blocks(subtrees, threads), events)
+  subtrees = folding.subtrees_for(item_count, wanted, threads, can_fail: true)
+  jobs_of(folding.plan_for(subtrees, wanted, threads), events)
 }
 
 // A thread asks for a job, or ends one with any failure.
@@ -373,13 +378,16 @@ pub fn fold_in_batches<T: Any, A: Owned + Copy, E>(
   can_fail: Bool,
   batches: [Batch],
 ) -> A fails E {
-  proved require are_in_order(batches, folding.subtrees_for(xs.size, threads, can_fail).count())
+  proved require are_in_order(
+    batches,
+    folding.subtrees_for(xs.size, wanted, threads, can_fail).count(),
+  )
   spec block_size = wanted else blocks.default_size(xs.size)
   claim if succeeds {
     plain_fold(xs, block_size, identity, add, join) returns plain and identical(result, plain)
   }
 
-  subtrees = folding.subtrees_for(xs.size, threads, can_fail)
+  subtrees = folding.subtrees_for(xs.size, wanted, threads, can_fail)
   spec size = subtrees.block_size
   var values = List<A>()
   for k in 0..subtrees.count() {
@@ -394,7 +402,7 @@ pub fn fold_in_batches<T: Any, A: Owned + Copy, E>(
       ) returns plain and identical(value, plain)
     }
 
-    values.push(folding.fold_at(xs, subtrees, k, identity, add, join))
+    values.push(folding.fold_at(xs, subtrees, wanted, k, identity, add, join))
   }
 
   proof if xs.size > 0 {

@@ -109,9 +109,9 @@ test "no job in a slow tail is over the limit, though two threads can't time a s
 
 // How many items are in the longest job of a fold that fails at the item `stop`.
 fn longest_fold_job(item_count: Size, threads: ThreadCount, stop: Int, nanoseconds: Int) -> Int {
-  subtrees = folding.subtrees_for(item_count, threads, can_fail: true)
+  subtrees = folding.subtrees_for(item_count, none, threads, can_fail: true)
   size = subtrees.block_size
-  plan = Plan.over_blocks(subtrees, threads)
+  plan = folding.plan_for(subtrees, none, threads)
   size * longest_job(plan, stop / size, batch => (batch.end - batch.start) * size * nanoseconds)
 }
 

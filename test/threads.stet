@@ -52,6 +52,7 @@ fn check_stops(xs: [Int], first: Int, block_size: loops.BlockSize?) {
         0,
         (edit sum, x) => sum += fail_from(first, x),
         (edit sum, take later) => sum += later,
+        block_size,
       )
     ),
   ]
@@ -88,6 +89,7 @@ fn check_order(xs: [Int], slow: Int, block_size: loops.BlockSize?) {
     List<Int>(),
     (edit list, x) => if stall(slow, x) % 3 == 0 { list.push(x) },
     (edit list, take later) => list.append(later),
+    block_size,
   )
 
   check(listed == kept, "a fold's order {what}")
@@ -98,10 +100,18 @@ fn stall(slow: Int, item: Int) -> Int {
 }
 
 // The terms differ so much in size that nearly any regrouping changes the sum's last bits.
-fn float_sums() -> List<u64> {
+fn float_sums(block_size: loops.BlockSize?) -> List<u64> {
   [7, 1000, 4097, 65_537, 1_000_003].map(size => {
     terms = List.filled_by(size, i => F64(churn(2 * i, 2) - (1 << 23)) * 1.1.powi(i % 200))
-    loops.fold(terms, 0.0, (edit sum, x) => sum += x, (edit sum, take later) => sum += later).bits()
+    loops
+      .fold(
+        terms,
+        0.0,
+        (edit sum, x) => sum += x,
+        (edit sum, take later) => sum += later,
+        block_size,
+      )
+      .bits()
   })
 }
 
@@ -290,11 +300,12 @@ fn main() {
   check_single_blocks_overlap()
   check_a_long_input()
 
-  sums = float_sums()
+  block_sizes: List<loops.BlockSize?> = [none, 100, 250_000]
+  sums = block_sizes.map(size => float_sums(size))
   var rng = random.new(1)
   for threads in reverse 1..=min(cores.count(), 8) {
     cores.at_most(threads)
-    check(float_sums() == sums, "the sums of floats")
+    check(block_sizes.map(size => float_sums(size)) == sums, "the sums of floats")
     check_stops_among_slow_items()
     check_a_long_fold_fails()
     for _ in 0..60 {
