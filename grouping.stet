@@ -103,13 +103,13 @@ pub spec fn are_folds_of<T: Any, A: Owned + Copy, E>(
 pub proof fn subtrees_change_nothing<T: Any, A: Owned + Copy, E>(
   values: [A],
   xs: [T],
-  size: Size,
-  block_size: Size,
+  size: Int,
+  block_size: Int,
   identity: A,
   add: pure fn(edit A, T) fails E,
   join: pure fn(edit A, take A),
 ) {
-  require block_size <= size
+  require 1 <= block_size <= size
   require size == block_size or (block_size.is_power_of_two() and size.is_power_of_two())
   require are_folds_of(values, xs, size, block_size, identity, add, join)
   claim plain_fold(xs, block_size, identity, add, join) returns plain
