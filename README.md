@@ -116,6 +116,17 @@ with std's `parallel`. Build those as you do the demo.
 | The same, with the match halfway | 0.13 | 0.30 |
 | The same, with items of 1 ms after the match | 1,881 | 1.5 |
 
+The limit of 4,096 items came after that table, and these are from a machine about twice as slow.
+There it changed none of the rows above by more than the noise.
+
+| Work | Time |
+|-|-:|
+| Search a million items, with one of 1 ms in each 100 after the match | 47 |
+| Count a million items into 65,536 bins, with `block_size: 250_000` | 1.2 |
+
+A loop that may stop takes at least half a microsecond for each 4,096 items, since threads claim
+them in turn. On four cores, that only shows on the cheapest items, such as comparing bytes.
+
 If the last item of each eighth takes 10 ms, which is where scouts meet them, a search or a loop
 that may fail takes about 23 ms.
 

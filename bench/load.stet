@@ -76,8 +76,27 @@ fn time_formatting(size: Size) -> F64 {
   time("format {size.with_commas()}", n => loops.map(xs, x => "{x + n}")[n % size].size)
 }
 
+fn time_counting(size: Size) -> F64 {
+  xs = numbers(size)
+  empty = List.filled(65_536, 0)
+  time("count {size.with_commas()} into bins", n => {
+    counts = loops.fold(
+      xs,
+      empty,
+      (edit bins, x) => bins[x % 65_536] += 1,
+      (edit bins, take later) => for bin, count in later { bins[bin] += count },
+      block_size: 250_000,
+    )
+
+    counts[n]
+  })
+}
+
 fn bulk() -> F64 {
-  time_numbers(20_000_000) + time_parsing(5_000_000) + time_formatting(2_000_000)
+  time_numbers(20_000_000)
+    + time_parsing(5_000_000)
+    + time_formatting(2_000_000)
+    + time_counting(1_000_000)
 }
 
 fn short() -> F64 {
@@ -134,9 +153,14 @@ fn Item.checked(self, seed: Int, bad_id: Int) -> Int {
   churn(seed, @steps)
 }
 
-fn time_stop(at: Int, steps_after: Int) -> F64 {
-  items = List.filled_by(1_000_000, id => Item { id, steps: if id > at { steps_after } else { 1 } })
-  what = "at {at.with_commas()}, then {if steps_after > 1 { "slow" } else { "cheap" }}"
+// One in every `gap` items after the stop takes `steps_after`.
+fn time_stop(at: Int, steps_after: Int, gap: Int = 1) -> F64 {
+  items = List.filled_by(1_000_000, id => Item {
+    id,
+    steps: if id > at and id % gap == 0 { steps_after } else { 1 },
+  })
+
+  what = "at {at.with_commas()}, then 1 in {gap} {if steps_after > 1 { "slow" } else { "cheap" }}"
   time("match {what}", n => loops.find_where(items, item => item.is_wanted(n, at)) else 0)
     + time("error {what}", n => loops.map(items, item => item.checked(n, at))[n] catch bad {
       bad.item
@@ -145,6 +169,7 @@ fn time_stop(at: Int, steps_after: Int) -> F64 {
 
 fn stops() -> F64 {
   [700, 10_000, 500_000].sum(at => time_stop(at, 1) + time_stop(at, steps_per_ms))
+    + time_stop(300_000, steps_per_ms, gap: 100)
 }
 
 fn main() {
