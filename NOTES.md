@@ -1,22 +1,7 @@
 # Notes
 
 ## Open questions
-- **May a function be called on items after the one that stops the loop?** SPEC.md has earlier
-  blocks finish while later ones are canceled, so later ones may have begun. Their results and
-  failures are dropped. But pure code can't catch a panic, so a panic on such an item still ends
-  the program, where a sequential loop would never have reached it.
-- **What is the earliest error of a fold whose step fails because of its running total?** Each
-  block starts from the identity, so the step sees only its block's total. We report the earliest
-  failure under that grouping, which is the same at any thread count.
-- **What if the very slow items are neighbors?** Cheap items have to be taken many at a time, and
-  nothing shows in advance which are slow. We spread neighbors out only where that's cheap, as
-  README.md lists, and callers can pass `block_size: 1`. A fold can't split a block without changing
-  its grouping.
-- **Which matters more, an idle core or work past the stop?** A scout can't tell whether its slow
-  item is past a stop. Later batches go ahead after a brief wait, but the rest of its own batch is
-  not shared out until it ends. So cores can be idle for that long, once nothing else is left.
-- **SPEC.md speaks of a standard library.** The package has to be added as `trusted`, because an
-  ordinary package may neither count the cores nor share a queue of jobs between threads.
+None.
 
 ## Rules that must always hold
 1. A search returns the earliest match, and a failing loop returns the earliest error, whichever
@@ -28,13 +13,17 @@
 4. Once a match or an error has been reported, no later item is handed out. Earlier ones still are,
    since one of them may stop the loop first.
 5. A few very slow items don't leave the other cores idle. While there are items to claim, no thread
-   waits for a slow item in the opening or a scout. (For neighbors and the last batches, see the
-   open questions.)
+   waits for a slow item in the opening or a scout. But slow neighbors may share a thread, unless
+   the caller passes a small `block_size`. And a slow scout may hold back its own batch, while later
+   batches go ahead after a brief wait.
 6. Overhead stays small on cheap items.
 7. On several threads, a loop that may stop never commits to more than 4,096 items in one job, which
    is a piece of work that a reported stop can't cancel. That holds for any length and any number of
    threads, and for a fold that may fail. A caller's `block_size` takes the place of 4,096, and a
    fold never splits a block.
+8. A function may be called past the stop, and a panic there ends the program.
+9. A fold's step sees only its block's total. The error is the earliest under that grouping.
+10. The package is added as `trusted`, and uses no foreign code.
 
 ## Other rules
 - If a match and an error are both in the slice, the earlier one decides whether a search returns
@@ -44,5 +33,7 @@
   number of blocks. Changing that, or a fold's default block size, changes users' sums of floats.
 - When the program has one core, or jobs run one at a time as in a test or a server's request, a
   function is never called on an item after the stop.
+- A job reports its stop when it ends, and a shared one may first run all its other blocks. Until
+  then, other threads can claim later jobs.
 - A call returns only once the jobs that were already handed out have ended, even those after the
   stop.

@@ -58,6 +58,7 @@ is how many items a thread claims at a time.
   for a small `block_size`.
 - **A fold matches a sequential loop only if grouping doesn't matter,** and joining `identity`
   changes nothing. A sum of floats can differ from a left-to-right sum, though never between runs.
+  A step sees only its block's total, and the error is the earliest under that grouping.
 - **A fold copies `identity` for each block,** which is 7,813 times for a million items, and may
   keep hundreds of totals for each thread. For a large one, such as a histogram, pass a large
   `block_size`, such as 250,000.
@@ -69,6 +70,8 @@ is how many items a thread claims at a time.
   at a time, or more in a long slice. Maps of 32,769 to 262,144 items that can't fail spread
   neighbors over four threads. Searches of up to 262,144 do so only in the batches that they share
   out, which leaves out their first items and some others. To be sure, pass `block_size: 1`.
+- **A very slow item near the end of a batch may hold back the rest of that batch,** in a loop that
+  may stop. Later batches go ahead after a brief wait, so cores are only idle once none is left.
 - **These calls don't nest,** and pure code can't make them. Use std's `parallel` inside one.
 - In a test, a server's request, a page or a library for another language, they give the same
   results without sharing out batches.
@@ -78,14 +81,15 @@ is how many items a thread claims at a time.
 The items are the leaves of a binary tree. An idle thread claims the next subtree, and these batches
 shrink toward the end (schedule.stet). Threads with nothing left to claim help with the batches that
 are under way, a block at a time (workers.stet, stretch.stet). Results are added in order by one
-more job, which overlaps with the batches (agenda.stet, results.stet). A fold's blocks have about a
-quarter of the square root of the length (blocks.stet), and are joined along their tree
+more job, which overlaps with the batches (agenda.stet, results.stet). By default, a fold's blocks
+have about a quarter of the square root of the length (blocks.stet). They're joined along their tree
 (folding.stet, tree.stet).
 
 Nothing can interrupt a batch, so a loop that may stop is careful about what it begins. It opens on
 one thread (opening.stet), and then holds each long batch back until a *scout* has run its last few
 items. Later batches wait for the opening or a scout for only about a tenth of a millisecond. If a
 scout takes longer, its batch and the next are handed out in short steps, which a stop cancels.
+Otherwise the batch is shared out in jobs of up to 4,096 items, while the next one is scouted.
 
 A short loop that can't stop is a single batch. So is any map that can't fail, since std's loop can
 write its results straight into place. lanes.stet deals neighbors out to different threads.
@@ -153,6 +157,8 @@ puts the pieces together, with a plain loop that ends jobs in any order in place
   A loop that has a result may also refuse a thread while a job is adding results.
 - On several threads, a loop that may stop always has a schedule, however short it is. Without a
   `block_size`, a batch that nobody can help with has one item, or at most a 32nd of the longest.
+- No job that such a schedule hands out has more than 4,096 items, or than the `block_size` if
+  there is one. A fold's limit counts items too, though its job may be one longer block.
 - If every job ends, the handing out ends, and so do the opening and every hold.
 - If a loop can't stop, each batch is a whole subtree, and none is wider than the one before it.
   With a `block_size`, several threads are handed just that many items at a time.
@@ -176,12 +182,13 @@ puts the pieces together, with a plain loop that ends jobs in any order in place
   `Plan.each`, `gather`, `concat` and `reduce`. So no claim is about a public call as a whole.
 - That a batch of a map, a filter or a fold fails with its earliest error, and that the jobs which
   add results come to an end.
-- Anything about time: that slow items overlap, and that those after a stop are canceled. No claim
-  limits how many items are run past a stop.
+- Anything about time: that slow items overlap, and that those after a stop are canceled. The claims
+  limit each job's size, but not how many jobs are run before a stop is reported.
 
 For those, the calls are compared with sequential loops, and sums of floats with a plain fold, on
 generated inputs. The schedule is played on simulated threads, with slow items where each kind of
-batch meets them, and with threads that lose their cores. test/threads.stet makes the calls on real
-threads, at each thread count up to eight, and times slow items if the machine has cores free. Tests
-limit the number of jobs that cheap items take, but the overhead itself is only measured.
+batch meets them, and with threads that lose their cores. The size of each job is checked there too,
+with no clock. test/threads.stet makes the calls on real threads, at each thread count up to eight,
+and times slow items if the machine has cores free. Tests limit the number of jobs that cheap items
+take, but the overhead itself is only measured.
 test/importer.sh checks that the example above still proves and runs in a program of its own.
