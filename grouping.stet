@@ -116,17 +116,11 @@ pub proof fn subtrees_change_nothing<T: Any, A: Owned + Copy, E>(
     and identical(grouped(values, join), plain)
   decreases values.size
 
-  if values.size == 1 {
-    prove identical(xs[0 * size..min(0 * size + size, xs.size)], xs)
-  } else {
+  if values.size > 1 {
     middle = left_size(values.size, 1)
     if block_size < size { left_size_ignores_unit(xs.size, block_size, size) }
     left_size_scales(xs.size, values.size, size, 1)
     prove left_size(xs.size, block_size) == middle * size
-    prove every k in 0..middle {
-      k * size + size <= middle * size
-        and identical(xs[..middle * size][k * size..k * size + size], xs[k * size..k * size + size])
-    }
 
     subtrees_change_nothing(
       values[..middle],

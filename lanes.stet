@@ -42,8 +42,6 @@ pub fn check_each<T: Any, E>(
     if take check_lane(xs, first, end, check) is some(found) { stop = found }
   })
 
-  prove have_stopped(xs, batch, blocks, stops, stops.size, check)
-
   // Each item is in some lane, so it has passed unless that lane stopped no later.
   prove every i in batch.start..batch.end {
     passes(xs, i, check)
