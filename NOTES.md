@@ -1,7 +1,10 @@
 # Notes
 
 ## Open questions
-None.
+- **May a long search of single bytes be more than twice as slow for the limit?** Loops over cheap
+  Ints are within twice their time with no limit. But searching 20 to 500 million bytes for a value
+  takes 2.3 to 3.8 times as long on four cores, since std's queue takes about half a microsecond a
+  job. We keep the limit. A caller can pass a larger `block_size`.
 
 ## Rules that must always hold
 1. A search returns the earliest match, and a failing loop returns the earliest error, whichever

@@ -120,7 +120,7 @@ with std's `parallel`. Build those as you do the demo.
 | The same, with the match halfway | 0.13 | 0.30 |
 | The same, with items of 1 ms after the match | 1,881 | 1.5 |
 
-The limit of 4,096 items came after that table, and these are from a machine about twice as slow.
+The limit of 4,096 items came after that table, and these are from a slower machine.
 There it changed none of the rows above by more than the noise.
 
 | Work | Time |
@@ -129,7 +129,8 @@ There it changed none of the rows above by more than the noise.
 | Count a million items into 65,536 bins, with `block_size: 250_000` | 1.2 |
 
 A loop that may stop takes at least half a microsecond for each 4,096 items, since threads claim
-them in turn. On four cores, that only shows on the cheapest items, such as comparing bytes.
+them in turn. On four cores, that only shows on the cheapest items. Searching tens or hundreds of
+millions of bytes for one value takes two to four times as long as it would with no limit.
 
 If the last item of each eighth takes 10 ms, which is where scouts meet them, a search or a loop
 that may fail takes about 23 ms.
