@@ -1,10 +1,7 @@
 # Notes
 
 ## Open questions
-- **May a long search of single bytes be more than twice as slow for the limit?** Loops over cheap
-  Ints are within twice their time with no limit. But searching 20 to 500 million bytes for a value
-  takes 2.3 to 3.8 times as long on four cores, since std's queue takes about half a microsecond a
-  job. We keep the limit. A caller can pass a larger `block_size`.
+None.
 
 ## Rules that must always hold
 1. A search returns the earliest match, and a failing loop returns the earliest error, whichever
@@ -27,6 +24,16 @@
 8. A function may be called past the stop, and a panic there ends the program.
 9. A fold's step sees only its block's total. The error is the earliest under that grouping.
 10. The package is added as `trusted`, and uses no foreign code.
+11. A loop over a range reports just what it would over a list of the same numbers, to a fold's last
+    bit, except that a search gives the number in place of its index. Every rule for a slice's items
+    holds for a range's numbers, in the range's order, whatever the step.
+12. The function gets only the range's numbers, even past a stop. It gets each at most once, and
+    none before the stop is skipped. Nothing overflows near the largest or smallest Int.
+13. A range's numbers are never listed. Memory, used or reserved, grows with the results made so
+    far, and never with the numbers that haven't been reached. Only a map that can't fail may take
+    room for all its results at once.
+14. A search of a range that stops early takes about as long, and shares its work as well, with a
+    far end as with an end at twice the match.
 
 ## Other rules
 - If a match and an error are both in the slice, the earlier one decides whether a search returns
@@ -40,3 +47,6 @@
   then, other threads can claim later jobs.
 - A call returns only once the jobs that were already handed out have ended, even those after the
   stop.
+- A step of 0 is refused, even in an empty range. So is a range of more than 2^56 numbers, in a map,
+  a filter or a fold. Each is the caller's mistake, as a `block_size` of 0 is, so it's a panic and
+  not a failure, and it comes before the function is called.
