@@ -8,26 +8,21 @@ import ./sequential { all_pass, is_first_failure }
 import ./stretch
 import ./workers { Plan, start_of }
 
-// Calls `check` with each item's index and value, or fails with its earliest failure.
-pub fn check_each<T: Any, E>(xs: [T], check: pure fn(Int, T) fails E, block_size: BlockSize?)
+// Calls `check` with each item's index, or fails with its earliest failure.
+pub fn check_each<E>(item_count: Size, check: pure fn(Int) fails E, block_size: BlockSize?)
     fails E {
-  plan = Plan.without_results(xs.size, block_size)
+  plan = Plan.without_results(item_count, block_size)
   in_lanes = plan.suits_lanes()
-  plan.each(batch => check_batch(xs, plan, batch, in_lanes, check))
+  plan.each(batch => check_batch(plan, batch, in_lanes, check))
 }
 
-pub inline fn check_batch<T: Any, E>(
-  xs: [T],
-  plan: Plan,
-  batch: Batch,
-  in_lanes: Bool,
-  check: pure fn(Int, T) fails E,
-) fails E {
+pub inline fn check_batch<E>(plan: Plan, batch: Batch, in_lanes: Bool, check: pure fn(Int) fails E)
+    fails E {
   blocks = plan.blocks_of(batch)
   if in_lanes and batch.role is :shared {
-    lanes.check_each(xs, batch, blocks.block_size, check)
+    lanes.check_each(batch, blocks.block_size, check)
   } else {
-    each_block(blocks.count(), block => check_block(xs, batch, blocks, block, check))
+    each_block(blocks.count(), block => check_block(batch, blocks, block, check))
   }
 }
 
@@ -49,18 +44,12 @@ fn each_block<E>(count: Size, visit: pure fn(Size) fails E) fails E {
   parallel.each_index(count, block => visit(block))
 }
 
-fn check_block<T: Any, E>(
-  xs: [T],
-  batch: Batch,
-  blocks: Blocks,
-  block: Size,
-  check: pure fn(Int, T) fails E,
-) fails E {
+fn check_block<E>(batch: Batch, blocks: Blocks, block: Size, check: pure fn(Int) fails E) fails E {
   spec start = start_of(batch, blocks, block)
   spec end = start_of(batch, blocks, block + 1)
-  claim if succeeds { all_pass(xs, start, end, check) }
-  claim if fails reason { is_first_failure(xs, start, end, check, reason) }
+  claim if succeeds { all_pass(start, end, check) }
+  claim if fails reason { is_first_failure(start, end, check, reason) }
 
   (first, after) = blocks.bounds(block)
-  stretch.check_each(xs, batch.start + first, batch.start + after, check)
+  stretch.check_each(batch.start + first, batch.start + after, check)
 }

@@ -18,33 +18,28 @@ const max_lane_size = 64
 // case some are slow.
 pub const max_size = 256 * 1024
 
-// Calls `check` with the index and the value of each item in the batch, or fails with its earliest
-// failure. Idle threads claim its lanes, which have up to `lane_size` items.
-pub fn check_each<T: Any, E>(
-  xs: [T],
-  batch: Batch,
-  lane_size: BlockSize,
-  check: pure fn(Int, T) fails E,
-) fails E {
-  require batch.start <= batch.end <= xs.size
-  claim if succeeds { all_pass(xs, batch.start, batch.end, check) }
-  claim if fails reason { is_first_failure(xs, batch.start, batch.end, check, reason) }
+// Calls `check` with each index in the batch, or fails with its earliest failure. Idle threads
+// claim its lanes, which have up to `lane_size` items.
+pub fn check_each<E>(batch: Batch, lane_size: BlockSize, check: pure fn(Int) fails E) fails E {
+  require batch.start <= batch.end
+  claim if succeeds { all_pass(batch.start, batch.end, check) }
+  claim if fails reason { is_first_failure(batch.start, batch.end, check, reason) }
 
   blocks = Blocks.new(batch.end - batch.start, lane_count * min(lane_size, max_lane_size))
   var stops = List<Stop<E>?>.filled_by(lane_count * blocks.count(), _ => none)
 
   // With this many passes, `parallel_each` would hand out several at a time.
   stops.threaded_each((lane, edit stop) => {
-    invariant have_stopped(xs, batch, blocks, stops, lane, check)
+    invariant have_stopped(batch, blocks, stops, lane, check)
     invariant every k in lane..stops.size { stops[k] is none }
 
     (first, end) = lane_bounds(batch, blocks, lane)
-    if take check_lane(xs, first, end, check) is some(found) { stop = found }
+    if take check_lane(first, end, check) is some(found) { stop = found }
   })
 
   // Each item is in some lane, so it has passed unless that lane stopped no later.
   prove every i in batch.start..batch.end {
-    passes(xs, i, check)
+    passes(i, check)
       or (stops.get(lane_of(batch, blocks, i)) is some(some(stop)) and stop.start <= i)
   } by {
     is_in_its_lane(batch, blocks, i)
@@ -66,19 +61,13 @@ inline fn lane_bounds(batch: Batch, blocks: Blocks, lane: Size) -> (Size, Size) 
   (batch.start + start + offset, batch.start + end)
 }
 
-simd fn check_lane<T: Any, E>(
-  xs: [T],
-  first: Size,
-  end: Size,
-  check: pure fn(Int, T) fails E,
-) -> Stop<E>? {
-  require end <= xs.size
-  claim is_lane_stop(xs, first, end, check, result)
+simd fn check_lane<E>(first: Size, end: Size, check: pure fn(Int) fails E) -> Stop<E>? {
+  claim is_lane_stop(first, end, check, result)
 
   for i in first..end by lane_count {
     invariant (i - first) % lane_count == 0
 
-    check(i, xs[i]) catch reason { return Stop { start: i, reason } }
+    check(i) catch reason { return Stop { start: i, reason } }
   }
 
   none

@@ -39,9 +39,8 @@ test "the earliest failure in the batch wins, whichever lane it's in" (
   bad: List<u8>,
 ) {
   batch = Batch { start, end: Int(start) + size, role: :shared }
-  xs = List.filled_by(600, i => i)
-  check_each(xs, batch, lane_size, (index, x) => {
-    expect index == x and batch.start <= x < batch.end
+  check_each(batch, lane_size, x => {
+    expect batch.start <= x < batch.end
     if bad.any(item => item == x) { fail BadItem { item: x } }
   }) catch failure {
     expect bad.map(Int).filter(item => batch.start <= item < batch.end).min() == failure.item

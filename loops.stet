@@ -119,7 +119,7 @@ pub fn fold<T: Any, A: Owned + Copy, E>(
 // Calls `check` on each item, or fails with its earliest failure.
 pub fn check_each<T: Any, E>(xs: [T], check: pure fn(T) fails E, block_size: BlockSize? = none)
     fails E uses parallel.AgendaSlots, tasks {
-  checking.check_each(xs, (_, x) => check(x), block_size)
+  checking.check_each(xs.size, i => check(xs[i]), block_size)
 }
 
 // Returns the index of the earliest item that passes `test`. It fails only if `test` fails on an
@@ -130,8 +130,8 @@ pub fn find_where<T: Any, E>(
   block_size: BlockSize? = none,
 ) -> Int? fails E uses parallel.AgendaSlots, tasks {
   checking.check_each(
-    xs,
-    (index, x) => if test(x) { fail Found { value: index } },
+    xs.size,
+    i => if test(xs[i]) { fail Found { value: i } },
     block_size,
   ) catch Found(found) {
     return found.value

@@ -71,8 +71,7 @@ test "a search doesn't go far past its match" {
 
 test "a short search cancels its later items too" {
   plan = Plan { item_count: 16, threads: 4, block_size: 1, max_batch_size: 32_768 }
-  xs = List.filled_by(16, i => i)
-  expect plan.each(batch => checking.check_batch(xs, plan, batch, false, (_, x) => {
+  expect plan.each(batch => checking.check_batch(plan, batch, false, x => {
     expect x < plan.threads
     fail BadItem { item: x }
   })) fails BadItem { item: 0 }

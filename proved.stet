@@ -235,27 +235,22 @@ fn jobs_of(plan: Plan, events: [Event]) -> List<Batch> {
 
 // A search's batch ends as a sequential loop over its items would, in blocks or in lanes. That's
 // what `run_in_any_order` takes it to do.
-pub fn check_a_batch<T: Any, E>(
-  xs: [T],
-  plan: Plan,
-  batch: Batch,
-  in_lanes: Bool,
-  check: pure fn(Int, T) fails E,
-) fails E {
-  require batch.start <= batch.end <= xs.size
-  claim if succeeds { all_pass(xs, batch.start, batch.end, check) }
-  claim if fails reason { is_first_failure(xs, batch.start, batch.end, check, reason) }
+pub fn check_a_batch<E>(plan: Plan, batch: Batch, in_lanes: Bool, check: pure fn(Int) fails E)
+    fails E {
+  require batch.start <= batch.end
+  claim if succeeds { all_pass(batch.start, batch.end, check) }
+  claim if fails reason { is_first_failure(batch.start, batch.end, check, reason) }
 
   spec cut = plan.blocks_of(batch)
   prove every n in 0..cut.count() + 1 {
     if every block in 0..n {
-      all_pass(xs, start_of(batch, cut, block), start_of(batch, cut, block + 1), check)
+      all_pass(start_of(batch, cut, block), start_of(batch, cut, block + 1), check)
     } {
-      all_pass(xs, batch.start, start_of(batch, cut, n), check)
+      all_pass(batch.start, start_of(batch, cut, n), check)
     }
   }
 
-  checking.check_batch(xs, plan, batch, in_lanes, check)
+  checking.check_batch(plan, batch, in_lanes, check)
 }
 
 type Parts = List<Part<Int>>

@@ -1,41 +1,31 @@
 // What a sequential loop does, for the claims that say that the parallel ones do the same.
 
-// Whether `check` succeeds on each item from `start` up to `end`.
-pub spec fn all_pass<T: Any, E>(
-  xs: [T],
-  start: Int,
-  end: Int,
-  check: pure fn(Int, T) fails E,
-) -> Bool {
-  every i in start..end { passes(xs, i, check) }
+// Whether `check` succeeds on each index from `start` up to `end`.
+pub spec fn all_pass<E>(start: Int, end: Int, check: pure fn(Int) fails E) -> Bool {
+  every i in start..end { passes(i, check) }
 }
 
 // A check that can't fail is named apart, since the prover can't tell that such a call succeeds.
-pub spec fn passes<T: Any, E>(xs: [T], i: Int, check: pure fn(Int, T) fails E) -> Bool {
-  0 <= i < xs.size and (E is nothing or check(i, xs[i]) succeeds)
+pub spec fn passes<E>(i: Int, check: pure fn(Int) fails E) -> Bool {
+  is_index(i) and (E is nothing or check(i) succeeds)
 }
 
-pub spec fn fails_at<T: Any, E>(
-  xs: [T],
-  i: Int,
-  check: pure fn(Int, T) fails E,
-  reason: E,
-) -> Bool {
-  0 <= i < xs.size and check(i, xs[i]) fails failure and identical(failure, reason)
+pub spec fn fails_at<E>(i: Int, check: pure fn(Int) fails E, reason: E) -> Bool {
+  is_index(i) and check(i) fails failure and identical(failure, reason)
 }
 
-// Whether `reason` is the failure of the earliest of those items on which `check` fails.
-pub spec fn is_first_failure<T: Any, E>(
-  xs: [T],
+// Whether `reason` is the failure of the earliest of those indexes on which `check` fails.
+pub spec fn is_first_failure<E>(
   start: Int,
   end: Int,
-  check: pure fn(Int, T) fails E,
+  check: pure fn(Int) fails E,
   reason: E,
 ) -> Bool {
-  any i in start..end {
-    fails_at(xs, i, check, reason) and all_pass(xs, start, i, check)
-  }
+  any i in start..end { fails_at(i, check, reason) and all_pass(start, i, check) }
 }
+
+// A claim's numbers have no limit, but those that it passes to code must.
+pub spec fn is_index(i: Int) -> Bool { 0 <= i < 1 << 56 }
 
 // The indexes from `start` up to `end` whose items pass `test`, in order.
 pub spec fn passing<T: Any, E>(

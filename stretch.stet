@@ -141,12 +141,10 @@ fn positions_in(bits: Int) -> u64 {
   positions
 }
 
-// Calls `check` with the index and the value of each item from `start` up to `end`.
-pub simd fn check_each<T: Any, E>(xs: [T], start: Size, end: Size, check: pure fn(Int, T) fails E)
-    fails E {
-  require end <= xs.size
-  claim if succeeds { all_pass(xs, start, end, check) }
-  claim if fails reason { is_first_failure(xs, start, end, check, reason) }
+// Calls `check` with each index from `start` up to `end`.
+pub simd fn check_each<E>(start: Size, end: Size, check: pure fn(Int) fails E) fails E {
+  claim if succeeds { all_pass(start, end, check) }
+  claim if fails reason { is_first_failure(start, end, check, reason) }
 
-  for i in start..end { check(i, xs[i]) }
+  for i in start..end { check(i) }
 }

@@ -3,40 +3,28 @@
 part of lanes
 
 // Whether `stop` is the lane's earliest failure, or none if it has none.
-spec fn is_lane_stop<T: Any, E>(
-  xs: [T],
-  first: Int,
-  end: Int,
-  check: pure fn(Int, T) fails E,
-  stop: Stop<E>?,
-) -> Bool {
-  found = stop else return lane_passes(xs, first, end, check)
+spec fn is_lane_stop<E>(first: Int, end: Int, check: pure fn(Int) fails E, stop: Stop<E>?) -> Bool {
+  found = stop else return lane_passes(first, end, check)
   first <= found.start < end
-    and fails_at(xs, found.start, check, found.reason)
-    and lane_passes(xs, first, found.start, check)
+    and fails_at(found.start, check, found.reason)
+    and lane_passes(first, found.start, check)
 }
 
-spec fn lane_passes<T: Any, E>(
-  xs: [T],
-  first: Int,
-  end: Int,
-  check: pure fn(Int, T) fails E,
-) -> Bool {
-  every i in first..end { (i - first) % lane_count != 0 or passes(xs, i, check) }
+spec fn lane_passes<E>(first: Int, end: Int, check: pure fn(Int) fails E) -> Bool {
+  every i in first..end { (i - first) % lane_count != 0 or passes(i, check) }
 }
 
 // Whether each of the first `count` lanes has left its earliest failure in `stops`.
-spec fn have_stopped<T: Any, E>(
-  xs: [T],
+spec fn have_stopped<E>(
   batch: Batch,
   blocks: Blocks,
   stops: [Stop<E>?],
   count: Int,
-  check: pure fn(Int, T) fails E,
+  check: pure fn(Int) fails E,
 ) -> Bool {
   count <= stops.size <= lane_count * blocks.count() and every lane in 0..count {
     (first, end) = lane_bounds(batch, blocks, lane)
-    is_lane_stop(xs, first, end, check, stops[lane])
+    is_lane_stop(first, end, check, stops[lane])
   }
 }
 
