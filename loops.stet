@@ -56,7 +56,10 @@ pub fn filter_map<T: Any, U: Owned, E>(
   f: pure fn(T) -> U? fails E,
   block_size: BlockSize? = none,
 ) -> List<U> fails E uses parallel.AgendaSlots, tasks {
-  Plan.new(xs.size, block_size).concat((start, end) => stretch.filter_map(xs[start..end], f))
+  Plan.new(xs.size, block_size).concat((start, end) => {
+    items = xs[start..end]
+    stretch.filter_map(items.size, k => f(items[k]))
+  })
 }
 
 // Returns copies of the items that pass `keep`, in order, or fails with its earliest failure.
@@ -67,7 +70,7 @@ pub fn filter<T: Owned + Copy, E>(
 ) -> List<T> fails E uses parallel.AgendaSlots, tasks {
   Plan.new(xs.size, block_size).concat((start, end) => {
     items = xs[start..end]
-    stretch.select(items, keep, k => copy items[k])
+    stretch.select(items.size, k => keep(items[k]), k => copy items[k])
   })
 }
 
@@ -78,7 +81,7 @@ pub fn filter_borrowed<T: Copy, E>(
   keep: pure fn(T) -> Bool fails E,
   block_size: BlockSize? = none,
 ) -> List<T> fails E uses parallel.AgendaSlots, tasks {
-  marks = Plan.new(xs.size, block_size).concat((start, end) => mark(xs, start, end, keep))
+  marks = Plan.new(xs.size, block_size).concat((start, end) => mark(start, end, i => keep(xs[i])))
   map_marked(marks, index => copy xs[index])
 }
 
@@ -90,7 +93,7 @@ pub fn find_all<T: Any, E>(
   block_size: BlockSize? = none,
 ) -> List<Int> fails E uses parallel.AgendaSlots, tasks {
   plan = Plan.new(xs.size, block_size)
-  plan.concat((start, end) => stretch.select(xs[start..end], test, k => start + k))
+  plan.concat((start, end) => stretch.select(end - start, k => test(xs[start + k]), k => start + k))
 }
 
 // Folds the items into one value. Each block starts from a copy of `identity` and calls `add` on

@@ -27,14 +27,9 @@ pub spec fn is_first_failure<E>(
 // A claim's numbers have no limit, but those that it passes to code must.
 pub spec fn is_index(i: Int) -> Bool { 0 <= i < 1 << 56 }
 
-// The indexes from `start` up to `end` whose items pass `test`, in order.
-pub spec fn passing<T: Any, E>(
-  xs: [T],
-  start: Int,
-  end: Int,
-  test: pure fn(T) -> Bool fails E,
-) -> [Int] {
-  range_list(start, end).filter(i => 0 <= i < xs.size and test(xs[i]) returns true)
+// The indexes from `start` up to `end` that pass `test`, in order.
+pub spec fn passing<E>(start: Int, end: Int, test: pure fn(Int) -> Bool fails E) -> [Int] {
+  range_list(start, end).filter(i => is_index(i) and test(i) returns true)
 }
 
 // Whether the results are `f` of each of the indexes, in order.
@@ -43,26 +38,24 @@ pub spec fn is_map_of<U>(results: [U], indexes: [Int], f: pure fn(Int) -> U) -> 
     and every k, index in indexes { 0 <= index <= 1 << 57 and identical(results[k], f(index)) }
 }
 
-pub proof fn passing_joins<T: Any, E>(
-  xs: [T],
+pub proof fn passing_joins<E>(
   start: Int,
   middle: Int,
   end: Int,
-  test: pure fn(T) -> Bool fails E,
+  test: pure fn(Int) -> Bool fails E,
 ) {
   require start <= middle <= end
-  claim passing(xs, start, end, test)
-    == passing(xs, start, middle, test) + passing(xs, middle, end, test)
+  claim passing(start, end, test) == passing(start, middle, test) + passing(middle, end, test)
 }
 
-// The results of `f` that aren't none, in order.
-pub spec fn kept<T: Any, U, E>(xs: [T], f: pure fn(T) -> U? fails E) -> [U] fails E {
-  decreases xs.size
+// The results of `f` that aren't none, for the indexes from `start` up to `end`, in order.
+pub spec fn kept<U, E>(start: Size, end: Size, f: pure fn(Int) -> U? fails E) -> [U] fails E {
+  decreases end
 
-  if xs.size == 0 { return [] }
-  before = kept(xs[..xs.size - 1], f)
-  if applied(xs[xs.size - 1], f) is some(value) { before + [value] } else { before }
+  if end <= start { return [] }
+  before = kept(start, end - 1, f)
+  if applied(end - 1, f) is some(value) { before + [value] } else { before }
 }
 
 // A spec function can only call a function that may panic by way of ordinary code.
-pub fn applied<T: Any, U, E>(x: T, f: pure fn(T) -> U fails E) -> U fails E { f(x) }
+pub fn applied<U, E>(i: Int, f: pure fn(Int) -> U fails E) -> U fails E { f(i) }

@@ -10,21 +10,23 @@ const max_first_room = 4096
 
 pub simd fn map<T: Any, U, E>(xs: [T], f: pure fn(T) -> U fails E) -> List<U> fails E { xs.map(f) }
 
-// Nothing is allocated until there's a result.
-pub simd fn filter_map<T: Any, U, E>(xs: [T], f: pure fn(T) -> U? fails E) -> List<U> fails E {
-  claim if succeeds { kept(xs, f) returns plain and identical(result, plain) }
+// Calls `f` with each index below `item_count`. Nothing is allocated until there's a result.
+pub simd fn filter_map<U, E>(item_count: Size, f: pure fn(Int) -> U? fails E) -> List<U> fails E {
+  claim if succeeds {
+    kept(0, item_count, f) returns plain and identical(result, plain)
+  }
 
-  for k, x in xs {
-    invariant kept(xs[..k], f) returns plain and plain.is_empty()
+  for k in 0..item_count {
+    invariant kept(0, k, f) returns plain and plain.is_empty()
 
-    if take f(x) is some(first) {
-      prove every n in 0..xs.size - k {
-        if kept(xs[k + 1..][..n], f) returns later {
-          kept(xs[..k + 1 + n], f) returns plain and identical(plain, [first] + later)
+    if take f(k) is some(first) {
+      prove every end in k + 1..item_count + 1 {
+        if kept(k + 1, end, f) returns later {
+          kept(0, end, f) returns plain and identical(plain, [first] + later)
         }
       }
 
-      return filter_map_after(first, xs[k + 1..], f)
+      return filter_map_after(first, k + 1, item_count, f)
     }
   }
 
@@ -32,71 +34,73 @@ pub simd fn filter_map<T: Any, U, E>(xs: [T], f: pure fn(T) -> U? fails E) -> Li
 }
 
 // Only in a function of its own does this loop push without a branch, where `f` allows that.
-simd fn filter_map_after<T: Any, U, E>(
+simd fn filter_map_after<U, E>(
   take first: U,
-  rest: [T],
-  f: pure fn(T) -> U? fails E,
+  start: Size,
+  end: Size,
+  f: pure fn(Int) -> U? fails E,
 ) -> List<U> fails E {
+  require start <= end
   claim if succeeds {
-    kept(rest, f) returns plain and identical(result, [first] + plain)
+    kept(start, end, f) returns plain and identical(result, [first] + plain)
   }
 
   var results = List<U>()
-  results.reserve_exact(min(1 + rest.size, max_first_room))
+  results.reserve_exact(min(1 + end - start, max_first_room))
   results.push(first)
-  for x in rest {
-    if take f(x) is some(value) { results.push(value) }
+  for k in start..end {
+    if take f(k) is some(value) { results.push(value) }
   }
 
   results
 }
 
-// Returns `f(k)` for each `xs[k]` that passes `test`. Testing a group of items first, and then
-// listing those that passed, takes no branch on the test's answer.
-pub simd fn select<T: Any, U, E>(
-  xs: [T],
-  test: pure fn(T) -> Bool fails E,
+// Returns `f(k)` for each `k` below `item_count` that passes `test`. Testing a group of items
+// first, and then listing those that passed, takes no branch on the test's answer.
+pub simd fn select<U, E>(
+  item_count: Size,
+  test: pure fn(Int) -> Bool fails E,
   f: pure fn(Int) -> U,
 ) -> List<U> fails E {
-  claim if succeeds { is_map_of(result, passing(xs, 0, xs.size, test), f) }
+  claim if succeeds { is_map_of(result, passing(0, item_count, test), f) }
 
   var results = List<U>()
   var passed = [u8(0); 256]
-  for first in 0..xs.size by 256 {
-    invariant is_map_of(results, passing(xs, 0, min(first, xs.size), test), f)
+  for first in 0..item_count by 256 {
+    invariant is_map_of(results, passing(0, min(first, item_count), test), f)
 
-    group = xs[first..min(first + 256, xs.size)]
+    size = min(256, item_count - first)
     var flags = [u8(0); 256]
-    for k, x in group {
-      invariant every i in 0..256 { flags[i] == u8(i < k and test(xs[first + i]) returns true) }
+    for k in 0..size {
+      invariant every i in 0..256 { flags[i] == u8(i < k and test(first + i) returns true) }
 
-      flags[k] = u8(test(x))
+      flags[k] = u8(test(first + k))
     }
 
-    count = list_flagged(flags, group.size, edit passed)
+    count = list_flagged(flags, size, edit passed)
 
     // The first results suggest how many there will be.
     if results.is_empty() {
-      expected = count * (xs.size - first).ceil_div(256)
+      expected = count * (item_count - first).ceil_div(256)
       results.reserve_exact(min(expected + expected / 4, max_first_room))
     }
 
-    prove every n in 0..group.size + 1 {
-      are_offsets(flagged(flags, 0, n), first, passing(xs, first, first + n, test))
+    prove every n in 0..size + 1 {
+      are_offsets(flagged(flags, 0, n), first, passing(first, first + n, test))
     }
 
     for done, k in passed[..count] {
       invariant is_map_of(
         results,
-        passing(xs, 0, first, test) + passing(xs, first, first + group.size, test)[..done],
+        passing(0, first, test) + passing(first, first + size, test)[..done],
         f,
       )
 
       results.push(f(first + k))
     }
 
-    proof passing_joins(xs, 0, first, first + group.size, test)
-    prove is_map_of(results, passing(xs, 0, first + group.size, test), f)
+    proof passing_joins(0, first, first + size, test)
+    prove is_map_of(results, passing(0, first + size, test), f)
   }
 
   results

@@ -3,15 +3,14 @@
 part of marks
 
 // Whether `bits` marks just those of the `count` items from `first` on that pass.
-spec fn has_marks<T: Any, E>(
+spec fn has_marks<E>(
   bits: u64,
-  xs: [T],
   first: Size,
   count: Int,
-  test: pure fn(T) -> Bool fails E,
+  test: pure fn(Int) -> Bool fails E,
 ) -> Bool {
-  first + count <= xs.size and every k in 0..64 {
-    has_bit(bits, k) == (k < count and test(xs[first + k]) returns true)
+  first + count <= 1 << 56 and every k in 0..64 {
+    has_bit(bits, k) == (k < count and test(first + k) returns true)
   }
 }
 
@@ -33,18 +32,17 @@ proof fn lowest_bit_comes_first(bits: u64, start: Int) {
   }
 }
 
-proof fn marks_are_passing<T: Any, E>(
+proof fn marks_are_passing<E>(
   bits: u64,
-  xs: [T],
   first: Size,
   count: Int,
-  test: pure fn(T) -> Bool fails E,
+  test: pure fn(Int) -> Bool fails E,
 ) {
-  require 0 <= count <= 64, has_marks(bits, xs, first, count, test)
-  claim set_in(bits, first) == passing(xs, first, first + count, test)
+  require 0 <= count <= 64, has_marks(bits, first, count, test)
+  claim set_in(bits, first) == passing(first, first + count, test)
 
   prove every n in 0..65 {
     range_list(first, first + n).filter(i => first <= i < first + 64 and has_bit(bits, i - first))
-      == passing(xs, first, first + min(n, count), test)
+      == passing(first, first + min(n, count), test)
   }
 }
