@@ -16,17 +16,18 @@ const short_block_size = 64
 // step of a sum waits for the last.
 const long_block_size = 256
 
-pub fn fold<T: Any, A: Owned + Copy, E>(
-  xs: [T],
+// `add` is given each item's index.
+pub fn fold<A: Owned + Copy, E>(
+  item_count: Size,
   identity: A,
-  add: pure fn(edit A, T) fails E,
+  add: pure fn(edit A, Int) fails E,
   join: pure fn(edit A, take A),
   wanted: BlockSize?,
 ) -> A fails E {
   threads = cores.count()
-  subtrees = subtrees_for(xs.size, wanted, threads, can_fail: not (E is nothing))
+  subtrees = subtrees_for(item_count, wanted, threads, can_fail: not (E is nothing))
   plan = plan_for(subtrees, wanted, threads)
-  plan.reduce(k => fold_at(xs, subtrees, wanted, k, identity, add, join), join) else copy identity
+  plan.reduce(k => fold_at(subtrees, wanted, k, identity, add, join), join) else copy identity
 }
 
 // Cuts the items into the subtrees that threads take. If a block size is `wanted`, each is one
@@ -50,17 +51,17 @@ pub fn plan_for(subtrees: Blocks, wanted: BlockSize?, threads: ThreadCount) -> P
   if wanted is none { plan } else { Plan { ..plan, max_batch_size: 1, one_by_one: true } }
 }
 
-pub inline fn fold_at<T: Any, A: Owned + Copy, E>(
-  xs: [T],
+pub inline fn fold_at<A: Owned + Copy, E>(
   subtrees: Blocks,
   wanted: BlockSize?,
   k: Size,
   identity: A,
-  add: pure fn(edit A, T) fails E,
+  add: pure fn(edit A, Int) fails E,
   join: pure fn(edit A, take A),
 ) -> A fails E {
   (start, end) = subtrees.bounds(k)
-  fold_subtree(xs[start..end], wanted else blocks.default_size(xs.size), identity, add, join)
+  block_size = wanted else blocks.default_size(subtrees.item_count)
+  fold_subtree(start, end, block_size, identity, add, join)
 }
 
 // How many items each thread folds at a time. It's a block's size times a power of two.
@@ -82,73 +83,78 @@ fn subtree_size(
   size
 }
 
-simd fn fold_subtree<T: Any, A: Owned + Copy, E>(
-  xs: [T],
+simd fn fold_subtree<A: Owned + Copy, E>(
+  start: Size,
+  end: Size,
   block_size: BlockSize,
   identity: A,
-  add: pure fn(edit A, T) fails E,
+  add: pure fn(edit A, Int) fails E,
   join: pure fn(edit A, take A),
 ) -> A fails E {
   claim terminates
   claim if succeeds {
-    plain_fold(xs, block_size, identity, add, join) returns plain and identical(result, plain)
+    plain_fold(start, end, block_size, identity, add, join) returns plain
+      and identical(result, plain)
   }
 
-  if xs.size <= block_size {
+  size = end - start
+  if size <= block_size {
     var total = copy identity
-    for i, x in xs {
-      invariant block_total(xs[..i], identity, add) returns plain and identical(total, plain)
+    for i in start..end {
+      invariant block_total(start, i, identity, add) returns plain and identical(total, plain)
 
-      add(edit total, x)
+      add(edit total, i)
     }
 
     return total
   }
 
   // Side by side, the first failure that's met needn't be the earliest.
-  if E is nothing and xs.size == 8 * block_size {
-    return fold_eight_blocks(xs, block_size, identity, add, join)
+  if E is nothing and size == 8 * block_size {
+    return fold_eight_blocks(start, end, block_size, identity, add, join)
   }
 
   var middle = block_size
-  while 2 * middle < xs.size {
-    invariant block_size <= middle < xs.size
-    invariant left_size(xs.size, middle) == left_size(xs.size, block_size)
-    decreases xs.size - middle
+  while 2 * middle < size {
+    invariant block_size <= middle < size
+    invariant left_size(size, middle) == left_size(size, block_size)
+    decreases size - middle
 
     middle *= 2
   }
 
   // allow(deep-input): a subtree has at most eight blocks, so this is at most four calls deep.
-  var left = fold_subtree(xs[..middle], block_size, identity, add, join)
-  join(edit left, fold_subtree(xs[middle..], block_size, identity, add, join))
+  var left = fold_subtree(start, start + middle, block_size, identity, add, join)
+  join(edit left, fold_subtree(start + middle, end, block_size, identity, add, join))
   left
 }
 
-simd fn fold_eight_blocks<T: Any, A: Owned + Copy, E>(
-  xs: [T],
+simd fn fold_eight_blocks<A: Owned + Copy, E>(
+  start: Size,
+  end: Size,
   block_size: BlockSize,
   identity: A,
-  add: pure fn(edit A, T) fails E,
+  add: pure fn(edit A, Int) fails E,
   join: pure fn(edit A, take A),
 ) -> A fails E {
-  require xs.size == 8 * block_size
+  require end - start == 8 * block_size
   claim if succeeds {
-    plain_fold(xs, block_size, identity, add, join) returns plain and identical(result, plain)
+    plain_fold(start, end, block_size, identity, add, join) returns plain
+      and identical(result, plain)
   }
 
   var totals = [copy identity; 8]
   for i in 0..block_size {
     invariant every j in 0..8 {
-      is_total(totals[j], xs[j * block_size..j * block_size + i], identity, add)
+      is_total(totals[j], start + j * block_size, i, identity, add)
     }
 
     for k in 0..8 {
       invariant every j in 0..8 {
-        is_total(totals[j], xs[j * block_size..j * block_size + i + Int(j < k)], identity, add)
+        is_total(totals[j], start + j * block_size, i + Int(j < k), identity, add)
       }
 
-      add(edit totals[k], xs[k * block_size + i])
+      add(edit totals[k], start + k * block_size + i)
     }
   }
 
@@ -163,11 +169,14 @@ fn joined<A>(take left: A, take right: A, join: pure fn(edit A, take A)) -> A {
   left
 }
 
-spec fn is_total<T: Any, A: Owned + Copy, E>(
+spec fn is_total<A: Owned + Copy, E>(
   total: A,
-  xs: [T],
+  start: Size,
+  count: Size,
   identity: A,
-  add: pure fn(edit A, T) fails E,
+  add: pure fn(edit A, Int) fails E,
 ) -> Bool {
-  block_total(xs, identity, add) returns plain and identical(total, plain)
+  start + count <= 1 << 56
+    and block_total(start, start + count, identity, add) returns plain
+    and identical(total, plain)
 }

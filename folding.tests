@@ -9,11 +9,13 @@ test subtree_size {
 }
 
 fn grouping(letters: Str) -> Text {
+  chars = letters.char_list()
   fold_subtree(
-    letters.char_list(),
+    0,
+    chars.size,
     2,
     "",
-    (edit text, letter) => text.push_char(letter),
+    (edit text, i) => text.push_char(chars[i]),
     (edit left, take right) => left = "({left} {right})",
   )
 }

@@ -21,32 +21,35 @@ pub spec fn grouped<A: Owned + Copy>(values: [A], join: pure fn(edit A, take A))
   after_joining(grouped(values[..middle], join), grouped(values[middle..], join), join)
 }
 
-// The whole fold, in blocks of `block_size` items.
-pub spec fn plain_fold<T: Any, A: Owned + Copy, E>(
-  xs: [T],
+// The whole fold of the items from `start` up to `end`, in blocks of `block_size`. `add` is given
+// each one's index.
+pub spec fn plain_fold<A: Owned + Copy, E>(
+  start: Size,
+  end: Size,
   block_size: Int,
   identity: A,
-  add: pure fn(edit A, T) fails E,
+  add: pure fn(edit A, Int) fails E,
   join: pure fn(edit A, take A),
 ) -> A fails E {
   require block_size >= 1
-  decreases xs.size
+  decreases end - start
 
-  if xs.size <= block_size { return block_total(xs, identity, add) }
-  middle = left_size(xs.size, block_size)
-  left = plain_fold(xs[..middle], block_size, identity, add, join)
-  after_joining(left, plain_fold(xs[middle..], block_size, identity, add, join), join)
+  if end - start <= block_size { return block_total(start, end, identity, add) }
+  middle = start + left_size(end - start, block_size)
+  left = plain_fold(start, middle, block_size, identity, add, join)
+  after_joining(left, plain_fold(middle, end, block_size, identity, add, join), join)
 }
 
-pub spec fn block_total<T: Any, A: Owned + Copy, E>(
-  xs: [T],
+pub spec fn block_total<A: Owned + Copy, E>(
+  start: Size,
+  end: Size,
   identity: A,
-  add: pure fn(edit A, T) fails E,
+  add: pure fn(edit A, Int) fails E,
 ) -> A fails E {
-  decreases xs.size
+  decreases end
 
-  if xs.size == 0 { return identity }
-  after_adding(block_total(xs[..xs.size - 1], identity, add), xs[xs.size - 1], add)
+  if end <= start { return identity }
+  after_adding(block_total(start, end - 1, identity, add), end - 1, add)
 }
 
 // A claim can't call a function that edits its argument, so it calls these.
@@ -59,12 +62,12 @@ pub fn after_joining<A: Owned + Copy>(
   left
 }
 
-pub fn after_adding<T: Any, A: Owned + Copy, E>(
+pub fn after_adding<A: Owned + Copy, E>(
   take total: A,
-  x: T,
-  add: pure fn(edit A, T) fails E,
+  index: Int,
+  add: pure fn(edit A, Int) fails E,
 ) -> A fails E {
-  add(edit total, x)
+  add(edit total, index)
   total
 }
 
@@ -76,21 +79,23 @@ pub proof fn left_size_is(size: Int, left: Size) {
 }
 
 // Whether the values are the folds of each `size` items in turn.
-pub spec fn are_folds_of<T: Any, A: Owned + Copy, E>(
+pub spec fn are_folds_of<A: Owned + Copy, E>(
   values: [A],
-  xs: [T],
+  start: Size,
+  end: Size,
   size: Int,
   block_size: Int,
   identity: A,
-  add: pure fn(edit A, T) fails E,
+  add: pure fn(edit A, Int) fails E,
   join: pure fn(edit A, take A),
 ) -> Bool {
   block_size >= 1
     and size >= 1
-    and 0 <= (values.size - 1) * size < xs.size <= values.size * size
+    and 0 <= (values.size - 1) * size < end - start <= values.size * size
     and every k, value in values {
       plain_fold(
-        xs[k * size..min(k * size + size, xs.size)],
+        start + k * size,
+        min(start + k * size + size, end),
         block_size,
         identity,
         add,
@@ -100,47 +105,44 @@ pub spec fn are_folds_of<T: Any, A: Owned + Copy, E>(
 }
 
 // Folding subtrees of any one size, and then grouping those, gives the plain fold.
-pub proof fn subtrees_change_nothing<T: Any, A: Owned + Copy, E>(
+pub proof fn subtrees_change_nothing<A: Owned + Copy, E>(
   values: [A],
-  xs: [T],
+  start: Size,
+  end: Size,
   size: Int,
   block_size: Int,
   identity: A,
-  add: pure fn(edit A, T) fails E,
+  add: pure fn(edit A, Int) fails E,
   join: pure fn(edit A, take A),
 ) {
   require 1 <= block_size <= size
   require size == block_size or (block_size.is_power_of_two() and size.is_power_of_two())
-  require are_folds_of(values, xs, size, block_size, identity, add, join)
-  claim plain_fold(xs, block_size, identity, add, join) returns plain
+  require are_folds_of(values, start, end, size, block_size, identity, add, join)
+  claim plain_fold(start, end, block_size, identity, add, join) returns plain
     and identical(grouped(values, join), plain)
   decreases values.size
 
   if values.size > 1 {
     middle = left_size(values.size, 1)
-    if block_size < size { left_size_ignores_unit(xs.size, block_size, size) }
-    left_size_scales(xs.size, values.size, size, 1)
-    prove left_size(xs.size, block_size) == middle * size
+    if block_size < size { left_size_ignores_unit(end - start, block_size, size) }
+    left_size_scales(end - start, values.size, size, 1)
+    prove left_size(end - start, block_size) == middle * size
 
     subtrees_change_nothing(
       values[..middle],
-      xs[..middle * size],
+      start,
+      start + middle * size,
       size,
       block_size,
       identity,
       add,
       join,
     )
-    prove every k in 0..values.size - middle {
-      identical(
-        xs[middle * size..][k * size..min(k * size + size, xs.size - middle * size)],
-        xs[(middle + k) * size..min((middle + k) * size + size, xs.size)],
-      )
-    }
 
     subtrees_change_nothing(
       values[middle..],
-      xs[middle * size..],
+      start + middle * size,
+      end,
       size,
       block_size,
       identity,

@@ -116,7 +116,7 @@ pub fn fold<T: Any, A: Owned + Copy, E>(
   join: pure fn(edit A, take A),
   block_size: BlockSize? = none,
 ) -> A fails E uses parallel.AgendaSlots, tasks {
-  folding.fold(xs, identity, add, join, block_size)
+  folding.fold(xs.size, identity, (edit total, i) => add(edit total, xs[i]), join, block_size)
 }
 
 // Calls `check` on each item, or fails with its earliest failure.

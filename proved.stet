@@ -363,10 +363,10 @@ pub fn reduce_in_batches<A: Owned + Copy>(
 // A fold has the plain fold's result, on any number of threads and however its subtrees are
 // batched. That one's grouping depends on nothing but the length and any block size that's
 // `wanted`.
-pub fn fold_in_batches<T: Any, A: Owned + Copy, E>(
-  xs: [T],
+pub fn fold_in_batches<A: Owned + Copy, E>(
+  item_count: Size,
   identity: A,
-  add: pure fn(edit A, T) fails E,
+  add: pure fn(edit A, Int) fails E,
   join: pure fn(edit A, take A),
   wanted: BlockSize?,
   threads: ThreadCount,
@@ -375,21 +375,23 @@ pub fn fold_in_batches<T: Any, A: Owned + Copy, E>(
 ) -> A fails E {
   proved require are_in_order(
     batches,
-    folding.subtrees_for(xs.size, wanted, threads, can_fail).count(),
+    folding.subtrees_for(item_count, wanted, threads, can_fail).count(),
   )
-  spec block_size = wanted else blocks.default_size(xs.size)
+  spec block_size = wanted else blocks.default_size(item_count)
   claim if succeeds {
-    plain_fold(xs, block_size, identity, add, join) returns plain and identical(result, plain)
+    plain_fold(0, item_count, block_size, identity, add, join) returns plain
+      and identical(result, plain)
   }
 
-  subtrees = folding.subtrees_for(xs.size, wanted, threads, can_fail)
+  subtrees = folding.subtrees_for(item_count, wanted, threads, can_fail)
   spec size = subtrees.block_size
   var values = List<A>()
   for k in 0..subtrees.count() {
     invariant values.size == k
     invariant every j, value in values {
       plain_fold(
-        xs[j * size..min(j * size + size, xs.size)],
+        j * size,
+        min(j * size + size, item_count),
         block_size,
         identity,
         add,
@@ -397,11 +399,11 @@ pub fn fold_in_batches<T: Any, A: Owned + Copy, E>(
       ) returns plain and identical(value, plain)
     }
 
-    values.push(folding.fold_at(xs, subtrees, wanted, k, identity, add, join))
+    values.push(folding.fold_at(subtrees, wanted, k, identity, add, join))
   }
 
-  proof if xs.size > 0 {
-    subtrees_change_nothing(values, xs, size, block_size, identity, add, join)
+  proof if item_count > 0 {
+    subtrees_change_nothing(values, 0, item_count, size, block_size, identity, add, join)
   }
 
   reduce_in_batches(values, batches, join) else copy identity
