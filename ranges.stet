@@ -1,0 +1,28 @@
+// The numbers that a loop counts through. Each is worked out from its index, so none is stored.
+
+pub type Step = Int where it != 0
+
+// The numbers `start`, `start + step` and so on, stopping short of `end`. A negative step counts
+// down. It's empty if `start` is at or past `end`, in the step's direction.
+pub data Range { start: Int, end: Int, step: Step = 1 }
+
+// The most items that a slice or a schedule can have. A range may have 256 times as many.
+pub const max_size = 1 << 56
+
+pub fn Range.new(start: Int, end: Int, step: Step = 1) -> Range { Range { start, end, step } }
+
+// How many numbers it has.
+pub fn Range.count(self) -> u64 {
+  distance = if @step > 0 { i128(@end) - @start } else { i128(@start) - @end }
+  stride = if @step > 0 { i128(@step) } else { -i128(@step) }
+  if distance > 0 { u64(distance - 1) / u64(stride) + 1 } else { 0 }
+}
+
+// The number at an index that's below the count. The product needn't fit in an Int, but the number
+// does, so wrapping gives it exactly.
+pub inline fn Range.at(self, index: Int) -> Int { @start +% index *% @step }
+
+// The numbers after the first `count`, or none if there are no more.
+pub fn Range.after(self, count: Size) -> Range? {
+  if u64(count) < @count() { Range { ..self, start: @at(count) } } else { none }
+}
