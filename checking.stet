@@ -3,15 +3,32 @@
 import parallel
 import ./blocks { BlockSize, Blocks }
 import ./lanes
-import ./schedule { Batch }
+import ./ranges { Range }
+import ./schedule { Batch, BatchSize }
 import ./sequential { all_pass, is_first_failure }
 import ./stretch
 import ./workers { Plan, start_of }
 
+// Calls `check` with each of the range's numbers, or fails with its earliest failure. A range
+// that's too long for one schedule is run in legs, one after another.
+pub fn check_range<E>(
+  range: Range,
+  check: pure fn(Int) fails E,
+  block_size: BlockSize?,
+  max_leg_size: BatchSize = ranges.max_size,
+) fails E {
+  var rest = range
+  loop {
+    decreases rest.count()
+
+    size = Int(min(rest.count(), u64(max_leg_size)))
+    check_each(Plan.without_results(size, block_size), i => check(rest.at(i)))
+    rest = rest.after(size) else return
+  }
+}
+
 // Calls `check` with each item's index, or fails with its earliest failure.
-pub fn check_each<E>(item_count: Size, check: pure fn(Int) fails E, block_size: BlockSize?)
-    fails E {
-  plan = Plan.without_results(item_count, block_size)
+pub fn check_each<E>(plan: Plan, check: pure fn(Int) fails E) fails E {
   in_lanes = plan.suits_lanes()
   plan.each(batch => check_batch(plan, batch, in_lanes, check))
 }

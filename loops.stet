@@ -1,7 +1,8 @@
 // Parallel loops that report just what a sequential loop would.
 //
 // Each call cuts its slice into blocks, which idle threads claim from the front. A match or a
-// failure cancels the later blocks, while the earlier ones finish.
+// failure cancels the later blocks, while the earlier ones finish. The calls whose names end in
+// `_in` take a range of numbers in place of a slice, and never list them.
 //
 // Careful: a loop that may stop hands out up to 4,096 items at a time, and those that were already
 // handed out still run. So a function may be called on many items after the one that stops the
@@ -15,6 +16,7 @@ import ./checking
 import ./folding
 import ./lanes
 import ./marks { map_marked, mark }
+import ./ranges
 import ./stretch
 import ./workers { Plan }
 
@@ -22,6 +24,16 @@ import ./workers { Plan }
 // `block_size`, its threads claim just that many items at a time, for up to a microsecond a claim.
 // Pass 1 if very slow items may be next to each other. It changes no result but a fold's.
 pub type BlockSize = blocks.BlockSize
+
+// The numbers `start`, `start + step` and so on, stopping short of `end`, as in `Range(0, n)` or
+// `Range(10, 0, -3)`. It's empty if `start` is at or past `end`, in the step's direction.
+//
+// Careful: a function may get the range's numbers far past the stop, where its own arithmetic could
+// overflow and panic.
+pub type Range = ranges.Range
+
+// Any Int but 0.
+pub type Step = ranges.Step
 
 // A match ends a search just as a failure does, so whichever comes first is reported.
 type Found<U> { value: U }
@@ -122,7 +134,7 @@ pub fn fold<T: Any, A: Owned + Copy, E>(
 // Calls `check` on each item, or fails with its earliest failure.
 pub fn check_each<T: Any, E>(xs: [T], check: pure fn(T) fails E, block_size: BlockSize? = none)
     fails E uses parallel.AgendaSlots, tasks {
-  checking.check_each(xs.size, i => check(xs[i]), block_size)
+  checking.check_each(Plan.without_results(xs.size, block_size), i => check(xs[i]))
 }
 
 // Returns the index of the earliest item that passes `test`. It fails only if `test` fails on an
@@ -132,11 +144,9 @@ pub fn find_where<T: Any, E>(
   test: pure fn(T) -> Bool fails E,
   block_size: BlockSize? = none,
 ) -> Int? fails E uses parallel.AgendaSlots, tasks {
-  checking.check_each(
-    xs.size,
-    i => if test(xs[i]) { fail Found { value: i } },
-    block_size,
-  ) catch Found(found) {
+  checking.check_each(Plan.without_results(xs.size, block_size), i => if test(xs[i]) {
+    fail Found { value: i }
+  }) catch Found(found) {
     return found.value
   }
 
@@ -177,4 +187,56 @@ pub fn all<T: Any, E>(
   block_size: BlockSize? = none,
 ) -> Bool fails E uses parallel.AgendaSlots, tasks {
   not any(xs, x => not test(x), block_size)
+}
+
+// Calls `check` on each of the range's numbers, or fails with its earliest failure.
+pub fn check_each_in<E>(range: Range, check: pure fn(Int) fails E, block_size: BlockSize? = none)
+    fails E uses parallel.AgendaSlots, tasks {
+  checking.check_range(range, check, block_size)
+}
+
+// Returns the earliest number that passes `test`, which is the highest if the range counts down. It
+// fails only if `test` fails on a number before that.
+pub fn find_where_in<E>(
+  range: Range,
+  test: pure fn(Int) -> Bool fails E,
+  block_size: BlockSize? = none,
+) -> Int? fails E uses parallel.AgendaSlots, tasks {
+  find_map_in(range, n => if test(n) { some(n) } else { none }, block_size)
+}
+
+// Returns what `f` returns for the earliest number for which that isn't none. It fails only if `f`
+// fails on a number before that.
+pub fn find_map_in<U: Owned, E>(
+  range: Range,
+  f: pure fn(Int) -> U? fails E,
+  block_size: BlockSize? = none,
+) -> U? fails E uses parallel.AgendaSlots, tasks {
+  check_each_in(
+    range,
+    n => if f(n) is some(value) { fail Found { value } },
+    block_size,
+  ) catch Found(found) {
+    return found.value
+  }
+
+  none
+}
+
+// Whether some number passes `test`. It stops at the earliest that does.
+pub fn any_in<E>(
+  range: Range,
+  test: pure fn(Int) -> Bool fails E,
+  block_size: BlockSize? = none,
+) -> Bool fails E uses parallel.AgendaSlots, tasks {
+  find_where_in(range, test, block_size) is not none
+}
+
+// Whether every number passes `test`. It stops at the earliest that doesn't.
+pub fn all_in<E>(
+  range: Range,
+  test: pure fn(Int) -> Bool fails E,
+  block_size: BlockSize? = none,
+) -> Bool fails E uses parallel.AgendaSlots, tasks {
+  not any_in(range, n => not test(n), block_size)
 }

@@ -1,5 +1,7 @@
 // Tests run one batch at a time. test/threads.stet makes the same calls on real threads.
 
+import ./counting { AnyRange, highest, listed, lowest }
+
 data BadItem { item: Int }
 
 // The items are 0 to `size`, so that each one is its own index.
@@ -302,4 +304,82 @@ test "maps and searches that are long enough for lanes end as sequential ones do
   xs = List.filled_by(each(32_769, 70_001), i => i)
   expect map(xs, x => 3 * x) == xs.map(x => 3 * x)
   expect find_where(xs, x => x >= 32_001) == 32_001
+}
+
+// A range, with the positions in it that match and that fail.
+data Counted {
+  drawn: AnyRange,
+  matches: List<Length>,
+  errors: List<Length>,
+  block_size: SmallBlock?,
+}
+
+// It fails the test on a number that isn't in the range.
+fn Counted.is_match(self, number: Int) -> Bool {
+  range = @drawn.range()
+  distance = i128(number) - range.start
+  expect range.start <= number < range.end or range.end < number <= range.start
+  expect distance % range.step == 0
+
+  position = distance / range.step
+  if @errors.any(error => error == position) { fail BadItem { item: number } }
+  @matches.any(wanted => wanted == position)
+}
+
+test "searches of a range end as sequential ones over its numbers do" (input: Counted) {
+  (range, size) = (input.drawn.range(), input.block_size)
+  xs = listed(range)
+  expect ending(() => find_where_in(range, n => input.is_match(n), size))
+    == ending(() => xs.find_where(n => input.is_match(n)).map(i => xs[i]))
+  expect ending(
+    () => find_map_in(range, n => if input.is_match(n) { some("#{n}") } else { none }, size)
+  ) == ending(() => xs.find_where(n => input.is_match(n)).map(i => "#{xs[i]}"))
+  expect ending(() => any_in(range, n => input.is_match(n), size))
+    == ending(() => xs.any(n => input.is_match(n)))
+  expect ending(() => all_in(range, n => not input.is_match(n), size))
+    == ending(() => xs.all(n => not input.is_match(n)))
+  expect ending(() => check_each_in(range, n => _ = input.is_match(n), size))
+    == ending(() => for n in xs { _ = input.is_match(n) })
+}
+
+fn unless_in(bad: [Int], item: Int) -> Int {
+  if bad.has(item) { fail BadItem { item } }
+  item
+}
+
+test "a search of a range gives the first number in the range's order" {
+  expect find_where_in(Range(-3, 4), n => n * n == 1) == -1
+
+  down = Range(10, 0, -3)
+  expect find_where_in(down, n => n < 8) == 7
+  expect find_where_in(down, n => unless_in([1], n) == 4) == 4
+  expect find_where_in(down, n => unless_in([7], n) == 4) fails BadItem { item: 7 }
+}
+
+test "a search takes the longest ranges" {
+  block_size = each(none, some(highest))
+  expect find_where_in(Range(lowest, highest), n => n % 1_000_000 == 0, block_size)
+    == -9_223_372_036_854_000_000
+  expect find_where_in(Range(highest, lowest, -1), n => n % 1_000_000 == 0, block_size)
+    == 9_223_372_036_854_000_000
+}
+
+test "a range that takes several legs has just its own numbers checked" {
+  (range, leg_size) = (Range(20, -15, -3), each(1, 4, 5, 12))
+  for bad in -30..30 {
+    expect ending(() => checking.check_range(range, n => _ = unless_in([bad], n), none, leg_size))
+      == ending(() => for n in listed(range) { _ = unless_in([bad], n) })
+  }
+}
+
+fn each_empty_range() -> Range { each(Range(5, 5), Range(5, 2), Range(2, 5, -1)) }
+
+fn never_called(_number: Int) -> Bool { panic("the function was called") }
+
+test "an empty range has no match" {
+  range = each_empty_range()
+  check_each_in(range, n => _ = never_called(n))
+  expect find_where_in(range, never_called) is none
+  expect find_map_in(range, n => some(never_called(n))) is none
+  expect not any_in(range, never_called) and all_in(range, never_called)
 }
