@@ -76,16 +76,16 @@ simd fn check_lane<E>(first: Size, end: Size, check: pure fn(Int) fails E) -> St
 // std's loop cuts a list of up to `max_size` items into parts of no more than this.
 const row_size = 512
 
-// Returns `f` of each item, in order. It's for an `f` that can't fail.
+// Returns `f` of each index below `size`, in order. It's for an `f` that can't fail.
 //
 // std's loop writes each of its parts from first to last. So the results are made in places that
 // put neighbors in different parts, and are then swapped back.
-pub fn map<T: Any, U: Owned, E>(xs: [T], f: pure fn(T) -> U fails E) -> List<U> fails E {
+pub fn map<U: Owned, E>(size: Size, f: pure fn(Int) -> U fails E) -> List<U> fails E {
   claim if E is nothing and succeeds {
-    result.size == xs.size and every i, x in xs { identical(result[i], f(x)) }
+    result.size == size and every i in 0..size { identical(result[i], f(i)) }
   }
 
-  var results = parallel.filled_by(xs.size, i => f(xs[twin_within(i, xs.size)]))
+  var results = parallel.filled_by(size, i => f(twin_within(i, size)))
   spec made = results
   results.parallel_chunks(lane_count * row_size, (start, edit rows) => {
     invariant results.size == made.size

@@ -5,12 +5,12 @@ type LaneSize = Int where 1 <= it <= 40
 
 test "a map's results come back in order" (size: Length) {
   xs = List.filled_by(size, i => i)
-  expect map(xs, x => "{x}") == xs.map(x => "{x}")
+  expect map(xs.size, x => "{x}") == xs.map(x => "{x}")
 }
 
 test "so they do where the last rows are short or missing" {
   xs = List.filled_by(each(2048, 2049, 2560, 2563, 3073, 3584, 3587, 4095), i => i)
-  expect map(xs, x => -x) == xs.map(x => -x)
+  expect map(xs.size, x => -x) == xs.map(x => -x)
 }
 
 test "four neighbors are made in four different rows" (first: u16) {

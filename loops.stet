@@ -14,7 +14,7 @@ import parallel
 import ./blocks
 import ./checking
 import ./folding
-import ./lanes
+import ./mapping
 import ./marks { map_marked, mark }
 import ./ranges
 import ./stretch
@@ -31,6 +31,9 @@ pub type BlockSize = blocks.BlockSize
 // Careful: a function may get the range's numbers far past the stop, where its own arithmetic could
 // overflow and panic.
 pub type Range = ranges.Range
+
+// A map, a filter or a fold takes up to 2^56 numbers, which is as many as a slice can have.
+pub type ListableRange = Range where it.count() <= ranges.max_size
 
 // Any Int but 0.
 pub type Step = ranges.Step
@@ -49,17 +52,7 @@ pub fn map<T: Any, U: Owned, E>(
     return plan.concat((start, end) => xs[start..end].map(f))
   }
 
-  // std's loop cuts a short list into tiny parts, even if there's nobody to share them with.
-  if plan.threads == 1 and not plan.is_long() { return stretch.map(xs, f) }
-
-  // Lanes cost a map several times what they cost a search, which is too much for a short one.
-  if plan.is_long() and plan.suits_lanes() { lanes.map(xs, f) } else { map_in_place(xs, f) }
-}
-
-// Only std's loop can write results straight into a list that has no items yet. It can't cancel
-// anything, so a map that can't fail runs on it as one batch, whose blocks idle threads claim.
-simd fn map_in_place<T: Any, U: Owned, E>(xs: [T], f: pure fn(T) -> U fails E) -> List<U> fails E {
-  parallel.map(xs, f)
+  mapping.map(plan, i => f(xs[i]))
 }
 
 // Returns the results of `f` that aren't none, in order, or fails with its earliest failure.
@@ -187,6 +180,54 @@ pub fn all<T: Any, E>(
   block_size: BlockSize? = none,
 ) -> Bool fails E uses parallel.AgendaSlots, tasks {
   not any(xs, x => not test(x), block_size)
+}
+
+// Returns `f(n)` for each of the range's numbers, in order, or fails with `f`'s earliest failure.
+pub fn map_in<U: Owned, E>(
+  range: ListableRange,
+  f: pure fn(Int) -> U fails E,
+  block_size: BlockSize? = none,
+) -> List<U> fails E uses parallel.AgendaSlots, tasks {
+  // This list grows as the results are made, since a failure may come long before the end.
+  if not (E is nothing) or block_size is not none {
+    return filter_map_in(range, n => some(f(n)), block_size)
+  }
+
+  mapping.map(Plan.new(Int(range.count())), i => f(range.at(i)))
+}
+
+// Returns the results of `f` that aren't none, in the range's order, or fails with its earliest
+// failure.
+pub fn filter_map_in<U: Owned, E>(
+  range: ListableRange,
+  f: pure fn(Int) -> U? fails E,
+  block_size: BlockSize? = none,
+) -> List<U> fails E uses parallel.AgendaSlots, tasks {
+  plan = Plan.new(Int(range.count()), block_size)
+  plan.concat((start, end) => stretch.filter_map(end - start, k => f(range.at(start + k))))
+}
+
+// Returns the numbers that pass `keep`, in the range's order, or fails with its earliest failure.
+pub fn filter_in<E>(
+  range: ListableRange,
+  keep: pure fn(Int) -> Bool fails E,
+  block_size: BlockSize? = none,
+) -> List<Int> fails E uses parallel.AgendaSlots, tasks {
+  Plan.new(Int(range.count()), block_size).concat((start, end) => {
+    stretch.select(end - start, k => keep(range.at(start + k)), k => range.at(start + k))
+  })
+}
+
+// Folds the range's numbers into one value, grouped just as `fold` would group a list of them.
+pub fn fold_in<A: Owned + Copy, E>(
+  range: ListableRange,
+  identity: A,
+  add: pure fn(edit A, Int) fails E,
+  join: pure fn(edit A, take A),
+  block_size: BlockSize? = none,
+) -> A fails E uses parallel.AgendaSlots, tasks {
+  size = Int(range.count())
+  folding.fold(size, identity, (edit total, i) => add(edit total, range.at(i)), join, block_size)
 }
 
 // Calls `check` on each of the range's numbers, or fails with its earliest failure.

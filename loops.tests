@@ -1,5 +1,7 @@
 // Tests run one batch at a time. test/threads.stet makes the same calls on real threads.
 
+import sim
+import tasks
 import ./counting { AnyRange, highest, listed, lowest }
 
 data BadItem { item: Int }
@@ -382,4 +384,107 @@ test "an empty range has no match" {
   expect find_where_in(range, never_called) is none
   expect find_map_in(range, n => some(never_called(n))) is none
   expect not any_in(range, never_called) and all_in(range, never_called)
+}
+
+test "maps and filters of a range end as sequential ones over its numbers do" (input: Counted) {
+  (range, size) = (input.drawn.range(), input.block_size)
+  xs = listed(range)
+  expect map_in(range, n => n, size) == xs
+  expect ending(() => map_in(range, n => if input.is_match(n) { none } else { some(n) }, size))
+    == ending(() => xs.map(n => if input.is_match(n) { none } else { some(n) }))
+  expect ending(() => filter_in(range, n => not input.is_match(n), size))
+    == ending(() => xs.filter(n => not input.is_match(n)))
+  expect ending(
+    () => filter_map_in(range, n => if input.is_match(n) { none } else { some(~n) }, size)
+  ) == ending(() => xs.filter_map(n => if input.is_match(n) { none } else { some(~n) }))
+}
+
+test "a map and a filter keep a range's order" {
+  expect map_in(Range(-3, 4), n => n * n) == [9, 4, 1, 0, 1, 4, 9]
+  expect filter_in(Range(-3, 4), n => n % 2 != 0) == [-3, -1, 1, 3]
+  expect map_in(Range(10, 0, -3), n => n) == [10, 7, 4, 1]
+  expect map_in(Range(10, 0, -3), n => unless_in([1, 7], n)) fails BadItem { item: 7 }
+}
+
+fn digit_grouping(range: Range, block_size: BlockSize?) -> Text {
+  fold_in(
+    range,
+    "",
+    (edit text, digit) => text.add_int(digit),
+    (edit left, take right) => left = "({left} {right})",
+    block_size,
+  )
+}
+
+expect digit_grouping(Range(9, -1, -1), 3) == "((987 654) (321 0))"
+
+test "a range is folded in the same groups as a list of its numbers" (
+  drawn: AnyRange,
+  block_size: SmallBlock?,
+) {
+  expect digit_grouping(drawn.range(), block_size) == fold(
+    listed(drawn.range()),
+    "",
+    (edit text, n) => text.add_int(n),
+    (edit left, take right) => left = "({left} {right})",
+    block_size,
+  )
+}
+
+fn harmonic_sum(block_size: BlockSize?) -> F64 {
+  fold_in(
+    Range(1, 1_000_001),
+    0.0,
+    (edit total, n) => total += 1.0 / F64(n),
+    (edit total, take later) => total += later,
+    block_size,
+  )
+}
+
+expect harmonic_sum(none) == 14.392726722865726
+expect harmonic_sum(1_000_000) == 14.392726722864989
+
+test "an empty range has no results, and folds to the identity" {
+  range = each_empty_range()
+  expect map_in(range, never_called).is_empty() and filter_in(range, never_called).is_empty()
+  expect filter_map_in(range, n => some(never_called(n))).is_empty()
+  expect count_in(range, never_called, identity: 7) == 7
+}
+
+fn count_in<E>(range: Range, test: pure fn(Int) -> Bool fails E, identity: Int = 0) -> Int fails E {
+  fold_in(
+    range,
+    identity,
+    (edit count, n) => count += Int(test(n)),
+    (edit count, take m) => count += m,
+  )
+}
+
+// The function fails on the first number, so a call that isn't refused ends with that failure.
+test "a map, a filter or a fold takes 2^56 numbers, and refuses more" {
+  sim.allow_panics(3)
+  call = each(0..4)
+  expect fail_at_start(call, Range(0, 2 << 56, 2)) fails BadItem { item: 0 }
+  for range in [Range(0, (2 << 56) + 1, 2), Range(lowest, highest), Range(highest, lowest, -1)] {
+    expect tasks.isolated(() => fail_at_start(call, range)) fails tasks.StopReport { .. }
+  }
+}
+
+fn fail_at_start(call: Int, range: Range) {
+  match call {
+    0 => _ = map_in(range, n => never_past(range.start, n))
+    1 => _ = filter_in(range, n => never_past(range.start, n))
+    2 => _ = filter_map_in(range, n => some(never_past(range.start, n)))
+    else => _ = count_in(range, n => never_past(range.start, n))
+  }
+}
+
+fn has_numbers(start: Int, end: Int, step: Int) -> Bool {
+  any_in(Range(start, end, step), _ => true)
+}
+
+test "a step of 0 is refused, even in an empty range" {
+  sim.allow_panics(1)
+  end = each(5, 9)
+  expect tasks.isolated(() => has_numbers(5, end, 0)) fails tasks.StopReport { .. }
 }

@@ -8,7 +8,9 @@ import ./sequential { all_pass, is_first_failure, is_map_of, kept, passing, pass
 // A list of results begins with room for no more than this many.
 const max_first_room = 4096
 
-pub simd fn map<T: Any, U, E>(xs: [T], f: pure fn(T) -> U fails E) -> List<U> fails E { xs.map(f) }
+pub simd fn map<U, E>(item_count: Size, f: pure fn(Int) -> U fails E) -> List<U> fails E {
+  List.filled_by(item_count, f)
+}
 
 // Calls `f` with each index below `item_count`. Nothing is allocated until there's a result.
 pub simd fn filter_map<U, E>(item_count: Size, f: pure fn(Int) -> U? fails E) -> List<U> fails E {

@@ -1,4 +1,4 @@
-expect map([3, 1, 4], x => "#{x}") == ["#3", "#1", "#4"]
+expect map(3, i => "#{[3, 1, 4][i]}") == ["#3", "#1", "#4"]
 
 test "a filter_map keeps what a plain one does, wherever its first result is" {
   pattern = each(0..32)
