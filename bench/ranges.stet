@@ -1,0 +1,126 @@
+// Times each call on a range beside the same call on a list that's already made, and searches with
+// a far end beside those with an end at twice the match.
+
+import loops { Range }
+
+data Negative { number: Int }
+
+const steps_per_ms = 850_000
+
+// Takes about a nanosecond a step, and is never negative.
+fn churn(seed: Int, steps: Int) -> Int {
+  var state = u64(seed) | 1
+  for _ in 0..steps { state = (state *% 6364136223846793005) ^ (state >> 13) }
+  Int(state >> 40)
+}
+
+// The mean time of a call. Each call gets its own number, and the answers are used, so that the
+// compiler can't skip any.
+fn mean_micros(f: fn(Int) -> Int) -> F64 {
+  var answers = 0, calls = 0
+  start = Clock.monotonic()
+  while Clock.monotonic() - start < 15ms {
+    answers ^= f(calls % 100)
+    calls += 1
+  }
+
+  if answers == Int.min_value() { Log.line("what a coincidence") }
+  F64((Clock.monotonic() - start).micros()) / F64(calls)
+}
+
+fn print_row(name: Str, cells: [Text]) {
+  Console.print(name.pad_end(52) + cells.map(cell => cell.pad_start(12)).join(""))
+}
+
+// Times the two in turns, and prints their medians.
+fn compare(name: Str, first: fn(Int) -> Int, second: fn(Int) -> Int) {
+  rounds = List.filled_by(7, _ => [mean_micros(first), mean_micros(second)])
+  print_row(name, [0, 1].map(k => rounds.map(round => round[k]).sorted()[3].to_fixed(1)))
+}
+
+fn checked(number: Int) -> Int {
+  if number < 0 { fail Negative { number } }
+  number
+}
+
+fn half(number: Int) -> Int? {
+  if number % 2 == 0 { number / 2 } else { none }
+}
+
+fn add(edit sum: F64, take later: F64) { sum += later }
+
+fn time_cheap_numbers(size: Size) {
+  (xs, range) = (List.filled_by(size, i => i), Range(0, size))
+  count = size.with_commas()
+  compare("map {count}", k => loops.map(xs, n => n ^ k)[k], k => loops.map_in(range, n => n ^ k)[k])
+  compare(
+    "fallible map {count}",
+    k => loops.map(xs, n => checked(n ^ k))[k] catch _ { 0 },
+    k => loops.map_in(range, n => checked(n ^ k))[k] catch _ { 0 },
+  )
+  compare(
+    "filter {count}",
+    k => loops.filter(xs, n => (n ^ k) % 2 == 0).size,
+    k => loops.filter_in(range, n => (n ^ k) % 2 == 0).size,
+  )
+  compare(
+    "filter_map {count}",
+    k => loops.filter_map(xs, n => half(n ^ k)).size,
+    k => loops.filter_map_in(range, n => half(n ^ k)).size,
+  )
+  compare(
+    "sum {count}",
+    k => loops.fold(xs, 0.0, (edit sum, n) => sum += F64(n ^ k), add).to_int_clamped(0, 1 << 60),
+    k => loops
+      .fold_in(range, 0.0, (edit sum, n) => sum += F64(n ^ k), add)
+      .to_int_clamped(0, 1 << 60),
+  )
+  compare(
+    "search {count}",
+    k => loops.find_where(xs, n => n == ~k) else 0,
+    k => loops.find_where_in(range, n => n == ~k) else 0,
+  )
+}
+
+fn search(end: Int, at: Int, steps: pure fn(Int) -> Int) -> Int {
+  loops.find_where_in(Range(0, end), n => churn(n, steps(n)) == 1 << 23 or n == at) else -1
+}
+
+fn time_ends(at: Int, what: Str, steps: pure fn(Int) -> Int) {
+  compare(
+    "match at {at.with_commas()}, {what}",
+    _ => search(2 * at, at, steps),
+    _ => search(Int.max_value(), at, steps),
+  )
+}
+
+fn main() {
+  print_row("Microseconds", ["list", "range"])
+  for size in [1000, 200_000, 300_000, 1_000_000, 20_000_000] { time_cheap_numbers(size) }
+
+  print_row("", ["near end", "far end"])
+  for at in [5, 100, 700, 10_000, 100_000, 1_000_000, 20_000_000] { time_ends(at, "cheap", _ => 0) }
+  for (at, first_slow) in [
+    (100, 0),
+    (20_000, 0),
+    (15, 1),
+    (100, 20),
+    (500, 100),
+    (3000, 300),
+    (12_000, 9000),
+  ] {
+    time_ends(at, "0.1 ms each from {first_slow}", n => Int(n >= first_slow) * steps_per_ms / 10)
+  }
+
+  for at in [5, 300, 5000, 500_000] {
+    time_ends(at, "1 ms each after it", n => Int(n > at) * steps_per_ms)
+  }
+
+  time_ends(20_000_000, "slow at first", n => Int(n < 200) * steps_per_ms / 4)
+  for (at, gap) in [(100_000, 1), (100_000, 300), (1_000_000, 300)] {
+    first = at * 3 / 5
+    time_ends(at, "after 8 slow, {gap} apart", n => {
+      Int(first <= n < first + 8 * gap and n % gap == 0) * 5 * steps_per_ms
+    })
+  }
+}
