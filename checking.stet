@@ -22,15 +22,14 @@ pub fn check_range<E>(
     decreases rest.count()
 
     size = Int(min(rest.count(), u64(max_leg_size)))
-    check_each(Plan.without_results(size, block_size), i => check(rest.at(i)))
+    check_each(Plan.without_results(size, block_size, is_range: true), i => check(rest.at(i)))
     rest = rest.after(size) else return
   }
 }
 
 // Calls `check` with each item's index, or fails with its earliest failure.
 pub fn check_each<E>(plan: Plan, check: pure fn(Int) fails E) fails E {
-  in_lanes = plan.suits_lanes()
-  plan.each(batch => check_batch(plan, batch, in_lanes, check))
+  plan.each(batch => check_batch(plan, batch, plan.suits_lanes(batch.start), check))
 }
 
 pub inline fn check_batch<E>(plan: Plan, batch: Batch, in_lanes: Bool, check: pure fn(Int) fails E)

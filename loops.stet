@@ -203,7 +203,7 @@ pub fn filter_map_in<U: Owned, E>(
   f: pure fn(Int) -> U? fails E,
   block_size: BlockSize? = none,
 ) -> List<U> fails E uses parallel.AgendaSlots, tasks {
-  plan = Plan.new(Int(range.count()), block_size)
+  plan = Plan.new(Int(range.count()), block_size, is_range: true)
   plan.concat((start, end) => stretch.filter_map(end - start, k => f(range.at(start + k))))
 }
 
@@ -213,7 +213,7 @@ pub fn filter_in<E>(
   keep: pure fn(Int) -> Bool fails E,
   block_size: BlockSize? = none,
 ) -> List<Int> fails E uses parallel.AgendaSlots, tasks {
-  Plan.new(Int(range.count()), block_size).concat((start, end) => {
+  Plan.new(Int(range.count()), block_size, is_range: true).concat((start, end) => {
     stretch.select(end - start, k => keep(range.at(start + k)), k => range.at(start + k))
   })
 }

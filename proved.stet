@@ -103,6 +103,7 @@ pub fn run_in_any_order(
   pace: Pace,
   max_batch_size: BatchSize,
   max_job_size: BatchSize,
+  is_open_ended: Bool,
   turns: [Int],
   item: Size,
 ) -> Run {
@@ -119,7 +120,8 @@ pub fn run_in_any_order(
   claim times_run(result.batches, item) <= 1
   claim times_run(result.batches, item) == 1 or (result.stop is some(stop) and stop.reason < item)
 
-  var schedule = Schedule<Int>.new(is_bad.size, threads, pace, max_batch_size, max_job_size)
+  var schedule =
+    Schedule<Int>.new(is_bad.size, threads, pace, max_batch_size, max_job_size, is_open_ended)
   var running = List<Batch>(), ended = List<Batch>(), turn = 0
   loop {
     invariant every batch in running { batch.start <= batch.end <= schedule.claimed }
@@ -191,11 +193,16 @@ fn first_bad(is_bad: [Bool], batch: Batch) -> Int? {
 
 // A loop that may stop never commits to more than 4,096 items in one job, or else to more than its
 // caller's `block_size`.
-pub fn jobs_of_a_loop(item_count: Size, block_size: BlockSize?, events: [Event]) -> List<Batch> {
+pub fn jobs_of_a_loop(
+  item_count: Size,
+  block_size: BlockSize?,
+  is_range: Bool,
+  events: [Event],
+) -> List<Batch> {
   claim every job in result { job.end - job.start <= (block_size else 4096) }
 
-  jobs_of(Plan.new(item_count, block_size), events)
-    + jobs_of(Plan.without_results(item_count, block_size), events)
+  jobs_of(Plan.new(item_count, block_size, is_range), events)
+    + jobs_of(Plan.without_results(item_count, block_size, is_range), events)
 }
 
 // Nor does a fold that may fail, unless one block is longer. Its jobs count subtrees.

@@ -16,6 +16,7 @@
 
 part promises
 
+import ./horizon { horizon_at }
 import ./opening { Opening, max_ticks }
 
 // A loop that may stop commits to no more than this many items in one job, however cheap the ones
@@ -89,6 +90,8 @@ pub type Schedule<E> {
   pub readonly max_batch_size: BatchSize,
   // At the pace `may_stop`, no more than this much of a batch is handed out at a time.
   pub readonly max_job_size: BatchSize,
+  // Whether `item_count` may be far past where the loop will stop (horizon.stet).
+  is_open_ended: Bool,
   // The items before this one have been handed out, or are held.
   pub readonly claimed: Size = 0,
   // Only a loop that may stop has an opening, or holds batches. Those are in order.
@@ -123,6 +126,7 @@ pub fn Schedule.new(
   pace: Pace,
   max_batch_size: BatchSize,
   max_job_size: BatchSize = max_items_per_job,
+  is_open_ended: Bool = false,
 ) -> Schedule<E> {
   claim result.item_count == item_count and result.claimed == 0 and result.stop is none
   claim result.pace == pace and result.max_batch_size == max_batch_size
@@ -136,7 +140,8 @@ pub fn Schedule.new(
     pace,
     max_batch_size,
     max_job_size,
-    opening: Opening.new(item_count),
+    is_open_ended,
+    opening: Opening.new(if is_open_ended { horizon_at(0) } else { item_count }),
   }
 }
 
@@ -347,7 +352,11 @@ fn Schedule.fair_share(self) -> BatchSize {
 // A loop that may stop also bounds what's wasted past the stop, by keeping its batches brief, or
 // else small next to the work that's behind it.
 fn Schedule.wary_share(self) -> BatchSize {
-  max(@opening.grain(), @claimed / (2 * @threads)).clamp(1, @fair_share())
+  share = max(@opening.grain(), @claimed / (2 * @threads)).clamp(1, @fair_share())
+  if not @is_open_ended { return share }
+
+  // Scouts run ahead, so what's claimed may be far past the stop.
+  min(share, horizon_at(@held.first()?.start else @claimed))
 }
 
 // Call this when a batch ends, with its failure if it had one.

@@ -80,9 +80,13 @@ fn longest_job(plan: Plan, stop: Int, nanoseconds: fn(Batch) -> Int) -> Int {
   longest
 }
 
-// Has the test try both a map's plan and a search's.
+// Has the test try both a map's plan and a search's, for a slice and for a range.
 fn each_plan(item_count: Size, threads: ThreadCount, block_size: BlockSize? = none) -> Plan {
-  plan = each(Plan.new(item_count, block_size), Plan.without_results(item_count, block_size))
+  is_range = each(false, true)
+  plan = each(
+    Plan.new(item_count, block_size, is_range),
+    Plan.without_results(item_count, block_size, is_range),
+  )
   Plan { ..plan, threads }
 }
 
@@ -139,4 +143,56 @@ test "a caller's block_size takes the place of the limit" {
   block_size = each(100, 4096, 50_000)
   plan = each_plan(1_000_000, 4, block_size)
   expect longest_job(plan, 300_000, batch => batch.end - batch.start) == block_size
+}
+
+fn range_search(item_count: Size, threads: ThreadCount = 4) -> Plan {
+  Plan { ..Plan.without_results(item_count, is_range: true), threads }
+}
+
+// Plays a search whose numbers take 0.1 ms each from `first_slow` on. Nobody helps with a job.
+fn time_to_match(plan: Plan, first_slow: Int, at: Int) -> Duration {
+  var played = plan.schedule<Broken>(can_fail: true)
+  time = play(edit played, at, batch => {
+    is_cut_short = batch.start <= at < batch.end and batch.role is not :shared
+    end = if is_cut_short { at + 1 } else { batch.end }
+    200 + end - batch.start + 100_000 * max(end - max(batch.start, first_slow), 0)
+  })
+
+  expect played.fail_if_stopped() fails Broken { item: at }
+  time
+}
+
+test "four threads halve the time of a slow search, wherever its range ends" {
+  expect time_to_match(range_search(each(40_000, 1 << 56)), 0, 20_000) < 1s
+}
+
+test "a far end costs little, wherever the slow numbers begin" {
+  (first_slow, at) = each((0, 100), (20, 100), (100, 500), (300, 3000), (9000, 12_000), (0, 20_000))
+  threads = each(4, 8)
+  near = time_to_match(range_search(2 * at, threads), first_slow, at)
+  far = time_to_match(range_search(each(1_000_000, 1 << 56), threads), first_slow, at)
+  expect far < near * 3 / 2
+}
+
+fn jobs_after_a_slow_start(plan: Plan, at: Int) -> Int {
+  var played = plan.schedule<Broken>(can_fail: true), jobs = 0
+  _ = play(edit played, at, batch => {
+    if batch.role is not :tick { jobs += 1 }
+    200 + batch.end - batch.start + 1_000_000 * (min(batch.end, 1000) - min(batch.start, 1000))
+  })
+
+  jobs
+}
+
+test "a far end doesn't keep the steps short for longer after a slow scout" {
+  near = jobs_after_a_slow_start(range_search(20_000_000), 10_000_000)
+  expect jobs_after_a_slow_start(range_search(1 << 56), 10_000_000) < near * 9 / 8
+}
+
+test "a far end leaves the first numbers their lanes, and blocks that idle threads can claim" {
+  plan = range_search(1 << 56)
+  expect plan.suits_lanes(100_000) and not plan.suits_lanes(1_000_000)
+
+  batch = Batch { start: 1_000_000, end: 1_004_096, role: :shared }
+  expect plan.blocks_of(batch).block_size == 256
 }
