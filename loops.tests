@@ -488,3 +488,18 @@ test "a step of 0 is refused, even in an empty range" {
   end = each(5, 9)
   expect tasks.isolated(() => has_numbers(5, end, 0)) fails tasks.StopReport { .. }
 }
+
+test "a loop that stops early takes no memory for the numbers that it never reached" {
+  (range, block_size) =
+    (Range(0, each(200_000, 1_000_000_000_000_000)), each(none, some(100), some(highest)))
+  stop = each(300, 150_000)
+  bytes = sim.bytes_allocated(() => {
+    expect map_in(range, n => unless_in([stop], n), block_size) fails BadItem { item: stop }
+    expect filter_in(range, n => not never_past(stop, n), block_size) fails BadItem { item: stop }
+    expect find_where_in(range, n => never_past(stop, n), block_size) fails BadItem { item: stop }
+    expect count_in(range, n => never_past(stop, n)) fails BadItem { item: stop }
+  })
+
+  // This counts what was freed too.
+  expect bytes < 200_000 + 200 * stop
+}

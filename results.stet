@@ -14,8 +14,12 @@ pub spec fn all_results<U>(parts: [Part<Pieces<U>>]) -> [U] {
   all_results(parts[..parts.size - 1]) + flat(last.value)
 }
 
+// A range may be far longer than its loop will ever get, so its list never has room for more than
+// this many times the results so far.
+const max_growth = 6
+
 // Growing a long list copies it and holds both copies, so this forecasts how long it will be.
-pub data Results<U: Owned> { items: List<U> = [], room: Size = 0 }
+pub data Results<U: Owned> { items: List<U> = [], room: Size = 0, is_range: Bool = false }
 
 // Appends the next parts of a loop over `item_count` items.
 pub fn Results.add(edit self, take parts: List<Part<Pieces<U>>>, item_count: Size) {
@@ -35,6 +39,7 @@ pub fn Results.add(edit self, take parts: List<Part<Pieces<U>>>, item_count: Siz
 
       if needed > @room {
         @room = forecast(needed, items_done, item_count)
+        if @is_range { @room = room_toward(@room, needed) }
         @items.reserve_exact(@room - @items.size)
       }
 
@@ -49,6 +54,17 @@ fn forecast(result_count: Size, items_done: Size, item_count: Size) -> Size {
   most = result_count + (item_count - items_done)
   expected = F64(result_count) * max(1.125 * F64(item_count) / F64(items_done), 1.5)
   expected.to_int_clamped(result_count, most)
+}
+
+// A quarter of the `wanted` room, or a 16th and so on. If the list does get that long, it's then
+// last copied when it's a quarter full.
+fn room_toward(wanted: Size, result_count: Size) -> Size {
+  require result_count <= wanted
+  claim result_count <= result <= 6 * result_count
+
+  var room = wanted
+  while room > max_growth * result_count { room /= 4 }
+  room
 }
 
 pub fn Results.into_list(take self) -> List<U> {

@@ -5,3 +5,10 @@ test forecast {
   100, 900, 1000 => 150
   40, 995, 1000  => 45
 }
+
+test room_toward {
+  0, 0           => 0
+  600, 100       => 600
+  601, 100       => 150
+  1_000_000, 100 => 244
+}
