@@ -20,7 +20,10 @@ pub fn Range.count(self) -> u64 {
 
 // The number at an index that's below the count. The product needn't fit in an Int, but the number
 // does, so wrapping gives it exactly.
-pub inline fn Range.at(self, index: Int) -> Int { @start +% index *% @step }
+pub inline fn Range.at(self, index: Int) -> Int {
+  // The compiler only vectorizes a search if it knows the step.
+  if @step == 1 { @start +% index } else { @start +% index *% @step }
+}
 
 // The numbers after the first `count`, or none if there are no more.
 pub fn Range.after(self, count: Size) -> Range? {
