@@ -97,6 +97,8 @@ simd fn fold_subtree<A: Owned + Copy, E>(
       and identical(result, plain)
   }
 
+  decreases end - start
+
   size = end - start
   if size <= block_size {
     var total = copy identity

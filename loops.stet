@@ -86,7 +86,7 @@ pub fn filter_borrowed<T: Copy, E>(
   keep: pure fn(T) -> Bool fails E,
   block_size: BlockSize? = none,
 ) -> List<T> fails E uses parallel.AgendaSlots, tasks {
-  marks = Plan.new(xs.size, block_size).concat((start, end) => mark(start, end, i => keep(xs[i])))
+  marks = Plan.new(xs.size, block_size).concat((start, end) => mark(xs, start, end, keep))
   map_marked(marks, index => copy xs[index])
 }
 

@@ -3,7 +3,7 @@
 
 part proofs/marks
 
-import ./sequential { is_map_of, passing, passing_joins }
+import ./sequential { is_map_of }
 
 // Bit `k` is set if the item at `start + k` passed.
 pub type Marks { start: Size, bits: u64 }
@@ -17,34 +17,38 @@ pub spec fn marked(groups: [Marks]) -> [Int] {
   groups.flat_map(group => set_in(group.bits, group.start))
 }
 
-// Tests the indexes from `start` up to `end` in order. Groups of 64 in which nothing passed are
-// left out.
-pub simd fn mark<E>(start: Size, end: Size, test: pure fn(Int) -> Bool fails E) -> List<Marks>
-    fails E {
-  claim if succeeds and start <= end { marked(result) == passing(start, end, test) }
+// Tests `xs[start..end]` in order. Groups of 64 in which nothing passed are left out.
+pub simd fn mark<T: Any, E>(
+  xs: [T],
+  start: Size,
+  end: Size,
+  test: pure fn(T) -> Bool fails E,
+) -> List<Marks> fails E {
+  claim if succeeds and start <= end { marked(result) == passing(xs, start, end, test) }
 
   var groups = List<Marks>()
   groups.reserve_exact((end - start).ceil_div(64))
   for first in start..end by 64 {
-    invariant marked(groups) == passing(start, min(first, end), test)
+    invariant marked(groups) == passing(xs, start, min(first, end), test)
 
     var bits: u64 = 0
     if end - first >= 64 {
       // Only a loop of a fixed length is vectorized.
+      group = xs[first..][..64]
       for k in 0..64 {
-        invariant has_marks(bits, first, k, test)
+        invariant has_marks(bits, xs, first, k, test)
 
-        bits |= if test(first + k) { u64(1) << k } else { 0 }
+        bits |= if test(group[k]) { u64(1) << k } else { 0 }
       }
     } else {
-      for k in 0..end - first { bits |= u64(test(first + k)) << k }
+      for k, x in xs[first..end] { bits |= u64(test(x)) << k }
     }
 
-    proof marks_are_passing(bits, first, min(64, end - first), test)
-    proof passing_joins(start, first, min(first + 64, end), test)
+    proof marks_are_passing(bits, xs, first, min(64, end - first), test)
+    proof passing_joins(xs, start, first, min(first + 64, end), test)
     prove if bits == 0 { set_in(bits, first).is_empty() }
     if bits != 0 { groups.push(Marks { start: first, bits }) }
-    prove marked(groups) == passing(start, min(first + 64, end), test)
+    prove marked(groups) == passing(xs, start, min(first + 64, end), test)
   }
 
   groups

@@ -48,14 +48,26 @@ pub proof fn passing_joins<E>(
   claim passing(start, end, test) == passing(start, middle, test) + passing(middle, end, test)
 }
 
-// The results of `f` that aren't none, for the indexes from `start` up to `end`, in order.
-pub spec fn kept<U, E>(start: Size, end: Size, f: pure fn(Int) -> U? fails E) -> [U] fails E {
-  decreases end
-
-  if end <= start { return [] }
-  before = kept(start, end - 1, f)
-  if applied(end - 1, f) is some(value) { before + [value] } else { before }
+// The indexes from `start` up to `end` for which `f` isn't none, in order.
+pub spec fn kept<U, E>(start: Int, end: Int, f: pure fn(Int) -> U? fails E) -> [Int] {
+  range_list(start, end).filter(i => is_index(i) and f(i) returns some(_))
 }
 
-// A spec function can only call a function that may panic by way of ordinary code.
-pub fn applied<U, E>(i: Int, f: pure fn(Int) -> U fails E) -> U fails E { f(i) }
+pub proof fn kept_joins<U, E>(start: Int, middle: Int, end: Int, f: pure fn(Int) -> U? fails E) {
+  require start <= middle <= end
+  claim kept(start, end, f) == kept(start, middle, f) + kept(middle, end, f)
+}
+
+// Whether `f` succeeds on all of those indexes, and these are its results that aren't none.
+pub spec fn are_kept<U, E>(
+  results: [U],
+  start: Int,
+  end: Int,
+  f: pure fn(Int) -> U? fails E,
+) -> Bool {
+  results.size == kept(start, end, f).size
+    and (every i in start..end { is_index(i) and (E is nothing or f(i) succeeds) })
+    and every k, i in kept(start, end, f) {
+      is_index(i) and f(i) returns some(value) and identical(results[k], value)
+    }
+}

@@ -3,7 +3,9 @@
 
 part proofs/stretch
 
-import ./sequential { all_pass, is_first_failure, is_map_of, kept, passing, passing_joins }
+import ./sequential {
+  all_pass, are_kept, is_first_failure, is_map_of, kept, passing, passing_joins,
+}
 
 // A list of results begins with room for no more than this many.
 const max_first_room = 4096
@@ -14,21 +16,16 @@ pub simd fn map<U, E>(item_count: Size, f: pure fn(Int) -> U fails E) -> List<U>
 
 // Calls `f` with each index below `item_count`. Nothing is allocated until there's a result.
 pub simd fn filter_map<U, E>(item_count: Size, f: pure fn(Int) -> U? fails E) -> List<U> fails E {
-  claim if succeeds {
-    kept(0, item_count, f) returns plain and identical(result, plain)
-  }
+  claim if succeeds { are_kept(result, 0, item_count, f) }
 
   for k in 0..item_count {
-    invariant kept(0, k, f) returns plain and plain.is_empty()
+    invariant are_kept([], 0, k, f)
 
     if take f(k) is some(first) {
-      prove every end in k + 1..item_count + 1 {
-        if kept(k + 1, end, f) returns later {
-          kept(0, end, f) returns plain and identical(plain, [first] + later)
-        }
-      }
-
-      return filter_map_after(first, k + 1, item_count, f)
+      results = filter_map_after(first, k + 1, item_count, f)
+      prove kept(0, k + 1, f) == [k]
+      proof sequential.kept_joins(0, k + 1, item_count, f)
+      return results
     }
   }
 
@@ -44,13 +41,15 @@ simd fn filter_map_after<U, E>(
 ) -> List<U> fails E {
   require start <= end
   claim if succeeds {
-    kept(start, end, f) returns plain and identical(result, [first] + plain)
+    identical(result.get(0), some(first)) and are_kept(result[1..], start, end, f)
   }
 
   var results = List<U>()
   results.reserve_exact(min(1 + end - start, max_first_room))
   results.push(first)
   for k in start..end {
+    invariant identical(results.get(0), some(old first)) and are_kept(results[1..], start, k, f)
+
     if take f(k) is some(value) { results.push(value) }
   }
 
@@ -152,5 +151,9 @@ pub simd fn check_each<E>(start: Size, end: Size, check: pure fn(Int) fails E) f
   claim if succeeds { all_pass(start, end, check) }
   claim if fails reason { is_first_failure(start, end, check, reason) }
 
-  for i in start..end { check(i) }
+  for i in start..end {
+    invariant all_pass(start, i, check)
+
+    check(i)
+  }
 }
