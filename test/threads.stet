@@ -2,9 +2,10 @@
 // machine has.
 
 import cores
-import loops
+import loops { Range }
 import parallel
 import random
+import unix { Process }
 
 data BadItem { item: Int }
 data Wrong { what: Text }
@@ -282,6 +283,8 @@ fn check_one_core_ends_at(stop: Int) {
     failing_item(() => _ =
       loops.filter_map(xs, x => if never_past(stop, x) { some(x) } else { none })),
     failing_item(() => _ = loops.find_where(xs, x => never_past(stop, x))),
+    failing_item(() => _ = loops.find_where_in(Range(0, 1 << 60), n => never_past(stop, n))),
+    failing_item(() => _ = loops.map_in(Range(0, 1 << 56), n => never_past(stop, n))),
     failing_item(
       () => _ =
         loops.fold(xs, 0, (edit n, x) => n += Int(never_past(stop, x)), (edit n, take m) => n += m)
@@ -291,7 +294,119 @@ fn check_one_core_ends_at(stop: Int) {
   check(errors.all(item => item == stop), "the error at {stop}")
 }
 
+fn count_in<E>(range: Range, f: pure fn(Int) -> Int fails E, block_size: loops.BlockSize?) -> Int
+    fails E {
+  loops.fold_in(
+    range,
+    0,
+    (edit count, n) => count += Int(f(n) >= 0),
+    (edit count, take later) => count += later,
+    block_size,
+  )
+}
+
+// Checks that each call fails with `item`.
+fn check_range_fails(
+  range: Range,
+  item: Int,
+  f: pure fn(Int) -> Int fails BadItem,
+  block_size: loops.BlockSize?,
+) {
+  errors = [
+    failing_item(() => loops.check_each_in(range, n => _ = f(n), block_size)),
+    failing_item(() => _ = loops.map_in(range, f, block_size)),
+    failing_item(() => _ = loops.filter_in(range, n => f(n) >= 0, block_size)),
+    failing_item(() => _ = count_in(range, f, block_size)),
+  ]
+
+  check(errors.all(error => error == item), "the error at {item} in {range}")
+}
+
+fn check_a_far_range_fails() {
+  check_range_fails(
+    Range(0, 1_000_000_000_000_000),
+    3_000_000,
+    n => if n < 3_000_000 { n } else { fail BadItem { item: n } },
+    none,
+  )
+}
+
+// The range counts down by 3 to the smallest Int, and the number at the index `slow` is slow.
+fn check_range(size: Size, slow: Int, block_size: loops.BlockSize?) {
+  start = Int.min_value() + 3 * size - 1
+  (range, xs) = (Range(start, Int.min_value(), -3), List.filled_by(size, i => start - 3 * i))
+  check(loops.map_in(range, n => n, block_size) == xs, "a map of {range}")
+  check(
+    loops.filter_in(range, n => stall(slow, (start - n) / 3) % 3 == 0, block_size)
+      == xs.filter(n => stall(slow, (start - n) / 3) % 3 == 0),
+    "a filter of {range}",
+  )
+
+  listed = loops.fold_in(
+    range,
+    List<Int>(),
+    (edit list, n) => list.push(n),
+    (edit list, take later) => list.append(later),
+    block_size,
+  )
+
+  check(listed == xs, "a fold of {range}")
+  check(
+    loops.all_in(range, n => xs.get((start - n) / 3) == n, block_size),
+    "the numbers of {range}",
+  )
+  check_range_fails(range, slow, n => fail_from(slow, (start - n) / 3), block_size)
+
+  found = loops.find_where_in(
+    Range(0, Int.max_value()),
+    n => failing_item(() => _ = fail_from(slow, n)) is not none,
+    block_size,
+  )
+
+  check(found == slow, "the earliest match at {slow}, with no end")
+}
+
+fn check_long_ranges() {
+  (lowest, highest) = (Int.min_value(), Int.max_value())
+  up = loops.find_where_in(Range(lowest, highest), n => n % 1_000_000 == 0)
+  down = loops.find_where_in(Range(highest, lowest, -1), n => n % 1_000_000 == 0)
+  check(
+    up == -9_223_372_036_854_000_000 and down == 9_223_372_036_854_000_000,
+    "the longest ranges",
+  )
+
+  block_sizes: List<loops.BlockSize?> = [none, 1_000_000]
+  sums = block_sizes.map(size => {
+    loops.fold_in(
+      Range(1, 1_000_001),
+      0.0,
+      (edit sum, n) => sum += 1.0 / F64(n),
+      (edit sum, take later) => sum += later,
+      size,
+    )
+  })
+
+  check(sums == [14.392726722865726, 14.392726722864989], "a range's sums of floats")
+  check_range(3_000_000, 1_234_567, none)
+}
+
+// Each number takes about 0.1 ms. workers.tests times this search on simulated threads.
+fn check_slow_numbers(end: Int) {
+  found = loops.find_where_in(Range(0, end), n => churn(n, 85_000) == 1 << 23 or n == 20_000)
+  check(found == 20_000, "a slow search up to {end}")
+}
+
+fn peak_memory() -> Int {
+  :ok(_, _, bytes) = Process.resource_usage() else panic("can't read the memory in use")
+  bytes
+}
+
 fn main() {
+  // This comes first, since the other checks take more memory.
+  check_a_far_range_fails()
+  check(peak_memory() < 200_000_000, "the memory for a far range")
+  for end in [40_000, Int.max_value()] { check_slow_numbers(end) }
+
   if check_slow_items_overlap(77, 12_500) { check_slow_items_are_canceled() }
   _ = check_slow_items_overlap(41_234, 300)
   _ = check_slow_items_overlap(61_234, 1)
@@ -308,11 +423,14 @@ fn main() {
     check(block_sizes.map(size => float_sums(size)) == sums, "the sums of floats")
     check_stops_among_slow_items()
     check_a_long_fold_fails()
+    check_a_far_range_fails()
+    check_long_ranges()
     for _ in 0..60 {
       xs = List.filled_by(1 + rng.below(1 << rng.below(20)), i => i)
       block_size = if rng.below(4) == 0 { some(1 + rng.below(100)) } else { none }
       check_stops(xs, rng.below(xs.size), block_size)
       check_order(xs, rng.below(xs.size), block_size)
+      check_range(xs.size, rng.below(xs.size), block_size)
     }
   }
 
