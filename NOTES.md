@@ -1,7 +1,10 @@
 # Notes
 
 ## Open questions
-None.
+- **Should threads stop running ahead of a very slow number?** Rule 5 says that they don't wait, so
+  we let them run. In a map, a filter or a fold of a long range, what they make then waits for that
+  number. Behind one that takes two or three seconds, a cheap map made 5 GB of results. Even a
+  filter that kept nothing held 100 MB of records of its jobs, which stretches rule 13.
 
 ## Rules that must always hold
 1. A search returns the earliest match, and a failing loop returns the earliest error, whichever

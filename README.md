@@ -47,6 +47,47 @@ Each function that you pass is pure, and any but `join` may fail. Results must o
 apart from `filter_borrowed`'s. Every call also takes an optional `block_size`, of at least 1, which
 is how many items a thread claims at a time.
 
+## Ranges
+
+A loop that counts needs no list. `map_in`, `filter_map_in`, `filter_in`, `fold_in`,
+`check_each_in`, `find_where_in`, `find_map_in`, `any_in` and `all_in` take a range in place of a
+slice, and give your function each of its numbers.
+
+```stet
+// A search with no known end.
+pub fn first_cube_ending_in(digits: Int) -> Int? {
+  loops.find_where_in(loops.Range(1, Int.max_value()), n => {
+    low = n % 1_000_000  // `n * n * n` could overflow, far past the match.
+    low * low * low % 1_000_000 == digits
+  })
+}
+
+// Two slices, compared by index as far as both go.
+pub fn first_difference(a: [u8], b: [u8]) -> Int? {
+  loops.find_where_in(loops.Range(0, min(a.size, b.size)), i => a[i] != b[i])
+}
+```
+
+`Range(start, end, step)` has the numbers `start`, `start + step` and so on, stopping short of
+`end`. The step is 1 by default, and a negative one counts down, so `Range(10, 0, -3)` is 10, 7, 4
+and 1. It's empty if `start` is at or past `end`, in the step's direction.
+
+Each call reports what it would for a list of those numbers, except that `find_where_in` gives the
+number and not its index. So a search that counts down finds the highest match. A `block_size`
+counts numbers, whatever the step.
+
+- **Your function may get numbers far past the stop,** though never one outside the range. Its own
+  arithmetic could overflow there, and that panic ends the program. Choose an end up to which the
+  arithmetic is safe, or use calls such as `checked_mul` and fail.
+- **A step of 0 panics,** before your function is called. So does a range of more than 2^56 numbers
+  in a map, a filter or a fold. The other calls take any range.
+- **Memory grows with the results that have been made,** and not with the rest of the range. Only a
+  map that can't fail takes room for all its results at once. But while one number is very slow,
+  the other threads run ahead. Their results wait for it, and so does a small record of each job.
+  Behind a number that takes seconds, a cheap map can make gigabytes.
+- **A fold's blocks grow with the whole range,** as they do with a slice, to 4 million numbers in a
+  range of 10^15. If a fold with a far end should fail early, pass a `block_size`.
+
 ## Before you swap one in
 
 - **Your function may be called on items after the match or the error.** What it returns or fails
@@ -93,6 +134,10 @@ Otherwise the batch is shared out in jobs of up to 4,096 items, while the next o
 
 A short loop that can't stop is a single batch. So is any map that can't fail, since std's loop can
 write its results straight into place. lanes.stet deals neighbors out to different threads.
+
+All of that works on indexes, and a range works out the number for each (ranges.stet). A search, a
+filter or a fallible map of a long range is cut up as if it ended at twice the part that has been
+reached (horizon.stet). A search of more than 2^56 numbers runs that many at a time (checking.stet).
 
 ## Speed
 
@@ -142,6 +187,14 @@ Most calls let the compiler run your function on several items at once, which ca
 four times as fast. But a function with a loop that the compiler can't unroll may run up to four
 times slower for it, as the search to halfway shows in part.
 
+bench/ranges.stet compares ranges with lists that are already made, and far ends with near ones. On
+four cores and cheap numbers, most calls take up to a fifth longer on a range, or are faster. A
+search of about 300,000 takes up to half as long again. A step of 1 is the fastest, and on one core
+the very cheapest searches and fallible maps can take two to four times as long as on a short list.
+A far end costs a search up to about 15 microseconds more than an end at twice the match. But if the
+first number is cheap, the next 15 share a thread. So a search that ends among slow ones there can
+take twice as long.
+
 ## What's proved and what's tested
 
 The proofs are about the pieces that each call is made of, on calls that don't panic. proved.stet
@@ -176,11 +229,21 @@ puts the pieces together, with a plain loop that ends jobs in any order in place
   only on the length and any `block_size`. That's so at any thread count, and however its blocks are
   batched.
 
+**Ranges,** for any start, end and step. What's above is about indexes, so it holds for them too.
+- A range's count is exact, and so is the number at each index below it. Working them out never
+  overflows. Those numbers are inside the range and in its order, and no two are the same.
+- What's left of a range after some of its numbers is exactly the later ones.
+- The rule that grows a range's list asks for room for at most six times the results that it's told
+  of. Counting those is only tested.
+
 **Only tested:**
 - That std's `work_through` runs jobs as that plain loop does, and that its parallel loops match
   sequential ones on real threads.
-- The lines that join the pieces, which are loops.stet, `checking.check_each`, `folding.fold`, and
-  `Plan.each`, `gather`, `concat` and `reduce`. So no claim is about a public call as a whole.
+- The lines that join the pieces, which are loops.stet, mapping.stet, `checking.check_each` and
+  `check_range`, `folding.fold`, and `Plan.each`, `gather`, `concat` and `reduce`. They include
+  looking up each index's item or number. So no claim is about a public call as a whole.
+- That a step of 0 or too long a range is refused, how much memory a call on a range takes, and that
+  a far end costs little.
 - That a batch of a map, a filter or a fold fails with its earliest error, and that the jobs which
   add results come to an end.
 - Anything about time: that slow items overlap, and that those after a stop are canceled. The claims
@@ -191,5 +254,5 @@ generated inputs. The schedule is played on simulated threads, with slow items w
 batch meets them, and with threads that lose their cores. The size of each job is checked there too,
 with no clock. test/threads.stet makes the calls on real threads, at each thread count up to eight,
 and times slow items if the machine has cores free. Tests limit the number of jobs that cheap items
-take, but the overhead itself is only measured.
-test/importer.sh checks that the example above still proves and runs in a program of its own.
+take, and the memory of loops that stop early in a range, but the overhead itself is only measured.
+test/importer.sh checks that the examples above still prove and run in a program of their own.

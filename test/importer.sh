@@ -12,7 +12,7 @@ stet add "$package" team/loops > add.log 2>&1 || grep -q trusted add.log
 sed '/^package team\/loops /s/$/ trusted/' package.stet > trusted.txt
 mv trusted.txt package.stet
 
-# The README's example, and a claim so that the program has a proof of its own.
+# The README's examples, and a claim so that the program has a proof of its own.
 sed -n '/^```stet$/,/^```$/p' "$package/README.md" | grep -v '^```' > src/main.stet
 cat >> src/main.stet <<'END'
 
@@ -21,7 +21,11 @@ pub fn twice(n: Size) -> Int {
 
   2 * n
 }
+
+expect first_cube_ending_in(888_888) == 76_942
+expect first_difference("parallel", "parakeet") == 4
 END
 
 stet prove
+stet test
 test "$(stet run)" = "[3, 1, 1, 5, 9] 31 4"
