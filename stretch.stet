@@ -73,9 +73,14 @@ pub simd fn select<U, E>(
     size = min(256, item_count - first)
     var flags = [u8(0); 256]
     for k in 0..size {
-      invariant every i in 0..256 { flags[i] == u8(i < k and test(first + i) returns true) }
+      invariant every i in 0..256 { flags[i] <= u8(i < k) }
+      invariant are_offsets(flagged(flags, 0, k), first, passing(first, first + k, test))
 
+      spec before = flags
       flags[k] = u8(test(first + k))
+      proof flagged_grows(before, flags, k)
+      prove passing(first, first + k + 1, test)
+        == passing(first, first + k, test) + if flags[k] == 1 { [first + k] } else { [] }
     }
 
     count = list_flagged(flags, size, edit passed)
@@ -84,10 +89,6 @@ pub simd fn select<U, E>(
     if results.is_empty() {
       expected = count * (item_count - first).ceil_div(256)
       results.reserve_exact(min(expected + expected / 4, max_first_room))
-    }
-
-    prove every n in 0..size + 1 {
-      are_offsets(flagged(flags, 0, n), first, passing(first, first + n, test))
     }
 
     for done, k in passed[..count] {
