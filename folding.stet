@@ -118,7 +118,6 @@ simd fn fold_subtree<A: Owned + Copy, E>(
 
   var middle = block_size
   while 2 * middle < size {
-    invariant block_size <= middle < size
     invariant left_size(size, middle) == left_size(size, block_size)
     decreases size - middle
 
@@ -151,13 +150,7 @@ simd fn fold_eight_blocks<A: Owned + Copy, E>(
       is_total(totals[j], start + j * block_size, i, identity, add)
     }
 
-    for k in 0..8 {
-      invariant every j in 0..8 {
-        is_total(totals[j], start + j * block_size, i + Int(j < k), identity, add)
-      }
-
-      add(edit totals[k], start + k * block_size + i)
-    }
+    for k in 0..8 { add(edit totals[k], start + k * block_size + i) }
   }
 
   [a, b, c, d, e, f, g, h] = take totals

@@ -126,7 +126,6 @@ pub proof fn subtrees_change_nothing<A: Owned + Copy, E>(
     middle = left_size(values.size, 1)
     if block_size < size { left_size_ignores_unit(end - start, block_size, size) }
     left_size_scales(end - start, values.size, size, 1)
-    prove left_size(end - start, block_size) == middle * size
 
     subtrees_change_nothing(
       values[..middle],

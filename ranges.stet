@@ -66,7 +66,4 @@ pub proof fn numbers_stay_in_order(range: Range, earlier: Size, later: Size) {
   }
 
   claim (range.at(earlier) == range.at(later)) == (earlier == later)
-
-  at_is_exact(range, earlier)
-  at_is_exact(range, later)
 }

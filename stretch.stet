@@ -73,14 +73,13 @@ pub simd fn select<U, E>(
     size = min(256, item_count - first)
     var flags = [u8(0); 256]
     for k in 0..size {
+      // The flags past `size` stay clear, since they are listed eight at a time.
       invariant every i in 0..256 { flags[i] <= u8(i < k) }
       invariant are_offsets(flagged(flags, 0, k), first, passing(first, first + k, test))
 
       spec before = flags
       flags[k] = u8(test(first + k))
       proof flagged_grows(before, flags, k)
-      prove passing(first, first + k + 1, test)
-        == passing(first, first + k, test) + if flags[k] == 1 { [first + k] } else { [] }
     }
 
     count = list_flagged(flags, size, edit passed)

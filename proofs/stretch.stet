@@ -15,8 +15,6 @@ proof fn flagged_joins(flags: [u8], middle: Int, end: Int) {
 proof fn flagged_grows(before: [u8; 256], flags: [u8; 256], k: Size) {
   require k < 256, every i in 0..k { flags[i] == before[i] }
   claim flagged(flags, 0, k + 1) == flagged(before, 0, k) + if flags[k] == 1 { [k] } else { [] }
-
-  prove every n in 0..k + 1 { flagged(flags, 0, n) == flagged(before, 0, n) }
 }
 
 spec fn is_listed(passed: [u8], count: Int, positions: [Int]) -> Bool {
