@@ -1,10 +1,7 @@
 # Notes
 
 ## Open questions
-- **Should threads stop running ahead of a very slow number?** Rule 5 says that they don't wait, so
-  we let them run. In a map, a filter or a fold of a long range, what they make then waits for that
-  number. Behind one that takes two or three seconds, a cheap map made 5 GB of results. Even a
-  filter that kept nothing held 100 MB of records of its jobs, which stretches rule 13.
+None.
 
 ## Rules that must always hold
 1. A search returns the earliest match, and a failing loop returns the earliest error, whichever
@@ -34,9 +31,15 @@
     none before the stop is skipped. Nothing overflows near the largest or smallest Int.
 13. A range's numbers are never listed. Memory, used or reserved, grows with the results made so
     far, and never with the numbers that haven't been reached. Only a map that can't fail may take
-    room for all its results at once.
+    room for all its results at once. Threads may run ahead of a very slow number, and then their
+    results wait for it, as may a small record of each finished job.
 14. A search of a range that stops early takes about as long, and shares its work as well, with a
     far end as with an end at twice the match.
+15. With a `limit` of N, a filter gives just its first N results, or all if there are fewer, on any
+    number of threads and with any `block_size`. Like a loop that breaks once it has N, it fails
+    only if an error comes before the Nth result. With 0, the function is never called.
+16. The Nth result is a stop, as a search's match is, so the rules for a loop that may stop hold for
+    it. The call's time depends on where that result is, and hardly on how long the input goes on.
 
 ## Other rules
 - If a match and an error are both in the slice, the earlier one decides whether a search returns
@@ -48,8 +51,11 @@
   function is never called on an item after the stop.
 - A job reports its stop when it ends, and a shared one may first run all its other blocks. Until
   then, other threads can claim later jobs.
+- A filter with a `limit` of N reports a stop as soon as the jobs that have ended hold N results,
+  even if an earlier job is still running.
 - A call returns only once the jobs that were already handed out have ended, even those after the
   stop.
-- A step of 0 is refused, even in an empty range. So is a range of more than 2^56 numbers, in a map,
-  a filter or a fold. Each is the caller's mistake, as a `block_size` of 0 is, so it's a panic and
-  not a failure, and it comes before the function is called.
+- A step of 0 is refused, even in an empty range, and so is a negative `limit`, even with no items.
+  So is a range of more than 2^56 numbers, in a map, a fold or a filter with no `limit`. Each is the
+  caller's mistake, as a `block_size` of 0 is, so it's a panic and not a failure, and it comes
+  before the function is called.
