@@ -1,0 +1,30 @@
+// The plain loop that says what a filter with a limit gives, and inputs to compare them on.
+
+pub data Broken { item: Int }
+
+pub fn first_results<U, E>(count: Size, limit: Int, f: fn(Int) -> U? fails E) -> List<U> fails E {
+  var results = List<U>()
+  for i in 0..count {
+    if results.size == limit { break }
+    if take f(i) is some(value) { results.push(value) }
+  }
+
+  results
+}
+
+// What a filter's function does with one item.
+pub type Outcome = skipped | kept | broken
+
+pub fn result_at(outcomes: [Outcome], item: Int) -> Int? {
+  match outcomes[item] {
+    :skipped => none
+    :kept => item
+    :broken => fail Broken { item }
+  }
+}
+
+pub type Ending = returned(List<Int>) | failed_at(Int)
+
+pub fn ending(f: fn() -> List<Int> fails Broken) -> Ending {
+  Ending.returned(f()) catch broken { :failed_at(broken.item) }
+}

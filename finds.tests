@@ -1,0 +1,25 @@
+import ./breaking { Broken, Outcome, ending, first_results, result_at }
+
+fn finds_in(outcomes: [Outcome], start: Size, end: Size, limit: Limit) -> Finds<Int, Broken> {
+  Finds.of(start, end, limit, i => result_at(outcomes, i))
+}
+
+test "pieces are joined into what one loop finds, wherever they're cut" (
+  outcomes: List<Outcome>,
+  cuts: List<u8>,
+) {
+  bounds = (cuts.map(cut => Int(cut) % (outcomes.size + 1)) + [0, outcomes.size]).sorted()
+  for limit in 0..=outcomes.size + 1 {
+    pieces =
+      List.filled_by(bounds.size - 1, k => finds_in(outcomes, bounds[k], bounds[k + 1], limit))
+    expect ending(() => Finds.joined(pieces, limit).into_list())
+      == ending(() => first_results(outcomes.size, limit, i => result_at(outcomes, i)))
+  }
+}
+
+test "an error is dropped if the results before it reach the limit with an earlier piece's" {
+  outcomes: List<Outcome> = [:kept, :kept, :broken, :kept]
+  pieces: List<Finds<Int, Broken>> = [finds_in(outcomes, 0, 1, 3), finds_in(outcomes, 1, 4, 3)]
+  expect Finds.joined(pieces, 2).into_list() == [0, 1]
+  expect Finds.joined(pieces, 3).into_list() fails Broken { item: 2 }
+}
