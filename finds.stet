@@ -44,7 +44,8 @@ pub fn Finds.joined(take pieces: List<Finds<U, E>>, limit: Limit) -> Finds<U, E>
   all
 }
 
-fn Finds.append(edit self, take later: Finds<U, E>, limit: Limit) {
+// Adds what was found in the next items. The loop must not have ended before them.
+pub fn Finds.append(edit self, take later: Finds<U, E>, limit: Limit) {
   Finds { results, error } = take later
   if @results.is_empty() { @results = results } else { @results.append(results) }
   if @results.size < limit { @error = error } else { @results.truncate(limit) }

@@ -13,7 +13,9 @@ pub module
 import parallel
 import ./blocks
 import ./checking
+import ./finds
 import ./folding
+import ./limiting
 import ./mapping
 import ./marks { map_marked, mark }
 import ./ranges
@@ -32,11 +34,14 @@ pub type BlockSize = blocks.BlockSize
 // overflow and panic.
 pub type Range = ranges.Range
 
-// A map, a filter or a fold takes up to 2^56 numbers, which is as many as a slice can have.
+// A map, a fold or a filter with no limit takes up to 2^56 numbers, as many as a slice can have.
 pub type ListableRange = Range where it.count() <= ranges.max_size
 
 // Any Int but 0.
 pub type Step = ranges.Step
+
+// The most results that a filter gives, which is any Int from 0 up.
+pub type Limit = finds.Limit
 
 // A match ends a search just as a failure does, so whichever comes first is reported.
 type Found<U> { value: U }
@@ -216,6 +221,28 @@ pub fn filter_in<E>(
   Plan.new(Int(range.count()), block_size, is_range: true).concat((start, end) => {
     stretch.select(end - start, k => keep(range.at(start + k)), k => range.at(start + k))
   })
+}
+
+// Returns the first `limit` results of `filter_map_in`, for a range of any length. It fails only if
+// `f` fails before it has that many.
+pub fn filter_map_first_in<U: Owned, E>(
+  range: Range,
+  limit: Limit,
+  f: pure fn(Int) -> U? fails E,
+  block_size: BlockSize? = none,
+) -> List<U> fails E uses parallel.AgendaSlots, tasks {
+  limiting.filter_map_range(range, limit, f, block_size)
+}
+
+// Returns the first `limit` numbers that pass `keep`, for a range of any length. It fails only if
+// `keep` fails before it has that many.
+pub fn filter_first_in<E>(
+  range: Range,
+  limit: Limit,
+  keep: pure fn(Int) -> Bool fails E,
+  block_size: BlockSize? = none,
+) -> List<Int> fails E uses parallel.AgendaSlots, tasks {
+  filter_map_first_in(range, limit, n => if keep(n) { some(n) } else { none }, block_size)
 }
 
 // Folds the range's numbers into one value, grouped just as `fold` would group a list of them.

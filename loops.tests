@@ -2,6 +2,7 @@
 
 import sim
 import tasks
+import ./breaking { first_results }
 import ./counting { AnyRange, highest, listed, lowest }
 
 data BadItem { item: Int }
@@ -502,4 +503,64 @@ test "a loop that stops early takes no memory for the numbers that it never reac
 
   // This counts what was freed too.
   expect bytes < 200_000 + 200 * stop
+}
+
+// Few numbers match, so this tries a limit on a dense filter and on a sparse one.
+test "filters of a range with a limit end as a loop that breaks does" (
+  input: Counted,
+  limit: Length,
+) {
+  (range, size) = (input.drawn.range(), input.block_size)
+  xs = listed(range)
+  expect ending(() => filter_first_in(range, limit, n => not input.is_match(n), size))
+    == ending(() => first_results(xs.size, limit, i => if_so(not input.is_match(xs[i]), xs[i])))
+  expect ending(
+    () => filter_map_first_in(range, limit % 4, n => if_so(input.is_match(n), ~n), size)
+  ) == ending(() => first_results(xs.size, limit % 4, i => if_so(input.is_match(xs[i]), ~xs[i])))
+}
+
+fn if_so(is_kept: Bool, value: Int) -> Int? {
+  if is_kept { value } else { none }
+}
+
+test "a limit keeps the first results in a range's order" {
+  expect filter_first_in(Range(20, 0, -3), 3, n => n % 2 == 0) == [20, 14, 8]
+  expect filter_map_first_in(Range(-3, 4), 3, n => if_so(n % 2 != 0, n * n)) == [9, 1, 1]
+}
+
+test "with a limit, a filter takes the longest ranges" {
+  block_size = each(none, some(highest))
+  expect filter_first_in(Range(highest, lowest, -1), 2, n => n % 1_000_000 == 0, block_size)
+    == [9_223_372_036_854_000_000, 9_223_372_036_853_000_000]
+  expect filter_map_first_in(Range(lowest, highest), 2, n => some(~n), block_size)
+    == [highest, highest - 1]
+}
+
+test "a limit counts the results of all a range's legs" {
+  (range, leg_size, limit) = (Range(20, -15, -3), each(1, 4, 5, 12), each(0..8))
+  xs = listed(range)
+  for bad in xs + [99] {
+    expect ending(
+      () => limiting.filter_map_range(range, limit, n => if_even([bad], n), none, leg_size)
+    ) == ending(() => first_results(xs.size, limit, i => if_even([bad], xs[i])))
+  }
+}
+
+fn if_even(bad: [Int], number: Int) -> Int? { if_so(unless_in(bad, number) % 2 == 0, number) }
+
+// The number has to be more than 2.
+fn is_prime(number: Int) -> Bool {
+  if number % 2 == 0 { return false }
+  for divisor in 3..=number.isqrt() by 2 {
+    if number % divisor == 0 { return false }
+  }
+
+  true
+}
+
+test "the first 2,000 primes from ten billion" {
+  set_time_limit(120s)
+  primes = filter_first_in(Range(10_000_000_000, highest), 2000, is_prime)
+  expect primes.size == 2000 and primes.last() == 10_000_046_393
+  expect primes[..3] == [10_000_000_019, 10_000_000_033, 10_000_000_061]
 }

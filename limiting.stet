@@ -1,0 +1,65 @@
+// The filter that stops at a limit, which every call that takes one is built on.
+
+import parallel
+import ./agenda { Part }
+import ./blocks { BlockSize }
+import ./finds { Finds, Limit }
+import ./quota { Done, Job, Quota }
+import ./ranges { Range }
+import ./schedule { BatchSize }
+import ./workers { Plan }
+
+// Returns the first `limit` results of `f` that aren't none, or fails with any earlier failure. A
+// range that's too long for one schedule is run in legs, one after another.
+pub fn filter_map_range<U: Owned, E>(
+  range: Range,
+  limit: Limit,
+  f: pure fn(Int) -> U? fails E,
+  block_size: BlockSize?,
+  max_leg_size: BatchSize = ranges.max_size,
+) -> List<U> fails E {
+  var all = Finds<U, E> {}, rest = range
+  while not all.is_final(limit) {
+    decreases rest.count()
+
+    size = Int(min(rest.count(), u64(max_leg_size)))
+    plan = Plan.new(size, block_size, is_range: true)
+    all.append(find(plan, limit - all.results.size, i => f(rest.at(i))), limit)
+    rest = rest.after(size) else break
+  }
+
+  all.into_list()
+}
+
+// `f` is given each item's index.
+fn find<U: Owned, E>(plan: Plan, limit: Limit, f: pure fn(Int) -> U? fails E) -> Finds<U, E> {
+  if plan.threads == 1 { return Finds.of(0, plan.item_count, limit, f) }
+
+  finished = parallel.work_through(
+    Quota<U, E>.new(plan.schedule<Done>(can_fail: true), limit),
+    at_once: plan.threads,
+    next: (edit state) => state.next_job(),
+    run: (take job) => Part { batch: job.batch, value: find_in_batch(plan, job, f) },
+    finish: (edit state, take part) => state.finish_job(part),
+  )
+
+  finished.close()
+}
+
+pub fn find_in_batch<U: Owned, E>(
+  plan: Plan,
+  job: Job,
+  f: pure fn(Int) -> U? fails E,
+) -> Finds<U, E> {
+  blocks = plan.blocks_of(job.batch)
+  var pieces = List.filled_by(blocks.count(), _ => Finds<U, E> {})
+  parallel.each_index(pieces.size, block => {
+    (start, end) = blocks.bounds(block)
+    pieces[block] = Finds.of(job.batch.start + start, job.batch.start + end, job.limit, f)
+
+    // This cancels the later blocks, while the earlier ones finish.
+    if pieces[block].is_final(job.limit) { fail Done {} }
+  }) catch _ {}
+
+  Finds.joined(pieces, job.limit)
+}
