@@ -2,7 +2,8 @@
 //
 // Each call cuts its slice into blocks, which idle threads claim from the front. A match or a
 // failure cancels the later blocks, while the earlier ones finish. The calls whose names end in
-// `_in` take a range of numbers in place of a slice, and never list them.
+// `_in` take a range of numbers in place of a slice, and never list them. Those with `first` in
+// their names are filters that stop as a search does, once they have `limit` results.
 //
 // Careful: a loop that may stop hands out up to 4,096 items at a time, and those that were already
 // handed out still run. So a function may be called on many items after the one that stops the
@@ -104,6 +105,50 @@ pub fn find_all<T: Any, E>(
 ) -> List<Int> fails E uses parallel.AgendaSlots, tasks {
   plan = Plan.new(xs.size, block_size)
   plan.concat((start, end) => stretch.select(end - start, k => test(xs[start + k]), k => start + k))
+}
+
+// Returns the first `limit` results of `f` that aren't none, or all if there are fewer. It fails
+// only if `f` fails before it has that many.
+pub fn filter_map_first<T: Any, U: Owned, E>(
+  xs: [T],
+  limit: Limit,
+  f: pure fn(T) -> U? fails E,
+  block_size: BlockSize? = none,
+) -> List<U> fails E uses parallel.AgendaSlots, tasks {
+  // As a range, the slice is cut up by the part that's been reached, and not by its length.
+  filter_map_first_in(Range(0, xs.size), limit, i => f(xs[i]), block_size)
+}
+
+// Returns copies of the first `limit` items that pass `keep`. It fails only if `keep` fails before
+// it has that many.
+pub fn filter_first<T: Owned + Copy, E>(
+  xs: [T],
+  limit: Limit,
+  keep: pure fn(T) -> Bool fails E,
+  block_size: BlockSize? = none,
+) -> List<T> fails E uses parallel.AgendaSlots, tasks {
+  filter_map_first(xs, limit, x => if keep(x) { some(copy x) } else { none }, block_size)
+}
+
+// Like `filter_first`, for items that borrow, such as Strs. The caller's thread makes the copies.
+pub fn filter_borrowed_first<T: Copy, E>(
+  xs: [T],
+  limit: Limit,
+  keep: pure fn(T) -> Bool fails E,
+  block_size: BlockSize? = none,
+) -> List<T> fails E uses parallel.AgendaSlots, tasks {
+  find_first(xs, limit, keep, block_size).map(index => copy xs[index])
+}
+
+// Returns the indexes of the first `limit` items that pass `test`. It fails only if `test` fails
+// before it has that many.
+pub fn find_first<T: Any, E>(
+  xs: [T],
+  limit: Limit,
+  test: pure fn(T) -> Bool fails E,
+  block_size: BlockSize? = none,
+) -> List<Int> fails E uses parallel.AgendaSlots, tasks {
+  filter_first_in(Range(0, xs.size), limit, i => test(xs[i]), block_size)
 }
 
 // Folds the items into one value. Each block starts from a copy of `identity` and calls `add` on

@@ -564,3 +564,95 @@ test "the first 2,000 primes from ten billion" {
   expect primes.size == 2000 and primes.last() == 10_000_046_393
   expect primes[..3] == [10_000_000_019, 10_000_000_033, 10_000_000_061]
 }
+
+// Makes one of the six calls that take a limit. Each item has to be its own index.
+fn first_by<E>(
+  call: Int,
+  xs: [Int],
+  limit: Int,
+  keep: pure fn(Int) -> Bool fails E,
+  block_size: BlockSize? = none,
+) -> List<Int> fails E {
+  match call {
+    0 => filter_first(xs, limit, keep, block_size)
+    1 => filter_borrowed_first(xs, limit, keep, block_size)
+    2 => find_first(xs, limit, keep, block_size)
+    3 => filter_map_first(xs, limit, x => if_so(keep(x), x), block_size)
+    4 => filter_first_in(Range(0, xs.size), limit, keep, block_size)
+    else => filter_map_first_in(Range(0, xs.size), limit, n => if_so(keep(n), n), block_size)
+  }
+}
+
+test "each call with a limit ends as a loop that breaks does" (input: Input, limit: Length) {
+  (xs, size) = (input.items(), input.block_size)
+  dense = ending(() => first_results(xs.size, limit, i => if_so(not input.is_match(i), i)))
+  sparse = ending(() => first_results(xs.size, limit % 4, i => if_so(input.is_match(i), i)))
+  for call in 0..6 {
+    expect ending(() => first_by(call, xs, limit, x => not input.is_match(x), size)) == dense
+    expect ending(() => first_by(call, xs, limit % 4, x => input.is_match(x), size)) == sparse
+  }
+}
+
+test "a limit keeps a slice's first results, or all if there are fewer" {
+  xs = [3, 1, 4, 1, 5, 9, 2, 6]
+  expect filter_first(xs, 3, x => x % 2 == 1) == [3, 1, 1]
+  expect find_first(xs, 3, x => x % 2 == 1) == [0, 1, 3]
+  expect filter_first(xs, each(5, 6, highest), x => x % 2 == 1) == [3, 1, 1, 5, 9]
+}
+
+test "a limit works on borrowed items" {
+  words = "a 12 bc 7 de 30".words().list()
+  expect filter_borrowed_first(words, 2, word => word.size == 2) == ["12", "bc"]
+  expect filter_map_first(words, 2, word => word.to_int()) == [12, 7]
+}
+
+test "the first results needn't be copyable" {
+  tickets = filter_map_first([4, 5, 6], 2, number => some(Ticket { number }))
+  expect tickets.map(ticket => ticket.number) == [4, 5]
+}
+
+test "with a limit of 0, the function is never called" {
+  expect first_by(each(0..6), [0, 1, 2], 0, never_called, each(none, some(1))).is_empty()
+}
+
+test "a negative limit is refused, even with no items" {
+  sim.allow_panics(1)
+  (call, xs) = (each(0..6), List.filled_by(each(0, 3), i => i))
+  expect first_by(call, xs, 5, _ => true) == xs
+  expect tasks.isolated(() => first_by(call, xs, -1, _ => true)) fails tasks.StopReport { .. }
+}
+
+test "a block_size doesn't change the first results" {
+  xs = List.filled_by(1_000_000, i => i)
+  block_size = each(none, some(1), some(1000), some(2_000_000))
+  expect filter_first(xs, 100_000, x => x % 7 == 0, block_size)
+    == List.filled_by(100_000, i => 7 * i)
+}
+
+test "if jobs don't overlap, no call runs an item after its last result" (
+  at: Length,
+  after: Length,
+  block_size: SmallBlock?,
+) {
+  (xs, limit) = (List.filled_by(at + 1 + after, i => i), at / 3 + 1)
+  for call in 0..6 {
+    found = first_by(call, xs, limit, x => {
+      expect x <= at
+      (at - x) % 3 == 0
+    }, block_size)
+
+    expect found.size == limit
+  }
+}
+
+test "a filter takes no memory for a limit or for numbers that it never reached" {
+  (range, block_size) = (Range(0, highest), each(none, some(1000), some(highest)))
+  bytes = sim.bytes_allocated(() => {
+    expect filter_first_in(range, 20, _ => true, block_size).size == 20
+    expect filter_first_in(range, highest, n => not never_past(300, n), block_size) fails BadItem {
+      item: 300,
+    }
+  })
+
+  expect bytes < 100_000
+}
