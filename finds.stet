@@ -44,11 +44,14 @@ pub fn Finds.joined(take pieces: List<Finds<U, E>>, limit: Limit) -> Finds<U, E>
   all
 }
 
-// Adds what was found in the next items. The loop must not have ended before them.
+// Adds what was found in the next items.
 pub fn Finds.append(edit self, take later: Finds<U, E>, limit: Limit) {
+  require not @is_final(limit)
+
+  later.results.truncate(limit - @results.size)
   Finds { results, error } = take later
   if @results.is_empty() { @results = results } else { @results.append(results) }
-  if @results.size < limit { @error = error } else { @results.truncate(limit) }
+  if @results.size < limit { @error = error }
 }
 
 pub fn Finds.into_list(take self) -> List<U> fails E {
