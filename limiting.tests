@@ -1,4 +1,4 @@
-import ./breaking { Outcome, ending, first_results, result_at }
+import ./breaking { Broken, Outcome, ending, first_results, result_at }
 import ./schedule { Batch }
 
 // In a test, jobs never overlap, so a loop that may stop doesn't come to share a batch.
@@ -10,4 +10,39 @@ test "a shared batch ends as a loop that breaks does" (outcomes: List<Outcome>, 
     expect ending(() => find_in_batch(plan, job, i => result_at(outcomes, i - start)).into_list())
       == ending(() => first_results(outcomes.size, limit, i => result_at(outcomes, i)))
   }
+}
+
+// A job that a simulated thread is running, and the time in nanoseconds at which it ends.
+data Running { part: Part<Finds<Int, Broken>>, ends_at: Int }
+
+// Plays a filter on four simulated threads. As with primes near 10^10, one number in 23 passes, and
+// those take nearly all the time, at 0.2 ms each. Nobody helps with a job.
+fn time_to_limit(item_count: Size, limit: Limit) -> Duration {
+  plan = Plan { ..Plan.new(item_count, is_range: true), threads: 4 }
+  var state = Quota<Int, Broken>.new(plan.schedule<Done>(can_fail: true), limit)
+  var running = List<Running>(), now = 0
+  loop {
+    while running.size < plan.threads and state.next_job() is some(job) {
+      batch = job.batch
+      value = Finds<Int, Broken>.of(batch.start, batch.end, job.limit, i => if i % 23 == 19 {
+        some(i)
+      } else {
+        none
+      })
+
+      ends_at = now + 200 + 200_000 * value.results.size
+      running.push(Running { part: Part { batch, value }, ends_at })
+    }
+
+    done = running.remove(running.find_min_by(job => job.ends_at) else break)
+    now = done.ends_at
+    state.finish_job(done.part)
+  }
+
+  expect state.close().into_list() == List.filled_by(limit, k => 23 * k + 19)
+  1us * (now / 1000)
+}
+
+test "four threads halve the time of a slow filter, however long its input goes on" {
+  expect time_to_limit(each(50_000, 5_000_000, 1 << 56), 2000) < 200us * 2000 / 2
 }

@@ -292,6 +292,9 @@ fn check_one_core_ends_at(stop: Int) {
   ]
 
   check(errors.all(item => item == stop), "the error at {stop}")
+
+  kept = loops.filter_first(xs, stop + 1, x => not (never_past(stop, x) catch _ { false }))
+  check(kept == xs[..stop + 1], "the items up to {stop}")
 }
 
 fn count_in<E>(range: Range, f: pure fn(Int) -> Int fails E, block_size: loops.BlockSize?) -> Int
@@ -396,6 +399,91 @@ fn check_slow_numbers(end: Int) {
   check(found == 20_000, "a slow search up to {end}")
 }
 
+// Every third item is kept. The one at `slow` holds its batch back, so that later batches reach the
+// limit or the error first. The error is just before or just after the last result, or past the
+// end.
+fn check_limit(xs: [Int], limit: Size, slow: Int, block_size: loops.BlockSize?) {
+  last = 3 * (limit - 1)
+  expected = List.filled_by(min(limit, xs.size.ceil_div(3)), i => 3 * i)
+  for bad in [last - 1, last + 1, xs.size] {
+    must_fail = 0 <= bad < min(last, xs.size)
+    for call in 0..6 {
+      is_right = (first_by(call, xs, limit, x => is_third(slow, bad, x), block_size) == expected
+          and not must_fail) catch error {
+        must_fail and error.item == bad
+      }
+
+      check(is_right, "call {call}'s first {limit} of {xs.size}, with an error at {bad}")
+    }
+  }
+}
+
+fn is_third(slow: Int, bad: Int, item: Int) -> Bool {
+  if item == bad { fail BadItem { item } }
+  (item == slow and stall(slow, item) == 1 << 23) or item % 3 == 0
+}
+
+fn if_so(is_kept: Bool, value: Int) -> Int? {
+  if is_kept { value } else { none }
+}
+
+// Makes one of the six calls that take a limit. Each item has to be its own index.
+fn first_by<E>(
+  call: Int,
+  xs: [Int],
+  limit: loops.Limit,
+  keep: pure fn(Int) -> Bool fails E,
+  block_size: loops.BlockSize?,
+) -> List<Int> fails E {
+  match call {
+    0 => loops.filter_first(xs, limit, keep, block_size)
+    1 => loops.filter_borrowed_first(xs, limit, keep, block_size)
+    2 => loops.find_first(xs, limit, keep, block_size)
+    3 => loops.filter_map_first(xs, limit, x => if_so(keep(x), x), block_size)
+    4 => loops.filter_first_in(Range(0, xs.size), limit, keep, block_size)
+    else => loops.filter_map_first_in(Range(0, xs.size), limit, n => if_so(keep(n), n), block_size)
+  }
+}
+
+fn check_limits_of_long_inputs() {
+  down = Range(Int.max_value(), Int.min_value(), -1)
+  check(
+    loops.filter_first_in(down, 2, n => n % 1_000_000 == 0)
+      == [9_223_372_036_854_000_000, 9_223_372_036_853_000_000],
+    "the first results of the longest range",
+  )
+
+  (xs, sevens) = (List.filled_by(1_000_000, i => i), List.filled_by(100_000, i => 7 * i))
+  block_sizes: List<loops.BlockSize?> = [none, 1, 1000, 2_000_000]
+  for size in block_sizes {
+    check(loops.filter_first(xs, 100_000, x => x % 7 == 0, size) == sevens, "the first sevens")
+  }
+
+  check(
+    loops.find_first(xs, Int.max_value(), x => x % 7 == 0) == xs.filter(x => x % 7 == 0),
+    "a limit that isn't reached",
+  )
+
+  // bench/limits.stet times this.
+  primes = loops.filter_first_in(Range(10_000_000_000, Int.max_value()), 2000, is_prime)
+  check(
+    primes.size == 2000
+      and primes[..3] == [10_000_000_019, 10_000_000_033, 10_000_000_061]
+      and primes.last() == 10_000_046_393,
+    "the first primes",
+  )
+}
+
+// The number has to be more than 2.
+fn is_prime(number: Int) -> Bool {
+  if number % 2 == 0 { return false }
+  for divisor in 3..=number.isqrt() by 2 {
+    if number % divisor == 0 { return false }
+  }
+
+  true
+}
+
 fn peak_memory() -> Int {
   :ok(_, _, bytes) = Process.resource_usage() else panic("can't read the memory in use")
   bytes
@@ -425,12 +513,15 @@ fn main() {
     check_a_long_fold_fails()
     check_a_far_range_fails()
     check_long_ranges()
+    check_limits_of_long_inputs()
     for _ in 0..60 {
       xs = List.filled_by(1 + rng.below(1 << rng.below(20)), i => i)
       block_size = if rng.below(4) == 0 { some(1 + rng.below(100)) } else { none }
       check_stops(xs, rng.below(xs.size), block_size)
       check_order(xs, rng.below(xs.size), block_size)
       check_range(xs.size, rng.below(xs.size), block_size)
+      limit = rng.below(xs.size / 3 + 3)
+      check_limit(xs, limit, rng.below(3 * limit + 1), block_size)
     }
   }
 
