@@ -1,5 +1,10 @@
 // What a filter finds in some items in a row, if it breaks once it has enough results.
 
+part proofs/finds
+
+import ./agenda { Part }
+import ./hits { Hit, are_hits, are_sorted, does, is_reached, rank, rank_grows, rank_steps }
+
 pub type Limit = Int where it >= 0
 
 // An error keeps the results that came before it. Together with those of earlier items they may
@@ -13,9 +18,15 @@ pub simd fn Finds.of(
   limit: Limit,
   f: pure fn(Int) -> U? fails E,
 ) -> Finds<U, E> {
+  claim result.size() <= limit and result.is_loop_of(f, start, end, limit)
+
   var results = List<U>()
+  proof ranks_grow<U, E>(start, end)
   if limit == 0 { return Finds { results } }
   for i in start..end {
+    invariant results.size < limit and are_results(results, f, start, i)
+
+    proof one_more_item(f, start, i, end)
     found = f(i) catch error { return Finds { results, error: some(error) } }
     if take found is some(value) {
       results.push(value)
@@ -31,22 +42,34 @@ pub fn Finds.is_empty(self) -> Bool { @results.is_empty() and @error is none }
 // Whether a sequential loop would go no further.
 pub fn Finds.is_final(self, limit: Limit) -> Bool { @results.size >= limit or @error is not none }
 
-// What one loop would find in all the pieces' items, in order.
-pub fn Finds.joined(take pieces: List<Finds<U, E>>, limit: Limit) -> Finds<U, E> {
-  room = min(pieces.sum(piece => piece.results.size), limit)
-  var all = Finds<U, E> {}
-  for piece in take pieces {
-    if all.is_final(limit) { break }
-    all.append(piece, limit)
-    all.results.reserve_exact(room - all.results.size)
+// What one loop would find in all the parts' items, in order.
+pub fn Finds.joined(take parts: List<Part<Finds<U, E>>>, limit: Limit) -> Finds<U, E> {
+  claim result.size() <= limit and result.has_joined(parts, parts.size, limit)
+
+  room = min(count_results(parts), limit)
+  var total = Finds<U, E> {}
+  proof joining_begins(total, parts, limit)
+  for k, part in take parts {
+    invariant total.size() <= limit and total.has_joined(old parts, k, limit)
+
+    if total.is_final(limit) { break }
+    spec earlier = total
+    total.append(take part.value, limit)
+    total.results.reserve_exact(room - total.results.size)
+    proof joining_goes_on(total, earlier, old parts, k, limit)
   }
 
-  all
+  total
+}
+
+pub fn count_results<U: Owned, E>(parts: [Part<Finds<U, E>>]) -> Int {
+  parts.sum(part => part.value.results.size)
 }
 
 // Adds what was found in the next items.
 pub fn Finds.append(edit self, take later: Finds<U, E>, limit: Limit) {
   require not @is_final(limit)
+  claim @is_join_of(old self, later, limit)
 
   later.results.truncate(limit - @results.size)
   Finds { results, error } = take later

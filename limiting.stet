@@ -6,7 +6,7 @@ import ./blocks { BlockSize }
 import ./finds { Finds, Limit }
 import ./quota { Done, Job, Quota }
 import ./ranges { Range }
-import ./schedule { BatchSize }
+import ./schedule { Batch, BatchSize }
 import ./workers { Plan }
 
 // Returns the first `limit` results of `f` that aren't none, or fails with any earlier failure. A
@@ -52,14 +52,19 @@ pub fn find_in_batch<U: Owned, E>(
   f: pure fn(Int) -> U? fails E,
 ) -> Finds<U, E> {
   blocks = plan.blocks_of(job.batch)
-  var pieces = List.filled_by(blocks.count(), _ => Finds<U, E> {})
-  parallel.each_index(pieces.size, block => {
+  var parts = List.filled_by(blocks.count(), block => {
     (start, end) = blocks.bounds(block)
-    pieces[block] = Finds.of(job.batch.start + start, job.batch.start + end, job.limit, f)
+    batch = Batch { start: job.batch.start + start, end: job.batch.start + end, role: :alone }
+    Part { batch, value: Finds<U, E> {} }
+  })
+
+  parallel.each_index(parts.size, block => {
+    edit part = parts[block]
+    part.value = Finds.of(part.batch.start, part.batch.end, job.limit, f)
 
     // This cancels the later blocks, while the earlier ones finish.
-    if pieces[block].is_final(job.limit) { fail Done {} }
+    if part.value.is_final(job.limit) { fail Done {} }
   }) catch _ {}
 
-  Finds.joined(pieces, job.limit)
+  Finds.joined(parts, job.limit)
 }

@@ -1,5 +1,4 @@
 import ./breaking { Broken, Outcome, ending, first_results, result_at }
-import ./schedule { Batch }
 
 // In a test, jobs never overlap, so a loop that may stop doesn't come to share a batch.
 test "a shared batch ends as a loop that breaks does" (outcomes: List<Outcome>, start: u8) {

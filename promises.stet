@@ -89,7 +89,7 @@ spec fn Schedule.drops_only_items_after(self, start: Int, before: Schedule<E>) -
 }
 
 // Nothing waits for a scout or a tick that has ended.
-spec fn Schedule.stops_waiting(self, batch: Batch, before: Schedule<E>) -> Bool {
+pub spec fn Schedule.stops_waiting(self, batch: Batch, before: Schedule<E>) -> Bool {
   @is_ticking == (before.is_ticking and batch.role is not :tick)
     and @waited == before.waited + Int(batch.role is :tick)
     and every start: Int {

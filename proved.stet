@@ -4,9 +4,12 @@
 import ./agenda { Agenda, Job, Part }
 import ./blocks { BlockSize }
 import ./checking
+import ./finds { Finds, Limit }
 import ./folding
 import ./grouping { grouped, plain_fold, subtrees_change_nothing }
+import ./hits { Hit, are_hits, is_reached, rank }
 import ./opening { max_ticks }
+import ./quota { Done, Quota }
 import ./results { Pieces, Results, flat, flat_joins }
 import ./schedule { Batch, BatchSize, Pace, Schedule, Stop, ThreadCount }
 import ./sequential { all_pass, is_first_failure }
@@ -414,4 +417,78 @@ pub fn fold_in_batches<A: Owned + Copy, E>(
   }
 
   reduce_in_batches(values, batches, join) else copy identity
+}
+
+// Plays the threads as `run_in_any_order` does, but as a filter with a limit uses them. `all` lists
+// the items on which `f` gives a result or fails.
+pub fn filter_in_any_order<E: Owned>(
+  plan: Plan,
+  limit: Limit,
+  f: pure fn(Int) -> Int? fails E,
+  all: List<Hit<Int, E>>,
+  turns: [Int],
+) -> List<Int> fails E {
+  proved require are_hits(all, 0, plan.item_count, f)
+  proved require every hit in all { hit.item < plan.item_count }
+
+  // It gives just the first results, and fails only with an error that comes before it has them.
+  claim if succeeds {
+    result.size == min(limit, all.size)
+      and every n, value in result { all[n].outcome is :gave(given) and given == value }
+  }
+
+  claim if fails error {
+    any n, hit in all {
+      is_reached(all, 0, n, limit) and hit.outcome is :failed(failure) and identical(failure, error)
+    }
+  }
+
+  var state = Quota<Int, E>.new(plan.schedule<Done>(can_fail: true), limit)
+  var running = List<quota.Job>(), turn = 0
+  loop {
+    invariant state.agrees_with(all)
+      and state.limit == limit
+      and state.schedule.item_count == plan.item_count
+    invariant every start: Int {
+      if state.schedule.awaits_scout(start) {
+        any job in running { job.batch.role is :scout and job.batch.start == start }
+      }
+    }
+
+    invariant running.count(job => job.batch.role is :tick) == Int(state.schedule.is_ticking)
+    invariant every job in running {
+      job.batch.start <= job.batch.end <= state.schedule.claimed
+        and (job.batch.start == job.batch.end or job.limit >= limit - rank(all, job.batch.start))
+    }
+
+    invariant every item: Int { places_of(item, state, running) <= 1 }
+    invariant every n, hit in all {
+      if is_reached(all, 0, n, limit) { places_of(hit.item, state, running) >= 1 }
+    }
+
+    k = turns.get(turn) else 0
+    if turn < turns.size { turn += 1 }
+    if 0 <= k < running.size {
+      job = running.remove(k)
+      part = Part {
+        batch: job.batch,
+        value: Finds<Int, E>.of(job.batch.start, job.batch.end, job.limit, f),
+      }
+
+      prove state.can_take(part, all)
+      state.finish_job(part)
+    } else if state.next_job() is some(job) {
+      running.push(job)
+    } else if running.is_empty() {
+      prove state.is_complete(all)
+      return state.close().into_list()
+    }
+  }
+}
+
+// In how many places an item is: still to be handed out, in a job that's running or in a part.
+spec fn places_of<E>(item: Int, state: Quota<Int, E>, running: [quota.Job]) -> Int {
+  Int(state.schedule.is_left(item))
+    + running.count(job => job.batch.has(item))
+    + Int(state.holds(item))
 }

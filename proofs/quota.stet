@@ -1,0 +1,212 @@
+// Why a quota never drops or cancels a hit that a sequential loop reaches.
+
+part of quota
+
+pub spec fn Quota.holds(self, item: Int) -> Bool {
+  any part in @parts { part.batch.has(item) }
+}
+
+spec fn results_in<U: Owned, E>(parts: [Part<Finds<U, E>>]) -> Int {
+  parts.sum(part => part.value.results.size)
+}
+
+// Whether a sequential loop reaches no hit from this item on.
+spec fn ends_before<U, E>(all: [Hit<U, E>], item: Int, limit: Int) -> Bool {
+  every n, hit in all {
+    if is_reached(all, 0, n, limit) { hit.item < item }
+  }
+}
+
+pub spec fn Quota.has_handed_out(self, batch: Batch) -> Bool {
+  batch.start <= batch.end <= @schedule.claimed
+    and every item in batch.start..batch.end { not @schedule.is_left(item) }
+}
+
+// Whether its parts, its count and any stop are right for a function with these hits.
+pub spec fn Quota.agrees_with(self, all: [Hit<U, E>]) -> Bool {
+  are_sorted(all)
+    and are_apart(@parts)
+    and @result_count == results_in(@parts)
+    and (@schedule.stop is none or ends_before(all, @schedule.claimed, @limit))
+    and every part in @parts {
+      part.batch.start < part.batch.end
+        and @has_handed_out(part.batch)
+        and is_right(part, all, @limit)
+    }
+}
+
+pub spec fn Quota.is_complete(self, all: [Hit<U, E>]) -> Bool {
+  @agrees_with(all) and every n, hit in all {
+    if is_reached(all, 0, n, @limit) { @holds(hit.item) }
+  }
+}
+
+// Whether the part is a right one, of a job that hasn't been finished yet.
+pub spec fn Quota.can_take(self, part: Part<Finds<U, E>>, all: [Hit<U, E>]) -> Bool {
+  @agrees_with(all)
+    and is_right(part, all, @limit)
+    and @has_handed_out(part.batch)
+    and every item in part.batch.start..part.batch.end { not @holds(item) }
+}
+
+// No item comes back to the schedule, and only the batch's are newly held.
+pub spec fn Quota.gains_only(self, added: Batch?, before: Quota<U, E>) -> Bool {
+  (@schedule.item_count, @schedule.claimed) == (before.schedule.item_count, before.schedule.claimed)
+    and (every item: Int {
+      if @schedule.is_left(item) { before.schedule.is_left(item) }
+    })
+    and every item: Int {
+      if @holds(item) {
+        before.holds(item) or (added is some(batch) and batch.has(item))
+      }
+    }
+}
+
+pub spec fn Quota.loses_no_hit(self, all: [Hit<U, E>], before: Quota<U, E>) -> Bool {
+  @agrees_with(all) and every n, hit in all {
+    if is_reached(all, 0, n, @limit) {
+      (@holds(hit.item) or not before.holds(hit.item))
+        and (@schedule.is_left(hit.item) or not before.schedule.is_left(hit.item))
+    }
+  }
+}
+
+// The parts before an item have no more results than there are hits before it.
+proof fn results_are_hits<U: Owned, E>(
+  parts: [Part<Finds<U, E>>],
+  count: Int,
+  all: [Hit<U, E>],
+  limit: Int,
+  item: Int,
+) {
+  require 0 <= count <= parts.size, count == 0 or parts[count - 1].batch.end <= item
+  require are_apart(parts), every part in parts { is_right(part, all, limit) }
+  claim results_in(parts[..count]) <= rank(all, item)
+  decreases count
+
+  if count > 0 {
+    results_are_hits(parts, count - 1, all, limit, parts[count - 1].batch.start)
+    rank_grows(all, parts[count - 1].batch.end, item)
+  }
+}
+
+proof fn earlier_parts_count<U: Owned, E>(quota: Quota<U, E>, place: Size, item: Int) {
+  require place <= quota.parts.size, place == 0 or quota.parts[place - 1].batch.start < item
+  require quota.schedule.is_left(item)
+  claim results_in(quota.parts)
+    == results_in(quota.parts[..place]) + results_in(quota.parts[place..])
+  claim every all: List<Hit<U, E>> {
+    if quota.agrees_with(all) { results_in(quota.parts[..place]) <= rank(all, item) }
+  } by {
+    prove every part in quota.parts { not part.batch.has(item) }
+    results_are_hits(quota.parts, place, all, quota.limit, item)
+  }
+}
+
+proof fn limit_is_reached<U: Owned, E>(quota: Quota<U, E>) {
+  require quota.result_count >= quota.limit
+
+  spec end = quota.parts.last()?.batch.end else 0
+  claim every all: List<Hit<U, E>> {
+    if quota.agrees_with(all) { ends_before(all, end, quota.limit) }
+  } by {
+    results_are_hits(quota.parts, quota.parts.size, all, quota.limit, end)
+  }
+}
+
+proof fn last_part_is_spare<U: Owned, E>(quota: Quota<U, E>, before: Quota<U, E>) {
+  require before.parts.size > 0, identical(quota.parts, before.parts[..before.parts.size - 1])
+  require identical(quota.schedule, before.schedule), quota.limit == before.limit
+
+  spec last = before.parts[before.parts.size - 1]
+
+  require quota.result_count == before.result_count - last.value.results.size >= quota.limit
+
+  claim every all: List<Hit<U, E>> {
+    if before.agrees_with(all) { quota.loses_no_hit(all, before) }
+  }
+
+  prove every all: List<Hit<U, E>> {
+    if before.agrees_with(all) { quota.agrees_with(all) }
+  }
+
+  limit_is_reached(quota)
+  prove every all: List<Hit<U, E>> {
+    if before.agrees_with(all) { ends_before(all, last.batch.start, quota.limit) }
+  }
+
+  prove every item: Int {
+    if before.holds(item) and item < last.batch.start { quota.holds(item) }
+  }
+}
+
+proof fn part_has_items<U: Owned, E>(part: Part<Finds<U, E>>, all: [Hit<U, E>], limit: Int) {
+  require is_right(part, all, limit)
+  claim if part.value.size() > 0 { part.batch.start < part.batch.end }
+
+  rank_grows(all, part.batch.end, part.batch.start)
+}
+
+// An error only cancels items that a sequential loop doesn't reach.
+proof fn finishing_is_safe<U: Owned, E>(
+  quota: Quota<U, E>,
+  before: Quota<U, E>,
+  part: Part<Finds<U, E>>,
+  all: [Hit<U, E>],
+) {
+  require before.can_take(part, all), identical(quota, Quota { ..before, schedule: quota.schedule })
+  require quota.schedule.has_finished(
+    part.batch,
+    if part.value.error is none { none } else { Done {} },
+    before.schedule,
+  )
+  claim quota.loses_no_hit(all, before) and quota.can_take(part, all)
+
+  part_has_items(part, all, quota.limit)
+  if part.value.error is not none {
+    prove not before.schedule.is_left(part.batch.start)
+    spec failed = rank(all, part.batch.start) + part.value.results.size
+    prove all.get(failed)?.outcome is some(:failed(_))
+    prove ends_before(all, part.batch.end, quota.limit)
+  } else {
+    prove not before.schedule.is_left(before.schedule.item_count)
+  }
+}
+
+proof fn errors_lose_no_hit<U: Owned, E>(
+  quota: Quota<U, E>,
+  before: Quota<U, E>,
+  part: Part<Finds<U, E>>,
+) {
+  require identical(quota, Quota { ..before, schedule: quota.schedule })
+  require quota.schedule.has_finished(
+    part.batch,
+    if part.value.error is none { none } else { Done {} },
+    before.schedule,
+  )
+  claim every all: List<Hit<U, E>> {
+    if before.can_take(part, all) {
+      quota.loses_no_hit(all, before) and quota.can_take(part, all)
+    }
+  } by {
+    finishing_is_safe(quota, before, part, all)
+  }
+}
+
+spec fn Quota.has_room_for(self, batch: Batch) -> Bool {
+  batch.start < batch.end and every part in @parts {
+    part.batch.end <= batch.start or batch.end <= part.batch.start
+  }
+}
+
+proof fn parts_leave_room<U: Owned, E>(quota: Quota<U, E>, part: Part<Finds<U, E>>) {
+  claim every all: List<Hit<U, E>> {
+    if quota.can_take(part, all) and part.value.size() > 0 { quota.has_room_for(part.batch) }
+  } by {
+    part_has_items(part, all, quota.limit)
+    prove every other in quota.parts {
+      not (part.batch.has(max(part.batch.start, other.batch.start))
+        and quota.holds(max(part.batch.start, other.batch.start)))
+    }
+  }
+}
