@@ -46,11 +46,16 @@ fn find<U: Owned, E>(plan: Plan, limit: Limit, f: pure fn(Int) -> U? fails E) ->
   finished.close()
 }
 
-pub fn find_in_batch<U: Owned, E>(
+fn find_in_batch<U: Owned, E>(plan: Plan, job: Job, f: pure fn(Int) -> U? fails E) -> Finds<U, E> {
+  Finds.joined(run_blocks(plan, job, f), job.limit)
+}
+
+// Returns a part for each of the batch's blocks. It's empty if the block was canceled.
+pub inline fn run_blocks<U: Owned, E>(
   plan: Plan,
   job: Job,
   f: pure fn(Int) -> U? fails E,
-) -> Finds<U, E> {
+) -> List<Part<Finds<U, E>>> {
   blocks = plan.blocks_of(job.batch)
   var parts = List.filled_by(blocks.count(), block => {
     (start, end) = blocks.bounds(block)
@@ -66,5 +71,5 @@ pub fn find_in_batch<U: Owned, E>(
     if part.value.is_final(job.limit) { fail Done {} }
   }) catch _ {}
 
-  Finds.joined(parts, job.limit)
+  parts
 }

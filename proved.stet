@@ -8,6 +8,7 @@ import ./finds { Finds, Limit }
 import ./folding
 import ./grouping { grouped, plain_fold, subtrees_change_nothing }
 import ./hits { Hit, are_hits, is_reached, rank }
+import ./limiting
 import ./opening { max_ticks }
 import ./quota { Done, Quota }
 import ./results { Pieces, Results, flat, flat_joins }
@@ -419,6 +420,22 @@ pub fn fold_in_batches<A: Owned + Copy, E>(
   reduce_in_batches(values, batches, join) else copy identity
 }
 
+// A batch's blocks are joined into what one loop that breaks would find in the batch.
+fn find_in_a_batch<E: Owned>(
+  plan: Plan,
+  job: quota.Job,
+  f: pure fn(Int) -> Int? fails E,
+) -> Finds<Int, E> {
+  proved require job.batch.start <= job.batch.end
+  claim result.is_loop_of(f, job.batch.start, job.batch.end, job.limit)
+
+  parts = limiting.run_blocks(plan, job, f)
+  spec made = parts
+  total = Finds<Int, E>.joined(parts, job.limit)
+  proof finds.blocks_make_one_loop(total, made, f, job.batch.start, job.batch.end, job.limit)
+  total
+}
+
 // Plays the threads as `run_in_any_order` does, but as a filter with a limit uses them. `all` lists
 // the items on which `f` gives a result or fails.
 pub fn filter_in_any_order<E: Owned>(
@@ -470,10 +487,7 @@ pub fn filter_in_any_order<E: Owned>(
     if turn < turns.size { turn += 1 }
     if 0 <= k < running.size {
       job = running.remove(k)
-      part = Part {
-        batch: job.batch,
-        value: Finds<Int, E>.of(job.batch.start, job.batch.end, job.limit, f),
-      }
+      part = Part { batch: job.batch, value: find_in_a_batch(plan, job, f) }
 
       prove state.can_take(part, all)
       state.finish_job(part)

@@ -85,7 +85,9 @@ pub spec fn cover<U: Owned, E>(
     and (every part in parts {
       first <= rank(all, part.batch.start)
         and rank(all, part.batch.end) <= after
-        and is_right(part, all, first + limit)
+        and part.batch.start <= part.batch.end
+        and (is_right(part, all, first + limit)
+          or not is_reached(all, first, rank(all, part.batch.start), limit))
     })
     and every n in first..after {
       if is_reached(all, first, n, limit) {
@@ -264,4 +266,98 @@ proof fn joining_goes_on<U: Owned, E>(
   } by {
     next_part_follows(total, earlier, parts, k, all, first, after, limit)
   }
+}
+
+// Whether the parts have no gaps, and each was run unless an earlier one ended the loop.
+pub spec fn are_blocks<U: Owned, E>(
+  parts: [Part<Finds<U, E>>],
+  f: pure fn(Int) -> U? fails E,
+  start: Int,
+  end: Int,
+  limit: Int,
+) -> Bool {
+  agenda.are_in_order(parts, start, end)
+    and (every part in parts { part.batch.start <= part.batch.end })
+    and every k, part in parts {
+      was_run(part, f, limit) or any j in 0..k {
+        was_run(parts[j], f, limit)
+          and (parts[j].value.results.size >= limit or parts[j].value.error is not none)
+      }
+    }
+}
+
+spec fn was_run<U: Owned, E>(
+  part: Part<Finds<U, E>>,
+  f: pure fn(Int) -> U? fails E,
+  limit: Int,
+) -> Bool {
+  opaque
+
+  part.value.is_loop_of(f, part.batch.start, part.batch.end, limit)
+}
+
+proof fn parts_have_each_item<P>(parts: [Part<P>], start: Int, end: Int) {
+  require agenda.are_in_order(parts, start, end),
+    every part in parts { part.batch.start <= part.batch.end }
+  claim start <= end and every part in parts { start <= part.batch.start and part.batch.end <= end }
+  claim are_apart(parts)
+  claim every item in start..end {
+    any part in parts { part.batch.has(item) }
+  }
+
+  decreases parts.size
+
+  if parts.last() is some(last) {
+    parts_have_each_item(parts[..parts.size - 1], start, last.batch.start)
+  }
+}
+
+proof fn blocks_cover<U: Owned, E>(
+  parts: [Part<Finds<U, E>>],
+  f: pure fn(Int) -> U? fails E,
+  start: Int,
+  end: Int,
+  limit: Int,
+) {
+  require are_blocks(parts, f, start, end, limit)
+  claim every all: List<Hit<U, E>> {
+    if are_hits(all, start, end, f) { cover(parts, all, rank(all, start), rank(all, end), limit) }
+  } by {
+    parts_have_each_item(parts, start, end)
+    rank_grows(all, start, end)
+    prove every part in parts {
+      rank(all, start) <= rank(all, part.batch.start)
+        and rank(all, part.batch.end) <= rank(all, end)
+    } by {
+      rank_grows(all, start, part.batch.start)
+      rank_grows(all, part.batch.end, end)
+    }
+
+    prove every part in parts { are_hits(all, part.batch.start, part.batch.end, f) }
+    prove every part in parts {
+      if was_run(part, f, limit) { is_right(part, all, rank(all, start) + limit) }
+    }
+
+    prove every k in 0..parts.size {
+      every j in 0..k {
+        rank(all, parts[j].batch.end) <= rank(all, parts[k].batch.start)
+      }
+    } by {
+      rank_grows(all, parts[j].batch.end, parts[k].batch.start)
+    }
+  }
+}
+
+pub proof fn blocks_make_one_loop<U: Owned, E>(
+  total: Finds<U, E>,
+  parts: [Part<Finds<U, E>>],
+  f: pure fn(Int) -> U? fails E,
+  start: Int,
+  end: Int,
+  limit: Int,
+) {
+  require are_blocks(parts, f, start, end, limit), total.has_joined(parts, parts.size, limit)
+  claim total.is_loop_of(f, start, end, limit)
+
+  blocks_cover(parts, f, start, end, limit)
 }
