@@ -50,7 +50,7 @@ fn find_in_batch<U: Owned, E>(plan: Plan, job: Job, f: pure fn(Int) -> U? fails 
   Finds.joined(run_blocks(plan, job, f), job.limit)
 }
 
-// Returns a part for each of the batch's blocks. It's empty if the block was canceled.
+// Returns a part for each of the batch's blocks. Idle threads help with a shared one's.
 pub inline fn run_blocks<U: Owned, E>(
   plan: Plan,
   job: Job,
@@ -66,10 +66,7 @@ pub inline fn run_blocks<U: Owned, E>(
   parallel.each_index(parts.size, block => {
     edit part = parts[block]
     part.value = Finds.of(part.batch.start, part.batch.end, job.limit, f)
-
-    // This cancels the later blocks, while the earlier ones finish.
-    if part.value.is_final(job.limit) { fail Done {} }
-  }) catch _ {}
+  })
 
   parts
 }

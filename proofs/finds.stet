@@ -86,8 +86,7 @@ pub spec fn cover<U: Owned, E>(
       first <= rank(all, part.batch.start)
         and rank(all, part.batch.end) <= after
         and part.batch.start <= part.batch.end
-        and (is_right(part, all, first + limit)
-          or not is_reached(all, first, rank(all, part.batch.start), limit))
+        and is_right(part, all, first + limit)
     })
     and every n in first..after {
       if is_reached(all, first, n, limit) {
@@ -268,7 +267,7 @@ proof fn joining_goes_on<U: Owned, E>(
   }
 }
 
-// Whether the parts have no gaps, and each was run unless an earlier one ended the loop.
+// Whether the parts have no gaps, and each is a loop over its own items.
 pub spec fn are_blocks<U: Owned, E>(
   parts: [Part<Finds<U, E>>],
   f: pure fn(Int) -> U? fails E,
@@ -276,14 +275,9 @@ pub spec fn are_blocks<U: Owned, E>(
   end: Int,
   limit: Int,
 ) -> Bool {
-  agenda.are_in_order(parts, start, end)
-    and (every part in parts { part.batch.start <= part.batch.end })
-    and every k, part in parts {
-      was_run(part, f, limit) or any j in 0..k {
-        was_run(parts[j], f, limit)
-          and (parts[j].value.results.size >= limit or parts[j].value.error is not none)
-      }
-    }
+  agenda.are_in_order(parts, start, end) and every part in parts {
+    part.batch.start <= part.batch.end and was_run(part, f, limit)
+  }
 }
 
 spec fn was_run<U: Owned, E>(
