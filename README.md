@@ -80,13 +80,38 @@ counts numbers, whatever the step.
   arithmetic could overflow there, and that panic ends the program. Choose an end up to which the
   arithmetic is safe, or use calls such as `checked_mul` and fail.
 - **A step of 0 panics,** before your function is called. So does a range of more than 2^56 numbers
-  in a map, a filter or a fold. The other calls take any range.
+  in a map, a fold or a filter with no limit. The other calls take any range.
 - **Memory grows with the results that have been made,** and not with the rest of the range. Only a
   map that can't fail takes room for all its results at once. But while one number is very slow,
   the other threads run ahead. Their results wait for it, and so does a small record of each job.
   Behind a number that takes seconds, a cheap map can make gigabytes.
 - **A fold's blocks grow with the whole range,** as they do with a slice, to 4 million numbers in a
   range of 10^15. If a fold with a far end should fail early, pass a `block_size`.
+
+## The first few results
+
+Each call that filters has a form that takes a `limit`, and ends like a loop that breaks once it has
+that many results. If there are fewer, it gives them all.
+
+```stet
+pub fn first_warnings(lines: [Str]) -> List<Str> {
+  loops.filter_borrowed_first(lines, 20, line => line.contains("warning"))
+}
+```
+
+| Call | Returns the first `limit` results of |
+|-|-|
+| `filter_first(xs, limit, keep)` | `filter` |
+| `filter_borrowed_first(xs, limit, keep)` | `filter_borrowed` |
+| `filter_map_first(xs, limit, f)` | `filter_map` |
+| `find_first(xs, limit, test)` | `find_all` |
+| `filter_first_in(range, limit, keep)` | `filter_in`, for a range of any length |
+| `filter_map_first_in(range, limit, f)` | `filter_map_in`, for a range of any length |
+
+The last result stops the call as a match stops a search, so its time hardly depends on how long the
+input goes on. It fails only with an error that comes before that result. What's said below about
+items after a stop holds here too, and a `block_size` may follow the function. With a limit of 0,
+your function is never called. A negative one panics.
 
 ## Before you swap one in
 
@@ -138,6 +163,11 @@ write its results straight into place. lanes.stet deals neighbors out to differe
 All of that works on indexes, and a range works out the number for each (ranges.stet). A search, a
 filter or a fallible map of a long range is cut up as if it ended at twice the part that has been
 reached (horizon.stet). A search of more than 2^56 numbers runs that many at a time (checking.stet).
+
+A filter with a limit runs as such a range, even on a slice (limiting.stet). Its jobs' results are
+counted as they end, and once there are enough, the later items are canceled (quota.stet). A job
+that fails keeps its earlier results, which may turn out to reach the limit. The caller's thread
+joins the lists at the end (finds.stet).
 
 ## Speed
 
@@ -195,6 +225,19 @@ A far end costs a search up to about 15 microseconds more than an end at twice t
 first number is cheap, the next 15 share a thread. So a search that ends among slow ones there can
 take twice as long.
 
+bench/limits.stet times the filters with a limit. These are in milliseconds, on four cores.
+
+| Work | Plain loop | With a limit |
+|-|-:|-:|
+| The first 20 of 5 million lines, if one in 1,000 is wanted | 0.3 | 0.3 |
+| The first 2,000 primes from 10^10, by trial division | 360 | 95 |
+| The first 100,000 cheap numbers, if one in 8 is wanted | 2.8 | 1.2 |
+| The first 20 of those | 0.0006 | 0.025 |
+
+If you expect to want nearly all the results, use the call with no limit. On millions of cheap
+items, a limit that's never reached takes up to three times as long, and the results are held twice
+while they're joined.
+
 ## What's proved and what's tested
 
 The proofs are about the pieces that each call is made of, on calls that don't panic. proved.stet
@@ -236,14 +279,21 @@ puts the pieces together, with a plain loop that ends jobs in any order in place
 - The rule that grows a range's list asks for room for at most six times the results that it's told
   of. Counting those is only tested.
 
+**Filters with a limit,** for any limit, number of threads, block size and order of jobs:
+- One that succeeds gives just its first results in order, or all of them if there are fewer.
+- It fails if and only if an error comes before it has enough, and then with the earliest.
+
 **Only tested:**
 - That std's `work_through` runs jobs as that plain loop does, and that its parallel loops match
   sequential ones on real threads.
 - The lines that join the pieces, which are loops.stet, mapping.stet, `checking.check_each` and
-  `check_range`, `folding.fold`, and `Plan.each`, `gather`, `concat` and `reduce`. They include
-  looking up each index's item or number. So no claim is about a public call as a whole.
-- That a step of 0 or too long a range is refused, how much memory a call on a range takes, and that
-  a far end costs little.
+  `check_range`, `folding.fold`, limiting.stet apart from `run_blocks`, and `Plan.each`, `gather`,
+  `concat` and `reduce`. They include looking up each index's item or number. So no claim is about a
+  public call as a whole.
+- That a step of 0, a negative limit or too long a range is refused, how much memory a call on a
+  range takes, and that a far end costs little.
+- That a filter hands out no later items once it has reached its limit, and calls nothing with a
+  limit of 0.
 - That a batch of a map, a filter or a fold fails with its earliest error, and that the jobs which
   add results come to an end.
 - Anything about time: that slow items overlap, and that those after a stop are canceled. The claims

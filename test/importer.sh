@@ -24,6 +24,7 @@ pub fn twice(n: Size) -> Int {
 
 expect first_cube_ending_in(888_888) == 76_942
 expect first_difference("parallel", "parakeet") == 4
+expect first_warnings("fine\nwarning\n".repeat(30).lines()) == "warning\n".repeat(20).lines()
 END
 
 stet prove
