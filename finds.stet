@@ -4,6 +4,7 @@ part proofs/finds
 
 import ./agenda { Part }
 import ./hits { Hit, are_hits, are_sorted, does, is_reached, rank, rank_grows, rank_steps }
+import ./sequential { are_kept, is_index, kept }
 
 pub type Limit = Int where it >= 0
 
@@ -18,18 +19,19 @@ pub simd fn Finds.of(
   limit: Limit,
   f: pure fn(Int) -> U? fails E,
 ) -> Finds<U, E> {
-  claim result.size() <= limit and result.is_loop_of(f, start, end, limit)
+  claim result.size() <= limit
+  claim if start <= end { result.has_run(f, start, end, limit) }
 
   var results = List<U>()
-  proof ranks_grow<U, E>(start, end)
+  prove are_kept(results, start, start, f)
   if limit == 0 { return Finds { results } }
   for i in start..end {
-    invariant results.size < limit and are_results(results, f, start, i)
+    invariant results.size < limit and are_kept(results, start, i, f)
 
-    proof one_more_item(f, start, i, end)
     found = f(i) catch error { return Finds { results, error: some(error) } }
     if take found is some(value) {
       results.push(value)
+      prove are_kept(results, start, i + 1, f)
       if results.size == limit { break }
     }
   }

@@ -5,6 +5,30 @@ part of finds
 // How many hits it has, counting an error.
 pub spec fn Finds.size(self) -> Int { @results.size + Int(@error is not none) }
 
+// Whether it has `f`'s results from the item `start` up to an error, the `limit` or the `end`.
+//
+// This is proved again for each function in test/ and bench/, which fails if it's worded in hits.
+pub spec fn Finds.has_run(
+  self,
+  f: pure fn(Int) -> U? fails E,
+  start: Int,
+  end: Int,
+  limit: Int,
+) -> Bool {
+  any stop in start..end + 1 {
+    are_kept(@results, start, stop, f)
+      and if @error is some(error) {
+        stop < end and fails_with(f, stop, error)
+      } else {
+        stop == end or @results.size == limit
+      }
+  }
+}
+
+spec fn fails_with<U, E>(f: pure fn(Int) -> U? fails E, i: Int, error: E) -> Bool {
+  is_index(i) and f(i) fails failure and identical(failure, error)
+}
+
 // Whether the results are those of the hits from `first` on.
 spec fn are_given<U, E>(results: [U], all: [Hit<U, E>], first: Int) -> Bool {
   0 <= first <= all.size - results.size and every n in first..first + results.size {
@@ -163,6 +187,53 @@ spec fn is_next<U, E>(all: [Hit<U, E>], f: pure fn(Int) -> U? fails E, i: Int) -
   }
 }
 
+proof fn kept_items_are_hits<U, E>(
+  results: [U],
+  f: pure fn(Int) -> U? fails E,
+  start: Int,
+  end: Int,
+) {
+  require start <= end, are_kept(results, start, end, f)
+  claim are_results(results, f, start, end)
+  decreases end - start
+
+  if start < end {
+    sequential.kept_joins(start, end - 1, end, f)
+    kept_items_are_hits(results[..kept(start, end - 1, f).size], f, start, end - 1)
+    one_more_item(f, start, end - 1, end)
+    prove kept(end - 1, end, f) == if f(end - 1) returns some(_) { [end - 1] } else { [] }
+  }
+}
+
+proof fn run_is_a_loop<U: Owned, E>(
+  found: Finds<U, E>,
+  f: pure fn(Int) -> U? fails E,
+  start: Int,
+  end: Int,
+  limit: Int,
+) {
+  require found.has_run(f, start, end, limit)
+  claim found.is_loop_of(f, start, end, limit)
+
+  prove every stop in start..end + 1 {
+    if are_kept(found.results, start, stop, f)
+        and (if found.error is some(error) {
+          stop < end and fails_with(f, stop, error)
+        } else {
+          stop == end or found.results.size == limit
+        }) {
+      found.is_loop_of(f, start, end, limit)
+    }
+  } by {
+    kept_items_are_hits(found.results, f, start, stop)
+    ranks_grow<U, E>(stop, end)
+    if stop < end { one_more_item(f, start, stop, end) }
+    prove every all: List<Hit<U, E>> {
+      if are_hits(all, start, end, f) { are_hits(all, start, stop, f) }
+    }
+  }
+}
+
 // No hit that's reached lies between two parts.
 proof fn gaps_are_empty<U: Owned, E>(
   total: Finds<U, E>,
@@ -287,7 +358,7 @@ spec fn was_run<U: Owned, E>(
 ) -> Bool {
   opaque
 
-  part.value.is_loop_of(f, part.batch.start, part.batch.end, limit)
+  part.value.has_run(f, part.batch.start, part.batch.end, limit)
 }
 
 proof fn parts_have_each_item<P>(parts: [Part<P>], start: Int, end: Int) {
@@ -325,6 +396,12 @@ proof fn blocks_cover<U: Owned, E>(
     } by {
       rank_grows(all, start, part.batch.start)
       rank_grows(all, part.batch.end, end)
+    }
+
+    prove every part in parts {
+      part.value.is_loop_of(f, part.batch.start, part.batch.end, limit)
+    } by {
+      run_is_a_loop(part.value, f, part.batch.start, part.batch.end, limit)
     }
 
     prove every part in parts { are_hits(all, part.batch.start, part.batch.end, f) }

@@ -293,7 +293,11 @@ fn check_one_core_ends_at(stop: Int) {
 
   check(errors.all(item => item == stop), "the error at {stop}")
 
-  kept = loops.filter_first(xs, stop + 1, x => not (never_past(stop, x) catch _ { false }))
+  kept = loops.filter_first(xs, stop + 1, x => {
+    if x > stop { panic("one core ran an item after the last result") }
+    x >= 0
+  })
+
   check(kept == xs[..stop + 1], "the items up to {stop}")
 }
 
