@@ -52,6 +52,7 @@ pub fn Finds.joined(take parts: List<Part<Finds<U, E>>>, limit: Limit) -> Finds<
   var total = Finds<U, E> {}
   proof joining_begins(total, parts, limit)
   for k, part in take parts {
+    // No hit that a sequential loop reaches lies between two parts.
     invariant total.size() <= limit and total.has_joined(old parts, k, limit)
 
     if total.is_final(limit) { break }

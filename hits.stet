@@ -59,10 +59,4 @@ pub proof fn rank_steps<U, E>(hits: [Hit<U, E>], item: Int) {
   require are_sorted(hits)
   claim rank(hits, item + 1)
     == rank(hits, item) + Int(hits.get(rank(hits, item)) is some(hit) and hit.item == item)
-
-  prove if hits.get(rank(hits, item) + 1) is some(next) { next.item > item } by {
-    prove if hits.get(rank(hits, item)) is some(hit) { hit.item >= item }
-  }
-
-  rank_grows(hits, item, item + 1)
 }

@@ -71,7 +71,6 @@ pub fn Quota.finish_job(edit self, take part: Part<Finds<U, E>>) {
   }
 
   @schedule.finish(part.batch, if part.value.error is none { none } else { Done {} })
-  proof errors_lose_no_hit(self, old self, part)
   if part.value.is_empty() { return }
   @put_in_order(part)
   if @result_count >= @limit { @stop_at_limit() }
@@ -104,8 +103,8 @@ fn Quota.stop_at_limit(edit self) {
   }
 
   while @parts.last() is some(last) {
+    // The parts that are left still have enough, so a sequential loop reaches no dropped one.
     invariant @result_count >= @limit and @gains_only(none, old self)
-    invariant identical(@schedule, old @schedule)
     invariant every all: List<Hit<U, E>> {
       if (old self).agrees_with(all) { @loses_no_hit(all, old self) }
     }

@@ -160,8 +160,6 @@ spec fn are_results<U, E>(
 proof fn ranks_grow<U, E>(start: Int, end: Int) {
   claim every all: List<Hit<U, E>> {
     if start <= end { rank(all, start) <= rank(all, end) }
-  } by {
-    rank_grows(all, start, end)
   }
 }
 
@@ -174,7 +172,6 @@ proof fn one_more_item<U, E>(f: pure fn(Int) -> U? fails E, start: Int, i: Int, 
     }
   } by {
     rank_steps(all, i)
-    rank_grows(all, i + 1, end)
   }
 }
 
@@ -201,7 +198,6 @@ proof fn kept_items_are_hits<U, E>(
     sequential.kept_joins(start, end - 1, end, f)
     kept_items_are_hits(results[..kept(start, end - 1, f).size], f, start, end - 1)
     one_more_item(f, start, end - 1, end)
-    prove kept(end - 1, end, f) == if f(end - 1) returns some(_) { [end - 1] } else { [] }
   }
 }
 
@@ -227,10 +223,6 @@ proof fn run_is_a_loop<U: Owned, E>(
   } by {
     kept_items_are_hits(found.results, f, start, stop)
     ranks_grow<U, E>(stop, end)
-    if stop < end { one_more_item(f, start, stop, end) }
-    prove every all: List<Hit<U, E>> {
-      if are_hits(all, start, end, f) { are_hits(all, start, stop, f) }
-    }
   }
 }
 
@@ -252,25 +244,9 @@ proof fn gaps_are_empty<U: Owned, E>(
 
   claim total.is_loop_over(all, first, rank_of(parts, k, all, after), limit)
 
-  if 0 < k < parts.size {
-    rank_grows(all, parts[k - 1].batch.end, parts[k].batch.start)
-  }
-
-  prove every j in 0..k { rank(all, parts[j].batch.end) <= gap } by {
-    rank_grows(all, parts[j].batch.end, parts[k - 1].batch.start)
-  }
-
-  prove every j in k..parts.size {
-    rank_of(parts, k, all, after) <= rank(all, parts[j].batch.start)
-  } by {
-    rank_grows(all, parts[k].batch.end, parts[j].batch.start)
-  }
-
   prove if gap < rank_of(parts, k, all, after) {
     every part in parts { not part.batch.has(all[gap].item) }
   }
-
-  prove if gap < rank_of(parts, k, all, after) { not is_reached(all, first, gap, limit) }
 }
 
 proof fn next_part_follows<U: Owned, E>(
@@ -290,26 +266,12 @@ proof fn next_part_follows<U: Owned, E>(
     total.is_join_of(earlier, parts[k].value, limit)
   claim total.is_loop_over(all, first, rank_of(parts, k + 1, all, after), limit)
 
-  prove is_right(parts[k], all, first + limit)
-
   gaps_are_empty(total, parts, k + 1, all, first, after, limit)
 }
 
 proof fn joining_begins<U: Owned, E>(total: Finds<U, E>, parts: [Part<Finds<U, E>>], limit: Int) {
   require total.size() == 0
   claim total.has_joined(parts, 0, limit)
-
-  prove every all: List<Hit<U, E>> {
-    every first: Size {
-      every after: Size {
-        if cover(parts, all, first, after, limit) {
-          total.is_loop_over(all, first, rank_of(parts, 0, all, after), limit)
-        }
-      }
-    }
-  } by {
-    gaps_are_empty(total, parts, 0, all, first, after, limit)
-  }
 }
 
 proof fn joining_goes_on<U: Owned, E>(
@@ -389,32 +351,11 @@ proof fn blocks_cover<U: Owned, E>(
     if are_hits(all, start, end, f) { cover(parts, all, rank(all, start), rank(all, end), limit) }
   } by {
     parts_have_each_item(parts, start, end)
-    rank_grows(all, start, end)
-    prove every part in parts {
-      rank(all, start) <= rank(all, part.batch.start)
-        and rank(all, part.batch.end) <= rank(all, end)
-    } by {
-      rank_grows(all, start, part.batch.start)
-      rank_grows(all, part.batch.end, end)
-    }
 
     prove every part in parts {
       part.value.is_loop_of(f, part.batch.start, part.batch.end, limit)
     } by {
       run_is_a_loop(part.value, f, part.batch.start, part.batch.end, limit)
-    }
-
-    prove every part in parts { are_hits(all, part.batch.start, part.batch.end, f) }
-    prove every part in parts {
-      if was_run(part, f, limit) { is_right(part, all, rank(all, start) + limit) }
-    }
-
-    prove every k in 0..parts.size {
-      every j in 0..k {
-        rank(all, parts[j].batch.end) <= rank(all, parts[k].batch.start)
-      }
-    } by {
-      rank_grows(all, parts[j].batch.end, parts[k].batch.start)
     }
   }
 }

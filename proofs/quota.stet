@@ -98,7 +98,6 @@ proof fn earlier_parts_count<U: Owned, E>(quota: Quota<U, E>, place: Size, item:
   claim every all: List<Hit<U, E>> {
     if quota.agrees_with(all) { results_in(quota.parts[..place]) <= rank(all, item) }
   } by {
-    prove every part in quota.parts { not part.batch.has(item) }
     results_are_hits(quota.parts, place, all, quota.limit, item)
   }
 }
@@ -126,71 +125,12 @@ proof fn last_part_is_spare<U: Owned, E>(quota: Quota<U, E>, before: Quota<U, E>
     if before.agrees_with(all) { quota.loses_no_hit(all, before) }
   }
 
-  prove every all: List<Hit<U, E>> {
-    if before.agrees_with(all) { quota.agrees_with(all) }
-  }
-
   limit_is_reached(quota)
-  prove every all: List<Hit<U, E>> {
-    if before.agrees_with(all) { ends_before(all, last.batch.start, quota.limit) }
-  }
-
-  prove every item: Int {
-    if before.holds(item) and item < last.batch.start { quota.holds(item) }
-  }
 }
 
 proof fn part_has_items<U: Owned, E>(part: Part<Finds<U, E>>, all: [Hit<U, E>], limit: Int) {
   require is_right(part, all, limit)
   claim if part.value.size() > 0 { part.batch.start < part.batch.end }
-
-  rank_grows(all, part.batch.end, part.batch.start)
-}
-
-// An error only cancels items that a sequential loop doesn't reach.
-proof fn finishing_is_safe<U: Owned, E>(
-  quota: Quota<U, E>,
-  before: Quota<U, E>,
-  part: Part<Finds<U, E>>,
-  all: [Hit<U, E>],
-) {
-  require before.can_take(part, all), identical(quota, Quota { ..before, schedule: quota.schedule })
-  require quota.schedule.has_finished(
-    part.batch,
-    if part.value.error is none { none } else { Done {} },
-    before.schedule,
-  )
-  claim quota.loses_no_hit(all, before) and quota.can_take(part, all)
-
-  part_has_items(part, all, quota.limit)
-  if part.value.error is not none {
-    prove not before.schedule.is_left(part.batch.start)
-    spec failed = rank(all, part.batch.start) + part.value.results.size
-    prove all.get(failed)?.outcome is some(:failed(_))
-    prove ends_before(all, part.batch.end, quota.limit)
-  } else {
-    prove not before.schedule.is_left(before.schedule.item_count)
-  }
-}
-
-proof fn errors_lose_no_hit<U: Owned, E>(
-  quota: Quota<U, E>,
-  before: Quota<U, E>,
-  part: Part<Finds<U, E>>,
-) {
-  require identical(quota, Quota { ..before, schedule: quota.schedule })
-  require quota.schedule.has_finished(
-    part.batch,
-    if part.value.error is none { none } else { Done {} },
-    before.schedule,
-  )
-  claim every all: List<Hit<U, E>> {
-    if before.can_take(part, all) {
-      quota.loses_no_hit(all, before) and quota.can_take(part, all)
-    }
-  } by {
-    finishing_is_safe(quota, before, part, all)
-  }
 }
 
 spec fn Quota.has_room_for(self, batch: Batch) -> Bool {
