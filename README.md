@@ -44,8 +44,8 @@ For a longer example, build the demo with `stet build demo/main.stet -o tmp/demo
 | `check_each(xs, check)` | Nothing. It's a loop that only fails or succeeds |
 
 Each function that you pass is pure, and any but `join` may fail. Results must own their memory,
-apart from `filter_borrowed`'s. Every call also takes an optional `block_size`, of at least 1, which
-is how many items a thread claims at a time.
+apart from those of `filter_borrowed` and `filter_borrowed_first`. Every call also takes an optional
+`block_size`, of at least 1, which is how many items a thread claims at a time.
 
 ## Ranges
 
@@ -235,8 +235,8 @@ bench/limits.stet times the filters with a limit. These are in milliseconds, on 
 | The first 20 of those | 0.0006 | 0.025 |
 
 If you expect to want nearly all the results, use the call with no limit. On millions of cheap
-items, a limit that's never reached takes up to three times as long, and the results are held twice
-while they're joined.
+items, a limit that's never reached takes up to about three times as long, and the results are held
+twice while they're joined.
 
 ## What's proved and what's tested
 
