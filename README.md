@@ -240,69 +240,72 @@ twice while they're joined.
 
 ## What's proved and what's tested
 
-The proofs are about the pieces that each call is made of, on calls that don't panic. proved.stet
-puts the pieces together, with a plain loop that ends jobs in any order in place of the threads.
+The proofs cover the pieces that each call is made of, and no public call as a whole. They're about
+calls that return or fail, so they don't rule out a panic or running out of memory. proved.stet puts
+the pieces together, with a model of the threads that ends jobs in any order.
+
+A *job* is what a thread is handed at one time. The *stop* is the earliest match or error.
 
 **Handing out work,** for any length, number of threads and order of jobs:
-- No item is handed out twice. Each is handed out unless it comes after the match or the error, even
-  if its batch was being held when a later stop was reported.
-- The loop ends with the earliest match or error, as long as each batch ends with its own earliest.
-  Once a batch has ended with a stop, only items before it are handed out.
-- Until the loop stops or every item is claimed, an idle thread gets items after at most 1,024 empty
-  jobs, even if no job with items ever ends. The empty ones come one at a time, and other threads
-  may be refused while one is out. A held item is only refused while its own batch has a scout out.
-  A loop that has a result may also refuse a thread while a job is adding results.
-- On several threads, a loop that may stop always has a schedule, however short it is. Without a
-  `block_size`, a batch that nobody can help with has one item, or at most a 32nd of the longest.
-- No job that such a schedule hands out has more than 4,096 items, or than the `block_size` if
-  there is one. A fold's limit counts items too, though its job may be one longer block.
-- If every job ends, the handing out ends, and so do the opening and every hold.
+- No item is handed out twice, and none up to the stop is left out.
+- The loop ends with the earliest match or error, as long as each job ends with its own earliest.
+  Once a job has reported one, only items before it are handed out.
+- On several threads, a loop that may stop has at most 4,096 items in a job, or at most your
+  `block_size`. A fold's job may instead be one longer block.
+- In such a loop, a job that other threads can't help with is kept short. But outside a fold, the
+  proved bound is 1,024 items or more, so it's only tested that a short loop is shared out.
+- While a loop has neither stopped nor run out of items to claim, a slow item can't keep an idle
+  thread from them. The thread waits for at most 1,024 empty jobs, which only mark time. But it may
+  also wait while another thread has one of those or is adding results, and a batch may wait for
+  its own scout.
+- If every job ends, the handing out ends.
 - If a loop can't stop, each batch is a whole subtree, and none is wider than the one before it.
   With a `block_size`, several threads are handed just that many items at a time.
 
 **Results:**
-- A batch of a search or a `check_each` ends as a sequential loop over it would, in blocks or in
-  lanes.
-- Batches' results are added in the order of the input, each once. That none is missing at the end
-  is checked on every call.
-- A block of a filter, a `find_all` or a `filter_map` keeps just the right items in order, through
-  the table or the marks. Blocks' and batches' lists are joined in order, and a map's lanes are
-  swapped back to the right places.
-- A fold that succeeds has the result of the plain fold in grouping.stet, whose grouping depends
-  only on the length and any `block_size`. That's so at any thread count, and however its blocks are
-  batched.
+- A job of a search or a `check_each` ends as a sequential loop over its items would.
+- A block of a filter, a `find_all` or a `filter_map` that succeeds has just the right results, in
+  order. A map that spreads neighbors over threads puts their results back in order.
+- Blocks' and jobs' results are joined in the order of the input, each once. That no job's results
+  are missing at the end is checked on every call.
+- A fold that succeeds has the result of the plain fold in grouping.stet, on any number of threads.
+  That fold's grouping depends only on the length and any `block_size`.
 
-**Ranges,** for any start, end and step. What's above is about indexes, so it holds for them too.
-- A range's count is exact, and so is the number at each index below it. Working them out never
-  overflows. Those numbers are inside the range and in its order, and no two are the same.
+**Ranges,** for any start, end and step. What's above holds for them too.
+- A range's count is exact, and so is each of its numbers. Working them out never overflows. The
+  numbers are inside the range and in its order, and no two are the same.
 - What's left of a range after some of its numbers is exactly the later ones.
-- The rule that grows a range's list asks for room for at most six times the results that it's told
-  of. Counting those is only tested.
+- The rule that grows a range's list of results asks for at most six times the room that they need.
+  That the calls follow it is only tested. A slice's list has no such bound (see REVIEWS.md).
 
 **Filters with a limit,** for any limit, number of threads, block size and order of jobs:
-- One that succeeds gives just its first results in order, or all of them if there are fewer.
-- It fails if and only if an error comes before it has enough, and then with the earliest.
+- If the jobs succeed, they give just the first results in order, or all if there are fewer.
+- They fail just when an error comes before there are enough results, and then with the earliest.
+
+Those two are proved for up to 2^56 items, and for a function that would panic on none of them, even
+far past the stop. Other cases are only tested.
 
 **Only tested:**
-- That std's `work_through` runs jobs as that plain loop does, and that its parallel loops match
-  sequential ones on real threads.
-- The lines that join the pieces, which are loops.stet, mapping.stet, `checking.check_each` and
-  `check_range`, `folding.fold`, limiting.stet apart from `run_blocks`, and `Plan.each`, `gather`,
-  `concat` and `reduce`. They include looking up each index's item or number. So no claim is about a
-  public call as a whole.
-- That a step of 0, a negative limit or too long a range is refused, how much memory a call on a
-  range takes, and that a far end costs little.
+- That a map, a fold or a filter with no limit fails when your function does, and with the earliest
+  error. What's proved is that the earliest is chosen from those that its jobs report.
+- That real threads behave as the model does, and that std's parallel loops match sequential ones.
+- The code that joins the pieces into each call. It looks up each index's item or number, takes a
+  shortcut on one core, and runs a range of more than 2^56 numbers in parts. It's in loops.stet,
+  mapping.stet, limiting.stet, checking.stet, `folding.fold`, and `Plan.each`, `gather`, `concat`
+  and `reduce`.
+- That a step of 0, a negative limit or too long a range is refused.
 - That a filter hands out no later items once it has reached its limit, and calls nothing with a
   limit of 0.
-- That a batch of a map, a filter or a fold fails with its earliest error, and that the jobs which
-  add results come to an end.
-- Anything about time: that slow items overlap, and that those after a stop are canceled. The claims
-  limit each job's size, but not how many jobs are run before a stop is reported.
+- How much memory a call on a range takes, and that the jobs which add results come to an end.
+- Anything about time: that slow items overlap, that those after a stop are canceled, and that a far
+  end costs little. The claims limit each job's size, but not how many jobs are run before a stop is
+  reported.
 
 For those, the calls are compared with sequential loops, and sums of floats with a plain fold, on
 generated inputs. The schedule is played on simulated threads, with slow items where each kind of
 batch meets them, and with threads that lose their cores. The size of each job is checked there too,
-with no clock. test/threads.stet makes the calls on real threads, at each thread count up to eight,
-and times slow items if the machine has cores free. Tests limit the number of jobs that cheap items
-take, and the memory of loops that stop early in a range, but the overhead itself is only measured.
-test/importer.sh checks that the examples above still prove and run in a program of their own.
+with no clock. test/threads.stet makes the calls on real threads, at each count up to the machine's
+cores or eight, and times slow items if cores are free. Tests limit the number of jobs that cheap
+items take, and the memory of loops that stop early in a range, but the overhead itself is only
+measured. test/importer.sh checks that the examples above still prove and run in a program of their
+own.
