@@ -62,3 +62,97 @@ Running ahead of a slow number is already decided, in TICKET.md. For scale, a ch
   to the largest Int.
 - Calls from several tasks, in `tasks.isolated` and from a Python library, and `stet prove` of a
   caller with its own functions. I didn't run a page, a JavaScript build or a server.
+
+## 2027-01-08, a second review, at 4c6fa4c
+Three more bugs, found in the same way and on the same kind of machine. The code hasn't changed, so
+the bug above is still open.
+
+### Bug: a far end can make a search hang, if later numbers cost more
+
+```stet
+fn fib(n: Int) -> Int { if n < 2 { n } else { fib(n - 1) +% fib(n - 2) } }
+
+// How many Pythagorean triples have no side over `n`.
+fn triples(n: Int) -> Int {
+  var count = 0
+  for c in 1..=n {
+    for b in 1..c {
+      for a in 1..b { if a * a + b * b == c * c { count += 1 } }
+    }
+  }
+  count
+}
+
+a = loops.find_where_in(loops.Range(0, end), n => fib(n) > 5000)           // 20
+b = loops.find_where_in(loops.Range(0, end), n => triples(n) >= 20)        // 50
+c = loops.filter_first(List.filled_by(end, i => i), 7, n => fib(n) % 2 == 0)  // 0, 3, ... 18
+```
+
+| Call | `end` at twice the stop | A far `end` | The far `end`, on one core |
+|-|-|-|-|
+| `a` | 160 ms | The largest Int: killed after 150 s | 0.06 ms |
+| `b` | 0.5 ms | The largest Int: 540 to 1,860 ms | 0.2 ms |
+| `c` | 23 ms | 1,000: killed after 150 s | 0.03 ms |
+
+- **The right answer** comes about as soon with either end. Rules 14 and 16 in NOTES.md say so, and
+  README.md says that a far end costs "up to about 15 microseconds more", or at worst twice as long.
+  It does warn of slow items after a stop, but not that a far end makes that worse. Its own example
+  of "a search with no known end" uses the largest Int.
+- **What happened** is in the table. `a` and `c` never returned in any run on two or four cores,
+  though I gave just one run of each the 150 s. Nor did `filter_first_in` with `c`'s function and
+  the largest Int. With `block_size: 1`, all three take under half a millisecond.
+
+### Bug: a page that calls the package doesn't build
+In a project from `stet new . web`, add the package as `trusted`, and have a button's handler call
+`loops.map([1, 2, 3], n => 2 * n)`.
+
+- **The right answer** is 2, 4, 6. README.md says that the calls give the same results in a page.
+  With std's `parallel.map` in its place, the page's test passes.
+- **What happened:** `stet check` and `stet build` fail with "no-provider: This page uses
+  `ProcessCounters.measure` ... A page doesn't have that port." `filter`, `fold`, `any` and
+  `filter_first_in`, which are all the others that I tried, don't build either.
+
+### Bug: in a Python library, a histogram in an array runs out of stack
+
+```stet
+export fn count(xs: [u16]) -> Int {
+  h = loops.fold(xs, [0; 65536], (edit h, x) => h[Int(x)] += 1,
+    (edit h, take o) => for i in 0..65536 { h[i] += o[i] }, 250_000)
+  h[Int(xs[7])]
+}
+```
+
+Build it with `--lib python`, and call `count([i % 65536 for i in range(1000000)])` on Python's main
+thread, which has the usual 8 MiB of stack.
+
+- **The right answer** is 16. Those are README.md's own bins and `block_size`, and it says that a
+  library for another language gets the same results. A plain loop and std's `parallel.fold` give 16
+  with the same array, and so does this call with a List for its total.
+- **What happened:** it raised `TooDeepStop("Depth: too little of this thread's stack is left")`.
+  The build passes, and says that a call may need 10,804 KiB, against 532 for the plain loop.
+
+### For the owner to decide
+1. **README.md's advice for a large total can take gigabytes behind one slow item.** `fold_in` over
+   5 billion numbers, into a List of 65,536 bins with `block_size: 250_000`, took 26 MB. When the
+   number 5 took about 5 s, it took 10 GB, which is 20,000 totals. With no `block_size` that took
+   300 MB, and on one core 13 MB. A slice of 2 billion took 4 GB more behind an item of 2 s.
+   TICKET.md allows running ahead, but speaks of "a small record" of each job, and README.md of
+   "hundreds of totals for each thread". Does that decision cover a fold's totals?
+2. **A short list from `filter_map` can hold kilobytes.** A million calls over 10,000 Ints, each
+   with one result that's kept, took 4 GB or more on one core and 1.1 GB on four. The slice's own
+   `filter_map` took 57 MB. README.md doesn't mention it, but no rule forbids it.
+3. **A fold's step can panic where a plain loop's wouldn't,** even on one core. A `u64` balance over
+   a deposit of 1,000 and then 999 withdrawals of 1 stopped with "Convert". It follows from rule 9,
+   but README.md speaks there only of results and errors.
+
+### What I tried and found right
+- About 1,650 generated inputs of up to 262,144 records that hold a Text, a Box and a shared Frozen,
+  with errors that hold a Text. Each went through eight maps, filters, limits, searches and folds
+  beside a plain loop, with `STET_CORES` of 1, 2, 3, 4 and 16.
+- 150 of those in a canceled task, past a deadline, inside `cores.each`, after `cores.at_most`, in
+  JavaScript and Wasm libraries, from four Python threads at once and after a fork. They also ran in
+  a server, eight requests at a time, among requests that panicked inside a filter.
+- Sums with `sin`, `exp`, `pow`, F32s, NaNs, infinities and subnormals had the same bits in all of
+  those. Nothing past a stop was called in a request or in the three kinds of library.
+- A function that recurses three million deep, and the times of 2 to 300,000 items whose cost is
+  even, rising, all at the end or on every 1,024th. Only slow neighbors lost the gain, as is known.
