@@ -505,6 +505,42 @@ test "a loop that stops early takes no memory for the numbers that it never reac
   expect bytes < 200_000 + 200 * stop
 }
 
+type Reached = Int where 0 <= it <= 150_000
+
+// The error shows how much room had been taken by then, without running all the items.
+test "nor does a filter of a slice, wherever its results are" (
+  first: Reached,
+  count: Reached,
+  stop: Reached,
+) {
+  var xs = List.filled(8_000_000, u8(0))
+  for edit x in xs[first..first + count] { x = 1 }
+  xs[stop] = 2
+
+  (call, block_size) = (each(0..5), each(none, some(100), some(highest)))
+  bytes = sim.bytes_allocated(() => {
+    expect count_kept(call, xs, x => never_past(2, x) or x == 1, block_size) fails BadItem { .. }
+  })
+
+  // This counts what was freed too, which includes a small record of each job.
+  expect bytes < 200_000 + 10 * stop + 150 * (stop - first).clamp(0, count)
+}
+
+fn count_kept(
+  call: Int,
+  xs: [u8],
+  keep: pure fn(u8) -> Bool fails BadItem,
+  block_size: BlockSize?,
+) -> Int {
+  match call {
+    0 => filter(xs, keep, block_size).size
+    1 => filter_borrowed(xs, keep, block_size).size
+    2 => filter_map(xs, x => if keep(x) { some(Int(x)) } else { none }, block_size).size
+    3 => find_all(xs, keep, block_size).size
+    else => filter_first(xs, highest, keep, block_size).size
+  }
+}
+
 // Few numbers match, so this tries a limit on a dense filter and on a sparse one.
 test "filters of a range with a limit end as a loop that breaks does" (
   input: Counted,

@@ -14,6 +14,10 @@ pub spec fn all_results<U>(parts: [Part<Pieces<U>>]) -> [U] {
   all_results(parts[..parts.size - 1]) + flat(last.value)
 }
 
+spec fn count_results<U>(parts: [Part<Pieces<U>>]) -> Int {
+  parts.sum(part => part.value.sum(piece => piece.size))
+}
+
 // A range may be far longer than its loop will ever get, so its list never has room for more than
 // this many times the results so far.
 const max_growth = 6
@@ -24,6 +28,9 @@ pub data Results<U: Owned> { items: List<U> = [], room: Size = 0, is_range: Bool
 // Appends the next parts of a loop over `item_count` items.
 pub fn Results.add(edit self, take parts: List<Part<Pieces<U>>>, item_count: Size) {
   claim identical(@items, old @items + all_results(parts))
+
+  // However many items are left, it takes no room but in proportion to the results so far.
+  claim @room == old @room or @room <= 6 * (old @items.size + count_results(parts))
 
   items_done = (parts.last() else return).batch.end
   needed = @items.size + parts.sum(part => part.value.sum(piece => piece.size))
