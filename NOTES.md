@@ -29,10 +29,11 @@ None.
     holds for a range's numbers, in the range's order, whatever the step.
 12. The function gets only the range's numbers, even past a stop. It gets each at most once, and
     none before the stop is skipped. Nothing overflows near the largest or smallest Int.
-13. A range's numbers are never listed. Memory, used or reserved, grows with the results made so
-    far, and never with the numbers that haven't been reached. Only a map that can't fail may take
-    room for all its results at once. Threads may run ahead of a very slow number, and then their
-    results wait for it, as may a small record of each finished job.
+13. A range's numbers are never listed. On a slice or a range, memory, used or reserved, grows with
+    the results made so far, and never with the items that haven't been reached. Only a map that
+    can't fail may take room for all its results at once, or any map of a slice for a job's. Threads
+    may run ahead of a very slow item, and then their results wait for it, as may a small record of
+    each finished job.
 14. A search of a range that stops early takes about as long, and shares its work as well, with a
     far end as with an end at twice the match.
 15. With a `limit` of N, a filter gives just its first N results, or all if there are fewer, on any

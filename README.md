@@ -81,10 +81,6 @@ counts numbers, whatever the step.
   arithmetic is safe, or use calls such as `checked_mul` and fail.
 - **A step of 0 panics,** before your function is called. So does a range of more than 2^56 numbers
   in a map, a fold or a filter with no limit. The other calls take any range.
-- **Memory grows with the results that have been made,** and not with the rest of the range. Only a
-  map that can't fail takes room for all its results at once. But while one number is very slow,
-  the other threads run ahead. Their results wait for it, and so does a small record of each job.
-  Behind a number that takes seconds, a cheap map can make gigabytes.
 - **A fold's blocks grow with the whole range,** as they do with a slice, to 4 million numbers in a
   range of 10^15. If a fold with a far end should fail early, pass a `block_size`.
 
@@ -122,6 +118,10 @@ your function is never called. A negative one panics.
   that are out, at most one for each thread, run to their ends. Your `block_size` takes the place of
   4,096, and a fold never splits a block. A dense run of slow items just past the stop still calls
   for a small `block_size`.
+- **Memory grows with the results that have been made,** and not with the rest of the input. Only a
+  map takes room for all its results at once, and on a range only if it can't fail. But while one
+  item is very slow, the other threads run ahead. Their results wait for it, and so does a small
+  record of each job. Behind an item that takes seconds, a cheap map can make gigabytes.
 - **A fold matches a sequential loop only if grouping doesn't matter,** and joining `identity`
   changes nothing. A sum of floats can differ from a left-to-right sum, though never between runs.
   A step sees only its block's total, and the error is the earliest under that grouping.
@@ -268,6 +268,8 @@ A *job* is what a thread is handed at one time. The *stop* is the earliest match
   order. A map that spreads neighbors over threads puts their results back in order.
 - Blocks' and jobs' results are joined in the order of the input, each once. That no job's results
   are missing at the end is checked on every call.
+- The room that's worked out for the joined list is at most six times the results so far. That the
+  calls take no more than that, apart from a little for each job, is only tested.
 - A fold that succeeds has the result of the plain fold in grouping.stet, on any number of threads.
   That fold's grouping depends only on the length and any `block_size`.
 
@@ -275,8 +277,6 @@ A *job* is what a thread is handed at one time. The *stop* is the earliest match
 - A range's count is exact, and so is each of its numbers. Working them out never overflows. The
   numbers are inside the range and in its order, and no two are the same.
 - What's left of a range after some of its numbers is exactly the later ones.
-- The rule that grows a range's list of results asks for at most six times the room that they need.
-  That the calls follow it is only tested. A slice's list has no such bound (see REVIEWS.md).
 
 **Filters with a limit,** for any limit, number of threads, block size and order of jobs:
 - If the jobs succeed, they give just the first results in order, or all if there are fewer.
@@ -296,7 +296,7 @@ far past the stop. Other cases are only tested.
 - That a step of 0, a negative limit or too long a range is refused.
 - That a filter hands out no later items once it has reached its limit, and calls nothing with a
   limit of 0.
-- How much memory a call on a range takes, and that the jobs which add results come to an end.
+- How much memory a call takes, and that the jobs which add results come to an end.
 - Anything about time: that slow items overlap, that those after a stop are canceled, and that a far
   end costs little. The claims limit each job's size, but not how many jobs are run before a stop is
   reported.

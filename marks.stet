@@ -5,6 +5,9 @@ part proofs/marks
 
 import ./sequential { is_map_of }
 
+// A list of groups begins with room for no more than this many, however many items there are.
+const max_first_room = 256
+
 // Bit `k` is set if the item at `start + k` passed.
 pub type Marks { start: Size, bits: u64 }
 
@@ -27,7 +30,7 @@ pub simd fn mark<T: Any, E>(
   claim if succeeds and start <= end { marked(result) == passing(xs, start, end, test) }
 
   var groups = List<Marks>()
-  groups.reserve_exact((end - start).ceil_div(64))
+  groups.reserve_exact(min((end - start).ceil_div(64), max_first_room))
   for first in start..end by 64 {
     invariant marked(groups) == passing(xs, start, min(first, end), test)
 

@@ -18,12 +18,12 @@ spec fn count_results<U>(parts: [Part<Pieces<U>>]) -> Int {
   parts.sum(part => part.value.sum(piece => piece.size))
 }
 
-// A range may be far longer than its loop will ever get, so its list never has room for more than
-// this many times the results so far.
+// The items that are left may give no results, or may never be reached. So the list never has room
+// for more than this many times the results so far.
 const max_growth = 6
 
 // Growing a long list copies it and holds both copies, so this forecasts how long it will be.
-pub data Results<U: Owned> { items: List<U> = [], room: Size = 0, is_range: Bool = false }
+pub data Results<U: Owned> { items: List<U> = [], room: Size = 0 }
 
 // Appends the next parts of a loop over `item_count` items.
 pub fn Results.add(edit self, take parts: List<Part<Pieces<U>>>, item_count: Size) {
@@ -45,8 +45,7 @@ pub fn Results.add(edit self, take parts: List<Part<Pieces<U>>>, item_count: Siz
       }
 
       if needed > @room {
-        @room = forecast(needed, items_done, item_count)
-        if @is_range { @room = room_toward(@room, needed) }
+        @room = room_toward(forecast(needed, items_done, item_count), needed)
         @items.reserve_exact(@room - @items.size)
       }
 

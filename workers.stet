@@ -227,7 +227,7 @@ fn added<P, A>(
 pub fn Plan.concat<U: Owned, E>(self, visit: pure fn(Size, Size) -> List<U> fails E) -> List<U>
     fails E {
   @gather(
-    Results<U> { is_range: @is_range },
+    Results<U> {},
     batch => @list_batch(batch, visit),
     (edit results, take parts) => results.add(parts, @item_count),
   ).into_list()
