@@ -488,6 +488,59 @@ fn is_prime(number: Int) -> Bool {
   true
 }
 
+fn fib(n: Int) -> Int {
+  if n >= 64 { panic("a call reached a number that would take hours") }
+
+  // allow(may-not-terminate): each call has a smaller number, which is below 64.
+  if n < 2 { n } else { fib(n - 1) + fib(n - 2) }
+}
+
+// How many Pythagorean triples have no side over `n`.
+fn triples(n: Int) -> Int {
+  var count = 0
+  for c in 1..=n {
+    for b in 1..c {
+      for a in 1..b { count += Int(a * a + b * b == c * c) }
+    }
+  }
+
+  count
+}
+
+// Other programs may be using the cores, so the call gets its best of several rounds.
+fn check_within(limit: Duration, what: Str, is_right: fn() -> Bool) {
+  var best = 1h
+  for _ in 0..20 {
+    start = Clock.monotonic()
+    check(is_right(), what)
+    best = min(best, Clock.monotonic() - start)
+  }
+
+  check(best < limit, "the time of {what}")
+}
+
+fn check_rising_costs() {
+  endless = Range(0, Int.max_value())
+  even: List<Int> = [0, 3, 6, 9, 12, 15, 18]
+  check_within(2s, "a large fib", () => loops.find_where_in(endless, n => fib(n) > 5000) == 20)
+  check_within(
+    2s,
+    "even fibs",
+    () => loops.filter_first_in(endless, 7, n => fib(n) % 2 == 0) == even,
+  )
+  for size in [100, 1000, 1_000_000] {
+    xs = List.filled_by(size, i => i)
+    check_within(2s, "a large fib of {size}", () => loops.find_where(xs, n => fib(n) > 5000) == 20)
+    check_within(
+      2s,
+      "even fibs of {size}",
+      () => loops.filter_first(xs, 7, n => fib(n) % 2 == 0) == even,
+    )
+  }
+
+  check_within(20ms, "20 triples", () => loops.find_where_in(endless, n => triples(n) >= 20) == 50)
+}
+
 fn peak_memory() -> Int {
   :ok(_, _, bytes) = Process.resource_usage() else panic("can't read the memory in use")
   bytes
@@ -517,6 +570,7 @@ fn main() {
     check_a_long_fold_fails()
     check_a_far_range_fails()
     check_long_ranges()
+    check_rising_costs()
     check_limits_of_long_inputs()
     for _ in 0..60 {
       xs = List.filled_by(1 + rng.below(1 << rng.below(20)), i => i)
