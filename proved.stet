@@ -244,6 +244,40 @@ fn jobs_of(plan: Plan, events: [Event]) -> List<Batch> {
   jobs
 }
 
+// The jobs that are under way, and how many items were in those that have ended.
+pub data Progress { running: List<Batch>, finished: Size }
+
+// However long its input is, a loop that may stop only reaches half as far again as the work that
+// it has finished, and one more item for each thread. The `turns` are as in `run_in_any_order`,
+// each with any failure for its job, and may break off at any point.
+pub fn reach_in_any_order(plan: Plan, turns: [(Int, Int?)]) -> Progress {
+  require not plan.one_by_one
+  claim every job in result.running {
+    job.end <= result.finished + result.finished / 2 + plan.threads
+  }
+
+  var schedule = plan.schedule<Int>(can_fail: true), running = List<Batch>(), finished: Size = 0
+  for (k, reason) in turns {
+    invariant schedule.pace is :may_stop and running.size <= plan.threads
+    invariant every job in running {
+      job.start <= job.end <= schedule.claimed and (job.start == job.end) == (job.role is :tick)
+    }
+
+    invariant schedule.claimed
+      <= finished + finished / 2 + running.count(job => job.role is not :tick)
+
+    if 0 <= k < running.size {
+      job = running.remove(k)
+      schedule.finish(job, reason)
+      finished += job.end - job.start
+    } else if running.size < plan.threads and schedule.next_batch() is some(job) {
+      running.push(job)
+    }
+  }
+
+  Progress { running, finished }
+}
+
 // A search's batch ends as a sequential loop over its items would, in blocks or in lanes. That's
 // what `run_in_any_order` takes it to do.
 pub fn check_a_batch<E>(plan: Plan, batch: Batch, in_lanes: Bool, check: pure fn(Int) fails E)

@@ -139,6 +139,24 @@ test "at any length, a loop that may stop keeps every job within the limit" (
   expect longest_fold_job(size, threads, stop, cost) <= max(4096, blocks.default_size(size))
 }
 
+test "at any length, no job reaches far past the finished work" (threads: Several, seed: u64) {
+  var rng = random.new(seed)
+  size = 1 + rng.below(1 << rng.below(56))
+  var played = each_plan(size, threads).schedule<Broken>(can_fail: true)
+  var running = List<Batch>(), finished = 0
+  for _ in 0..2000 {
+    while running.size < threads and played.next_batch() is some(batch) {
+      expect batch.end <= finished + finished / 2 + threads
+      running.push(batch)
+    }
+
+    if running.is_empty() { break }
+    batch = running.remove(rng.below(running.size))
+    played.finish(batch, none)
+    finished += batch.end - batch.start
+  }
+}
+
 test "a caller's block_size takes the place of the limit" {
   block_size = each(100, 4096, 50_000)
   plan = each_plan(1_000_000, 4, block_size)
