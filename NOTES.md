@@ -34,8 +34,10 @@ None.
     can't fail may take room for all its results at once, or any map of a slice for a job's. Threads
     may run ahead of a very slow item, and then their results wait for it, as may a small record of
     each finished job.
-14. A search of a range that stops early takes about as long, and shares its work as well, with a
-    far end as with an end at twice the match.
+14. A search of a slice or a range that stops early takes about as long, and shares its work as
+    well, with a far end as with an end at twice the match. How far a loop that may stop reaches
+    doesn't grow with its input: with F items finished, it stays within the first F + F/2, and one
+    more for each thread. A fold counts its blocks, and a caller's `block_size` sets its own limit.
 15. With a `limit` of N, a filter gives just its first N results, or all if there are fewer, on any
     number of threads and with any `block_size`. Like a loop that breaks once it has N, it fails
     only if an error comes before the Nth result. With 0, the function is never called.

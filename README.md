@@ -76,7 +76,7 @@ Each call reports what it would for a list of those numbers, except that `find_w
 number and not its index. So a search that counts down finds the highest match. A `block_size`
 counts numbers, whatever the step.
 
-- **Your function may get numbers far past the stop,** though never one outside the range. Its own
+- **Your function may get numbers past the stop,** though never one outside the range. Its own
   arithmetic could overflow there, and that panic ends the program. Choose an end up to which the
   arithmetic is safe, or use calls such as `checked_mul` and fail.
 - **A step of 0 panics,** before your function is called. So does a range of more than 2^56 numbers
@@ -113,6 +113,12 @@ your function is never called. A negative one panics.
 
 - **Your function may be called on items after the match or the error.** What it returns or fails
   with there is dropped. But if it panics or never ends there, so does the call.
+- **A loop that may stop reaches at most half as far again as the work it has finished.** With F
+  items finished, your function only gets those among the first F + F/2, and one more for each
+  thread, however long the input is. Until 32 are finished, each thread takes just one at a time. F
+  counts items after the stop too, so it grows while an earlier item is slow. With a `block_size`,
+  the limit is instead F, and one block for each thread. A fold counts in blocks, or in groups of
+  up to eight short ones, and by default those grow with the input.
 - **Slow items after the stop can hold up the call.** On several threads, a loop that may stop hands
   out at most 4,096 items in one job. Once a stop is reported, no later job is handed out, but those
   that are out, at most one for each thread, run to their ends. Your `block_size` takes the place of
@@ -135,7 +141,8 @@ your function is never called. A negative one panics.
 - **Very slow items that are close together may share a thread,** which takes a few hundred items
   at a time, or more in a long slice. Maps of 32,769 to 262,144 items that can't fail spread
   neighbors over four threads. Searches of up to 262,144 do so only in the batches that they share
-  out, which leaves out their first items and some others. To be sure, pass `block_size: 1`.
+  out, which leaves out some, and their first few thousand items if those are cheap. To be sure,
+  pass `block_size: 1`.
 - **A very slow item near the end of a batch may hold back the rest of that batch,** in a loop that
   may stop. Later batches go ahead after a brief wait, so cores are only idle once none is left.
 - **These calls don't nest,** and pure code can't make them. Use std's `parallel` inside one.
@@ -156,6 +163,8 @@ one thread (opening.stet), and then holds each long batch back until a *scout* h
 items. Later batches wait for the opening or a scout for only about a tenth of a millisecond. If a
 scout takes longer, its batch and the next are handed out in short steps, which a stop cancels.
 Otherwise the batch is shared out in jobs of up to 4,096 items, while the next one is scouted.
+Each claim is cut short at the limit on the loop's reach, but an idle thread can always claim one
+item, so the others work their way past a slow job.
 
 A short loop that can't stop is a single batch. So is any map that can't fail, since std's loop can
 write its results straight into place. lanes.stet deals neighbors out to different threads.
@@ -221,9 +230,7 @@ bench/ranges.stet compares ranges with lists that are already made, and far ends
 four cores and cheap numbers, most calls take up to a fifth longer on a range, or are faster. A
 search of about 300,000 takes up to half as long again. A step of 1 is the fastest, and on one core
 the very cheapest searches and fallible maps can take two to four times as long as on a short list.
-A far end costs a search up to about 15 microseconds more than an end at twice the match. But if the
-first number is cheap, the next 15 share a thread. So a search that ends among slow ones there can
-take twice as long.
+A far end costs a search about as much as an end at twice the match.
 
 bench/limits.stet times the filters with a limit. These are in milliseconds, on four cores.
 
@@ -254,8 +261,10 @@ A *job* is what a thread is handed at one time. The *stop* is the earliest match
   `block_size`. A fold's job may instead be one longer block.
 - In such a loop, a job that other threads can't help with is kept short. But outside a fold, the
   proved bound is 1,024 items or more, so it's only tested that a short loop is shared out.
+- With no `block_size`, such a loop's jobs stay within the limit on its reach that's given above.
+  That the first 32 items go one at a time is only tested.
 - While a loop has neither stopped nor run out of items to claim, a slow item can't keep an idle
-  thread from them. The thread waits for at most 1,024 empty jobs, which only mark time. But it may
+  thread from them. The thread waits for at most 32 empty jobs, which only mark time. But it may
   also wait while another thread has one of those or is adding results, and a batch may wait for
   its own scout.
 - If every job ends, the handing out ends.

@@ -39,7 +39,10 @@ fn find<U: Owned, E>(plan: Plan, limit: Limit, f: pure fn(Int) -> U? fails E) ->
     Quota<U, E>.new(plan.schedule<Done>(can_fail: true), limit),
     at_once: plan.threads,
     next: (edit state) => state.next_job(),
-    run: (take job) => Part { batch: job.batch, value: find_in_batch(plan, job, f) },
+    run: (take job) => {
+      job.batch.mark_time()
+      Part { batch: job.batch, value: find_in_batch(plan, job, f) }
+    },
     finish: (edit state, take part) => state.finish_job(part),
   )
 

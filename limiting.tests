@@ -1,4 +1,5 @@
 import ./breaking { Broken, Outcome, ending, first_results, result_at }
+import ./playing { time_marked }
 
 // In a test, jobs never overlap, so a loop that may stop doesn't come to share a batch.
 test "a shared batch ends as a loop that breaks does" (outcomes: List<Outcome>, start: u8) {
@@ -29,7 +30,7 @@ fn time_to_limit(item_count: Size, limit: Limit) -> Duration {
         none
       })
 
-      ends_at = now + 200 + 200_000 * value.results.size
+      ends_at = now + 200 + time_marked(batch) + 200_000 * value.results.size
       running.push(Running { part: Part { batch, value }, ends_at })
     }
 

@@ -7,28 +7,34 @@
 // An idle thread's ticks measure the time (schedule.stet). If the opening meets a slow item, it
 // ends without waiting for it.
 
-// The opening covers at most this fraction of the items.
+// The opening covers this fraction of the items.
 const fraction = 64
 
-// It also ends after this many ticks, which is about a tenth of a millisecond.
-pub const max_ticks = 1024
+// But it goes on until it has this many items or this many ticks. Before then, a loop may not reach
+// far enough ahead for its batches to be worth sharing (schedule.stet).
+const min_size = 4096
+const min_ticks = 8
 
-// Each step is this many times as long as all before it. But nobody can help with a step, so it's
-// no longer than a block or an eighth of the opening, whichever is more.
-const growth = 16
+// It always ends after this many ticks, which is about a tenth of a millisecond.
+pub const max_ticks = 32
+
+// Nobody can help with a step, so it's no longer than a block, or a quarter of all before it.
 const block_size = 256
 
 pub type Opening { end: Size, done: Size = 0, pub readonly ticks: Size = 0 }
 
 pub fn Opening.new(item_count: Size) -> Opening { Opening { end: item_count.ceil_div(fraction) } }
 
-pub fn Opening.is_over(self) -> Bool { @done >= @end or @ticks >= max_ticks }
+pub fn Opening.is_over(self) -> Bool {
+  can_share = @done >= min_size or @ticks >= min_ticks
+  (@done >= @end and can_share) or @ticks >= max_ticks
+}
 
 // How many items to run next.
 pub fn Opening.step_size(self) -> Size {
-  claim 1 <= result <= max(@end - @done, 1)
+  claim 1 <= result <= 256
 
-  max(min(min(growth * @done, max(block_size, @end / 8)), @end - @done), 1)
+  (@done / 4).clamp(1, block_size)
 }
 
 pub fn Opening.finish_step(edit self, end: Size) {

@@ -7,13 +7,18 @@ pub data Broken { item: Int }
 // A batch that a simulated thread is running, and the time in nanoseconds at which it ends.
 data Running { batch: Batch, ends_at: Int }
 
+// How long `mark_time` takes, in nanoseconds.
+pub fn time_marked(batch: Batch) -> Int {
+  if batch.role is :tick { 3000 } else { 0 }
+}
+
 // Plays a loop on simulated threads, and returns the total time. A batch takes `nanoseconds`, and
 // the one that holds the item `stop` fails.
 pub fn play(edit schedule: Schedule<Broken>, stop: Int, nanoseconds: fn(Batch) -> Int) -> Duration {
   var running = List<Running>(), now = 0
   loop {
     while running.size < schedule.threads and schedule.next_batch() is some(batch) {
-      running.push(Running { batch, ends_at: now + nanoseconds(batch) })
+      running.push(Running { batch, ends_at: now + time_marked(batch) + nanoseconds(batch) })
     }
 
     done = running.remove(running.find_min_by(job => job.ends_at) else break)

@@ -78,14 +78,14 @@ proof fn narrower_subtree_fits(start: Size, width: BatchSize, next_width: BatchS
   claim (start + width) % next_width == 0
 }
 
-// While there are items to claim, an idle thread gets some after at most 1,024 ticks. None of
+// While there are items to claim, an idle thread gets some after at most 32 ticks. None of
 // the other jobs has to end, so no slow item can keep it idle, whether in the opening or a scout.
 pub fn wait_for_items(edit schedule: Schedule<Int>) -> Batch? {
   require schedule.stop is none, schedule.claimed < schedule.item_count, not schedule.is_ticking
   claim result is some(batch) and batch.start < batch.end
 
-  for ticks in 0..1025 {
-    invariant not schedule.is_ticking and ticks <= min(schedule.waited, 1024)
+  for ticks in 0..33 {
+    invariant not schedule.is_ticking and ticks <= min(schedule.waited, 32)
 
     batch = try schedule.next_batch()
     if batch.role is not :tick { return batch }
@@ -259,6 +259,7 @@ pub fn reach_in_any_order(plan: Plan, turns: [(Int, Int?)]) -> Progress {
   var schedule = plan.schedule<Int>(can_fail: true), running = List<Batch>(), finished: Size = 0
   for (k, reason) in turns {
     invariant schedule.pace is :may_stop and running.size <= plan.threads
+    invariant schedule.finished == finished
     invariant every job in running {
       job.start <= job.end <= schedule.claimed and (job.start == job.end) == (job.role is :tick)
     }

@@ -11,8 +11,12 @@
 // Scouts miss slow items elsewhere in a batch. So even one that they've cleared is handed out in
 // several jobs, and a stop drops the rest of it.
 //
+// An item far past the stop may take for ever, even for a scout. So the loop only claims items up
+// to half as far again as the work that it has finished, and beyond that just one for each idle
+// thread.
+//
 // Threads can't read a clock. So one that has to wait for the opening or for a scout is given
-// *ticks*, which are jobs with nothing in them. After `max_ticks` of those, it stops waiting.
+// *ticks*, which are jobs with no items in them. After `max_ticks` of those, it stops waiting.
 
 part promises
 
@@ -47,6 +51,18 @@ const max_slow_step_size = 256
 // a thread about one of those steps at most.
 const max_untimed_count = 1024
 
+// Where cost rises steeply from the start, it's among about this many items that a few more can
+// turn microseconds into minutes. So those are claimed one at a time.
+const single_items = 32
+
+// A thread waits this many ticks for more work to finish, before it claims a much shorter batch
+// than it wants. Cheap items would otherwise be cut into very many jobs.
+const ticks_for_leeway = 4
+
+// This makes a tick last about three microseconds. Each time that one ends, it makes the thread
+// that's being waited for pay some fifty times as much for its next job.
+const spins_per_tick = 1500
+
 // The runtime never uses more cores than this.
 pub type ThreadCount = Int where 1 <= it <= 256
 
@@ -64,6 +80,21 @@ pub type Role = shared | alone | scout | tick
 
 // The items from `start` up to `end`.
 pub data Batch { start: Size, end: Size, role: Role }
+
+// Keeps the thread busy for a moment, if this is a tick.
+pub fn Batch.mark_time(self) {
+  if @role is not :tick { return }
+
+  // The compiler would drop the loop if nothing looked at its result.
+  var state = u64(@start) | 1
+  for _ in 0..spins_per_tick {
+    state ^= state <<% 13
+    state ^= state >> 7
+    state ^= state <<% 17
+  }
+
+  if state == 0 { panic("xorshift never gives 0") }
+}
 
 // The failure that ended the batch which begins at the item `start`.
 pub data Stop<E> { start: Size, reason: E }
@@ -94,6 +125,8 @@ pub type Schedule<E> {
   is_open_ended: Bool,
   // The items before this one have been handed out, or are held.
   pub readonly claimed: Size = 0,
+  // How many items were in the jobs that have ended, wherever those were.
+  pub readonly finished: Size = 0,
   // Only a loop that may stop has an opening, or holds batches. Those are in order.
   opening: Opening,
   held: List<Held> = [],
@@ -130,7 +163,7 @@ pub fn Schedule.new(
 ) -> Schedule<E> {
   claim result.item_count == item_count and result.claimed == 0 and result.stop is none
   claim result.pace == pace and result.max_batch_size == max_batch_size
-  claim result.max_job_size == max_job_size
+  claim result.max_job_size == max_job_size and result.finished == 0
   claim every item: Int { result.is_left(item) == (0 <= item < item_count) }
   claim not result.is_ticking and every start: Int { not result.awaits_scout(start) }
 
@@ -148,6 +181,17 @@ pub fn Schedule.new(
 fn Schedule.is_opening(self) -> Bool { @pace is :may_stop and not @opening.is_over() }
 
 fn Schedule.can_claim(self) -> Bool { @stop is none and @claimed < @item_count }
+
+// How many items may be claimed but not finished, in a loop that may stop.
+fn Schedule.max_lead(self) -> Size { max(@finished - single_items, 0) / 2 }
+
+// The most items that such a loop may claim now. It's never 0, so that threads get past a slow job.
+fn Schedule.leeway(self) -> Int { max(@finished + @max_lead() - @claimed, 0) + 1 }
+
+// Whether it has much less leeway than it wants, and than it will have once its jobs end.
+fn Schedule.is_cramped(self, wanted: BatchSize) -> Bool {
+  @leeway() < min(min(wanted, @item_count - @claimed), @max_lead() / 2)
+}
 
 pub fn Schedule.next_batch(edit self) -> Batch? {
   claim @has_given(result, old self)
@@ -175,6 +219,8 @@ pub fn Schedule.next_batch(edit self) -> Batch? {
   // A stop can't cancel a job that has been handed out, whatever its role.
   claim if result is some(batch) and @pace is :may_stop { batch.end - batch.start <= @max_job_size }
 
+  claim if @pace is :may_stop { @claimed <= max(old @claimed, @finished + @finished / 2) + 1 }
+
   spec width = (old self).width()
   claim if result is some(batch) and @pace is :to_the_end and batch.start % width == 0 {
     batch.end == min(batch.start + width, @item_count)
@@ -196,7 +242,8 @@ fn Schedule.next_opening_batch(edit self) -> Batch? {
   claim if result is none { @may_refuse() }
 
   if @under_way > 0 { return @tick() }
-  @claim_up_to(@claimed + min(@opening.step_size(), @step_within(@max_batch_size)), :alone)
+  step = min(@opening.step_size(), @step_within(min(@max_batch_size, @item_count)))
+  @claim_up_to(@claimed + min(step, @leeway()), :alone)
 }
 
 fn Schedule.step_within(self, batch_size: Size) -> BatchSize {
@@ -220,6 +267,7 @@ fn Schedule.next_wary_batch(edit self) -> Batch? {
 
   size = @wary_share()
   step = @step_within(min(size, @item_count))
+  can_go_on = @can_claim() and not @is_cramped(size)
 
   // The batch's own size is no guide, since it may be just the last few items of a subtree.
   scout_size = min(step, second_scout_size)
@@ -229,7 +277,7 @@ fn Schedule.next_wary_batch(edit self) -> Batch? {
 
     // The next batch is scouted while this one is shared out, or the threads would all wait for it.
     if @under_way > 0 {
-      if k + 1 == @held.size and @can_claim() { return @scout_next(size, has_waited: false) }
+      if k + 1 == @held.size and can_go_on { return @scout_next(size, has_waited: false) }
       if @held.get(k + 1)?.stage == :between_scouts { return @scout_again(k + 1, scout_size) }
     }
 
@@ -240,8 +288,8 @@ fn Schedule.next_wary_batch(edit self) -> Batch? {
   is_at_scout = @held.first() is some(held) and held.start == held.end
   if @under_way == 0 and not is_at_scout { return @walk(step) }
 
-  // The last batches' scouts are timed too, however few they are.
-  max_scouts = if @can_claim() { @threads.ceil_div(threads_per_scout) } else { 1 }
+  // If no more scouts can follow, those that are out are timed, however few they are.
+  max_scouts = if can_go_on { @threads.ceil_div(threads_per_scout) } else { 1 }
 
   // Two slow scouts suggest a stop, whose thread may have lost its core. So the others look for it
   // before the batch is cleared, in steps that risk no more than the scout does.
@@ -250,6 +298,8 @@ fn Schedule.next_wary_batch(edit self) -> Batch? {
   if @held.find_where(held => held.stage is :between_scouts) is some(k) {
     return @scout_again(k, scout_size)
   }
+
+  if @is_cramped(size) and @waited < ticks_for_leeway { return @tick() }
 
   is_waiting = @held.count(held => held.end >= @overdue) >= max_scouts
   if is_waiting and @waited < max_ticks { @tick() } else { @scout_next(size, is_waiting) }
@@ -261,7 +311,7 @@ fn Schedule.scout_next(edit self, limit: BatchSize, has_waited: Bool) -> Batch? 
   claim @has_given(result, old self)
 
   if has_waited { @overdue = @claimed }
-  batch = try @claim_subtree(limit, :shared)
+  batch = try @claim_within_reach(limit, :shared)
   if batch.end - batch.start <= min(max_unscouted_size, @max_job_size) { return batch }
   @held.push(Held { start: batch.start, end: batch.end - 1, stage: :first_scout })
   Batch { start: batch.end - 1, end: batch.end, role: :scout }
@@ -288,6 +338,14 @@ fn Schedule.share(edit self, k: Size) -> Batch {
   end = min(start + @max_job_size, held.end)
   if end == held.end { @held.remove(k) } else { held.start = end }
   Batch { start, end, role: :shared }
+}
+
+// Claims all the leeway, if that's less than `limit`. A subtree of it would often be far shorter.
+fn Schedule.claim_within_reach(edit self, limit: BatchSize, role: Role) -> Batch? {
+  proved require role is :shared | :alone
+
+  if @leeway() < limit { return @claim_up_to(@claimed + @leeway(), role) }
+  @claim_subtree(limit, role)
 }
 
 // Claims the rest of the largest subtree that holds the next item and has at most `limit` items.
@@ -329,7 +387,7 @@ fn Schedule.walk(edit self, size: BatchSize) -> Batch? {
   claim @has_given(result, old self)
   claim if result is none { @may_refuse() }
 
-  k = @held.find_where(held => held.start < held.end) else return @claim_subtree(size, :alone)
+  k = @held.find_where(held => held.start < held.end) else return @claim_within_reach(size, :alone)
   edit held = @held[k]
   start = held.start
   end = min(start + size, held.end)
@@ -362,7 +420,9 @@ fn Schedule.wary_share(self) -> BatchSize {
 // Call this when a batch ends, with its failure if it had one.
 pub fn Schedule.finish(edit self, batch: Batch, take reason: E?) {
   claim @has_finished(batch, reason, old self)
+  claim @finished == old @finished + batch.end - batch.start
 
+  @finished += batch.end - batch.start
   @note_end(batch)
   if take reason is some(failure) { @report(Stop { start: batch.start, reason: failure }) }
 }

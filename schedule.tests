@@ -17,7 +17,7 @@ test "batches shrink toward the end" {
 }
 
 test "a loop that may stop begins with single items, if the first is slow" {
-  expect batch_sizes(32, 2, :may_stop) == [1, 1, 1, 1, 1, 1, 1, 1, 2, 2, 2, 2, 4, 4, 4, 4]
+  expect batch_sizes(32, 2, :may_stop) == List.filled(32, 1)
 }
 
 test "batches cover the items, and none is too long" (
@@ -211,7 +211,7 @@ test "cheap items take few jobs, and few ticks" {
   })
 
   for_the_limit = if schedule.pace is :may_stop { 1_000_000 / 4096 } else { 0 }
-  expect jobs < 250 + for_the_limit and ticks < 500
+  expect jobs < 250 + for_the_limit and ticks < 32
 }
 
 // On the cheapest items, handing out a job takes as long as running it.
@@ -222,5 +222,5 @@ test "threads don't wait for the scouts of each batch" {
     if batch.role is :tick { 200 } else { 1000 + (batch.end - batch.start) / 4 }
   })
 
-  expect ticks < max_ticks + 500  // The opening takes `max_ticks` of them.
+  expect ticks < max_ticks + 32  // The opening takes `max_ticks` of them.
 }

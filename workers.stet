@@ -151,6 +151,7 @@ pub fn Plan.each<E>(self, run: pure fn(Batch) fails E) fails E {
     at_once: @threads,
     next: (edit state) => state.next_batch(),
     run: (take batch) => {
+      batch.mark_time()
       run(batch) catch reason { return Ending { batch, reason: some(reason) } }
       Ending<E> { batch, reason: none }
     },
@@ -192,7 +193,10 @@ fn Plan.gather<P: Owned, A: Owned, E>(
     Agenda<P, A, E>.new(@schedule<E>(can_fail), empty),
     at_once: @threads,
     next: (edit state) => state.next_job(),
-    run: (take job) => do_job(job, run, add),
+    run: (take job) => {
+      if job is :run(batch) { batch.mark_time() }
+      do_job(job, run, add)
+    },
     finish: (edit state, take report) => state.finish_job(report),
   )
 
