@@ -146,8 +146,28 @@ your function is never called. A negative one panics.
 - **A very slow item near the end of a batch may hold back the rest of that batch,** in a loop that
   may stop. Later batches go ahead after a brief wait, so cores are only idle once none is left.
 - **These calls don't nest,** and pure code can't make them. Use std's `parallel` inside one.
-- In a test, a server's request, a page or a library for another language, they give the same
-  results without sharing out batches.
+- In a test, a server's request or a library for another language, they give the same results
+  without sharing out batches.
+
+## In a web page
+
+**A page can't use the package as other programs do.** Each call counts the cores, through a port
+that pages don't have, so the page fails to build with `no-provider`. A page has only one thread
+anyway. So it can use plain loops, a slice's own `map`, `filter` and `find_where`, or std's
+`parallel`.
+
+To share code with a native program, or to get a fold's exact bits, a page can provide that port
+itself. Inside this `with`, every call works and gives the same results, even through your helpers:
+
+```stet page
+import net { ProcessCounters }
+import team/loops
+import team/loops/pages
+
+fn doubled(xs: [Int]) -> List<Int> {
+  with ProcessCounters = pages.OneCore {} { loops.map(xs, n => 2 * n) }
+}
+```
 
 ## How it works
 

@@ -12,7 +12,9 @@ sed '/^package team\/loops /s/$/ trusted/' package.stet > trusted.txt
 mv trusted.txt package.stet
 
 cat > site/src/app.stet <<'END'
+import net { ProcessCounters }
 import team/loops
+import team/loops/pages
 
 var answers = List<Text>()
 
@@ -49,7 +51,9 @@ fn make_calls() -> List<Text> {
   ]
 }
 
-fn run() { @answers = make_calls() }
+fn run() {
+  with ProcessCounters = pages.OneCore {} { @answers = make_calls() }
+}
 
 view Page() {
   <main>
