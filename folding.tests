@@ -1,3 +1,5 @@
+import random
+import ./agenda { Agenda, Job, Part }
 import ./playing { Broken, play }
 
 test subtree_size {
@@ -36,4 +38,41 @@ test "with blocks of one item, slow neighbors run side by side" {
   })
 
   expect time < 21ms
+}
+
+type Several = Int where 2 <= it <= 8
+type Turn = Int where 0 <= it <= 300
+
+// Each of the `slow` turns leaves the job that's next to end stuck for good, unless it's a tick.
+test "totals don't pile up behind slow jobs, and the other threads go on" (
+  threads: Several,
+  slow: List<Turn>,
+  seed: u64,
+) {
+  (wanted, can_fail) = (each(none, some(250_000)), each(false, true))
+  plan = plan_for(subtrees_for(1 << 50, wanted, threads, can_fail), wanted, threads)
+  var state = Agenda<(), (), Broken>.new(plan.schedule<Broken>(can_fail), ())
+  var running = List<Job<(), ()>>(), rng = random.new(seed), free = Int(threads), held = 0
+  for turn in 0..1500 {
+    while running.size < free and state.next_job() is some(job) { running.push(job) }
+    expect not running.is_empty() and held <= if wanted is none { 1000 } else { 16 * threads }
+
+    job = running.remove(rng.below(running.size))
+    is_tick = job is :run(batch) and batch.role is :tick
+    if free > 1 and not is_tick and slow.any(at => at == turn) {
+      free -= 1
+      continue
+    }
+
+    match job {
+      :run(batch) => {
+        held += Int(not is_tick)
+        state.finish_job(:ran(Part { batch, value: () }))
+      }
+      :add(_, parts) => {
+        held -= parts.size
+        state.finish_job(:added(()))
+      }
+    }
+  }
 }
