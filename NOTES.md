@@ -43,6 +43,7 @@ None.
     only if an error comes before the Nth result. With 0, the function is never called.
 16. The Nth result is a stop, as a search's match is, so the rules for a loop that may stop hold for
     it. The call's time depends on where that result is, and hardly on how long the input goes on.
+17. A fold's totals never pile up behind a slow item, and the other threads go on working.
 
 ## Other rules
 - If a match and an error are both in the slice, the earlier one decides whether a search returns

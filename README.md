@@ -133,7 +133,8 @@ your function is never called. A negative one panics.
   A step sees only its block's total, and the error is the earliest under that grouping.
 - **A fold copies `identity` for each block,** which is 7,813 times for a million items, and may
   keep hundreds of totals for each thread. For a large one, such as a histogram, pass a large
-  `block_size`, such as 250,000.
+  `block_size`, such as 250,000. Totals don't pile up behind a slow item, since those after it are
+  joined meanwhile. So `join` may also be called on totals past an error.
 - **In a fold, unlike in the other calls, `block_size` can change the result.** Each block has
   exactly that many items, apart from a shorter last one, and threads claim one at a time. With at
   least the slice's length, it's a plain left-to-right loop, and `join` is never called. Don't work
@@ -176,7 +177,7 @@ shrink toward the end (schedule.stet). Threads with nothing left to claim help w
 are under way, a block at a time (workers.stet, stretch.stet). Results are added in order by one
 more job, which overlaps with the batches (agenda.stet, results.stet). By default, a fold's blocks
 have about a quarter of the square root of the length (blocks.stet). They're joined along their tree
-(folding.stet, tree.stet).
+(folding.stet, tree.stet), wherever a few neighbors have ended (rows.stet).
 
 Nothing can interrupt a batch, so a loop that may stop is careful about what it begins. It opens on
 one thread (opening.stet), and then holds each long batch back until a *scout* has run its last few

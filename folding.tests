@@ -1,6 +1,8 @@
 import random
-import ./agenda { Agenda, Job, Part }
+import ./agenda { Part }
 import ./playing { Broken, play }
+import ./rows { Job, Rows }
+import ./schedule { Batch }
 
 test subtree_size {
   10, 1, 4, false            => 1
@@ -51,11 +53,11 @@ test "totals don't pile up behind slow jobs, and the other threads go on" (
 ) {
   (wanted, can_fail) = (each(none, some(250_000)), each(false, true))
   plan = plan_for(subtrees_for(1 << 50, wanted, threads, can_fail), wanted, threads)
-  var state = Agenda<(), (), Broken>.new(plan.schedule<Broken>(can_fail), ())
-  var running = List<Job<(), ()>>(), rng = random.new(seed), free = Int(threads), held = 0
+  var state = Rows<(), Broken>.new(plan.schedule<Broken>(can_fail))
+  var running = List<Job<()>>(), rng = random.new(seed), free = Int(threads), held = 0
   for turn in 0..1500 {
     while running.size < free and state.next_job() is some(job) { running.push(job) }
-    expect not running.is_empty() and held <= if wanted is none { 1000 } else { 16 * threads }
+    expect not running.is_empty() and held <= threads * if wanted is none { 32 } else { 8 }
 
     job = running.remove(rng.below(running.size))
     is_tick = job is :run(batch) and batch.role is :tick
@@ -69,9 +71,10 @@ test "totals don't pile up behind slow jobs, and the other threads go on" (
         held += Int(not is_tick)
         state.finish_job(:ran(Part { batch, value: () }))
       }
-      :add(_, parts) => {
-        held -= parts.size
-        state.finish_job(:added(()))
+      :join(row) => {
+        held -= row.parts.size - 1
+        batch = Batch { start: row.start, end: row.end, role: :alone }
+        state.finish_job(:joined(Part { batch, value: () }))
       }
     }
   }

@@ -9,6 +9,7 @@ import ./blocks { BlockSize, Blocks }
 import ./horizon { horizon_at }
 import ./lanes
 import ./results { Pieces, Results, flat, flat_joins }
+import ./rows { Row, Rows }
 import ./schedule { Batch, BatchSize, Pace, Schedule, ThreadCount, max_items_per_job }
 import ./tree { Tree }
 
@@ -309,11 +310,46 @@ pub fn Plan.reduce<A: Owned + Copy, E>(
   visit: pure fn(Size) -> A fails E,
   join: pure fn(edit A, take A),
 ) -> A? fails E {
-  @gather(
-    Tree<A>.new(),
-    batch => reduce_batch(batch, visit, join),
-    (edit tree, take parts) => for part in take parts { tree.append(take part.value, join) },
-  ).into_root(join)
+  can_fail = not (E is nothing)
+  if @only_batch(can_fail) is some(batch) {
+    return reduce_batch(batch, visit, join).into_root(join)
+  }
+
+  finished = parallel.work_through(
+    Rows<Tree<A>, E>.new(@schedule<E>(can_fail)),
+    at_once: @threads,
+    next: (edit state) => state.next_job(),
+    run: (take job) => {
+      if job is :run(batch) { batch.mark_time() }
+      do_fold_job(job, visit, join)
+    },
+    finish: (edit state, take report) => state.finish_job(report),
+  )
+
+  join_row(finished.close(), join).into_root(join)
+}
+
+pub inline fn do_fold_job<A: Owned + Copy, E>(
+  take job: rows.Job<Tree<A>>,
+  visit: pure fn(Size) -> A fails E,
+  join: pure fn(edit A, take A),
+) -> rows.Report<Tree<A>, E> {
+  match take job {
+    :run(batch) => {
+      value = reduce_batch(batch, visit, join) catch reason { return :stopped(batch, reason) }
+      :ran(Part { batch, value })
+    }
+    :join(row) => {
+      batch = Batch { start: row.start, end: row.end, role: :alone }
+      :joined(Part { batch, value: join_row(row, join) })
+    }
+  }
+}
+
+pub fn join_row<A: Owned + Copy>(take row: Row<Tree<A>>, join: pure fn(edit A, take A)) -> Tree<A> {
+  var tree = Tree<A>.new()
+  for part in take row.parts { tree.append(take part.value, join) }
+  tree
 }
 
 pub fn reduce_batch<A: Owned + Copy, E>(

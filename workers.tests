@@ -40,6 +40,32 @@ test "the grouping is the same for any number of threads" (
   expect fallible == expected
 }
 
+test "and for any order of finishing, which also gives the earliest error" (
+  count: BlockCount,
+  threads: Several,
+  bad: List<u8>,
+  seed: u64,
+) {
+  pace = each(Pace.all)
+  var state = Rows<Tree<Text>, BadBlock>.new(Schedule.new(count, threads, pace, 32))
+  var running = List<rows.Job<Tree<Text>>>(), rng = random.new(seed)
+  loop {
+    while running.size < threads and state.next_job() is some(job) { running.push(job) }
+    if running.is_empty() { break }
+
+    // With an odd seed, the oldest job is slow.
+    slow = Int(running.size > 1 and seed % 2 == 1)
+    job = running.remove(slow + rng.below(running.size - slow))
+    state.finish_job(do_fold_job(job, item => "{unless_bad(bad, item)}", bracket))
+  }
+
+  if bad.min() is some(start) and start < count {
+    expect state.close() fails BadBlock { start: Int(start) }
+  } else {
+    expect join_row(state.close(), bracket).into_root(bracket) == plain_grouping(0, count)
+  }
+}
+
 test "a long list is put together in order" (count: BlockCount, threads: ThreadCount, kept: u8) {
   plan = Plan { item_count: count, threads, block_size: 3, max_batch_size: 16 }
   xs = List.filled_by(count, i => i)

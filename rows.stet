@@ -1,0 +1,91 @@
+// The state that threads share in a fold. Batches end in any order, and the parts of those that are
+// next to each other make a *row*. Once a row is long enough, a job joins it into one part.
+//
+// That doesn't wait for earlier batches, as adding to a list has to (agenda.stet). So a slow job
+// only divides one row from the next, and no totals pile up behind it.
+
+import ./agenda { Part, are_in_order }
+import ./schedule { Batch, Schedule }
+
+// The parts for the items from `start` up to `end`, in order.
+pub data Row<P> { start: Size, end: Size, parts: List<Part<P>> }
+
+pub type Job<P> = run(Batch) | join(Row<P>)
+pub type Report<P, E> = ran(Part<P>) | stopped(Batch, E) | joined(Part<P>)
+
+pub type Rows<P: Owned, E> {
+  pub readonly schedule: Schedule<E>,
+  // These are in no order, and no two of them touch.
+  pub readonly rows: List<Row<P>> = [],
+}
+
+pub fn Rows.new(take schedule: Schedule<E>) -> Rows<P, E> { Rows { schedule } }
+
+// A fold that may stop has far shorter batches, so it takes more of them to pay for a job.
+fn Rows.parts_per_join(self) -> Int {
+  if @schedule.pace is :may_stop { 16 } else { 3 }
+}
+
+pub fn Rows.next_job(edit self) -> Job<P>? {
+  // More totals are only made while every row is short, and a slow job leaves no thread idle.
+  claim if result is some(:run(_)) {
+    every row in @rows { row.parts.size < 16 }
+  }
+
+  claim if result is none { @schedule.may_refuse() }
+  claim @schedule.has_given(if result is some(:run(batch)) { batch } else { none }, old @schedule)
+
+  if @rows.find_where(row => row.parts.size >= @parts_per_join()) is some(k) {
+    return :join(@rows.swap_remove(k))
+  }
+
+  :run(try @schedule.next_batch())
+}
+
+pub fn Rows.finish_job(edit self, take report: Report<P, E>) {
+  claim match report {
+    :ran(part) => @schedule.has_finished(part.batch, none, old @schedule)
+    :stopped(batch, reason) => @schedule.has_finished(batch, some(reason), old @schedule)
+    :joined(_) => identical(@schedule, old @schedule)
+  }
+
+  match take report {
+    :ran(part) => {
+      @schedule.finish(part.batch, none)
+      if part.batch.role is not :tick { @put_in_row(part) }
+    }
+    :stopped(batch, reason) => @schedule.finish(batch, some(reason))
+    :joined(part) => @put_in_row(part)
+  }
+}
+
+fn Rows.put_in_row(edit self, take part: Part<P>) {
+  (start, end) = (part.batch.start, part.batch.end)
+  var row = match @rows.find_where(earlier => earlier.end == start) {
+    some(k) => @rows.swap_remove(k)
+    none => Row<P> { start, end: start, parts: [] }
+  }
+
+  row.parts.push(part)
+  row.end = end
+  if @rows.find_where(later => later.start == end) is some(k) {
+    later = @rows.swap_remove(k)
+    row.end = later.end
+    row.parts.append(take later.parts)
+  }
+
+  @rows.push(row)
+}
+
+// Returns the row of all the items, or fails with the earliest failure. Call it once there are no
+// more jobs, and all have finished.
+pub fn Rows.close(take self) -> Row<P> fails E {
+  claim if succeeds { @schedule.stop is none }
+  claim if fails failure { identical(some(failure), @schedule.stop?.reason) }
+
+  item_count = @schedule.item_count
+  row = @rows.pop() else Row<P> { start: 0, end: 0, parts: [] }
+  (take @schedule).fail_if_stopped()
+  if row.start != 0 or row.end != item_count { panic("a job never finished") }
+  row
+}
