@@ -12,10 +12,13 @@ import ./limiting
 import ./opening { max_ticks }
 import ./quota { Done, Quota }
 import ./results { Pieces, Results, flat, flat_joins }
+import ./rows { Rows }
 import ./schedule { Batch, BatchSize, Pace, Schedule, Stop, ThreadCount }
 import ./sequential { all_pass, is_first_failure }
 import ./tree { Tree }
-import ./workers { Plan, do_job, lists, reduce_batch, start_of }
+import ./workers {
+  Plan, do_fold_job, do_job, is_part_of, is_row_of, join_row, lists, makes, reduce_batch, start_of,
+}
 
 // However threads race to report failures, the loop ends with one that really happened, and none
 // that was reported came before it.
@@ -382,34 +385,55 @@ pub fn concat_in_batches(
   total.into_list()
 }
 
-// However the values are cut into batches, they're joined in the documented tree.
-pub fn reduce_in_batches<A: Owned + Copy>(
+// Plays the threads as `run_in_any_order` does, but as `Plan.reduce` uses them. However the values
+// are cut into batches, and whatever order the jobs end in, they're joined in the documented tree.
+pub fn reduce_in_any_order<A: Owned + Copy, E>(
   values: List<A>,
-  batches: [Batch],
+  visit: pure fn(Size) -> A fails E,
+  plan: Plan,
+  can_fail: Bool,
+  turns: [Int],
   join: pure fn(edit A, take A),
-) -> A? {
-  proved require are_in_order(batches, values.size)
-  claim if values.is_empty() {
-    result is none
-  } else {
-    identical(result, some(grouped(values, join)))
+) -> A? fails E {
+  proved require plan.item_count == values.size
+  proved require makes(visit, values, Batch { start: 0, end: values.size, role: :alone })
+  claim if succeeds {
+    if values.is_empty() { result is none } else { identical(result, some(grouped(values, join))) }
   }
 
-  var tree = Tree<A>.new()
-  for k, batch in batches {
-    invariant tree.covers(0, if k == 0 { 0 } else { batches[k - 1].end })
-      and tree.is_made_of(values, join)
-
-    tree.append(reduce_batch(batch, item => copy values[item], join), join)
+  if plan.only_batch(can_fail) is some(batch) {
+    return reduce_batch(batch, visit, join).into_root(join)
   }
 
-  tree.into_root(join)
+  var state = Rows<Tree<A>, E>.new(plan.schedule<E>(can_fail))
+  var running = List<rows.Job<Tree<A>>>()
+  for k in turns {
+    invariant state.is_valid() and state.schedule.item_count == values.size
+    invariant every part: Part<Tree<A>> {
+      if state.holds(part) { is_part_of(part, values, join) }
+    }
+
+    invariant every job in running {
+      match job {
+        :run(batch) => batch.start <= batch.end <= values.size
+        :join(row) => is_row_of(row, values, join)
+      }
+    }
+
+    if 0 <= k < running.size {
+      state.finish_job(do_fold_job(running.remove(k), visit, join))
+    } else if state.next_job() is some(job) {
+      running.push(job)
+    }
+  }
+
+  join_row(state.close(), join).into_root(join)
 }
 
-// A fold has the plain fold's result, on any number of threads and however its subtrees are
-// batched. That one's grouping depends on nothing but the length and any block size that's
+// A fold has the plain fold's result, on any number of threads and whatever order its jobs end
+// in. That one's grouping depends on nothing but the length and any block size that's
 // `wanted`.
-pub fn fold_in_batches<A: Owned + Copy, E>(
+pub fn fold_in_any_order<A: Owned + Copy, E>(
   item_count: Size,
   identity: A,
   add: pure fn(edit A, Int) fails E,
@@ -417,12 +441,8 @@ pub fn fold_in_batches<A: Owned + Copy, E>(
   wanted: BlockSize?,
   threads: ThreadCount,
   can_fail: Bool,
-  batches: [Batch],
+  turns: [Int],
 ) -> A fails E {
-  proved require are_in_order(
-    batches,
-    folding.subtrees_for(item_count, wanted, threads, can_fail).count(),
-  )
   spec block_size = wanted else blocks.default_size(item_count)
   claim if succeeds {
     plain_fold(0, item_count, block_size, identity, add, join) returns plain
@@ -452,7 +472,8 @@ pub fn fold_in_batches<A: Owned + Copy, E>(
     subtrees_change_nothing(values, 0, item_count, size, block_size, identity, add, join)
   }
 
-  reduce_in_batches(values, batches, join) else copy identity
+  plan = folding.plan_for(subtrees, wanted, threads)
+  reduce_in_any_order(values, k => copy values[k], plan, can_fail, turns, join) else copy identity
 }
 
 // A batch's blocks are joined into what one loop that breaks would find in the batch.

@@ -19,6 +19,19 @@ pub type Rows<P: Owned, E> {
   pub readonly rows: List<Row<P>> = [],
 }
 
+pub spec fn Row.is_valid(self) -> Bool { are_in_order(@parts, @start, @end) }
+
+// This isn't a claim on the type, for the reason that's given at `Tree.is_valid`.
+pub spec fn Rows.is_valid(self) -> Bool {
+  every row in @rows { row.is_valid() }
+}
+
+pub spec fn Rows.holds(self, part: Part<P>) -> Bool {
+  any row in @rows {
+    any held in row.parts { identical(held, part) }
+  }
+}
+
 pub fn Rows.new(take schedule: Schedule<E>) -> Rows<P, E> { Rows { schedule } }
 
 // A fold that may stop has far shorter batches, so it takes more of them to pay for a job.
@@ -35,6 +48,18 @@ pub fn Rows.next_job(edit self) -> Job<P>? {
   claim if result is none { @schedule.may_refuse() }
   claim @schedule.has_given(if result is some(:run(batch)) { batch } else { none }, old @schedule)
 
+  claim if (old self).is_valid() {
+    @is_valid() and if result is some(:join(row)) { row.is_valid() }
+  }
+
+  claim every part: Part<P> {
+    if @holds(part) { (old self).holds(part) }
+  }
+
+  claim if result is some(:join(row)) {
+    every part in row.parts { (old self).holds(part) }
+  }
+
   if @rows.find_where(row => row.parts.size >= @parts_per_join()) is some(k) {
     return :join(@rows.swap_remove(k))
   }
@@ -49,6 +74,13 @@ pub fn Rows.finish_job(edit self, take report: Report<P, E>) {
     :joined(_) => identical(@schedule, old @schedule)
   }
 
+  claim if (old self).is_valid() { @is_valid() }
+  claim every part: Part<P> {
+    if @holds(part) {
+      (old self).holds(part) or (report is :ran(made) | :joined(made) and identical(made, part))
+    }
+  }
+
   match take report {
     :ran(part) => {
       @schedule.finish(part.batch, none)
@@ -60,6 +92,11 @@ pub fn Rows.finish_job(edit self, take report: Report<P, E>) {
 }
 
 fn Rows.put_in_row(edit self, take part: Part<P>) {
+  claim if (old self).is_valid() { @is_valid() }
+  claim every other: Part<P> {
+    if @holds(other) { (old self).holds(other) or identical(other, part) }
+  }
+
   (start, end) = (part.batch.start, part.batch.end)
   var row = match @rows.find_where(earlier => earlier.end == start) {
     some(k) => @rows.swap_remove(k)
@@ -80,7 +117,14 @@ fn Rows.put_in_row(edit self, take part: Part<P>) {
 // Returns the row of all the items, or fails with the earliest failure. Call it once there are no
 // more jobs, and all have finished.
 pub fn Rows.close(take self) -> Row<P> fails E {
-  claim if succeeds { @schedule.stop is none }
+  claim if succeeds {
+    @schedule.stop is none and result.start == 0 and result.end == @schedule.item_count
+  }
+
+  claim if succeeds and @is_valid() {
+    result.is_valid() and every part in result.parts { @holds(part) }
+  }
+
   claim if fails failure { identical(some(failure), @schedule.stop?.reason) }
 
   item_count = @schedule.item_count

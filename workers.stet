@@ -119,7 +119,7 @@ pub fn Plan.schedule<E>(self, can_fail: Bool) -> Schedule<E> {
 }
 
 // The whole loop as one batch, if it has no use for a schedule.
-fn Plan.only_batch(self, can_fail: Bool) -> Batch? {
+pub fn Plan.only_batch(self, can_fail: Bool) -> Batch? {
   claim if result is some(batch) {
     batch.start == 0 and batch.end == @item_count and (@threads == 1 or not @one_by_one)
   }
@@ -347,9 +347,43 @@ pub inline fn do_fold_job<A: Owned + Copy, E>(
 }
 
 pub fn join_row<A: Owned + Copy>(take row: Row<Tree<A>>, join: pure fn(edit A, take A)) -> Tree<A> {
+  claim every all: List<A> {
+    if is_row_of(row, all, join) {
+      result.covers(row.start, row.end) and result.is_made_of(all, join)
+    }
+  }
+
   var tree = Tree<A>.new()
-  for part in take row.parts { tree.append(take part.value, join) }
+  spec whole = row
+  for k, part in take row.parts {
+    invariant every all: List<A> {
+      if is_row_of(whole, all, join) {
+        tree.covers(whole.start, if k == 0 { whole.start } else { whole.parts[k - 1].batch.end })
+          and tree.is_made_of(all, join)
+      }
+    }
+
+    tree.append(take part.value, join)
+  }
+
   tree
+}
+
+// Whether the part has the tree of its own batch, if the items have these values.
+pub spec fn is_part_of<A: Owned + Copy>(
+  part: Part<Tree<A>>,
+  all: [A],
+  join: pure fn(edit A, take A),
+) -> Bool {
+  part.value.covers(part.batch.start, part.batch.end) and part.value.is_made_of(all, join)
+}
+
+pub spec fn is_row_of<A: Owned + Copy>(
+  row: Row<Tree<A>>,
+  all: [A],
+  join: pure fn(edit A, take A),
+) -> Bool {
+  row.is_valid() and every part in row.parts { is_part_of(part, all, join) }
 }
 
 pub fn reduce_batch<A: Owned + Copy, E>(
