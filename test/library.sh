@@ -16,6 +16,11 @@ import stet_bins
 threading.stack_size(8 << 20)
 numbers = list(range(1_000_000))
 with ThreadPoolExecutor(1) as thread:
-    for bin, count in [(7, 16), (65_535, 15)]:
-        assert thread.submit(stet_bins.in_array, numbers, bin).result() == count
+    for count in [stet_bins.in_array, stet_bins.in_longer_array, stet_bins.in_record]:
+        assert thread.submit(count, numbers, 7, 250_000).result() == 16
+        assert thread.submit(count, numbers, 65_535, 250_000).result() == 15
+
+        # With no block size, these lengths take each of the ways to fold a subtree.
+        for size in [0, 1, 100, 1000, 1021]:
+            assert thread.submit(count, [7] * size, 7, None).result() == size
 END
