@@ -1,6 +1,7 @@
 // The fold. Each thread takes a small subtree of the blocks at a time, and groups it as tree.stet
 // does the rest, so the size of those subtrees changes no result.
 
+import bytes
 import cores
 import ./blocks { BlockSize, Blocks }
 import ./grouping { block_total, left_size, plain_fold }
@@ -16,8 +17,42 @@ const short_block_size = 64
 // step of a sum waits for the last.
 const long_block_size = 256
 
+// A fold has some twenty totals on its stack, and a library's host may have little of that. So a
+// total whose own bytes are more than this, such as a long array, is kept in a Box. That would make
+// a sum of numbers several times as slow.
+const max_unboxed_bytes = 1024
+
 // `add` is given each item's index.
 pub fn fold<A: Owned + Copy, E>(
+  item_count: Size,
+  identity: A,
+  add: pure fn(edit A, Int) fails E,
+  join: pure fn(edit A, take A),
+  wanted: BlockSize?,
+) -> A fails E {
+  if not is_large<A>() {
+    return fold_on_threads(item_count, identity, add, join, wanted)
+  }
+
+  boxed = fold_on_threads(
+    item_count,
+    Box.of(copy identity),
+    (edit total, i) => add(edit total.value, i),
+    (edit left, take right) => join(edit left.value, take right.value),
+    wanted,
+  )
+
+  take boxed.value
+}
+
+// An empty optional has a type's own bytes and nothing on the heap. So the compiler can work this
+// out, and leave out the other branch's stack.
+inline fn is_large<A: Owned>() -> Bool {
+  size = bytes.memory_size<A?>(none) else return true
+  size > max_unboxed_bytes
+}
+
+fn fold_on_threads<A: Owned + Copy, E>(
   item_count: Size,
   identity: A,
   add: pure fn(edit A, Int) fails E,

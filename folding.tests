@@ -12,6 +12,8 @@ test subtree_size {
   20_000_000, 1024, 4, true  => 1024
 }
 
+expect is_large<[Int; 200]>() and not is_large<F64>() and not is_large<List<Int>>()
+
 fn grouping(letters: Str) -> Text {
   chars = letters.char_list()
   fold_subtree(

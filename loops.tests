@@ -280,6 +280,19 @@ fn expect_plain_sums(size: Size, block_size: BlockSize? = none) {
 
 test "a sum of floats has the plain fold's bits" (size: Length) { expect_plain_sums(size) }
 
+test "so has one in an array that's too large for the stack" (size: Length, small: SmallBlock?) {
+  terms = List.filled_by(size, i => 1.0 / F64(i + 1))
+  sums = fold(
+    terms,
+    [0.0; 200],
+    (edit total, x) => total[7] += x,
+    (edit total, take later) => total[7] += later[7],
+    small,
+  )
+
+  expect sums[7].bits() == plain_sum(terms, small else blocks.default_size(size)).bits()
+}
+
 test "so has a long one" { expect_plain_sums(each(4097, 30_000, 140_000)) }
 
 test "so has one in the caller's blocks" (size: Length, small: SmallBlock, any_size: BlockSize) {
