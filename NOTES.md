@@ -1,7 +1,9 @@
 # Notes
 
 ## Open questions
-None.
+- Should the limit on a loop's reach (rule 14) cut a failing fold's blocks short? By default they
+  grow with the input, so a fold still reaches further in a longer one. That was left as it is,
+  since it was among the reviews' settled questions.
 
 ## Rules that must always hold
 1. A search returns the earliest match, and a failing loop returns the earliest error, whichever
@@ -30,10 +32,9 @@ None.
 12. The function gets only the range's numbers, even past a stop. It gets each at most once, and
     none before the stop is skipped. Nothing overflows near the largest or smallest Int.
 13. A range's numbers are never listed. On a slice or a range, memory, used or reserved, grows with
-    the results made so far, and never with the items that haven't been reached. Only a map that
-    can't fail may take room for all its results at once, or any map of a slice for a job's. Threads
-    may run ahead of a very slow item, and then their results wait for it, as may a small record of
-    each finished job.
+    the results made so far, and never with the items that haven't been reached. Only a map may take
+    room for all its results at once, and on a range only if it can't fail. Threads may run ahead of
+    a very slow item, and then their results wait for it, as may a small record of each finished job.
 14. A search of a slice or a range that stops early takes about as long, and shares its work as
     well, with a far end as with an end at twice the match. How far a loop that may stop reaches
     doesn't grow with its input: with F items finished, it stays within the first F + F/2, and one

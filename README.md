@@ -135,6 +135,8 @@ your function is never called. A negative one panics.
   keep hundreds of totals for each thread. For a large one, such as a histogram, pass a large
   `block_size`, such as 250,000. Totals don't pile up behind a slow item, since those after it are
   joined meanwhile. So `join` may also be called on totals past an error.
+- **A fold keeps a total of more than 1 KiB on the heap,** such as a fixed array of bins. An
+  optimized build then needs stack for two to four of them, which matters in a library.
 - **In a fold, unlike in the other calls, `block_size` can change the result.** Each block has
   exactly that many items, apart from a shorter last one, and threads claim one at a time. With at
   least the slice's length, it's a plain left-to-right loop, and `join` is never called. Don't work
@@ -240,8 +242,18 @@ millions of bytes for one value takes two to four times as long as it would with
 If the last item of each eighth takes 10 ms, which is where scouts meet them, a search or a loop
 that may fail takes about 23 ms.
 
-A call costs from half a microsecond for 10 items, or two if it may stop, to about 20 for 30,000. So
-a sequential loop is faster for less work than that.
+A call that can't stop costs from half a microsecond for 10 items to about 20 for 30,000. So a
+sequential loop is faster for less work than that.
+
+A loop that may stop costs more, since the limit on its reach makes it start with short jobs. That
+can double the time of a short one. These are in microseconds, on the slower machine.
+
+| Cheap items | 10 | 1,000 | 30,000 | 1 million | 10 million |
+|-|-:|-:|-:|-:|-:|
+| A search | 12 | 31 | 110 | 520 | 4,800 |
+| The same, with no limit on its reach | 6 | 23 | 66 | 480 | 4,900 |
+| A map that may fail | 18 | 63 | 240 | 2,900 | 30,000 |
+| The same, with no limit on its reach or its room | 9 | 27 | 100 | 2,300 | 27,000 |
 
 Most calls let the compiler run your function on several items at once, which can make arithmetic
 four times as fast. But a function with a loop that the compiler can't unroll may run up to four
@@ -302,6 +314,8 @@ A *job* is what a thread is handed at one time. The *stop* is the earliest match
   calls take no more than that, apart from a little for each job, is only tested.
 - A fold that succeeds has the result of the plain fold in grouping.stet, on any number of threads.
   That fold's grouping depends only on the length and any `block_size`.
+- A fold hands out more items only while each row of neighboring jobs' results that it holds has
+  fewer than 16. That there are few rows, and few totals in each job's result, is only tested.
 
 **Ranges,** for any start, end and step. What's above holds for them too.
 - A range's count is exact, and so is each of its numbers. Working them out never overflows. The
@@ -320,16 +334,16 @@ far past the stop. Other cases are only tested.
   error. What's proved is that the earliest is chosen from those that its jobs report.
 - That real threads behave as the model does, and that std's parallel loops match sequential ones.
 - The code that joins the pieces into each call. It looks up each index's item or number, takes a
-  shortcut on one core, and runs a range of more than 2^56 numbers in parts. It's in loops.stet,
-  mapping.stet, limiting.stet, checking.stet, `folding.fold`, and `Plan.each`, `gather`, `concat`
-  and `reduce`.
+  shortcut on one core, boxes a large total, and runs a range of more than 2^56 numbers in parts.
+  It's in loops.stet, mapping.stet, limiting.stet, checking.stet, `folding.fold` and
+  `fold_on_threads`, and `Plan.each`, `gather`, `concat` and `reduce`.
 - That a step of 0, a negative limit or too long a range is refused.
 - That a filter hands out no later items once it has reached its limit, and calls nothing with a
   limit of 0.
-- How much memory a call takes, and that the jobs which add results come to an end.
+- How much memory and stack a call takes, and that the jobs which add or join results come to an end.
 - Anything about time: that slow items overlap, that those after a stop are canceled, and that a far
-  end costs little. The claims limit each job's size, but not how many jobs are run before a stop is
-  reported.
+  end costs little. The claims limit each job's size and reach, but not how many jobs are run before
+  a stop is reported.
 
 For those, the calls are compared with sequential loops, and sums of floats with a plain fold, on
 generated inputs. The schedule is played on simulated threads, with slow items where each kind of
@@ -338,4 +352,6 @@ with no clock. test/threads.stet makes the calls on real threads, at each count 
 cores or eight, and times slow items if cores are free. Tests limit the number of jobs that cheap
 items take, and the memory of loops that stop early in a range, but the overhead itself is only
 measured. test/importer.sh checks that the examples above still prove and run in a program of their
-own.
+own. test/page.sh makes every call in a page, and test/library.sh folds large arrays from Python.
+test/long_slices.stet filters up to 4 billion items, and test/slow_fold.stet measures a fold's
+memory behind a slow one.

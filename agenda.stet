@@ -1,4 +1,4 @@
-// The state that threads share in a loop that has a result. Batches finish in any order, and their
+// The state that threads share in a map or a filter. Batches finish in any order, and their
 // parts are added to the total in the order of the input.
 //
 // Adding is a job like any other, which borrows the total by taking it away. So it overlaps with

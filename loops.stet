@@ -7,7 +7,8 @@
 //
 // Careful: a loop that may stop hands out up to 4,096 items at a time, and those that were already
 // handed out still run. So a function may be called on many items after the one that stops the
-// loop. What it returns or fails with there is dropped, but a panic isn't.
+// loop, up to about half as far again as the work that's finished. What it returns or fails with
+// there is dropped, but a panic isn't.
 
 pub module
 
@@ -31,7 +32,7 @@ pub type BlockSize = blocks.BlockSize
 // The numbers `start`, `start + step` and so on, stopping short of `end`, as in `Range(0, n)` or
 // `Range(10, 0, -3)`. It's empty if `start` is at or past `end`, in the step's direction.
 //
-// Careful: a function may get the range's numbers far past the stop, where its own arithmetic could
+// Careful: a function may get the range's numbers past the stop, where its own arithmetic could
 // overflow and panic.
 pub type Range = ranges.Range
 
