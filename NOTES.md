@@ -34,7 +34,8 @@
 13. A range's numbers are never listed. On a slice or a range, memory, used or reserved, grows with
     the results made so far, and never with the items that haven't been reached. Only a map may take
     room for all its results at once, and on a range only if it can't fail. Threads may run ahead of
-    a very slow item, and then their results wait for it, as may a small record of each finished job.
+    a very slow item, and then their results wait for it, as may a small record of each finished
+    job.
 14. A search of a slice or a range that stops early takes about as long, and shares its work as
     well, with a far end as with an end at twice the match. How far a loop that may stop reaches
     doesn't grow with its input: with F items finished, it stays within the first F + F/2, and one

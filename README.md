@@ -340,7 +340,7 @@ far past the stop. Other cases are only tested.
 - That a step of 0, a negative limit or too long a range is refused.
 - That a filter hands out no later items once it has reached its limit, and calls nothing with a
   limit of 0.
-- How much memory and stack a call takes, and that the jobs which add or join results come to an end.
+- How much memory and stack a call takes, and that the jobs which add or join results end.
 - Anything about time: that slow items overlap, that those after a stop are canceled, and that a far
   end costs little. The claims limit each job's size and reach, but not how many jobs are run before
   a stop is reported.

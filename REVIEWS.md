@@ -1,7 +1,7 @@
 # Reviews
 
-The four bugs below have been fixed, and so have a fold's totals piling up. For pages, see README.md.
-The owner has settled the other questions: that behavior stays.
+The four bugs below have been fixed, and so have a fold's totals piling up. For pages, see
+README.md. The owner has settled the other questions: that behavior stays.
 
 ## 2027-01-08, at 8041403
 One bug. All of this was run from a program that adds the package as README.md says, built with

@@ -173,6 +173,7 @@ test "at any length, no job reaches far past the finished work" (threads: Severa
   for _ in 0..2000 {
     while running.size < threads and played.next_batch() is some(batch) {
       expect batch.end <= finished + finished / 2 + threads
+      expect finished >= 32 or batch.end - batch.start <= 1
       running.push(batch)
     }
 
