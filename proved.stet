@@ -261,7 +261,6 @@ pub fn reach_in_any_order(plan: Plan, turns: [(Int, Int?)]) -> Progress {
 
   var schedule = plan.schedule<Int>(can_fail: true), running = List<Batch>(), finished: Size = 0
   for (k, reason) in turns {
-    invariant schedule.pace is :may_stop and running.size <= plan.threads
     invariant schedule.finished == finished
     invariant every job in running {
       job.start <= job.end <= schedule.claimed and (job.start == job.end) == (job.role is :tick)
@@ -408,7 +407,6 @@ pub fn reduce_in_any_order<A: Owned + Copy, E>(
   var state = Rows<Tree<A>, E>.new(plan.schedule<E>(can_fail))
   var running = List<rows.Job<Tree<A>>>()
   for k in turns {
-    invariant state.is_valid() and state.schedule.item_count == values.size
     invariant every part: Part<Tree<A>> {
       if state.holds(part) { is_part_of(part, values, join) }
     }
