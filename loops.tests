@@ -4,6 +4,7 @@ import sim
 import tasks
 import ./breaking { first_results }
 import ./counting { AnyRange, highest, listed, lowest }
+import ./helpers/work { if_so, is_prime }
 
 data BadItem { item: Int }
 
@@ -568,10 +569,6 @@ test "filters of a range with a limit end as a loop that breaks does" (
   ) == ending(() => first_results(xs.size, limit % 4, i => if_so(input.is_match(xs[i]), ~xs[i])))
 }
 
-fn if_so(is_kept: Bool, value: Int) -> Int? {
-  if is_kept { value } else { none }
-}
-
 test "a limit keeps the first results in a range's order" {
   expect filter_first_in(Range(20, 0, -3), 3, n => n % 2 == 0) == [20, 14, 8]
   expect filter_map_first_in(Range(-3, 4), 3, n => if_so(n % 2 != 0, n * n)) == [9, 1, 1]
@@ -596,16 +593,6 @@ test "a limit counts the results of all a range's legs" {
 }
 
 fn if_even(bad: [Int], number: Int) -> Int? { if_so(unless_in(bad, number) % 2 == 0, number) }
-
-// The number has to be more than 2.
-fn is_prime(number: Int) -> Bool {
-  if number % 2 == 0 { return false }
-  for divisor in 3..=number.isqrt() by 2 {
-    if number % divisor == 0 { return false }
-  }
-
-  true
-}
 
 test "the first 2,000 primes from ten billion" {
   set_time_limit(120s)

@@ -1,7 +1,8 @@
 // Times the filters that take a limit, beside a plain loop that breaks.
 
 import loops { Range }
-import ./timing { churn, compare, print_row, steps_per_ms }
+import /helpers/work { churn, is_prime, steps_per_ms }
+import ./timing { compare, print_row }
 
 fn plain_first(range: Range, limit: Int, keep: fn(Int) -> Bool) -> List<Int> {
   var kept = List<Int>()
@@ -22,15 +23,6 @@ fn time_range(name: Str, range: Range, limit: Int, keep: pure fn(Int, Int) -> Bo
     k => plain_first(range, limit, n => keep(n, k)).size,
     k => loops.filter_first_in(range, limit, n => keep(n, k)).size,
   )
-}
-
-fn is_prime(number: Int) -> Bool {
-  if number % 2 == 0 { return number == 2 }
-  for divisor in 3..=number.isqrt() by 2 {
-    if number % divisor == 0 { return false }
-  }
-
-  number > 1
 }
 
 fn time_lines(size: Size) {

@@ -2,21 +2,13 @@
 // parts to run, as in `load bulk stops`, or none for all of them.
 
 import loops
+import /helpers/work { churn, steps_per_ms }
 
 data BadItem { item: Int }
 data BadLine { line: Text }
 
 // Each call is repeated for this long, or made once if it takes longer.
 const time_per_call = 400ms
-
-const steps_per_ms = 850_000
-
-// Takes about a nanosecond a step.
-fn churn(seed: Int, steps: Int) -> Int {
-  var state = u64(seed) | 1
-  for _ in 0..steps { state = (state *% 6364136223846793005) ^ (state >> 13) }
-  Int(state >> 40)
-}
 
 // Prints and returns the mean time of a call, in microseconds. Each call gets its own number, and
 // the answers are used, so that the compiler can't skip any.

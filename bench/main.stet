@@ -2,13 +2,7 @@
 
 import loops
 import parallel
-
-// Takes about a nanosecond a step.
-fn churn(seed: Int, steps: Int) -> Int {
-  var state = u64(seed) | 1
-  for _ in 0..steps { state = (state *% 6364136223846793005) ^ (state >> 13) }
-  Int(state >> 40)
-}
+import /helpers/work { churn }
 
 // The median time of a call, in microseconds. Each call gets its own number, and the answers are
 // used, so that the compiler can't skip any.

@@ -2,7 +2,8 @@
 // a far end beside those with an end at twice the match.
 
 import loops { Range }
-import ./timing { churn, compare, print_row, steps_per_ms }
+import /helpers/work { churn, steps_per_ms }
+import ./timing { compare, print_row }
 
 data Negative { number: Int }
 

@@ -1,13 +1,4 @@
-// Times two calls side by side, on work whose cost can be chosen.
-
-pub const steps_per_ms = 850_000
-
-// Takes about a nanosecond a step, and is never negative.
-pub fn churn(seed: Int, steps: Int) -> Int {
-  var state = u64(seed) | 1
-  for _ in 0..steps { state = (state *% 6364136223846793005) ^ (state >> 13) }
-  Int(state >> 40)
-}
+// Times two calls side by side.
 
 // The mean time of a call. Each call gets its own number, and the answers are used, so that the
 // compiler can't skip any.

@@ -3,12 +3,7 @@
 
 import cores
 import loops
-
-data Wrong { what: Text }
-
-fn check(is_right: Bool, what: Str) {
-  if not is_right { fail Wrong { what: "{what}, on {cores.count()} threads" } }
-}
+import /helpers/checks { check }
 
 fn check_wide_results(numbers: [u32], count: Size, block_size: loops.BlockSize?) {
   rows =

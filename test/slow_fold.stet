@@ -1,16 +1,8 @@
 // Measures the memory of a fold with a large total, while one early number takes seconds.
 
 import loops
-import unix { Process }
-
-data Wrong { what: Text }
-
-// Takes about a nanosecond a step, and is never negative.
-fn churn(seed: Int, steps: Int) -> Int {
-  var state = u64(seed) | 1
-  for _ in 0..steps { state = (state *% 6364136223846793005) ^ (state >> 13) }
-  Int(state >> 40)
-}
+import /helpers/checks { check, peak_memory }
+import /helpers/work { churn }
 
 fn main() {
   bins = loops.fold_in(
@@ -21,10 +13,8 @@ fn main() {
     block_size: 250_000,
   )
 
-  if bins[7] != 76_294 or bins[65_535] != 76_293 { fail Wrong { what: "the counts" } }
+  check(bins[7] == 76_294 and bins[65_535] == 76_293, "the counts")
 
-  :ok(_, _, bytes) = Process.resource_usage() else panic("can't read the memory in use")
-  if bytes >= 300_000_000 {
-    fail Wrong { what: "the fold took {bytes.with_commas()} bytes" }
-  }
+  bytes = peak_memory()
+  check(bytes < 300_000_000, "the fold took {bytes.with_commas()} bytes")
 }

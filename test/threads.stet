@@ -5,21 +5,10 @@ import cores
 import loops { Range }
 import parallel
 import random
-import unix { Process }
+import /helpers/checks { check, peak_memory }
+import /helpers/work { churn, if_so, is_prime }
 
 data BadItem { item: Int }
-data Wrong { what: Text }
-
-fn check(is_right: Bool, what: Str) {
-  if not is_right { fail Wrong { what: "{what}, on {cores.count()} threads" } }
-}
-
-// Takes about a nanosecond a step, and is never negative.
-fn churn(seed: Int, steps: Int) -> Int {
-  var state = u64(seed) | 1
-  for _ in 0..steps { state = (state *% 6364136223846793005) ^ (state >> 13) }
-  Int(state >> 40)
-}
 
 // The item at `first` is slow, so that other threads reach a later stop before it's reported.
 fn fail_from(first: Int, item: Int) -> Int {
@@ -427,10 +416,6 @@ fn is_third(slow: Int, bad: Int, item: Int) -> Bool {
   (item == slow and stall(slow, item) == 1 << 23) or item % 3 == 0
 }
 
-fn if_so(is_kept: Bool, value: Int) -> Int? {
-  if is_kept { value } else { none }
-}
-
 // Makes one of the six calls that take a limit. Each item has to be its own index.
 fn first_by<E>(
   call: Int,
@@ -476,16 +461,6 @@ fn check_limits_of_long_inputs() {
       and primes.last() == 10_000_046_393,
     "the first primes",
   )
-}
-
-// The number has to be more than 2.
-fn is_prime(number: Int) -> Bool {
-  if number % 2 == 0 { return false }
-  for divisor in 3..=number.isqrt() by 2 {
-    if number % divisor == 0 { return false }
-  }
-
-  true
 }
 
 fn fib(n: Int) -> Int {
@@ -539,11 +514,6 @@ fn check_rising_costs() {
   }
 
   check_within(20ms, "20 triples", () => loops.find_where_in(endless, n => triples(n) >= 20) == 50)
-}
-
-fn peak_memory() -> Int {
-  :ok(_, _, bytes) = Process.resource_usage() else panic("can't read the memory in use")
-  bytes
 }
 
 fn main() {
