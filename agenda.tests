@@ -1,8 +1,7 @@
 // These play the threads, so that jobs can finish in orders that real ones would seldom reach.
 
 import random
-
-data Broken { item: Int }
+import ./helpers/failures { BadItem }
 
 type Threads = Int where 1 <= it <= 12
 type Item = Int where 0 <= it <= 1200
@@ -11,12 +10,12 @@ type Item = Int where 0 <= it <= 1200
 type Numbers = List<Int>
 type TestJob = Job<Numbers, Numbers>
 
-fn work(take job: TestJob, broken: [Item]) -> Report<Numbers, Numbers, Broken> {
+fn work(take job: TestJob, broken: [Item]) -> Report<Numbers, Numbers, BadItem> {
   match take job {
     :run(batch) => {
       numbers = List.filled_by(batch.end - batch.start, k => batch.start + k)
       if numbers.first_where(item => broken.any(bad => bad == item)) is some(item) {
-        return :stopped(batch, Broken { item })
+        return :stopped(batch, BadItem { item })
       }
 
       :ran(Part { batch, value: numbers })
@@ -27,13 +26,13 @@ fn work(take job: TestJob, broken: [Item]) -> Report<Numbers, Numbers, Broken> {
 
 // `pick` is given the number of jobs that are under way, oldest first, and says which ends next.
 fn play(item_count: Size, threads: Threads, broken: [Item], pick: fn(Int) -> Int) -> Numbers {
-  schedule = Schedule<Broken>.new(
+  schedule = Schedule<BadItem>.new(
     item_count,
     threads,
     if broken.is_empty() { :to_the_end } else { :may_stop },
     max_batch_size: 64,
   )
-  var agenda = Agenda<Numbers, Numbers, Broken>.new(schedule, [])
+  var agenda = Agenda<Numbers, Numbers, BadItem>.new(schedule, [])
   var under_way = List<TestJob>(), stop = item_count
   loop {
     while under_way.size < threads and agenda.next_job() is some(job) {
@@ -68,7 +67,7 @@ test "any order of finishing gives a sequential loop's result" (
   every_item = List.filled_by(item_count, i => i)
   expect play(item_count, threads, [], n => rng.below(n)) == every_item
   if broken.min() is some(item) and item < item_count {
-    expect play(item_count, threads, broken, n => rng.below(n)) fails Broken { item: Int(item) }
+    expect play(item_count, threads, broken, n => rng.below(n)) fails BadItem { item: Int(item) }
   } else {
     expect play(item_count, threads, broken, n => rng.below(n)) == every_item
   }
@@ -79,11 +78,11 @@ test "the other threads do all the rest while the first batch is stuck" {
 }
 
 test "a stuck batch's failure beats a later one that was reported first" {
-  expect play(600, 2, [0, 500], n => n - 1) fails Broken { item: 0 }
+  expect play(600, 2, [0, 500], n => n - 1) fails BadItem { item: 0 }
 }
 
 test "parts don't pile up behind a slow job that adds" {
-  var agenda = Agenda<Numbers, Numbers, Broken>.new(Schedule.new(1000, 2, :one_by_one, 1), [])
+  var agenda = Agenda<Numbers, Numbers, BadItem>.new(Schedule.new(1000, 2, :one_by_one, 1), [])
   var adding = List<TestJob>()
   while agenda.next_job() is some(job) {
     if job is :add(_, _) { adding.push(job) } else { agenda.finish_job(work(job, [])) }

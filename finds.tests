@@ -1,8 +1,14 @@
-import ./breaking { Broken, Outcome, ending, first_results, result_at }
+import ./helpers/failures { BadItem, ending }
+import ./helpers/plain_filter { Outcome, first_results, result_at }
 import ./schedule { Batch }
 
-fn finds_in(outcomes: [Outcome], start: Size, end: Size, limit: Limit) -> Part<Finds<Int, Broken>> {
-  value = Finds<Int, Broken>.of(start, end, limit, i => result_at(outcomes, i))
+fn finds_in(
+  outcomes: [Outcome],
+  start: Size,
+  end: Size,
+  limit: Limit,
+) -> Part<Finds<Int, BadItem>> {
+  value = Finds<Int, BadItem>.of(start, end, limit, i => result_at(outcomes, i))
   Part { batch: Batch { start, end, role: :alone }, value }
 }
 
@@ -21,10 +27,10 @@ test "pieces are joined into what one loop finds, wherever they're cut" (
 
 test "an error is dropped if the results before it reach the limit with an earlier piece's" {
   outcomes: List<Outcome> = [:kept, :kept, :broken, :kept]
-  pieces: List<Part<Finds<Int, Broken>>> = [
+  pieces: List<Part<Finds<Int, BadItem>>> = [
     finds_in(outcomes, 0, 1, 3),
     finds_in(outcomes, 1, 4, 3),
   ]
   expect Finds.joined(pieces, 2).into_list() == [0, 1]
-  expect Finds.joined(pieces, 3).into_list() fails Broken { item: 2 }
+  expect Finds.joined(pieces, 3).into_list() fails BadItem { item: 2 }
 }

@@ -1,6 +1,7 @@
 import random
 import ./agenda { Part }
-import ./playing { Broken, play }
+import ./helpers/failures { BadItem }
+import ./helpers/simulated_threads { play }
 import ./rows { Job, Rows }
 import ./schedule { Batch }
 
@@ -35,7 +36,7 @@ test grouping {
 test "with blocks of one item, slow neighbors run side by side" {
   can_fail = each(false, true)
   subtrees = subtrees_for(2000, 1, 4, can_fail)
-  var played = plan_for(subtrees, 1, 4).schedule<Broken>(can_fail)
+  var played = plan_for(subtrees, 1, 4).schedule<BadItem>(can_fail)
   time = play(edit played, 2000, batch => {
     expect (batch.end - batch.start) * subtrees.block_size == 1
     if 1 <= batch.start <= 8 { 10_000_000 } else { 200 }
@@ -55,7 +56,7 @@ test "totals don't pile up behind slow jobs, and the other threads go on" (
 ) {
   (wanted, can_fail) = (each(none, some(250_000)), each(false, true))
   plan = plan_for(subtrees_for(1 << 50, wanted, threads, can_fail), wanted, threads)
-  var state = Rows<(), Broken>.new(plan.schedule<Broken>(can_fail))
+  var state = Rows<(), BadItem>.new(plan.schedule<BadItem>(can_fail))
   var running = List<Job<()>>(), rng = random.new(seed), free = Int(threads), held = 0
   for turn in 0..1500 {
     while running.size < free and state.next_job() is some(job) { running.push(job) }

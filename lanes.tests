@@ -1,4 +1,4 @@
-data BadItem { item: Int }
+import ./helpers/failures { BadItem }
 
 type Length = Int where 0 <= it <= 5000
 type LaneSize = Int where 1 <= it <= 40

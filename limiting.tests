@@ -1,5 +1,6 @@
-import ./breaking { Broken, Outcome, ending, first_results, result_at }
-import ./playing { time_marked }
+import ./helpers/failures { BadItem, ending }
+import ./helpers/plain_filter { Outcome, first_results, result_at }
+import ./helpers/simulated_threads { time_marked }
 
 // In a test, jobs never overlap, so a loop that may stop doesn't come to share a batch.
 test "a shared batch ends as a loop that breaks does" (outcomes: List<Outcome>, start: u8) {
@@ -13,18 +14,18 @@ test "a shared batch ends as a loop that breaks does" (outcomes: List<Outcome>, 
 }
 
 // A job that a simulated thread is running, and the time in nanoseconds at which it ends.
-data Running { part: Part<Finds<Int, Broken>>, ends_at: Int }
+data Running { part: Part<Finds<Int, BadItem>>, ends_at: Int }
 
 // Plays a filter on four simulated threads. As with primes near 10^10, one number in 23 passes, and
 // those take nearly all the time, at 0.2 ms each. Nobody helps with a job.
 fn time_to_limit(item_count: Size, limit: Limit) -> Duration {
   plan = Plan { ..Plan.new(item_count, is_range: true), threads: 4 }
-  var state = Quota<Int, Broken>.new(plan.schedule<Done>(can_fail: true), limit)
+  var state = Quota<Int, BadItem>.new(plan.schedule<Done>(can_fail: true), limit)
   var running = List<Running>(), now = 0
   loop {
     while running.size < plan.threads and state.next_job() is some(job) {
       batch = job.batch
-      value = Finds<Int, Broken>.of(batch.start, batch.end, job.limit, i => if i % 23 == 19 {
+      value = Finds<Int, BadItem>.of(batch.start, batch.end, job.limit, i => if i % 23 == 19 {
         some(i)
       } else {
         none

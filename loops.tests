@@ -2,11 +2,10 @@
 
 import sim
 import tasks
-import ./breaking { first_results }
-import ./counting { AnyRange, highest, listed, lowest }
+import ./helpers/failures { BadItem, ending }
+import ./helpers/plain_filter { first_results }
+import ./helpers/plain_range { AnyRange, highest, listed, lowest }
 import ./helpers/work { if_so, is_prime }
-
-data BadItem { item: Int }
 
 // The items are 0 to `size`, so that each one is its own index.
 data Input { size: Length, matches: List<Length>, errors: List<Length>, block_size: SmallBlock? }
@@ -18,12 +17,6 @@ fn Input.items(self) -> List<Int> { List.filled_by(@size, i => i) }
 fn Input.is_match(self, item: Int) -> Bool {
   if @errors.any(error => error == item) { fail BadItem { item } }
   @matches.any(wanted => wanted == item)
-}
-
-type Ending<T> = returned(T) | failed_at(Int)
-
-fn ending<T>(f: fn() -> T fails BadItem) -> Ending<T> {
-  Ending<T>.returned(f()) catch bad { :failed_at(bad.item) }
 }
 
 test "searches end as sequential ones do" (input: Input) {

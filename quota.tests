@@ -1,7 +1,8 @@
 // These play the threads, so that jobs can finish in orders that real ones would seldom reach.
 
 import random
-import ./breaking { Broken, ending, first_results }
+import ./helpers/failures { BadItem, ending }
+import ./helpers/plain_filter { first_results }
 import ./schedule { Pace }
 
 type Threads = Int where 1 <= it <= 12
@@ -11,10 +12,10 @@ type Item = Int where 0 <= it <= 1200
 fn play(
   take schedule: Schedule<Done>,
   limit: Limit,
-  f: pure fn(Int) -> Int? fails Broken,
+  f: pure fn(Int) -> Int? fails BadItem,
   pick: fn(Int) -> Int,
-) -> Quota<Int, Broken> {
-  var quota = Quota<Int, Broken>.new(schedule, limit), under_way = List<Job>(), found = List<Int>()
+) -> Quota<Int, BadItem> {
+  var quota = Quota<Int, BadItem>.new(schedule, limit), under_way = List<Job>(), found = List<Int>()
   loop {
     while under_way.size < quota.schedule.threads and quota.next_job() is some(job) {
       // Nothing is handed out past the limit, and a job is asked for just what may be missing.
@@ -25,14 +26,14 @@ fn play(
 
     if under_way.is_empty() { return quota }
     job = under_way.remove(pick(under_way.size))
-    value = Finds<Int, Broken>.of(job.batch.start, job.batch.end, job.limit, f)
+    value = Finds<Int, BadItem>.of(job.batch.start, job.batch.end, job.limit, f)
     found.extend(value.results)
     quota.finish_job(Part { batch: job.batch, value })
   }
 }
 
 fn if_multiple(item: Int, gap: Int, broken: [Item] = []) -> Int? {
-  if broken.any(bad => bad == item) { fail Broken { item } }
+  if broken.any(bad => bad == item) { fail BadItem { item } }
   if item % gap == 0 { item } else { none }
 }
 
@@ -78,7 +79,7 @@ test "a stuck batch's result puts an error that was reported first past the limi
 
 test "a stuck batch's error beats the results that were reported first" {
   quota = play(endless(), 3, item => if_multiple(item, 100, [5]), n => n - 1)
-  expect quota.close().into_list() fails Broken { item: 5 }
+  expect quota.close().into_list() fails BadItem { item: 5 }
 }
 
 test "nothing is kept of a batch that finds nothing" {

@@ -1,4 +1,4 @@
-import ./counting { AnyRange, highest, listed, lowest }
+import ./helpers/plain_range { AnyRange, highest, listed, lowest }
 
 fn numbers(start: Int, end: Int, step: Step) -> List<Int> {
   range = Range(start, end, step)

@@ -1,9 +1,10 @@
 import random
-import ./playing { Broken, play }
+import ./helpers/failures { BadItem }
+import ./helpers/simulated_threads { play }
 
 // The sizes of the batches that are handed out while only the scouts and ticks end.
 fn batch_sizes(item_count: Size, threads: Int, pace: Pace) -> List<Int> {
-  var schedule = Schedule<Broken>.new(item_count, threads, pace, 128), sizes = List<Int>()
+  var schedule = Schedule<BadItem>.new(item_count, threads, pace, 128), sizes = List<Int>()
   while schedule.next_batch() is some(batch) {
     if batch.role is not :tick { sizes.push(batch.end - batch.start) }
     if batch.role is :scout | :tick { schedule.finish(batch, none) }
@@ -35,7 +36,7 @@ test "in any order of finishing, a loop that may stop hands out each item once" 
   threads: ThreadCount,
   seed: u64,
 ) {
-  var schedule = Schedule<Broken>.new(item_count, threads, :may_stop, 4096), rng = random.new(seed)
+  var schedule = Schedule<BadItem>.new(item_count, threads, :may_stop, 4096), rng = random.new(seed)
   var under_way = List<Batch>(), finished = List<Batch>()
   loop {
     while under_way.size < threads and schedule.next_batch() is some(batch) {
@@ -61,24 +62,24 @@ test "in any order of finishing, a loop that may stop hands out each item once" 
 }
 
 test "a failure ends the handing out, and an earlier one replaces it" {
-  var schedule = Schedule<Broken>.new(100, 4, :may_stop, 128)
+  var schedule = Schedule<BadItem>.new(100, 4, :may_stop, 128)
   while schedule.claimed < 4 and schedule.next_batch() is some(batch) {
     if batch.role is :tick { schedule.finish(batch, none) }
   }
 
   for item in [2, 1, 3] {
-    schedule.report(Stop { start: item, reason: Broken { item } })
+    schedule.report(Stop { start: item, reason: BadItem { item } })
     expect schedule.next_batch() is none
   }
 
-  expect schedule.fail_if_stopped() fails Broken { item: 1 }
+  expect schedule.fail_if_stopped() fails BadItem { item: 1 }
 }
 
 // Plays a search of a million items that take a nanosecond each up to the match, and a millisecond
 // each after it. The thread that meets the match loses its core for `stall`. Returns the total
 // time.
 fn time_to_stop(threads: ThreadCount, at: Size, stall: Duration) -> Duration {
-  var schedule = Schedule<Broken>.new(1_000_000, threads, :may_stop, 32_768)
+  var schedule = Schedule<BadItem>.new(1_000_000, threads, :may_stop, 32_768)
   time = play(edit schedule, at, batch => {
     cheap = (min(batch.end, at + 1) - batch.start).clamp(0, batch.end - batch.start)
     has_match = batch.start <= at < batch.end
@@ -87,7 +88,7 @@ fn time_to_stop(threads: ThreadCount, at: Size, stall: Duration) -> Duration {
     delay + cheap + 1_000_000 * slow
   })
 
-  expect schedule.fail_if_stopped() fails Broken { item: at }
+  expect schedule.fail_if_stopped() fails BadItem { item: at }
   time
 }
 
@@ -110,7 +111,7 @@ test "a stop in the opening costs none of the slow items" {
 }
 
 test "nor do they if a thread that's far behind loses its core for longer than the scouts take" {
-  var schedule = Schedule<Broken>.new(1_000_000, each(3, 4, 8), :may_stop, 32_768)
+  var schedule = Schedule<BadItem>.new(1_000_000, each(3, 4, 8), :may_stop, 32_768)
   stalled = each(0, 16_383, 16_400, 400_000)
   time = play(edit schedule, 500_000, batch => {
     is_cut_short = batch.start <= 500_000 < batch.end and batch.role is not :shared
@@ -124,7 +125,7 @@ test "nor do they if a thread that's far behind loses its core for longer than t
 
 // Plays a search whose items take a nanosecond each before `first_slow`, and `cost` from there on.
 fn time_with_slow_tail(
-  take schedule: Schedule<Broken>,
+  take schedule: Schedule<BadItem>,
   first_slow: Size,
   at: Size,
   cost: Duration,
@@ -135,12 +136,12 @@ fn time_with_slow_tail(
     200 + end - batch.start + 1000 * cost.micros() * max(end - max(batch.start, first_slow), 0)
   })
 
-  expect schedule.fail_if_stopped() fails Broken { item: at }
+  expect schedule.fail_if_stopped() fails BadItem { item: at }
   time
 }
 
 test "slow items after the stop are canceled even if some before it are slow too" {
-  schedule = Schedule<Broken>.new(1_000_000, 4, :may_stop, 32_768)
+  schedule = Schedule<BadItem>.new(1_000_000, 4, :may_stop, 32_768)
   expect time_with_slow_tail(schedule, 500_000, 500_100, 1ms) < 400ms
 }
 
@@ -157,14 +158,14 @@ test "wherever the slow items begin, a search is only about a step behind a sequ
   var rng = random.new(seed)
   at = rng.below(size)
   first_slow = max(at - rng.below(1 << rng.below(15)), 0)
-  schedule = Schedule<Broken>.new(size, threads, :may_stop, each(32_768, 262_144))
+  schedule = Schedule<BadItem>.new(size, threads, :may_stop, each(32_768, 262_144))
   cost = 1ms * millis
   expect time_with_slow_tail(schedule, first_slow, at, cost) < cost * (at - first_slow + 400)
 }
 
 // Plays a loop that may stop, but doesn't. Its `slow` items take 13 ms each.
 fn time_with_slow_items(item_count: Size, threads: ThreadCount, slow: [Int]) -> Duration {
-  var schedule = Schedule<Broken>.new(item_count, threads, :may_stop, item_count / 8)
+  var schedule = Schedule<BadItem>.new(item_count, threads, :may_stop, item_count / 8)
   play(edit schedule, item_count, batch => {
     200 + batch.end - batch.start + 13_000_000 * slow.count(item => batch.start <= item < batch.end)
   })
@@ -188,7 +189,7 @@ test "they overlap if a batch has another besides its last" {
 }
 
 test "they overlap near the start of a long slice, where the opening meets them" {
-  var schedule = Schedule<Broken>.new(20_000_000, 4, :may_stop, 65_536)
+  var schedule = Schedule<BadItem>.new(20_000_000, 4, :may_stop, 65_536)
   slow = List.filled_by(8, k => 5000 + 4000 * k)
   time = play(edit schedule, 20_000_000, batch => {
     200
@@ -203,7 +204,7 @@ test "they overlap near the start of a long slice, where the opening meets them"
 // A job costs about as much as a thousand cheap items. Ticks only use threads that would be idle.
 test "cheap items take few jobs, and few ticks" {
   var schedule =
-    Schedule<Broken>.new(1_000_000, each(2, 4, 16), each(Pace.to_the_end, :may_stop), 32_768)
+    Schedule<BadItem>.new(1_000_000, each(2, 4, 16), each(Pace.to_the_end, :may_stop), 32_768)
   var jobs = 0, ticks = 0
   _ = play(edit schedule, 1_000_000, batch => {
     if batch.role is :tick { ticks += 1 } else { jobs += 1 }
@@ -216,7 +217,7 @@ test "cheap items take few jobs, and few ticks" {
 
 // On the cheapest items, handing out a job takes as long as running it.
 test "threads don't wait for the scouts of each batch" {
-  var schedule = Schedule<Broken>.new(20_000_000, each(3, 4, 8), :may_stop, 65_536), ticks = 0
+  var schedule = Schedule<BadItem>.new(20_000_000, each(3, 4, 8), :may_stop, 65_536), ticks = 0
   _ = play(edit schedule, 20_000_000, batch => {
     if batch.role is :tick { ticks += 1 }
     if batch.role is :tick { 200 } else { 1000 + (batch.end - batch.start) / 4 }

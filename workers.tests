@@ -1,17 +1,16 @@
 import random
 import ./folding
-import ./playing { Broken, play }
-
-data BadBlock { start: Int }
+import ./helpers/failures { BadItem }
+import ./helpers/simulated_threads { play }
 
 test "one thread runs nothing past a failure" (bad: u8) {
   plan = Plan { item_count: 256, threads: 1, block_size: 1, max_batch_size: 128 }
   expect plan.each(
     batch => for start in batch.start..batch.end {
       expect start <= bad
-      if start == bad { fail BadBlock { start } }
+      if start == bad { fail BadItem { item: start } }
     }
-  ) fails BadBlock { start: Int(bad) }
+  ) fails BadItem { item: Int(bad) }
 }
 
 type BlockCount = Int where 1 <= it <= 1100
@@ -35,8 +34,10 @@ test "the grouping is the same for any number of threads" (
   expect plan.reduce(start => "{start}", bracket) == expected
 
   // A loop that may fail is batched differently.
-  fallible =
-    plan.reduce(start => if start < count { "{start}" } else { fail BadBlock { start } }, bracket)
+  fallible = plan.reduce(
+    start => if start < count { "{start}" } else { fail BadItem { item: start } },
+    bracket,
+  )
   expect fallible == expected
 }
 
@@ -47,7 +48,7 @@ test "and for any order of finishing, which also gives the earliest error" (
   seed: u64,
 ) {
   pace = each(Pace.all)
-  var state = Rows<Tree<Text>, BadBlock>.new(Schedule.new(count, threads, pace, 32))
+  var state = Rows<Tree<Text>, BadItem>.new(Schedule.new(count, threads, pace, 32))
   var running = List<rows.Job<Tree<Text>>>(), rng = random.new(seed)
   loop {
     while running.size < threads and state.next_job() is some(job) { running.push(job) }
@@ -60,7 +61,7 @@ test "and for any order of finishing, which also gives the earliest error" (
   }
 
   if bad.min() is some(start) and start < count {
-    expect state.close() fails BadBlock { start: Int(start) }
+    expect state.close() fails BadItem { item: Int(start) }
   } else {
     expect join_row(state.close(), bracket).into_root(bracket) == plain_grouping(0, count)
   }
@@ -74,7 +75,7 @@ test "a long list is put together in order" (count: BlockCount, threads: ThreadC
 }
 
 fn unless_bad(bad: [u8], item: Int) -> Int {
-  if bad.any(start => start == item) { fail BadBlock { start: item } }
+  if bad.any(start => start == item) { fail BadItem { item } }
   item
 }
 
@@ -86,23 +87,23 @@ test "a shared batch fails with its earliest error" (first: u8, later: List<u8>)
   expect plan.list_batch(
     batch,
     (start, end) => List.filled_by(end - start, k => unless_bad(bad, start + k)),
-  ) fails BadBlock { start: Int(first) }
+  ) fails BadItem { item: Int(first) }
   expect reduce_batch(
     batch,
     item => unless_bad(bad, item),
     (edit sum, take n) => sum += n,
-  ) fails BadBlock { start: Int(first) }
+  ) fails BadItem { item: Int(first) }
 }
 
 // Plays a loop that fails at `stop`, and returns the size of the longest job that was handed out.
 fn longest_job(plan: Plan, stop: Int, nanoseconds: fn(Batch) -> Int) -> Int {
-  var played = plan.schedule<Broken>(can_fail: true), longest = 0
+  var played = plan.schedule<BadItem>(can_fail: true), longest = 0
   _ = play(edit played, stop, batch => {
     longest = max(longest, batch.end - batch.start)
     200 + nanoseconds(batch)
   })
 
-  expect played.fail_if_stopped() fails Broken { item: stop }
+  expect played.fail_if_stopped() fails BadItem { item: stop }
   longest
 }
 
@@ -168,7 +169,7 @@ test "at any length, a loop that may stop keeps every job within the limit" (
 test "at any length, no job reaches far past the finished work" (threads: Several, seed: u64) {
   var rng = random.new(seed)
   size = 1 + rng.below(1 << rng.below(56))
-  var played = each_plan(size, threads).schedule<Broken>(can_fail: true)
+  var played = each_plan(size, threads).schedule<BadItem>(can_fail: true)
   var running = List<Batch>(), finished = 0
   for _ in 0..2000 {
     while running.size < threads and played.next_batch() is some(batch) {
@@ -196,14 +197,14 @@ fn range_search(item_count: Size, threads: ThreadCount = 4) -> Plan {
 
 // Plays a search whose numbers take 0.1 ms each from `first_slow` on. Nobody helps with a job.
 fn time_to_match(plan: Plan, first_slow: Int, at: Int) -> Duration {
-  var played = plan.schedule<Broken>(can_fail: true)
+  var played = plan.schedule<BadItem>(can_fail: true)
   time = play(edit played, at, batch => {
     is_cut_short = batch.start <= at < batch.end and batch.role is not :shared
     end = if is_cut_short { at + 1 } else { batch.end }
     200 + end - batch.start + 100_000 * max(end - max(batch.start, first_slow), 0)
   })
 
-  expect played.fail_if_stopped() fails Broken { item: at }
+  expect played.fail_if_stopped() fails BadItem { item: at }
   time
 }
 
@@ -220,7 +221,7 @@ test "a far end costs little, wherever the slow numbers begin" {
 }
 
 fn jobs_after_a_slow_start(plan: Plan, at: Int) -> Int {
-  var played = plan.schedule<Broken>(can_fail: true), jobs = 0
+  var played = plan.schedule<BadItem>(can_fail: true), jobs = 0
   _ = play(edit played, at, batch => {
     if batch.role is not :tick { jobs += 1 }
     200 + batch.end - batch.start + 1_000_000 * (min(batch.end, 1000) - min(batch.start, 1000))

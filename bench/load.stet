@@ -2,9 +2,9 @@
 // parts to run, as in `load bulk stops`, or none for all of them.
 
 import loops
+import /helpers/failures { BadItem }
 import /helpers/work { churn, steps_per_ms }
 
-data BadItem { item: Int }
 data BadLine { line: Text }
 
 // Each call is repeated for this long, or made once if it takes longer.

@@ -2,6 +2,7 @@
 
 import loops
 import parallel
+import /helpers/failures { BadItem }
 import /helpers/work { churn }
 
 // The median time of a call, in microseconds. Each call gets its own number, and the answers are
@@ -106,8 +107,6 @@ fn time_slow_items(
   )
 }
 
-data BadItem {}
-
 fn time_early_stops() {
   xs = List.filled_by(1_000_000, i => i)
   compare(
@@ -127,7 +126,7 @@ fn time_early_stops() {
 }
 
 fn churn_or_fail(item: Int, seed: Int) -> Int {
-  if item == 10_000 { fail BadItem {} }
+  if item == 10_000 { fail BadItem { item } }
   churn(item + seed, 200)
 }
 

@@ -6,9 +6,8 @@ import loops { Range }
 import parallel
 import random
 import /helpers/checks { check, peak_memory }
+import /helpers/failures { BadItem }
 import /helpers/work { churn, if_so, is_prime }
-
-data BadItem { item: Int }
 
 // The item at `first` is slow, so that other threads reach a later stop before it's reported.
 fn fail_from(first: Int, item: Int) -> Int {

@@ -1,6 +1,6 @@
 // Ranges for tests, and the plain loop that says what their numbers are.
 
-import ./ranges { Range, Step }
+import /ranges { Range, Step }
 
 pub const lowest = Int.min_value()
 pub const highest = Int.max_value()

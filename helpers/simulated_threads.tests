@@ -1,8 +1,7 @@
 // Simulated threads, for the tests of schedules and plans. Their time is only a number.
 
-import ./schedule { Batch, Schedule }
-
-pub data Broken { item: Int }
+import /schedule { Batch, Schedule }
+import ./failures { BadItem }
 
 // A batch that a simulated thread is running, and the time in nanoseconds at which it ends.
 data Running { batch: Batch, ends_at: Int }
@@ -14,7 +13,11 @@ pub fn time_marked(batch: Batch) -> Int {
 
 // Plays a loop on simulated threads, and returns the total time. A batch takes `nanoseconds`, and
 // the one that holds the item `stop` fails.
-pub fn play(edit schedule: Schedule<Broken>, stop: Int, nanoseconds: fn(Batch) -> Int) -> Duration {
+pub fn play(
+  edit schedule: Schedule<BadItem>,
+  stop: Int,
+  nanoseconds: fn(Batch) -> Int,
+) -> Duration {
   var running = List<Running>(), now = 0
   loop {
     while running.size < schedule.threads and schedule.next_batch() is some(batch) {
@@ -24,7 +27,7 @@ pub fn play(edit schedule: Schedule<Broken>, stop: Int, nanoseconds: fn(Batch) -
     done = running.remove(running.find_min_by(job => job.ends_at) else break)
     now = done.ends_at
     has_stop = done.batch.start <= stop < done.batch.end
-    schedule.finish(done.batch, if has_stop { Broken { item: stop } } else { none })
+    schedule.finish(done.batch, if has_stop { BadItem { item: stop } } else { none })
   }
 
   1us * (now / 1000)

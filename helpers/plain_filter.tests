@@ -1,6 +1,6 @@
 // The plain loop that says what a filter with a limit gives, and inputs to compare them on.
 
-pub data Broken { item: Int }
+import ./failures { BadItem }
 
 pub fn first_results<U, E>(count: Size, limit: Int, f: fn(Int) -> U? fails E) -> List<U> fails E {
   var results = List<U>()
@@ -19,12 +19,6 @@ pub fn result_at(outcomes: [Outcome], item: Int) -> Int? {
   match outcomes[item] {
     :skipped => none
     :kept => item
-    :broken => fail Broken { item }
+    :broken => fail BadItem { item }
   }
-}
-
-pub type Ending = returned(List<Int>) | failed_at(Int)
-
-pub fn ending(f: fn() -> List<Int> fails Broken) -> Ending {
-  Ending.returned(f()) catch broken { :failed_at(broken.item) }
 }

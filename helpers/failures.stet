@@ -1,0 +1,10 @@
+// The failure that tests and benchmarks stop a loop with.
+
+pub data BadItem { item: Int }
+
+// How a call ended, as a value that can be compared with another call's.
+pub type Ending<T> = returned(T) | failed_at(Int)
+
+pub fn ending<T>(f: fn() -> T fails BadItem) -> Ending<T> {
+  Ending<T>.returned(f()) catch bad { :failed_at(bad.item) }
+}
