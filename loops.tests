@@ -3,6 +3,7 @@
 import sim
 import tasks
 import ./helpers/failures { BadItem, ending }
+import ./helpers/limit_calls { LimitCall, first_by }
 import ./helpers/plain_filter { first_results }
 import ./helpers/plain_range { AnyRange, highest, listed, lowest }
 import ./helpers/work { if_so, is_prime }
@@ -471,19 +472,22 @@ fn count_in<E>(range: Range, test: pure fn(Int) -> Bool fails E, identity: Int =
 // The function fails on the first number, so a call that isn't refused ends with that failure.
 test "a map, a filter or a fold takes 2^56 numbers, and refuses more" {
   sim.allow_panics(3)
-  call = each(0..4)
+  call = each(ListableCall.all)
   expect fail_at_start(call, Range(0, 2 << 56, 2)) fails BadItem { item: 0 }
   for range in [Range(0, (2 << 56) + 1, 2), Range(lowest, highest), Range(highest, lowest, -1)] {
     expect tasks.isolated(() => fail_at_start(call, range)) fails tasks.StopReport { .. }
   }
 }
 
-fn fail_at_start(call: Int, range: Range) {
+// The calls that take a ListableRange.
+type ListableCall = map_in | filter_in | filter_map_in | fold_in
+
+fn fail_at_start(call: ListableCall, range: Range) {
   match call {
-    0 => _ = map_in(range, n => never_past(range.start, n))
-    1 => _ = filter_in(range, n => never_past(range.start, n))
-    2 => _ = filter_map_in(range, n => some(never_past(range.start, n)))
-    else => _ = count_in(range, n => never_past(range.start, n))
+    :map_in => _ = map_in(range, n => never_past(range.start, n))
+    :filter_in => _ = filter_in(range, n => never_past(range.start, n))
+    :filter_map_in => _ = filter_map_in(range, n => some(never_past(range.start, n)))
+    :fold_in => _ = count_in(range, n => never_past(range.start, n))
   }
 }
 
@@ -524,7 +528,7 @@ test "nor does a filter of a slice, wherever its results are" (
   for edit x in xs[first..first + count] { x = 1 }
   xs[stop] = 2
 
-  (call, block_size) = (each(0..5), each(none, some(100), some(highest)))
+  (call, block_size) = (each(SliceFilter.all), each(none, some(100), some(highest)))
   bytes = sim.bytes_allocated(() => {
     expect count_kept(call, xs, x => never_past(2, x) or x == 1, block_size) fails BadItem { .. }
   })
@@ -533,18 +537,20 @@ test "nor does a filter of a slice, wherever its results are" (
   expect bytes < 200_000 + 10 * stop + 150 * (stop - first).clamp(0, count)
 }
 
+type SliceFilter = filter | filter_borrowed | filter_map | find_all | filter_first
+
 fn count_kept(
-  call: Int,
+  call: SliceFilter,
   xs: [u8],
   keep: pure fn(u8) -> Bool fails BadItem,
   block_size: BlockSize?,
 ) -> Int {
   match call {
-    0 => filter(xs, keep, block_size).size
-    1 => filter_borrowed(xs, keep, block_size).size
-    2 => filter_map(xs, x => if keep(x) { some(Int(x)) } else { none }, block_size).size
-    3 => find_all(xs, keep, block_size).size
-    else => filter_first(xs, highest, keep, block_size).size
+    :filter => filter(xs, keep, block_size).size
+    :filter_borrowed => filter_borrowed(xs, keep, block_size).size
+    :filter_map => filter_map(xs, x => if keep(x) { some(Int(x)) } else { none }, block_size).size
+    :find_all => find_all(xs, keep, block_size).size
+    :filter_first => filter_first(xs, highest, keep, block_size).size
   }
 }
 
@@ -594,29 +600,11 @@ test "the first 2,000 primes from ten billion" {
   expect primes[..3] == [10_000_000_019, 10_000_000_033, 10_000_000_061]
 }
 
-// Makes one of the six calls that take a limit. Each item has to be its own index.
-fn first_by<E>(
-  call: Int,
-  xs: [Int],
-  limit: Int,
-  keep: pure fn(Int) -> Bool fails E,
-  block_size: BlockSize? = none,
-) -> List<Int> fails E {
-  match call {
-    0 => filter_first(xs, limit, keep, block_size)
-    1 => filter_borrowed_first(xs, limit, keep, block_size)
-    2 => find_first(xs, limit, keep, block_size)
-    3 => filter_map_first(xs, limit, x => if_so(keep(x), x), block_size)
-    4 => filter_first_in(Range(0, xs.size), limit, keep, block_size)
-    else => filter_map_first_in(Range(0, xs.size), limit, n => if_so(keep(n), n), block_size)
-  }
-}
-
 test "each call with a limit ends as a loop that breaks does" (input: Input, limit: Length) {
   (xs, size) = (input.items(), input.block_size)
   dense = ending(() => first_results(xs.size, limit, i => if_so(not input.is_match(i), i)))
   sparse = ending(() => first_results(xs.size, limit % 4, i => if_so(input.is_match(i), i)))
-  for call in 0..6 {
+  for call in LimitCall.all {
     expect ending(() => first_by(call, xs, limit, x => not input.is_match(x), size)) == dense
     expect ending(() => first_by(call, xs, limit % 4, x => input.is_match(x), size)) == sparse
   }
@@ -641,12 +629,12 @@ test "the first results needn't be copyable" {
 }
 
 test "with a limit of 0, the function is never called" {
-  expect first_by(each(0..6), [0, 1, 2], 0, never_called, each(none, some(1))).is_empty()
+  expect first_by(each(LimitCall.all), [0, 1, 2], 0, never_called, each(none, some(1))).is_empty()
 }
 
 test "a negative limit is refused, even with no items" {
   sim.allow_panics(1)
-  (call, xs) = (each(0..6), List.filled_by(each(0, 3), i => i))
+  (call, xs) = (each(LimitCall.all), List.filled_by(each(0, 3), i => i))
   expect first_by(call, xs, 5, _ => true) == xs
   expect tasks.isolated(() => first_by(call, xs, -1, _ => true)) fails tasks.StopReport { .. }
 }
@@ -664,7 +652,7 @@ test "if jobs don't overlap, no call runs an item after its last result" (
   block_size: SmallBlock?,
 ) {
   (xs, limit) = (List.filled_by(at + 1 + after, i => i), at / 3 + 1)
-  for call in 0..6 {
+  for call in LimitCall.all {
     found = first_by(call, xs, limit, x => {
       expect x <= at
       (at - x) % 3 == 0

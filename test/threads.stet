@@ -7,6 +7,7 @@ import parallel
 import random
 import /helpers/checks { check, peak_memory }
 import /helpers/failures { BadItem }
+import /helpers/limit_calls { LimitCall, first_by }
 import /helpers/work { churn, if_so, is_prime }
 
 // The item at `first` is slow, so that other threads reach a later stop before it's reported.
@@ -399,13 +400,13 @@ fn check_limit(xs: [Int], limit: Size, slow: Int, block_size: loops.BlockSize?) 
   expected = List.filled_by(min(limit, xs.size.ceil_div(3)), i => 3 * i)
   for bad in [last - 1, last + 1, xs.size] {
     must_fail = 0 <= bad < min(last, xs.size)
-    for call in 0..6 {
+    for call in LimitCall.all {
       is_right = (first_by(call, xs, limit, x => is_third(slow, bad, x), block_size) == expected
           and not must_fail) catch error {
         must_fail and error.item == bad
       }
 
-      check(is_right, "call {call}'s first {limit} of {xs.size}, with an error at {bad}")
+      check(is_right, "{call.name}'s first {limit} of {xs.size}, with an error at {bad}")
     }
   }
 }
@@ -413,24 +414,6 @@ fn check_limit(xs: [Int], limit: Size, slow: Int, block_size: loops.BlockSize?) 
 fn is_third(slow: Int, bad: Int, item: Int) -> Bool {
   if item == bad { fail BadItem { item } }
   (item == slow and stall(slow, item) == 1 << 23) or item % 3 == 0
-}
-
-// Makes one of the six calls that take a limit. Each item has to be its own index.
-fn first_by<E>(
-  call: Int,
-  xs: [Int],
-  limit: loops.Limit,
-  keep: pure fn(Int) -> Bool fails E,
-  block_size: loops.BlockSize?,
-) -> List<Int> fails E {
-  match call {
-    0 => loops.filter_first(xs, limit, keep, block_size)
-    1 => loops.filter_borrowed_first(xs, limit, keep, block_size)
-    2 => loops.find_first(xs, limit, keep, block_size)
-    3 => loops.filter_map_first(xs, limit, x => if_so(keep(x), x), block_size)
-    4 => loops.filter_first_in(Range(0, xs.size), limit, keep, block_size)
-    else => loops.filter_map_first_in(Range(0, xs.size), limit, n => if_so(keep(n), n), block_size)
-  }
 }
 
 fn check_limits_of_long_inputs() {
