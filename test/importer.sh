@@ -2,15 +2,8 @@
 # Adds the package to a program of its own, as README.md says, and proves that program. A claim that
 # has to be proved again for a caller's closures would stop the caller's release.
 set -e
-package=$PWD
-folder=$(mktemp -d)
-trap 'rm -rf "$folder"' EXIT
-cd "$folder"
-
-stet new . tool empty > /dev/null
-stet add "$package" team/loops > add.log 2>&1 || grep -q trusted add.log
-sed '/^package team\/loops /s/$/ trusted/' package.stet > trusted.txt
-mv trusted.txt package.stet
+. helpers/new_project.sh
+new_project tool empty
 
 # The README's examples, and a claim so that the program has a proof of its own.
 sed -n '/^```stet$/,/^```$/p' "$package/README.md" | grep -v '^```' > src/main.stet

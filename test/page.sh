@@ -1,15 +1,8 @@
 #!/bin/sh
 # Adds the package to a web page, as README.md says, and clicks a button that makes every call.
 set -e
-package=$PWD
-folder=$(mktemp -d)
-trap 'rm -rf "$folder"' EXIT
-cd "$folder"
-
-stet new . web > /dev/null
-stet add "$package" team/loops > add.log 2>&1 || grep -q trusted add.log
-sed '/^package team\/loops /s/$/ trusted/' package.stet > trusted.txt
-mv trusted.txt package.stet
+. helpers/new_project.sh
+new_project web
 
 cat > site/src/app.stet <<'END'
 import net { ProcessCounters }
