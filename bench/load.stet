@@ -3,33 +3,18 @@
 
 import loops
 import /helpers/failures { BadItem }
-import /helpers/work { churn, steps_per_ms }
+import /helpers/work { churn, half, steps_per_ms }
+import ./timing { mean_micros, print_row, print_times }
 
 data BadLine { line: Text }
 
-// Each call is repeated for this long, or made once if it takes longer.
 const time_per_call = 400ms
 
-// Prints and returns the mean time of a call, in microseconds. Each call gets its own number, and
-// the answers are used, so that the compiler can't skip any.
+// Prints and returns the mean time of a call.
 fn time(name: Str, f: fn(Int) -> Int) -> F64 {
-  var answers = 0, calls = 0
-  start = Clock.monotonic()
-  while Clock.monotonic() - start < time_per_call {
-    for _ in 0..=calls / 8 {
-      answers ^= f(calls % 1000)
-      calls += 1
-    }
-  }
-
-  micros = F64((Clock.monotonic() - start).micros()) / F64(calls)
-  if answers == Int.min_value() { Log.line("what a coincidence") }
-  print_time("  {name}", micros)
+  micros = mean_micros(time_per_call, f)
+  print_times("  {name}", [micros])
   micros
-}
-
-fn print_time(name: Str, micros: F64) {
-  Console.print(name.pad_end(52) + micros.to_fixed(2).pad_start(14) + " us")
 }
 
 fn numbers(size: Size) -> List<Int> { List.filled_by(size, i => churn(2 * i, 3)) }
@@ -51,10 +36,6 @@ fn time_numbers(size: Size) -> F64 {
     })
     + time("search {count}", n => loops.find_where(xs, x => churn(x + n, 2) == absent) else 0)
     + time("map {count} at 10 ns", n => loops.map(xs, x => churn(x + n, 20))[n % size])
-}
-
-fn half(number: Int) -> Int? {
-  if number % 2 == 0 { number / 2 } else { none }
 }
 
 fn time_parsing(size: Size) -> F64 {
@@ -166,6 +147,7 @@ fn stops() -> F64 {
 
 fn main() {
   wanted = Env.args()
+  print_row("Microseconds", ["loops"])
   for part in ["bulk", "short", "uneven", "stops"] {
     if not wanted.is_empty() and not wanted.any(arg => "{arg}" == part) { continue }
     total = match part {
@@ -175,6 +157,6 @@ fn main() {
       else => stops()
     }
 
-    print_time("{part}, one of each call", total)
+    print_times("{part}, one of each call", [total])
   }
 }

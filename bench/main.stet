@@ -4,64 +4,31 @@ import loops
 import parallel
 import /helpers/failures { BadItem }
 import /helpers/work { churn }
-
-// The median time of a call, in microseconds. Each call gets its own number, and the answers are
-// used, so that the compiler can't skip any.
-fn median_micros(calls_per_round: Int, f: fn(Int) -> Int) -> F64 {
-  var answers = 0
-  rounds = List.filled_by(9, round => {
-    start = Clock.monotonic()
-    for call in 0..calls_per_round { answers ^= f(round + call) }
-    (Clock.monotonic() - start).micros()
-  })
-
-  if answers == Int.min_value() { Log.line("what a coincidence") }
-  F64(rounds.sorted()[rounds.size / 2]) / F64(calls_per_round)
-}
-
-fn print_row(name: Str, cells: [Text]) {
-  Console.print(name.pad_end(44) + cells.map(cell => cell.pad_start(12)).join(""))
-}
-
-fn compare(
-  name: Str,
-  calls: Int,
-  plain: fn(Int) -> Int,
-  std: fn(Int) -> Int,
-  ours: fn(Int) -> Int,
-) {
-  times = [median_micros(calls, plain), median_micros(calls, std), median_micros(calls, ours)]
-  print_row(name, times.map(time => time.to_fixed(1)))
-}
+import ./timing { compare_three, print_row }
 
 fn time_cheap_items(size: Int) {
   xs = List.filled_by(size, i => churn(2 * i, 3))
-  calls = max(1, 2_000_000 / (size + 5000))
   count = size.with_commas()
-  compare(
+  compare_three(
     "map, {count} cheap",
-    calls,
     n => xs.map(x => x ^ n)[n % size],
     n => parallel.map(xs, x => x ^ n)[n % size],
     n => loops.map(xs, x => x ^ n)[n % size],
   )
-  compare(
+  compare_three(
     "map, {count} of 20 steps",
-    calls,
     n => xs.map(x => churn(x ^ n, 20))[n % size],
     n => parallel.map(xs, x => churn(x ^ n, 20))[n % size],
     n => loops.map(xs, x => churn(x ^ n, 20))[n % size],
   )
-  compare(
+  compare_three(
     "filter half, {count} cheap",
-    calls,
     n => xs.filter(x => (x ^ n) % 2 == 0).size,
     n => parallel.filter(xs, x => (x ^ n) % 2 == 0).size,
     n => loops.filter(xs, x => (x ^ n) % 2 == 0).size,
   )
-  compare(
+  compare_three(
     "sum of floats, {count} cheap",
-    calls,
     n => xs.sum(x => F64(x ^ n)).to_int_clamped(0, 1 << 60),
     n => parallel
       .reduce(xs, 0.0, (sum, x) => sum + F64(x ^ n), (a, b) => a + b)
@@ -70,9 +37,8 @@ fn time_cheap_items(size: Int) {
       .fold(xs, 0.0, (edit sum, x) => sum += F64(x ^ n), (edit sum, take later) => sum += later)
       .to_int_clamped(0, 1 << 60),
   )
-  compare(
+  compare_three(
     "search in vain, {count} cheap",
-    calls,
     n => xs.find_where(x => x == -1 - n) else 0,
     n => parallel.find_where(xs, x => x == -1 - n) else 0,
     n => loops.find_where(xs, x => x == -1 - n) else 0,
@@ -91,16 +57,14 @@ fn time_slow_items(
     if first <= i < first + 8 * gap and (i - first) % gap == 0 { 2_400_000 + i } else { 0 }
   })
 
-  compare(
+  compare_three(
     "map, 8 slow {name}",
-    1,
     n => steps.map(x => churn(n, x))[first],
     n => parallel.map(steps, x => churn(n, x))[first],
     n => loops.map(steps, x => churn(n, x), block_size)[first],
   )
-  compare(
+  compare_three(
     "search, 8 slow {name}",
-    1,
     n => steps.find_where(x => churn(n, x) == 1) else 0,
     n => parallel.find_where(steps, x => churn(n, x) == 1) else 0,
     n => loops.find_where(steps, x => churn(n, x) == 1, block_size) else 0,
@@ -109,16 +73,14 @@ fn time_slow_items(
 
 fn time_early_stops() {
   xs = List.filled_by(1_000_000, i => i)
-  compare(
+  compare_three(
     "search that matches 1% in",
-    1,
     n => xs.find_where(x => churn(x + n, 200) == 1 or x == 10_000) else 0,
     n => parallel.find_where(xs, x => churn(x + n, 200) == 1 or x == 10_000) else 0,
     n => loops.find_where(xs, x => churn(x + n, 200) == 1 or x == 10_000) else 0,
   )
-  compare(
+  compare_three(
     "map that fails 1% in",
-    1,
     n => xs.map(x => churn_or_fail(x, n))[n] catch _ { 0 },
     n => parallel.map(xs, x => churn_or_fail(x, n))[n] catch _ { 0 },
     n => loops.map(xs, x => churn_or_fail(x, n))[n] catch _ { 0 },
@@ -131,7 +93,7 @@ fn churn_or_fail(item: Int, seed: Int) -> Int {
 }
 
 fn main() {
-  print_row("microseconds a call", ["sequential", "std", "loops"])
+  print_row("Microseconds", ["sequential", "std", "loops"])
   for size in [1000, 30_000, 1_000_000, 50_000_000] { time_cheap_items(size) }
   time_slow_items("in a row, of 50", 50, 20, 1)
   time_slow_items("in a row, of 10,000", 10_000, 4000, 1)

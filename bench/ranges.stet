@@ -2,7 +2,7 @@
 // a far end beside those with an end at twice the match.
 
 import loops { Range }
-import /helpers/work { churn, steps_per_ms }
+import /helpers/work { churn, half, steps_per_ms }
 import ./timing { compare, print_row }
 
 data Negative { number: Int }
@@ -10,10 +10,6 @@ data Negative { number: Int }
 fn checked(number: Int) -> Int {
   if number < 0 { fail Negative { number } }
   number
-}
-
-fn half(number: Int) -> Int? {
-  if number % 2 == 0 { number / 2 } else { none }
 }
 
 fn add(edit sum: F64, take later: F64) { sum += later }

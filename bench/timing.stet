@@ -1,13 +1,20 @@
-// Times two calls side by side.
+// Times calls for the benchmarks, and prints the times in columns. All are in microseconds.
 
-// The mean time of a call. Each call gets its own number, and the answers are used, so that the
-// compiler can't skip any.
-fn mean_micros(f: fn(Int) -> Int) -> F64 {
+// A comparison times its calls in turns, so that a busy spell on the machine slows them alike.
+const round_count = 7
+const time_per_turn = 15ms
+
+// The mean time of a call that's repeated for `span`, or made once if it takes longer. Each call
+// gets its own number below 100, and the answers are used, so that the compiler can't skip any.
+pub fn mean_micros(span: Duration, f: fn(Int) -> Int) -> F64 {
   var answers = 0, calls = 0
   start = Clock.monotonic()
-  while Clock.monotonic() - start < 15ms {
-    answers ^= f(calls % 100)
-    calls += 1
+  while Clock.monotonic() - start < span {
+    // Reading the clock can take longer than a short call.
+    for _ in 0..=calls / 8 {
+      answers ^= f(calls % 100)
+      calls += 1
+    }
   }
 
   if answers == Int.min_value() { Log.line("what a coincidence") }
@@ -15,11 +22,32 @@ fn mean_micros(f: fn(Int) -> Int) -> F64 {
 }
 
 pub fn print_row(name: Str, cells: [Text]) {
-  Console.print(name.pad_end(52) + cells.map(cell => cell.pad_start(12)).join(""))
+  Console.print(name.pad_end(52) + cells.map(cell => cell.pad_start(14)).join(""))
 }
 
-// Times the two in turns, and prints their medians.
+pub fn print_times(name: Str, micros: [F64]) {
+  print_row(name, micros.map(time => time.to_fixed(2)))
+}
+
+// Prints the median time of each call.
 pub fn compare(name: Str, first: fn(Int) -> Int, second: fn(Int) -> Int) {
-  rounds = List.filled_by(7, _ => [mean_micros(first), mean_micros(second)])
-  print_row(name, [0, 1].map(k => rounds.map(round => round[k]).sorted()[3].to_fixed(1)))
+  print_medians(name, () => [take_turn(first), take_turn(second)])
+}
+
+pub fn compare_three(
+  name: Str,
+  first: fn(Int) -> Int,
+  second: fn(Int) -> Int,
+  third: fn(Int) -> Int,
+) {
+  print_medians(name, () => [take_turn(first), take_turn(second), take_turn(third)])
+}
+
+fn take_turn(f: fn(Int) -> Int) -> F64 { mean_micros(time_per_turn, f) }
+
+fn print_medians(name: Str, time_round: fn() -> List<F64>) {
+  rounds = List.filled_by(round_count, _ => time_round())
+  medians =
+    List.filled_by(rounds[0].size, k => rounds.map(round => round[k]).sorted()[round_count / 2])
+  print_times(name, medians)
 }

@@ -21,3 +21,7 @@ pub fn is_prime(number: Int) -> Bool {
 pub fn if_so(is_kept: Bool, value: Int) -> Int? {
   if is_kept { value } else { none }
 }
+
+pub fn half(number: Int) -> Int? {
+  if number % 2 == 0 { number / 2 } else { none }
+}
