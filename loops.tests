@@ -2,7 +2,7 @@
 
 import sim
 import tasks
-import ./helpers/failures { BadItem, ending }
+import ./helpers/failures { BadItem, ending, unless_in }
 import ./helpers/limit_calls { LimitCall, first_by }
 import ./helpers/plain_filter { first_results }
 import ./helpers/plain_range { AnyRange, highest, listed, lowest }
@@ -40,11 +40,6 @@ fn Counted.is_match(self, number: Int) -> Bool {
   position = distance / range.step
   if @errors.any(error => error == position) { fail BadItem { item: number } }
   @matches.any(wanted => wanted == position)
-}
-
-fn unless_in(bad: [Int], item: Int) -> Int {
-  if bad.has(item) { fail BadItem { item } }
-  item
 }
 
 // Fails at `stop`, and fails the test on any later item.

@@ -2,6 +2,11 @@
 
 pub data BadItem { item: Int }
 
+pub fn unless_in(bad: [Int], item: Int) -> Int {
+  if bad.has(item) { fail BadItem { item } }
+  item
+}
+
 // How a call ended, as a value that can be compared with another call's.
 pub type Ending<T> = returned(T) | failed_at(Int)
 

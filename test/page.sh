@@ -23,6 +23,15 @@ fn refused(f: fn() fails Odd) -> Int {
   -1
 }
 
+fn harmonic_sum() -> F64 {
+  loops.fold_in(
+    loops.Range(1, 1_000_001),
+    0.0,
+    (edit sum, n) => sum += 1.0 / F64(n),
+    (edit sum, take later) => sum += later,
+  )
+}
+
 fn make_calls() -> List<Text> {
   (xs, range) = ([1, 2, 3], loops.Range(4, 8))
   [
@@ -41,6 +50,7 @@ fn make_calls() -> List<Text> {
     "{loops.find_where_in(range, is_odd) else -1} {loops.find_map_in(range, if_odd) else -1}",
     "{refused(() => loops.check_each_in(range, refuse_odd))}",
     "{loops.any_in(range, is_odd)} {loops.all_in(range, is_odd)}",
+    "{harmonic_sum()}",
   ]
 }
 
@@ -64,7 +74,8 @@ test "the calls give their usual answers" with test_tabs {
   tab.click("Run")
   expect tab.texts(css("p")) == [
     "[2, 4, 6]; 6; 1; [1, 3] [1, 3]; [10, 30] [0, 2]; [1] [1]; [10] [0]; 10 1; true false; "
-      + "[8, 10, 12, 14] 22; [5, 7] [50, 70]; [5] [50]; 5 50; 5; true false"
+      + "[8, 10, 12, 14] 22; [5, 7] [50, 70]; [5] [50]; 5 50; 5; true false; "
+      + "14.392726722865726"
   ]
 }
 END

@@ -6,7 +6,7 @@ import loops { Range }
 import parallel
 import random
 import /helpers/checks { check, peak_memory }
-import /helpers/failures { BadItem }
+import /helpers/failures { BadItem, unless_in }
 import /helpers/limit_calls { LimitCall, first_by }
 import /helpers/work { churn, if_so, is_prime }
 
@@ -28,8 +28,11 @@ fn main() {
     check_long_ranges()
     check_a_far_range_fails()
     check_limits_of_long_inputs()
+    check_optional_results()
     check(float_sums() == sums, "the sums of floats")
     check_sums_of_a_range()
+    check_identities()
+    check_folds_into_bins()
     check_a_long_fold_fails()
   }
 
@@ -252,6 +255,11 @@ fn check_rising_costs() {
     )
   }
 
+  numbers = List.filled_by(1_000_000, i => i)
+  check_within(2s, "a map of fibs that fails", () => {
+    failing_item(() => _ = loops.map(numbers, n => fib(unless_in([25], n)))) == 25
+  })
+
   check_within(20ms, "20 triples", () => loops.find_where_in(endless, n => triples(n) >= 20) == 50)
 }
 
@@ -396,6 +404,11 @@ fn check_limits_of_long_inputs() {
   )
 }
 
+fn check_optional_results() {
+  results = loops.filter_map_first([1, 2, 3, 4], 2, n => some(if_so(n % 2 == 0, n)))
+  check(results == [none, some(2)], "the first optional results")
+}
+
 // ---- Folds ----
 
 fn float_sums() -> List<List<u64>> {
@@ -432,6 +445,42 @@ fn check_sums_of_a_range() {
   })
 
   check(sums == [14.392726722865726, 14.392726722864989], "a range's sums of floats")
+}
+
+// Each block starts from the identity.
+fn check_identities() {
+  block_sizes: List<loops.BlockSize?> = [3, none]
+  sums = block_sizes.map(size => {
+    loops.fold_in(
+      Range(0, 10),
+      100,
+      (edit sum, n) => sum += n,
+      (edit sum, take n) => sum += n,
+      size,
+    )
+  })
+
+  check(sums == [445, 1045], "the sums from 100")
+}
+
+// Counts the items by their remainders, in a total that's large enough to be boxed.
+fn count_into_bins(xs: [Int], identity: [Int; 256], bad: [Int] = []) -> [Int; 256] {
+  loops.fold(
+    xs,
+    identity,
+    (edit bins, x) => bins[unless_in(bad, x) % 256] += 1,
+    (edit bins, take later) => for bin, count in later { bins[bin] += count },
+  )
+}
+
+fn check_folds_into_bins() {
+  xs = List.filled_by(1_000_000, i => i)
+  bins = count_into_bins(xs, [0; 256])
+  check(bins[63] == 3907 and bins[64] == 3906, "the counts in bins")
+
+  failed = failing_item(() => _ = count_into_bins(xs, [0; 256], bad: [777_777, 900_000]))
+  check(failed == 777_777, "the earliest error of a fold into bins")
+  check(count_into_bins([], [7; 256]) == [7; 256], "the bins of an empty slice")
 }
 
 fn check_a_long_fold_fails() {
