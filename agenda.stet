@@ -4,6 +4,7 @@
 // Adding is a job like any other, which borrows the total by taking it away. So it overlaps with
 // the batches, and no thread waits for it in order to claim one.
 
+import ./parts { Part, are_in_order }
 import ./schedule { Batch, Schedule }
 
 // Handing out a job costs about a microsecond, so a job that adds waits for this many of the
@@ -13,9 +14,6 @@ const batches_per_job = 2
 // If this many are waiting for a job that's still adding, then adding is the bottleneck. More
 // batches would end the loop no sooner, and their parts would only fill memory.
 const max_ready_batches = 8
-
-// What a batch made.
-pub data Part<P> { batch: Batch, value: P }
 
 pub type Job<P, A> = run(Batch) | add(A, List<Part<P>>)
 pub type Report<P, A, E> = ran(Part<P>) | stopped(Batch, E) | added(A)
@@ -36,13 +34,6 @@ pub type Agenda<P: Owned, A: Owned, E> {
 pub spec fn Agenda.is_valid(self) -> Bool {
   are_in_order(@ready, @first_unadded(), @next_item)
     and every start, part in @early { part.batch.start == start }
-}
-
-// Whether the parts' batches follow each other from `start` up to `end`.
-pub spec fn are_in_order<P>(parts: [Part<P>], start: Int, end: Int) -> Bool {
-  (parts.last()?.batch.end else start) == end and every k, part in parts {
-    part.batch.start == if k == 0 { start } else { parts[k - 1].batch.end }
-  }
 }
 
 // The first item whose part hasn't been given to a job that adds.

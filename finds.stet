@@ -2,8 +2,8 @@
 
 part proofs/finds
 
-import ./agenda { Part }
 import ./hits { Hit, are_hits, are_sorted, does, is_reached, rank, rank_grows, rank_steps }
+import ./parts { Part, are_in_order }
 import ./sequential { are_kept, is_index, kept }
 
 pub type Limit = Int where it >= 0

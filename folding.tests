@@ -1,7 +1,7 @@
 import random
-import ./agenda { Part }
 import ./helpers/failures { BadItem }
 import ./helpers/simulated_threads { play }
+import ./parts { Part }
 import ./rows { Job, Rows }
 import ./schedule { Batch }
 

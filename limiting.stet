@@ -1,9 +1,9 @@
 // The filter that stops at a limit, which every call that takes one is built on.
 
 import parallel
-import ./agenda { Part }
 import ./blocks { BlockSize }
 import ./finds { Finds, Limit }
+import ./parts { Part }
 import ./quota { Done, Job, Quota }
 import ./ranges { Range }
 import ./schedule { Batch, BatchSize }

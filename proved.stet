@@ -1,7 +1,7 @@
 // Laws about several calls. Each makes the real ones, with a plain loop in place of std's
 // `work_through`, which a proof can't follow. This file is only here for its proofs.
 
-import ./agenda { Agenda, Job, Part }
+import ./agenda { Agenda, Job }
 import ./blocks { BlockSize }
 import ./checking
 import ./finds { Finds, Limit }
@@ -10,6 +10,7 @@ import ./grouping { grouped, plain_fold, subtrees_change_nothing }
 import ./hits { Hit, are_hits, is_reached, rank }
 import ./limiting
 import ./opening { max_ticks }
+import ./parts { Part, are_in_order }
 import ./quota { Done, Quota }
 import ./results { Pieces, Results, flat, flat_joins }
 import ./rows { Rows }
@@ -311,7 +312,7 @@ pub fn gather_in_any_order<E: Owned>(
   run: pure fn(Batch) -> Int fails E,
   turns: [Int],
 ) -> Parts fails E {
-  claim if succeeds { agenda.are_in_order(result, 0, schedule.item_count) }
+  claim if succeeds { are_in_order(result, 0, schedule.item_count) }
   claim if succeeds {
     every part in result { is_made_by(run, part) }
   }
@@ -351,11 +352,11 @@ spec fn is_made_by<E>(run: pure fn(Batch) -> Int fails E, part: Part<Int>) -> Bo
 }
 
 spec fn is_total<E>(run: pure fn(Batch) -> Int fails E, parts: [Part<Int>], end: Int) -> Bool {
-  agenda.are_in_order(parts, 0, end) and every part in parts { is_made_by(run, part) }
+  are_in_order(parts, 0, end) and every part in parts { is_made_by(run, part) }
 }
 
 // Whether the batches follow each other from the first item up to `end`.
-spec fn are_in_order(batches: [Batch], end: Int) -> Bool {
+spec fn are_consecutive(batches: [Batch], end: Int) -> Bool {
   (batches.last()?.end else 0) == end and every k, batch in batches {
     batch.start < batch.end <= end and batch.start == if k == 0 { 0 } else { batches[k - 1].end }
   }
@@ -369,7 +370,7 @@ pub fn concat_in_batches(
   plan: Plan,
   batches: [Batch],
 ) -> List<Int> {
-  proved require lists(visit, all), are_in_order(batches, all.size)
+  proved require lists(visit, all), are_consecutive(batches, all.size)
   claim result == flat(all)
 
   var total = Results<Int> {}

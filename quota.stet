@@ -6,9 +6,9 @@
 
 part proofs/quota
 
-import ./agenda { Part }
 import ./finds { Finds, Limit, are_apart, count_results, is_right }
 import ./hits { Hit, are_sorted, is_reached, rank, rank_grows }
+import ./parts { Part }
 import ./schedule { Batch, Schedule, Stop }
 
 // A batch, and the most results that could still be wanted from it.

@@ -1,6 +1,6 @@
 // The list that a map or a filter returns, as it's put together from the batches' parts.
 
-import ./agenda { Part }
+import ./parts { Part }
 
 pub type Pieces<U> = List<List<U>>
 
@@ -14,7 +14,7 @@ pub spec fn all_results<U>(parts: [Part<Pieces<U>>]) -> [U] {
   all_results(parts[..parts.size - 1]) + flat(last.value)
 }
 
-spec fn count_results<U>(parts: [Part<Pieces<U>>]) -> Int {
+spec fn count_in_pieces<U>(parts: [Part<Pieces<U>>]) -> Int {
   parts.sum(part => part.value.sum(piece => piece.size))
 }
 
@@ -30,7 +30,7 @@ pub fn Results.add(edit self, take parts: List<Part<Pieces<U>>>, item_count: Siz
   claim identical(@items, old @items + all_results(parts))
 
   // However many items are left, it takes no room but in proportion to the results so far.
-  claim @room == old @room or @room <= 6 * (old @items.size + count_results(parts))
+  claim @room == old @room or @room <= 6 * (old @items.size + count_in_pieces(parts))
 
   items_done = (parts.last() else return).batch.end
   needed = @items.size + parts.sum(part => part.value.sum(piece => piece.size))

@@ -4,7 +4,7 @@
 // That doesn't wait for earlier batches, as adding to a list has to (agenda.stet). So a slow job
 // only divides one row from the next, and no totals pile up behind it.
 
-import ./agenda { Part, are_in_order }
+import ./parts { Part, are_in_order }
 import ./schedule { Batch, Schedule }
 
 // The parts for the items from `start` up to `end`, in order.

@@ -4,10 +4,11 @@ part proofs/workers
 
 import cores
 import parallel
-import ./agenda { Agenda, Job, Part, Report }
+import ./agenda { Agenda, Job, Report }
 import ./blocks { BlockSize, Blocks }
 import ./horizon { horizon_at }
 import ./lanes
+import ./parts { Part }
 import ./results { Pieces, Results, flat, flat_joins }
 import ./rows { Row, Rows }
 import ./schedule { Batch, BatchSize, Pace, Schedule, ThreadCount, max_items_per_job }

@@ -308,7 +308,7 @@ pub spec fn are_blocks<U: Owned, E>(
   end: Int,
   limit: Int,
 ) -> Bool {
-  agenda.are_in_order(parts, start, end) and every part in parts {
+  are_in_order(parts, start, end) and every part in parts {
     part.batch.start <= part.batch.end and was_run(part, f, limit)
   }
 }
@@ -324,7 +324,7 @@ spec fn was_run<U: Owned, E>(
 }
 
 proof fn parts_have_each_item<P>(parts: [Part<P>], start: Int, end: Int) {
-  require agenda.are_in_order(parts, start, end),
+  require are_in_order(parts, start, end),
     every part in parts { part.batch.start <= part.batch.end }
   claim start <= end and every part in parts { start <= part.batch.start and part.batch.end <= end }
   claim are_apart(parts)
