@@ -3,11 +3,12 @@
 import parallel
 import ./blocks { BlockSize, Blocks }
 import ./lanes
+import ./plan { Plan, start_of }
 import ./ranges { Range }
 import ./schedule { Batch, BatchSize }
 import ./sequential { all_pass, is_first_failure }
 import ./stretch
-import ./workers { Plan, start_of }
+import ./workers { each_batch }
 
 // Calls `check` with each of the range's numbers, or fails with its earliest failure. A range
 // that's too long for one schedule is run in legs, one after another.
@@ -29,7 +30,7 @@ pub fn check_range<E>(
 
 // Calls `check` with each item's index, or fails with its earliest failure.
 pub fn check_each<E>(plan: Plan, check: pure fn(Int) fails E) fails E {
-  plan.each(batch => check_batch(plan, batch, plan.suits_lanes(batch.start), check))
+  each_batch(plan, batch => check_batch(plan, batch, plan.suits_lanes(batch.start), check))
 }
 
 pub inline fn check_batch<E>(plan: Plan, batch: Batch, in_lanes: Bool, check: pure fn(Int) fails E)

@@ -5,8 +5,9 @@ import bytes
 import cores
 import ./blocks { BlockSize, Blocks }
 import ./grouping { block_total, left_size, plain_fold }
+import ./plan { Plan }
 import ./schedule { ThreadCount }
-import ./workers { Plan }
+import ./workers { reduce }
 
 // A thread takes eight blocks at a time if they're shorter than this, since handing one out would
 // cost more than folding it. Taking more than one has a price, which is that slow neighbors share a
@@ -62,7 +63,7 @@ fn fold_on_threads<A: Owned + Copy, E>(
   threads = cores.count()
   subtrees = subtrees_for(item_count, wanted, threads, can_fail: not (E is nothing))
   plan = plan_for(subtrees, wanted, threads)
-  plan.reduce(k => fold_at(subtrees, wanted, k, identity, add, join), join) else copy identity
+  reduce(plan, k => fold_at(subtrees, wanted, k, identity, add, join), join) else copy identity
 }
 
 // Cuts the items into the subtrees that threads take. If a block size is `wanted`, each is one

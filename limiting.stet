@@ -4,10 +4,10 @@ import parallel
 import ./blocks { BlockSize }
 import ./finds { Finds, Limit }
 import ./parts { Part }
+import ./plan { Plan }
 import ./quota { Done, Job, Quota }
 import ./ranges { Range }
 import ./schedule { Batch, BatchSize }
-import ./workers { Plan }
 
 // Returns the first `limit` results of `f` that aren't none, or fails with any earlier failure. A
 // range that's too long for one schedule is run in legs, one after another.

@@ -20,9 +20,10 @@ import ./folding
 import ./limiting
 import ./mapping
 import ./marks { map_marked, mark }
+import ./plan { Plan }
 import ./ranges
 import ./stretch
-import ./workers { Plan }
+import ./workers { concat }
 
 // By default, the blocks grow with the slice, and are claimed in batches. If a call is given a
 // `block_size`, its threads claim just that many items at a time, for up to a microsecond a claim.
@@ -56,7 +57,7 @@ pub fn map<T: Any, U: Owned, E>(
 ) -> List<U> fails E uses parallel.AgendaSlots, tasks {
   plan = Plan.new(xs.size, block_size)
   if not (E is nothing) or plan.one_by_one {
-    return plan.concat((start, end) => xs[start..end].map(f))
+    return concat(plan, (start, end) => xs[start..end].map(f))
   }
 
   mapping.map(plan, i => f(xs[i]))
@@ -68,7 +69,7 @@ pub fn filter_map<T: Any, U: Owned, E>(
   f: pure fn(T) -> U? fails E,
   block_size: BlockSize? = none,
 ) -> List<U> fails E uses parallel.AgendaSlots, tasks {
-  Plan.new(xs.size, block_size).concat((start, end) => {
+  concat(Plan.new(xs.size, block_size), (start, end) => {
     items = xs[start..end]
     stretch.filter_map(items.size, k => f(items[k]))
   })
@@ -80,7 +81,7 @@ pub fn filter<T: Owned + Copy, E>(
   keep: pure fn(T) -> Bool fails E,
   block_size: BlockSize? = none,
 ) -> List<T> fails E uses parallel.AgendaSlots, tasks {
-  Plan.new(xs.size, block_size).concat((start, end) => {
+  concat(Plan.new(xs.size, block_size), (start, end) => {
     items = xs[start..end]
     stretch.select(items.size, k => keep(items[k]), k => copy items[k])
   })
@@ -93,7 +94,7 @@ pub fn filter_borrowed<T: Copy, E>(
   keep: pure fn(T) -> Bool fails E,
   block_size: BlockSize? = none,
 ) -> List<T> fails E uses parallel.AgendaSlots, tasks {
-  marks = Plan.new(xs.size, block_size).concat((start, end) => mark(xs, start, end, keep))
+  marks = concat(Plan.new(xs.size, block_size), (start, end) => mark(xs, start, end, keep))
   map_marked(marks, index => copy xs[index])
 }
 
@@ -105,7 +106,10 @@ pub fn find_all<T: Any, E>(
   block_size: BlockSize? = none,
 ) -> List<Int> fails E uses parallel.AgendaSlots, tasks {
   plan = Plan.new(xs.size, block_size)
-  plan.concat((start, end) => stretch.select(end - start, k => test(xs[start + k]), k => start + k))
+  concat(
+    plan,
+    (start, end) => stretch.select(end - start, k => test(xs[start + k]), k => start + k),
+  )
 }
 
 // Returns the first `limit` results of `f` that aren't none, or all if there are fewer. It fails
@@ -255,7 +259,7 @@ pub fn filter_map_in<U: Owned, E>(
   block_size: BlockSize? = none,
 ) -> List<U> fails E uses parallel.AgendaSlots, tasks {
   plan = Plan.new(Int(range.count()), block_size, is_range: true)
-  plan.concat((start, end) => stretch.filter_map(end - start, k => f(range.at(start + k))))
+  concat(plan, (start, end) => stretch.filter_map(end - start, k => f(range.at(start + k))))
 }
 
 // Returns the numbers that pass `keep`, in the range's order, or fails with its earliest failure.
@@ -264,7 +268,7 @@ pub fn filter_in<E>(
   keep: pure fn(Int) -> Bool fails E,
   block_size: BlockSize? = none,
 ) -> List<Int> fails E uses parallel.AgendaSlots, tasks {
-  Plan.new(Int(range.count()), block_size, is_range: true).concat((start, end) => {
+  concat(Plan.new(Int(range.count()), block_size, is_range: true), (start, end) => {
     stretch.select(end - start, k => keep(range.at(start + k)), k => range.at(start + k))
   })
 }

@@ -2,8 +2,8 @@
 
 import parallel
 import ./lanes
+import ./plan { Plan }
 import ./stretch
-import ./workers { Plan }
 
 // Returns `f` of each item's index, in order.
 pub fn map<U: Owned, E>(plan: Plan, f: pure fn(Int) -> U fails E) -> List<U> fails E {

@@ -11,6 +11,7 @@ import ./hits { Hit, are_hits, is_reached, rank }
 import ./limiting
 import ./opening { max_ticks }
 import ./parts { Part, are_in_order }
+import ./plan { Plan, start_of }
 import ./quota { Done, Quota }
 import ./results { Pieces, Results, flat, flat_joins }
 import ./rows { Rows }
@@ -18,7 +19,7 @@ import ./schedule { Batch, BatchSize, Pace, Schedule, Stop, ThreadCount }
 import ./sequential { all_pass, is_first_failure }
 import ./tree { Tree }
 import ./workers {
-  Plan, do_fold_job, do_job, is_part_of, is_row_of, join_row, lists, makes, reduce_batch, start_of,
+  do_fold_job, do_job, is_part_of, is_row_of, join_row, list_batch, lists, makes, reduce_batch,
 }
 
 // However threads race to report failures, the loop ends with one that really happened, and none
@@ -102,7 +103,7 @@ pub fn wait_for_items(edit schedule: Schedule<Int>) -> Batch? {
 // What happened in a loop: the jobs that were run, and the failure that it ended with.
 pub data Run { batches: List<Batch>, stop: Stop<Int>? }
 
-// Plays the threads, as `Plan.each` uses them. A batch fails at its first item that `is_bad`. Each
+// Plays the threads, as `each_batch` uses them. A batch fails at its first item that `is_bad`. Each
 // of the `turns` names a job that ends, or else has a thread ask for one, so they can spell out any
 // order on any number of threads.
 pub fn run_in_any_order(
@@ -304,7 +305,7 @@ pub fn check_a_batch<E>(plan: Plan, batch: Batch, in_lanes: Bool, check: pure fn
 
 type Parts = List<Part<Int>>
 
-// Plays the threads as `run_in_any_order` does, but as `Plan.gather` uses them, with a total that
+// Plays the threads as `run_in_any_order` does, but as `gather` uses them, with a total that
 // lists the parts as they're added. Whatever order the jobs end in, that's the order of the input,
 // and each part has what was made of its own batch.
 pub fn gather_in_any_order<E: Owned>(
@@ -377,7 +378,7 @@ pub fn concat_in_batches(
   for k, batch in batches {
     invariant total.items == flat(all[..if k == 0 { 0 } else { batches[k - 1].end }])
 
-    pieces = plan.list_batch(batch, visit)
+    pieces = list_batch(plan, batch, visit)
     total.add([Part { batch, value: pieces }], all.size)
     proof flat_joins(all, 0, batch.start, batch.end)
   }
@@ -385,7 +386,7 @@ pub fn concat_in_batches(
   total.into_list()
 }
 
-// Plays the threads as `run_in_any_order` does, but as `Plan.reduce` uses them. However the values
+// Plays the threads as `run_in_any_order` does, but as `reduce` uses them. However the values
 // are cut into batches, and whatever order the jobs end in, they're joined in the documented tree.
 pub fn reduce_in_any_order<A: Owned + Copy, E>(
   values: List<A>,

@@ -2,155 +2,28 @@
 
 part proofs/workers
 
-import cores
 import parallel
 import ./agenda { Agenda, Job, Report }
 import ./blocks { BlockSize, Blocks }
-import ./horizon { horizon_at }
 import ./lanes
 import ./parts { Part }
+import ./plan { Plan, start_of }
 import ./results { Pieces, Results, flat, flat_joins }
 import ./rows { Row, Rows }
 import ./schedule { Batch, BatchSize, Pace, Schedule, ThreadCount, max_items_per_job }
 import ./tree { Tree }
 
-// Handing out a batch costs about a microsecond, which this many cheap items hide.
-const min_long_batch_size = 32 * 1024
-
-// The results of longer batches would fall out of the cache before they were gathered.
-const blocks_per_batch = 64
-
-// With many more blocks than this, std's loop would hand out several at a time.
-const max_blocks_per_batch = 512
-
-// A longer range gets no longer batches. Their size also sets how many parts wait to be added, and
-// how far a slow scout keeps the steps short.
-const max_range_batch_size = 64 * 1024
-
-// How one loop is cut up, and how many threads share it.
-pub data Plan {
-  item_count: Size,
-  threads: ThreadCount,
-  block_size: BlockSize,
-  max_batch_size: BatchSize,
-  // The most that a loop which may stop hands out at a time, unless it goes one by one.
-  max_job_size: BatchSize = max_items_per_job,
-  one_by_one: Bool = false,
-  is_range: Bool = false,
-}
-
 type Ending<E> { batch: Batch, reason: E? }
 
-pub fn Plan.new(item_count: Size, block_size: BlockSize? = none, is_range: Bool = false) -> Plan {
-  claim result.item_count == item_count and result.one_by_one == (block_size is not none)
-  claim if block_size is some(wanted) and item_count > 0 {
-    result.max_batch_size == min(wanted, item_count)
-  }
-
-  threads = cores.count()
-  if block_size is some(wanted) {
-    size = min(wanted, max(item_count, 1))
-    return Plan {
-      item_count,
-      threads,
-      block_size: size,
-      max_batch_size: size,
-      one_by_one: true,
-      is_range,
-    }
-  }
-
-  batch_size = max(blocks_per_batch * blocks.default_size(item_count), min_long_batch_size)
-  Plan {
-    item_count,
-    threads,
-    block_size: blocks.shared_size(item_count, threads),
-    max_batch_size: if is_range { min(batch_size, max_range_batch_size) } else { batch_size },
-    is_range,
-  }
-}
-
-// The plan for a search or a check. It has no lists to keep in the cache, so its batches are
-// longer. That takes fewer scouts, and leaves more of the items to lanes.
-pub fn Plan.without_results(
-  item_count: Size,
-  block_size: BlockSize? = none,
-  is_range: Bool = false,
-) -> Plan {
-  var plan = Plan.new(item_count, block_size, is_range)
-  if not plan.one_by_one {
-    plan.max_batch_size = max(plan.max_batch_size, lanes.max_size)
-  }
-
-  plan
-}
-
-// The plan for a loop whose items are the given blocks of another's.
-pub fn Plan.over_blocks(blocks: Blocks, threads: ThreadCount) -> Plan {
-  // A fold has no lists to keep in the cache, so its batches are longer.
-  wanted = 4 * min_long_batch_size / blocks.block_size
-  Plan {
-    item_count: blocks.count(),
-    threads,
-    block_size: 1,
-    max_batch_size: wanted.clamp(blocks_per_batch, max_blocks_per_batch),
-    max_job_size: max(max_items_per_job / blocks.block_size, 1),
-  }
-}
-
-// A shorter range is cut up as a slice is, which takes fewer jobs. Its steps are short anyway.
-fn Plan.is_open_ended(self) -> Bool { @is_range and @item_count > lanes.max_size }
-
-fn Plan.pace(self, can_fail: Bool) -> Pace {
-  if @one_by_one { :one_by_one } else if can_fail { :may_stop } else { :to_the_end }
-}
-
-pub fn Plan.schedule<E>(self, can_fail: Bool) -> Schedule<E> {
-  claim result.item_count == @item_count and result.max_batch_size == @max_batch_size
-  claim (result.pace is :one_by_one) == @one_by_one
-
-  Schedule.new(
-    @item_count,
-    @threads,
-    @pace(can_fail),
-    @max_batch_size,
-    @max_job_size,
-    @is_open_ended(),
-  )
-}
-
-// The whole loop as one batch, if it has no use for a schedule.
-pub fn Plan.only_batch(self, can_fail: Bool) -> Batch? {
-  claim if result is some(batch) {
-    batch.start == 0 and batch.end == @item_count and (@threads == 1 or not @one_by_one)
-  }
-
-  // Nothing in a shared batch can be canceled, so a loop that may stop is never just one of those.
-  claim if can_fail and result is some(batch) { batch.role is :alone and @threads == 1 }
-
-  is_one_batch = @pace(can_fail) is :to_the_end and not @is_long()
-  if not is_one_batch and @threads > 1 { return none }
-  Batch { start: 0, end: @item_count, role: if @threads > 1 { :shared } else { :alone } }
-}
-
-// Whether it's worth dealing the items from `start` into lanes, in case slow ones are side by side.
-pub fn Plan.suits_lanes(self, start: Size = 0) -> Bool {
-  length = if @is_open_ended() { horizon_at(start) } else { @item_count }
-  not @one_by_one and @threads > 1 and @block_size > 1 and length <= lanes.max_size
-}
-
-// Whether it takes more than one batch.
-pub fn Plan.is_long(self) -> Bool { @item_count > @max_batch_size }
-
 // Calls `run` with batches that cover the items, or fails as the earliest call that fails does.
-pub fn Plan.each<E>(self, run: pure fn(Batch) fails E) fails E {
+pub fn each_batch<E>(plan: Plan, run: pure fn(Batch) fails E) fails E {
   can_fail = not (E is nothing)
-  if @only_batch(can_fail) is some(batch) { return run(batch) }
+  if plan.only_batch(can_fail) is some(batch) { return run(batch) }
 
   // With no more batches under way than threads, one is only claimed when a thread is idle.
   finished = parallel.work_through(
-    @schedule<E>(can_fail),
-    at_once: @threads,
+    plan.schedule<E>(can_fail),
+    at_once: plan.threads,
     next: (edit state) => state.next_batch(),
     run: (take batch) => {
       batch.mark_time()
@@ -163,37 +36,22 @@ pub fn Plan.each<E>(self, run: pure fn(Batch) fails E) fails E {
   finished.fail_if_stopped()
 }
 
-// A short batch gets short blocks, since it may be short because its items are slow. One that was
-// only cut to `max_job_size` doesn't.
-pub fn Plan.blocks_of(self, batch: Batch) -> Blocks {
-  size = batch.end - batch.start
-  most = if size == @max_job_size { size } else { size / (4 * @threads) }
-  usual = if @is_open_ended() {
-    blocks.shared_size(horizon_at(batch.start), @threads)
-  } else {
-    @block_size
-  }
-
-  block_size = if batch.role is :shared { min(usual, most) } else { size }
-  Blocks.new(size, max(block_size, 1))
-}
-
 // Builds a total from the part that `run` makes of each batch. `add` is given a few parts at a
 // time, in the order of the input. It fails as the earliest batch that fails does.
-fn Plan.gather<P: Owned, A: Owned, E>(
-  self,
+fn gather<P: Owned, A: Owned, E>(
+  plan: Plan,
   take empty: A,
   run: pure fn(Batch) -> P fails E,
   add: pure fn(edit A, take List<Part<P>>),
 ) -> A fails E {
   can_fail = not (E is nothing)
-  if @only_batch(can_fail) is some(batch) {
+  if plan.only_batch(can_fail) is some(batch) {
     return added(empty, [Part { batch, value: run(batch) }], add)
   }
 
   finished = parallel.work_through(
-    Agenda<P, A, E>.new(@schedule<E>(can_fail), empty),
-    at_once: @threads,
+    Agenda<P, A, E>.new(plan.schedule<E>(can_fail), empty),
+    at_once: plan.threads,
     next: (edit state) => state.next_job(),
     run: (take job) => {
       if job is :run(batch) { batch.mark_time() }
@@ -230,18 +88,19 @@ fn added<P, A>(
 
 // Joins the lists that `visit` makes for bounds that cover the items, in order. It may make up to
 // one result for each item.
-pub fn Plan.concat<U: Owned, E>(self, visit: pure fn(Size, Size) -> List<U> fails E) -> List<U>
+pub fn concat<U: Owned, E>(plan: Plan, visit: pure fn(Size, Size) -> List<U> fails E) -> List<U>
     fails E {
-  @gather(
+  gather(
+    plan,
     Results<U> {},
-    batch => @list_batch(batch, visit),
-    (edit results, take parts) => results.add(parts, @item_count),
+    batch => list_batch(plan, batch, visit),
+    (edit results, take parts) => results.add(parts, plan.item_count),
   ).into_list()
 }
 
 // Returns the batch's results in pieces, in order.
-pub fn Plan.list_batch<U: Owned, E>(
-  self,
+pub fn list_batch<U: Owned, E>(
+  plan: Plan,
   batch: Batch,
   visit: pure fn(Size, Size) -> List<U> fails E,
 ) -> Pieces<U> fails E {
@@ -251,7 +110,7 @@ pub fn Plan.list_batch<U: Owned, E>(
     }
   }
 
-  blocks = @blocks_of(batch)
+  blocks = plan.blocks_of(batch)
   var pieces = Pieces<U>.filled_by(blocks.count(), _ => [])
   parallel.each_index(pieces.size, block => {
     (start, end) = blocks.bounds(block)
@@ -272,7 +131,7 @@ pub fn Plan.list_batch<U: Owned, E>(
     blocks_make_the_batch(pieces, all, batch, blocks, pieces.size)
   }
 
-  if pieces.size <= 1 or not @is_long() { return pieces }
+  if pieces.size <= 1 or not plan.is_long() { return pieces }
 
   // In a long loop, the job that adds is the bottleneck when items are cheap. Joining the pieces on
   // this thread leaves it one long copy, and one list to free.
@@ -297,28 +156,21 @@ pub spec fn lists<U, E>(visit: pure fn(Size, Size) -> List<U> fails E, all: [Lis
   }
 }
 
-// Where one of a batch's blocks begins, or the batch's end if there's no such block.
-pub spec fn start_of(batch: Batch, blocks: Blocks, block: Int) -> Int {
-  claim batch.start <= result <= batch.start + blocks.item_count
-
-  batch.start + min(max(block, 0) * blocks.block_size, blocks.item_count)
-}
-
 // Joins the value that `visit` makes for each item, in the items' tree. It returns none if there
 // are no items.
-pub fn Plan.reduce<A: Owned + Copy, E>(
-  self,
+pub fn reduce<A: Owned + Copy, E>(
+  plan: Plan,
   visit: pure fn(Size) -> A fails E,
   join: pure fn(edit A, take A),
 ) -> A? fails E {
   can_fail = not (E is nothing)
-  if @only_batch(can_fail) is some(batch) {
+  if plan.only_batch(can_fail) is some(batch) {
     return reduce_batch(batch, visit, join).into_root(join)
   }
 
   finished = parallel.work_through(
-    Rows<Tree<A>, E>.new(@schedule<E>(can_fail)),
-    at_once: @threads,
+    Rows<Tree<A>, E>.new(plan.schedule<E>(can_fail)),
+    at_once: plan.threads,
     next: (edit state) => state.next_job(),
     run: (take job) => {
       if job is :run(batch) { batch.mark_time() }

@@ -151,7 +151,7 @@ fn check_stops(xs: [Int], first: Int, block_size: loops.BlockSize?) {
 }
 
 // No scout meets the slow items after the first stop, and two threads can't time one at the second.
-// workers.tests checks how many of those are handed out.
+// plan.tests checks how many of those are handed out.
 fn check_stops_among_slow_items() {
   var sparse =
     List.filled_by(1_000_000, i => if i > 300_000 and i % 100 == 0 { 100_000 } else { 0 })
@@ -620,7 +620,7 @@ fn check_slow_items_are_canceled() {
   check(searching < thousand_slow, "the slow items after a match")
 }
 
-// Each number takes about 0.1 ms. workers.tests times this search on simulated threads.
+// Each number takes about 0.1 ms. plan.tests times this search on simulated threads.
 fn check_slow_numbers(end: Int) {
   found = loops.find_where_in(Range(0, end), n => churn(n, 85_000) == 1 << 23 or n == 20_000)
   check(found == 20_000, "a slow search up to {end}")
