@@ -18,12 +18,12 @@ import ./checking
 import ./finds
 import ./folding
 import ./limiting
+import ./listing
 import ./mapping
 import ./marks { map_marked, mark }
 import ./plan { Plan }
 import ./ranges
 import ./stretch
-import ./workers { concat }
 
 // By default, the blocks grow with the slice, and are claimed in batches. If a call is given a
 // `block_size`, its threads claim just that many items at a time, for up to a microsecond a claim.
@@ -57,7 +57,7 @@ pub fn map<T: Any, U: Owned, E>(
 ) -> List<U> fails E uses parallel.AgendaSlots, tasks {
   plan = Plan.new(xs.size, block_size)
   if not (E is nothing) or plan.one_by_one {
-    return concat(plan, (start, end) => xs[start..end].map(f))
+    return listing.concat(plan, (start, end) => xs[start..end].map(f))
   }
 
   mapping.map(plan, i => f(xs[i]))
@@ -69,7 +69,7 @@ pub fn filter_map<T: Any, U: Owned, E>(
   f: pure fn(T) -> U? fails E,
   block_size: BlockSize? = none,
 ) -> List<U> fails E uses parallel.AgendaSlots, tasks {
-  concat(Plan.new(xs.size, block_size), (start, end) => {
+  listing.concat(Plan.new(xs.size, block_size), (start, end) => {
     items = xs[start..end]
     stretch.filter_map(items.size, k => f(items[k]))
   })
@@ -81,7 +81,7 @@ pub fn filter<T: Owned + Copy, E>(
   keep: pure fn(T) -> Bool fails E,
   block_size: BlockSize? = none,
 ) -> List<T> fails E uses parallel.AgendaSlots, tasks {
-  concat(Plan.new(xs.size, block_size), (start, end) => {
+  listing.concat(Plan.new(xs.size, block_size), (start, end) => {
     items = xs[start..end]
     stretch.select(items.size, k => keep(items[k]), k => copy items[k])
   })
@@ -94,7 +94,7 @@ pub fn filter_borrowed<T: Copy, E>(
   keep: pure fn(T) -> Bool fails E,
   block_size: BlockSize? = none,
 ) -> List<T> fails E uses parallel.AgendaSlots, tasks {
-  marks = concat(Plan.new(xs.size, block_size), (start, end) => mark(xs, start, end, keep))
+  marks = listing.concat(Plan.new(xs.size, block_size), (start, end) => mark(xs, start, end, keep))
   map_marked(marks, index => copy xs[index])
 }
 
@@ -106,7 +106,7 @@ pub fn find_all<T: Any, E>(
   block_size: BlockSize? = none,
 ) -> List<Int> fails E uses parallel.AgendaSlots, tasks {
   plan = Plan.new(xs.size, block_size)
-  concat(
+  listing.concat(
     plan,
     (start, end) => stretch.select(end - start, k => test(xs[start + k]), k => start + k),
   )
@@ -259,7 +259,7 @@ pub fn filter_map_in<U: Owned, E>(
   block_size: BlockSize? = none,
 ) -> List<U> fails E uses parallel.AgendaSlots, tasks {
   plan = Plan.new(Int(range.count()), block_size, is_range: true)
-  concat(plan, (start, end) => stretch.filter_map(end - start, k => f(range.at(start + k))))
+  listing.concat(plan, (start, end) => stretch.filter_map(end - start, k => f(range.at(start + k))))
 }
 
 // Returns the numbers that pass `keep`, in the range's order, or fails with its earliest failure.
@@ -268,7 +268,7 @@ pub fn filter_in<E>(
   keep: pure fn(Int) -> Bool fails E,
   block_size: BlockSize? = none,
 ) -> List<Int> fails E uses parallel.AgendaSlots, tasks {
-  concat(Plan.new(Int(range.count()), block_size, is_range: true), (start, end) => {
+  listing.concat(Plan.new(Int(range.count()), block_size, is_range: true), (start, end) => {
     stretch.select(end - start, k => keep(range.at(start + k)), k => range.at(start + k))
   })
 }

@@ -9,6 +9,7 @@ import ./folding
 import ./grouping { grouped, plain_fold, subtrees_change_nothing }
 import ./hits { Hit, are_hits, is_reached, rank }
 import ./limiting
+import ./listing { do_job, list_batch, lists }
 import ./opening { max_ticks }
 import ./parts { Part, are_in_order }
 import ./plan { Plan, start_of }
@@ -18,9 +19,7 @@ import ./rows { Rows }
 import ./schedule { Batch, BatchSize, Pace, Schedule, Stop, ThreadCount }
 import ./sequential { all_pass, is_first_failure }
 import ./tree { Tree }
-import ./workers {
-  do_fold_job, do_job, is_part_of, is_row_of, join_row, list_batch, lists, makes, reduce_batch,
-}
+import ./workers { do_fold_job, is_part_of, is_row_of, join_row, makes, reduce_batch }
 
 // However threads race to report failures, the loop ends with one that really happened, and none
 // that was reported came before it.
@@ -305,9 +304,9 @@ pub fn check_a_batch<E>(plan: Plan, batch: Batch, in_lanes: Bool, check: pure fn
 
 type Parts = List<Part<Int>>
 
-// Plays the threads as `run_in_any_order` does, but as `gather` uses them, with a total that
-// lists the parts as they're added. Whatever order the jobs end in, that's the order of the input,
-// and each part has what was made of its own batch.
+// Plays the threads as `run_in_any_order` does, but as `listing.gather` uses them, with a total
+// that lists the parts as they're added. Whatever order the jobs end in, that's the order of the
+// input, and each part has what was made of its own batch.
 pub fn gather_in_any_order<E: Owned>(
   take schedule: Schedule<E>,
   run: pure fn(Batch) -> Int fails E,

@@ -1,5 +1,5 @@
 import random
-import ./helpers/failures { BadItem }
+import ./helpers/failures { BadItem, unless_in }
 
 test "one thread runs nothing past a failure" (bad: u8) {
   plan = Plan { item_count: 256, threads: 1, block_size: 1, max_batch_size: 128 }
@@ -27,7 +27,7 @@ fn bracket(edit left: Text, take right: Text) { left = "({left} {right})" }
 
 test "the grouping is the same for any number of threads" (
   count: BlockCount,
-  threads: ThreadCount,
+  threads: schedule.ThreadCount,
 ) {
   plan = Plan { item_count: count, threads, block_size: 1, max_batch_size: 128 }
   expected = plain_grouping(0, count)
@@ -48,8 +48,8 @@ test "and for any order of finishing, which also gives the earliest error" (
   bad: List<u8>,
   seed: u64,
 ) {
-  pace = each(Pace.all)
-  var state = Rows<Tree<Text>, BadItem>.new(Schedule.new(count, threads, pace, 32))
+  pace = each(schedule.Pace.all)
+  var state = Rows<Tree<Text>, BadItem>.new(schedule.Schedule.new(count, threads, pace, 32))
   var running = List<rows.Job<Tree<Text>>>(), rng = random.new(seed)
   loop {
     while running.size < threads and state.next_job() is some(job) { running.push(job) }
@@ -58,7 +58,7 @@ test "and for any order of finishing, which also gives the earliest error" (
     // With an odd seed, the oldest job is slow.
     slow = Int(running.size > 1 and seed % 2 == 1)
     job = running.remove(slow + rng.below(running.size - slow))
-    state.finish_job(do_fold_job(job, item => "{unless_bad(bad, item)}", bracket))
+    state.finish_job(do_fold_job(job, item => "{unless_in(bad.map(Int), item)}", bracket))
   }
 
   if bad.min() is some(start) and start < count {
@@ -68,31 +68,14 @@ test "and for any order of finishing, which also gives the earliest error" (
   }
 }
 
-test "a long list is put together in order" (count: BlockCount, threads: ThreadCount, kept: u8) {
-  plan = Plan { item_count: count, threads, block_size: 3, max_batch_size: 16 }
-  xs = List.filled_by(count, i => i)
-  expect concat(plan, (start, end) => xs[start..end].filter(x => x * x % 256 <= kept))
-    == xs.filter(x => x * x % 256 <= kept)
-}
-
-fn unless_bad(bad: [u8], item: Int) -> Int {
-  if bad.any(start => start == item) { fail BadItem { item } }
-  item
-}
-
 // In a test, jobs never overlap, so a loop that may fail doesn't come to share a long batch.
-test "a shared batch fails with its earliest error" (first: u8, later: List<u8>) {
+test "a shared batch's fold fails with its earliest error" (first: u8, later: List<u8>) {
   plan = Plan { item_count: 256, threads: 4, block_size: each(1, 3), max_batch_size: 256 }
   batch = Batch { start: first / 2, end: 256, role: :shared }
-  bad = later.filter(item => item > first) + [first, 255]
-  expect list_batch(
-    plan,
-    batch,
-    (start, end) => List.filled_by(end - start, k => unless_bad(bad, start + k)),
-  ) fails BadItem { item: Int(first) }
+  bad = (later.filter(item => item > first) + [first, 255]).map(Int)
   expect reduce_batch(
     batch,
-    item => unless_bad(bad, item),
+    item => unless_in(bad, item),
     (edit sum, take n) => sum += n,
   ) fails BadItem { item: Int(first) }
 }

@@ -1,6 +1,6 @@
 // Why the lists of a batch's blocks make up the batch's list.
 
-part of workers
+part of listing
 
 proof fn blocks_make_the_batch<U: Exact>(
   pieces: [List<U>],
