@@ -2,7 +2,7 @@
 
 part proofs/finds
 
-import ./hits { Hit, are_hits, are_sorted, does, is_reached, rank, rank_grows, rank_steps }
+import ./hits { Hit, are_hits, are_sorted, does, is_reached, rank, rank_steps }
 import ./parts { Part, are_in_order }
 import ./sequential { are_kept, is_index, kept }
 

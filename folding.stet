@@ -3,11 +3,14 @@
 
 import bytes
 import cores
+import parallel
 import ./blocks { BlockSize, Blocks }
 import ./grouping { block_total, left_size, plain_fold }
+import ./parts { Part }
 import ./plan { Plan }
-import ./schedule { ThreadCount }
-import ./workers { reduce }
+import ./rows { Row, Rows }
+import ./schedule { Batch, ThreadCount }
+import ./tree { Tree }
 
 // A thread takes eight blocks at a time if they're shorter than this, since handing one out would
 // cost more than folding it. Taking more than one has a price, which is that slow neighbors share a
@@ -85,6 +88,139 @@ pub fn subtrees_for(item_count: Size, wanted: BlockSize?, threads: Size, can_fai
 pub fn plan_for(subtrees: Blocks, wanted: BlockSize?, threads: ThreadCount) -> Plan {
   plan = Plan.over_blocks(subtrees, threads)
   if wanted is none { plan } else { Plan { ..plan, max_batch_size: 1, one_by_one: true } }
+}
+
+// Joins the value that `visit` makes for each item, in the items' tree. It returns none if there
+// are no items.
+fn reduce<A: Owned + Copy, E>(
+  plan: Plan,
+  visit: pure fn(Size) -> A fails E,
+  join: pure fn(edit A, take A),
+) -> A? fails E {
+  can_fail = not (E is nothing)
+  if plan.only_batch(can_fail) is some(batch) {
+    return reduce_batch(batch, visit, join).into_root(join)
+  }
+
+  finished = parallel.work_through(
+    Rows<Tree<A>, E>.new(plan.schedule<E>(can_fail)),
+    at_once: plan.threads,
+    next: (edit state) => state.next_job(),
+    run: (take job) => {
+      if job is :run(batch) { batch.mark_time() }
+      do_fold_job(job, visit, join)
+    },
+    finish: (edit state, take report) => state.finish_job(report),
+  )
+
+  join_row(finished.close(), join).into_root(join)
+}
+
+pub inline fn do_fold_job<A: Owned + Copy, E>(
+  take job: rows.Job<Tree<A>>,
+  visit: pure fn(Size) -> A fails E,
+  join: pure fn(edit A, take A),
+) -> rows.Report<Tree<A>, E> {
+  match take job {
+    :run(batch) => {
+      value = reduce_batch(batch, visit, join) catch reason { return :stopped(batch, reason) }
+      :ran(Part { batch, value })
+    }
+    :join(row) => {
+      batch = Batch { start: row.start, end: row.end, role: :alone }
+      :joined(Part { batch, value: join_row(row, join) })
+    }
+  }
+}
+
+pub fn join_row<A: Owned + Copy>(take row: Row<Tree<A>>, join: pure fn(edit A, take A)) -> Tree<A> {
+  claim every all: List<A> {
+    if is_row_of(row, all, join) {
+      result.covers(row.start, row.end) and result.is_made_of(all, join)
+    }
+  }
+
+  var tree = Tree<A>.new()
+  spec whole = row
+  for k, part in take row.parts {
+    invariant every all: List<A> {
+      if is_row_of(whole, all, join) {
+        tree.covers(whole.start, if k == 0 { whole.start } else { whole.parts[k - 1].batch.end })
+          and tree.is_made_of(all, join)
+      }
+    }
+
+    tree.append(take part.value, join)
+  }
+
+  tree
+}
+
+// Whether the part has the tree of its own batch, if the items have these values.
+pub spec fn is_part_of<A: Owned + Copy>(
+  part: Part<Tree<A>>,
+  all: [A],
+  join: pure fn(edit A, take A),
+) -> Bool {
+  part.value.covers(part.batch.start, part.batch.end) and part.value.is_made_of(all, join)
+}
+
+pub spec fn is_row_of<A: Owned + Copy>(
+  row: Row<Tree<A>>,
+  all: [A],
+  join: pure fn(edit A, take A),
+) -> Bool {
+  row.is_valid() and every part in row.parts { is_part_of(part, all, join) }
+}
+
+pub fn reduce_batch<A: Owned + Copy, E>(
+  batch: Batch,
+  visit: pure fn(Size) -> A fails E,
+  join: pure fn(edit A, take A),
+) -> Tree<A> fails E {
+  claim if succeeds and batch.start <= batch.end { result.covers(batch.start, batch.end) }
+  claim every all: List<A> {
+    if succeeds and makes(visit, all, batch) { result.is_made_of(all, join) }
+  }
+
+  var tree = Tree<A>.new()
+  if batch.role is not :shared {
+    for item in batch.start..batch.end {
+      invariant every all: List<A> {
+        if makes(visit, all, batch) { tree.is_made_of(all, join) }
+      }
+
+      tree.push(item, visit(item), join)
+    }
+
+    return tree
+  }
+
+  var values = List<A?>.filled_by(batch.end - batch.start, _ => none)
+  parallel.each_index(values.size, k => values[k] = some(visit(batch.start + k)))
+  spec made = values
+  prove every k in 0..made.size {
+    visit(batch.start + k) returns value and identical(made[k], some(value))
+  }
+
+  for k, value in take values {
+    invariant tree.covers(batch.start, batch.start + k)
+
+    tree.push(batch.start + k, take value else panic("a parallel loop skipped an item"), join)
+  }
+
+  tree
+}
+
+// Whether `visit` makes these values for the batch's items.
+pub spec fn makes<A: Owned + Copy, E>(
+  visit: pure fn(Size) -> A fails E,
+  all: [A],
+  batch: Batch,
+) -> Bool {
+  every item in batch.start..batch.end {
+    visit(item) returns value and identical(all.get(item), some(value))
+  }
 }
 
 pub inline fn fold_at<A: Owned + Copy, E>(

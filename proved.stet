@@ -5,7 +5,7 @@ import ./agenda { Agenda, Job }
 import ./blocks { BlockSize }
 import ./checking
 import ./finds { Finds, Limit }
-import ./folding
+import ./folding { do_fold_job, is_part_of, is_row_of, join_row, makes, reduce_batch }
 import ./grouping { grouped, plain_fold, subtrees_change_nothing }
 import ./hits { Hit, are_hits, is_reached, rank }
 import ./limiting
@@ -19,7 +19,6 @@ import ./rows { Rows }
 import ./schedule { Batch, BatchSize, Pace, Schedule, Stop, ThreadCount }
 import ./sequential { all_pass, is_first_failure }
 import ./tree { Tree }
-import ./workers { do_fold_job, is_part_of, is_row_of, join_row, makes, reduce_batch }
 
 // However threads race to report failures, the loop ends with one that really happened, and none
 // that was reported came before it.
@@ -385,8 +384,9 @@ pub fn concat_in_batches(
   total.into_list()
 }
 
-// Plays the threads as `run_in_any_order` does, but as `reduce` uses them. However the values
-// are cut into batches, and whatever order the jobs end in, they're joined in the documented tree.
+// Plays the threads as `run_in_any_order` does, but as `folding.reduce` uses them. However the
+// values are cut into batches, and whatever order the jobs end in, they're joined in the documented
+// tree.
 pub fn reduce_in_any_order<A: Owned + Copy, E>(
   values: List<A>,
   visit: pure fn(Size) -> A fails E,
