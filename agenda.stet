@@ -6,6 +6,7 @@
 
 import ./parts { Part, are_in_order }
 import ./schedule { Batch, Schedule }
+import ./workers { JobSource }
 
 // Handing out a job costs about a microsecond, so a job that adds waits for this many of the
 // longest batches, or for as many items in shorter ones.
@@ -53,77 +54,83 @@ pub fn Agenda.new(take schedule: Schedule<E>, take total: A) -> Agenda<P, A, E> 
   Agenda { schedule, total }
 }
 
-pub fn Agenda.next_job(edit self) -> Job<P, A>? {
-  claim if @schedule.stop is some(stop) {
-    result is none or (result is some(:run(batch)) and batch.end <= stop.start)
-  }
-
-  // Only a stop, the end of the items, a job that's adding or a tick leaves a thread idle. A slow
-  // batch never does.
-  claim if result is none { @schedule.may_refuse() or @total is none }
-  claim @schedule.has_given(if result is some(:run(batch)) { batch } else { none }, old @schedule)
-
-  // A job that adds gets the only total, and the parts that come next in it.
-  claim if (old self).is_valid() { @is_valid() }
-  claim every part: Part<P> {
-    if @holds(part) { (old self).holds(part) }
-  }
-
-  claim if result is some(:add(total, parts)) {
-    identical(old @total, some(total))
-      and @total is none
-      and (are_in_order(parts, (old self).first_unadded(), @first_unadded())
-        or not (old self).is_valid())
-      and every part in parts { (old self).holds(part) }
-  } else {
-    identical(@total, old @total) and @first_unadded() == (old self).first_unadded()
-  }
-
-  // After a stop the total is of no use, but an earlier item may still fail.
-  if @schedule.stop is none {
-    ready = @ready_batches()
-    if ready >= batches_per_job and @total.take() is some(total) {
-      return :add(total, @ready.take())
+pub Agenda<P: Owned, A: Owned, E: Owned> is JobSource {
+  fn next_job(edit self) -> Job<P, A>? {
+    claim if @schedule.stop is some(stop) {
+      result is none or (result is some(:run(batch)) and batch.end <= stop.start)
     }
 
-    if ready >= max_ready_batches { return none }
+    // Only a stop, the end of the items, a job that's adding or a tick leaves a thread idle. A slow
+    // batch never does.
+    claim if result is none { @schedule.may_refuse() or @total is none }
+    claim @schedule.has_given(if result is some(:run(batch)) { batch } else { none }, old @schedule)
+
+    // A job that adds gets the only total, and the parts that come next in it.
+    claim if (old self).is_valid() { @is_valid() }
+    claim every part: Part<P> {
+      if @holds(part) { (old self).holds(part) }
+    }
+
+    claim if result is some(:add(total, parts)) {
+      identical(old @total, some(total))
+        and @total is none
+        and (are_in_order(parts, (old self).first_unadded(), @first_unadded())
+          or not (old self).is_valid())
+        and every part in parts { (old self).holds(part) }
+    } else {
+      identical(@total, old @total) and @first_unadded() == (old self).first_unadded()
+    }
+
+    // After a stop the total is of no use, but an earlier item may still fail.
+    if @schedule.stop is none {
+      ready = @ready_batches()
+      if ready >= batches_per_job and @total.take() is some(total) {
+        return :add(total, @ready.take())
+      }
+
+      if ready >= max_ready_batches { return none }
+    }
+
+    :run(try @schedule.next_batch())
   }
 
-  :run(try @schedule.next_batch())
+  fn finish_job(edit self, take report: Report<P, A, E>) {
+    claim match report {
+      :ran(part) => @schedule.has_finished(part.batch, none, old @schedule)
+      :stopped(batch, reason) => @schedule.has_finished(batch, some(reason), old @schedule)
+      :added(_) => identical(@schedule, old @schedule)
+    }
+
+    claim identical(@total, if report is :added(total) { some(total) } else { old @total })
+    claim if (old self).is_valid() {
+      @is_valid() and @first_unadded() == (old self).first_unadded()
+    }
+
+    claim every part: Part<P> {
+      if (old self).is_valid() and @holds(part) {
+        (old self).holds(part)
+          or (report is :ran(made) and identical(made, part) and part.batch.role is not :tick)
+      }
+    }
+
+    match take report {
+      :ran(part) => {
+        @schedule.finish(part.batch, none)
+        if part.batch.role is not :tick { @put_in_order(part) }
+      }
+      :stopped(batch, reason) => @schedule.finish(batch, some(reason))
+      :added(total) => @total = total
+    }
+  }
+
+  fn batch_of(job: Job<P, A>) -> Batch? {
+    if job is :run(batch) { batch } else { none }
+  }
 }
 
 fn Agenda.ready_batches(self) -> Int {
   first = @ready.first() else return 0
   (@next_item - first.batch.start) / @schedule.max_batch_size
-}
-
-pub fn Agenda.finish_job(edit self, take report: Report<P, A, E>) {
-  claim match report {
-    :ran(part) => @schedule.has_finished(part.batch, none, old @schedule)
-    :stopped(batch, reason) => @schedule.has_finished(batch, some(reason), old @schedule)
-    :added(_) => identical(@schedule, old @schedule)
-  }
-
-  claim identical(@total, if report is :added(total) { some(total) } else { old @total })
-  claim if (old self).is_valid() {
-    @is_valid() and @first_unadded() == (old self).first_unadded()
-  }
-
-  claim every part: Part<P> {
-    if (old self).is_valid() and @holds(part) {
-      (old self).holds(part)
-        or (report is :ran(made) and identical(made, part) and part.batch.role is not :tick)
-    }
-  }
-
-  match take report {
-    :ran(part) => {
-      @schedule.finish(part.batch, none)
-      if part.batch.role is not :tick { @put_in_order(part) }
-    }
-    :stopped(batch, reason) => @schedule.finish(batch, some(reason))
-    :added(total) => @total = total
-  }
 }
 
 fn Agenda.put_in_order(edit self, take part: Part<P>) {

@@ -8,7 +8,7 @@ import ./ranges { Range }
 import ./schedule { Batch, BatchSize }
 import ./sequential { all_pass, is_first_failure }
 import ./stretch
-import ./workers { each_batch }
+import ./workers { BatchEnd, run_jobs }
 
 // Calls `check` with each of the range's numbers, or fails with its earliest failure. A range
 // that's too long for one schedule is run in legs, one after another.
@@ -31,6 +31,17 @@ pub fn check_range<E>(
 // Calls `check` with each item's index, or fails with its earliest failure.
 pub fn check_each<E>(plan: Plan, check: pure fn(Int) fails E) fails E {
   each_batch(plan, batch => check_batch(plan, batch, plan.suits_lanes(batch.start), check))
+}
+
+// Calls `run` with batches that cover the items, or fails as the earliest call that fails does.
+fn each_batch<E>(plan: Plan, run: pure fn(Batch) fails E) fails E {
+  can_fail = not (E is nothing)
+  if plan.only_batch(can_fail) is some(batch) { return run(batch) }
+
+  run_jobs(plan.schedule<E>(can_fail), plan.threads, (take batch) => {
+    run(batch) catch reason { return BatchEnd { batch, reason: some(reason) } }
+    BatchEnd<E> { batch }
+  }).fail_if_stopped()
 }
 
 pub inline fn check_batch<E>(plan: Plan, batch: Batch, in_lanes: Bool, check: pure fn(Int) fails E)

@@ -11,6 +11,7 @@ import ./plan { Plan }
 import ./rows { Row, Rows }
 import ./schedule { Batch, ThreadCount }
 import ./tree { Tree }
+import ./workers { run_jobs }
 
 // A thread takes eight blocks at a time if they're shorter than this, since handing one out would
 // cost more than folding it. Taking more than one has a price, which is that slow neighbors share a
@@ -102,17 +103,8 @@ fn reduce<A: Owned + Copy, E>(
     return reduce_batch(batch, visit, join).into_root(join)
   }
 
-  finished = parallel.work_through(
-    Rows<Tree<A>, E>.new(plan.schedule<E>(can_fail)),
-    at_once: plan.threads,
-    next: (edit state) => state.next_job(),
-    run: (take job) => {
-      if job is :run(batch) { batch.mark_time() }
-      do_fold_job(job, visit, join)
-    },
-    finish: (edit state, take report) => state.finish_job(report),
-  )
-
+  source = Rows<Tree<A>, E>.new(plan.schedule<E>(can_fail))
+  finished = run_jobs(source, plan.threads, (take job) => do_fold_job(job, visit, join))
   join_row(finished.close(), join).into_root(join)
 }
 

@@ -8,6 +8,7 @@ import ./plan { Plan }
 import ./quota { Done, Job, Quota }
 import ./ranges { Range }
 import ./schedule { Batch, BatchSize }
+import ./workers { run_jobs }
 
 // Returns the first `limit` results of `f` that aren't none, or fails with any earlier failure. A
 // range that's too long for one schedule is run in legs, one after another.
@@ -35,16 +36,10 @@ pub fn filter_map_range<U: Owned, E>(
 fn find<U: Owned, E>(plan: Plan, limit: Limit, f: pure fn(Int) -> U? fails E) -> Finds<U, E> {
   if plan.threads == 1 { return Finds.of(0, plan.item_count, limit, f) }
 
-  finished = parallel.work_through(
-    Quota<U, E>.new(plan.schedule<Done>(can_fail: true), limit),
-    at_once: plan.threads,
-    next: (edit state) => state.next_job(),
-    run: (take job) => {
-      job.batch.mark_time()
-      Part { batch: job.batch, value: find_in_batch(plan, job, f) }
-    },
-    finish: (edit state, take part) => state.finish_job(part),
-  )
+  source = Quota<U, E>.new(plan.schedule<Done>(can_fail: true), limit)
+  finished = run_jobs(source, plan.threads, (take job) => {
+    Part { batch: job.batch, value: find_in_batch(plan, job, f) }
+  })
 
   finished.close()
 }

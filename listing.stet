@@ -10,6 +10,7 @@ import ./parts { Part }
 import ./plan { Plan, start_of }
 import ./results { Pieces, Results, flat }
 import ./schedule { Batch }
+import ./workers { run_jobs }
 
 // Joins the lists that `visit` makes for bounds that cover the items, in order. It may make up to
 // one result for each item.
@@ -36,17 +37,8 @@ fn gather<P: Owned, A: Owned, E>(
     return added(empty, [Part { batch, value: run(batch) }], add)
   }
 
-  finished = parallel.work_through(
-    Agenda<P, A, E>.new(plan.schedule<E>(can_fail), empty),
-    at_once: plan.threads,
-    next: (edit state) => state.next_job(),
-    run: (take job) => {
-      if job is :run(batch) { batch.mark_time() }
-      do_job(job, run, add)
-    },
-    finish: (edit state, take report) => state.finish_job(report),
-  )
-
+  source = Agenda<P, A, E>.new(plan.schedule<E>(can_fail), empty)
+  finished = run_jobs(source, plan.threads, (take job) => do_job(job, run, add))
   (total, rest) = finished.close()
   added(total, rest, add)
 }

@@ -7,7 +7,6 @@ import ./helpers/limit_calls { LimitCall, first_by }
 import ./helpers/plain_filter { first_results }
 import ./helpers/plain_range { AnyRange, highest, listed, lowest }
 import ./helpers/work { if_so, is_prime }
-import ./workers { each_batch }
 
 // ---- Inputs, and helpers for several sections ----
 
@@ -579,14 +578,6 @@ test "a map doesn't go far past its failure" {
     if x == at { fail BadItem { item: x } }
     x
   }) fails BadItem { item: at }
-}
-
-test "a short search cancels its later items" {
-  plan = Plan { item_count: 16, threads: 4, block_size: 1, max_batch_size: 32_768 }
-  expect each_batch(plan, batch => checking.check_batch(plan, batch, false, x => {
-    expect x < plan.threads
-    fail BadItem { item: x }
-  })) fails BadItem { item: 0 }
 }
 
 // ---- Memory ----

@@ -101,9 +101,9 @@ pub fn wait_for_items(edit schedule: Schedule<Int>) -> Batch? {
 // What happened in a loop: the jobs that were run, and the failure that it ended with.
 pub data Run { batches: List<Batch>, stop: Stop<Int>? }
 
-// Plays the threads, as `each_batch` uses them. A batch fails at its first item that `is_bad`. Each
-// of the `turns` names a job that ends, or else has a thread ask for one, so they can spell out any
-// order on any number of threads.
+// Plays the threads, as `checking.each_batch` uses them. A batch fails at its first item that
+// `is_bad`. Each of the `turns` names a job that ends, or else has a thread ask for one, so they
+// can spell out any order on any number of threads.
 pub fn run_in_any_order(
   is_bad: [Bool],
   threads: ThreadCount,

@@ -10,6 +10,7 @@ import ./finds { Finds, Limit, are_apart, count_results, is_right }
 import ./hits { Hit, are_sorted, is_reached, rank, rank_grows }
 import ./parts { Part }
 import ./schedule { Batch, Schedule, Stop }
+import ./workers { JobSource }
 
 // A batch, and the most results that could still be wanted from it.
 pub data Job { batch: Batch, limit: Limit }
@@ -29,28 +30,48 @@ pub fn Quota.new(take schedule: Schedule<Done>, limit: Limit) -> Quota<U, E> {
   Quota { schedule, limit }
 }
 
-pub fn Quota.next_job(edit self) -> Job? {
-  claim @schedule.has_given(result?.batch, old @schedule)
-  claim if result is none { @schedule.may_refuse() }
+pub Quota<U: Owned, E: Owned> is JobSource {
+  fn next_job(edit self) -> Job? {
+    claim @schedule.has_given(result?.batch, old @schedule)
+    claim if result is none { @schedule.may_refuse() }
 
-  // A job is never asked for fewer results than a sequential loop would take from its batch.
-  claim every all: List<Hit<U, E>> {
-    if (old self).agrees_with(all) {
-      @agrees_with(all)
-        and if result is some(job) and job.batch.role is not :tick {
-          job.limit >= @limit - rank(all, job.batch.start)
-        }
+    // A job is never asked for fewer results than a sequential loop would take from its batch.
+    claim every all: List<Hit<U, E>> {
+      if (old self).agrees_with(all) {
+        @agrees_with(all)
+          and if result is some(job) and job.batch.role is not :tick {
+            job.limit >= @limit - rank(all, job.batch.start)
+          }
+      }
     }
+
+    batch = try @schedule.next_batch()
+    if batch.role is :tick { return Job { batch, limit: 0 } }
+
+    // There are usually far fewer parts after the batch than before it.
+    place = @place_of(batch)
+    later = count_results(@parts[place..])
+    proof earlier_parts_count(old self, place, batch.start)
+    Job { batch, limit: @limit - (@result_count - later) }
   }
 
-  batch = try @schedule.next_batch()
-  if batch.role is :tick { return Job { batch, limit: 0 } }
+  fn finish_job(edit self, take part: Part<Finds<U, E>>) {
+    claim @schedule.stops_waiting(part.batch, old @schedule) and @gains_only(part.batch, old self)
+    claim every all: List<Hit<U, E>> {
+      if (old self).can_take(part, all) {
+        @loses_no_hit(all, old self) and every n, hit in all {
+          if is_reached(all, 0, n, @limit) and part.batch.has(hit.item) { @holds(hit.item) }
+        }
+      }
+    }
 
-  // There are usually far fewer parts after the batch than before it.
-  place = @place_of(batch)
-  later = count_results(@parts[place..])
-  proof earlier_parts_count(old self, place, batch.start)
-  Job { batch, limit: @limit - (@result_count - later) }
+    @schedule.finish(part.batch, if part.value.error is none { none } else { Done {} })
+    if part.value.is_empty() { return }
+    @put_in_order(part)
+    if @result_count >= @limit { @stop_at_limit() }
+  }
+
+  fn batch_of(job: Job) -> Batch? { job.batch }
 }
 
 fn Quota.place_of(self, batch: Batch) -> Size {
@@ -58,22 +79,6 @@ fn Quota.place_of(self, batch: Batch) -> Size {
   claim every k in result..@parts.size { @parts[k].batch.start >= batch.start }
 
   (@parts.find_last_where(part => part.batch.start < batch.start) else -1) + 1
-}
-
-pub fn Quota.finish_job(edit self, take part: Part<Finds<U, E>>) {
-  claim @schedule.stops_waiting(part.batch, old @schedule) and @gains_only(part.batch, old self)
-  claim every all: List<Hit<U, E>> {
-    if (old self).can_take(part, all) {
-      @loses_no_hit(all, old self) and every n, hit in all {
-        if is_reached(all, 0, n, @limit) and part.batch.has(hit.item) { @holds(hit.item) }
-      }
-    }
-  }
-
-  @schedule.finish(part.batch, if part.value.error is none { none } else { Done {} })
-  if part.value.is_empty() { return }
-  @put_in_order(part)
-  if @result_count >= @limit { @stop_at_limit() }
 }
 
 fn Quota.put_in_order(edit self, take part: Part<Finds<U, E>>) {

@@ -6,6 +6,7 @@
 
 import ./parts { Part, are_in_order }
 import ./schedule { Batch, Schedule }
+import ./workers { JobSource }
 
 // The parts for the items from `start` up to `end`, in order.
 pub data Row<P> { start: Size, end: Size, parts: List<Part<P>> }
@@ -39,55 +40,61 @@ fn Rows.parts_per_join(self) -> Int {
   if @schedule.pace is :may_stop { 16 } else { 3 }
 }
 
-pub fn Rows.next_job(edit self) -> Job<P>? {
-  // More totals are only made while every row is short, and a slow job leaves no thread idle.
-  claim if result is some(:run(_)) {
-    every row in @rows { row.parts.size < 16 }
+pub Rows<P: Owned, E: Owned> is JobSource {
+  fn next_job(edit self) -> Job<P>? {
+    // More totals are only made while every row is short, and a slow job leaves no thread idle.
+    claim if result is some(:run(_)) {
+      every row in @rows { row.parts.size < 16 }
+    }
+
+    claim if result is none { @schedule.may_refuse() }
+    claim @schedule.has_given(if result is some(:run(batch)) { batch } else { none }, old @schedule)
+
+    claim if (old self).is_valid() {
+      @is_valid() and if result is some(:join(row)) { row.is_valid() }
+    }
+
+    claim every part: Part<P> {
+      if @holds(part) { (old self).holds(part) }
+    }
+
+    claim if result is some(:join(row)) {
+      every part in row.parts { (old self).holds(part) }
+    }
+
+    if @rows.find_where(row => row.parts.size >= @parts_per_join()) is some(k) {
+      return :join(@rows.swap_remove(k))
+    }
+
+    :run(try @schedule.next_batch())
   }
 
-  claim if result is none { @schedule.may_refuse() }
-  claim @schedule.has_given(if result is some(:run(batch)) { batch } else { none }, old @schedule)
+  fn finish_job(edit self, take report: Report<P, E>) {
+    claim match report {
+      :ran(part) => @schedule.has_finished(part.batch, none, old @schedule)
+      :stopped(batch, reason) => @schedule.has_finished(batch, some(reason), old @schedule)
+      :joined(_) => identical(@schedule, old @schedule)
+    }
 
-  claim if (old self).is_valid() {
-    @is_valid() and if result is some(:join(row)) { row.is_valid() }
-  }
+    claim if (old self).is_valid() { @is_valid() }
+    claim every part: Part<P> {
+      if @holds(part) {
+        (old self).holds(part) or (report is :ran(made) | :joined(made) and identical(made, part))
+      }
+    }
 
-  claim every part: Part<P> {
-    if @holds(part) { (old self).holds(part) }
-  }
-
-  claim if result is some(:join(row)) {
-    every part in row.parts { (old self).holds(part) }
-  }
-
-  if @rows.find_where(row => row.parts.size >= @parts_per_join()) is some(k) {
-    return :join(@rows.swap_remove(k))
-  }
-
-  :run(try @schedule.next_batch())
-}
-
-pub fn Rows.finish_job(edit self, take report: Report<P, E>) {
-  claim match report {
-    :ran(part) => @schedule.has_finished(part.batch, none, old @schedule)
-    :stopped(batch, reason) => @schedule.has_finished(batch, some(reason), old @schedule)
-    :joined(_) => identical(@schedule, old @schedule)
-  }
-
-  claim if (old self).is_valid() { @is_valid() }
-  claim every part: Part<P> {
-    if @holds(part) {
-      (old self).holds(part) or (report is :ran(made) | :joined(made) and identical(made, part))
+    match take report {
+      :ran(part) => {
+        @schedule.finish(part.batch, none)
+        if part.batch.role is not :tick { @put_in_row(part) }
+      }
+      :stopped(batch, reason) => @schedule.finish(batch, some(reason))
+      :joined(part) => @put_in_row(part)
     }
   }
 
-  match take report {
-    :ran(part) => {
-      @schedule.finish(part.batch, none)
-      if part.batch.role is not :tick { @put_in_row(part) }
-    }
-    :stopped(batch, reason) => @schedule.finish(batch, some(reason))
-    :joined(part) => @put_in_row(part)
+  fn batch_of(job: Job<P>) -> Batch? {
+    if job is :run(batch) { batch } else { none }
   }
 }
 

@@ -1,28 +1,47 @@
-// Runs a schedule's batches on threads.
+// Runs a loop's jobs on threads. Every loop that has a schedule goes through here.
 
 import parallel
-import ./plan { Plan }
-import ./schedule { Batch }
+import ./schedule { Batch, Schedule, ThreadCount }
 
-type Ending<E> { batch: Batch, reason: E? }
+// The state that a loop's threads share. It hands out their jobs, and is told how each one ended.
+// Only one thread uses it at a time.
+pub trait JobSource: Owned {
+  type Job: Owned
+  type Report: Owned
 
-// Calls `run` with batches that cover the items, or fails as the earliest call that fails does.
-pub fn each_batch<E>(plan: Plan, run: pure fn(Batch) fails E) fails E {
-  can_fail = not (E is nothing)
-  if plan.only_batch(can_fail) is some(batch) { return run(batch) }
+  // The job for an idle thread. The loop ends once there's none, and none is under way.
+  next_job(edit self) -> Self.Job?
+  finish_job(edit self, take report: Self.Report)
 
-  // With no more batches under way than threads, one is only claimed when a thread is idle.
-  finished = parallel.work_through(
-    plan.schedule<E>(can_fail),
-    at_once: plan.threads,
-    next: (edit state) => state.next_batch(),
-    run: (take batch) => {
-      batch.mark_time()
-      run(batch) catch reason { return Ending { batch, reason: some(reason) } }
-      Ending<E> { batch, reason: none }
+  // The schedule's batch that a job runs. It's none if the job only puts results together.
+  batch_of(job: Self.Job) -> Batch?
+}
+
+// Runs all of the source's jobs, and returns the source as they've left it.
+pub fn run_jobs<S: JobSource>(
+  take source: S,
+  threads: ThreadCount,
+  run: pure fn(take S.Job) -> S.Report,
+) -> S {
+  // With no more jobs under way than threads, one is only claimed when a thread is idle.
+  parallel.work_through(
+    source,
+    at_once: threads,
+    next: (edit state) => state.next_job(),
+    run: (take job) => {
+      if S.batch_of(job) is some(batch) { batch.mark_time() }
+      run(job)
     },
-    finish: (edit state, take report) => state.finish(report.batch, take report.reason),
+    finish: (edit state, take report) => state.finish_job(report),
   )
+}
 
-  finished.fail_if_stopped()
+// A batch that has ended, with its failure if it had one.
+pub data BatchEnd<E> { batch: Batch, reason: E? = none }
+
+// A loop with no results to put together needs nothing but its schedule.
+pub Schedule<E: Owned> is JobSource {
+  fn next_job(edit self) -> Batch? { @next_batch() }
+  fn finish_job(edit self, take report: BatchEnd<E>) { @finish(report.batch, take report.reason) }
+  fn batch_of(job: Batch) -> Batch? { job }
 }
