@@ -1,6 +1,7 @@
 import ./helpers/failures { BadItem, ending }
 import ./helpers/plain_filter { Outcome, first_results, result_at }
-import ./helpers/simulated_threads { time_marked }
+import ./helpers/simulated_threads { play_jobs }
+import ./helpers/work { if_so }
 
 // In a test, jobs never overlap, so a loop that may stop doesn't come to share a batch.
 test "a shared batch ends as a loop that breaks does" (outcomes: List<Outcome>, start: u8) {
@@ -13,35 +14,19 @@ test "a shared batch ends as a loop that breaks does" (outcomes: List<Outcome>, 
   }
 }
 
-// A job that a simulated thread is running, and the time in nanoseconds at which it ends.
-data Running { part: Part<Finds<Int, BadItem>>, ends_at: Int }
-
 // Plays a filter on four simulated threads. As with primes near 10^10, one number in 23 passes, and
 // those take nearly all the time, at 0.2 ms each. Nobody helps with a job.
 fn time_to_limit(item_count: Size, limit: Limit) -> Duration {
   plan = Plan { ..Plan.new(item_count, is_range: true), threads: 4 }
   var state = Quota<Int, BadItem>.new(plan.schedule<Done>(can_fail: true), limit)
-  var running = List<Running>(), now = 0
-  loop {
-    while running.size < plan.threads and state.next_job() is some(job) {
-      batch = job.batch
-      value = Finds<Int, BadItem>.of(batch.start, batch.end, job.limit, i => if i % 23 == 19 {
-        some(i)
-      } else {
-        none
-      })
-
-      ends_at = now + 200 + time_marked(batch) + 200_000 * value.results.size
-      running.push(Running { part: Part { batch, value }, ends_at })
-    }
-
-    done = running.remove(running.find_min_by(job => job.ends_at) else break)
-    now = done.ends_at
-    state.finish_job(done.part)
-  }
+  time = play_jobs(edit state, plan.threads, job => {
+    batch = job.batch
+    value = Finds<Int, BadItem>.of(batch.start, batch.end, job.limit, i => if_so(i % 23 == 19, i))
+    (Part { batch, value }, 200 + 200_000 * value.results.size)
+  })
 
   expect state.close().into_list() == List.filled_by(limit, k => 23 * k + 19)
-  1us * (now / 1000)
+  time
 }
 
 test "four threads halve the time of a slow filter, however long its input goes on" {
