@@ -4,30 +4,29 @@
 // stop, and just one of those may take far longer than the whole search. How fast the opening goes
 // also shows how many items a batch needs to be worth handing out.
 //
-// An idle thread's ticks measure the time (schedule.stet). If the opening meets a slow item, it
-// ends without waiting for it.
+// An idle thread's ticks measure the time (ticks.stet). If the opening meets a slow item, it ends
+// after `max_ticks`, without waiting for it.
+
+import ./ticks { max_ticks, min_opening_ticks }
 
 // The opening covers this fraction of the items.
 const fraction = 64
 
-// But it goes on until it has this many items or this many ticks. Before then, a loop may not reach
-// far enough ahead for its batches to be worth sharing (schedule.stet).
+// But it goes on until it has this many items, or has lasted `min_opening_ticks`. Before then, a
+// loop may not reach far enough ahead for its batches to be worth sharing (schedule.stet).
 const min_size = 4096
-const min_ticks = 8
-
-// It always ends after this many ticks, which is about a tenth of a millisecond.
-pub const max_ticks = 32
 
 // Nobody can help with a step, so it's no longer than a block, or a quarter of all before it.
 const block_size = 256
 
-pub type Opening { end: Size, done: Size = 0, pub readonly ticks: Size = 0 }
+// `done` is how many items it has run, and `duration` is how many ticks that took.
+pub type Opening { end: Size, done: Size = 0, pub readonly duration: Size = 0 }
 
 pub fn Opening.new(item_count: Size) -> Opening { Opening { end: item_count.ceil_div(fraction) } }
 
 pub fn Opening.is_over(self) -> Bool {
-  can_share = @done >= min_size or @ticks >= min_ticks
-  (@done >= @end and can_share) or @ticks >= max_ticks
+  can_share = @done >= min_size or @duration >= min_opening_ticks
+  (@done >= @end and can_share) or @duration >= max_ticks
 }
 
 // How many items to run next.
@@ -42,8 +41,8 @@ pub fn Opening.finish_step(edit self, end: Size) {
 }
 
 pub fn Opening.finish_tick(edit self) {
-  if not @is_over() { @ticks += 1 }
+  if not @is_over() { @duration += 1 }
 }
 
 // How many items would take as long as the longest opening, at the speed of this one.
-pub fn Opening.grain(self) -> Int { @done * max_ticks / (@ticks + 1) }
+pub fn Opening.grain(self) -> Int { @done * max_ticks / (@duration + 1) }

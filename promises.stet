@@ -37,7 +37,7 @@ spec fn Schedule.stays_in_bounds(self, given: Batch?, before: Schedule<E>) -> Bo
 
 // It only begins to wait for a scout or a tick by handing that out.
 spec fn Schedule.awaits_only_real_jobs(self, given: Batch?, before: Schedule<E>) -> Bool {
-  @is_ticking == (before.is_ticking or given?.role == :tick) and every start: Int {
+  @ticks.is_under_way == (before.ticks.is_under_way or given?.role == :tick) and every start: Int {
     if @awaits_scout(start) {
       before.awaits_scout(start)
         or (given is some(batch) and batch.role is :scout and batch.start == start)
@@ -48,20 +48,21 @@ spec fn Schedule.awaits_only_real_jobs(self, given: Batch?, before: Schedule<E>)
 // Every job but a tick uses up some items, and only so many ticks come in a row.
 spec fn Schedule.makes_progress(self, given: Batch?, before: Schedule<E>) -> Bool {
   if given is some(batch) and batch.role is not :tick {
-    @left_count() < before.left_count() and @waited <= before.waited
+    @left_count() < before.left_count() and @ticks.waited <= before.ticks.waited
   } else {
     @left_count() == before.left_count()
-      and (@waited, @claimed) == (before.waited, before.claimed)
-      and (given is none or (not before.is_ticking and @waited < max_ticks))
+      and (@ticks.waited, @claimed) == (before.ticks.waited, before.claimed)
+      and (given is none or (not before.ticks.is_under_way and @ticks.waited < max_ticks))
   }
 }
 
 // While there are items to claim, a thread is only refused if another has a tick. An item that's
 // held is only refused while its batch has a scout out.
 pub spec fn Schedule.may_refuse(self) -> Bool {
-  (@stop is not none or @claimed == @item_count or @is_ticking) and every item in 0..@claimed {
-    if @is_left(item) { @awaits_scout(@scout_after(item)) }
-  }
+  (@stop is not none or @claimed == @item_count or @ticks.is_under_way)
+    and every item in 0..@claimed {
+      if @is_left(item) { @awaits_scout(@scout_after(item)) }
+    }
 }
 
 // What a schedule promises when it's told that a batch has ended, with any `reason` for failing.
@@ -90,8 +91,8 @@ spec fn Schedule.drops_only_items_after(self, start: Int, before: Schedule<E>) -
 
 // Nothing waits for a scout or a tick that has ended.
 pub spec fn Schedule.stops_waiting(self, batch: Batch, before: Schedule<E>) -> Bool {
-  @is_ticking == (before.is_ticking and batch.role is not :tick)
-    and @waited == before.waited + Int(batch.role is :tick)
+  @ticks.is_under_way == (before.ticks.is_under_way and batch.role is not :tick)
+    and @ticks.waited == before.ticks.waited + Int(batch.role is :tick)
     and every start: Int {
       if @awaits_scout(start) {
         before.awaits_scout(start) and not (batch.role is :scout and batch.start == start)

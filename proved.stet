@@ -10,7 +10,6 @@ import ./grouping { grouped, plain_fold, subtrees_change_nothing }
 import ./hits { Hit, are_hits, is_reached, rank }
 import ./limiting
 import ./listing { do_job, list_batch, lists }
-import ./opening { max_ticks }
 import ./parts { Part, are_in_order }
 import ./plan { Plan, start_of }
 import ./quota { Done, Quota }
@@ -18,6 +17,7 @@ import ./results { Pieces, Results, flat, flat_joins }
 import ./rows { Rows }
 import ./schedule { Batch, BatchSize, Pace, Schedule, Stop, ThreadCount }
 import ./sequential { all_pass, is_first_failure }
+import ./ticks { max_ticks }
 import ./tree { Tree }
 
 // However threads race to report failures, the loop ends with one that really happened, and none
@@ -84,11 +84,13 @@ proof fn narrower_subtree_fits(start: Size, width: BatchSize, next_width: BatchS
 // While there are items to claim, an idle thread gets some after at most 32 ticks. None of
 // the other jobs has to end, so no slow item can keep it idle, whether in the opening or a scout.
 pub fn wait_for_items(edit schedule: Schedule<Int>) -> Batch? {
-  require schedule.stop is none, schedule.claimed < schedule.item_count, not schedule.is_ticking
+  require schedule.stop is none,
+    schedule.claimed < schedule.item_count,
+    not schedule.ticks.is_under_way
   claim result is some(batch) and batch.start < batch.end
 
   for ticks in 0..33 {
-    invariant not schedule.is_ticking and ticks <= min(schedule.waited, 32)
+    invariant not schedule.ticks.is_under_way and ticks <= min(schedule.ticks.waited, 32)
 
     batch = try schedule.next_batch()
     if batch.role is not :tick { return batch }
@@ -142,8 +144,8 @@ pub fn run_in_any_order(
       }
     }
 
-    invariant running.count(batch => batch.role is :tick) == Int(schedule.is_ticking)
-    invariant if schedule.is_ticking { schedule.waited < max_ticks }
+    invariant running.count(batch => batch.role is :tick) == Int(schedule.ticks.is_under_way)
+    invariant if schedule.ticks.is_under_way { schedule.ticks.waited < max_ticks }
 
     invariant times_run(running, item) + times_run(ended, item) + Int(schedule.is_left(item)) <= 1
     invariant times_run(running, item) + times_run(ended, item) + Int(schedule.is_left(item)) == 1
@@ -158,7 +160,7 @@ pub fn run_in_any_order(
 
     decreases (
       schedule.left_count(),
-      2 * max(max_ticks - schedule.waited, 0) - Int(schedule.is_ticking),
+      2 * max(max_ticks - schedule.ticks.waited, 0) - Int(schedule.ticks.is_under_way),
       running.size,
       turns.size - turn,
     )
@@ -527,7 +529,8 @@ pub fn filter_in_any_order<E: Owned>(
       }
     }
 
-    invariant running.count(job => job.batch.role is :tick) == Int(state.schedule.is_ticking)
+    invariant running.count(job => job.batch.role is :tick)
+      == Int(state.schedule.ticks.is_under_way)
     invariant every job in running {
       job.batch.start <= job.batch.end <= state.schedule.claimed
         and (job.batch.start == job.batch.end or job.limit >= limit - rank(all, job.batch.start))

@@ -15,13 +15,13 @@
 // to half as far again as the work that it has finished, and beyond that just one for each idle
 // thread.
 //
-// Threads can't read a clock. So one that has to wait for the opening or for a scout is given
-// *ticks*, which are jobs with no items in them. After `max_ticks` of those, it stops waiting.
+// A thread that has to wait for the opening or for a scout is given ticks (ticks.stet).
 
 part promises
 
 import ./horizon { horizon_at }
-import ./opening { Opening, max_ticks }
+import ./opening { Opening }
+import ./ticks { Ticks, max_ticks, ticks_for_reach }
 
 // A loop that may stop commits to no more than this many items in one job, however cheap the ones
 // before them were.
@@ -55,14 +55,6 @@ const max_untimed_count = 1024
 // turn microseconds into minutes. So those are claimed one at a time.
 const single_items = 32
 
-// A thread waits this many ticks for more work to finish, before it claims a much shorter batch
-// than it wants. Cheap items would otherwise be cut into very many jobs.
-const ticks_for_leeway = 4
-
-// This makes a tick last about three microseconds. Each time that one ends, it makes the thread
-// that's being waited for pay some fifty times as much for its next job.
-const spins_per_tick = 1500
-
 // The runtime never uses more cores than this.
 pub type ThreadCount = Int where 1 <= it <= 256
 
@@ -80,21 +72,6 @@ pub type Role = shared | alone | scout | tick
 
 // The items from `start` up to `end`.
 pub data Batch { start: Size, end: Size, role: Role }
-
-// Keeps the thread busy for a moment, if this is a tick.
-pub fn Batch.mark_time(self) {
-  if @role is not :tick { return }
-
-  // The compiler would drop the loop if nothing looked at its result.
-  var state = u64(@start) | 1
-  for _ in 0..spins_per_tick {
-    state ^= state <<% 13
-    state ^= state >> 7
-    state ^= state <<% 17
-  }
-
-  if state == 0 { panic("xorshift never gives 0") }
-}
 
 // The failure that ended the batch which begins at the item `start`.
 pub data Stop<E> { start: Size, reason: E }
@@ -132,10 +109,8 @@ pub type Schedule<E> {
   held: List<Held> = [],
   // How many batches are under way, apart from scouts and ticks.
   under_way: Size = 0,
-  // Only one tick is under way at a time, so that counting them measures time.
-  pub readonly is_ticking: Bool = false,
-  // How many ticks have ended since items were last claimed.
-  pub readonly waited: Size = 0,
+  // A wait ends whenever items are claimed.
+  pub readonly ticks: Ticks = Ticks.new(),
   // Later batches no longer wait for the scouts of those before this item.
   overdue: Size = 0,
   // The earliest failure that has been reported so far.
@@ -148,7 +123,7 @@ pub type Schedule<E> {
     every i in 0..j { @held[i].end < @held[j].start }
   }
   claim @held.is_empty() or (@pace is :may_stop and @opening.is_over())
-  claim if @pace is :may_stop and not @opening.is_over() { @waited <= @opening.ticks }
+  claim if @pace is :may_stop and not @opening.is_over() { @ticks.waited <= @opening.duration }
   claim if @stop is some(stop) {
     every held in @held { held.end <= stop.start }
   }
@@ -165,7 +140,7 @@ pub fn Schedule.new(
   claim result.pace == pace and result.max_batch_size == max_batch_size
   claim result.max_job_size == max_job_size and result.finished == 0
   claim every item: Int { result.is_left(item) == (0 <= item < item_count) }
-  claim not result.is_ticking and every start: Int { not result.awaits_scout(start) }
+  claim not result.ticks.is_under_way and every start: Int { not result.awaits_scout(start) }
 
   Schedule {
     item_count,
@@ -251,12 +226,12 @@ fn Schedule.step_within(self, batch_size: Size) -> BatchSize {
 }
 
 fn Schedule.tick(edit self) -> Batch? {
-  proved require @waited < max_ticks
+  proved require @ticks.waited < max_ticks
   claim @has_given(result, old self)
 
   is_of_use = @can_claim() or (not @held.is_empty() and @item_count > max_untimed_count)
-  if @is_ticking or not is_of_use { return none }
-  @is_ticking = true
+  if @ticks.is_under_way or not is_of_use { return none }
+  @ticks.begin()
   Batch { start: 0, end: 0, role: :tick }
 }
 
@@ -299,10 +274,10 @@ fn Schedule.next_wary_batch(edit self) -> Batch? {
     return @scout_again(k, scout_size)
   }
 
-  if @is_cramped(size) and @waited < ticks_for_leeway { return @tick() }
+  if @is_cramped(size) and @ticks.waited < ticks_for_reach { return @tick() }
 
   is_waiting = @held.count(held => held.end >= @overdue) >= max_scouts
-  if is_waiting and @waited < max_ticks { @tick() } else { @scout_next(size, is_waiting) }
+  if is_waiting and @ticks.waited < max_ticks { @tick() } else { @scout_next(size, is_waiting) }
 }
 
 // Claims a batch, and hands out its last item, or all of it if it's short.
@@ -378,7 +353,7 @@ fn Schedule.claim_up_to(edit self, end: Int, role: Role) -> Batch? {
   if not @can_claim() { return none }
   start = @claimed
   @claimed = min(end, @item_count)
-  @waited = 0
+  @ticks.end_wait()
   Batch { start, end: @claimed, role }
 }
 
@@ -438,8 +413,7 @@ fn Schedule.note_end(edit self, batch: Batch) {
     }
     :scout => @finish_scout(batch)
     :tick => {
-      @is_ticking = false
-      @waited += 1
+      @ticks.finish()
       @opening.finish_tick()
     }
   }

@@ -2,6 +2,7 @@
 
 import parallel
 import ./schedule { Batch, Schedule, ThreadCount }
+import ./ticks { mark_time }
 
 // The state that a loop's threads share. It hands out their jobs, and is told how each one ended.
 // Only one thread uses it at a time.
@@ -29,7 +30,7 @@ pub fn run_jobs<S: JobSource>(
     at_once: threads,
     next: (edit state) => state.next_job(),
     run: (take job) => {
-      if S.batch_of(job) is some(batch) { batch.mark_time() }
+      if S.batch_of(job) is some(batch) and batch.role is :tick { mark_time(batch.start) }
       run(job)
     },
     finish: (edit state, take report) => state.finish_job(report),
