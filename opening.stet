@@ -13,7 +13,7 @@ import ./ticks { max_ticks, min_opening_ticks }
 const fraction = 64
 
 // But it goes on until it has this many items, or has lasted `min_opening_ticks`. Before then, a
-// loop may not reach far enough ahead for its batches to be worth sharing (schedule.stet).
+// loop may not reach far enough ahead for its batches to be worth sharing (reach.stet).
 const min_size = 4096
 
 // Nobody can help with a step, so it's no longer than a block, or a quarter of all before it.

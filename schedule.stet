@@ -11,16 +11,14 @@
 // Scouts miss slow items elsewhere in a batch. So even one that they've cleared is handed out in
 // several jobs, and a stop drops the rest of it.
 //
-// An item far past the stop may take for ever, even for a scout. So the loop only claims items up
-// to half as far again as the work that it has finished, and beyond that just one for each idle
-// thread.
-//
-// A thread that has to wait for the opening or for a scout is given ticks (ticks.stet).
+// Such a loop only claims items within its reach (reach.stet). A thread that has to wait for the
+// opening, for a scout or for more reach is given ticks (ticks.stet).
 
 part promises
 
 import ./horizon { horizon_at }
 import ./opening { Opening }
+import ./reach { Reach }
 import ./ticks { Ticks, max_ticks, ticks_for_reach }
 
 // A loop that may stop commits to no more than this many items in one job, however cheap the ones
@@ -50,10 +48,6 @@ const max_slow_step_size = 256
 // Timing a loop's last scouts costs a few microseconds. With no more items than this, it would save
 // a thread about one of those steps at most.
 const max_untimed_count = 1024
-
-// Where cost rises steeply from the start, it's among about this many items that a few more can
-// turn microseconds into minutes. So those are claimed one at a time.
-const single_items = 32
 
 // The runtime never uses more cores than this.
 pub type ThreadCount = Int where 1 <= it <= 256
@@ -157,15 +151,10 @@ fn Schedule.is_opening(self) -> Bool { @pace is :may_stop and not @opening.is_ov
 
 fn Schedule.can_claim(self) -> Bool { @stop is none and @claimed < @item_count }
 
-// How many items may be claimed but not finished, in a loop that may stop.
-fn Schedule.max_lead(self) -> Size { max(@finished - single_items, 0) / 2 }
+fn Schedule.reach(self) -> Reach { Reach { finished: @finished, claimed: @claimed } }
 
-// The most items that such a loop may claim now. It's never 0, so that threads get past a slow job.
-fn Schedule.leeway(self) -> Int { max(@finished + @max_lead() - @claimed, 0) + 1 }
-
-// Whether it has much less leeway than it wants, and than it will have once its jobs end.
-fn Schedule.is_cramped(self, wanted: BatchSize) -> Bool {
-  @leeway() < min(min(wanted, @item_count - @claimed), @max_lead() / 2)
+fn Schedule.is_reach_short(self, wanted: BatchSize) -> Bool {
+  @reach().is_short(min(wanted, @item_count - @claimed))
 }
 
 pub fn Schedule.next_batch(edit self) -> Batch? {
@@ -218,7 +207,7 @@ fn Schedule.next_opening_batch(edit self) -> Batch? {
 
   if @under_way > 0 { return @tick() }
   step = min(@opening.step_size(), @step_within(min(@max_batch_size, @item_count)))
-  @claim_up_to(@claimed + min(step, @leeway()), :alone)
+  @claim_up_to(@claimed + min(step, @reach().left()), :alone)
 }
 
 fn Schedule.step_within(self, batch_size: Size) -> BatchSize {
@@ -242,7 +231,7 @@ fn Schedule.next_wary_batch(edit self) -> Batch? {
 
   size = @wary_share()
   step = @step_within(min(size, @item_count))
-  can_go_on = @can_claim() and not @is_cramped(size)
+  can_go_on = @can_claim() and not @is_reach_short(size)
 
   // The batch's own size is no guide, since it may be just the last few items of a subtree.
   scout_size = min(step, second_scout_size)
@@ -274,7 +263,7 @@ fn Schedule.next_wary_batch(edit self) -> Batch? {
     return @scout_again(k, scout_size)
   }
 
-  if @is_cramped(size) and @ticks.waited < ticks_for_reach { return @tick() }
+  if @is_reach_short(size) and @ticks.waited < ticks_for_reach { return @tick() }
 
   is_waiting = @held.count(held => held.end >= @overdue) >= max_scouts
   if is_waiting and @ticks.waited < max_ticks { @tick() } else { @scout_next(size, is_waiting) }
@@ -315,12 +304,13 @@ fn Schedule.share(edit self, k: Size) -> Batch {
   Batch { start, end, role: :shared }
 }
 
-// Claims all the leeway, if that's less than `limit`. A subtree of it would often be far shorter.
-fn Schedule.claim_within_reach(edit self, limit: BatchSize, role: Role) -> Batch? {
+// Claims all the reach that's left, if that's less than is `wanted`. A subtree within it would
+// often be far shorter.
+fn Schedule.claim_within_reach(edit self, wanted: BatchSize, role: Role) -> Batch? {
   proved require role is :shared | :alone
 
-  if @leeway() < limit { return @claim_up_to(@claimed + @leeway(), role) }
-  @claim_subtree(limit, role)
+  left = @reach().left()
+  if left < wanted { @claim_up_to(@claimed + left, role) } else { @claim_subtree(wanted, role) }
 }
 
 // Claims the rest of the largest subtree that holds the next item and has at most `limit` items.
