@@ -8,7 +8,7 @@ test "a map's results come back in order" (size: Length) {
   expect map(xs.size, x => "{x}") == xs.map(x => "{x}")
 }
 
-test "so they do where the last rows are short or missing" {
+test "a map's results are in order where the last rows are short or missing" {
   xs = List.filled_by(each(2048, 2049, 2560, 2563, 3073, 3584, 3587, 4095), i => i)
   expect map(xs.size, x => -x) == xs.map(x => -x)
 }

@@ -10,7 +10,7 @@ test "the steps grow until they have covered a small part of the items" {
   expect 4096 <= sizes.sum() < 4096 + 256
 }
 
-test "it ends sooner if the items take a little time" {
+test "the opening ends sooner if the items take a little time" {
   var opening = Opening.new(6400)
   for _ in 0..8 { opening.finish_tick() }
   opening.finish_step(99)

@@ -102,7 +102,7 @@ test "slow items after the stop cost no more than a few of them" (threads: Threa
 
 expect time_to_stop(4, 500_000, 0ms) < 1.5ms
 
-test "nor do they if the opening ends just short of a subtree's end" {
+test "slow items after the stop cost little if the opening ends just short of a subtree's end" {
   expect time_to_stop(2, 6148, 20ms) < 55ms
 }
 
@@ -110,7 +110,7 @@ test "a stop in the opening costs none of the slow items" {
   expect time_to_stop(each(2, 4, 64), each(0, 700, 15_000), 0ms) < 50us
 }
 
-test "nor do they if a thread that's far behind loses its core for longer than the scouts take" {
+test "slow items after the stop cost little if a thread that's behind loses its core for long" {
   var schedule = Schedule<BadItem>.new(1_000_000, each(3, 4, 8), :may_stop, 32_768)
   stalled = each(0, 16_383, 16_400, 400_000)
   time = play(edit schedule, 500_000, batch => {
@@ -145,7 +145,7 @@ test "slow items after the stop are canceled even if some before it are slow too
   expect time_with_slow_tail(schedule, 500_000, 500_100, 1ms) < 400ms
 }
 
-// With two threads, none is left to time a scout. NOTES.md asks about that.
+// With two threads, none is left to time a scout.
 type ThreeOrMore = Int where 3 <= it <= 16
 type Millis = Int where 1 <= it <= 20
 
@@ -182,13 +182,13 @@ test "slow items overlap, whether a first scout, a second one or a batch meets t
   expect time_with_slow_items(size, threads, slow) < 13ms * (8 / threads) + 4ms
 }
 
-test "they overlap if a batch has another besides its last" {
+test "slow items overlap if a batch has another besides its last" {
   size = each(131_072, 1_048_576)
   slow = in_each_eighth(size, 0) + in_each_eighth(size, each(1, 33, 9000))
   expect time_with_slow_items(size, 4, slow) < 13ms * (16 / 4 + 1) + 4ms
 }
 
-test "they overlap near the start of a long slice, where the opening meets them" {
+test "slow items overlap near the start of a long slice, where the opening meets them" {
   var schedule = Schedule<BadItem>.new(20_000_000, 4, :may_stop, 65_536)
   slow = List.filled_by(8, k => 5000 + 4000 * k)
   time = play(edit schedule, 20_000_000, batch => {
