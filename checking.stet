@@ -23,7 +23,10 @@ pub fn check_range<E>(
     decreases rest.count()
 
     size = Int(min(rest.count(), u64(max_leg_size)))
-    check_each(Plan.without_results(size, block_size, is_range: true), i => check(rest.at(i)))
+    check_each(
+      Plan.without_results(size, block_size, may_have_far_end: true),
+      i => check(rest.at(i)),
+    )
     rest = rest.after(size) else return
   }
 }

@@ -1,6 +1,6 @@
 // A long range's end says little about how far a loop will get, since it may only stand for "no
-// end". Steps and blocks that suit such a length would leave one thread with all the work before an
-// early stop.
+// end". Nor does a slice's, in a filter with a limit. Steps and blocks that suit such a length
+// would leave one thread with all the work before an early stop.
 //
 // So that loop is *open-ended*, and is cut up as if it ended at twice the part that it has reached.
 

@@ -24,7 +24,7 @@ pub fn filter_map_range<U: Owned, E>(
     decreases rest.count()
 
     size = Int(min(rest.count(), u64(max_leg_size)))
-    plan = Plan.new(size, block_size, is_range: true)
+    plan = Plan.new(size, block_size, may_have_far_end: true)
     all.append(find(plan, limit - all.results.size, i => f(rest.at(i))), limit)
     rest = rest.after(size) else break
   }

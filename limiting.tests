@@ -17,7 +17,7 @@ test "a shared batch ends as a loop that breaks does" (outcomes: List<Outcome>, 
 // Plays a filter on four simulated threads. As with primes near 10^10, one number in 23 passes, and
 // those take nearly all the time, at 0.2 ms each. Nobody helps with a job.
 fn time_to_limit(item_count: Size, limit: Limit) -> Duration {
-  plan = Plan { ..Plan.new(item_count, is_range: true), threads: 4 }
+  plan = Plan { ..Plan.new(item_count, may_have_far_end: true), threads: 4 }
   var state = Quota<Int, BadItem>.new(plan.schedule<Done>(can_fail: true), limit)
   time = play_jobs(edit state, plan.threads, job => {
     batch = job.batch

@@ -258,7 +258,7 @@ pub fn filter_map_in<U: Owned, E>(
   f: pure fn(Int) -> U? fails E,
   block_size: BlockSize? = none,
 ) -> List<U> fails E uses parallel.AgendaSlots, tasks {
-  plan = Plan.new(Int(range.count()), block_size, is_range: true)
+  plan = Plan.new(Int(range.count()), block_size, may_have_far_end: true)
   listing.concat(plan, (start, end) => stretch.filter_map(end - start, k => f(range.at(start + k))))
 }
 
@@ -268,7 +268,7 @@ pub fn filter_in<E>(
   keep: pure fn(Int) -> Bool fails E,
   block_size: BlockSize? = none,
 ) -> List<Int> fails E uses parallel.AgendaSlots, tasks {
-  listing.concat(Plan.new(Int(range.count()), block_size, is_range: true), (start, end) => {
+  listing.concat(Plan.new(Int(range.count()), block_size, may_have_far_end: true), (start, end) => {
     stretch.select(end - start, k => keep(range.at(start + k)), k => range.at(start + k))
   })
 }

@@ -16,9 +16,9 @@ const blocks_per_batch = 64
 // With many more blocks than this, std's loop would hand out several at a time.
 const max_blocks_per_batch = 512
 
-// A longer range gets no longer batches. Their size also sets how many parts wait to be added, and
-// how far a slow scout keeps the steps short.
-const max_range_batch_size = 64 * 1024
+// A farther end gives a loop no longer batches. Their size also sets how many parts wait to be
+// added, and how far a slow scout keeps the steps short.
+const max_far_batch_size = 64 * 1024
 
 // How one loop is cut up, and how many threads share it.
 pub data Plan {
@@ -29,10 +29,16 @@ pub data Plan {
   // The most that a loop which may stop hands out at a time, unless it goes one by one.
   max_job_size: BatchSize = max_items_per_job,
   one_by_one: Bool = false,
-  is_range: Bool = false,
+  // Whether `item_count` may say little about how far the loop will get (horizon.stet). That's so
+  // for a range, and for a slice with a limit.
+  may_have_far_end: Bool = false,
 }
 
-pub fn Plan.new(item_count: Size, block_size: BlockSize? = none, is_range: Bool = false) -> Plan {
+pub fn Plan.new(
+  item_count: Size,
+  block_size: BlockSize? = none,
+  may_have_far_end: Bool = false,
+) -> Plan {
   claim result.item_count == item_count and result.one_by_one == (block_size is not none)
   claim if block_size is some(wanted) and item_count > 0 {
     result.max_batch_size == min(wanted, item_count)
@@ -47,7 +53,7 @@ pub fn Plan.new(item_count: Size, block_size: BlockSize? = none, is_range: Bool 
       block_size: size,
       max_batch_size: size,
       one_by_one: true,
-      is_range,
+      may_have_far_end,
     }
   }
 
@@ -56,8 +62,8 @@ pub fn Plan.new(item_count: Size, block_size: BlockSize? = none, is_range: Bool 
     item_count,
     threads,
     block_size: blocks.shared_size(item_count, threads),
-    max_batch_size: if is_range { min(batch_size, max_range_batch_size) } else { batch_size },
-    is_range,
+    max_batch_size: if may_have_far_end { min(batch_size, max_far_batch_size) } else { batch_size },
+    may_have_far_end,
   }
 }
 
@@ -66,9 +72,9 @@ pub fn Plan.new(item_count: Size, block_size: BlockSize? = none, is_range: Bool 
 pub fn Plan.without_results(
   item_count: Size,
   block_size: BlockSize? = none,
-  is_range: Bool = false,
+  may_have_far_end: Bool = false,
 ) -> Plan {
-  var plan = Plan.new(item_count, block_size, is_range)
+  var plan = Plan.new(item_count, block_size, may_have_far_end)
   if not plan.one_by_one {
     plan.max_batch_size = max(plan.max_batch_size, lanes.max_size)
   }
@@ -89,8 +95,8 @@ pub fn Plan.over_blocks(blocks: Blocks, threads: ThreadCount) -> Plan {
   }
 }
 
-// A shorter range is cut up as a slice is, which takes fewer jobs. Its steps are short anyway.
-fn Plan.is_open_ended(self) -> Bool { @is_range and @item_count > lanes.max_size }
+// A shorter loop is cut up by its length, which takes fewer jobs. Its steps are short anyway.
+fn Plan.is_open_ended(self) -> Bool { @may_have_far_end and @item_count > lanes.max_size }
 
 fn Plan.pace(self, can_fail: Bool) -> Pace {
   if @one_by_one { :one_by_one } else if can_fail { :may_stop } else { :to_the_end }

@@ -17,12 +17,12 @@ fn longest_job(plan: Plan, stop: Int, nanoseconds: fn(Batch) -> Int) -> Int {
   longest
 }
 
-// Has the test try both a map's plan and a search's, for a slice and for a range.
+// Has the test try both a map's plan and a search's, with and without a far end.
 fn each_plan(item_count: Size, threads: ThreadCount, block_size: BlockSize? = none) -> Plan {
-  is_range = each(false, true)
+  may_have_far_end = each(false, true)
   plan = each(
-    Plan.new(item_count, block_size, is_range),
-    Plan.without_results(item_count, block_size, is_range),
+    Plan.new(item_count, block_size, may_have_far_end),
+    Plan.without_results(item_count, block_size, may_have_far_end),
   )
   Plan { ..plan, threads }
 }
@@ -102,7 +102,7 @@ test "a caller's block_size takes the place of the limit" {
 }
 
 fn range_search(item_count: Size, threads: ThreadCount = 4) -> Plan {
-  Plan { ..Plan.without_results(item_count, is_range: true), threads }
+  Plan { ..Plan.without_results(item_count, may_have_far_end: true), threads }
 }
 
 // Plays a search whose numbers take 0.1 ms each from `first_slow` on. Nobody helps with a job.

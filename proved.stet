@@ -205,13 +205,13 @@ fn first_bad(is_bad: [Bool], batch: Batch) -> Int? {
 pub fn jobs_of_a_loop(
   item_count: Size,
   block_size: BlockSize?,
-  is_range: Bool,
+  may_have_far_end: Bool,
   events: [Event],
 ) -> List<Batch> {
   claim every job in result { job.end - job.start <= (block_size else 4096) }
 
-  jobs_of(Plan.new(item_count, block_size, is_range), events)
-    + jobs_of(Plan.without_results(item_count, block_size, is_range), events)
+  jobs_of(Plan.new(item_count, block_size, may_have_far_end), events)
+    + jobs_of(Plan.without_results(item_count, block_size, may_have_far_end), events)
 }
 
 // Nor does a fold that may fail, unless one block is longer. Its jobs count subtrees.
