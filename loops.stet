@@ -15,9 +15,9 @@ pub module
 import parallel
 import ./blocks
 import ./checking
-import ./finds
 import ./folding
-import ./limiting
+import ./limit_loop
+import ./limit_results
 import ./listing
 import ./mapping
 import ./marks { map_marked, mark }
@@ -44,7 +44,7 @@ pub type ListableRange = Range where it.count() <= ranges.max_size
 pub type Step = ranges.Step
 
 // The most results that a filter gives, which is any Int from 0 up.
-pub type Limit = finds.Limit
+pub type Limit = limit_results.Limit
 
 // A match ends a search just as a failure does, so whichever comes first is reported.
 type Found<U> { value: U }
@@ -281,7 +281,7 @@ pub fn filter_map_first_in<U: Owned, E>(
   f: pure fn(Int) -> U? fails E,
   block_size: BlockSize? = none,
 ) -> List<U> fails E uses parallel.AgendaSlots, tasks {
-  limiting.filter_map_range(range, limit, f, block_size)
+  limit_loop.filter_map_range(range, limit, f, block_size)
 }
 
 // Returns the first `limit` numbers that pass `keep`, for a range of any length. It fails only if

@@ -303,7 +303,7 @@ test "a limit counts the results of all a range's legs" {
   xs = listed(range)
   for bad in xs + [99] {
     expect ending(
-      () => limiting.filter_map_range(range, limit, n => if_even([bad], n), none, leg_size)
+      () => limit_loop.filter_map_range(range, limit, n => if_even([bad], n), none, leg_size)
     ) == ending(() => first_results(xs.size, limit, i => if_even([bad], xs[i])))
   }
 }

@@ -4,15 +4,15 @@
 import ./agenda { Agenda, Job }
 import ./blocks { BlockSize }
 import ./checking
-import ./finds { Finds, Limit }
 import ./folding { do_fold_job, is_part_of, is_row_of, join_row, makes, reduce_batch }
 import ./grouping { grouped, plain_fold, subtrees_change_nothing }
-import ./hits { Hit, are_hits, is_reached, rank }
-import ./limiting
+import ./limit_counter { Done, LimitCounter }
+import ./limit_loop
+import ./limit_results { LimitResults, Limit }
 import ./listing { do_job, list_batch, lists }
 import ./parts { Part, are_in_order }
 import ./plan { Plan, start_of }
-import ./quota { Done, Quota }
+import ./proofs/limit_hits { Hit, are_hits, is_reached, rank }
 import ./results { Pieces, Results, flat, flat_joins }
 import ./rows { Rows }
 import ./schedule { Batch, BatchSize, Pace, Schedule, Stop, ThreadCount }
@@ -480,16 +480,18 @@ pub fn fold_in_any_order<A: Owned + Copy, E>(
 // A batch's blocks are joined into what one loop that breaks would find in the batch.
 fn find_in_a_batch<E: Owned>(
   plan: Plan,
-  job: quota.Job,
+  job: limit_counter.Job,
   f: pure fn(Int) -> Int? fails E,
-) -> Finds<Int, E> {
+) -> LimitResults<Int, E> {
   proved require job.batch.start <= job.batch.end
   claim result.is_loop_of(f, job.batch.start, job.batch.end, job.limit)
 
-  parts = limiting.run_blocks(plan, job, f)
+  parts = limit_loop.run_blocks(plan, job, f)
   spec made = parts
-  total = Finds<Int, E>.joined(parts, job.limit)
-  proof finds.blocks_make_one_loop(total, made, f, job.batch.start, job.batch.end, job.limit)
+  total = LimitResults<Int, E>.joined(parts, job.limit)
+  proof limit_results.blocks_make_one_loop(
+    total, made, f, job.batch.start, job.batch.end, job.limit,
+  )
   total
 }
 
@@ -517,8 +519,8 @@ pub fn filter_in_any_order<E: Owned>(
     }
   }
 
-  var state = Quota<Int, E>.new(plan.schedule<Done>(can_fail: true), limit)
-  var running = List<quota.Job>(), turn = 0
+  var state = LimitCounter<Int, E>.new(plan.schedule<Done>(can_fail: true), limit)
+  var running = List<limit_counter.Job>(), turn = 0
   loop {
     invariant state.agrees_with(all)
       and state.limit == limit
@@ -559,7 +561,7 @@ pub fn filter_in_any_order<E: Owned>(
 }
 
 // In how many places an item is: still to be handed out, in a job that's running or in a part.
-spec fn places_of<E>(item: Int, state: Quota<Int, E>, running: [quota.Job]) -> Int {
+spec fn places_of<E>(item: Int, state: LimitCounter<Int, E>, running: [limit_counter.Job]) -> Int {
   Int(state.schedule.is_left(item))
     + running.count(job => job.batch.has(item))
     + Int(state.holds(item))

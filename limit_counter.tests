@@ -14,21 +14,23 @@ fn play(
   limit: Limit,
   f: pure fn(Int) -> Int? fails BadItem,
   pick: fn(Int) -> Int,
-) -> Quota<Int, BadItem> {
-  var quota = Quota<Int, BadItem>.new(schedule, limit), under_way = List<Job>(), found = List<Int>()
+) -> LimitCounter<Int, BadItem> {
+  var counter = LimitCounter<Int, BadItem>.new(schedule, limit)
+  var under_way = List<Job>()
+  var found = List<Int>()
   loop {
-    while under_way.size < quota.schedule.threads and quota.next_job() is some(job) {
+    while under_way.size < counter.schedule.threads and counter.next_job() is some(job) {
       // Nothing is handed out past the limit, and a job is asked for just what may be missing.
       expect job.batch.role is :tick
         or 0 < job.limit == limit - found.count(item => item < job.batch.start)
       under_way.push(job)
     }
 
-    if under_way.is_empty() { return quota }
+    if under_way.is_empty() { return counter }
     job = under_way.remove(pick(under_way.size))
-    value = Finds<Int, BadItem>.of(job.batch.start, job.batch.end, job.limit, f)
+    value = LimitResults<Int, BadItem>.of(job.batch.start, job.batch.end, job.limit, f)
     found.extend(value.results)
-    quota.finish_job(Part { batch: job.batch, value })
+    counter.finish_job(Part { batch: job.batch, value })
   }
 }
 
@@ -52,34 +54,34 @@ test "any order of finishing ends as a loop that breaks does" (
     List.filled_by(rng.below(3), _ => { ((limit - 1) * gap + rng.below(20) - 5).clamp(0, 1200) })
 
   pace: Pace = if one_by_one { :one_by_one } else { :may_stop }
-  quota = play(
+  counter = play(
     Schedule.new(item_count, threads, pace, 1 + rng.below(128)),
     limit,
     item => if_multiple(item, gap, broken),
     n => rng.below(n),
   )
 
-  expect ending(() => quota.close().into_list())
+  expect ending(() => counter.close().into_list())
     == ending(() => first_results(item_count, limit, item => if_multiple(item, gap, broken)))
 }
 
 fn endless() -> Schedule<Done> { Schedule.new(1 << 56, 2, :one_by_one, 10) }
 
 test "threads stop once they have enough, though the first batch is stuck" {
-  quota = play(endless(), 3, item => if_multiple(item, 100), n => n - 1)
-  expect quota.schedule.claimed == 310
-  expect quota.close().into_list() == [0, 100, 200]
+  counter = play(endless(), 3, item => if_multiple(item, 100), n => n - 1)
+  expect counter.schedule.claimed == 310
+  expect counter.close().into_list() == [0, 100, 200]
 }
 
 test "a stuck batch's result puts an error that was reported first past the limit" {
-  quota = play(endless(), 3, item => if_multiple(item, 100, [201]), n => n - 1)
-  expect quota.schedule.claimed == 210
-  expect quota.close().into_list() == [0, 100, 200]
+  counter = play(endless(), 3, item => if_multiple(item, 100, [201]), n => n - 1)
+  expect counter.schedule.claimed == 210
+  expect counter.close().into_list() == [0, 100, 200]
 }
 
 test "a stuck batch's error beats the results that were reported first" {
-  quota = play(endless(), 3, item => if_multiple(item, 100, [5]), n => n - 1)
-  expect quota.close().into_list() fails BadItem { item: 5 }
+  counter = play(endless(), 3, item => if_multiple(item, 100, [5]), n => n - 1)
+  expect counter.close().into_list() fails BadItem { item: 5 }
 }
 
 test "nothing is kept of a batch that finds nothing" {

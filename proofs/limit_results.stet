@@ -1,14 +1,14 @@
 // Why the parts of a filter with a limit are joined into what one loop would find.
 
-part of finds
+part of limit_results
 
 // How many hits it has, counting an error.
-pub spec fn Finds.size(self) -> Int { @results.size + Int(@error is not none) }
+pub spec fn LimitResults.size(self) -> Int { @results.size + Int(@error is not none) }
 
 // Whether it has `f`'s results from the item `start` up to an error, the `limit` or the `end`.
 //
 // This is proved again for each function in test/ and bench/, which fails if it's worded in hits.
-pub spec fn Finds.has_run(
+pub spec fn LimitResults.has_run(
   self,
   f: pure fn(Int) -> U? fails E,
   start: Int,
@@ -38,7 +38,7 @@ spec fn are_given<U, E>(results: [U], all: [Hit<U, E>], first: Int) -> Bool {
 
 // Whether it has the hits from `first` up to `after`, in order. It may stop short only at an error,
 // or with at least the `wanted` number of results.
-pub spec fn Finds.is_loop_over(
+pub spec fn LimitResults.is_loop_over(
   self,
   all: [Hit<U, E>],
   first: Int,
@@ -56,7 +56,7 @@ pub spec fn Finds.is_loop_over(
 }
 
 // The same, for whichever hits `f` has from the item `start` up to `end`.
-pub spec fn Finds.is_loop_of(
+pub spec fn LimitResults.is_loop_of(
   self,
   f: pure fn(Int) -> U? fails E,
   start: Int,
@@ -70,7 +70,12 @@ pub spec fn Finds.is_loop_of(
   }
 }
 
-pub spec fn Finds.is_join_of(self, earlier: Finds<U, E>, later: Finds<U, E>, limit: Int) -> Bool {
+pub spec fn LimitResults.is_join_of(
+  self,
+  earlier: LimitResults<U, E>,
+  later: LimitResults<U, E>,
+  limit: Int,
+) -> Bool {
   known = earlier.results.size
   @results.size == min(known + later.results.size, limit)
     and (if @results.size < limit { identical(@error, later.error) } else { @error is none })
@@ -90,14 +95,18 @@ pub spec fn are_apart<P>(parts: [Part<P>]) -> Bool {
 }
 
 // Whether a part has its batch's hits, as far as any before the hit `last` are concerned.
-pub spec fn is_right<U: Owned, E>(part: Part<Finds<U, E>>, all: [Hit<U, E>], last: Int) -> Bool {
+pub spec fn is_right<U: Owned, E>(
+  part: Part<LimitResults<U, E>>,
+  all: [Hit<U, E>],
+  last: Int,
+) -> Bool {
   first = rank(all, part.batch.start)
   part.value.is_loop_over(all, first, rank(all, part.batch.end), last - first)
 }
 
 // Whether the parts are right, and have each hit from `first` up to `after` that a loop reaches.
 pub spec fn cover<U: Owned, E>(
-  parts: [Part<Finds<U, E>>],
+  parts: [Part<LimitResults<U, E>>],
   all: [Hit<U, E>],
   first: Int,
   after: Int,
@@ -121,7 +130,7 @@ pub spec fn cover<U: Owned, E>(
 
 // The first hit of the part `k`, or `after` if there are no more parts.
 spec fn rank_of<U: Owned, E>(
-  parts: [Part<Finds<U, E>>],
+  parts: [Part<LimitResults<U, E>>],
   k: Int,
   all: [Hit<U, E>],
   after: Int,
@@ -130,7 +139,12 @@ spec fn rank_of<U: Owned, E>(
 }
 
 // Whether it's what one loop finds up to the part `k`, for any hits that the parts cover.
-pub spec fn Finds.has_joined(self, parts: [Part<Finds<U, E>>], k: Int, limit: Int) -> Bool {
+pub spec fn LimitResults.has_joined(
+  self,
+  parts: [Part<LimitResults<U, E>>],
+  k: Int,
+  limit: Int,
+) -> Bool {
   every all: List<Hit<U, E>> {
     every first: Size {
       every after: Size {
@@ -202,7 +216,7 @@ proof fn kept_items_are_hits<U, E>(
 }
 
 proof fn run_is_a_loop<U: Owned, E>(
-  found: Finds<U, E>,
+  found: LimitResults<U, E>,
   f: pure fn(Int) -> U? fails E,
   start: Int,
   end: Int,
@@ -228,8 +242,8 @@ proof fn run_is_a_loop<U: Owned, E>(
 
 // No hit that's reached lies between two parts.
 proof fn gaps_are_empty<U: Owned, E>(
-  total: Finds<U, E>,
-  parts: [Part<Finds<U, E>>],
+  total: LimitResults<U, E>,
+  parts: [Part<LimitResults<U, E>>],
   k: Int,
   all: [Hit<U, E>],
   first: Int,
@@ -250,9 +264,9 @@ proof fn gaps_are_empty<U: Owned, E>(
 }
 
 proof fn next_part_follows<U: Owned, E>(
-  total: Finds<U, E>,
-  earlier: Finds<U, E>,
-  parts: [Part<Finds<U, E>>],
+  total: LimitResults<U, E>,
+  earlier: LimitResults<U, E>,
+  parts: [Part<LimitResults<U, E>>],
   k: Int,
   all: [Hit<U, E>],
   first: Int,
@@ -269,15 +283,19 @@ proof fn next_part_follows<U: Owned, E>(
   gaps_are_empty(total, parts, k + 1, all, first, after, limit)
 }
 
-proof fn joining_begins<U: Owned, E>(total: Finds<U, E>, parts: [Part<Finds<U, E>>], limit: Int) {
+proof fn joining_begins<U: Owned, E>(
+  total: LimitResults<U, E>,
+  parts: [Part<LimitResults<U, E>>],
+  limit: Int,
+) {
   require total.size() == 0
   claim total.has_joined(parts, 0, limit)
 }
 
 proof fn joining_goes_on<U: Owned, E>(
-  total: Finds<U, E>,
-  earlier: Finds<U, E>,
-  parts: [Part<Finds<U, E>>],
+  total: LimitResults<U, E>,
+  earlier: LimitResults<U, E>,
+  parts: [Part<LimitResults<U, E>>],
   k: Int,
   limit: Int,
 ) {
@@ -302,7 +320,7 @@ proof fn joining_goes_on<U: Owned, E>(
 
 // Whether the parts have no gaps, and each is a loop over its own items.
 pub spec fn are_blocks<U: Owned, E>(
-  parts: [Part<Finds<U, E>>],
+  parts: [Part<LimitResults<U, E>>],
   f: pure fn(Int) -> U? fails E,
   start: Int,
   end: Int,
@@ -314,7 +332,7 @@ pub spec fn are_blocks<U: Owned, E>(
 }
 
 spec fn was_run<U: Owned, E>(
-  part: Part<Finds<U, E>>,
+  part: Part<LimitResults<U, E>>,
   f: pure fn(Int) -> U? fails E,
   limit: Int,
 ) -> Bool {
@@ -340,7 +358,7 @@ proof fn parts_have_each_item<P>(parts: [Part<P>], start: Int, end: Int) {
 }
 
 proof fn blocks_cover<U: Owned, E>(
-  parts: [Part<Finds<U, E>>],
+  parts: [Part<LimitResults<U, E>>],
   f: pure fn(Int) -> U? fails E,
   start: Int,
   end: Int,
@@ -361,8 +379,8 @@ proof fn blocks_cover<U: Owned, E>(
 }
 
 pub proof fn blocks_make_one_loop<U: Owned, E>(
-  total: Finds<U, E>,
-  parts: [Part<Finds<U, E>>],
+  total: LimitResults<U, E>,
+  parts: [Part<LimitResults<U, E>>],
   f: pure fn(Int) -> U? fails E,
   start: Int,
   end: Int,

@@ -4,11 +4,11 @@
 // A batch's results count at once, even if an earlier batch is still running, since that one can
 // only bring the stop closer. So threads don't run on behind a slow item once they have enough.
 
-part proofs/quota
+part proofs/limit_counter
 
-import ./finds { Finds, Limit, are_apart, count_results, is_right }
-import ./hits { Hit, are_sorted, is_reached, rank, rank_grows }
+import ./limit_results { LimitResults, Limit, are_apart, count_results, is_right }
 import ./parts { Part }
+import ./proofs/limit_hits { Hit, are_sorted, is_reached, rank, rank_grows }
 import ./schedule { Batch, Schedule, Stop }
 import ./workers { JobSource }
 
@@ -18,19 +18,19 @@ pub data Job { batch: Batch, limit: Limit }
 // The schedule only cancels the later items. The parts say whether the loop fails.
 pub data Done {}
 
-pub type Quota<U: Owned, E> {
+pub type LimitCounter<U: Owned, E> {
   pub readonly schedule: Schedule<Done>,
   pub readonly limit: Limit,
   // The batches that found anything, in order. Only the last may reach the limit.
-  parts: List<Part<Finds<U, E>>> = [],
+  parts: List<Part<LimitResults<U, E>>> = [],
   result_count: Size = 0,
 }
 
-pub fn Quota.new(take schedule: Schedule<Done>, limit: Limit) -> Quota<U, E> {
-  Quota { schedule, limit }
+pub fn LimitCounter.new(take schedule: Schedule<Done>, limit: Limit) -> LimitCounter<U, E> {
+  LimitCounter { schedule, limit }
 }
 
-pub Quota<U: Owned, E: Owned> is JobSource {
+pub LimitCounter<U: Owned, E: Owned> is JobSource {
   fn next_job(edit self) -> Job? {
     claim @schedule.has_given(result?.batch, old @schedule)
     claim if result is none { @schedule.may_refuse() }
@@ -55,7 +55,7 @@ pub Quota<U: Owned, E: Owned> is JobSource {
     Job { batch, limit: @limit - (@result_count - later) }
   }
 
-  fn finish_job(edit self, take part: Part<Finds<U, E>>) {
+  fn finish_job(edit self, take part: Part<LimitResults<U, E>>) {
     claim @schedule.stops_waiting(part.batch, old @schedule) and @gains_only(part.batch, old self)
     claim every all: List<Hit<U, E>> {
       if (old self).can_take(part, all) {
@@ -74,14 +74,14 @@ pub Quota<U: Owned, E: Owned> is JobSource {
   fn batch_of(job: Job) -> Batch? { job.batch }
 }
 
-fn Quota.place_of(self, batch: Batch) -> Size {
+fn LimitCounter.place_of(self, batch: Batch) -> Size {
   claim result <= @parts.size and (result == 0 or @parts[result - 1].batch.start < batch.start)
   claim every k in result..@parts.size { @parts[k].batch.start >= batch.start }
 
   (@parts.find_last_where(part => part.batch.start < batch.start) else -1) + 1
 }
 
-fn Quota.put_in_order(edit self, take part: Part<Finds<U, E>>) {
+fn LimitCounter.put_in_order(edit self, take part: Part<LimitResults<U, E>>) {
   claim every item: Int {
     @holds(item) == ((old self).holds(item) or part.batch.has(item))
   }
@@ -96,7 +96,7 @@ fn Quota.put_in_order(edit self, take part: Part<Finds<U, E>>) {
 }
 
 // Drops the parts after the one that reaches the limit, and cancels the items after it.
-fn Quota.stop_at_limit(edit self) {
+fn LimitCounter.stop_at_limit(edit self) {
   proved require @result_count >= @limit
   claim @gains_only(none, old self)
   claim every start: Int {
@@ -130,15 +130,15 @@ fn Quota.stop_at_limit(edit self) {
 }
 
 // Call this once there are no more jobs, and all have finished.
-pub fn Quota.close(take self) -> Finds<U, E> {
+pub fn LimitCounter.close(take self) -> LimitResults<U, E> {
   claim result.size() <= @limit
   claim every all: List<Hit<U, E>> {
     if @is_complete(all) { result.is_loop_over(all, 0, all.size, @limit) }
   }
 
   prove every all: List<Hit<U, E>> {
-    if @is_complete(all) { finds.cover(@parts, all, 0, all.size, @limit) }
+    if @is_complete(all) { limit_results.cover(@parts, all, 0, all.size, @limit) }
   }
 
-  Finds.joined(take @parts, @limit)
+  LimitResults.joined(take @parts, @limit)
 }

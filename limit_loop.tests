@@ -18,10 +18,11 @@ test "a shared batch ends as a loop that breaks does" (outcomes: List<Outcome>, 
 // those take nearly all the time, at 0.2 ms each. Nobody helps with a job.
 fn time_to_limit(item_count: Size, limit: Limit) -> Duration {
   plan = Plan { ..Plan.new(item_count, may_have_far_end: true), threads: 4 }
-  var state = Quota<Int, BadItem>.new(plan.schedule<Done>(can_fail: true), limit)
+  var state = LimitCounter<Int, BadItem>.new(plan.schedule<Done>(can_fail: true), limit)
   time = play_jobs(edit state, plan.threads, job => {
     batch = job.batch
-    value = Finds<Int, BadItem>.of(batch.start, batch.end, job.limit, i => if_so(i % 23 == 19, i))
+    value =
+      LimitResults<Int, BadItem>.of(batch.start, batch.end, job.limit, i => if_so(i % 23 == 19, i))
     (Part { batch, value }, 200 + 200_000 * value.results.size)
   })
 

@@ -1,11 +1,12 @@
-// The filter that stops at a limit, which every call that takes one is built on.
+// The filter that stops at a limit, which every call that takes one is built on. Each block makes
+// its own results (limit_results.stet), which the threads count together (limit_counter.stet).
 
 import parallel
 import ./blocks { BlockSize }
-import ./finds { Finds, Limit }
+import ./limit_counter { Done, Job, LimitCounter }
+import ./limit_results { LimitResults, Limit }
 import ./parts { Part }
 import ./plan { Plan }
-import ./quota { Done, Job, Quota }
 import ./ranges { Range }
 import ./schedule { Batch, BatchSize }
 import ./workers { run_jobs }
@@ -19,7 +20,7 @@ pub fn filter_map_range<U: Owned, E>(
   block_size: BlockSize?,
   max_leg_size: BatchSize = ranges.max_size,
 ) -> List<U> fails E {
-  var all = Finds<U, E> {}, rest = range
+  var all = LimitResults<U, E> {}, rest = range
   while not all.is_final(limit) {
     decreases rest.count()
 
@@ -33,10 +34,14 @@ pub fn filter_map_range<U: Owned, E>(
 }
 
 // `f` is given each item's index.
-fn find<U: Owned, E>(plan: Plan, limit: Limit, f: pure fn(Int) -> U? fails E) -> Finds<U, E> {
-  if plan.threads == 1 { return Finds.of(0, plan.item_count, limit, f) }
+fn find<U: Owned, E>(
+  plan: Plan,
+  limit: Limit,
+  f: pure fn(Int) -> U? fails E,
+) -> LimitResults<U, E> {
+  if plan.threads == 1 { return LimitResults.of(0, plan.item_count, limit, f) }
 
-  source = Quota<U, E>.new(plan.schedule<Done>(can_fail: true), limit)
+  source = LimitCounter<U, E>.new(plan.schedule<Done>(can_fail: true), limit)
   finished = run_jobs(source, plan.threads, (take job) => {
     Part { batch: job.batch, value: find_in_batch(plan, job, f) }
   })
@@ -44,8 +49,12 @@ fn find<U: Owned, E>(plan: Plan, limit: Limit, f: pure fn(Int) -> U? fails E) ->
   finished.close()
 }
 
-fn find_in_batch<U: Owned, E>(plan: Plan, job: Job, f: pure fn(Int) -> U? fails E) -> Finds<U, E> {
-  Finds.joined(run_blocks(plan, job, f), job.limit)
+fn find_in_batch<U: Owned, E>(
+  plan: Plan,
+  job: Job,
+  f: pure fn(Int) -> U? fails E,
+) -> LimitResults<U, E> {
+  LimitResults.joined(run_blocks(plan, job, f), job.limit)
 }
 
 // Returns a part for each of the batch's blocks. Idle threads help with a shared one's.
@@ -53,17 +62,17 @@ pub inline fn run_blocks<U: Owned, E>(
   plan: Plan,
   job: Job,
   f: pure fn(Int) -> U? fails E,
-) -> List<Part<Finds<U, E>>> {
+) -> List<Part<LimitResults<U, E>>> {
   blocks = plan.blocks_of(job.batch)
   var parts = List.filled_by(blocks.count(), block => {
     (start, end) = blocks.bounds(block)
     batch = Batch { start: job.batch.start + start, end: job.batch.start + end, role: :alone }
-    Part { batch, value: Finds<U, E> {} }
+    Part { batch, value: LimitResults<U, E> {} }
   })
 
   parallel.each_index(parts.size, block => {
     edit part = parts[block]
-    part.value = Finds.of(part.batch.start, part.batch.end, job.limit, f)
+    part.value = LimitResults.of(part.batch.start, part.batch.end, job.limit, f)
   })
 
   parts

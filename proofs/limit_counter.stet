@@ -1,12 +1,12 @@
-// Why a quota never drops or cancels a hit that a sequential loop reaches.
+// Why a counter never drops or cancels a hit that a sequential loop reaches.
 
-part of quota
+part of limit_counter
 
-pub spec fn Quota.holds(self, item: Int) -> Bool {
+pub spec fn LimitCounter.holds(self, item: Int) -> Bool {
   any part in @parts { part.batch.has(item) }
 }
 
-spec fn results_in<U: Owned, E>(parts: [Part<Finds<U, E>>]) -> Int {
+spec fn results_in<U: Owned, E>(parts: [Part<LimitResults<U, E>>]) -> Int {
   parts.sum(part => part.value.results.size)
 }
 
@@ -17,13 +17,13 @@ spec fn ends_before<U, E>(all: [Hit<U, E>], item: Int, limit: Int) -> Bool {
   }
 }
 
-pub spec fn Quota.has_handed_out(self, batch: Batch) -> Bool {
+pub spec fn LimitCounter.has_handed_out(self, batch: Batch) -> Bool {
   batch.start <= batch.end <= @schedule.claimed
     and every item in batch.start..batch.end { not @schedule.is_left(item) }
 }
 
 // Whether its parts, its count and any stop are right for a function with these hits.
-pub spec fn Quota.agrees_with(self, all: [Hit<U, E>]) -> Bool {
+pub spec fn LimitCounter.agrees_with(self, all: [Hit<U, E>]) -> Bool {
   are_sorted(all)
     and are_apart(@parts)
     and @result_count == results_in(@parts)
@@ -35,14 +35,14 @@ pub spec fn Quota.agrees_with(self, all: [Hit<U, E>]) -> Bool {
     }
 }
 
-pub spec fn Quota.is_complete(self, all: [Hit<U, E>]) -> Bool {
+pub spec fn LimitCounter.is_complete(self, all: [Hit<U, E>]) -> Bool {
   @agrees_with(all) and every n, hit in all {
     if is_reached(all, 0, n, @limit) { @holds(hit.item) }
   }
 }
 
 // Whether the part is a right one, of a job that hasn't been finished yet.
-pub spec fn Quota.can_take(self, part: Part<Finds<U, E>>, all: [Hit<U, E>]) -> Bool {
+pub spec fn LimitCounter.can_take(self, part: Part<LimitResults<U, E>>, all: [Hit<U, E>]) -> Bool {
   @agrees_with(all)
     and is_right(part, all, @limit)
     and @has_handed_out(part.batch)
@@ -50,7 +50,7 @@ pub spec fn Quota.can_take(self, part: Part<Finds<U, E>>, all: [Hit<U, E>]) -> B
 }
 
 // No item comes back to the schedule, and only the batch's are newly held.
-pub spec fn Quota.gains_only(self, added: Batch?, before: Quota<U, E>) -> Bool {
+pub spec fn LimitCounter.gains_only(self, added: Batch?, before: LimitCounter<U, E>) -> Bool {
   (@schedule.item_count, @schedule.claimed) == (before.schedule.item_count, before.schedule.claimed)
     and (every item: Int {
       if @schedule.is_left(item) { before.schedule.is_left(item) }
@@ -62,7 +62,7 @@ pub spec fn Quota.gains_only(self, added: Batch?, before: Quota<U, E>) -> Bool {
     }
 }
 
-pub spec fn Quota.loses_no_hit(self, all: [Hit<U, E>], before: Quota<U, E>) -> Bool {
+pub spec fn LimitCounter.loses_no_hit(self, all: [Hit<U, E>], before: LimitCounter<U, E>) -> Bool {
   @agrees_with(all) and every n, hit in all {
     if is_reached(all, 0, n, @limit) {
       (@holds(hit.item) or not before.holds(hit.item))
@@ -73,7 +73,7 @@ pub spec fn Quota.loses_no_hit(self, all: [Hit<U, E>], before: Quota<U, E>) -> B
 
 // The parts before an item have no more results than there are hits before it.
 proof fn results_are_hits<U: Owned, E>(
-  parts: [Part<Finds<U, E>>],
+  parts: [Part<LimitResults<U, E>>],
   count: Int,
   all: [Hit<U, E>],
   limit: Int,
@@ -90,63 +90,66 @@ proof fn results_are_hits<U: Owned, E>(
   }
 }
 
-proof fn earlier_parts_count<U: Owned, E>(quota: Quota<U, E>, place: Size, item: Int) {
-  require place <= quota.parts.size, place == 0 or quota.parts[place - 1].batch.start < item
-  require quota.schedule.is_left(item)
-  claim results_in(quota.parts)
-    == results_in(quota.parts[..place]) + results_in(quota.parts[place..])
+proof fn earlier_parts_count<U: Owned, E>(counter: LimitCounter<U, E>, place: Size, item: Int) {
+  require place <= counter.parts.size, place == 0 or counter.parts[place - 1].batch.start < item
+  require counter.schedule.is_left(item)
+  claim results_in(counter.parts)
+    == results_in(counter.parts[..place]) + results_in(counter.parts[place..])
   claim every all: List<Hit<U, E>> {
-    if quota.agrees_with(all) { results_in(quota.parts[..place]) <= rank(all, item) }
+    if counter.agrees_with(all) { results_in(counter.parts[..place]) <= rank(all, item) }
   } by {
-    results_are_hits(quota.parts, place, all, quota.limit, item)
+    results_are_hits(counter.parts, place, all, counter.limit, item)
   }
 }
 
-proof fn limit_is_reached<U: Owned, E>(quota: Quota<U, E>) {
-  require quota.result_count >= quota.limit
+proof fn limit_is_reached<U: Owned, E>(counter: LimitCounter<U, E>) {
+  require counter.result_count >= counter.limit
 
-  spec end = quota.parts.last()?.batch.end else 0
+  spec end = counter.parts.last()?.batch.end else 0
   claim every all: List<Hit<U, E>> {
-    if quota.agrees_with(all) { ends_before(all, end, quota.limit) }
+    if counter.agrees_with(all) { ends_before(all, end, counter.limit) }
   } by {
-    results_are_hits(quota.parts, quota.parts.size, all, quota.limit, end)
+    results_are_hits(counter.parts, counter.parts.size, all, counter.limit, end)
   }
 }
 
-proof fn last_part_is_spare<U: Owned, E>(quota: Quota<U, E>, before: Quota<U, E>) {
-  require before.parts.size > 0, identical(quota.parts, before.parts[..before.parts.size - 1])
-  require identical(quota.schedule, before.schedule), quota.limit == before.limit
+proof fn last_part_is_spare<U: Owned, E>(counter: LimitCounter<U, E>, before: LimitCounter<U, E>) {
+  require before.parts.size > 0, identical(counter.parts, before.parts[..before.parts.size - 1])
+  require identical(counter.schedule, before.schedule), counter.limit == before.limit
 
   spec last = before.parts[before.parts.size - 1]
 
-  require quota.result_count == before.result_count - last.value.results.size >= quota.limit
+  require counter.result_count == before.result_count - last.value.results.size >= counter.limit
 
   claim every all: List<Hit<U, E>> {
-    if before.agrees_with(all) { quota.loses_no_hit(all, before) }
+    if before.agrees_with(all) { counter.loses_no_hit(all, before) }
   }
 
-  limit_is_reached(quota)
+  limit_is_reached(counter)
 }
 
-proof fn part_has_items<U: Owned, E>(part: Part<Finds<U, E>>, all: [Hit<U, E>], limit: Int) {
+proof fn part_has_items<U: Owned, E>(part: Part<LimitResults<U, E>>, all: [Hit<U, E>], limit: Int) {
   require is_right(part, all, limit)
   claim if part.value.size() > 0 { part.batch.start < part.batch.end }
 }
 
-spec fn Quota.has_room_for(self, batch: Batch) -> Bool {
+spec fn LimitCounter.has_room_for(self, batch: Batch) -> Bool {
   batch.start < batch.end and every part in @parts {
     part.batch.end <= batch.start or batch.end <= part.batch.start
   }
 }
 
-proof fn parts_leave_room<U: Owned, E>(quota: Quota<U, E>, part: Part<Finds<U, E>>) {
+proof fn parts_leave_room<U: Owned, E>(
+  counter: LimitCounter<U, E>,
+  part: Part<LimitResults<U, E>>,
+) {
   claim every all: List<Hit<U, E>> {
-    if quota.can_take(part, all) and part.value.size() > 0 { quota.has_room_for(part.batch) }
+    if counter.can_take(part, all) and part.value.size() > 0 { counter.has_room_for(part.batch) }
   } by {
-    part_has_items(part, all, quota.limit)
-    prove every other in quota.parts {
+    part_has_items(part, all, counter.limit)
+    prove every other in counter.parts {
       not (part.batch.has(max(part.batch.start, other.batch.start))
-        and quota.holds(max(part.batch.start, other.batch.start)))
+        and counter.holds(max(part.batch.start, other.batch.start)))
     }
   }
 }
