@@ -4,9 +4,9 @@ import parallel
 import ./blocks { BlockSize, Blocks }
 import ./lanes
 import ./plan { Plan, start_of }
+import ./proofs/sequential { all_pass, is_first_failure }
 import ./ranges { Range }
 import ./schedule { Batch, BatchSize }
-import ./sequential { all_pass, is_first_failure }
 import ./stretch
 import ./workers { BatchEnd, run_jobs }
 

@@ -5,9 +5,9 @@ import bytes
 import cores
 import parallel
 import ./blocks { BlockSize, Blocks }
-import ./grouping { block_total, left_size, plain_fold }
 import ./parts { Part }
 import ./plan { Plan }
+import ./proofs/grouping { block_total, left_size, plain_fold }
 import ./rows { Row, Rows }
 import ./schedule { Batch, ThreadCount }
 import ./tree { Tree }

@@ -5,8 +5,8 @@ part proofs/lanes
 
 import parallel
 import ./blocks { BlockSize, Blocks }
+import ./proofs/sequential { all_pass, fails_at, is_first_failure, passes }
 import ./schedule { Batch, Stop }
-import ./sequential { all_pass, fails_at, is_first_failure, passes }
 
 // The step has to be a constant for a lane's loop to be vectorized.
 const lane_count = 4

@@ -6,7 +6,7 @@
 
 part proofs/limit_counter
 
-import ./limit_results { LimitResults, Limit, are_apart, count_results, is_right }
+import ./limit_results { Limit, LimitResults, are_apart, count_results, is_right }
 import ./parts { Part }
 import ./proofs/limit_hits { Hit, are_sorted, is_reached, rank, rank_grows }
 import ./schedule { Batch, Schedule, Stop }

@@ -4,7 +4,7 @@
 import parallel
 import ./blocks { BlockSize }
 import ./limit_counter { Done, Job, LimitCounter }
-import ./limit_results { LimitResults, Limit }
+import ./limit_results { Limit, LimitResults }
 import ./parts { Part }
 import ./plan { Plan }
 import ./ranges { Range }

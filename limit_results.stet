@@ -4,7 +4,7 @@ part proofs/limit_results
 
 import ./parts { Part, are_in_order }
 import ./proofs/limit_hits { Hit, are_hits, are_sorted, does, is_reached, rank, rank_steps }
-import ./sequential { are_kept, is_index, kept }
+import ./proofs/sequential { are_kept, is_index, kept }
 
 pub type Limit = Int where it >= 0
 

@@ -3,7 +3,7 @@
 
 part proofs/marks
 
-import ./sequential { is_map_of }
+import ./proofs/sequential { is_map_of }
 
 // A list of groups begins with room for no more than this many, however many items there are.
 const max_first_room = 256

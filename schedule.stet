@@ -8,7 +8,7 @@
 // batch before it hands out the rest (scouting.stet). It only claims items within its reach
 // (reach.stet). A thread that has to wait for any of those is given ticks (ticks.stet).
 
-part promises, scouting
+part proofs/promises, scouting
 
 import ./horizon { horizon_at }
 import ./opening { Opening }

@@ -3,7 +3,7 @@
 
 part proofs/stretch
 
-import ./sequential {
+import ./proofs/sequential {
   all_pass, are_kept, is_first_failure, is_map_of, kept, passing, passing_joins,
 }
 

@@ -5,7 +5,7 @@
 
 part proofs/tree
 
-import ./grouping { grouped, left_size_is }
+import ./proofs/grouping { grouped, left_size_is }
 
 // The joined value of `size` blocks in a row. Its size is a power of two that divides `first`.
 type Subtree<A: Owned + Copy> { first: Size, size: Size, value: A }

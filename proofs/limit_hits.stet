@@ -2,7 +2,7 @@
 // function gives a result or fails. A loop that breaks goes through the hits in order, until one
 // fails or it has enough.
 
-import ../sequential { is_index }
+import ./sequential { is_index }
 
 pub type Outcome<U, E> = gave(U) | failed(E)
 pub data Hit<U, E> { item: Size, outcome: Outcome<U, E> }

@@ -1,4 +1,4 @@
-// The words in which a schedule's claims are written. proved.stet draws its laws from them.
+// The words in which a schedule's claims are written. laws.stet draws its laws from them.
 
 part of schedule
 
