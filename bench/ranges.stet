@@ -2,15 +2,9 @@
 // a far end beside those with an end at twice the match.
 
 import loops { Range }
+import /helpers/failures { unless_negative }
 import /helpers/work { churn, half, steps_per_ms }
 import ./timing { compare, print_row }
-
-data Negative { number: Int }
-
-fn checked(number: Int) -> Int {
-  if number < 0 { fail Negative { number } }
-  number
-}
 
 fn add(edit sum: F64, take later: F64) { sum += later }
 
@@ -20,8 +14,8 @@ fn time_cheap_numbers(size: Size) {
   compare("map {count}", k => loops.map(xs, n => n ^ k)[k], k => loops.map_in(range, n => n ^ k)[k])
   compare(
     "fallible map {count}",
-    k => loops.map(xs, n => checked(n ^ k))[k] catch _ { 0 },
-    k => loops.map_in(range, n => checked(n ^ k))[k] catch _ { 0 },
+    k => loops.map(xs, n => unless_negative(n ^ k))[k] catch _ { 0 },
+    k => loops.map_in(range, n => unless_negative(n ^ k))[k] catch _ { 0 },
   )
   compare(
     "filter {count}",

@@ -7,6 +7,11 @@ pub fn unless_in(bad: [Int], item: Int) -> Int {
   item
 }
 
+pub fn unless_negative(item: Int) -> Int {
+  if item < 0 { fail BadItem { item } }
+  item
+}
+
 // How a call ended, as a value that can be compared with another call's.
 pub type Ending<T> = returned(T) | failed_at(Int)
 
