@@ -39,13 +39,9 @@ one time, and nothing can cancel it.
 8. **The package is added as `trusted`, and uses no foreign code.**
 
 ## Other rules
-- A fold of an empty input returns `identity`.
 - The left side of each join in a fold covers the largest power of two that's less than the join's
   number of blocks. Changing that, or a fold's default block size, changes users' sums of floats.
-- When the program has one core, or jobs run one at a time as in a test or a server's request, a
-  function is never called on an item after the stop.
 - A job reports its stop when it ends, and a shared one may first run all its other blocks. Until
   then, other threads can claim later jobs.
 - A filter with a `limit` of N reports a stop as soon as the jobs that have ended hold N results,
   even if an earlier job is still running.
-- A step of 0 is refused even in an empty range, and a negative `limit` even with no items.

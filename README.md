@@ -1,17 +1,21 @@
 # loops
 
-Parallel map, fold, filter and search calls for Stet, which report just what a sequential loop
-would. A search returns the earliest match, a failing loop fails with the earliest error, a filter
-keeps the order, and a sum of floats has the same bits on any number of cores.
+This package gives Stet programs parallel map, fold, filter and search calls that you can swap in
+for ordinary loops. They spread the work over the machine's cores, and still report just what a
+sequential loop would. A search returns the earliest match, a failing loop fails with the earliest
+error, a filter keeps the order, and a sum of floats has the same bits on any number of cores.
 
-## Using it
+## Your first call
 
-Add the package to your program:
+Make a program, and add the package to it:
 
+    stet new hello tool empty
+    cd hello
     stet add PATH/TO/THIS/FOLDER team/loops
 
-Then write `trusted` at the end of its line in your package.stet. It needs that to count the cores
-and to share a queue of jobs between threads, and it reaches nothing else.
+That ends by saying that the package isn't trusted yet. Write `trusted` at the end of its line in
+your package.stet. It needs that to count the cores and to share a queue of work between threads,
+and it reaches nothing else. Then put this in src/main.stet:
 
 ```stet
 import team/loops
@@ -24,30 +28,37 @@ fn main() {
   odd = loops.filter(numbers, n => n % 2 == 1)
   total = loops.fold(numbers, 0, (edit sum, n) => sum += n, (edit sum, take later) => sum += later)
   first_large = loops.find_where(numbers, n => n > 4) else -1
-  Console.print("{odd} {total} {first_large}")  // [3, 1, 1, 5, 9] 31 4
+  Console.print("{odd} {total} {first_large}")
 }
 ```
 
-For a longer example, build the demo with `stet build demo/main.stet -o tmp/demo`, and compare
-`tmp/demo` with `STET_CORES=1 tmp/demo`.
+`stet run` prints `[3, 1, 1, 5, 9] 31 4`. For a longer example, run
+`stet build demo/main.stet -o tmp/demo` in this folder, and compare `tmp/demo` with
+`STET_CORES=1 tmp/demo`.
 
-| Call | Returns |
+## The calls
+
+| Call | What it returns |
 |-|-|
 | `map(xs, f)` | `f(x)` for each item |
 | `filter_map(xs, f)` | The results of `f` that aren't none |
 | `filter(xs, keep)` | Copies of the items that pass. For items such as Strs, use `filter_borrowed` |
 | `find_all(xs, test)` | The indexes of the items that pass |
-| `fold(xs, identity, add, join)` | One value. Each block starts from `identity`, and `join` merges neighbors |
+| `fold(xs, identity, add, join)` | One value, which is `identity` if there are no items |
 | `find_where(xs, test)` | The index of the earliest match, if there is one |
 | `find_map(xs, f)` | The earliest result of `f` that isn't none |
 | `any(xs, test)`, `all(xs, test)` | A Bool, as soon as it's known |
-| `check_each(xs, check)` | Nothing. It's a loop that only fails or succeeds |
+| `check_each(xs, check)` | Nothing, since it only fails or succeeds |
 
 Each function that you pass is pure, and any but `join` may fail. Results must own their memory,
-apart from those of `filter_borrowed` and `filter_borrowed_first`. Every call also takes an optional
-`block_size`, of at least 1, which is how many items a thread claims at a time.
+apart from those of `filter_borrowed` and `filter_borrowed_first`.
 
-## Ranges
+A call cuts its input into *blocks*, which are items in a row that one thread runs in order. A fold
+starts each block's total from `identity`, calls `add` on its items, and merges neighboring totals
+with `join`. Every call takes an optional last argument, `block_size`, of at least 1. Threads then
+claim just that many items at a time.
+
+### Ranges
 
 A loop that counts needs no list. `map_in`, `filter_map_in`, `filter_in`, `fold_in`,
 `check_each_in`, `find_where_in`, `find_map_in`, `any_in` and `all_in` take a range in place of a
@@ -76,18 +87,12 @@ Each call reports what it would for a list of those numbers, except that `find_w
 number and not its index. So a search that counts down finds the highest match. A `block_size`
 counts numbers, whatever the step.
 
-- **Your function may get numbers past the stop,** though never one outside the range. Its own
-  arithmetic could overflow there, and that panic ends the program. Choose an end up to which the
-  arithmetic is safe, or use calls such as `checked_mul` and fail.
-- **A step of 0 panics,** before your function is called. So does a range of more than 2^56 numbers
-  in a map, a fold or a filter with no limit. The other calls take any range.
-- **A fold's blocks grow with the whole range,** as they do with a slice, to 4 million numbers in a
-  range of 10^15. If a fold with a far end should fail early, pass a `block_size`.
+### The first few results
 
-## The first few results
-
-Each call that filters has a form that takes a `limit`, and ends like a loop that breaks once it has
-that many results. If there are fewer, it gives them all.
+Each filter has a form that takes a *limit*, and ends like a loop that breaks once it has that many
+results. If there are fewer, it gives them all. It fails only with an error that comes before it has
+enough, and its time hardly depends on how long the input goes on. With a limit of 0, your function
+is never called.
 
 ```stet
 pub fn first_warnings(lines: [Str]) -> List<Str> {
@@ -95,64 +100,93 @@ pub fn first_warnings(lines: [Str]) -> List<Str> {
 }
 ```
 
-| Call | Returns the first `limit` results of |
+| Call | It returns the first `limit` results of |
 |-|-|
 | `filter_first(xs, limit, keep)` | `filter` |
 | `filter_borrowed_first(xs, limit, keep)` | `filter_borrowed` |
 | `filter_map_first(xs, limit, f)` | `filter_map` |
 | `find_first(xs, limit, test)` | `find_all` |
-| `filter_first_in(range, limit, keep)` | `filter_in`, for a range of any length |
-| `filter_map_first_in(range, limit, f)` | `filter_map_in`, for a range of any length |
-
-The last result stops the call as a match stops a search, so its time hardly depends on how long the
-input goes on. It fails only with an error that comes before that result. What's said below about
-items after a stop holds here too, and a `block_size` may follow the function. With a limit of 0,
-your function is never called. A negative one panics.
+| `filter_first_in(range, limit, keep)` | `filter_in` |
+| `filter_map_first_in(range, limit, f)` | `filter_map_in` |
 
 ## Before you swap one in
 
-- **Your function may be called on items after the match or the error.** What it returns or fails
-  with there is dropped. But if it panics or never ends there, so does the call.
-- **A loop that may stop reaches at most half as far again as the work it has finished.** With F
+These warnings use three more words. A loop's *stop* is where a sequential one would end early: its
+earliest match or error, or the result that fills its limit. A *job* is the work that a thread is
+handed at one time, and nothing can interrupt it. A *batch* is the items in a row that are claimed
+together, which make one job or several.
+
+### Items after the stop
+
+- **Your function may be called on items after the stop.** What it returns or fails with there is
+  dropped. But if it panics or never ends there, so does the call. No such item is run on one core,
+  or where jobs run one at a time as in a test or a server's request, so your tests won't show it.
+- **On a range, your arithmetic could overflow there,** though you never get a number outside the
+  range. Choose an end up to which it's safe, or use calls such as `checked_mul` and fail.
+- **A loop that may stop reaches up to half as far again as the work that it has finished.** With F
   items finished, your function only gets those among the first F + F/2, and one more for each
-  thread, however long the input is. Until 32 are finished, each thread takes just one at a time. F
+  thread, however long the input is. Until 32 are finished, each thread takes one at a time. F
   counts items after the stop too, so it grows while an earlier item is slow. With a `block_size`,
-  the limit is instead F, and one block for each thread. A fold counts in blocks, or in groups of
-  up to eight short ones, and by default those grow with the input.
-- **Slow items after the stop can hold up the call.** On several threads, a loop that may stop hands
-  out at most 4,096 items in one job. Once a stop is reported, no later job is handed out, but those
-  that are out, at most one for each thread, run to their ends. Your `block_size` takes the place of
-  4,096, and a fold never splits a block. A dense run of slow items just past the stop still calls
-  for a small `block_size`.
-- **Memory grows with the results that have been made,** and not with the rest of the input. Only a
-  map takes room for all its results at once, and on a range only if it can't fail. But while one
-  item is very slow, the other threads run ahead. Their results wait for it, and so does a small
-  record of each job. Behind an item that takes seconds, a cheap map can make gigabytes.
+  the reach is instead F, and one block for each thread. A fold counts in blocks, or in groups of up
+  to eight short ones.
+- **Slow items after the stop can hold up the call.** On several threads, a loop that may stop puts
+  up to 4,096 items in a job, or else your `block_size`, and a fold never splits a block. Once a
+  stop is reported, no later job is handed out, but the call waits for those that are out, at most
+  one for each thread. If there may be many slow items just past the stop, pass a small
+  `block_size`.
+
+### Folds
+
 - **A fold matches a sequential loop only if grouping doesn't matter,** and joining `identity`
   changes nothing. A sum of floats can differ from a left-to-right sum, though never between runs.
-  A step sees only its block's total, and the error is the earliest under that grouping.
+- **A step sees only its block's total.** So it can miss an error that a plain loop finds, and the
+  error that it reports is the earliest under that grouping. It can also **panic where a plain loop
+  wouldn't,** even on one core. An unsigned balance panics in a block that starts with a withdrawal,
+  though the deposit before it was large enough.
+- **In a fold, unlike in the other calls, `block_size` can change the result.** Each block has
+  exactly that many items, apart from a shorter last one. With at least the input's length, it's a
+  plain left-to-right loop, and `join` is never called. Don't work it out from the number of cores,
+  or a sum of floats will differ between machines.
+- **By default, a fold's blocks grow with the whole input,** to 4 million numbers in a range of
+  10^15. So a failing fold reaches further past its error in a longer input. If one with a far end
+  should fail early, pass a `block_size`.
 - **A fold copies `identity` for each block,** which is 7,813 times for a million items, and may
   keep hundreds of totals for each thread. For a large one, such as a histogram, pass a large
-  `block_size`, such as 250,000. Totals don't pile up behind a slow item, since those after it are
-  joined meanwhile. So `join` may also be called on totals past an error.
-- **A fold keeps a total of more than 1 KiB on the heap,** such as a fixed array of bins. An
-  optimized build then needs stack for two to four of them, which matters in a library.
-- **In a fold, unlike in the other calls, `block_size` can change the result.** Each block has
-  exactly that many items, apart from a shorter last one, and threads claim one at a time. With at
-  least the slice's length, it's a plain left-to-right loop, and `join` is never called. Don't work
-  it out from the number of cores, or a sum of floats will differ between machines.
-- **Very slow items that are close together may share a thread,** which takes a few hundred items
-  at a time, or more in a long slice. Maps of 32,769 to 262,144 items that can't fail spread
-  neighbors over four threads. Searches of up to 262,144 do so only in the batches that they share
-  out, which leaves out some, and their first few thousand items if those are cheap. To be sure,
-  pass `block_size: 1`.
-- **A very slow item near the end of a batch may hold back the rest of that batch,** in a loop that
-  may stop. Later batches go ahead after a brief wait, so cores are only idle once none is left.
-- **These calls don't nest,** and pure code can't make them. Use std's `parallel` inside one.
-- In a test, a server's request or a library for another language, they give the same results
-  without sharing out batches.
+  `block_size`, such as 250,000.
+- **`join` may be called on totals past an error.** Totals after a slow item are joined while it
+  runs, so that they don't pile up.
+- **A total of more than 1 KiB, such as an array of bins, is kept on the heap.** An optimized build
+  still needs stack for two to four of them, which matters in a library.
 
-## In a web page
+### Memory
+
+- **Memory grows with the results that have been made,** and not with the rest of the input. Only a
+  map takes room for all its results at once, and on a range only if it can't fail.
+- **While one item is very slow, the other threads run ahead.** Their results wait for it, and so
+  does a small record of each job. Behind an item that takes seconds, a cheap map can make
+  gigabytes.
+- **A short list from `filter_map` can hold about 4 KB of spare room,** and may reserve more that it
+  never touches. If you keep very many of them, call `shrink_to_fit` on each.
+
+### Very slow items
+
+- **Slow items that are close together may share a thread,** which takes a few hundred items at a
+  time, or more in a long slice. Maps of 32,769 to 262,144 items that can't fail spread neighbors
+  over four threads. Searches of up to 262,144 do so only in some batches, and not in their first
+  few thousand items if those are cheap. To be sure, pass `block_size: 1`.
+- **A slow item near the end of a batch may hold back the rest of that batch,** in a loop that may
+  stop. Later batches go ahead after a brief wait, so cores are only idle once none is left.
+
+### Calls that are refused or run on one thread
+
+- **A caller's mistake panics,** before your function is called, and even with no items. That's a
+  step or a `block_size` of 0, a negative limit, or a range of more than 2^56 numbers in a map, a
+  fold or a filter with no limit. The other calls take a range of any length.
+- **These calls don't nest,** and pure code can't make them. Use std's `parallel` inside one.
+- **In a test, a server's request or a library for another language,** the calls give the same
+  results, but run their jobs one at a time.
+
+### Web pages
 
 **A page can't use the package as other programs do.** Each call counts the cores, through a port
 that pages don't have, so the page fails to build with `no-provider`. A page has only one thread
@@ -172,121 +206,72 @@ fn doubled(xs: [Int]) -> List<Int> {
 }
 ```
 
-## How it works
-
-The items are the leaves of a binary tree. An idle thread claims the next subtree, and these batches
-shrink toward the end (schedule.stet). Threads with nothing left to claim help with the batches that
-are under way, a block at a time (workers.stet, stretch.stet). Results are added in order by one
-more job, which overlaps with the batches (agenda.stet, results.stet). By default, a fold's blocks
-have about a quarter of the square root of the length (blocks.stet). They're joined along their tree
-(folding.stet, tree.stet), wherever a few neighbors have ended (rows.stet).
-
-Nothing can interrupt a batch, so a loop that may stop is careful about what it begins. It opens on
-one thread (opening.stet), and then holds each long batch back until a *scout* has run its last few
-items. Later batches wait for the opening or a scout for only about a tenth of a millisecond. If a
-scout takes longer, its batch and the next are handed out in short steps, which a stop cancels.
-Otherwise the batch is shared out in jobs of up to 4,096 items, while the next one is scouted.
-Each claim is cut short at the limit on the loop's reach, but an idle thread can always claim one
-item, so the others work their way past a slow job.
-
-A short loop that can't stop is a single batch. So is any map that can't fail, since std's loop can
-write its results straight into place. lanes.stet deals neighbors out to different threads.
-
-All of that works on indexes, and a range works out the number for each (ranges.stet). A search, a
-filter or a fallible map of a long range is cut up as if it ended at twice the part that has been
-reached (horizon.stet). A search of more than 2^56 numbers runs that many at a time (checking.stet).
-
-A filter with a limit runs as such a range, even on a slice (limiting.stet). Its jobs' results are
-counted as they end, and once there are enough, the later items are canceled (quota.stet). A job
-that fails keeps its earlier results, which may turn out to reach the limit. The caller's thread
-joins the lists at the end (finds.stet).
-
 ## Speed
 
-These times are for one call on four cores, in milliseconds, and vary by a fifth or more between
-runs. They're from bench/load.stet, and bench/main.stet compares the calls with sequential loops and
-with std's `parallel`. Build those as you do the demo.
+These are the times of one call, in microseconds, on a virtual machine with four Intel Xeon cores.
+They vary by a fifth or more between runs. A *cheap* item takes about a nanosecond or less.
 
-| Work | Before tuning | Now |
+| Work | Plain loop | This package |
 |-|-:|-:|
-| Map 20 million numbers, at about 1 ns each | 27 | 5.4 |
-| The same, at about 10 ns each | 78 | 11 |
-| Keep half of them with `filter` | 16 | 9.4 |
-| Keep half of them with `filter_map` | 41 | 40 |
-| Sum them as floats | 12 | 3.2 |
-| Search them in vain | 4.9 | 2.9 |
-| Parse 5 million lines | 8.6 | 8.5 |
-| Format 2 million numbers | 17 | 19 |
-| Search 10 numbers | 0.0096 | 0.002 |
-| Search 1,000 numbers | 0.051 | 0.009 |
-| Map 30,000 numbers | 0.067 | 0.011 |
-| Map 100,000 items, with 8 of 10 ms spread out | 23 | 22 |
-| The same, with the 8 in a row | 84 | 22 |
-| Fold them, with the 8 in a row | 84 | 86 |
-| Search a million items, to a match at 700 | 0.018 | 0.005 |
-| The same, with the match halfway | 0.13 | 0.30 |
-| The same, with items of 1 ms after the match | 1,881 | 1.5 |
+| Map 1,000 cheap items | 0.08 | 3.6 |
+| Map a million cheap items | 440 | 260 |
+| Map a million cheap items, with a function that may fail | 440 | 730 |
+| Map a million items of 10 ns | 9,300 | 1,200 |
+| Keep half of a million cheap items | 730 | 380 |
+| Sum a million floats | 590 | 170 |
+| Search 10 cheap items in vain | under 0.01 | 9.5 |
+| Search 30,000 cheap items in vain | 8.8 | 46 |
+| Search 50 million cheap items in vain | 26,000 | 12,000 |
+| Map a million items, with 8 of 3 ms spread out | 27,000 | 7,700 |
+| Map 10,000 items, with 8 of 3 ms in a row | 21,000 | 21,000 |
+| Map those with `block_size: 1` | 20,000 | 8,500 |
+| Search a million cheap items to a match halfway, with items of 1 ms after it | 210 | 1,200 |
+| Search those, with only one in 100 of 1 ms after the match | 220 | 39,000 |
+| Keep the first 20 cheap numbers, if one in 8 passes | 0.38 | 18 |
+| Keep the first 2,000 primes from 10^10, by trial division | 350,000 | 97,000 |
 
-The limit of 4,096 items came after that table, and these are from a slower machine.
-There it changed none of the rows above by more than the noise.
+- **A plain loop is faster for a little work.** A loop that may stop costs the most, since it starts
+  with short jobs, and takes at least half a microsecond for each 4,096 items after that. So a
+  search of the cheapest items, such as bytes, may gain little or nothing.
+- **If you expect to want nearly all the results, use the filter with no limit.** On millions of
+  cheap items, a limit that's never reached takes up to about three times as long, and the results
+  are held twice while they're joined.
+- **A function with a loop that the compiler can't unroll may run up to four times slower.** Most
+  calls let the compiler run your function on several items at once, which can make plain arithmetic
+  four times as fast.
+- **A range is about as fast as a list that's already made,** and a far end costs a search about as
+  much as an end at twice the match. A step of 1 is the fastest. On one core, the very cheapest
+  searches and fallible maps can take two to four times as long as on a short list.
 
-| Work | Time |
-|-|-:|
-| Search a million items, with one of 1 ms in each 100 after the match | 47 |
-| Count a million items into 65,536 bins, with `block_size: 250_000` | 1.2 |
+bench/main.stet and bench/limits.stet print these times and more. bench/ranges.stet compares ranges
+with lists, and bench/load.stet times a mixed load. Build them as you do the demo.
 
-A loop that may stop takes at least half a microsecond for each 4,096 items, since threads claim
-them in turn. On four cores, that only shows on the cheapest items. Searching tens or hundreds of
-millions of bytes for one value takes two to four times as long as it would with no limit.
+## How it works
 
-If the last item of each eighth takes 10 ms, which is where scouts meet them, a search or a loop
-that may fail takes about 23 ms.
+The items are the leaves of a binary tree. An idle thread claims the next subtree as its batch, and
+batches shrink toward the end. Threads with nothing left to claim help with the batches that are
+under way, a block at a time. A short loop that can't stop is a single batch, and so is a map that
+can't fail.
 
-A call that can't stop costs from half a microsecond for 10 items to about 20 for 30,000. So a
-sequential loop is faster for less work than that.
+A loop that may stop is careful about what it begins, in four ways.
+- Its *opening* runs the first items on one thread, since many searches end there.
+- It then holds each long batch back until a *scout*, which is a short job, has run the batch's last
+  few items. If that's quick, the batch is shared out in jobs of up to 4,096 items. Otherwise it's
+  handed out in short steps, which a stop cancels.
+- It claims nothing beyond its *reach*, which is the F + F/2 above. An idle thread can always claim
+  one item, so the others work their way past a slow job.
+- A thread that waits for any of those is given *ticks*, which are empty jobs that mark time. It
+  goes ahead after 32 of them, which is about a tenth of a millisecond.
 
-A loop that may stop costs more, since the limit on its reach makes it start with short jobs. That
-can double the time of a short one. These are in microseconds, on the slower machine.
-
-| Cheap items | 10 | 1,000 | 30,000 | 1 million | 10 million |
-|-|-:|-:|-:|-:|-:|
-| A search | 12 | 31 | 110 | 520 | 4,800 |
-| The same, with no limit on its reach | 6 | 23 | 66 | 480 | 4,900 |
-| A map that may fail | 18 | 63 | 240 | 2,900 | 30,000 |
-| The same, with no limit on its reach or its room | 9 | 27 | 100 | 2,300 | 27,000 |
-
-Most calls let the compiler run your function on several items at once, which can make arithmetic
-four times as fast. But a function with a loop that the compiler can't unroll may run up to four
-times slower for it, as the search to halfway shows in part.
-
-bench/ranges.stet compares ranges with lists that are already made, and far ends with near ones. On
-four cores and cheap numbers, most calls take up to a fifth longer on a range, or are faster. A
-search of about 300,000 takes up to half as long again. A step of 1 is the fastest, and on one core
-the very cheapest searches and fallible maps can take two to four times as long as on a short list.
-A far end costs a search about as much as an end at twice the match.
-
-bench/limits.stet times the filters with a limit. These are in milliseconds, on four cores.
-
-| Work | Plain loop | With a limit |
-|-|-:|-:|
-| The first 20 of 5 million lines, if one in 1,000 is wanted | 0.3 | 0.3 |
-| The first 2,000 primes from 10^10, by trial division | 360 | 95 |
-| The first 100,000 cheap numbers, if one in 8 is wanted | 2.8 | 1.2 |
-| The first 20 of those | 0.0006 | 0.025 |
-
-If you expect to want nearly all the results, use the call with no limit. On millions of cheap
-items, a limit that's never reached takes up to about three times as long, and the results are held
-twice while they're joined.
+AGENTS.md says which file does what.
 
 ## What's proved and what's tested
 
 The proofs cover the pieces that each call is made of, and no public call as a whole. They're about
-calls that return or fail, so they don't rule out a panic or running out of memory. proved.stet puts
-the pieces together, with a model of the threads that ends jobs in any order.
+calls that return or fail, so they don't rule out a panic or running out of memory. proofs/laws.stet
+puts the pieces together, with a model of the threads that ends jobs in any order.
 
-A *job* is what a thread is handed at one time. The *stop* is the earliest match or error.
-
-**Handing out work,** for any length, number of threads and order of jobs:
+**These are proved of handing out work,** for any length, number of threads and order of jobs:
 - No item is handed out twice, and none up to the stop is left out.
 - The loop ends with the earliest match or error, as long as each job ends with its own earliest.
   Once a job has reported one, only items before it are handed out.
@@ -294,17 +279,16 @@ A *job* is what a thread is handed at one time. The *stop* is the earliest match
   `block_size`. A fold's job may instead be one longer block.
 - In such a loop, a job that other threads can't help with is kept short. But outside a fold, the
   proved bound is 1,024 items or more, so it's only tested that a short loop is shared out.
-- With no `block_size`, such a loop's jobs stay within the limit on its reach that's given above.
-  That the first 32 items go one at a time is only tested.
-- While a loop has neither stopped nor run out of items to claim, a slow item can't keep an idle
-  thread from them. The thread waits for at most 32 empty jobs, which only mark time. But it may
-  also wait while another thread has one of those or is adding results, and a batch may wait for
-  its own scout.
+- With no `block_size`, such a loop's jobs stay within its reach. That the first 32 items go one at
+  a time is only tested.
+- While a loop has neither stopped nor run out of items to claim, an idle thread gets some after at
+  most 32 ticks, however slow the other jobs are. But it may also wait while another thread has a
+  tick or is adding results, and a batch may wait for its own scout.
 - If every job ends, the handing out ends.
 - If a loop can't stop, each batch is a whole subtree, and none is wider than the one before it.
   With a `block_size`, several threads are handed just that many items at a time.
 
-**Results:**
+**These are proved of the results:**
 - A job of a search or a `check_each` ends as a sequential loop over its items would.
 - A block of a filter, a `find_all` or a `filter_map` that succeeds has just the right results, in
   order. A map that spreads neighbors over threads puts their results back in order.
@@ -312,46 +296,35 @@ A *job* is what a thread is handed at one time. The *stop* is the earliest match
   are missing at the end is checked on every call.
 - The room that's worked out for the joined list is at most six times the results so far. That the
   calls take no more than that, apart from a little for each job, is only tested.
-- A fold that succeeds has the result of the plain fold in grouping.stet, on any number of threads.
-  That fold's grouping depends only on the length and any `block_size`.
+- A fold that succeeds has the result of the plain fold in proofs/grouping.stet, on any number of
+  threads. That fold's grouping depends only on the length and any `block_size`.
 - A fold hands out more items only while each row of neighboring jobs' results that it holds has
   fewer than 16. That there are few rows, and few totals in each job's result, is only tested.
+- A filter with a limit gives just the first results in order, or all if there are fewer. It fails
+  just when an error comes before there are enough, and then with the earliest. That's proved for up
+  to 2^56 items, and for a function that would panic on none of them, even far past the stop.
+- A range's count is exact, and so is each of its numbers, with no overflow. The numbers are inside
+  the range and in its order, and no two are the same. What's left of a range after some of its
+  numbers is exactly the later ones.
 
-**Ranges,** for any start, end and step. What's above holds for them too.
-- A range's count is exact, and so is each of its numbers. Working them out never overflows. The
-  numbers are inside the range and in its order, and no two are the same.
-- What's left of a range after some of its numbers is exactly the later ones.
-
-**Filters with a limit,** for any limit, number of threads, block size and order of jobs:
-- If the jobs succeed, they give just the first results in order, or all if there are fewer.
-- They fail just when an error comes before there are enough results, and then with the earliest.
-
-Those two are proved for up to 2^56 items, and for a function that would panic on none of them, even
-far past the stop. Other cases are only tested.
-
-**Only tested:**
-- That a map, a fold or a filter with no limit fails when your function does, and with the earliest
+**These are only tested:**
+- A map, a fold or a filter with no limit fails when your function does, and with the earliest
   error. What's proved is that the earliest is chosen from those that its jobs report.
-- That real threads behave as the model does, and that std's parallel loops match sequential ones.
-- The code that joins the pieces into each call. It looks up each index's item or number, takes a
-  shortcut on one core, boxes a large total, and runs a range of more than 2^56 numbers in parts.
-  It's in loops.stet, mapping.stet, limiting.stet, checking.stet, `folding.fold` and
-  `fold_on_threads`, and `Plan.each`, `gather`, `concat` and `reduce`.
-- That a step of 0, a negative limit or too long a range is refused.
-- That a filter hands out no later items once it has reached its limit, and calls nothing with a
-  limit of 0.
-- How much memory and stack a call takes, and that the jobs which add or join results end.
-- Anything about time: that slow items overlap, that those after a stop are canceled, and that a far
-  end costs little. The claims limit each job's size and reach, but not how many jobs are run before
-  a stop is reported.
+- Real threads behave as the model does, and std's parallel loops match sequential ones.
+- The code that joins the pieces into each call is right. It looks up each index's item or number,
+  takes a shortcut on one core, boxes a large total, and runs a range of more than 2^56 numbers in
+  parts. It's in loops.stet, workers.stet, mapping.stet, checking.stet and limit_loop.stet, in
+  `concat` and `gather` of listing.stet, and in `fold`, `fold_on_threads` and `reduce` of
+  folding.stet.
+- A step of 0, a negative limit or too long a range is refused.
+- A filter hands out no later items once it has reached its limit, and calls nothing with a limit
+  of 0.
+- A call takes no more memory and stack than this page says, and the jobs which join results end.
+- Slow items overlap, those after a stop are canceled, and a far end costs little. The claims bound
+  each job's size and reach, but not how many jobs are run before a stop is reported.
 
-For those, the calls are compared with sequential loops, and sums of floats with a plain fold, on
-generated inputs. The schedule is played on simulated threads, with slow items where each kind of
-batch meets them, and with threads that lose their cores. The size of each job is checked there too,
-with no clock. test/threads.stet makes the calls on real threads, at each count up to the machine's
-cores or eight, and times slow items if cores are free. Tests limit the number of jobs that cheap
-items take, and the memory of loops that stop early in a range, but the overhead itself is only
-measured. test/importer.sh checks that the examples above still prove and run in a program of their
-own. test/page.sh makes every call in a page, and test/library.sh folds large arrays from Python.
-test/long_slices.stet filters up to 4 billion items, and test/slow_fold.stet measures a fold's
-memory behind a slow one.
+The tests compare the calls with sequential loops on generated inputs, and play the schedule on
+simulated threads. The scripts in test/ make the calls on real threads, in a page and from Python,
+measure their memory, and run this page's examples in a program of their own. The overhead on cheap
+items is only measured. To run everything, use `stet prove --thorough` and then
+`stet test --thorough --scripts`.
