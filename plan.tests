@@ -38,7 +38,7 @@ test "no job has more than 41 slow items, if one in 100 is slow after the stop" 
   expect longest <= 4096
 }
 
-test "no job in a slow tail is over the limit, though two threads can't time a scout" {
+test "no job in a slow tail is over 4,096 items, though two threads can't time a scout" {
   plan = each_plan(1_000_000, threads: 2)
   longest = longest_job(plan, 500_100, batch => {
     slow = max(batch.end, 500_000) - max(batch.start, 500_000)
@@ -56,14 +56,14 @@ fn longest_fold_job(item_count: Size, threads: ThreadCount, stop: Int, nanosecon
   size * longest_job(plan, stop / size, batch => (batch.end - batch.start) * size * nanoseconds)
 }
 
-test "a fold's limit counts items, and not blocks" {
+test "a fold's jobs are measured in items, and not in blocks" {
   expect longest_fold_job(20_000_000, each(2, 4), stop: 6_000_000, nanoseconds: 1) <= 4096
 }
 
 type Several = Int where 2 <= it <= 64
 
-// A length is only a number here, so these go up to where one block is far over the limit.
-test "at any length, a loop that may stop keeps every job within the limit" (
+// A length is only a number here, so these go up to where one block is far over 4,096 items.
+test "at any length, a loop that may stop keeps every job within 4,096 items" (
   threads: Several,
   seed: u64,
 ) {
@@ -95,7 +95,7 @@ test "at any length, no job reaches far past the finished work" (threads: Severa
   }
 }
 
-test "a caller's block_size takes the place of the limit" {
+test "a caller's block_size takes the place of 4,096 items" {
   block_size = each(100, 4096, 50_000)
   plan = each_plan(1_000_000, 4, block_size)
   expect longest_job(plan, 300_000, batch => batch.end - batch.start) == block_size

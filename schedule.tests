@@ -211,8 +211,8 @@ test "cheap items take few jobs, and few ticks" {
     200 + batch.end - batch.start
   })
 
-  for_the_limit = if schedule.pace is :may_stop { 1_000_000 / 4096 } else { 0 }
-  expect jobs < 250 + for_the_limit and ticks < 32
+  for_job_size = if schedule.pace is :may_stop { 1_000_000 / 4096 } else { 0 }
+  expect jobs < 250 + for_job_size and ticks < 32
 }
 
 // On the cheapest items, handing out a job takes as long as running it.
